@@ -1,0 +1,39 @@
+// Helpers for the tests, and a slow picture of what the spec asks for. It asks of each cell whether
+// it's inside any outline, so it has no edges, spans, bands or tiles.
+
+import ./outline { Scale, Side, Spot, Step }
+
+pub type Small = Int where -12 <= it <= 12
+
+// Up to three contours, which may cross themselves and each other, and run either way.
+pub type Scribble = List<[(Small, Small); 4]> where it.size <= 3
+
+pub fn scribble_steps(scribble: Scribble) -> List<Step> {
+  scribble.flat_map(corners => polygon(corners.map(((x, y)) => (Int(x), Int(y)))))
+}
+
+pub fn polygon(corners: [(Int, Int)]) -> List<Step> {
+  List.filled_by(corners.size, i => {
+    (x, y) = corners[i]
+    if i == 0 { Step.move(x, y) } else { Step.line(x, y) }
+  })
+}
+
+pub fn rectangle(left: Int, bottom: Int, right: Int, top: Int) -> List<Step> {
+  polygon([(left, bottom), (right, bottom), (right, top), (left, top)])
+}
+
+// Whether the center of a cell is inside some sides whose origin is at the given spot.
+pub fn is_inked(sides: [Side], scale: Scale, origin: Spot, column: Int, row: Int) -> Bool {
+  x = (2 * column + 1) * scale.units_per_em - origin.x
+  y = (2 * row + 1) * scale.units_per_em - origin.y
+  var winding = 0
+  for side in sides {
+    (a, b) = (side.from, side.to)
+    cross = i128(b.x - a.x) * (y - a.y) - i128(b.y - a.y) * (x - a.x)
+    if a.y <= y < b.y and cross <= 0 { winding += 1 }
+    if b.y <= y < a.y and cross >= 0 { winding -= 1 }
+  }
+
+  winding != 0
+}

@@ -1,0 +1,132 @@
+// A form's outline at one size, arranged so that the edges that cross a row are quick to find.
+
+import ./outline { Scale, Side, Spot, grid }
+
+// More bands would mean fewer edges to pass over in each, but more copies of the tall ones.
+const max_bands = 64
+
+// A side that isn't level, from its top down. It crosses the rows whose centers are at or below
+// its top and above its bottom, so a row through a corner crosses just one of the sides there.
+pub data Edge {
+  x: Int,
+  top: Int,
+  run: Int,
+  drop: Int,
+  is_downward: Bool,
+  // run / drop, rounded down, and what that leaves of run
+  slope: Int,
+  slope_rest: Int,
+}
+
+// The right and the bottom are just past the end.
+pub data Bounds { left: Int, top: Int, right: Int, bottom: Int }
+
+// The cells of one fine row from start up to end.
+pub data Span { start: Int, end: Int }
+
+pub type Shape {
+  pub readonly scale: Scale,
+  // In ticks. It's none for a shape with no ink, such as a space.
+  pub readonly bounds: Bounds?,
+  // No fine row crosses more edges than this.
+  pub readonly max_crossings: Size,
+  band_height: Int,
+  // Each band has the edges that a row of pixels may cross if it starts in that band.
+  bands: List<List<Edge>>,
+}
+
+pub fn Shape.new(sides: [Side], scale: Scale) -> Shape {
+  edges = sides.filter_map(side => edge_of(side))
+  pixel = grid * scale.cell()
+  bounds = bounds_of(edges)
+    else return Shape { scale, bounds: none, max_crossings: 0, band_height: pixel, bands: [[]] }
+
+  height = bounds.bottom - bounds.top
+  band_height = max(pixel, height.ceil_div(max_bands))
+  var bands = List.filled(height.ceil_div(band_height), List<Edge>())
+  for edge in edges {
+    top = edge.top - bounds.top
+    for band in max(0, top - pixel) / band_height..=(top + edge.drop - 1) / band_height {
+      bands[band].push(edge)
+    }
+  }
+
+  Shape { scale, bounds, max_crossings: most_crossings(edges), band_height, bands }
+}
+
+fn edge_of(side: Side) -> Edge? {
+  if side.from.y == side.to.y { return none }
+  is_downward = side.from.y < side.to.y
+  (upper, lower) = if is_downward { (side.from, side.to) } else { (side.to, side.from) }
+  (run, drop) = (lower.x - upper.x, lower.y - upper.y)
+  (slope, slope_rest) = (run.floor_div(drop), run.floor_mod(drop))
+  Edge { x: upper.x, top: upper.y, run, drop, is_downward, slope, slope_rest }
+}
+
+fn bounds_of(edges: [Edge]) -> Bounds? {
+  around(edges.map(edge => Bounds {
+    left: edge.x + min(edge.run, 0),
+    top: edge.top,
+    right: edge.x + max(edge.run, 0),
+    bottom: edge.top + edge.drop,
+  }))
+}
+
+// Returns the smallest bounds that hold all of these, or none if there aren't any.
+pub fn around(parts: [Bounds]) -> Bounds? {
+  var whole = copy try parts.first()
+  for part in parts {
+    whole.left = min(whole.left, part.left)
+    whole.top = min(whole.top, part.top)
+    whole.right = max(whole.right, part.right)
+    whole.bottom = max(whole.bottom, part.bottom)
+  }
+
+  whole
+}
+
+fn most_crossings(edges: [Edge]) -> Size {
+  tops = edges.map(edge => edge.top).sorted()
+  bottoms = edges.map(edge => edge.top + edge.drop).sorted()
+  var most = 0
+  for i, top in tops {
+    most = max(most, i + 1 - bottoms.partition_point(bottom => bottom <= top))
+  }
+
+  most
+}
+
+// Returns a list that has every edge that's crossed at y, or up to a pixel below it.
+pub fn Shape.edges_near(self, y: Int) -> [Edge] {
+  band = (y - (@bounds?.top else 0)) / @band_height
+  @bands[band.clamp(0, @bands.size - 1)]
+}
+
+// Returns the cells that the shape inks on a fine row, from left to right, if its origin is put at
+// the given spot. Ink is wherever the contours' winding number isn't zero.
+pub fn Shape.spans(self, origin: Spot, row: Int) -> List<Span> {
+  y = @scale.center(row) - origin.y
+  var crossings = List<(Int, Int)>()
+  for edge in @edges_near(y) {
+    if not (edge.top <= y < edge.top + edge.drop) { continue }
+
+    // Centers are on whole ticks, so rounding up to a tick can't change which cell comes first.
+    x = origin.x + edge.x + ((y - edge.top) * edge.run).ceil_div(edge.drop)
+    crossings.push((@scale.first_cell(x), if edge.is_downward { 1 } else { -1 }))
+  }
+
+  crossings.sort()
+  var spans = List<Span>(), winding = 0, start = 0
+  for (column, turn) in crossings {
+    if winding == 0 { start = column }
+    winding += turn
+    if winding != 0 or start == column { continue }
+    if edit spans.last() is some(last) and last.end == start {
+      last.end = column
+    } else {
+      spans.push(Span { start, end: column })
+    }
+  }
+
+  spans
+}

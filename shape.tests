@@ -1,0 +1,40 @@
+import ./outline { Step, flatten }
+import ./plain { Scribble, is_inked, rectangle, scribble_steps }
+
+// A font unit is one cell.
+const cell_units = Scale { units_per_em: 16, pixels_per_em: 1 }
+const at_origin = Spot { x: 0, y: 0 }
+
+fn shape_of(steps: [Step]) -> Shape { Shape.new(flatten(steps, cell_units), cell_units) }
+
+test "a contour that runs the other way cuts a hole" {
+  ring = shape_of(rectangle(0, 0, 9, 9) + rectangle(6, 3, 3, 6))
+  expect ring.spans(at_origin, -5) == [Span { start: 0, end: 3 }, Span { start: 6, end: 9 }]
+  expect ring.spans(at_origin, -9) == [Span { start: 0, end: 9 }]
+  expect ring.spans(at_origin, each(-10, 0, 999)) == []
+  expect ring.max_crossings == 4
+}
+
+test "contours that overlap or touch make one span" {
+  shape = shape_of(rectangle(0, 0, 5, 1) + rectangle(each(3, 5), 0, 9, 1))
+  expect shape.spans(at_origin, -1) == [Span { start: 0, end: 9 }]
+}
+
+test "an outline with no height has no ink" {
+  shape = shape_of([:move(0, 0), :line(9, 0)])
+  expect shape.bounds is none and shape.spans(at_origin, 0) == []
+}
+
+test "spans have just the cells whose centers are inside" (scribble: Scribble, x: i8, y: i8) {
+  scale = Scale { units_per_em: 7, pixels_per_em: 1 }
+  sides = flatten(scribble_steps(scribble), scale)
+  shape = Shape.new(sides, scale)
+  origin = Spot { x, y }
+  for row in -38..38 {
+    spans = shape.spans(origin, row)
+    for column in -38..38 {
+      is_in_span = spans.any(span => span.start <= column < span.end)
+      expect is_in_span == is_inked(sides, scale, origin, column, row)
+    }
+  }
+}
