@@ -37,3 +37,13 @@ pub fn is_inked(sides: [Side], scale: Scale, origin: Spot, column: Int, row: Int
 
   winding != 0
 }
+
+// The share of a pixel's cells that are inked, from 0 to 255.
+pub fn level(x: Int, y: Int, has_ink: fn(Int, Int) -> Bool) -> Int {
+  var count = 0
+  for row in 16 * y..16 * y + 16 {
+    for column in 16 * x..16 * x + 16 { count += Int(has_ink(column, row)) }
+  }
+
+  (F64(count) * 255.0 / 256.0).round().to_int() else panic("a count is finite")
+}
