@@ -1,0 +1,58 @@
+import ./outline { Scale, flatten }
+import ./plain { rectangle }
+
+// A font unit is one cell.
+const cell_units = Scale { units_per_em: 16, pixels_per_em: 1 }
+
+fn block(left: Int, bottom: Int, right: Int, top: Int) -> Piece {
+  shape = Shape.new(flatten(rectangle(left, bottom, right, top), cell_units), cell_units)
+  letter_piece(Frozen.of(shape), Spot { x: 0, y: 0 }) else panic("a block has ink")
+}
+
+pub fn rows_of(line: Line) -> List<List<u8>> {
+  var rows = List<List<u8>>()
+  line.draw((_, row) => rows.push(copy row))
+  rows
+}
+
+test "the picture holds the ink above and below the baseline" {
+  line = new_line([block(-16, 0, 0, 24), block(-40, -4, -16, 16)], 40)
+  expect (line.width, line.height, line.baseline) == (3, 3, 2)
+  expect rows_of(line) == [[0, 0, 128], [128, 255, 255], [32, 64, 0]]
+}
+
+test "a line with no ink has no rows" {
+  line = new_line([], 40)
+  expect line.width == 3 and rows_of(line) == []
+}
+
+test "a long piece is drawn in each tile, past short ones that start later" {
+  line = new_line([block(-6000, 0, -5990, 8), block(-6400, 0, 0, 8), block(-900, 0, -5, 8)], 6400)
+  expect rows_of(line) == [List.filled(400, u8(128))]
+}
+
+test "any window on a row shows that part of the picture" (x: Int, y: Int, size: u8) {
+  line = new_line([block(-3000, -9, -1000, 20), block(-700, 3, -3, 7)], 3000)
+  rows = rows_of(line)
+  var painter = line.painter(), window = List.filled(size, u8(7))
+  for (left, top) in [(x, y), (x % 200, y % 3)] {
+    painter.draw_row(left, top, edit window)
+    for i, pixel in window {
+      column = left.checked_add(i) else -1
+      expect pixel == (rows.get(top)?.get(column) else 0)
+    }
+  }
+}
+
+test "a larger line needs no more scratch memory" {
+  small = new_line([block(-16, 0, 0, 16)], 16)
+  large = new_line(List.filled_by(100, i => block(-300 * (i + 1), 0, -300 * i, 9000)), 30_000)
+  expect small.painter().scratch_bytes() == 4224 and large.painter().scratch_bytes() == 4224
+}
+
+data Stopped { y: Int }
+
+test "drawing stops at the first row that fails" {
+  line = new_line([block(-16, 0, 0, 99)], 16)
+  expect line.draw((y, _) => if y >= 2 { fail Stopped { y } }) fails Stopped { y: 2 }
+}
