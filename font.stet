@@ -1,0 +1,93 @@
+// Letter forms as members supply them, and a font that has them ready at one size.
+
+import ./outline {
+  Coordinate, PixelsPerEm, Scale, Side, Spot, Step, UnitsPerEm, flatten, max_pixels_per_em,
+}
+import ./shape { Shape }
+
+// One form of a letter, such as a medial beh, with its dots. Its numbers are in font units. Two
+// neighbors join if the first has an exit and the second has an entry.
+pub data Form {
+  // Ink is wherever the contours' winding number isn't zero. A space has no steps.
+  outline: List<Step> = [],
+  // The form takes up the room from x = 0 to x = width, on each side where it isn't joined.
+  width: u16,
+  // Where the stroke comes in from the letter on the right.
+  entry: Entry? = none,
+  // Where the stroke goes on to the letter on the left.
+  exit: Exit? = none,
+}
+
+pub data Entry { x: Coordinate, y: Coordinate }
+
+// The join that starts here is only lengthened if it has a `stretch`.
+pub data Exit { x: Coordinate, y: Coordinate, stretch: Stretch? = none }
+
+// Permission to lengthen a join. Lower ranks are preferred. The limit is the most that may be
+// added, in font units, and none means that there's no limit.
+pub data Stretch { rank: u16, limit: u32? = none }
+
+// A stroke that stops short of its point would leave a crack that no merging could close. Each case
+// has the form's position in the list.
+pub type BadForm = entry_off_ink(Size) | exit_off_ink(Size)
+
+BadForm is Shown {
+  fn text(self) -> Text {
+    match self {
+      :entry_off_ink(form) => "form {form}'s entry point isn't inside its outline or on it"
+      :exit_off_ink(form) => "form {form}'s exit point isn't inside its outline or on it"
+    }
+  }
+}
+
+// A form at the font's size, in ticks.
+pub data Glyph { shape: Frozen<Shape>, width: Int, entry: Spot?, exit: Spot?, stretch: Stretch? }
+
+pub type Font { internal scale: Scale, internal glyphs: List<Glyph> }
+
+// Prepares forms for drawing at one size. From then on, a form is named by its position in `forms`.
+pub fn Font.new(forms: [Form], units_per_em: UnitsPerEm, pixels_per_em: PixelsPerEm) -> Font
+    fails BadForm {
+  for i, form in forms { check_points(form, i, units_per_em) }
+  scale = Scale { units_per_em, pixels_per_em }
+  Font { scale, glyphs: forms.map(form => glyph_of(form, scale)) }
+}
+
+fn glyph_of(form: Form, scale: Scale) -> Glyph {
+  Glyph {
+    shape: Frozen.of(Shape.new(flatten(form.outline, scale), scale)),
+    width: scale.ticks(form.width),
+    entry: form.entry.map(entry => scale.spot(entry.x, entry.y)),
+    exit: form.exit.map(exit => scale.spot(exit.x, exit.y)),
+    stretch: form.exit?.stretch,
+  }
+}
+
+// This uses the largest size, where curves are followed most closely, so that a form that's
+// accepted at one size is accepted at all of them.
+fn check_points(form: Form, index: Size, units_per_em: UnitsPerEm) fails BadForm {
+  scale = Scale { units_per_em, pixels_per_em: max_pixels_per_em }
+  sides = flatten(form.outline, scale)
+  if form.entry is some(entry) and not is_on_ink(sides, scale.spot(entry.x, entry.y)) {
+    fail :entry_off_ink(index)
+  }
+
+  if form.exit is some(exit) and not is_on_ink(sides, scale.spot(exit.x, exit.y)) {
+    fail :exit_off_ink(index)
+  }
+}
+
+// Whether a spot is inside the contours or on one of them.
+fn is_on_ink(sides: [Side], spot: Spot) -> Bool {
+  var winding = 0
+  for side in sides {
+    (ax, ay) = (side.from.x - spot.x, side.from.y - spot.y)
+    (bx, by) = (side.to.x - spot.x, side.to.y - spot.y)
+    turn = i128(ax) * by - i128(bx) * ay
+    if turn == 0 and i128(ax) * bx + i128(ay) * by <= 0 { return true }
+    if ay <= 0 < by and turn > 0 { winding += 1 }
+    if by <= 0 < ay and turn < 0 { winding -= 1 }
+  }
+
+  winding != 0
+}
