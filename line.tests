@@ -1,5 +1,5 @@
 import ./outline { Scale, flatten }
-import ./plain { rectangle }
+import ./plain { rectangle, rows_of }
 
 // A font unit is one cell.
 const cell_units = Scale { units_per_em: 16, pixels_per_em: 1 }
@@ -7,12 +7,6 @@ const cell_units = Scale { units_per_em: 16, pixels_per_em: 1 }
 fn block(left: Int, bottom: Int, right: Int, top: Int) -> Piece {
   shape = Shape.new(flatten(rectangle(left, bottom, right, top), cell_units), cell_units)
   letter_piece(Frozen.of(shape), Spot { x: 0, y: 0 }) else panic("a block has ink")
-}
-
-pub fn rows_of(line: Line) -> List<List<u8>> {
-  var rows = List<List<u8>>()
-  line.draw((_, row) => rows.push(copy row))
-  rows
 }
 
 test "the picture holds the ink above and below the baseline" {

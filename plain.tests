@@ -1,6 +1,7 @@
 // Helpers for the tests, and a slow picture of what the spec asks for. It asks of each cell whether
 // it's inside any outline, so it has no edges, spans, bands or tiles.
 
+import ./line { Line }
 import ./outline { Scale, Side, Spot, Step }
 
 pub type Small = Int where -12 <= it <= 12
@@ -46,4 +47,10 @@ pub fn level(x: Int, y: Int, has_ink: fn(Int, Int) -> Bool) -> Int {
   }
 
   (F64(count) * 255.0 / 256.0).round().to_int() else panic("a count is finite")
+}
+
+pub fn rows_of(line: Line) -> List<List<u8>> {
+  var rows = List<List<u8>>()
+  line.draw((_, row) => rows.push(copy row))
+  rows
 }

@@ -1,0 +1,74 @@
+import ./font { Entry, Exit, Form }
+import ./plain { rectangle, rows_of }
+
+// Shows a picture whose pixels are all either solid or blank.
+fn sketch(line: Line) -> List<Text> {
+  rows_of(line).map(
+    row => row
+      .map(pixel => match pixel {
+        0 => Text(".")
+        255 => Text("#")
+        else => Text("?")
+      })
+      .join("")
+  )
+}
+
+const tall = 0
+const rising = 1
+const ending = 2
+const space = 3
+const hooked = 4
+
+// A font unit is one pixel.
+fn blocks() -> Font {
+  stub = rectangle(0, 0, 2, 1)
+  forms = [
+    Form { outline: stub + rectangle(1, 0, 2, 3), width: 3, exit: Exit { x: 0, y: 0 } },
+    Form {
+      outline: stub + rectangle(1, 1, 3, 2),
+      width: 3,
+      entry: Entry { x: 3, y: 1 },
+      exit: Exit { x: 0, y: 0 },
+    },
+    Form { outline: stub + rectangle(0, -1, 1, 0), width: 2, entry: Entry { x: 2, y: 0 } },
+    Form { width: 2 },
+    Form { outline: rectangle(-1, 0, 3, 1), width: 1 },
+  ]
+
+  Font.new(forms, 1, 1)
+}
+
+test "the first letter is on the right, and the others follow it leftward" {
+  expect sketch(Chain.new(blocks(), [tall, ending, space, tall]).line()) == [
+    ".#......#.",
+    ".#......#.",
+    "##...####.",
+    ".....#....",
+  ]
+}
+
+test "a word whose joins slope ends on the baseline" {
+  line = Chain.new(blocks(), [tall, rising, ending]).line()
+  expect line.baseline == 4
+  expect sketch(line) == ["......#.", "......#.", "...####.", "####....", "#......."]
+}
+
+test "letters with no join between them stand side by side" {
+  expect sketch(Chain.new(blocks(), [ending, tall]).line()) == [".#...", ".#...", "##.##", "...#."]
+}
+
+test "ink that hangs over either end is kept" {
+  expect sketch(Chain.new(blocks(), [hooked]).line()) == ["####"]
+}
+
+test "a line may be empty or blank" {
+  expect Chain.new(blocks(), []).line().width == 0
+  line = Chain.new(blocks(), [space, space]).line()
+  expect line.width == 4 and line.height == 0
+}
+
+test "a form that the font doesn't have is refused" {
+  form = each(-1, 5)
+  expect Chain.new(blocks(), [tall, form]) fails UnknownForm { position: 1, form }
+}
