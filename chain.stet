@@ -63,6 +63,11 @@ fn chain_origins(glyphs: [Glyph]) -> List<Spot> {
 
   var xs = List<Int>(), x = 0
   for i, glyph in glyphs {
+    invariant xs.size == i and (i == 0 or x == xs[i - 1])
+    invariant every j in 1..i {
+      xs[j] - xs[j - 1] == (join_offset(glyphs[j - 1], glyphs[j])?.x else -glyphs[j].width)
+    }
+
     x += if i > 0 and join_offset(glyphs[i - 1], glyph) is some(offset) {
       offset.x
     } else {
@@ -75,6 +80,12 @@ fn chain_origins(glyphs: [Glyph]) -> List<Spot> {
   // Where the joins slope, it's the last of the joined letters that sits on the baseline.
   var ys = List.filled(glyphs.size, 0)
   for i in reverse 1..glyphs.size {
+    invariant ys.size == glyphs.size and every j in 0..i - 1 { ys[j] == 0 }
+    invariant every j in max(i, 1)..glyphs.size {
+      ys[j - 1]
+        == if join_offset(glyphs[j - 1], glyphs[j]) is some(offset) { ys[j] - offset.y } else { 0 }
+    }
+
     if join_offset(glyphs[i - 1], glyphs[i]) is some(offset) { ys[i - 1] = ys[i] - offset.y }
   }
 
