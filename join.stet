@@ -1,0 +1,59 @@
+// Finds where two joined letters touch, which is where their join is pulled apart to lengthen it.
+//
+// The gap is filled on just the fine rows where the letters touch. So the added stroke has the
+// join's own thickness, whether the letters overlap or meet along an upright, a slant or a curve.
+
+import ./outline { Spot }
+import ./shape { Shape }
+
+// Its origin is in ticks from the right end of the baseline.
+pub data Letter { shape: Frozen<Shape>, origin: Spot }
+
+// A way across a stroke. For each fine row from `top` down, it has a column that both letters' ink
+// reaches: one that's in the ink, or just past its end.
+pub data Cut { top: Int, columns: List<Int> } where columns.size > 0
+
+// Returns the cut through the stroke at the spot where two letters join. It's none if they share no
+// fine row there, as when they only touch at a corner.
+pub fn find_cut(first: Letter, second: Letter, spot: Spot) -> Cut? {
+  scale = first.shape.scale
+  (column, row) = (scale.first_cell(spot.x), scale.first_cell(spot.y))
+
+  // The spot may be on the stroke's outline, and a flattened curve can miss it by half a cell.
+  for start in [row, row - 1, row + 1, row - 2] {
+    middle = touching_column(first, second, start, column) else continue
+    above = follow(first, second, start, middle, -1)
+    below = follow(first, second, start, middle, 1)
+    return Cut { top: start - above.size, columns: above.reversed() + [middle] + below }
+  }
+
+  none
+}
+
+// Returns a column for each row above or below this one, for as long as the letters go on touching.
+fn follow(first: Letter, second: Letter, row: Int, column: Int, direction: Int) -> List<Int> {
+  var columns = List<Int>()
+  loop {
+    next_row = row + direction * (columns.size + 1)
+    near = columns.last() else column
+    columns.push(touching_column(first, second, next_row, near) else return columns)
+  }
+}
+
+// Returns the nearest column at which the letters touch on a row. Ink that doesn't pass `near` is
+// some other part of them, such as a tail that grazes a dot, and is left out.
+fn touching_column(first: Letter, second: Letter, row: Int, near: Int) -> Int? {
+  var best: Int? = none
+  others = second.shape.spans(second.origin, row)
+  for a in first.shape.spans(first.origin, row) {
+    for b in others {
+      (from, to) = (max(a.start, b.start), min(a.end, b.end))
+      if from > to or near < min(a.start, b.start) or near > max(a.end, b.end) { continue }
+      column = near.clamp(from, to)
+      if best is some(other) and (other - near).abs() <= (column - near).abs() { continue }
+      best = column
+    }
+  }
+
+  best
+}
