@@ -1,9 +1,10 @@
-// Chains forms from right to left.
+// Chains forms from right to left, and fills out a line by lengthening its joins.
 
-import ./font { Font, Glyph }
-import ./line { Line, Piece, letter_piece, new_line }
-import ./outline { Scale, Spot }
-import ./shape { Shape }
+import ./font { Font, Glyph, Stretch }
+import ./join { Cut, Letter, find_cut }
+import ./line { Line, Piece, bar_piece, letter_piece, new_line }
+import ./outline { Scale, Spot, grid }
+import ./share { Cells, Room, max_cells, share }
 
 // The letter at this position in a line names a form that the font doesn't have.
 pub data UnknownForm { position: Size, form: Int }
@@ -18,12 +19,24 @@ UnknownForm is Shown {
 pub type Chain {
   scale: Scale,
   letters: List<Letter>,
+  // For each letter, its join to the next one, if they're joined.
+  joins: List<Join?>,
   // The width in cells, of which a pixel has 16. It takes in any ink that hangs over either end.
   pub readonly fine_width: Size,
 }
 
-// Its origin is in ticks from the right end of the baseline.
-data Letter { shape: Frozen<Shape>, origin: Spot }
+data Join { spot: Spot, stretch: Stretch? }
+
+// A line's width in pixels.
+pub type Width = Int where 0 <= it <= max_cells / grid
+
+// A justified line, and by how many cells it misses the requested width. A pixel has 16.
+pub type Fit =
+  | exact(Line)
+  // Every permitted join is at its limit, and the line is still too narrow.
+  | short(Line, Size)
+  // The line is too wide with nothing lengthened.
+  | over(Line, Size)
 
 // Places forms, which are given in reading order, from right to left.
 pub fn Chain.new(font: Font, forms: [Int]) -> Chain fails UnknownForm {
@@ -44,7 +57,8 @@ pub fn Chain.new(font: Font, forms: [Int]) -> Chain fails UnknownForm {
   overhang = scale.first_cell(right)
   for edit origin in origins { origin.x -= overhang * scale.cell() }
   letters = List.filled_by(glyphs.size, i => Letter { shape: glyphs[i].shape, origin: origins[i] })
-  Chain { scale, letters, fine_width: overhang - scale.first_cell(left) }
+  joins = List.filled_by(glyphs.size, i => join_after(glyphs, i, origins[i]))
+  Chain { scale, letters, joins, fine_width: overhang - scale.first_cell(left) }
 }
 
 // Returns where each glyph's origin goes, if the first one's right side is at x = 0.
@@ -98,7 +112,86 @@ fn join_offset(first: Glyph, second: Glyph) -> Spot? {
   Spot { x: exit.x - entry.x, y: exit.y - entry.y }
 }
 
+fn join_after(glyphs: [Glyph], position: Size, origin: Spot) -> Join? {
+  exit = try glyphs[position].exit
+  if glyphs.get(position + 1)?.entry is none { return none }
+  spot = Spot { x: origin.x + exit.x, y: origin.y + exit.y }
+  Join { spot, stretch: glyphs[position].stretch }
+}
+
 // Returns the line at its natural width.
 pub fn Chain.line(self) -> Line {
-  new_line(@letters.filter_map(letter => letter_piece(letter.shape, letter.origin)), @fine_width)
+  new_line(@letters.filter_map(letter => letter_piece(letter, 0)), @fine_width)
+}
+
+// Lengthens the permitted joins until the line is `width` pixels wide, or they reach their limits.
+pub fn Chain.justify(self, width: Width) -> Fit {
+  claim match result {
+    :exact(line) => line.width == width and line.fine_width == 16 * width
+    :short(line, cells) => cells > 0 and line.fine_width + cells == 16 * width
+    :over(line, cells) => cells > 0 and line.fine_width - cells == 16 * width
+  }
+
+  claim (result is :over(_, _)) == (@fine_width > 16 * width)
+
+  spare = width * grid - @fine_width
+  if spare < 0 { return :over(@line(), -spare) }
+  cuts = List.filled_by(@joins.size, position => @permitted_cut(position))
+  lengths = @lengths(cuts, spare)
+  line = @lengthened(cuts, lengths)
+  shortfall = width * grid - line.fine_width
+  if shortfall == 0 { :exact(line) } else { :short(line, shortfall) }
+}
+
+fn Chain.permitted_cut(self, position: Size) -> Cut? {
+  join = try @joins[position]
+  if join.stretch is none { return none }
+  find_cut(@letters[position], @letters[position + 1], join.spot)
+}
+
+// Returns how many cells to add after each letter. A join with no cut has no stroke to draw out, so
+// lengthening it would only part its letters.
+fn Chain.lengths(self, cuts: [Cut?], spare: Cells) -> List<Int> {
+  claim result.size == @joins.size and result.sum() <= spare
+
+  // Only a permitted join is lengthened, and by no more than its limit in font units.
+  claim every i, cells in result {
+    cells == 0
+      or (cells > 0
+        and @joins[i]?.stretch is some(stretch)
+        and if stretch.limit is some(units) {
+          cells * @scale.units_per_em <= Int(units) * @scale.pixels_per_em * 16
+        })
+  }
+
+  rooms = List.filled_by(@joins.size, i => {
+    if cuts[i] is not none and @joins[i]?.stretch is some(stretch) {
+      Room { rank: stretch.rank, limit: limit_in_cells(stretch, @scale) }
+    } else {
+      Room { rank: 0, limit: 0 }
+    }
+  })
+
+  share(rooms, spare)
+}
+
+fn limit_in_cells(stretch: Stretch, scale: Scale) -> Cells {
+  units = stretch.limit else return max_cells
+  min(scale.ticks(units) / scale.cell(), max_cells)
+}
+
+// Letters move by whole cells, so each keeps the very cells that its cuts were found from.
+fn Chain.lengthened(self, cuts: [Cut?], lengths: [Int]) -> Line {
+  require lengths.size == @letters.size
+  claim result.fine_width == @fine_width + lengths.sum()
+  claim result.width == result.fine_width.ceil_div(16)
+
+  var pieces = List<Piece>(), shift = 0
+  for i, length in lengths {
+    if letter_piece(@letters[i], shift) is some(piece) { pieces.push(piece) }
+    if length > 0 and cuts[i] is some(cut) { pieces.push(bar_piece(cut, shift, length)) }
+    shift += length
+  }
+
+  new_line(pieces, @fine_width + shift)
 }

@@ -20,16 +20,18 @@ const ending = 2
 const space = 3
 const hooked = 4
 
+fn exit(rank: u16, limit: u32?) -> Exit { Exit { x: 0, y: 0, stretch: Stretch { rank, limit } } }
+
 // A font unit is one pixel.
 fn blocks() -> Font {
   stub = rectangle(0, 0, 2, 1)
   forms = [
-    Form { outline: stub + rectangle(1, 0, 2, 3), width: 3, exit: Exit { x: 0, y: 0 } },
+    Form { outline: stub + rectangle(1, 0, 2, 3), width: 3, exit: exit(2, 3) },
     Form {
       outline: stub + rectangle(1, 1, 3, 2),
       width: 3,
       entry: Entry { x: 3, y: 1 },
-      exit: Exit { x: 0, y: 0 },
+      exit: exit(1, 2),
     },
     Form { outline: stub + rectangle(0, -1, 1, 0), width: 2, entry: Entry { x: 2, y: 0 } },
     Form { width: 2 },
@@ -71,4 +73,41 @@ test "a line may be empty or blank" {
 test "a form that the font doesn't have is refused" {
   form = each(-1, 5)
   expect Chain.new(blocks(), [tall, form]) fails UnknownForm { position: 1, form }
+}
+
+// Shows the two rows of a justified line that its joins are on, and how well it fits.
+fn justified(chain: Chain, width: Width) -> Text {
+  (line, verdict) = match chain.justify(width) {
+    :exact(line) => (line, Text("exact"))
+    :short(line, cells) => (line, "short by {cells}")
+    :over(line, cells) => (line, "over by {cells}")
+  }
+
+  "{sketch(line)[line.baseline - 2..line.baseline].join(" ")} {verdict}"
+}
+
+test "the preferred join is lengthened first, then the next, and then the rest is reported" {
+  chain = Chain.new(blocks(), [tall, rising, ending])
+  expect justified(chain, 7) == "...####. ####.... over by 16"
+  expect justified(chain, 8) == "...####. ####.... exact"
+  expect justified(chain, 10) == ".....####. ######.... exact"
+  expect justified(chain, 11) == ".....#####. ######..... exact"
+  expect justified(chain, 13) == ".....#######. ######....... exact"
+  expect justified(chain, 15) == ".....#######. ######....... short by 32"
+}
+
+test "a space isn't widened, and nor is an exit that joins nothing" {
+  chain = Chain.new(blocks(), [tall, space, ending, tall])
+  expect justified(chain, 11) == ".#......#. ##.##..##. short by 16"
+}
+
+test "an empty line falls short by its whole width" {
+  expect Chain.new(blocks(), []).justify(3) is :short(_, 48)
+  expect Chain.new(blocks(), []).justify(0) is :exact(_)
+}
+
+test "letters that only touch at a corner aren't pulled apart" {
+  above = Form { outline: rectangle(0, 0, 1, 2), width: 1, exit: exit(0, none) }
+  below = Form { outline: rectangle(0, -1, 1, 0), width: 1, entry: Entry { x: 1, y: 0 } }
+  expect Chain.new(Font.new([above, below], 1, 1), [0, 1]).justify(3) is :short(_, 16)
 }

@@ -25,6 +25,8 @@ pub type Font = font.Font
 pub type BadForm = font.BadForm
 
 pub type Chain = chain.Chain
+pub type Width = chain.Width
+pub type Fit = chain.Fit
 pub type UnknownForm = chain.UnknownForm
 
 pub type Line = line.Line

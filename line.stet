@@ -3,26 +3,43 @@
 // Pieces are placed from the right end of the baseline, so their columns are negative, and so are
 // the rows above the baseline. Callers see pixels, counted from the picture's top left corner.
 
+import ./join { Cut, Letter }
 import ./outline { Spot, grid }
-import ./shape { Bounds, Shape, around }
+import ./shape { Bounds, around }
 import ./tile { Tile, tile_cells, tile_pixels }
 
 // Something to draw, and the cells that it may ink.
 pub data Piece { bounds: Bounds, ink: Ink }
 
-pub data Ink { shape: Frozen<Shape>, origin: Spot }
+// A bar runs leftward from a cut, for a number of cells.
+pub type Ink = letter(Letter) | bar(Cut, Int)
 
-// Returns a shape with its origin at a spot, or none if it has no ink.
-pub fn letter_piece(shape: Frozen<Shape>, origin: Spot) -> Piece? {
-  ticks = try shape.bounds
+// Returns a letter that's moved left by `shift` cells, or none if it has no ink.
+pub fn letter_piece(letter: Letter, shift: Int) -> Piece? {
+  ticks = try letter.shape.bounds
+  scale = letter.shape.scale
+  origin = Spot { x: letter.origin.x - shift * scale.cell(), y: letter.origin.y }
   bounds = Bounds {
-    left: shape.scale.first_cell(origin.x + ticks.left),
-    top: shape.scale.first_cell(origin.y + ticks.top),
-    right: shape.scale.first_cell(origin.x + ticks.right),
-    bottom: shape.scale.first_cell(origin.y + ticks.bottom),
+    left: scale.first_cell(origin.x + ticks.left),
+    top: scale.first_cell(origin.y + ticks.top),
+    right: scale.first_cell(origin.x + ticks.right),
+    bottom: scale.first_cell(origin.y + ticks.bottom),
   }
 
-  Piece { bounds, ink: Ink { shape, origin } }
+  Piece { bounds, ink: :letter(Letter { shape: letter.shape, origin }) }
+}
+
+// Returns the bar that lengthens a join by `length` cells, once its cut is moved left by `shift`.
+pub fn bar_piece(cut: Cut, shift: Int, length: Int) -> Piece {
+  columns = cut.columns.map(column => column - shift)
+  bounds = Bounds {
+    left: (columns.min() else never) - length,
+    top: cut.top,
+    right: columns.max() else never,
+    bottom: cut.top + columns.size,
+  }
+
+  Piece { bounds, ink: :bar(Cut { top: cut.top, columns }, length) }
 }
 
 // A line of letters that's ready to draw. Its picture is `width` by `height` pixels, and holds all
@@ -48,7 +65,9 @@ pub fn new_line(take pieces: List<Piece>, fine_width: Size) -> Line {
   var reaches = List<Int>(), max_crossings = 0
   for piece in pieces {
     reaches.push(max(piece.bounds.right, reaches.last() else piece.bounds.right))
-    max_crossings = max(max_crossings, piece.ink.shape.max_crossings)
+    if piece.ink is :letter(letter) {
+      max_crossings = max(max_crossings, letter.shape.max_crossings)
+    }
   }
 
   ink = around(pieces.map(piece => piece.bounds))
@@ -99,10 +118,25 @@ fn Line.draw_tile(self, left: Int, top: Int, edit tile: Tile, edit pixels: [u8])
     if bounds.left >= left + tile_cells { break }
     if bounds.right <= left or bounds.bottom <= top or bounds.top >= top + grid { continue }
     is_blank = false
-    Ink { shape, origin } = piece.ink
-    cell = shape.scale.cell()
-    tile.add_shape(shape, Spot { x: origin.x - left * cell, y: origin.y - top * cell })
+    match piece.ink {
+      :letter(Letter { shape, origin }) => {
+        cell = shape.scale.cell()
+        tile.add_shape(shape, Spot { x: origin.x - left * cell, y: origin.y - top * cell })
+      }
+      :bar(cut, length) => add_bar(edit tile, cut, length, left, top)
+    }
   }
 
   if not is_blank { tile.smooth(edit pixels) }
+}
+
+fn add_bar(edit tile: Tile, cut: Cut, length: Int, left: Int, top: Int) {
+  var starts = [i32(0); grid], ends = [i32(0); grid]
+  for k in 0..grid {
+    column = cut.columns.get(top + k - cut.top) else continue
+    starts[k] = i32((column - length - left).clamp(0, tile_cells))
+    ends[k] = i32((column - left).clamp(0, tile_cells))
+  }
+
+  tile.add_spans(starts, ends)
 }

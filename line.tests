@@ -1,12 +1,14 @@
 import ./outline { Scale, flatten }
 import ./plain { rectangle, rows_of }
+import ./shape { Shape }
 
 // A font unit is one cell.
 const cell_units = Scale { units_per_em: 16, pixels_per_em: 1 }
 
 fn block(left: Int, bottom: Int, right: Int, top: Int) -> Piece {
   shape = Shape.new(flatten(rectangle(left, bottom, right, top), cell_units), cell_units)
-  letter_piece(Frozen.of(shape), Spot { x: 0, y: 0 }) else panic("a block has ink")
+  letter = Letter { shape: Frozen.of(shape), origin: Spot { x: 0, y: 0 } }
+  letter_piece(letter, 0) else panic("a block has ink")
 }
 
 test "the picture holds the ink above and below the baseline" {
@@ -23,6 +25,12 @@ test "a line with no ink has no rows" {
 test "a long piece is drawn in each tile, past short ones that start later" {
   line = new_line([block(-6000, 0, -5990, 8), block(-6400, 0, 0, 8), block(-900, 0, -5, 8)], 6400)
   expect rows_of(line) == [List.filled(400, u8(128))]
+}
+
+test "a bar runs left from its cut, through as many tiles as it takes" {
+  cut = Cut { top: -4, columns: List.filled(12, -8) }
+  line = new_line([bar_piece(cut, 8, 6384)], 6400)
+  expect rows_of(line) == [List.filled(399, u8(64)) + [0], List.filled(399, u8(128)) + [0]]
 }
 
 test "any window on a row shows that part of the picture" (x: Int, y: Int, size: u8) {

@@ -37,6 +37,11 @@ pub fn Tile.new(max_crossings: Size) -> Tile {
 
 pub fn Tile.byte_count(self) -> Int { (tile_words + @crossings.size) * grid * 4 }
 
+// Inks one span on each fine row.
+pub simd fn Tile.add_spans(edit self, starts: Columns, ends: Columns) {
+  ink_spans(edit @words, starts, ends)
+}
+
 // Inks the cells that are inside a shape. Its origin is in ticks from the tile's top left corner.
 pub simd fn Tile.add_shape(edit self, shape: Shape, origin: Spot) {
   require shape.max_crossings <= @crossings.size
