@@ -15,6 +15,13 @@ UnknownForm is Shown {
   }
 }
 
+// The letter at this position in a line doesn't join the next one.
+pub data NoJoin { position: Int }
+
+NoJoin is Shown {
+  fn text(self) -> Text { "letter {@position} isn't joined to the next one" }
+}
+
 // The letters of one line, placed with no join lengthened.
 pub type Chain {
   scale: Scale,
@@ -117,6 +124,14 @@ fn join_after(glyphs: [Glyph], position: Size, origin: Spot) -> Join? {
   if glyphs.get(position + 1)?.entry is none { return none }
   spot = Spot { x: origin.x + exit.x, y: origin.y + exit.y }
   Join { spot, stretch: glyphs[position].stretch }
+}
+
+// Replaces what its form says about lengthening the join after one letter. With none, it's
+// forbidden.
+pub fn Chain.set_stretch(edit self, position: Int, stretch: Stretch?) fails NoJoin {
+  edit slot = @joins.get(position) else fail NoJoin { position }
+  edit join = slot else fail NoJoin { position }
+  join.stretch = stretch
 }
 
 // Returns the line at its natural width.

@@ -111,3 +111,17 @@ test "letters that only touch at a corner aren't pulled apart" {
   below = Form { outline: rectangle(0, -1, 1, 0), width: 1, entry: Entry { x: 1, y: 0 } }
   expect Chain.new(Font.new([above, below], 1, 1), [0, 1]).justify(3) is :short(_, 16)
 }
+
+test "one join can be forbidden, or preferred" {
+  var chain = Chain.new(blocks(), [tall, rising, ending])
+  chain.set_stretch(0, Stretch { rank: 0 })
+  expect justified(chain, 13) == "...#########. ####......... exact"
+  chain.set_stretch(0, none)
+  expect justified(chain, 13) == ".....####. ######.... short by 48"
+}
+
+test "a stretch is refused where there's no join" {
+  var chain = Chain.new(blocks(), [tall, space, tall, ending])
+  position = each(-1, 0, 1, 3, 4)
+  expect chain.set_stretch(position, Stretch { rank: 0 }) fails NoJoin { position }
+}

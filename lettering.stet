@@ -28,6 +28,7 @@ pub type Chain = chain.Chain
 pub type Width = chain.Width
 pub type Fit = chain.Fit
 pub type UnknownForm = chain.UnknownForm
+pub type NoJoin = chain.NoJoin
 
 pub type Line = line.Line
 pub type Painter = line.Painter
