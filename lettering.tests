@@ -1,0 +1,215 @@
+// Tests of whole lines, from forms to pixels.
+
+import ./outline { Scale, Side, Spot, flatten }
+import ./plain { Scribble, is_inked, level, rectangle, rows_of, scribble_steps }
+
+fn line_of(fit: Fit) -> Line {
+  match fit {
+    :exact(line) | :short(line, _) | :over(line, _) => line
+  }
+}
+
+type Upto3 = Int where 0 <= it <= 3
+type Upto40 = Int where 0 <= it <= 40
+type Lean = Int where -30 <= it <= 30
+
+// How the two ends of a stroke are shaped where they meet.
+data Seam { lean: Lean, bulge: Lean, overlap: Upto3 }
+
+// A piece of a level stroke. It's drawn at any height in its own form, and either way round.
+data Segment { length: Upto40, lift: Lean, is_reversed: Bool, left: Seam }
+
+type Segments = List<Segment> where 2 <= it.size <= 4
+
+const square = Seam { lean: 0, bulge: 0, overlap: 0 }
+
+// Each seam is one curve that starts at the join point, on the bottom of the stroke.
+fn stroke_forms(segments: Segments, thickness: Int) -> List<Form> {
+  List.filled_by(segments.size, i => {
+    Segment { length, lift, is_reversed, .. } = segments[i]
+    is_last = i == segments.size - 1
+    left = if is_last { square } else { segments[i].left }
+    right = if i == 0 { square } else { segments[i - 1].left }
+    (width, low) = (length + 70, if is_last { 0 } else { Int(lift) })
+    (middle, high, end) = (low + thickness / 2, low + thickness, width + right.overlap)
+    outline: List<Step> = if is_reversed {
+      [
+        :move(0, low),
+        :quad(left.bulge, middle, left.lean, high),
+        :line(end + right.lean, high),
+        :quad(end + right.bulge, middle, end, low),
+      ]
+    } else {
+      [
+        :move(end, low),
+        :quad(end + right.bulge, middle, end + right.lean, high),
+        :line(left.lean, high),
+        :quad(left.bulge, middle, 0, low),
+      ]
+    }
+
+    exit = Exit { x: 0, y: low, stretch: Stretch { rank: 0 } }
+    Form { outline, width: u16(width), entry: Entry { x: width, y: low }, exit }
+  })
+}
+
+test "a stroke in pieces looks like one that was drawn whole" (
+  segments: Segments,
+  thickness: Upto40,
+  size: Upto40,
+  odd: Upto40,
+  spare: u8,
+) {
+  (units_per_em, pixels_per_em) = (100 + odd, 5 + size)
+  font = Font.new(stroke_forms(segments, thickness + 4), units_per_em, pixels_per_em)
+  chain = Chain.new(font, List.filled_by(segments.size, i => i))
+  natural = chain.line()
+  fit = chain.justify(natural.width + spare)
+  expect fit is :exact(_) and line_of(fit).width == natural.width + spare
+
+  whole = Form { outline: rectangle(0, 0, 200, thickness + 4), width: 200 }
+  solid = rows_of(Chain.new(Font.new([whole], units_per_em, pixels_per_em), [0]).line())
+  expect rows_of(line_of(fit)) == solid.map(row => List.filled(natural.width + spare, row[1]))
+
+  // A line that isn't justified may only cover part of its first pixel.
+  unjustified = rows_of(natural).map(row => copy row[1..])
+  expect unjustified == solid.map(row => List.filled(natural.width - 1, row[1]))
+}
+
+// A stroke on the baseline, 30 units long and 4 thick, and a scribble that stays clear above it.
+data Sample { scribble: Scribble, enters: Bool, exits: Bool, rank: Upto3?, limit: Upto40 }
+
+type Samples = List<Sample> where it.size <= 4
+
+fn sample_form(sample: Sample) -> Form {
+  raised = scribble_steps(sample.scribble).map(step => match step {
+    :move(x, y) => Step.move(x + 15, y + 18)
+    :line(x, y) => Step.line(x + 15, y + 18)
+    else => step
+  })
+
+  stretch = sample.rank.map(rank => Stretch { rank: u16(rank), limit: u32(sample.limit) })
+  Form {
+    outline: rectangle(0, 0, 30, 4) + raised,
+    width: 30,
+    entry: if sample.enters { Entry { x: 30, y: 2 } } else { none },
+    exit: if sample.exits { Exit { x: 0, y: 2, stretch } } else { none },
+  }
+}
+
+// Hands out spare cells one at a time, and returns how many go after each letter.
+fn plain_lengths(samples: Samples, spare: Int, scale: Scale) -> List<Int> {
+  var lengths = List.filled(samples.size, 0)
+  for _ in 0..spare {
+    open = List.filled_by(samples.size, i => i).filter(i => {
+      is_joined = samples[i].exits and samples.get(i + 1)?.enters == true
+      has_room =
+        (lengths[i] + 1) * scale.units_per_em <= samples[i].limit * scale.pixels_per_em * 16
+      is_joined and samples[i].rank is not none and has_room
+    })
+
+    if open.min_by(i => (samples[i].rank else 0, lengths[i], i)) is some(i) { lengths[i] += 1 }
+  }
+
+  lengths
+}
+
+type Columns = Int where 0 <= it <= 16
+
+test "a justified line agrees with the plain picture" (samples: Samples, width: Columns) {
+  set_time_limit(120s)
+  scale = Scale { units_per_em: 31, pixels_per_em: 2 }
+  forms = samples.map(sample => sample_form(sample))
+  chain = Chain.new(Font.new(forms, 31, 2), List.filled_by(forms.size, i => i))
+  natural = (2 * samples.size * 30 * 32 + 31) / 62
+  lengths = plain_lengths(samples, 16 * width - natural, scale)
+  miss = 16 * width - natural - lengths.sum()
+  fit = chain.justify(width)
+  match fit {
+    :exact(_) => expect miss == 0
+    :short(_, cells) => expect miss > 0 and cells == miss
+    :over(_, cells) => expect miss < 0 and cells == -miss
+  }
+
+  line = line_of(fit)
+  expect line.width == (natural + lengths.sum()).ceil_div(16)
+
+  // Each letter, and the stroke that follows it, in ticks from the picture's top left corner.
+  var pieces = List<(List<Side>, Spot)>(), x = line.width * 16 * 62
+  y = line.baseline * 16 * 62
+  for i, form in forms {
+    x -= 30 * 64
+    pieces.push((flatten(form.outline, scale), Spot { x, y }))
+    added = lengths[i] * 62
+    x -= added
+    uprights = [
+      Side { from: Spot { x: 0, y: 0 }, to: Spot { x: 0, y: -4 * 64 } },
+      Side { from: Spot { x: added, y: -4 * 64 }, to: Spot { x: added, y: 0 } },
+    ]
+
+    pieces.push((uprights, Spot { x, y }))
+  }
+
+  // The rows just outside the picture are compared too, in case any ink was cut off.
+  rows = rows_of(line)
+  for row in -1..=line.height {
+    for column in 0..line.width {
+      expect (rows.get(row)?.get(column) else 0) == level(column, row, (across, down) => {
+        pieces.any(((sides, origin)) => is_inked(sides, scale, origin, across, down))
+      })
+    }
+  }
+}
+
+type AnyForms = List<Form> where it.size <= 3
+
+test "any forms that are accepted can be justified and drawn" (
+  forms: AnyForms,
+  size: PixelsPerEm,
+  width: Width,
+  y: u16,
+) {
+  set_time_limit(120s)
+
+  // Few generated points are on the ink, so each form gets a stroke that runs between its points.
+  joined = forms.map(form => {
+    (entry, exit) = (form.entry else Entry { x: 0, y: 0 }, form.exit else Exit { x: 0, y: 0 })
+    stroke: List<Step> = [:move(entry.x, entry.y), :line(exit.x, exit.y), :line(exit.x, 99)]
+    Form { ..form, outline: form.outline + stroke }
+  })
+
+  chain = Chain.new(Font.new(joined, 16_384, size), List.filled_by(forms.size, i => i))
+  line = line_of(chain.justify(width))
+  expect line.fine_width <= max(chain.fine_width, 16 * width)
+  var painter = line.painter(), pixels = [u8(0); 200]
+  painter.draw_row(each(0, line.width - 200), Int(y) % (line.height + 1), edit pixels)
+}
+
+test "the longest edges at the largest scale are drawn exactly" {
+  (low, high) = (-32_768, 32_767)
+  upper: List<Step> = [:move(low, low), :line(high, high), :line(low, high)]
+  lower: List<Step> = [:move(low, low), :line(high, high), :line(high, low)]
+  forms = [
+    Form { outline: lower, width: 0, exit: Exit { x: 0, y: 0 } },
+    Form { outline: upper, width: 0, entry: Entry { x: 0, y: 0 } },
+  ]
+
+  line = Chain.new(Font.new(forms, 1, 1024), [0, 1]).line()
+  expect line.width == 65_535 * 1024 and line.height == line.width
+  var painter = line.painter(), pixels = [u8(0); 200]
+  y = each(100, line.height / 2, line.height - 101)
+  painter.draw_row(line.width - y - 100, y, edit pixels)
+  expect pixels.all(pixel => pixel == 255)
+}
+
+test "a line can be as wide as the widest width" {
+  stretch = Stretch { rank: 65_535 }
+  (entry, exit) = (Entry { x: 1, y: 0 }, Exit { x: 0, y: 0, stretch })
+  font = Font.new([Form { outline: rectangle(0, 0, 1, 1), width: 1, entry, exit }], 1, 1)
+  :exact(line) = Chain.new(font, [0, 0]).justify(1 << 31) else panic("there's no limit")
+  var painter = line.painter(), pixels = [u8(0); 3]
+  painter.draw_row(-1, 0, edit pixels)
+  expect pixels == [0, 255, 255]
+  painter.draw_row((1 << 31) - 2, 0, edit pixels)
+  expect pixels == [255, 255, 0]
+}
