@@ -24,6 +24,8 @@ const no_crossing: i32 = 2 * tile_cells + 1
 
 pub type Tile {
   words: [[u32; grid]; tile_words],
+  // A bit for each of the words that may have ink. Most of a heading is blank.
+  touched: u64 = 0,
   // Between shapes, this holds only no_crossing.
   crossings: List<[i32; grid]>,
 }
@@ -38,9 +40,7 @@ pub fn Tile.new(max_crossings: Size) -> Tile {
 pub fn Tile.byte_count(self) -> Int { (tile_words + @crossings.size) * grid * 4 }
 
 // Inks one span on each fine row.
-pub simd fn Tile.add_spans(edit self, starts: Columns, ends: Columns) {
-  ink_spans(edit @words, starts, ends)
-}
+pub simd fn Tile.add_spans(edit self, starts: Columns, ends: Columns) { @ink_spans(starts, ends) }
 
 // Inks the cells that are inside a shape. Its origin is in ticks from the tile's top left corner.
 pub simd fn Tile.add_shape(edit self, shape: Shape, origin: Spot) {
@@ -59,7 +59,7 @@ pub simd fn Tile.add_shape(edit self, shape: Shape, origin: Spot) {
       ends[k] = if winding[k] == 0 { crossing >> 1 } else { @crossings[i][k] >> 1 }
     }
 
-    ink_spans(edit @words, starts, ends)
+    @ink_spans(starts, ends)
   }
 
   @crossings[..count].fill([no_crossing; grid])
@@ -118,7 +118,7 @@ inline fn sort_lanes(edit rows: [[i32; grid]]) {
 }
 
 // Inks one span on each fine row. A span that ends where it starts is empty.
-inline fn ink_spans(edit words: [[u32; grid]; tile_words], starts: Columns, ends: Columns) {
+inline fn Tile.ink_spans(edit self, starts: Columns, ends: Columns) {
   var left: i32 = tile_cells, right: i32 = 0
   for k in 0..grid {
     left = min(left, if starts[k] < ends[k] { starts[k] } else { tile_cells })
@@ -127,8 +127,9 @@ inline fn ink_spans(edit words: [[u32; grid]; tile_words], starts: Columns, ends
 
   for word in left / word_cells..(right + word_cells - 1) / word_cells {
     first = i32(word * word_cells)
+    @touched |= u64(1) << word
     for k in 0..grid {
-      words[word][k] |= cells_from(starts[k] - first) & ~cells_from(ends[k] - first)
+      @words[word][k] |= cells_from(starts[k] - first) & ~cells_from(ends[k] - first)
     }
   }
 }
@@ -142,14 +143,25 @@ inline fn cells_from(column: i32) -> u32 {
 pub simd fn Tile.smooth(edit self, edit pixels: [u8]) {
   require pixels.size <= tile_pixels
 
-  for word in 0..(pixels.size + 1) / 2 {
-    var counts: u32 = 0
-    for k in 0..grid { counts +%= count_halves(@words[word][k]) }
-    pixels[2 * word] = coverage(counts & 0xffff)
-    if 2 * word + 1 < pixels.size { pixels[2 * word + 1] = coverage(counts >> 16) }
+  var counts = [u32(0); tile_words]
+  while @touched != 0 {
+    decreases @touched
+
+    word = @touched.trailing_zeros()
+    @touched &= @touched - 1
+    var count: u32 = 0
+    for k in 0..grid { count +%= count_halves(@words[word][k]) }
+    counts[word] = count
+    @words[word] = [0; grid]
   }
 
-  @words = [[u32(0); grid]; tile_words]
+  var levels = [u8(0); tile_pixels]
+  for word in 0..tile_words {
+    levels[2 * word] = coverage(counts[word] & 0xffff)
+    levels[2 * word + 1] = coverage(counts[word] >> 16)
+  }
+
+  pixels.copy_from(levels[..pixels.size])
 }
 
 // Replaces each half of a word with the number of its bits that are set.
