@@ -167,16 +167,24 @@ fn Chain.permitted_cut(self, position: Size) -> Cut? {
 // Returns how many cells to add after each letter. A join with no cut has no stroke to draw out, so
 // lengthening it would only part its letters.
 fn Chain.lengths(self, cuts: [Cut?], spare: Cells) -> List<Int> {
+  require cuts.size == @joins.size
   claim result.size == @joins.size and result.sum() <= spare
 
-  // Only a permitted join is lengthened, and by no more than its limit in font units.
+  // Only a permitted join is lengthened, and by no more than its limit.
   claim every i, cells in result {
     cells == 0
-      or (cells > 0
-        and @joins[i]?.stretch is some(stretch)
-        and if stretch.limit is some(units) {
-          cells * @scale.units_per_em <= Int(units) * @scale.pixels_per_em * 16
-        })
+      or (cells > 0 and @joins[i]?.stretch is some(stretch) and allows(stretch, cells, @scale))
+  }
+
+  // While a join could take another cell, no width is left over, and later ranks get nothing.
+  claim every i, cells in result {
+    if cuts[i] is not none
+        and @joins[i]?.stretch is some(open)
+        and allows(open, cells + 1, @scale) {
+      result.sum() == spare and every j, other in result {
+        if @joins[j]?.stretch is some(later) and later.rank > open.rank { other == 0 }
+      }
+    }
   }
 
   rooms = List.filled_by(@joins.size, i => {
@@ -188,6 +196,12 @@ fn Chain.lengths(self, cuts: [Cut?], spare: Cells) -> List<Int> {
   })
 
   share(rooms, spare)
+}
+
+// Whether a number of cells is within a join's limit, which is in font units.
+spec fn allows(stretch: Stretch, cells: Int, scale: Scale) -> Bool {
+  units = stretch.limit else return true
+  cells * scale.units_per_em <= Int(units) * scale.pixels_per_em * 16
 }
 
 fn limit_in_cells(stretch: Stretch, scale: Scale) -> Cells {

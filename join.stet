@@ -32,12 +32,15 @@ pub fn find_cut(first: Letter, second: Letter, spot: Spot) -> Cut? {
 
 // Returns a column for each row above or below this one, for as long as the letters go on touching.
 fn follow(first: Letter, second: Letter, row: Int, column: Int, direction: Int) -> List<Int> {
+  bounds = first.shape.bounds else panic("a letter that touches another has ink")
+  height = (bounds.bottom - bounds.top).ceil_div(first.shape.scale.cell())
   var columns = List<Int>()
-  loop {
-    next_row = row + direction * (columns.size + 1)
+  for distance in 1..height {
     near = columns.last() else column
-    columns.push(touching_column(first, second, next_row, near) else return columns)
+    columns.push(touching_column(first, second, row + direction * distance, near) else break)
   }
+
+  columns
 }
 
 // Returns the nearest column at which the letters touch on a row. Ink that doesn't pass `near` is
