@@ -12,3 +12,18 @@
 4. A justified line has exactly the width that I asked for, or I'm told by how much it misses.
 5. Each letter's entry point lands on the exit point of the letter to its right, and no ink is cut off.
 6. Drawing a line takes only a few rows of scratch memory, however tall the line is.
+
+## Other rules that a user would notice
+- A line's natural width runs from its first form's right side to its last form's left side, and is widened to take in ink that hangs over. It's rounded to the nearest cell.
+- That overhang is measured before lengthening. If it came from a letter in the middle, a justified line can have a blank margin there.
+- A line that isn't a whole number of pixels wide is flush with the right side of its picture.
+- A picture is only as tall as its ink and the baseline need, so lines are aligned by `baseline`. A blank line has no rows.
+- Where joins slope, the last of the joined letters sits on the baseline.
+- An exit with no entry after it, or an entry with no exit before it, isn't an error. The letters stand side by side, and nothing is lengthened between them.
+- Spaces are never widened, and letters are never squeezed.
+- Joins grow by whole cells. A limit is rounded down to one, and the odd cells of a rank go to its earliest joins.
+- A permitted join whose letters share no row of cells, as when they only touch at a corner, isn't lengthened. What it would have taken goes to other joins, or to the shortfall.
+- A vowel mark has to be part of its letter's form. A form of its own would break the join.
+- An outline that doesn't begin with a `move` begins at (0, 0).
+- Coverage is linear, with no gamma.
+- Coordinates are 16-bit and the size is at most 1024 pixels to the em, so that the exact arithmetic fits in 64 bits. A justified line is at most 2^31 pixels wide.
