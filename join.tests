@@ -39,3 +39,11 @@ test "other places where the letters touch aren't part of the cut" {
 test "letters that only touch at a corner have no cut" {
   expect cut_between(rectangle(0, 0, 9, 3), rectangle(-9, -3, 0, 0), 0, 0) is none
 }
+
+test "a point that a flattened curve has left just outside the stroke still finds it" {
+  (first, second) = (letter(rectangle(0, 0, 9, 3)), letter(rectangle(-9, 0, 0, 3)))
+
+  // A cell is 32 ticks, so the stroke runs from -96 down to 0.
+  spot = Spot { x: 0, y: each(-113, 17) }
+  expect find_cut(first, second, spot) == Cut { top: -3, columns: [0, 0, 0] }
+}

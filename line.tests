@@ -58,3 +58,9 @@ test "drawing stops at the first row that fails" {
   line = new_line([block(-16, 0, 0, 99)], 16)
   expect line.draw((y, _) => if y >= 2 { fail Stopped { y } }) fails Stopped { y: 2 }
 }
+
+test "a piece is drawn if it has just one cell, in any corner of a tile" {
+  (x, y) = (each(-4096, -2049, -2048, -1), each(0, 15))
+  rows = rows_of(new_line([block(x, y, x + 1, y + 1)], 4096))
+  expect rows == [List.filled_by(256, i => u8(i == (x + 4096) / 16))]
+}

@@ -1,5 +1,3 @@
-import arrays
-
 const small = Scale { units_per_em: 1000, pixels_per_em: 40 }
 
 type Near = Int where -2000 <= it <= 2000
@@ -16,7 +14,7 @@ test "a cell belongs to the ink that starts at or before its center" {
 }
 
 test "a curve has the same sides when it's moved and reversed" (p: [Near; 8], shift: Near) {
-  q = arrays.map(p, n => n + shift)
+  q = p.map(n => n + shift)
   there = flatten([:move(p[0], p[1]), :cubic(p[2], p[3], p[4], p[5], p[6], p[7])], small)
   back = flatten([:move(q[6], q[7]), :cubic(q[4], q[5], q[2], q[3], q[0], q[1])], small)
   by_ticks = small.ticks(shift)
