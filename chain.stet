@@ -102,6 +102,8 @@ fn chain_origins(glyphs: [Glyph]) -> List<Spot> {
   var ys = List.filled(glyphs.size, 0)
   for i in reverse 1..glyphs.size {
     invariant ys.size == glyphs.size and every j in 0..i - 1 { ys[j] == 0 }
+
+    // Each letter that is done stands level with its join, or else on the baseline.
     invariant every j in max(i, 1)..glyphs.size {
       ys[j - 1]
         == if join_offset(glyphs[j - 1], glyphs[j]) is some(offset) { ys[j] - offset.y } else { 0 }

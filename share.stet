@@ -67,6 +67,8 @@ fn highest_level(rooms: [Room], spare: Cells) -> Level {
   var low = 0, high = top_level
   while high - low > 1 {
     invariant 0 <= low < high <= top_level and exact_volume(rooms, low) <= spare
+
+    // The answer is always below high, since that much would take more than is spare.
     invariant high == top_level or spare < exact_volume(rooms, high)
     decreases high - low
 
