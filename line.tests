@@ -1,3 +1,4 @@
+import sim
 import ./outline { Scale, flatten }
 import ./plain { rectangle, rows_of }
 import ./shape { Shape }
@@ -50,6 +51,19 @@ test "a larger line needs no more scratch memory" {
   small = new_line([block(-16, 0, 0, 16)], 16)
   large = new_line(List.filled_by(100, i => block(-300 * (i + 1), 0, -300 * i, 9000)), 30_000)
   expect small.painter().scratch_bytes() == 4224 and large.painter().scratch_bytes() == 4224
+}
+
+test "drawing asks for one row and a painter's scratch memory, however tall the line is" {
+  (width, height) = (each(1, 300), each(1, 2, 200))
+  bar = bar_piece(Cut { top: -16 * height, columns: List.filled(16 * height, -8) }, 0, 8)
+  line = new_line([block(-16 * width, 0, 0, 16 * height), bar], 16 * width)
+  var solid = 0
+  bytes =
+    sim.bytes_allocated(() => line.draw((_, row) => { solid += row.count(ink => ink == 255) }))
+  expect solid == width * height
+
+  // A row of a block crosses two edges. The rest of a tile isn't on the heap.
+  expect bytes <= width + 2 * 64
 }
 
 data Stopped { y: Int }
