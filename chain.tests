@@ -64,6 +64,13 @@ test "ink that hangs over either end is kept" {
   expect sketch(Chain.new(blocks(), [hooked]).line()) == ["####"]
 }
 
+test "ink that hangs over from a letter in the middle is kept" {
+  swash = Form { outline: rectangle(-4, 0, 6, 1), width: 1 }
+  dot = Form { outline: rectangle(0, 1, 1, 2), width: 1 }
+  chain = Chain.new(Font.new([dot, swash], 1, 1), [0, 1, 0])
+  expect sketch(chain.line()) == ["...#.#....", "##########"]
+}
+
 test "a line may be empty or blank" {
   expect Chain.new(blocks(), []).line().width == 0
   line = Chain.new(blocks(), [space, space]).line()

@@ -1,7 +1,7 @@
 // Tests of whole lines, from forms to pixels.
 
 import ./outline { Scale, Side, Spot, flatten }
-import ./plain { Scribble, is_inked, level, rectangle, rows_of, scribble_steps }
+import ./plain { Scribble, Small, is_inked, level, rectangle, rows_of, scribble_steps }
 
 fn line_of(fit: Fit) -> Line {
   match fit {
@@ -156,6 +156,87 @@ test "a justified line agrees with the plain picture" (samples: Samples, width: 
     for column in 0..line.width {
       expect (rows.get(row)?.get(column) else 0) == level(column, row, (across, down) => {
         pieces.any(((sides, origin)) => is_inked(sides, scale, origin, across, down))
+      })
+    }
+  }
+}
+
+// A letter that may hang over its neighbors on any side. Its points are corners of its outline.
+data Sprawl {
+  corners: [(Small, Small); 4],
+  scribble: Scribble,
+  width: Upto3,
+  enters: Bool,
+  exits: Bool,
+}
+
+type Sprawls = List<Sprawl> where it.size <= 5
+
+fn sprawl_form(sprawl: Sprawl) -> Form {
+  (entry, exit) = (sprawl.corners[0], sprawl.corners[2])
+
+  // The extra corner keeps the contour from being a single point, which isn't ink.
+  body = scribble_steps([sprawl.corners]) + [Step.line(entry.0, entry.1 + 1)]
+  Form {
+    outline: body + scribble_steps(sprawl.scribble),
+    width: u16(sprawl.width),
+    entry: if sprawl.enters { Entry { x: entry.0, y: entry.1 } } else { none },
+    exit: if sprawl.exits { Exit { x: exit.0, y: exit.1 } } else { none },
+  }
+}
+
+// Returns each form's origin in font units, if the first one's right side is at x = 0.
+fn plain_origins(forms: [Form]) -> List<(Int, Int)> {
+  var origins = List.filled(forms.size, (0, 0))
+  for i in reverse 1..forms.size {
+    (x, y) = origins[i]
+    origins[i - 1] = if forms[i - 1].exit is some(exit) and forms[i].entry is some(entry) {
+      (x + entry.x - exit.x, y + entry.y - exit.y)
+    } else {
+      (x + forms[i].width, 0)
+    }
+  }
+
+  origins.map(((x, y)) => (x - origins[0].0 - forms[0].width, y))
+}
+
+test "a line of letters that hang over has all of their ink" (sprawls: Sprawls) {
+  set_time_limit(120s)
+
+  // A font unit is 32 ticks, and a cell is 26.
+  scale = Scale { units_per_em: 13, pixels_per_em: 1 }
+  forms = sprawls.map(sprawl => sprawl_form(sprawl))
+  line = Chain.new(Font.new(forms, 13, 1), List.filled_by(forms.size, i => i)).line()
+  outlines = forms.map(form => flatten(form.outline, scale))
+  origins = plain_origins(forms)
+
+  // The line runs leftward to its last form's origin, and takes in each side that isn't level.
+  var ends: List<Int> = [0, 32 * min(0, origins.last()?.0 else 0)]
+  for i, sides in outlines {
+    for side in sides.filter(side => side.from.y != side.to.y) {
+      ends.extend([side.from.x, side.to.x].map(x => x + 32 * origins[i].0))
+    }
+  }
+
+  columns = ends.map(x => (x + 12).floor_div(26))
+  (left, right) = (columns.min() else 0, columns.max() else 0)
+  expect line.fine_width == right - left
+
+  // The pixels all around the picture are compared too, in case any ink was cut off.
+  spots = origins.map(((x, y)) => Spot {
+    x: 32 * x + 26 * (16 * line.width - right),
+    y: 26 * 16 * line.baseline - 32 * y,
+  })
+
+  rows = rows_of(line)
+  for row in -1..=line.height {
+    for column in -1..=line.width {
+      expect (rows.get(row)?.get(column) else 0) == level(column, row, (across, down) => {
+        for i, sides in outlines {
+          if is_inked(sides, scale, spots[i], across, down) { return true }
+        }
+
+        false
       })
     }
   }
