@@ -13,6 +13,9 @@ pub data Letter { shape: Frozen<Shape>, origin: Spot }
 // reaches: one that's in the ink, or just past its end.
 pub data Cut { top: Int, columns: List<Int> } where columns.size > 0
 
+// The columns of one row that both letters' ink reaches, and the one that the cut goes through.
+data Touch { from: Int, to: Int, column: Int }
+
 // Returns the cut through the stroke at the spot where two letters join. It's none if they share no
 // fine row there, as when they only touch at a corner.
 pub fn find_cut(first: Letter, second: Letter, spot: Spot) -> Cut? {
@@ -21,40 +24,45 @@ pub fn find_cut(first: Letter, second: Letter, spot: Spot) -> Cut? {
 
   // The spot may be on the stroke's outline, and a flattened curve can miss it by half a cell.
   for start in [row, row - 1, row + 1, row - 2] {
-    middle = touching_column(first, second, start, column) else continue
+    middle =
+      next_touch(first, second, start, Touch { from: column, to: column, column }) else continue
     above = follow(first, second, start, middle, -1)
     below = follow(first, second, start, middle, 1)
-    return Cut { top: start - above.size, columns: above.reversed() + [middle] + below }
+    return Cut { top: start - above.size, columns: above.reversed() + [middle.column] + below }
   }
 
   none
 }
 
 // Returns a column for each row above or below this one, for as long as the letters go on touching.
-fn follow(first: Letter, second: Letter, row: Int, column: Int, direction: Int) -> List<Int> {
+fn follow(first: Letter, second: Letter, row: Int, start: Touch, direction: Int) -> List<Int> {
   bounds = first.shape.bounds else panic("a letter that touches another has ink")
   height = (bounds.bottom - bounds.top).ceil_div(first.shape.scale.cell())
-  var columns = List<Int>()
+  var columns = List<Int>(), touch = start
   for distance in 1..height {
-    near = columns.last() else column
-    columns.push(touching_column(first, second, row + direction * distance, near) else break)
+    touch = next_touch(first, second, row + direction * distance, touch) else break
+    columns.push(touch.column)
   }
 
   columns
 }
 
-// Returns the nearest column at which the letters touch on a row. Ink that doesn't pass `near` is
-// some other part of them, such as a tail that grazes a dot, and is left out.
-fn touching_column(first: Letter, second: Letter, row: Int, near: Int) -> Int? {
-  var best: Int? = none
+// Returns where the letters touch on a row, as near as can be to where they last did. Ink that
+// doesn't pass there is some other part of them, such as a tail that grazes a dot, and is left out.
+fn next_touch(first: Letter, second: Letter, row: Int, last: Touch) -> Touch? {
+  var best: Touch? = none
   others = second.shape.spans(second.origin, row)
   for a in first.shape.spans(first.origin, row) {
     for b in others {
       (from, to) = (max(a.start, b.start), min(a.end, b.end))
+
+      // A seam that's nearly level goes on from one end of the last overlap, wherever the cut was.
+      near = if to < last.from { last.from } else if from > last.to { last.to } else { last.column }
       if from > to or near < min(a.start, b.start) or near > max(a.end, b.end) { continue }
-      column = near.clamp(from, to)
-      if best is some(other) and (other - near).abs() <= (column - near).abs() { continue }
-      best = column
+      column = last.column.clamp(from, to)
+      distance = (column - last.column).abs()
+      if best is some(other) and (other.column - last.column).abs() <= distance { continue }
+      best = Touch { from, to, column }
     }
   }
 

@@ -25,6 +25,28 @@ test "the cut follows a slant" {
   expect cut_between(first, second, 0, 0) == Cut { top: -3, columns: [5, 3, 1] }
 }
 
+test "the cut follows a steep stroke that leaves its starting column behind" {
+  first = polygon([(0, 0), (3, 0), (15, 6), (12, 6)])
+  second = polygon([(-3, 0), (0, 0), (12, 6), (9, 6)])
+  y = each(0..=6)
+  expect cut_between(first, second, 2 * y, y) == Cut { top: -6, columns: [11, 9, 7, 5, 3, 1] }
+}
+
+test "the cut follows a nearly level seam from either end of an overlap" {
+  first = polygon([(0, 0), (30, 0), (120, 3), (90, 3)])
+  second = polygon([(-30, 0), (1, 0), (91, 3), (60, 3)])
+  expect cut_between(first, second, 60, 2) == Cut { top: -3, columns: [75, 46, 16] }
+  shorter = polygon([(-29, 0), (1, 0), (91, 3), (61, 3)])
+  expect cut_between(first, shorter, 0, 0) == Cut { top: -3, columns: [75, 45, 15] }
+}
+
+test "a sloping stroke is cut at its own thickness, however far its letters overlap" {
+  rise = each(0, 1, 3)
+  first = polygon([(-4 * rise, -rise), (40, 10), (40, 13), (-4 * rise, 3 - rise)])
+  second = polygon([(-40, -10), (4 * rise, rise), (4 * rise, 3 + rise), (-40, -7)])
+  expect cut_between(first, second, 0, 1) == Cut { top: -3, columns: [0, 0, 0] }
+}
+
 test "a stroke that meets an upright is cut at its own thickness" {
   cut = cut_between(rectangle(0, 0, 9, 2), rectangle(-3, -5, 0, 30), 0, 1)
   expect cut == Cut { top: -2, columns: [0, 0] }

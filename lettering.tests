@@ -1,7 +1,7 @@
 // Tests of whole lines, from forms to pixels.
 
 import ./outline { Scale, Side, Spot, flatten }
-import ./plain { Scribble, Small, is_inked, level, rectangle, rows_of, scribble_steps }
+import ./plain { Scribble, Small, is_inked, level, polygon, rectangle, rows_of, scribble_steps }
 
 fn line_of(fit: Fit) -> Line {
   match fit {
@@ -74,6 +74,57 @@ test "a stroke in pieces looks like one that was drawn whole" (
   // A line that isn't justified may only cover part of its first pixel.
   unjustified = rows_of(natural).map(row => copy row[1..])
   expect unjustified == solid.map(row => List.filled(natural.width - 1, row[1]))
+}
+
+// A piece of a leaning stroke. It's drawn anywhere in its own form, and its exit point is some
+// thirds of the way up its left side.
+data Slab { length: Upto40, overlap: Upto3, x: i8, y: i8, thirds: Upto3, rank: Upto3 }
+
+type Slabs = List<Slab> where 2 <= it.size <= 4
+
+// Its bottom runs `length` to the right from (x, y), and each third of a side is one `slant`.
+fn parallelogram(x: Int, y: Int, length: Int, slant: (Int, Int)) -> List<Step> {
+  (left, top) = (x + 3 * slant.0, y + 3 * slant.1)
+  polygon([(x, y), (x + length, y), (left + length, top), (left, top)])
+}
+
+// A side moves no further than this in one row, so each slab's own rows touch one another.
+const min_slab = 30
+
+fn slab_forms(slabs: Slabs, slant: (Int, Int)) -> List<Form> {
+  List.filled_by(slabs.size, i => {
+    Slab { overlap, thirds, rank, .. } = slabs[i]
+    (x, y) = (Int(slabs[i].x), if i == slabs.size - 1 { 0 } else { Int(slabs[i].y) })
+    length = min_slab + slabs[i].length
+    before = slabs.get(i - 1)?.thirds else 0
+    stretch = Stretch { rank: u16(rank), limit: if i == 0 { none } else { 700 } }
+    Form {
+      outline: parallelogram(x, y, if i == 0 { length } else { length + overlap }, slant),
+      width: 0,
+      entry: Entry { x: x + length + before * slant.0, y: y + before * slant.1 },
+      exit: Exit { x: x + thirds * slant.0, y: y + thirds * slant.1, stretch },
+    }
+  })
+}
+
+test "a leaning stroke that's lengthened looks like a longer one" (
+  slabs: Slabs,
+  lean: Lean,
+  rise: Upto3,
+  spare: u8,
+) {
+  // A font unit is one cell, so the longer stroke can be given exactly.
+  slant = (Int(lean), 1 + 4 * rise)
+  forms = slab_forms(slabs, slant)
+  chain = Chain.new(Font.new(forms, 16, 1), List.filled_by(forms.size, i => i))
+  :exact(line) = chain.justify(chain.line().width + spare) else panic("one join has no limit")
+
+  // The whole stroke leaves the same blank margin on its right as the first form does.
+  length = slabs.sum(slab => min_slab + slab.length) + line.fine_width - chain.fine_width
+  margin = max(0, -(Int(slabs[0].x) + min_slab + slabs[0].length + max(0, 3 * lean)))
+  start = 16 * line.width - margin - max(0, 3 * lean) - length
+  whole = Form { outline: parallelogram(start, 0, length, slant), width: u16(16 * line.width) }
+  expect rows_of(line) == rows_of(Chain.new(Font.new([whole], 16, 1), [0]).line())
 }
 
 // A stroke on the baseline, 30 units long and 4 thick, and a scribble that stays clear above it.

@@ -34,6 +34,18 @@ test "a bar runs left from its cut, through as many tiles as it takes" {
   expect rows_of(line) == [List.filled(399, u8(64)) + [0], List.filled(399, u8(128)) + [0]]
 }
 
+test "a bar is drawn in each tile that any one of its rows reaches" {
+  (odd_row, usual) = (each(0, 7, 15), each(-2064, -2016))
+  odd = -4080 - usual
+  cut = Cut { top: 0, columns: List.filled_by(16, row => if row == odd_row { odd } else { usual }) }
+
+  // The tiles meet at -2048, so one of them has only the odd row.
+  var expected = List.filled(256, u8(0))
+  expected[255 + usual / 16] = 239
+  expected[255 + odd / 16] = 16
+  expect rows_of(new_line([bar_piece(cut, 0, 16)], 4096)) == [expected]
+}
+
 test "any window on a row shows that part of the picture" (x: Int, y: Int, size: u8) {
   line = new_line([block(-3000, -9, -1000, 20), block(-700, 3, -3, 7)], 3000)
   rows = rows_of(line)
