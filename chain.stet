@@ -31,6 +31,22 @@ pub type Chain {
   // The width in cells, of which a pixel has 16. It takes in any ink that hangs over either end.
   pub readonly fine_width: Size,
 }
+  claim every letter in @letters { letter.shape.scale == @scale }
+  claim @joins.size == @letters.size
+  claim @joins.size == 0 or @joins[@joins.size - 1] is none
+
+  // No letter's ink hangs over either end.
+  claim every letter in @letters {
+    if letter.shape.bounds is some(ink) {
+      is_within(letter.origin.x + ink.left, letter.origin.x + ink.right, @fine_width, @scale)
+    }
+  }
+
+// Whether ink from `left` up to `right`, in ticks, misses the centers of the cells just outside a
+// line.
+spec fn is_within(left: Int, right: Int, fine_width: Int, scale: Scale) -> Bool {
+  left > (-2 * fine_width - 1) * scale.units_per_em and right <= scale.units_per_em
+}
 
 data Join { spot: Spot, stretch: Stretch? }
 
@@ -47,14 +63,45 @@ pub type Fit =
 
 // Places forms, which are given in reading order, from right to left.
 pub fn Chain.new(font: Font, forms: [Int]) -> Chain fails UnknownForm {
+  claim succeeds == every form in forms { 0 <= form < font.glyphs.size }
+  claim if succeeds {
+    result.scale == font.scale and result.letters.size == forms.size
+  }
+
+  claim if succeeds {
+    every i, form in forms { identical(result.letters[i].shape, font.glyphs[form].shape) }
+  }
+
+  // Two letters join if they have an exit and an entry. Both points are then at the join's spot,
+  // and it has the permission that the first one's form gives.
+  claim if succeeds {
+    every i in 0..forms.size - 1 {
+      (first, second) = (font.glyphs[forms[i]], font.glyphs[forms[i + 1]])
+      if first.exit is some(exit) and second.entry is some(entry) {
+        result.joins[i] is some(join)
+          and lands_on(exit, result.letters[i], join.spot)
+          and lands_on(entry, result.letters[i + 1], join.spot)
+          and join.stretch == first.stretch
+      } else {
+        result.joins[i] is none
+      }
+    }
+  }
+
   var glyphs = List<Glyph>()
   for position, form in forms {
     glyphs.push(font.glyphs.get(form) else fail UnknownForm { position, form })
   }
 
-  var origins = chain_origins(glyphs)
+  origins = chain_origins(glyphs)
   var left = min(0, origins.last()?.x else 0), right = 0
   for i, glyph in glyphs {
+    invariant every j in 0..i {
+      if glyphs[j].shape.bounds is some(seen) {
+        left <= origins[j].x + seen.left and origins[j].x + seen.right <= right
+      }
+    }
+
     ink = glyph.shape.bounds else continue
     left = min(left, origins[i].x + ink.left)
     right = max(right, origins[i].x + ink.right)
@@ -62,10 +109,21 @@ pub fn Chain.new(font: Font, forms: [Int]) -> Chain fails UnknownForm {
 
   scale = font.scale
   overhang = scale.first_cell(right)
-  for edit origin in origins { origin.x -= overhang * scale.cell() }
-  letters = List.filled_by(glyphs.size, i => Letter { shape: glyphs[i].shape, origin: origins[i] })
-  joins = List.filled_by(glyphs.size, i => join_after(glyphs, i, origins[i]))
-  Chain { scale, letters, joins, fine_width: overhang - scale.first_cell(left) }
+  shift = overhang * scale.cell()
+  letters = List.filled_by(glyphs.size, i => Letter {
+    shape: glyphs[i].shape,
+    origin: Spot { x: origins[i].x - shift, y: origins[i].y },
+  })
+
+  joins = List.filled_by(glyphs.size, i => join_after(glyphs, i, letters[i].origin))
+  fine_width = overhang - scale.first_cell(left)
+  prove is_within(left - shift, right - shift, fine_width, scale)
+  Chain { scale, letters, joins, fine_width }
+}
+
+// Whether a point of a letter's form is at a spot of the line.
+spec fn lands_on(point: Spot, letter: Letter, spot: Spot) -> Bool {
+  letter.origin.x + point.x == spot.x and letter.origin.y + point.y == spot.y
 }
 
 // Returns where each glyph's origin goes, if the first one's right side is at x = 0.
@@ -131,6 +189,19 @@ fn join_after(glyphs: [Glyph], position: Size, origin: Spot) -> Join? {
 // Replaces what its form says about lengthening the join after one letter. With none, it's
 // forbidden.
 pub fn Chain.set_stretch(edit self, position: Int, stretch: Stretch?) fails NoJoin {
+  claim succeeds == (0 <= position < @joins.size and (old @joins)[position] is not none)
+
+  // Nothing changes but that one join's permission.
+  claim @scale == old @scale and @fine_width == old @fine_width
+  claim identical(@letters, old @letters)
+  claim every i, before in old @joins {
+    if i == position and before is some(join) {
+      @joins[i] == Join { spot: join.spot, stretch }
+    } else {
+      @joins[i] == before
+    }
+  }
+
   edit slot = @joins.get(position) else fail NoJoin { position }
   edit join = slot else fail NoJoin { position }
   join.stretch = stretch

@@ -43,11 +43,27 @@ BadForm is Shown {
 // A form at the font's size, in ticks.
 pub data Glyph { shape: Frozen<Shape>, width: Int, entry: Spot?, exit: Spot?, stretch: Stretch? }
 
-pub type Font { internal scale: Scale, internal glyphs: List<Glyph> }
+pub type Font { internal readonly scale: Scale, internal readonly glyphs: List<Glyph> }
+  claim every glyph in @glyphs { glyph.shape.scale == @scale }
 
 // Prepares forms for drawing at one size. From then on, a form is named by its position in `forms`.
 pub fn Font.new(forms: [Form], units_per_em: UnitsPerEm, pixels_per_em: PixelsPerEm) -> Font
     fails BadForm {
+  claim if succeeds {
+    result.scale == Scale { units_per_em, pixels_per_em } and result.glyphs.size == forms.size
+  }
+
+  // Each form keeps its points and its permission. A font unit is 32 ticks for each pixel of the
+  // em.
+  claim if succeeds {
+    every i, form in forms {
+      (glyph, unit) = (result.glyphs[i], 32 * pixels_per_em)
+      glyph.entry == form.entry.map(entry => Spot { x: entry.x * unit, y: -entry.y * unit })
+        and glyph.exit == form.exit.map(exit => Spot { x: exit.x * unit, y: -exit.y * unit })
+        and glyph.stretch == form.exit?.stretch
+    }
+  }
+
   for i, form in forms { check_points(form, i, units_per_em) }
   scale = Scale { units_per_em, pixels_per_em }
   Font { scale, glyphs: forms.map(form => glyph_of(form, scale)) }

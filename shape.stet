@@ -21,6 +21,15 @@ pub data Edge {
 // The right and the bottom are just past the end.
 pub data Bounds { left: Int, top: Int, right: Int, bottom: Int }
 
+// Whether a spot is inside the bounds or on their border.
+spec fn Bounds.has(self, spot: Spot) -> Bool {
+  @left <= spot.x <= @right and @top <= spot.y <= @bottom
+}
+
+pub spec fn Bounds.holds(self, part: Bounds) -> Bool {
+  @left <= part.left and @top <= part.top and part.right <= @right and part.bottom <= @bottom
+}
+
 // The cells of one fine row from start up to end.
 pub data Span { start: Int, end: Int }
 
@@ -36,6 +45,15 @@ pub type Shape {
 }
 
 pub fn Shape.new(sides: [Side], scale: Scale) -> Shape {
+  claim result.scale == scale
+
+  // The bounds hold each side that a row can cross.
+  claim every side in sides {
+    if side.from.y != side.to.y {
+      result.bounds is some(ink) and ink.has(side.from) and ink.has(side.to)
+    }
+  }
+
   edges = sides.filter_map(side => edge_of(side))
   pixel = grid * scale.cell()
   bounds = bounds_of(edges)
@@ -74,6 +92,11 @@ fn bounds_of(edges: [Edge]) -> Bounds? {
 
 // Returns the smallest bounds that hold all of these, or none if there aren't any.
 pub fn around(parts: [Bounds]) -> Bounds? {
+  claim (result is none) == parts.is_empty()
+  claim if result is some(all) {
+    every part in parts { all.holds(part) }
+  }
+
   var whole = copy try parts.first()
   for part in parts {
     whole.left = min(whole.left, part.left)
