@@ -2,7 +2,7 @@
 
 import ./font { Font, Glyph, Stretch }
 import ./join { Cut, Letter, find_cut }
-import ./line { Line, Piece, bar_piece, letter_piece, new_line }
+import ./line { Line, Piece, bar_piece, letter_piece, new_line, pieces_of }
 import ./outline { Scale, Spot, grid }
 import ./share { Cells, Room, max_cells, share }
 
@@ -60,6 +60,12 @@ pub type Fit =
   | short(Line, Size)
   // The line is too wide with nothing lengthened.
   | over(Line, Size)
+
+spec fn line_in(fit: Fit) -> Line {
+  match fit {
+    :exact(line) | :short(line, _) | :over(line, _) => line
+  }
+}
 
 // Places forms, which are given in reading order, from right to left.
 pub fn Chain.new(font: Font, forms: [Int]) -> Chain fails UnknownForm {
@@ -209,7 +215,21 @@ pub fn Chain.set_stretch(edit self, position: Int, stretch: Stretch?) fails NoJo
 
 // Returns the line at its natural width.
 pub fn Chain.line(self) -> Line {
+  claim @is_unlengthened(result)
+
   new_line(@letters.filter_map(letter => letter_piece(letter, 0)), @fine_width)
+}
+
+// Whether a line has each letter where the chain put it, and nothing else.
+spec fn Chain.is_unlengthened(self, line: Line) -> Bool {
+  pieces = pieces_of(line)
+  line.fine_width == @fine_width
+    and (every letter in @letters {
+      letter.shape.bounds is none or any piece in pieces { piece.is_letter(letter, 0) }
+    })
+    and every piece in pieces {
+      any letter in @letters { piece.is_letter(letter, 0) }
+    }
 }
 
 // Lengthens the permitted joins until the line is `width` pixels wide, or they reach their limits.
@@ -221,14 +241,40 @@ pub fn Chain.justify(self, width: Width) -> Fit {
   }
 
   claim (result is :over(_, _)) == (@fine_width > 16 * width)
+  claim if result is :over(line, _) { @is_unlengthened(line) }
+
+  // Any other line is the chain with some cells added at each join, and those keep every rule.
+  claim if @fine_width <= 16 * width {
+    found = @permitted_cuts()
+    added = @lengths(found, 16 * width - @fine_width)
+    @is_lengthened(line_in(result), found, added)
+      and @is_permitted(added)
+      and every i in 0..added.size {
+        if @has_room(i, found, added) { result is :exact(_) and @is_not_passed_over(i, added) }
+      }
+  }
 
   spare = width * grid - @fine_width
   if spare < 0 { return :over(@line(), -spare) }
-  cuts = List.filled_by(@joins.size, position => @permitted_cut(position))
+  cuts = @permitted_cuts()
   lengths = @lengths(cuts, spare)
   line = @lengthened(cuts, lengths)
   shortfall = width * grid - line.fine_width
   if shortfall == 0 { :exact(line) } else { :short(line, shortfall) }
+}
+
+// Returns the cut after each letter, if its join may be lengthened.
+fn Chain.permitted_cuts(self) -> List<Cut?> {
+  claim result.size == @joins.size
+  claim every i, cut in result {
+    if @joins[i] is some(join) and join.stretch is not none {
+      cut == find_cut(@letters[i], @letters[i + 1], join.spot)
+    } else {
+      cut is none
+    }
+  }
+
+  List.filled_by(@joins.size, position => @permitted_cut(position))
 }
 
 fn Chain.permitted_cut(self, position: Size) -> Cut? {
@@ -242,22 +288,10 @@ fn Chain.permitted_cut(self, position: Size) -> Cut? {
 fn Chain.lengths(self, cuts: [Cut?], spare: Cells) -> List<Int> {
   require cuts.size == @joins.size
   claim result.size == @joins.size and result.sum() <= spare
-
-  // Only a permitted join is lengthened, and by no more than its limit.
-  claim every i, cells in result {
-    cells == 0
-      or (cells > 0 and @joins[i]?.stretch is some(stretch) and allows(stretch, cells, @scale))
-  }
-
-  // While a join could take another cell, no width is left over, and later ranks get nothing.
-  claim every i, cells in result {
-    if cuts[i] is not none
-        and @joins[i]?.stretch is some(open)
-        and allows(open, cells + 1, @scale) {
-      result.sum() == spare and every j, other in result {
-        if @joins[j]?.stretch is some(later) and later.rank > open.rank { other == 0 }
-      }
-    }
+  claim @is_permitted(result)
+  claim every i, cells in result { cells == 0 or cuts[i] is not none }
+  claim every i in 0..result.size {
+    if @has_room(i, cuts, result) { result.sum() == spare and @is_not_passed_over(i, result) }
   }
 
   rooms = List.filled_by(@joins.size, i => {
@@ -269,6 +303,30 @@ fn Chain.lengths(self, cuts: [Cut?], spare: Cells) -> List<Int> {
   })
 
   share(rooms, spare)
+}
+
+// Whether only permitted joins are lengthened, and by no more than their limits.
+spec fn Chain.is_permitted(self, added: [Int]) -> Bool {
+  added.size == @joins.size and every i, cells in added {
+    cells == 0
+      or (cells > 0 and @joins[i]?.stretch is some(stretch) and allows(stretch, cells, @scale))
+  }
+}
+
+// Whether a join could take another cell.
+spec fn Chain.has_room(self, i: Int, cuts: [Cut?], added: [Int]) -> Bool {
+  cuts[i] is not none and @joins[i]?.stretch is some(open) and allows(open, added[i] + 1, @scale)
+}
+
+// Whether the joins of a later rank than this one got nothing, and none of its own rank is more
+// than a cell ahead of it. Only an earlier one may be ahead at all.
+spec fn Chain.is_not_passed_over(self, i: Int, added: [Int]) -> Bool {
+  every j, cells in added {
+    if @joins[i]?.stretch is some(open) and @joins[j]?.stretch is some(other) {
+      (if other.rank > open.rank { cells == 0 })
+        and (if other.rank == open.rank { cells <= added[i] + Int(j < i) })
+    }
+  }
 }
 
 // Whether a number of cells is within a join's limit, which is in font units.
@@ -285,15 +343,49 @@ fn limit_in_cells(stretch: Stretch, scale: Scale) -> Cells {
 // Letters move by whole cells, so each keeps the very cells that its cuts were found from.
 fn Chain.lengthened(self, cuts: [Cut?], lengths: [Int]) -> Line {
   require lengths.size == @letters.size
-  claim result.fine_width == @fine_width + lengths.sum()
+  proved require cuts.size == lengths.size
+  proved require every i, cells in lengths { cells == 0 or cuts[i] is not none }
+  claim @is_lengthened(result, cuts, lengths)
   claim result.width == result.fine_width.ceil_div(16)
 
   var pieces = List<Piece>(), shift = 0
   for i, length in lengths {
+    invariant shift == lengths[..i].sum()
+    invariant every j in 0..i { @has_pieces_for(j, pieces, cuts, lengths) }
+    invariant every piece in pieces {
+      any j in 0..i { @is_piece_for(j, piece, cuts, lengths) }
+    }
+
     if letter_piece(@letters[i], shift) is some(piece) { pieces.push(piece) }
     if length > 0 and cuts[i] is some(cut) { pieces.push(bar_piece(cut, shift, length)) }
     shift += length
   }
 
   new_line(pieces, @fine_width + shift)
+}
+
+// Whether a line is the chain with `added[i]` cells after each letter i, and has nothing else.
+spec fn Chain.is_lengthened(self, line: Line, cuts: [Cut?], added: [Int]) -> Bool {
+  pieces = pieces_of(line)
+  line.fine_width == @fine_width + added.sum()
+    and (every i in 0..@letters.size { @has_pieces_for(i, pieces, cuts, added) })
+    and every piece in pieces {
+      any i in 0..@letters.size { @is_piece_for(i, piece, cuts, added) }
+    }
+}
+
+// A letter moves left by all that's added before it. So does its cut, from which a bar fills what's
+// added after it.
+spec fn Chain.has_pieces_for(self, i: Int, pieces: [Piece], cuts: [Cut?], added: [Int]) -> Bool {
+  shift = added[..i].sum()
+  (@letters[i].shape.bounds is none or any piece in pieces { piece.is_letter(@letters[i], shift) })
+    and if added[i] > 0 {
+      cuts[i] is some(cut) and any piece in pieces { piece.is_bar(cut, shift, added[i]) }
+    }
+}
+
+spec fn Chain.is_piece_for(self, i: Int, piece: Piece, cuts: [Cut?], added: [Int]) -> Bool {
+  shift = added[..i].sum()
+  piece.is_letter(@letters[i], shift)
+    or (added[i] > 0 and cuts[i] is some(cut) and piece.is_bar(cut, shift, added[i]))
 }

@@ -14,8 +14,28 @@ pub data Piece { bounds: Bounds, ink: Ink }
 // A bar runs leftward from a cut, for a number of cells.
 pub type Ink = letter(Letter) | bar(Cut, Int)
 
+// Whether a piece is this letter, moved left by `shift` cells.
+pub spec fn Piece.is_letter(self, letter: Letter, shift: Int) -> Bool {
+  @ink is :letter(moved)
+    and identical(moved.shape, letter.shape)
+    and moved.origin.x == letter.origin.x - shift * 2 * letter.shape.scale.units_per_em
+    and moved.origin.y == letter.origin.y
+}
+
+// Whether a piece is a bar of `length` cells from this cut, moved left by `shift` cells.
+pub spec fn Piece.is_bar(self, cut: Cut, shift: Int, length: Int) -> Bool {
+  @ink is :bar(moved, cells)
+    and cells == length
+    and moved.top == cut.top
+    and moved.columns.size == cut.columns.size
+    and every row, column in cut.columns { moved.columns[row] == column - shift }
+}
+
 // Returns a letter that's moved left by `shift` cells, or none if it has no ink.
 pub fn letter_piece(letter: Letter, shift: Int) -> Piece? {
+  claim (result is none) == (letter.shape.bounds is none)
+  claim if result is some(piece) { piece.is_letter(letter, shift) }
+
   ticks = try letter.shape.bounds
   scale = letter.shape.scale
   origin = Spot { x: letter.origin.x - shift * scale.cell(), y: letter.origin.y }
@@ -31,6 +51,8 @@ pub fn letter_piece(letter: Letter, shift: Int) -> Piece? {
 
 // Returns the bar that lengthens a join by `length` cells, once its cut is moved left by `shift`.
 pub fn bar_piece(cut: Cut, shift: Int, length: Int) -> Piece {
+  claim result.is_bar(cut, shift, length)
+
   columns = cut.columns.map(column => column - shift)
   bounds = Bounds {
     left: (columns.min() else never) - length,
@@ -58,8 +80,11 @@ pub type Line {
   max_crossings: Size,
 }
 
+pub spec fn pieces_of(line: Line) -> [Piece] { line.pieces }
+
 pub fn new_line(take pieces: List<Piece>, fine_width: Size) -> Line {
   claim result.fine_width == fine_width and result.width == fine_width.ceil_div(16)
+  claim is_permutation(pieces_of(result), old pieces)
 
   pieces.sort_by(piece => piece.bounds.left)
   var reaches = List<Int>(), max_crossings = 0

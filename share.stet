@@ -26,12 +26,12 @@ pub fn share(rooms: [Room], spare: Cells) -> List<Int> {
   claim result.sum() == spare or every i, room in rooms { result[i] == room.limit }
 
   // While a join has room, those of a later rank get nothing, and none of its own rank gets more
-  // than one cell ahead of it.
+  // than one cell ahead of it. Only an earlier one gets ahead at all.
   claim every i in 0..rooms.size {
     every j in 0..rooms.size {
       if result[i] < rooms[i].limit {
         (if rooms[j].rank > rooms[i].rank { result[j] == 0 })
-          and (if rooms[j].rank == rooms[i].rank { result[j] <= result[i] + 1 })
+          and (if rooms[j].rank == rooms[i].rank { result[j] <= result[i] + Int(j < i) })
       }
     }
   }
@@ -45,6 +45,12 @@ pub fn share(rooms: [Room], spare: Cells) -> List<Int> {
     invariant shares.size == at
     invariant every i in 0..at {
       depth(rooms[i], level) <= shares[i] <= depth(rooms[i], level + 1)
+    }
+
+    invariant every i in 0..at {
+      if shares[i] < depth(rooms[i], level + 1) {
+        left == 0 and every j in i..at { shares[j] == depth(rooms[j], level) }
+      }
     }
 
     invariant shares.sum() + left + exact_volume(rooms[at..], level) == spare
