@@ -38,15 +38,9 @@ pub type Chain {
   // No letter's ink hangs over either end.
   claim every letter in @letters {
     if letter.shape.bounds is some(ink) {
-      is_within(letter.origin.x + ink.left, letter.origin.x + ink.right, @fine_width, @scale)
+      @scale.is_within(letter.origin.x + ink.left, letter.origin.x + ink.right, -@fine_width, 0)
     }
   }
-
-// Whether ink from `left` up to `right`, in ticks, misses the centers of the cells just outside a
-// line.
-spec fn is_within(left: Int, right: Int, fine_width: Int, scale: Scale) -> Bool {
-  left > (-2 * fine_width - 1) * scale.units_per_em and right <= scale.units_per_em
-}
 
 data Join { spot: Spot, stretch: Stretch? }
 
@@ -123,7 +117,7 @@ pub fn Chain.new(font: Font, forms: [Int]) -> Chain fails UnknownForm {
 
   joins = List.filled_by(glyphs.size, i => join_after(glyphs, i, letters[i].origin))
   fine_width = overhang - scale.first_cell(left)
-  prove is_within(left - shift, right - shift, fine_width, scale)
+  prove scale.is_within(left - shift, right - shift, -fine_width, 0)
   Chain { scale, letters, joins, fine_width }
 }
 

@@ -14,6 +14,23 @@ pub data Piece { bounds: Bounds, ink: Ink }
 // A bar runs leftward from a cut, for a number of cells.
 pub type Ink = letter(Letter) | bar(Cut, Int)
 
+spec fn Ink.is_inside(self, bounds: Bounds) -> Bool {
+  match self {
+    :letter(Letter { shape, origin }) => {
+      Bounds { left, top, right, bottom } = shape.bounds else return true
+      shape.scale.is_within(origin.x + left, origin.x + right, bounds.left, bounds.right)
+        and shape.scale.is_within(origin.y + top, origin.y + bottom, bounds.top, bounds.bottom)
+    }
+    :bar(cut, length) => {
+      bounds.top <= cut.top
+        and cut.top + cut.columns.size <= bounds.bottom
+        and every column in cut.columns {
+          bounds.left <= column - length and column <= bounds.right
+        }
+    }
+  }
+}
+
 // Whether a piece is this letter, moved left by `shift` cells.
 pub spec fn Piece.is_letter(self, letter: Letter, shift: Int) -> Bool {
   @ink is :letter(moved)
@@ -34,7 +51,9 @@ pub spec fn Piece.is_bar(self, cut: Cut, shift: Int, length: Int) -> Bool {
 // Returns a letter that's moved left by `shift` cells, or none if it has no ink.
 pub fn letter_piece(letter: Letter, shift: Int) -> Piece? {
   claim (result is none) == (letter.shape.bounds is none)
-  claim if result is some(piece) { piece.is_letter(letter, shift) }
+  claim if result is some(piece) {
+    piece.is_letter(letter, shift) and piece.ink.is_inside(piece.bounds)
+  }
 
   ticks = try letter.shape.bounds
   scale = letter.shape.scale
@@ -51,7 +70,7 @@ pub fn letter_piece(letter: Letter, shift: Int) -> Piece? {
 
 // Returns the bar that lengthens a join by `length` cells, once its cut is moved left by `shift`.
 pub fn bar_piece(cut: Cut, shift: Int, length: Int) -> Piece {
-  claim result.is_bar(cut, shift, length)
+  claim result.is_bar(cut, shift, length) and result.ink.is_inside(result.bounds)
 
   columns = cut.columns.map(column => column - shift)
   bounds = Bounds {
@@ -79,6 +98,22 @@ pub type Line {
   reaches: List<Int>,
   max_crossings: Size,
 }
+  // The picture is tall enough for every piece.
+  claim every piece in @pieces {
+    -16 * @baseline <= piece.bounds.top and piece.bounds.bottom <= 16 * (@height - @baseline)
+  }
+
+  // A painter has room for every letter's crossings.
+  claim every piece in @pieces {
+    if piece.ink is :letter(letter) { letter.shape.max_crossings <= @max_crossings }
+  }
+
+  // These let a tile pass over the pieces on either side of it.
+  claim @reaches.size == @pieces.size and every j in 0..@pieces.size {
+    every i in 0..=j {
+      @pieces[i].bounds.left <= @pieces[j].bounds.left and @pieces[i].bounds.right <= @reaches[j]
+    }
+  }
 
 pub spec fn pieces_of(line: Line) -> [Piece] { line.pieces }
 
@@ -88,7 +123,16 @@ pub fn new_line(take pieces: List<Piece>, fine_width: Size) -> Line {
 
   pieces.sort_by(piece => piece.bounds.left)
   var reaches = List<Int>(), max_crossings = 0
-  for piece in pieces {
+  for at, piece in pieces {
+    invariant reaches.size == at
+    invariant every j in 0..at {
+      every i in 0..=j { pieces[i].bounds.right <= reaches[j] }
+    }
+
+    invariant every i in 0..at {
+      if pieces[i].ink is :letter(seen) { seen.shape.max_crossings <= max_crossings }
+    }
+
     reaches.push(max(piece.bounds.right, reaches.last() else piece.bounds.right))
     if piece.ink is :letter(letter) {
       max_crossings = max(max_crossings, letter.shape.max_crossings)
@@ -137,22 +181,36 @@ pub fn Painter.draw_row(edit self, x: Int, y: Int, edit pixels: [u8]) {
 
 // Draws the tile whose first cell is at (left, top) over pixels that are blank.
 fn Line.draw_tile(self, left: Int, top: Int, edit tile: Tile, edit pixels: [u8]) {
+  // No piece that shares a cell with the tile is left out.
+  claim every other in @pieces {
+    if other.bounds.left < left + tile_cells
+        and left < other.bounds.right
+        and other.bounds.top < top + grid
+        and top < other.bounds.bottom {
+      add_piece(piece: other) called
+    }
+  }
+
   var is_blank = true
   for piece in @pieces[@reaches.partition_point(reach => reach <= left)..] {
     bounds = piece.bounds
     if bounds.left >= left + tile_cells { break }
     if bounds.right <= left or bounds.bottom <= top or bounds.top >= top + grid { continue }
     is_blank = false
-    match piece.ink {
-      :letter(Letter { shape, origin }) => {
-        cell = shape.scale.cell()
-        tile.add_shape(shape, Spot { x: origin.x - left * cell, y: origin.y - top * cell })
-      }
-      :bar(cut, length) => add_bar(edit tile, cut, length, left, top)
-    }
+    add_piece(edit tile, piece, left, top)
   }
 
   if not is_blank { tile.smooth(edit pixels) }
+}
+
+fn add_piece(edit tile: Tile, piece: Piece, left: Int, top: Int) {
+  match piece.ink {
+    :letter(Letter { shape, origin }) => {
+      cell = shape.scale.cell()
+      tile.add_shape(shape, Spot { x: origin.x - left * cell, y: origin.y - top * cell })
+    }
+    :bar(cut, length) => add_bar(edit tile, cut, length, left, top)
+  }
 }
 
 fn add_bar(edit tile: Tile, cut: Cut, length: Int, left: Int, top: Int) {

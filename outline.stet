@@ -41,9 +41,19 @@ pub fn Scale.cell(self) -> Int { 2 * @units_per_em }
 
 // Returns the first column or row of cells whose center is at or past a position. A cell is inked
 // if its center is, so the ink from a to b takes the cells from first_cell(a) up to first_cell(b).
-pub fn Scale.first_cell(self, ticks: Int) -> Int { (ticks - @units_per_em).ceil_div(@cell()) }
+pub fn Scale.first_cell(self, ticks: Int) -> Int {
+  claim (2 * result - 1) * @units_per_em < ticks <= (2 * result + 1) * @units_per_em
+
+  (ticks - @units_per_em).ceil_div(@cell())
+}
 
 pub fn Scale.center(self, cell: Int) -> Int { cell * @cell() + @units_per_em }
+
+// Whether the ink between two positions takes no cells but those from `first` up to `end`, since it
+// misses the centers of the two just outside them.
+pub spec fn Scale.is_within(self, from: Int, to: Int, first: Int, end: Int) -> Bool {
+  (2 * first - 1) * @units_per_em < from and to <= (2 * end + 1) * @units_per_em
+}
 
 // Returns the sides of an outline's closed contours. The pen starts at the origin.
 pub fn flatten(steps: [Step], scale: Scale) -> List<Side> {
