@@ -2,7 +2,7 @@
 
 import ./font { Font, Glyph, Stretch }
 import ./join { Cut, Letter, find_cut }
-import ./line { Line, Piece, bar_piece, letter_piece, new_line, pieces_of }
+import ./line { Line, Piece, bar_piece, holds_its_ink, letter_piece, new_line, pieces_of }
 import ./outline { Scale, Spot, grid }
 import ./share { Cells, Room, max_cells, share }
 
@@ -36,11 +36,7 @@ pub type Chain {
   claim @joins.size == 0 or @joins[@joins.size - 1] is none
 
   // No letter's ink hangs over either end.
-  claim every letter in @letters {
-    if letter.shape.bounds is some(ink) {
-      @scale.is_within(letter.origin.x + ink.left, letter.origin.x + ink.right, -@fine_width, 0)
-    }
-  }
+  claim every letter in @letters { letter.fits_width(@fine_width) }
 
 data Join { spot: Spot, stretch: Stretch? }
 
@@ -210,19 +206,30 @@ pub fn Chain.set_stretch(edit self, position: Int, stretch: Stretch?) fails NoJo
 // Returns the line at its natural width.
 pub fn Chain.line(self) -> Line {
   claim @is_unlengthened(result)
+  claim holds_its_ink(result)
 
-  new_line(@letters.filter_map(letter => letter_piece(letter, 0)), @fine_width)
+  var pieces = List<Piece>()
+  for i, letter in @letters {
+    invariant every piece in pieces { piece.fits_width(@fine_width) }
+    invariant are_unmoved(@letters[..i], pieces)
+
+    if letter_piece(letter, 0) is some(piece) { pieces.push(piece) }
+  }
+
+  new_line(pieces, @fine_width)
 }
 
 // Whether a line has each letter where the chain put it, and nothing else.
 spec fn Chain.is_unlengthened(self, line: Line) -> Bool {
-  pieces = pieces_of(line)
-  line.fine_width == @fine_width
-    and (every letter in @letters {
-      letter.shape.bounds is none or any piece in pieces { piece.is_letter(letter, 0) }
-    })
+  line.fine_width == @fine_width and are_unmoved(@letters, pieces_of(line))
+}
+
+spec fn are_unmoved(letters: [Letter], pieces: [Piece]) -> Bool {
+  (every letter in letters {
+    letter.shape.bounds is none or any piece in pieces { piece.is_letter(letter, 0) }
+  })
     and every piece in pieces {
-      any letter in @letters { piece.is_letter(letter, 0) }
+      any letter in letters { piece.is_letter(letter, 0) }
     }
 }
 
@@ -234,6 +241,7 @@ pub fn Chain.justify(self, width: Width) -> Fit {
     :over(line, cells) => cells > 0 and line.fine_width - cells == 16 * width
   }
 
+  claim holds_its_ink(line_in(result))
   claim (result is :over(_, _)) == (@fine_width > 16 * width)
   claim if result is :over(line, _) { @is_unlengthened(line) }
 
@@ -260,6 +268,7 @@ pub fn Chain.justify(self, width: Width) -> Fit {
 // Returns the cut after each letter, if its join may be lengthened.
 fn Chain.permitted_cuts(self) -> List<Cut?> {
   claim result.size == @joins.size
+  claim @holds_cuts(result)
   claim every i, cut in result {
     if @joins[i] is some(join) and join.stretch is not none {
       cut == find_cut(@letters[i], @letters[i + 1], join.spot)
@@ -271,7 +280,15 @@ fn Chain.permitted_cuts(self) -> List<Cut?> {
   List.filled_by(@joins.size, position => @permitted_cut(position))
 }
 
+spec fn Chain.holds_cuts(self, cuts: [Cut?]) -> Bool {
+  every found in cuts {
+    if found is some(cut) { cut.fits_width(@fine_width) }
+  }
+}
+
 fn Chain.permitted_cut(self, position: Size) -> Cut? {
+  claim if result is some(cut) { cut.fits_width(@fine_width) }
+
   join = try @joins[position]
   if join.stretch is none { return none }
   find_cut(@letters[position], @letters[position + 1], join.spot)
@@ -337,14 +354,16 @@ fn limit_in_cells(stretch: Stretch, scale: Scale) -> Cells {
 // Letters move by whole cells, so each keeps the very cells that its cuts were found from.
 fn Chain.lengthened(self, cuts: [Cut?], lengths: [Int]) -> Line {
   require lengths.size == @letters.size
-  proved require cuts.size == lengths.size
-  proved require every i, cells in lengths { cells == 0 or cuts[i] is not none }
+  proved require cuts.size == lengths.size and @holds_cuts(cuts)
+  proved require every i, cells in lengths { cells == 0 or (cells > 0 and cuts[i] is not none) }
   claim @is_lengthened(result, cuts, lengths)
   claim result.width == result.fine_width.ceil_div(16)
+  claim holds_its_ink(result)
 
   var pieces = List<Piece>(), shift = 0
   for i, length in lengths {
-    invariant shift == lengths[..i].sum()
+    invariant shift == lengths[..i].sum() and shift >= 0
+    invariant every piece in pieces { piece.fits_width(@fine_width + shift) }
     invariant every j in 0..i { @has_pieces_for(j, pieces, cuts, lengths) }
     invariant every piece in pieces {
       any j in 0..i { @is_piece_for(j, piece, cuts, lengths) }

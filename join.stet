@@ -9,6 +9,12 @@ import ./shape { Shape }
 // Its origin is in ticks from the right end of the baseline.
 pub data Letter { shape: Frozen<Shape>, origin: Spot }
 
+// Whether a letter's ink is within a line of this many cells.
+pub spec fn Letter.fits_width(self, fine_width: Int) -> Bool {
+  ink = @shape.bounds else return true
+  @shape.scale.is_within(@origin.x + ink.left, @origin.x + ink.right, -fine_width, 0)
+}
+
 // Whether a column of a fine row is in a letter's ink, or just past its end.
 pub spec fn Letter.reaches(self, row: Int, column: Int) -> Bool {
   Int.min_value() <= row <= Int.max_value()
@@ -24,6 +30,10 @@ spec fn both_reach(first: Letter, second: Letter, row: Int, column: Int) -> Bool
 // reaches: one that's in the ink, or just past its end.
 pub data Cut { top: Int, columns: List<Int> } where columns.size > 0
 
+pub spec fn Cut.fits_width(self, fine_width: Int) -> Bool {
+  every column in @columns { -fine_width <= column <= 0 }
+}
+
 // The columns of one row that both letters' ink reaches, and the one that the cut goes through.
 data Touch { from: Int, to: Int, column: Int }
 
@@ -33,6 +43,10 @@ pub fn find_cut(first: Letter, second: Letter, spot: Spot) -> Cut? {
   // So each row of a bar that runs from the cut meets ink at both of its ends.
   claim if result is some(cut) {
     every i, at in cut.columns { both_reach(first, second, cut.top + i, at) }
+  }
+
+  claim if result is some(cut) {
+    every at in cut.columns { first.shape.is_in_width(first.origin, at) }
   }
 
   // There's a cut if both letters reach the spot, on the row below it or the one above.

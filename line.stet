@@ -31,6 +31,11 @@ spec fn Ink.is_inside(self, bounds: Bounds) -> Bool {
   }
 }
 
+// Whether a piece's ink is within its bounds, and those are within a line of this many cells.
+pub spec fn Piece.fits_width(self, fine_width: Int) -> Bool {
+  @ink.is_inside(@bounds) and -fine_width <= @bounds.left and @bounds.right <= 0
+}
+
 // Whether a piece is this letter, moved left by `shift` cells.
 pub spec fn Piece.is_letter(self, letter: Letter, shift: Int) -> Bool {
   @ink is :letter(moved)
@@ -55,6 +60,12 @@ pub fn letter_piece(letter: Letter, shift: Int) -> Piece? {
     piece.is_letter(letter, shift) and piece.ink.is_inside(piece.bounds)
   }
 
+  claim every width: Size {
+    if shift >= 0 and letter.fits_width(width) and result is some(piece) {
+      piece.fits_width(width + shift)
+    }
+  }
+
   ticks = try letter.shape.bounds
   scale = letter.shape.scale
   origin = Spot { x: letter.origin.x - shift * scale.cell(), y: letter.origin.y }
@@ -71,6 +82,9 @@ pub fn letter_piece(letter: Letter, shift: Int) -> Piece? {
 // Returns the bar that lengthens a join by `length` cells, once its cut is moved left by `shift`.
 pub fn bar_piece(cut: Cut, shift: Int, length: Int) -> Piece {
   claim result.is_bar(cut, shift, length) and result.ink.is_inside(result.bounds)
+  claim every width: Size {
+    if shift >= 0 and cut.fits_width(width) { result.fits_width(width + shift + length) }
+  }
 
   columns = cut.columns.map(column => column - shift)
   bounds = Bounds {
@@ -116,6 +130,15 @@ pub type Line {
   }
 
 pub spec fn pieces_of(line: Line) -> [Piece] { line.pieces }
+
+// Whether no piece has ink past either end of a line, or above or below its picture.
+pub spec fn holds_its_ink(line: Line) -> Bool {
+  every piece in line.pieces {
+    piece.fits_width(line.fine_width)
+      and -16 * line.baseline <= piece.bounds.top
+      and piece.bounds.bottom <= 16 * (line.height - line.baseline)
+  }
+}
 
 pub fn new_line(take pieces: List<Piece>, fine_width: Size) -> Line {
   claim result.fine_width == fine_width and result.width == fine_width.ceil_div(16)

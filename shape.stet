@@ -26,6 +26,11 @@ spec fn Bounds.has(self, spot: Spot) -> Bool {
   @left <= spot.x <= @right and @top <= spot.y <= @bottom
 }
 
+// Whether both ends of an edge are between the left and the right.
+spec fn Bounds.spans_edge(self, edge: Edge) -> Bool {
+  @left <= edge.x <= @right and @left <= edge.x + edge.run <= @right
+}
+
 pub spec fn Bounds.holds(self, part: Bounds) -> Bool {
   @left <= part.left and @top <= part.top and part.right <= @right and part.bottom <= @bottom
 }
@@ -43,6 +48,9 @@ pub type Shape {
   // Each band has the edges that a row of pixels may cross if it starts in that band.
   bands: List<List<Edge>>,
 }
+  claim every band in @bands {
+    every edge in band { @bounds is some(ink) and ink.spans_edge(edge) }
+  }
 
 pub fn Shape.new(sides: [Side], scale: Scale) -> Shape {
   claim result.scale == scale
@@ -128,19 +136,31 @@ pub fn Shape.edges_near(self, y: Int) -> [Edge] {
 // Returns the cells that the shape inks on a fine row, from left to right, if its origin is put at
 // the given spot. Ink is wherever the contours' winding number isn't zero.
 pub fn Shape.spans(self, origin: Spot, row: Int) -> List<Span> {
+  claim every span in result {
+    @is_in_width(origin, span.start) and @is_in_width(origin, span.end)
+  }
+
   y = @scale.center(row) - origin.y
   var crossings = List<(Int, Int)>()
   for edge in @edges_near(y) {
+    invariant every crossing in crossings { @is_in_width(origin, crossing.0) }
+
     if not (edge.top <= y < edge.top + edge.drop) { continue }
 
     // Centers are on whole ticks, so rounding up to a tick can't change which cell comes first.
     x = origin.x + edge.x + ((y - edge.top) * edge.run).ceil_div(edge.drop)
+    prove min(edge.run, 0) <= x - origin.x - edge.x <= max(edge.run, 0)
     crossings.push((@scale.first_cell(x), if edge.is_downward { 1 } else { -1 }))
   }
 
   crossings.sort()
   var spans = List<Span>(), winding = 0, start = 0
   for (column, turn) in crossings {
+    invariant winding == 0 or @is_in_width(origin, start)
+    invariant every span in spans {
+      @is_in_width(origin, span.start) and @is_in_width(origin, span.end)
+    }
+
     if winding == 0 { start = column }
     winding += turn
     if winding != 0 or start == column { continue }
@@ -152,4 +172,11 @@ pub fn Shape.spans(self, origin: Spot, row: Int) -> List<Span> {
   }
 
   spans
+}
+
+// Whether a column is within the shape's bounds, or just past their right end.
+pub spec fn Shape.is_in_width(self, origin: Spot, column: Int) -> Bool {
+  @bounds is some(ink)
+    and origin.x + ink.left <= (2 * column + 1) * @scale.units_per_em
+    and (2 * column - 1) * @scale.units_per_em < origin.x + ink.right
 }
