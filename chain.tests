@@ -71,6 +71,10 @@ test "ink that hangs over from a letter in the middle is kept" {
   expect sketch(chain.line()) == ["...#.#....", "##########"]
 }
 
+test "ink that hangs over after a space is kept" {
+  expect sketch(Chain.new(blocks(), [space, hooked]).line()) == ["####"]
+}
+
 test "a line may be empty or blank" {
   expect Chain.new(blocks(), []).line().width == 0
   line = Chain.new(blocks(), [space, space]).line()

@@ -58,6 +58,16 @@ test "other places where the letters touch aren't part of the cut" {
   expect cut_between(first, second, 0, 1) == Cut { top: -2, columns: [0, 0] }
 }
 
+test "where the letters touch twice on a row, the cut takes the nearer place, or else the left" {
+  // The second letter bridges a gap in the first, and has a dot that touches nothing.
+  first = rectangle(-30, 0, -24, 1) + rectangle(-20, 0, -10, 1)
+  second = rectangle(-40, 0, -38, 1) + rectangle(-24, 0, -20, 1)
+  x = each(-24..=-20)
+  expected = Cut { top: -1, columns: [if x <= -22 { -24 } else { -20 }] }
+  expect cut_between(first, second, x, 0) == expected
+  expect cut_between(second, first, x, 0) == expected
+}
+
 test "letters that only touch at a corner have no cut" {
   expect cut_between(rectangle(0, 0, 9, 3), rectangle(-9, -3, 0, 0), 0, 0) is none
 }

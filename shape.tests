@@ -20,6 +20,10 @@ test "contours that overlap or touch make one span" {
   expect shape.spans(at_origin, -1) == [Span { start: 0, end: 9 }]
 }
 
+test "edges that only meet end to end aren't counted as crossing one row" {
+  expect shape_of([:move(0, -5), :line(5, 0), :line(0, 5), :line(-5, 0)]).max_crossings == 2
+}
+
 test "an outline with no height has no ink" {
   shape = shape_of([:move(0, 0), :line(9, 0)])
   expect shape.bounds is none and shape.spans(at_origin, 0) == []

@@ -45,12 +45,15 @@ test "a shape that's wider than the tile fills it, and isn't left behind" {
 test "a tile agrees with the plain picture" (first: Scribble, second: Scribble, x: i8, y: i8) {
   scale = Scale { units_per_em: 7, pixels_per_em: 1 }
   outlines = [first, second].map(scribble => flatten(scribble_steps(scribble), scale))
-  origin = Spot { x: Int(x) + 300, y }
-  var tile = Tile.new(12), pixels = [u8(0); 4]
+
+  // The four pixels are at either end of the tile, and the outlines may hang over it.
+  start = each(0, tile_pixels - 4)
+  origin = Spot { x: Int(x) + if start == 0 { 300 } else { 14 * tile_cells - 100 }, y }
+  var tile = Tile.new(12), pixels = [u8(0); tile_pixels]
   for sides in outlines { tile.add_shape(Shape.new(sides, scale), origin) }
-  tile.smooth(edit pixels)
-  for i, pixel in pixels {
-    expect pixel == level(i, 0, (column, row) => {
+  tile.smooth(edit pixels[..start + 4])
+  for i in start..start + 4 {
+    expect pixels[i] == level(i, 0, (column, row) => {
       outlines.any(sides => is_inked(sides, scale, origin, column, row))
     })
   }
