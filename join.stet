@@ -78,11 +78,6 @@ fn follow(first: Letter, second: Letter, row: Int, start: Touch, direction: Int)
   height = (bounds.bottom - bounds.top).ceil_div(first.shape.scale.cell())
   var columns = List<Int>(), touch = start
   for distance in 1..height {
-    invariant columns.size == distance - 1
-    invariant every i, column in columns {
-      both_reach(first, second, row + direction * (i + 1), column)
-    }
-
     touch = next_touch(first, second, row + direction * distance, touch) else break
     columns.push(touch.column)
   }

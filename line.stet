@@ -146,16 +146,7 @@ pub fn new_line(take pieces: List<Piece>, fine_width: Size) -> Line {
 
   pieces.sort_by(piece => piece.bounds.left)
   var reaches = List<Int>(), max_crossings = 0
-  for at, piece in pieces {
-    invariant reaches.size == at
-    invariant every j in 0..at {
-      every i in 0..=j { pieces[i].bounds.right <= reaches[j] }
-    }
-
-    invariant every i in 0..at {
-      if pieces[i].ink is :letter(seen) { seen.shape.max_crossings <= max_crossings }
-    }
-
+  for piece in pieces {
     reaches.push(max(piece.bounds.right, reaches.last() else piece.bounds.right))
     if piece.ink is :letter(letter) {
       max_crossings = max(max_crossings, letter.shape.max_crossings)

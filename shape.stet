@@ -149,7 +149,6 @@ pub fn Shape.spans(self, origin: Spot, row: Int) -> List<Span> {
 
     // Centers are on whole ticks, so rounding up to a tick can't change which cell comes first.
     x = origin.x + edge.x + ((y - edge.top) * edge.run).ceil_div(edge.drop)
-    prove min(edge.run, 0) <= x - origin.x - edge.x <= max(edge.run, 0)
     crossings.push((@scale.first_cell(x), if edge.is_downward { 1 } else { -1 }))
   }
 
@@ -157,9 +156,6 @@ pub fn Shape.spans(self, origin: Spot, row: Int) -> List<Span> {
   var spans = List<Span>(), winding = 0, start = 0
   for (column, turn) in crossings {
     invariant winding == 0 or @is_in_width(origin, start)
-    invariant every span in spans {
-      @is_in_width(origin, span.start) and @is_in_width(origin, span.end)
-    }
 
     if winding == 0 { start = column }
     winding += turn

@@ -72,6 +72,7 @@ fn highest_level(rooms: [Room], spare: Cells) -> Level {
 
   var low = 0, high = top_level
   while high - low > 1 {
+    // Pouring to low never takes more than is spare.
     invariant 0 <= low < high <= top_level and exact_volume(rooms, low) <= spare
 
     // The answer is always below high, since that much would take more than is spare.
