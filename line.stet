@@ -14,6 +14,7 @@ pub data Piece { bounds: Bounds, ink: Ink }
 // A bar runs leftward from a cut, for a number of cells.
 pub type Ink = letter(Letter) | bar(Cut, Int)
 
+// Whether the ink takes no cell outside these bounds.
 spec fn Ink.is_inside(self, bounds: Bounds) -> Bool {
   match self {
     :letter(Letter { shape, origin }) => {
@@ -131,9 +132,9 @@ pub type Line {
 
 pub spec fn pieces_of(line: Line) -> [Piece] { line.pieces }
 
-// Whether no piece has ink past either end of a line, or above or below its picture.
+// Whether no piece has ink past either end of a line, or outside its picture.
 pub spec fn holds_its_ink(line: Line) -> Bool {
-  every piece in line.pieces {
+  line.fine_width <= 16 * line.width and every piece in line.pieces {
     piece.fits_width(line.fine_width)
       and -16 * line.baseline <= piece.bounds.top
       and piece.bounds.bottom <= 16 * (line.height - line.baseline)
