@@ -4,6 +4,8 @@
 - **Who picks each letter's form?** The spec has members supply forms, so the caller lists them in reading order. The package doesn't read Unicode text.
 - **Does a preferred join take everything first?** Taken as yes: the joins of one rank share evenly, and reach their limits before a later rank gets any width.
 - **What if a line is too wide before anything is lengthened?** The spec only names a shortfall. The line isn't squeezed or cut, and the excess is reported.
+- **Should lengthening trim the ends that an overlap hid?** Where letters overlap on a sloping stroke, pulling them apart uncovers a wedge of each beside the level bar. A slope of 1 in 4 that runs 4 pixels past the join leaves one that's a pixel high. Rules 1 and 5 conflict there, and the ink is kept.
+- **Can a join have more than one stroke?** Taken as no. Only the stroke through the join point is lengthened, so the other line of a hollow or double stroke is left with a gap.
 
 ## Rules that must always hold
 1. A join is never lighter or darker than the solid stroke around it, whether it's lengthened or not.
@@ -23,6 +25,7 @@
 - Spaces are never widened, and letters are never squeezed.
 - Joins grow by whole cells. A limit is rounded down to one, and the odd cells of a rank go to its earliest joins.
 - A permitted join whose letters share no row of cells, as when they only touch at a corner, isn't lengthened. What it would have taken goes to other joins, or to the shortfall.
+- The added stroke covers only the rows of cells that connect to the join point. A sliver that's under a cell thick, along a nearly level seam, may be left out.
 - A vowel mark has to be part of its letter's form. A form of its own would break the join.
 - An outline that doesn't begin with a `move` begins at (0, 0).
 - Coverage is linear, with no gamma.

@@ -39,7 +39,7 @@ fn main() {
 }
 ```
 
-You supply a `Form` for each shape that a letter takes, with its dots, and list the forms of a line in reading order. A space is a form with only a width. Two neighbors join if the first has an `exit` and the second an `entry`. Put those points in the middle of the stroke, since one that's off the ink is refused. Letters may overlap, or just meet along an upright, a slant or a curve.
+You supply a `Form` for each shape that a letter takes, with its dots, and list the forms of a line in reading order. A space is a form with only a width. Two neighbors join if the first has an `exit` and the second an `entry`. Put those points in the middle of the stroke, since one that's off the ink is refused. Letters may overlap, or just meet along an upright, a slant or a curve. Where a stroke slopes and may be lengthened, keep the overlap small, since lengthening uncovers it.
 
 A join is only lengthened if its exit has a `stretch`. The joins of the lowest `rank` share the spare width evenly, each up to its `limit` if it has one, and then the next rank does. The added stroke takes its thickness from where the two letters touch.
 
@@ -63,14 +63,20 @@ demo/ has a small Kufi font, and a program that writes a picture of two headings
     tmp/demo > tmp/headings.pgm
 
 ## What's proved
-- Spare width goes only to permitted joins, and none passes its limit. While a join can take more, later ranks get nothing, no join of its own rank is more than a cell ahead of it, and no width is left over. Finding where two letters touch, without which a join takes nothing, is only tested.
-- The width that a justified line reports is the requested one, or misses it by exactly the reported amount. That its ink is drawn to that width is only tested.
-- Chaining puts each entry point exactly on the exit point before it.
+A line is made of pieces: its letters, and a bar for each join that's lengthened. These hold for every line that `line` or `justify` returns. The proofs start from outlines whose curves are already flattened, and stop before the pieces are turned into pixels.
+- Each entry point is placed exactly on the exit point before it, and that's where the join is. It has the permission that its form gives, and `set_stretch` changes only the one that you name.
+- Spare width goes only to permitted joins, and none passes its limit. While a join can take more, the line isn't short, later ranks get nothing, and no join of its own rank is ahead of it, except that earlier ones may be by one cell.
+- Each length is added at its own join. Every letter moves left by just what's added before it, a bar of that length starts from the cut across each lengthened join, and the line has nothing else. A line that's too wide isn't lengthened.
+- Both letters' ink reaches every row of a cut, and there is a cut if both reach the join point on the row of cells above or below it. A join with no cut takes nothing. Finding a letter's ink on a row, and that the cut crosses the whole stroke, are only tested.
+- The width that a justified line reports is the requested one, or misses it by exactly the reported amount. That its ink reaches both ends is only tested.
+- Every letter and bar is inside the picture, however far a letter hangs over.
+- A row is drawn in runs of 128 pixels, and no run leaves out a piece that reaches it. Dividing the row into runs, and inking each piece, are only tested.
 - `draw_row` never allocates.
 
 ## What's only tested
-- That joins have no seams. A stroke that's cut into pieces at generated slants, curves and overlaps, and then lengthened, has to give the very pixels of one that's drawn whole.
-- That each pixel is right, and no ink is cut off. Lines are compared with a slow version that asks of each cell whether it's inside an outline.
-- That curves are followed to within about half a cell, and the size of the scratch memory.
+- That joins have no seams. A level stroke that's cut into pieces at generated slants, curves and overlaps, and then lengthened, has to give the very pixels of one that's drawn whole. So does a leaning one, with its points anywhere in their forms. NOTES.md has two kinds of join that don't lengthen cleanly.
+- That each pixel is right. Lines, including those whose letters hang over, are compared with a slow version that asks of each cell whether it's inside an outline.
+- That `draw` takes just one row and a painter's scratch memory. A test counts the bytes that it allocates, and a script measures the peak memory while it draws a picture of over 100 MB.
+- That curves are followed to within about half a cell, and that a point is refused just when it's off the ink.
 
 Overflow and indexes are checked at run time where the compiler couldn't rule them out, and so are the ranges of the numbers that you pass in.
