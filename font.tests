@@ -25,3 +25,9 @@ test "a refusal names the form and the point" {
   expect "{BadForm.entry_off_ink(3)}" == "form 3's entry point isn't inside its outline or on it"
   expect "{BadForm.exit_off_ink(0)}" == "form 0's exit point isn't inside its outline or on it"
 }
+
+test "the tip of a rounded stroke is on the ink" {
+  outline: List<Step> = [:move(0, 0), :quad(-100, 50, 0, 100), :line(300, 100), :line(300, 0)]
+  form = Form { outline, width: 300, exit: Exit { x: -50, y: 50 } }
+  expect Font.new([form], 1000, 20) succeeds
+}
