@@ -1,3 +1,4 @@
+import arrays
 import ./plain { rectangle }
 
 test "a point has to be inside its outline or on it" {
@@ -30,4 +31,31 @@ test "the tip of a rounded stroke is on the ink" {
   outline: List<Step> = [:move(0, 0), :quad(-100, 50, 0, 100), :line(300, 100), :line(300, 0)]
   form = Form { outline, width: 300, exit: Exit { x: -50, y: 50 } }
   expect Font.new([form], 1000, 20) succeeds
+}
+
+type Sway = Int where -8 <= it <= 8
+type Quarters = Int where 0 <= it <= 4
+
+test "a point on a curve is accepted, and one that's clear of it isn't" (
+  sways: [Sway; 4],
+  is_cubic: Bool,
+  quarters: Quarters,
+  units_per_em: UnitsPerEm,
+) {
+  // The curve is the form's left side. It rises evenly, and is on whole units at each quarter.
+  [a, b, c, d] = arrays.map(sways, sway => 64 * sway)
+  (t, u) = (quarters, 4 - quarters)
+  (curve, x) = if is_cubic {
+    weighted = u * u * u * a + 3 * u * u * t * b + 3 * u * t * t * c + t * t * t * d
+    (Step.cubic(b, 400, c, 800, d, 1200), weighted / 64)
+  } else {
+    (Step.quad(b, 600, d, 1200), (u * u * a + 2 * u * t * b + t * t * d) / 16)
+  }
+
+  form = Form { outline: [:move(a, 0), curve, :line(999, 1200), :line(999, 0)], width: 999 }
+  y = 300 * quarters
+  expect Font.new([Form { ..form, exit: Exit { x, y } }], units_per_em, 20) succeeds
+
+  outside = Exit { x: x - 1 - units_per_em / 3000, y }
+  expect Font.new([Form { ..form, exit: outside }], units_per_em, 20) fails :exit_off_ink(0)
 }
