@@ -84,26 +84,38 @@ fn glyph_of(form: Form, scale: Scale) -> Glyph {
 fn check_points(form: Form, index: Size, units_per_em: UnitsPerEm) fails BadForm {
   scale = Scale { units_per_em, pixels_per_em: max_pixels_per_em }
   sides = flatten(form.outline, scale)
-  if form.entry is some(entry) and not is_on_ink(sides, scale.spot(entry.x, entry.y)) {
+  if form.entry is some(entry) and not is_on_ink(sides, scale.spot(entry.x, entry.y), scale) {
     fail :entry_off_ink(index)
   }
 
-  if form.exit is some(exit) and not is_on_ink(sides, scale.spot(exit.x, exit.y)) {
+  if form.exit is some(exit) and not is_on_ink(sides, scale.spot(exit.x, exit.y), scale) {
     fail :exit_off_ink(index)
   }
 }
 
 // Whether a spot is inside the contours or on one of them.
-fn is_on_ink(sides: [Side], spot: Spot) -> Bool {
-  var winding = 0
-  for side in sides {
-    (ax, ay) = (side.from.x - spot.x, side.from.y - spot.y)
-    (bx, by) = (side.to.x - spot.x, side.to.y - spot.y)
-    turn = i128(ax) * by - i128(bx) * ay
-    if turn == 0 and i128(ax) * bx + i128(ay) * by <= 0 { return true }
-    if ay <= 0 < by and turn > 0 { winding += 1 }
-    if by <= 0 < ay and turn < 0 { winding -= 1 }
-  }
+fn is_on_ink(sides: [Side], spot: Spot, scale: Scale) -> Bool {
+  winding(sides, spot) != 0 or sides.any(side => passes_through(side, spot, scale))
+}
 
-  winding != 0
+fn winding(sides: [Side], spot: Spot) -> Int {
+  sides.count(side => side.from.y <= spot.y < side.to.y and turn(spot, side.from, side.to) > 0)
+    - sides.count(side => side.to.y <= spot.y < side.from.y and turn(spot, side.from, side.to) < 0)
+}
+
+// Whether a spot is on a side, or may be on the curve that the side stands for.
+fn passes_through(side: Side, spot: Spot, scale: Scale) -> Bool {
+  Side { from, to, is_from_curve } = side
+
+  // Flattening can miss a curve by half a cell, and rounding the sides' ends by another tick.
+  slack = if is_from_curve { scale.cell() / 2 + 1 } else { 0 }
+  most = slack * ((to.x - from.x).abs() + (to.y - from.y).abs())
+  -most <= turn(spot, from, to) <= most
+    and min(from.x, to.x) - slack <= spot.x <= max(from.x, to.x) + slack
+    and min(from.y, to.y) - slack <= spot.y <= max(from.y, to.y) + slack
+}
+
+// The cross product of the ways from a spot to two others. It's 0 if all three are in line.
+fn turn(spot: Spot, a: Spot, b: Spot) -> i128 {
+  i128(a.x - spot.x) * (b.y - spot.y) - i128(b.x - spot.x) * (a.y - spot.y)
 }

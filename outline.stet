@@ -28,7 +28,8 @@ pub data Scale { units_per_em: UnitsPerEm, pixels_per_em: PixelsPerEm }
 // A position in ticks, with y pointing down as it does in a picture.
 pub data Spot { x: Int, y: Int }
 
-pub data Side { from: Spot, to: Spot }
+// A side is straight, but may stand for part of a curve.
+pub data Side { from: Spot, to: Spot, is_from_curve: Bool = false }
 
 pub fn Scale.ticks(self, units: Int) -> Int { units * @pixels_per_em * 2 * grid }
 
@@ -81,8 +82,8 @@ pub fn flatten(steps: [Step], scale: Scale) -> List<Side> {
   sides
 }
 
-fn add_line(edit sides: List<Side>, edit pen: Spot, to: Spot) {
-  if to != pen { sides.push(Side { from: pen, to }) }
+fn add_line(edit sides: List<Side>, edit pen: Spot, to: Spot, is_from_curve: Bool = false) {
+  if to != pen { sides.push(Side { from: pen, to, is_from_curve }) }
   pen = to
 }
 
@@ -91,7 +92,7 @@ fn add_line(edit sides: List<Side>, edit pen: Spot, to: Spot) {
 fn add_curve(edit sides: List<Side>, edit pen: Spot, curve: [Spot], scale: Scale) {
   count = side_count(curve, scale)
   for done in 1..=count {
-    add_line(edit sides, edit pen, spot_along(curve, done, count))
+    add_line(edit sides, edit pen, spot_along(curve, done, count), is_from_curve: true)
   }
 }
 
