@@ -59,3 +59,10 @@ test "a point on a curve is accepted, and one that's clear of it isn't" (
   outside = Exit { x: x - 1 - units_per_em / 3000, y }
   expect Font.new([Form { ..form, exit: outside }], units_per_em, 20) fails :exit_off_ink(0)
 }
+
+test "a point on a line that has no thickness is refused" {
+  // With no move, the pen runs from the origin to the stroke, and comes back the same way.
+  outline: List<Step> = [:line(200, 0), :line(200, 100), :line(500, 100), :line(500, 0)]
+  form = Form { outline, width: 500, exit: Exit { x: 0, y: 0 } }
+  expect Font.new([form], 1000, 20) fails :exit_off_ink(0)
+}
