@@ -1,5 +1,5 @@
 import arrays
-import ./plain { rectangle }
+import ./plain { Small, rectangle }
 
 test "a point has to be inside its outline or on it" {
   (x, y) = (each(-1..=10), each(-1, 0, 3, 4, 9, 10))
@@ -65,4 +65,39 @@ test "a point on a line that has no thickness is refused" {
   outline: List<Step> = [:line(200, 0), :line(200, 100), :line(500, 100), :line(500, 0)]
   form = Form { outline, width: 500, exit: Exit { x: 0, y: 0 } }
   expect Font.new([form], 1000, 20) fails :exit_off_ink(0)
+}
+
+type Place = Int where 0 <= it <= 3
+
+// A rectangle between two corners. It may run either way, or have no area.
+data Patch { x0: Place, y0: Place, x1: Place, y1: Place }
+
+type Patches = List<Patch> where it.size <= 5
+
+// Whether patches ink the unit square whose bottom left corner is at (x, y).
+fn has_square(patches: Patches, x: Int, y: Int) -> Bool {
+  patches.sum(p => (Int(p.x0 <= x) - Int(p.x1 <= x)) * (Int(p.y0 <= y) - Int(p.y1 <= y))) != 0
+}
+
+test "a point is accepted just if there's ink beside it" (patches: Patches, path: [Small; 8]) {
+  // This runs along a line and a curve, and back again, so it adds no ink.
+  retraced: List<Step> = [
+    :move(path[0], path[1]),
+    :line(path[2], path[3]),
+    :quad(path[4], path[5], path[6], path[7]),
+    :quad(path[4], path[5], path[2], path[3]),
+  ]
+
+  outline = patches.flat_map(p => rectangle(p.x0, p.y0, p.x1, p.y1)) + retraced
+  for x in 0..=3 {
+    for y in 0..=3 {
+      forms = [Form { outline, width: 3, entry: Entry { x, y } }]
+      squares = [(x - 1, y - 1), (x - 1, y), (x, y - 1), (x, y)]
+      if squares.any(((left, bottom)) => has_square(patches, left, bottom)) {
+        expect Font.new(forms, 1000, 20) succeeds
+      } else {
+        expect Font.new(forms, 1000, 20) fails :entry_off_ink(0)
+      }
+    }
+  }
 }
