@@ -93,9 +93,24 @@ fn check_points(form: Form, index: Size, units_per_em: UnitsPerEm) fails BadForm
   }
 }
 
-// Whether a spot is inside the contours or on one of them.
+// Whether a spot is inside the ink or on its border.
 fn is_on_ink(sides: [Side], spot: Spot, scale: Scale) -> Bool {
-  winding(sides, spot) != 0 or sides.any(side => passes_through(side, spot, scale))
+  if winding(sides, spot) != 0 { return true }
+  passing = sides.filter(side => passes_through(side, spot, scale))
+  passing.any(side => has_border(passing, spot, side.from) or has_border(passing, spot, side.to))
+}
+
+// Whether the sides through a spot make a border that runs from it toward `end`. Two that run
+// opposite ways there cancel, since there's no ink between them.
+fn has_border(passing: [Side], spot: Spot, end: Spot) -> Bool {
+  leaving = passing.count(side => is_same_way(spot, side.to, end))
+  arriving = passing.count(side => is_same_way(spot, side.from, end))
+  leaving != arriving
+}
+
+fn is_same_way(spot: Spot, a: Spot, b: Spot) -> Bool {
+  turn(spot, a, b) == 0
+    and i128(a.x - spot.x) * (b.x - spot.x) + i128(a.y - spot.y) * (b.y - spot.y) > 0
 }
 
 fn winding(sides: [Side], spot: Spot) -> Int {

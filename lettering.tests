@@ -212,6 +212,12 @@ test "a justified line agrees with the plain picture" (samples: Samples, width: 
   }
 }
 
+// Puts ink at a point, with a small triangle that's wound too often for other contours to cancel.
+fn speck(x: Int, y: Int) -> List<Step> {
+  (across, up) = (if x > 0 { -1 } else { 1 }, if y > 0 { -1 } else { 1 })
+  polygon([(x, y), (x + across, y), (x, y + up)]).repeat(8)
+}
+
 // A letter that may hang over its neighbors on any side. Its points are corners of its outline.
 data Sprawl {
   corners: [(Small, Small); 4],
@@ -225,9 +231,7 @@ type Sprawls = List<Sprawl> where it.size <= 5
 
 fn sprawl_form(sprawl: Sprawl) -> Form {
   (entry, exit) = (sprawl.corners[0], sprawl.corners[2])
-
-  // The extra corner keeps the contour from being a single point, which isn't ink.
-  body = scribble_steps([sprawl.corners]) + [Step.line(entry.0, entry.1 + 1)]
+  body = scribble_steps([sprawl.corners]) + speck(entry.0, entry.1) + speck(exit.0, exit.1)
   Form {
     outline: body + scribble_steps(sprawl.scribble),
     width: u16(sprawl.width),
@@ -307,7 +311,10 @@ test "any forms that are accepted can be justified and drawn" (
   joined = forms.map(form => {
     (entry, exit) = (form.entry else Entry { x: 0, y: 0 }, form.exit else Exit { x: 0, y: 0 })
     stroke: List<Step> = [:move(entry.x, entry.y), :line(exit.x, exit.y), :line(exit.x, 99)]
-    Form { ..form, outline: form.outline + stroke }
+    Form {
+      ..form,
+      outline: form.outline + stroke + speck(entry.x, entry.y) + speck(exit.x, exit.y),
+    }
   })
 
   chain = Chain.new(Font.new(joined, 16_384, size), List.filled_by(forms.size, i => i))
