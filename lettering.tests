@@ -76,6 +76,33 @@ test "a stroke in pieces looks like one that was drawn whole" (
   expect unjustified == solid.map(row => List.filled(natural.width - 1, row[1]))
 }
 
+// Returns part of a level stroke, from a seam that rises from (0, 0) to an upright end at x =
+// `end`.
+fn half_stroke(seam: [Step], end: Int, thickness: Int) -> List<Step> {
+  seam + [Step.line(end, thickness), Step.line(end, 0)]
+}
+
+// Lengthens a level stroke of two letters, each with its own side of the seam, and expects the
+// pixels of one that's drawn whole.
+fn expect_solid(first: [Step], second: [Step], thickness: Int, pixels_per_em: Int, spare: Int) {
+  exit = Exit { x: 0, y: 0, stretch: Stretch { rank: 0 } }
+  forms = [
+    Form { outline: half_stroke(first, 1000, thickness), width: 1000, exit },
+    Form { outline: half_stroke(second, -1000, thickness), width: 0, entry: Entry { x: 0, y: 0 } },
+    Form { outline: rectangle(0, 0, 1000, thickness), width: 1000 },
+  ]
+
+  font = Font.new(forms, 1000, pixels_per_em)
+  width = 2 * pixels_per_em + spare
+  solid = rows_of(Chain.new(font, [2]).line()).map(row => List.filled(width, row[0]))
+  expect rows_of(line_of(Chain.new(font, [0, 1]).justify(width))) == solid
+}
+
+test "a seam that's shaped like an S leaves no hole when it's lengthened" {
+  seam = [Step.cubic(100, 900, 500, -500, 600, 400)]
+  expect_solid(seam, seam, 400, 10, 10)
+}
+
 // A piece of a leaning stroke. It's drawn anywhere in its own form, and its exit point is some
 // thirds of the way up its left side.
 data Slab { length: Upto40, overlap: Upto3, x: i8, y: i8, thirds: Upto3, rank: Upto3 }
