@@ -1,5 +1,6 @@
 // Tests of whole lines, from forms to pixels.
 
+import arrays
 import ./outline { Scale, Side, Spot, flatten }
 import ./plain { Scribble, Small, is_inked, level, polygon, rectangle, rows_of, scribble_steps }
 
@@ -101,6 +102,27 @@ fn expect_solid(first: [Step], second: [Step], thickness: Int, pixels_per_em: In
 test "a seam that's shaped like an S leaves no hole when it's lengthened" {
   seam = [Step.cubic(100, 900, 500, -500, 600, 400)]
   expect_solid(seam, seam, 400, 10, 10)
+}
+
+type Heights = List<Upto40> where it.size <= 8
+
+test "letters that interlock are lengthened like one stroke" (
+  heights: Heights,
+  lean: Lean,
+  overlap: Upto3,
+  size: Upto40,
+  spare: u8,
+) {
+  // The seam zigzags up and down as it goes sideways. The letter that's under it may overlap.
+  step = if lean < 0 { lean } else { lean + 1 }
+  [upper, lower] = arrays.map([0, 3 * overlap], raise => {
+    zigzag =
+      List.filled_by(heights.size, i => Step.line(step * (i + 1), 5 * heights[i] + 5 + raise))
+    zigzag + [Step.line(step * (heights.size + 1), 220)]
+  })
+
+  (first, second) = if step > 0 { (lower, upper) } else { (upper, lower) }
+  expect_solid(first, second, 220, 5 + size, spare)
 }
 
 // A piece of a leaning stroke. It's drawn anywhere in its own form, and its exit point is some
