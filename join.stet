@@ -4,7 +4,7 @@
 // join's own thickness, whether the letters overlap or meet along an upright, a slant or a curve.
 
 import ./outline { Spot }
-import ./shape { Shape }
+import ./shape { Shape, Span }
 
 // Its origin is in ticks from the right end of the baseline.
 pub data Letter { shape: Frozen<Shape>, origin: Spot }
@@ -26,27 +26,38 @@ spec fn both_reach(first: Letter, second: Letter, row: Int, column: Int) -> Bool
   first.reaches(row, column) and second.reaches(row, column)
 }
 
-// A way across a stroke. For each fine row from `top` down, it has a column that both letters' ink
-// reaches: one that's in the ink, or just past its end.
-pub data Cut { top: Int, columns: List<Int> } where columns.size > 0
-
-pub spec fn Cut.fits_width(self, fine_width: Int) -> Bool {
-  every column in @columns { -fine_width <= column <= 0 }
+// Whether a seam runs from the second letter's ink, on its left, to the first one's.
+spec fn is_between(first: Letter, second: Letter, row: Int, seam: Span) -> Bool {
+  seam.start <= seam.end and second.reaches(row, seam.start) and first.reaches(row, seam.end)
 }
 
-// The columns of one row that both letters' ink reaches, and the one that the cut goes through.
-data Touch { from: Int, to: Int, column: Int }
+// A way across a stroke. For each fine row from `top` down, it has the seam where one letter gives
+// way to the other. That usually has no width, but letters that interlock take turns along it.
+pub data Cut { top: Int, seams: List<Span> } where seams.size > 0
+
+pub spec fn Cut.fits_width(self, fine_width: Int) -> Bool {
+  every seam in @seams { -fine_width <= seam.start and seam.end <= 0 }
+}
+
+// The columns that a span of each letter both reach, and the ink that the two spans make together.
+data Overlap { from: Int, to: Int, ink: Span }
+
+// Where the letters meet on one row, the column there that the cut follows, and the seam around it.
+data Touch { from: Int, to: Int, column: Int, seam: Span }
 
 // Returns the cut through the stroke at the spot where two letters join. It's none if they share no
 // fine row there, as when they only touch at a corner.
 pub fn find_cut(first: Letter, second: Letter, spot: Spot) -> Cut? {
   // So each row of a bar that runs from the cut meets ink at both of its ends.
   claim if result is some(cut) {
-    every i, at in cut.columns { both_reach(first, second, cut.top + i, at) }
+    every i, seam in cut.seams { is_between(first, second, cut.top + i, seam) }
   }
 
   claim if result is some(cut) {
-    every at in cut.columns { first.shape.is_in_width(first.origin, at) }
+    every seam in cut.seams {
+      second.shape.is_in_width(second.origin, seam.start)
+        and first.shape.is_in_width(first.origin, seam.end)
+    }
   }
 
   // There's a cut if both letters reach the spot, on the row below it or the one above.
@@ -57,57 +68,107 @@ pub fn find_cut(first: Letter, second: Letter, spot: Spot) -> Cut? {
 
   scale = first.shape.scale
   (column, row) = (scale.first_cell(spot.x), scale.first_cell(spot.y))
+  point = Touch { from: column, to: column, column, seam: Span { start: column, end: column } }
 
   // The spot may be on the stroke's outline, and a flattened curve can miss it by half a cell.
   for start in [row, row - 1, row + 1, row - 2] {
-    middle =
-      next_touch(first, second, start, Touch { from: column, to: column, column }) else continue
+    middle = next_touch(first, second, start, point) else continue
     above = follow(first, second, start, middle, -1)
     below = follow(first, second, start, middle, 1)
-    return Cut { top: start - above.size, columns: above.reversed() + [middle.column] + below }
+    return Cut { top: start - above.size, seams: above.reversed() + [middle.seam] + below }
   }
 
   none
 }
 
-// Returns a column for each row above or below this one, for as long as the letters go on touching.
-fn follow(first: Letter, second: Letter, row: Int, start: Touch, direction: Int) -> List<Int> {
-  claim every i, column in result { both_reach(first, second, row + direction * (i + 1), column) }
+// Returns a seam for each row above or below this one, for as long as the letters go on touching.
+fn follow(first: Letter, second: Letter, row: Int, start: Touch, direction: Int) -> List<Span> {
+  claim every i, seam in result { is_between(first, second, row + direction * (i + 1), seam) }
 
   bounds = first.shape.bounds else panic("a letter that touches another has ink")
   height = (bounds.bottom - bounds.top).ceil_div(first.shape.scale.cell())
-  var columns = List<Int>(), touch = start
+  var seams = List<Span>(), touch = start
   for distance in 1..height {
     touch = next_touch(first, second, row + direction * distance, touch) else break
-    columns.push(touch.column)
+    seams.push(touch.seam)
   }
 
-  columns
+  seams
 }
 
 // Returns where the letters touch on a row, as near as can be to where they last did. Ink that
 // doesn't pass there is some other part of them, such as a tail that grazes a dot, and is left out.
 fn next_touch(first: Letter, second: Letter, row: Int, last: Touch) -> Touch? {
-  claim if result is some(touch) { both_reach(first, second, row, touch.column) }
+  claim if result is some(touch) { is_between(first, second, row, touch.seam) }
   claim if last.from <= last.column <= last.to and both_reach(first, second, row, last.column) {
     result is not none
   }
 
+  overlaps = overlaps_on(first, second, row)
   var best: Touch? = none
+  for i, overlap in overlaps {
+    invariant if last.from <= last.column <= last.to and best is none {
+      every j in 0..i { not (overlaps[j].from <= last.column <= overlaps[j].to) }
+    }
+
+    Overlap { from, to, ink } = overlap
+
+    // A seam that's nearly level goes on from one end of the last overlap, wherever the cut was.
+    near = if to < last.from { last.from } else if from > last.to { last.to } else { last.column }
+    if near < ink.start or near > ink.end { continue }
+    column = last.column.clamp(from, to)
+    distance = (column - last.column).abs()
+    if best is some(other) and (other.column - last.column).abs() <= distance { continue }
+    best = Touch { from, to, column, seam: seam_around(column, overlaps) }
+  }
+
+  best
+}
+
+// Returns each place on a row where the letters overlap or just meet, from left to right.
+fn overlaps_on(first: Letter, second: Letter, row: Int) -> List<Overlap> {
+  claim every overlap in result {
+    overlap.ink.start <= overlap.from <= overlap.to <= overlap.ink.end
+      and every column in overlap.from..=overlap.to { both_reach(first, second, row, column) }
+  }
+
+  claim every column: Int {
+    if both_reach(first, second, row, column) { is_in_overlap(column, result) }
+  }
+
+  var overlaps = List<Overlap>()
   others = second.shape.spans(second.origin, row)
   for a in first.shape.spans(first.origin, row) {
     for b in others {
       (from, to) = (max(a.start, b.start), min(a.end, b.end))
-
-      // A seam that's nearly level goes on from one end of the last overlap, wherever the cut was.
-      near = if to < last.from { last.from } else if from > last.to { last.to } else { last.column }
-      if from > to or near < min(a.start, b.start) or near > max(a.end, b.end) { continue }
-      column = last.column.clamp(from, to)
-      distance = (column - last.column).abs()
-      if best is some(other) and (other.column - last.column).abs() <= distance { continue }
-      best = Touch { from, to, column }
+      ink = Span { start: min(a.start, b.start), end: max(a.end, b.end) }
+      if from <= to { overlaps.push(Overlap { from, to, ink }) }
     }
   }
 
-  best
+  overlaps
+}
+
+spec fn is_in_overlap(column: Int, overlaps: [Overlap]) -> Bool {
+  any overlap in overlaps { overlap.from <= column <= overlap.to }
+}
+
+// Widens a column to reach each overlap in the same unbroken run of ink. Pulling the letters apart
+// would leave a hole at any that it missed.
+fn seam_around(column: Int, overlaps: [Overlap]) -> Span {
+  proved require every overlap in overlaps { overlap.from <= overlap.to }
+  proved require is_in_overlap(column, overlaps)
+  claim result.start <= column <= result.end
+  claim is_in_overlap(result.start, overlaps) and is_in_overlap(result.end, overlaps)
+
+  var start = column, end = column
+  for overlap in overlaps {
+    if overlap.ink.start <= end { end = max(end, overlap.from) }
+  }
+
+  for overlap in reverse overlaps {
+    if overlap.ink.end >= start { start = min(start, overlap.to) }
+  }
+
+  Span { start, end }
 }

@@ -1,5 +1,5 @@
 import ./outline { Scale, Step, flatten }
-import ./plain { polygon, rectangle }
+import ./plain { cut_at, polygon, rectangle }
 
 // A font unit is one cell.
 const cell_units = Scale { units_per_em: 16, pixels_per_em: 1 }
@@ -16,54 +16,58 @@ fn letter(steps: [Step]) -> Letter {
 test "the cut crosses the whole stroke, from a point on its bottom, middle or top" {
   overlap = each(0, 2)
   cut = cut_between(rectangle(-overlap, 0, 9, 3), rectangle(-9, 0, overlap, 3), 0, each(0..=3))
-  expect cut == Cut { top: -3, columns: [0, 0, 0] }
+  expect cut == cut_at(-3, [0, 0, 0])
 }
 
 test "the cut follows a slant" {
   first = polygon([(0, 0), (20, 0), (20, 3), (6, 3)])
   second = polygon([(-9, 0), (0, 0), (6, 3), (-9, 3)])
-  expect cut_between(first, second, 0, 0) == Cut { top: -3, columns: [5, 3, 1] }
+  expect cut_between(first, second, 0, 0) == cut_at(-3, [5, 3, 1])
 }
 
 test "the cut follows a steep stroke that leaves its starting column behind" {
   first = polygon([(0, 0), (3, 0), (15, 6), (12, 6)])
   second = polygon([(-3, 0), (0, 0), (12, 6), (9, 6)])
   y = each(0..=6)
-  expect cut_between(first, second, 2 * y, y) == Cut { top: -6, columns: [11, 9, 7, 5, 3, 1] }
+  expect cut_between(first, second, 2 * y, y) == cut_at(-6, [11, 9, 7, 5, 3, 1])
 }
 
 test "the cut follows a nearly level seam from either end of an overlap" {
   first = polygon([(0, 0), (30, 0), (120, 3), (90, 3)])
   second = polygon([(-30, 0), (1, 0), (91, 3), (60, 3)])
-  expect cut_between(first, second, 60, 2) == Cut { top: -3, columns: [75, 46, 16] }
+  expect cut_between(first, second, 60, 2) == cut_at(-3, [75, 46, 16])
   shorter = polygon([(-29, 0), (1, 0), (91, 3), (61, 3)])
-  expect cut_between(first, shorter, 0, 0) == Cut { top: -3, columns: [75, 45, 15] }
+  expect cut_between(first, shorter, 0, 0) == cut_at(-3, [75, 45, 15])
 }
 
 test "a sloping stroke is cut at its own thickness, however far its letters overlap" {
   rise = each(0, 1, 3)
   first = polygon([(-4 * rise, -rise), (40, 10), (40, 13), (-4 * rise, 3 - rise)])
   second = polygon([(-40, -10), (4 * rise, rise), (4 * rise, 3 + rise), (-40, -7)])
-  expect cut_between(first, second, 0, 1) == Cut { top: -3, columns: [0, 0, 0] }
+  expect cut_between(first, second, 0, 1) == cut_at(-3, [0, 0, 0])
 }
 
 test "a stroke that meets an upright is cut at its own thickness" {
   cut = cut_between(rectangle(0, 0, 9, 2), rectangle(-3, -5, 0, 30), 0, 1)
-  expect cut == Cut { top: -2, columns: [0, 0] }
+  expect cut == cut_at(-2, [0, 0])
 }
 
 test "other places where the letters touch aren't part of the cut" {
   first = rectangle(0, 0, 9, 2) + rectangle(0, 3, 9, 5) + rectangle(20, 2, 22, 3)
   second = rectangle(-9, 0, 0, 2) + rectangle(-9, 3, 0, 5) + rectangle(19, 2, 21, 3)
-  expect cut_between(first, second, 0, 1) == Cut { top: -2, columns: [0, 0] }
+  expect cut_between(first, second, 0, 1) == cut_at(-2, [0, 0])
 }
 
-test "where the letters touch twice on a row, the cut takes the nearer place, or else the left" {
-  // The second letter bridges a gap in the first, and has a dot that touches nothing.
-  first = rectangle(-30, 0, -24, 1) + rectangle(-20, 0, -10, 1)
-  second = rectangle(-40, 0, -38, 1) + rectangle(-24, 0, -20, 1)
+test "a seam takes in both touches on a row, and the cut goes on from the nearer, or else the left" {
+  // The second letter bridges a gap in the first, and has a dot that touches nothing. On the row
+  // above, they touch in two places that aren't connected.
+  first = rectangle(-30, 0, -24, 2) + rectangle(-20, 0, -10, 2)
+  bridge = rectangle(-24, 0, -20, 1) + rectangle(-24, 1, -23, 2) + rectangle(-21, 1, -20, 2)
+  second = rectangle(-40, 0, -38, 1) + bridge
   x = each(-24..=-20)
-  expected = Cut { top: -1, columns: [if x <= -22 { -24 } else { -20 }] }
+  nearer = if x <= -22 { -24 } else { -20 }
+  seams = [Span { start: nearer, end: nearer }, Span { start: -24, end: -20 }]
+  expected = Cut { top: -2, seams }
   expect cut_between(first, second, x, 0) == expected
   expect cut_between(second, first, x, 0) == expected
 }
@@ -77,5 +81,5 @@ test "a point that a flattened curve has left just outside the stroke still find
 
   // A cell is 32 ticks, so the stroke runs from -96 down to 0.
   spot = Spot { x: 0, y: each(-113, 17) }
-  expect find_cut(first, second, spot) == Cut { top: -3, columns: [0, 0, 0] }
+  expect find_cut(first, second, spot) == cut_at(-3, [0, 0, 0])
 }

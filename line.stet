@@ -5,13 +5,13 @@
 
 import ./join { Cut, Letter }
 import ./outline { Spot, grid }
-import ./shape { Bounds, around }
+import ./shape { Bounds, Span, around }
 import ./tile { Tile, tile_cells, tile_pixels }
 
 // Something to draw, and the cells that it may ink.
 pub data Piece { bounds: Bounds, ink: Ink }
 
-// A bar runs leftward from a cut, for a number of cells.
+// A bar covers a cut's seams, and runs leftward from them for a number of cells.
 pub type Ink = letter(Letter) | bar(Cut, Int)
 
 // Whether the ink takes no cell outside these bounds.
@@ -24,9 +24,9 @@ spec fn Ink.is_inside(self, bounds: Bounds) -> Bool {
     }
     :bar(cut, length) => {
       bounds.top <= cut.top
-        and cut.top + cut.columns.size <= bounds.bottom
-        and every column in cut.columns {
-          bounds.left <= column - length and column <= bounds.right
+        and cut.top + cut.seams.size <= bounds.bottom
+        and every seam in cut.seams {
+          bounds.left <= seam.start - length and seam.end <= bounds.right
         }
     }
   }
@@ -50,8 +50,10 @@ pub spec fn Piece.is_bar(self, cut: Cut, shift: Int, length: Int) -> Bool {
   @ink is :bar(moved, cells)
     and cells == length
     and moved.top == cut.top
-    and moved.columns.size == cut.columns.size
-    and every row, column in cut.columns { moved.columns[row] == column - shift }
+    and moved.seams.size == cut.seams.size
+    and every row, seam in cut.seams {
+      moved.seams[row].start == seam.start - shift and moved.seams[row].end == seam.end - shift
+    }
 }
 
 // Returns a letter that's moved left by `shift` cells, or none if it has no ink.
@@ -87,15 +89,15 @@ pub fn bar_piece(cut: Cut, shift: Int, length: Int) -> Piece {
     if shift >= 0 and cut.fits_width(width) { result.fits_width(width + shift + length) }
   }
 
-  columns = cut.columns.map(column => column - shift)
+  seams = cut.seams.map(seam => Span { start: seam.start - shift, end: seam.end - shift })
   bounds = Bounds {
-    left: (columns.min() else never) - length,
+    left: (seams.map(seam => seam.start).min() else never) - length,
     top: cut.top,
-    right: columns.max() else never,
-    bottom: cut.top + columns.size,
+    right: seams.map(seam => seam.end).max() else never,
+    bottom: cut.top + seams.size,
   }
 
-  Piece { bounds, ink: :bar(Cut { top: cut.top, columns }, length) }
+  Piece { bounds, ink: :bar(Cut { top: cut.top, seams }, length) }
 }
 
 // A line of letters that's ready to draw. Its picture is `width` by `height` pixels, and holds all
@@ -231,9 +233,9 @@ fn add_piece(edit tile: Tile, piece: Piece, left: Int, top: Int) {
 fn add_bar(edit tile: Tile, cut: Cut, length: Int, left: Int, top: Int) {
   var starts = [i32(0); grid], ends = [i32(0); grid]
   for k in 0..grid {
-    column = cut.columns.get(top + k - cut.top) else continue
-    starts[k] = i32((column - length - left).clamp(0, tile_cells))
-    ends[k] = i32((column - left).clamp(0, tile_cells))
+    seam = cut.seams.get(top + k - cut.top) else continue
+    starts[k] = i32((seam.start - length - left).clamp(0, tile_cells))
+    ends[k] = i32((seam.end - left).clamp(0, tile_cells))
   }
 
   tile.add_spans(starts, ends)

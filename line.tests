@@ -1,6 +1,6 @@
 import sim
 import ./outline { Scale, flatten }
-import ./plain { rectangle, rows_of }
+import ./plain { cut_at, rectangle, rows_of }
 import ./shape { Shape }
 
 // A font unit is one cell.
@@ -29,7 +29,7 @@ test "a long piece is drawn in each tile, past short ones that start later" {
 }
 
 test "a bar runs left from its cut, through as many tiles as it takes" {
-  cut = Cut { top: -4, columns: List.filled(12, -8) }
+  cut = cut_at(-4, List.filled(12, -8))
   line = new_line([bar_piece(cut, 8, 6384)], 6400)
   expect rows_of(line) == [List.filled(399, u8(64)) + [0], List.filled(399, u8(128)) + [0]]
 }
@@ -37,7 +37,7 @@ test "a bar runs left from its cut, through as many tiles as it takes" {
 test "a bar is drawn in each tile that any one of its rows reaches" {
   (odd_row, usual) = (each(0, 7, 15), each(-2064, -2016))
   odd = -4080 - usual
-  cut = Cut { top: 0, columns: List.filled_by(16, row => if row == odd_row { odd } else { usual }) }
+  cut = cut_at(0, List.filled_by(16, row => if row == odd_row { odd } else { usual }))
 
   // The tiles meet at -2048, so one of them has only the odd row.
   var expected = List.filled(256, u8(0))
@@ -67,7 +67,7 @@ test "a larger line needs no more scratch memory" {
 
 test "drawing asks for one row and a painter's scratch memory, however tall the line is" {
   (width, height) = (each(1, 300), each(1, 2, 200))
-  bar = bar_piece(Cut { top: -16 * height, columns: List.filled(16 * height, -8) }, 0, 8)
+  bar = bar_piece(cut_at(-16 * height, List.filled(16 * height, -8)), 0, 8)
   line = new_line([block(-16 * width, 0, 0, 16 * height), bar], 16 * width)
   var solid = 0
   bytes =

@@ -1,8 +1,10 @@
 // Helpers for the tests, and a slow picture of what the spec asks for. It asks of each cell whether
 // it's inside any outline, so it has no edges, spans, bands or tiles.
 
+import ./join { Cut }
 import ./line { Line }
 import ./outline { Scale, Side, Spot, Step }
+import ./shape { Span }
 
 pub type Small = Int where -12 <= it <= 12
 
@@ -22,6 +24,11 @@ pub fn polygon(corners: [(Int, Int)]) -> List<Step> {
 
 pub fn rectangle(left: Int, bottom: Int, right: Int, top: Int) -> List<Step> {
   polygon([(left, bottom), (right, bottom), (right, top), (left, top)])
+}
+
+// Returns a cut that goes through one column of each row, and whose seams have no width.
+pub fn cut_at(top: Int, columns: [Int]) -> Cut {
+  Cut { top, seams: columns.map(column => Span { start: column, end: column }) }
 }
 
 // Whether the center of a cell is inside some sides whose origin is at the given spot.
