@@ -125,6 +125,11 @@ test "letters that interlock are lengthened like one stroke" (
   expect_solid(first, second, 220, 5 + size, spare)
 }
 
+test "a curved seam isn't torn if one letter gives it in two halves" {
+  halves = [Step.quad(100, 100, 100, 200), Step.quad(100, 300, 0, 400)]
+  expect_solid(halves, [Step.quad(200, 200, 0, 400)], 400, 12, 10)
+}
+
 // A piece of a leaning stroke. It's drawn anywhere in its own form, and its exit point is some
 // thirds of the way up its left side.
 data Slab { length: Upto40, overlap: Upto3, x: i8, y: i8, thirds: Upto3, rank: Upto3 }
