@@ -130,6 +130,34 @@ test "a curved seam isn't torn if one letter gives it in two halves" {
   expect_solid(halves, [Step.quad(200, 200, 0, 400)], 400, 12, 10)
 }
 
+type Spelling = quad | halves | cubic
+
+// Returns the same curve, which rises by 24 * `rise`, in any of three ways.
+fn curved_seam(spelling: Spelling, bulge: Lean, lean: Lean, rise: Int) -> List<Step> {
+  (x, y) = (12 * lean, 24 * rise)
+  match spelling {
+    :quad => [:quad(12 * bulge, 12 * rise, x, y)]
+    :halves => [
+      :quad(6 * bulge, 6 * rise, 6 * bulge + 3 * lean, 12 * rise),
+      :quad(6 * bulge + 6 * lean, 18 * rise, x, y),
+    ]
+    :cubic => [:cubic(8 * bulge, 8 * rise, 8 * bulge + 4 * lean, 16 * rise, x, y)]
+  }
+}
+
+test "letters that meet along a curve are lengthened like one stroke, however each spells it" (
+  spellings: [Spelling; 2],
+  bulge: Lean,
+  lean: Lean,
+  thickness: Upto40,
+  size: Upto40,
+  spare: u8,
+) {
+  rise = 1 + thickness / 2
+  seams = spellings.map(spelling => curved_seam(spelling, bulge, lean, rise))
+  expect_solid(seams[0], seams[1], 24 * rise, 5 + size, 1 + spare)
+}
+
 // A piece of a leaning stroke. It's drawn anywhere in its own form, and its exit point is some
 // thirds of the way up its left side.
 data Slab { length: Upto40, overlap: Upto3, x: i8, y: i8, thirds: Upto3, rank: Upto3 }
