@@ -26,6 +26,7 @@
 - Joins grow by whole cells. A limit is rounded down to one, and the odd cells of a rank go to its earliest joins.
 - A permitted join whose letters share no row of cells, as when they only touch at a corner, isn't lengthened. What it would have taken goes to other joins, or to the shortfall.
 - The added stroke covers only the rows of cells that connect to the join point. A sliver that's under a cell thick, along a nearly level seam, may be left out.
+- Lengthening a join also fills a crack in it that's about a cell thick. A wider gap is kept.
 - A point counts as on a curve if it's within about 1/32,768 of an em of it. On a straight side it has to be exact.
 - A vowel mark has to be part of its letter's form. A form of its own would break the join.
 - An outline that doesn't begin with a `move` begins at (0, 0).

@@ -32,7 +32,7 @@ spec fn is_between(first: Letter, second: Letter, row: Int, seam: Span) -> Bool 
 }
 
 // A way across a stroke. For each fine row from `top` down, it has the seam where one letter gives
-// way to the other. That usually has no width, but letters that interlock take turns along it.
+// way to the other. A seam has no width, unless the letters interlock or leave a crack.
 pub data Cut { top: Int, seams: List<Span> } where seams.size > 0
 
 pub spec fn Cut.fits_width(self, fine_width: Int) -> Bool {
@@ -122,7 +122,29 @@ fn next_touch(first: Letter, second: Letter, row: Int, last: Touch) -> Touch? {
     best = Touch { from, to, column, seam: seam_around(column, overlaps) }
   }
 
-  best
+  best else next_crack(first, second, row, last)
+}
+
+// Returns a crack between the letters that's about a cell thick at most, and goes on from where
+// they last met. Flattening can leave one, if they give the same curve by different steps.
+fn next_crack(first: Letter, second: Letter, row: Int, last: Touch) -> Touch? {
+  claim if result is some(touch) { is_between(first, second, row, touch.seam) }
+
+  others = second.shape.spans(second.origin, row)
+  for right in first.shape.spans(first.origin, row) {
+    for left in reverse others {
+      (from, to) = (left.end, right.start)
+      if from > to or left.start > last.to or right.end < last.from { continue }
+
+      // The more a crack leans, the more of a row it takes.
+      lean = max(0, max(from - last.to, last.from - to))
+      if to - from > lean + 1 { continue }
+      seam = Span { start: from, end: to }
+      return Touch { from, to, column: last.column.clamp(from, to), seam }
+    }
+  }
+
+  none
 }
 
 // Returns each place on a row where the letters overlap or just meet, from left to right.

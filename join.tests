@@ -72,6 +72,21 @@ test "a seam takes in both touches on a row, and the cut goes on from the nearer
   expect cut_between(second, first, x, 0) == expected
 }
 
+test "the cut follows a crack of one cell, but not a wider gap between two uprights" {
+  gap = each(1, 2, 5)
+  first = rectangle(0, 0, 9, 1) + rectangle(gap, 1, 9, 2)
+  cut = cut_between(first, rectangle(-9, 0, 0, 2), 0, 0)
+  (crack, touch) = (Span { start: 0, end: 1 }, Span { start: 0, end: 0 })
+  expect cut == if gap == 1 { Cut { top: -2, seams: [crack, touch] } } else { cut_at(-1, [0]) }
+}
+
+test "a crack between other parts of the letters isn't part of the cut" {
+  x = each(-20, 20)
+  first = rectangle(0, 0, 9, 1) + rectangle(x + 1, 1, x + 4, 2)
+  second = rectangle(-9, 0, 0, 1) + rectangle(x - 3, 1, x, 2)
+  expect cut_between(first, second, 0, 0) == cut_at(-1, [0])
+}
+
 test "letters that only touch at a corner have no cut" {
   expect cut_between(rectangle(0, 0, 9, 3), rectangle(-9, -3, 0, 0), 0, 0) is none
 }

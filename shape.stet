@@ -136,6 +136,7 @@ pub fn Shape.edges_near(self, y: Int) -> [Edge] {
 // Returns the cells that the shape inks on a fine row, from left to right, if its origin is put at
 // the given spot. Ink is wherever the contours' winding number isn't zero.
 pub fn Shape.spans(self, origin: Spot, row: Int) -> List<Span> {
+  claim every span in result { span.start < span.end }
   claim every span in result {
     @is_in_width(origin, span.start) and @is_in_width(origin, span.end)
   }
@@ -154,8 +155,9 @@ pub fn Shape.spans(self, origin: Spot, row: Int) -> List<Span> {
 
   crossings.sort()
   var spans = List<Span>(), winding = 0, start = 0
-  for (column, turn) in crossings {
+  for i, (column, turn) in crossings {
     invariant winding == 0 or @is_in_width(origin, start)
+    invariant winding == 0 or (i > 0 and start <= crossings[i - 1].0)
 
     if winding == 0 { start = column }
     winding += turn
