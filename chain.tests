@@ -136,3 +136,13 @@ test "a stretch is refused where there's no join" {
   position = each(-1, 0, 1, 3, 4)
   expect chain.set_stretch(position, Stretch { rank: 0 }) fails NoJoin { position }
 }
+
+test "a justified line reaches its right end when a later letter hangs over the first" {
+  beh = Form { outline: rectangle(0, 0, 2, 1), width: 2, exit: exit(0, none) }
+  flagged = rectangle(0, 0, 2, 1) + rectangle(0, 1, 6, 2)
+  kaf = Form { outline: flagged, width: 2, entry: Entry { x: 2, y: 0 } }
+  chain = Chain.new(Font.new([beh, kaf], 1, 1), [0, 1])
+  expect justified(chain, 6) == "###### ####.. exact"
+  expect justified(chain, 7) == "######. ####### exact"
+  expect justified(chain, 10) == "######.... ########## exact"
+}
