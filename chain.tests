@@ -146,3 +146,50 @@ test "a justified line reaches its right end when a later letter hangs over the 
   expect justified(chain, 7) == "######. ####### exact"
   expect justified(chain, 10) == "######.... ########## exact"
 }
+
+type Reach = Int where 0 <= it <= 9
+
+// A level stroke of 2 pixels, under a flag that may hang over either side by some more.
+data Flagged { left: Reach, right: Reach, is_preferred: Bool, limit: Reach }
+
+type Word = List<Flagged> where 1 <= it.size <= 5
+
+// Returns the first cell that a row inks and the one past its last. The row has to hold just one
+// rectangle, which is at least 2 pixels long.
+fn ink_ends(row: [u8]) -> (Int, Int) {
+  cells = row.map(pixel => (Int(pixel) + 8) / 16)
+  first = cells.find_where(count => count > 0) else panic("the row has ink")
+  start = 16 * (first + 1) - cells[first]
+  (start, start + cells.sum())
+}
+
+test "a justified line's ink is as wide as it says, whatever hangs over" (
+  word: Word,
+  spare: Reach,
+) {
+  // Each flag has a row of its own.
+  forms = List.filled_by(word.size, i => Form {
+    outline: rectangle(0, 0, 2, 1) + rectangle(-word[i].left, i + 1, 2 + word[i].right, i + 2),
+    width: 2,
+    entry: Entry { x: 2, y: 0 },
+    exit: exit(u16(not word[i].is_preferred), u32(word[i].limit)),
+  })
+
+  chain = Chain.new(Font.new(forms, 1, 1), List.filled_by(word.size, i => i))
+  width = chain.line().width + spare
+  (line, shortfall) = match chain.justify(width) {
+    :exact(line) => (line, 0)
+    :short(line, cells) => (line, Int(cells))
+    :over(_, _) => panic("there's width to spare")
+  }
+
+  ends = rows_of(line).reversed().map(row => ink_ends(row))
+  expect ends.map(((_, end)) => end).max() == 16 * line.width
+  expect ends.map(((start, _)) => 16 * line.width - start).max() == 16 * width - shortfall
+
+  // No flag is cut off, and the line is only short if the stroke is as long as it may be.
+  lengths = ends.map(((start, end)) => end - start)
+  expect lengths[1..] == word.map(letter => 16 * (letter.left + 2 + letter.right))
+  longest = 16 * (2 * word.size + word[..word.size - 1].sum(letter => letter.limit))
+  expect if shortfall > 0 { lengths[0] == longest } else { lengths[0] <= longest }
+}
