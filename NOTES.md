@@ -17,7 +17,7 @@
 
 ## Other rules that a user would notice
 - A line's natural width runs from its first form's right side to its last form's left side, and is widened to take in ink that hangs over. It's rounded to the nearest cell.
-- That overhang is measured before lengthening. If it came from a letter in the middle, a justified line can have a blank margin there.
+- A justified line is measured in the same way, after lengthening. If that takes up the overhang of a letter in the middle, the joins get more than the spare width, so that no margin is left.
 - A line that isn't a whole number of pixels wide is flush with the right side of its picture.
 - A picture is only as tall as its ink and the baseline need, so lines are aligned by `baseline`. A blank line has no rows.
 - Where joins slope, the last of the joined letters sits on the baseline.

@@ -1,9 +1,11 @@
 // Chains forms from right to left, and fills out a line by lengthening its joins.
 
+import ./extent { compare_sums, extent, grows_by_a_cell, grows_by_at_most_added, is_nowhere_longer }
 import ./font { Font, Glyph, Stretch }
 import ./join { Cut, Letter, find_cut }
 import ./line { Line, Piece, bar_piece, holds_its_ink, letter_piece, new_line, pieces_of }
 import ./outline { Scale, Spot, grid }
+import ./shape { Span }
 import ./share { Cells, Room, max_cells, share }
 
 // The letter at this position in a line names a form that the font doesn't have.
@@ -28,6 +30,8 @@ pub type Chain {
   letters: List<Letter>,
   // For each letter, its join to the next one, if they're joined.
   joins: List<Join?>,
+  // The columns from the last form's left side to the first one's right side.
+  body: Span,
   // The width in cells, of which a pixel has 16. It takes in any ink that hangs over either end.
   pub readonly fine_width: Size,
 }
@@ -36,7 +40,8 @@ pub type Chain {
   claim @joins.size == 0 or @joins[@joins.size - 1] is none
 
   // No letter's ink hangs over either end.
-  claim every letter in @letters { letter.fits_width(@fine_width) }
+  claim every letter in @letters { letter.is_within(-@fine_width, 0) }
+  claim -@fine_width <= @body.start <= @body.end <= 0
 
 data Join { spot: Spot, stretch: Stretch? }
 
@@ -90,7 +95,8 @@ pub fn Chain.new(font: Font, forms: [Int]) -> Chain fails UnknownForm {
   }
 
   origins = chain_origins(glyphs)
-  var left = min(0, origins.last()?.x else 0), right = 0
+  left_side = min(0, origins.last()?.x else 0)
+  var left = left_side, right = 0
   for i, glyph in glyphs {
     invariant every j in 0..i {
       if glyphs[j].shape.bounds is some(seen) {
@@ -112,9 +118,10 @@ pub fn Chain.new(font: Font, forms: [Int]) -> Chain fails UnknownForm {
   })
 
   joins = List.filled_by(glyphs.size, i => join_after(glyphs, i, letters[i].origin))
+  body = Span { start: scale.first_cell(left_side) - overhang, end: -overhang }
   fine_width = overhang - scale.first_cell(left)
   prove scale.is_within(left - shift, right - shift, -fine_width, 0)
-  Chain { scale, letters, joins, fine_width }
+  Chain { scale, letters, joins, body, fine_width }
 }
 
 // Whether a point of a letter's form is at a spot of the line.
@@ -248,7 +255,7 @@ pub fn Chain.justify(self, width: Width) -> Fit {
   // Any other line is the chain with some cells added at each join, and those keep every rule.
   claim if @fine_width <= 16 * width {
     found = @permitted_cuts()
-    added = @lengths(found, 16 * width - @fine_width)
+    added = @lengths_to_fill(found, 16 * width)
     @is_lengthened(line_in(result), found, added)
       and @is_permitted(added)
       and every i in 0..added.size {
@@ -259,7 +266,7 @@ pub fn Chain.justify(self, width: Width) -> Fit {
   spare = width * grid - @fine_width
   if spare < 0 { return :over(@line(), -spare) }
   cuts = @permitted_cuts()
-  lengths = @lengths(cuts, spare)
+  lengths = @lengths_to_fill(cuts, width * grid)
   line = @lengthened(cuts, lengths)
   shortfall = width * grid - line.fine_width
   if shortfall == 0 { :exact(line) } else { :short(line, shortfall) }
@@ -281,29 +288,81 @@ fn Chain.permitted_cuts(self) -> List<Cut?> {
 }
 
 spec fn Chain.holds_cuts(self, cuts: [Cut?]) -> Bool {
-  every found in cuts {
-    if found is some(cut) { cut.fits_width(@fine_width) }
+  every i, found in cuts {
+    if found is some(cut) {
+      i + 1 < @letters.size and cut.is_in_letters(@letters[i], @letters[i + 1])
+    }
   }
 }
 
 fn Chain.permitted_cut(self, position: Size) -> Cut? {
-  claim if result is some(cut) { cut.fits_width(@fine_width) }
+  claim if result is some(cut) {
+    cut.is_in_letters(@letters[position], @letters[position + 1])
+  }
 
   join = try @joins[position]
   if join.stretch is none { return none }
   find_cut(@letters[position], @letters[position + 1], join.spot)
 }
 
-// Returns how many cells to add after each letter. A join with no cut has no stroke to draw out, so
-// lengthening it would only part its letters.
-fn Chain.lengths(self, cuts: [Cut?], spare: Cells) -> List<Int> {
-  require cuts.size == @joins.size
-  claim result.size == @joins.size and result.sum() <= spare
+// Returns how many cells to add after each letter, to bring the line as near to `target` cells as
+// its joins allow.
+fn Chain.lengths_to_fill(self, cuts: [Cut?], target: Cells) -> List<Int> {
+  require cuts.size == @joins.size and @fine_width <= target
   claim @is_permitted(result)
   claim every i, cells in result { cells == 0 or cuts[i] is not none }
+  claim @width_with(result) <= target
   claim every i in 0..result.size {
-    if @has_room(i, cuts, result) { result.sum() == spare and @is_not_passed_over(i, result) }
+    if @has_room(i, cuts, result) {
+      @width_with(result) == target and @is_not_passed_over(i, result)
+    }
   }
+
+  // The spare width is enough, unless some of it goes to take up an overhang.
+  var low = target - @fine_width, high = target - (@body.end - @body.start)
+  var fewer = @lengths(cuts, low)
+  proof grows_by_at_most_added(-@fine_width, 0, @body, @letters, fewer)
+  if @width_with(fewer) == target { return fewer }
+  var more = @lengths(cuts, high)
+  if @width_with(more) < target { return more }
+  while high - low > 1 {
+    invariant 0 <= low <= high <= target
+    invariant @is_shared(cuts, fewer, low) and @width_with(fewer) < target
+    invariant @is_shared(cuts, more, high) and @width_with(more) >= target
+    decreases high - low
+
+    middle = (low + high) / 2
+    lengths = @lengths(cuts, middle)
+    if @width_with(lengths) < target {
+      low = middle
+      fewer = lengths
+    } else {
+      high = middle
+      more = lengths
+    }
+  }
+
+  // The two are a cell apart, so the longer can't have passed the target.
+  proof @no_join_shrinks(cuts, fewer, low, more, high)
+  spec narrow = extent(@body, @letters, fewer)
+  spec wide = extent(@body, @letters, more)
+  prove narrow.end - narrow.start < target
+  proof grows_by_a_cell(narrow, wide, @body, @letters, fewer, more)
+  prove wide.end - wide.start <= target
+  prove @width_with(more) == target
+  more
+}
+
+fn Chain.width_with(self, added: [Int]) -> Int {
+  ends = extent(@body, @letters, added)
+  ends.end - ends.start
+}
+
+// Shares some cells among the joins. A join with no cut has no stroke to draw out, so lengthening
+// it would only part its letters.
+fn Chain.lengths(self, cuts: [Cut?], spare: Cells) -> List<Int> {
+  require cuts.size == @joins.size
+  claim @is_shared(cuts, result, spare)
 
   rooms = List.filled_by(@joins.size, i => {
     if cuts[i] is not none and @joins[i]?.stretch is some(stretch) {
@@ -314,6 +373,27 @@ fn Chain.lengths(self, cuts: [Cut?], spare: Cells) -> List<Int> {
   })
 
   share(rooms, spare)
+}
+
+// Whether lengths keep every rule, and use as many of the spare cells as the joins can take.
+spec fn Chain.is_shared(self, cuts: [Cut?], added: [Int], spare: Int) -> Bool {
+  @is_permitted(added)
+    and added.sum() <= spare
+    and (every i, cells in added { cells == 0 or cuts[i] is not none })
+    and every i in 0..added.size {
+      if @has_room(i, cuts, added) { added.sum() == spare and @is_not_passed_over(i, added) }
+    }
+}
+
+// With more cells to share, no join gets fewer.
+proof fn Chain.no_join_shrinks(self, cuts: [Cut?], fewer: [Int], low: Int, more: [Int], high: Int) {
+  require cuts.size == @joins.size and low <= high
+  require @is_shared(cuts, fewer, low) and @is_shared(cuts, more, high)
+  claim is_nowhere_longer(fewer, more) and more.sum() - fewer.sum() <= high - low
+
+  prove is_nowhere_longer(fewer, more) or is_nowhere_longer(more, fewer)
+
+  if is_nowhere_longer(more, fewer) { compare_sums(more, fewer) }
 }
 
 // Whether only permitted joins are lengthened, and by no more than their limits.
@@ -360,13 +440,15 @@ fn Chain.lengthened(self, cuts: [Cut?], lengths: [Int]) -> Line {
   claim result.width == result.fine_width.ceil_div(16)
   claim holds_its_ink(result)
 
-  var pieces = List<Piece>(), shift = 0
+  ends = extent(@body, @letters, lengths)
+  fine_width: Size = ends.end - ends.start
+  var pieces = List<Piece>(), shift = ends.end
   for i, length in lengths {
-    invariant shift == lengths[..i].sum() and shift >= 0
-    invariant every piece in pieces { piece.fits_width(@fine_width + shift) }
-    invariant every j in 0..i { @has_pieces_for(j, pieces, cuts, lengths) }
+    invariant shift == ends.end + lengths[..i].sum()
+    invariant every piece in pieces { piece.fits_width(fine_width) }
+    invariant every j in 0..i { @has_pieces_for(j, pieces, cuts, lengths, ends.end) }
     invariant every piece in pieces {
-      any j in 0..i { @is_piece_for(j, piece, cuts, lengths) }
+      any j in 0..i { @is_piece_for(j, piece, cuts, lengths, ends.end) }
     }
 
     if letter_piece(@letters[i], shift) is some(piece) { pieces.push(piece) }
@@ -374,31 +456,47 @@ fn Chain.lengthened(self, cuts: [Cut?], lengths: [Int]) -> Line {
     shift += length
   }
 
-  new_line(pieces, @fine_width + shift)
+  new_line(pieces, fine_width)
 }
 
 // Whether a line is the chain with `added[i]` cells after each letter i, and has nothing else.
+// It has no margin at either end.
 spec fn Chain.is_lengthened(self, line: Line, cuts: [Cut?], added: [Int]) -> Bool {
   pieces = pieces_of(line)
-  line.fine_width == @fine_width + added.sum()
-    and (every i in 0..@letters.size { @has_pieces_for(i, pieces, cuts, added) })
+  ends = extent(@body, @letters, added)
+  line.fine_width == ends.end - ends.start
+    and (every i in 0..@letters.size { @has_pieces_for(i, pieces, cuts, added, ends.end) })
     and every piece in pieces {
-      any i in 0..@letters.size { @is_piece_for(i, piece, cuts, added) }
+      any i in 0..@letters.size { @is_piece_for(i, piece, cuts, added, ends.end) }
     }
 }
 
 // A letter moves left by all that's added before it. So does its cut, from which a bar fills what's
-// added after it.
-spec fn Chain.has_pieces_for(self, i: Int, pieces: [Piece], cuts: [Cut?], added: [Int]) -> Bool {
-  shift = added[..i].sum()
+// added after it. Then both are placed from the line's `right` end.
+spec fn Chain.has_pieces_for(
+  self,
+  i: Int,
+  pieces: [Piece],
+  cuts: [Cut?],
+  added: [Int],
+  right: Int,
+) -> Bool {
+  shift = right + added[..i].sum()
   (@letters[i].shape.bounds is none or any piece in pieces { piece.is_letter(@letters[i], shift) })
     and if added[i] > 0 {
       cuts[i] is some(cut) and any piece in pieces { piece.is_bar(cut, shift, added[i]) }
     }
 }
 
-spec fn Chain.is_piece_for(self, i: Int, piece: Piece, cuts: [Cut?], added: [Int]) -> Bool {
-  shift = added[..i].sum()
+spec fn Chain.is_piece_for(
+  self,
+  i: Int,
+  piece: Piece,
+  cuts: [Cut?],
+  added: [Int],
+  right: Int,
+) -> Bool {
+  shift = right + added[..i].sum()
   piece.is_letter(@letters[i], shift)
     or (added[i] > 0 and cuts[i] is some(cut) and piece.is_bar(cut, shift, added[i]))
 }

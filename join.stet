@@ -9,10 +9,10 @@ import ./shape { Shape, Span }
 // Its origin is in ticks from the right end of the baseline.
 pub data Letter { shape: Frozen<Shape>, origin: Spot }
 
-// Whether a letter's ink is within a line of this many cells.
-pub spec fn Letter.fits_width(self, fine_width: Int) -> Bool {
+// Whether a letter's ink is within the columns from `left` up to `right`.
+pub spec fn Letter.is_within(self, left: Int, right: Int) -> Bool {
   ink = @shape.bounds else return true
-  @shape.scale.is_within(@origin.x + ink.left, @origin.x + ink.right, -fine_width, 0)
+  @shape.scale.is_within(@origin.x + ink.left, @origin.x + ink.right, left, right)
 }
 
 // Whether a column of a fine row is in a letter's ink, or just past its end.
@@ -35,8 +35,16 @@ spec fn is_between(first: Letter, second: Letter, row: Int, seam: Span) -> Bool 
 // way to the other. A seam has no width, unless the letters interlock or leave a crack.
 pub data Cut { top: Int, seams: List<Span> } where seams.size > 0
 
-pub spec fn Cut.fits_width(self, fine_width: Int) -> Bool {
-  every seam in @seams { -fine_width <= seam.start and seam.end <= 0 }
+pub spec fn Cut.is_within(self, left: Int, right: Int) -> Bool {
+  every seam in @seams { left <= seam.start and seam.end <= right }
+}
+
+// Whether each seam starts within the second letter's width, and ends within the first one's.
+pub spec fn Cut.is_in_letters(self, first: Letter, second: Letter) -> Bool {
+  every seam in @seams {
+    second.shape.is_in_width(second.origin, seam.start)
+      and first.shape.is_in_width(first.origin, seam.end)
+  }
 }
 
 // The columns that a span of each letter both reach, and the ink that the two spans make together.
@@ -53,12 +61,7 @@ pub fn find_cut(first: Letter, second: Letter, spot: Spot) -> Cut? {
     every i, seam in cut.seams { is_between(first, second, cut.top + i, seam) }
   }
 
-  claim if result is some(cut) {
-    every seam in cut.seams {
-      second.shape.is_in_width(second.origin, seam.start)
-        and first.shape.is_in_width(first.origin, seam.end)
-    }
-  }
+  claim if result is some(cut) { cut.is_in_letters(first, second) }
 
   // There's a cut if both letters reach the spot, on the row below it or the one above.
   claim {

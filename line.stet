@@ -64,9 +64,7 @@ pub fn letter_piece(letter: Letter, shift: Int) -> Piece? {
   }
 
   claim every width: Size {
-    if shift >= 0 and letter.fits_width(width) and result is some(piece) {
-      piece.fits_width(width + shift)
-    }
+    if letter.is_within(shift - width, shift) and result is some(piece) { piece.fits_width(width) }
   }
 
   ticks = try letter.shape.bounds
@@ -86,7 +84,7 @@ pub fn letter_piece(letter: Letter, shift: Int) -> Piece? {
 pub fn bar_piece(cut: Cut, shift: Int, length: Int) -> Piece {
   claim result.is_bar(cut, shift, length) and result.ink.is_inside(result.bounds)
   claim every width: Size {
-    if shift >= 0 and cut.fits_width(width) { result.fits_width(width + shift + length) }
+    if cut.is_within(shift + length - width, shift) { result.fits_width(width) }
   }
 
   seams = cut.seams.map(seam => Span { start: seam.start - shift, end: seam.end - shift })

@@ -1,0 +1,97 @@
+// Measures a line once its joins are lengthened.
+//
+// A line doesn't always grow by what's added to it. If a letter hangs over an end from further in,
+// then lengthening a join between them only takes up that overhang.
+
+import ./join { Letter }
+import ./shape { Span }
+
+// Whether the columns from `left` up to `right` hold a line that has `added[i]` cells after each
+// letter i. Its `body` is the room that its forms take up with nothing added.
+pub spec fn holds_line(left: Int, right: Int, body: Span, letters: [Letter], added: [Int]) -> Bool {
+  left <= body.start - added.sum() and body.end <= right and every i, letter in letters {
+    letter.is_within(left + added[..i].sum(), right + added[..i].sum())
+  }
+}
+
+// Whether these are the fewest columns that hold such a line.
+pub spec fn is_extent(ends: Span, body: Span, letters: [Letter], added: [Int]) -> Bool {
+  holds_line(ends.start, ends.end, body, letters, added) and every left: Int, right: Int {
+    if holds_line(left, right, body, letters, added) { left <= ends.start and ends.end <= right }
+  }
+}
+
+pub fn extent(body: Span, letters: [Letter], added: [Int]) -> Span {
+  require added.size == letters.size
+  claim is_extent(result, body, letters, added)
+
+  var start = body.start - added.sum(), end = body.end, shift = 0
+  for i, letter in letters {
+    invariant shift == added[..i].sum()
+    invariant every j in 0..i {
+      letters[j].is_within(start + added[..j].sum(), end + added[..j].sum())
+    }
+
+    if letter.shape.bounds is some(ink) {
+      scale = letter.shape.scale
+      start = min(start, scale.first_cell(letter.origin.x + ink.left) - shift)
+      end = max(end, scale.first_cell(letter.origin.x + ink.right) - shift)
+    }
+
+    shift += added[i]
+  }
+
+  Span { start, end }
+}
+
+// A line widens by no more than is added to it.
+pub proof fn grows_by_at_most_added(
+  left: Int,
+  right: Int,
+  body: Span,
+  letters: [Letter],
+  added: [Int],
+) {
+  require added.size == letters.size and every cells in added { cells >= 0 }
+  require left <= body.start and body.end <= right
+  require every letter in letters { letter.is_within(left, right) }
+  claim holds_line(left - added.sum(), right, body, letters, added)
+
+  prove every i in 0..added.size { 0 <= added[..i].sum() <= added.sum() }
+}
+
+// Adding one more cell at a join widens a line by no more than that.
+pub proof fn grows_by_a_cell(
+  narrow: Span,
+  wide: Span,
+  body: Span,
+  letters: [Letter],
+  fewer: [Int],
+  more: [Int],
+) {
+  require fewer.size == letters.size and is_nowhere_longer(fewer, more)
+  require more.sum() <= fewer.sum() + 1
+  require is_extent(narrow, body, letters, fewer) and is_extent(wide, body, letters, more)
+  claim narrow.start - 1 <= wide.start and wide.end <= narrow.end
+
+  compare_sums(fewer, more)
+  prove holds_line(narrow.start - 1, narrow.end, body, letters, more)
+  prove holds_line(wide.start, narrow.end, body, letters, more)
+}
+
+pub spec fn is_nowhere_longer(fewer: [Int], more: [Int]) -> Bool {
+  fewer.size == more.size and every i in 0..fewer.size { fewer[i] <= more[i] }
+}
+
+// No join grows by more than they all do, and nor do the first few.
+pub proof fn compare_sums(fewer: [Int], more: [Int]) {
+  require is_nowhere_longer(fewer, more)
+
+  spec growth = more.sum() - fewer.sum()
+  claim every i in 0..fewer.size { more[i] - fewer[i] <= growth }
+  claim every i in 0..=fewer.size { 0 <= more[..i].sum() - fewer[..i].sum() <= growth }
+
+  if fewer.size > 0 {
+    compare_sums(fewer[..fewer.size - 1], more[..fewer.size - 1])
+  }
+}
