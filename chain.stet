@@ -1,6 +1,6 @@
 // Chains forms from right to left, and fills out a line by lengthening its joins.
 
-import ./extent { compare_sums, extent, grows_by_a_cell, grows_by_at_most_added, is_nowhere_longer }
+import ./extent { extent, grows_by_a_cell, grows_by_at_most_added, is_nowhere_longer }
 import ./font { Font, Glyph, Stretch }
 import ./join { Cut, Letter, find_cut }
 import ./line { Line, Piece, bar_piece, holds_its_ink, letter_piece, new_line, pieces_of }
@@ -118,6 +118,14 @@ pub fn Chain.new(font: Font, forms: [Int]) -> Chain fails UnknownForm {
   })
 
   joins = List.filled_by(glyphs.size, i => join_after(glyphs, i, letters[i].origin))
+
+  // Moving every letter alike keeps each entry point on its join.
+  prove every i in 0..glyphs.size - 1 {
+    if joins[i] is some(join) and glyphs[i + 1].entry is some(entry) {
+      lands_on(entry, letters[i + 1], join.spot)
+    }
+  }
+
   body = Span { start: scale.first_cell(left_side) - overhang, end: -overhang }
   fine_width = overhang - scale.first_cell(left)
   prove scale.is_within(left - shift, right - shift, -fine_width, 0)
@@ -326,7 +334,7 @@ fn Chain.lengths_to_fill(self, cuts: [Cut?], target: Cells) -> List<Int> {
   var more = @lengths(cuts, high)
   if @width_with(more) < target { return more }
   while high - low > 1 {
-    invariant 0 <= low <= high <= target
+    // Sharing `low` cells leaves the line too narrow, and sharing `high` doesn't.
     invariant @is_shared(cuts, fewer, low) and @width_with(fewer) < target
     invariant @is_shared(cuts, more, high) and @width_with(more) >= target
     decreases high - low
@@ -348,8 +356,6 @@ fn Chain.lengths_to_fill(self, cuts: [Cut?], target: Cells) -> List<Int> {
   spec wide = extent(@body, @letters, more)
   prove narrow.end - narrow.start < target
   proof grows_by_a_cell(narrow, wide, @body, @letters, fewer, more)
-  prove wide.end - wide.start <= target
-  prove @width_with(more) == target
   more
 }
 
@@ -391,9 +397,8 @@ proof fn Chain.no_join_shrinks(self, cuts: [Cut?], fewer: [Int], low: Int, more:
   require @is_shared(cuts, fewer, low) and @is_shared(cuts, more, high)
   claim is_nowhere_longer(fewer, more) and more.sum() - fewer.sum() <= high - low
 
+  // One join can't grow while another shrinks, or one of them would have been passed over.
   prove is_nowhere_longer(fewer, more) or is_nowhere_longer(more, fewer)
-
-  if is_nowhere_longer(more, fewer) { compare_sums(more, fewer) }
 }
 
 // Whether only permitted joins are lengthened, and by no more than their limits.

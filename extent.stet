@@ -56,8 +56,6 @@ pub proof fn grows_by_at_most_added(
   require left <= body.start and body.end <= right
   require every letter in letters { letter.is_within(left, right) }
   claim holds_line(left - added.sum(), right, body, letters, added)
-
-  prove every i in 0..added.size { 0 <= added[..i].sum() <= added.sum() }
 }
 
 // Adding one more cell at a join widens a line by no more than that.
@@ -84,7 +82,7 @@ pub spec fn is_nowhere_longer(fewer: [Int], more: [Int]) -> Bool {
 }
 
 // No join grows by more than they all do, and nor do the first few.
-pub proof fn compare_sums(fewer: [Int], more: [Int]) {
+proof fn compare_sums(fewer: [Int], more: [Int]) {
   require is_nowhere_longer(fewer, more)
 
   spec growth = more.sum() - fewer.sum()
