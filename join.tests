@@ -80,6 +80,14 @@ test "the cut follows a crack of one cell, but not a wider gap between two uprig
   expect cut == if gap == 1 { Cut { top: -2, seams: [crack, touch] } } else { cut_at(-1, [0]) }
 }
 
+test "a crack may be wider by as much as it leans, and no more" {
+  gap = each(4, 5)
+  first = rectangle(0, 0, 20, 1) + rectangle(3 + gap, 1, 20, 2)
+  cut = cut_between(first, rectangle(-9, 0, 0, 1) + rectangle(-9, 1, 3, 2), 0, 0)
+  (crack, touch) = (Span { start: 3, end: 7 }, Span { start: 0, end: 0 })
+  expect cut == if gap == 4 { Cut { top: -2, seams: [crack, touch] } } else { cut_at(-1, [0]) }
+}
+
 test "a crack between other parts of the letters isn't part of the cut" {
   x = each(-20, 20)
   first = rectangle(0, 0, 9, 1) + rectangle(x + 1, 1, x + 4, 2)

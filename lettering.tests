@@ -132,30 +132,43 @@ test "a curved seam isn't torn if one letter gives it in two halves" {
 
 type Spelling = quad | halves | cubic
 
-// Returns the same curve, which rises by 24 * `rise`, in any of three ways.
-fn curved_seam(spelling: Spelling, bulge: Lean, lean: Lean, rise: Int) -> List<Step> {
-  (x, y) = (12 * lean, 24 * rise)
+// Returns the same curve in any of three ways. Its control point and its end are given in twelves,
+// so that each way has whole numbers.
+fn curved_seam(spelling: Spelling, control: (Int, Int), end: (Int, Int)) -> List<Step> {
+  ((a, b), (x, y)) = (control, end)
   match spelling {
-    :quad => [:quad(12 * bulge, 12 * rise, x, y)]
+    :quad => [:quad(12 * a, 12 * b, 12 * x, 12 * y)]
     :halves => [
-      :quad(6 * bulge, 6 * rise, 6 * bulge + 3 * lean, 12 * rise),
-      :quad(6 * bulge + 6 * lean, 18 * rise, x, y),
+      :quad(6 * a, 6 * b, 6 * a + 3 * x, 6 * b + 3 * y),
+      :quad(6 * a + 6 * x, 6 * b + 6 * y, 12 * x, 12 * y),
     ]
-    :cubic => [:cubic(8 * bulge, 8 * rise, 8 * bulge + 4 * lean, 16 * rise, x, y)]
+    :cubic => [:cubic(8 * a, 8 * b, 8 * a + 4 * x, 8 * b + 4 * y, 12 * x, 12 * y)]
   }
 }
 
 test "letters that meet along a curve are lengthened like one stroke, however each spells it" (
   spellings: [Spelling; 2],
   bulge: Lean,
+  lift: Upto40,
   lean: Lean,
   thickness: Upto40,
   size: Upto40,
   spare: u8,
 ) {
-  rise = 1 + thickness / 2
-  seams = spellings.map(spelling => curved_seam(spelling, bulge, lean, rise))
-  expect_solid(seams[0], seams[1], 24 * rise, 5 + size, 1 + spare)
+  rise = 1 + thickness
+  control = (Int(bulge), lift * rise / 40)
+  seams = spellings.map(spelling => curved_seam(spelling, control, (Int(lean), rise)))
+  expect_solid(seams[0], seams[1], 12 * rise, 5 + size, 1 + spare)
+}
+
+test "a nearly level seam isn't torn if one letter gives it in two halves" {
+  seams = [Spelling.quad, :halves].map(spelling => curved_seam(spelling, (-15, 0), (-30, 4)))
+  expect_solid(seams[0], seams[1], 48, 42, 5)
+}
+
+test "a thick stroke is lengthened from top to bottom at the largest size" {
+  upright = [Step.line(0, 500)]
+  expect_solid(upright, upright, 500, 1024, 5)
 }
 
 // A piece of a leaning stroke. It's drawn anywhere in its own form, and its exit point is some
