@@ -5,7 +5,9 @@
 - **Does a preferred join take everything first?** Taken as yes: the joins of one rank share evenly, and reach their limits before a later rank gets any width.
 - **What if a line is too wide before anything is lengthened?** The spec only names a shortfall. The line isn't squeezed or cut, and the excess is reported.
 - **Should lengthening trim the ends that an overlap hid?** Where letters overlap on a sloping stroke, pulling them apart uncovers a wedge of each beside the level bar. A slope of 1 in 4 that runs 4 pixels past the join leaves one that's a pixel high. Rules 1 and 5 conflict there, and the ink is kept.
-- **Can a join have more than one stroke?** Taken as no. Only the stroke through the join point is lengthened, so the other line of a hollow or double stroke is left with a gap.
+- **Can a join have more than one stroke?** Taken as no. Only the stroke through the join point is lengthened, so the other line of a hollow or double stroke is left with a gap. Lengthening every stroke there would also smear a dot or a tail that happens to touch.
+- **How thick should the added stroke be?** It's level, and as tall as the place where the letters touch. So two uprights that touch at a join become a solid block, and a 45° stroke with square ends gets a bar that's 71% as thick. The alternative is for each exit to give a thickness.
+- **Should a join that isn't lengthened be patched?** If letters only meet along a curve, and give it by different steps, flattening can leave a crack that makes a pixel paler by about 16 of 255, against rule 1. Overlapping them avoids it. Patching would mean searching every join, and adding ink to a line that isn't justified.
 
 ## Rules that must always hold
 1. A join is never lighter or darker than the solid stroke around it, whether it's lengthened or not.

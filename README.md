@@ -39,7 +39,7 @@ fn main() {
 }
 ```
 
-You supply a `Form` for each shape that a letter takes, with its dots, and list the forms of a line in reading order. A space is a form with only a width. Two neighbors join if the first has an `exit` and the second an `entry`. Put those points in the middle of the stroke, since one that's off the ink is refused. Letters may overlap, or just meet along an upright, a slant or a curve. Where a stroke slopes and may be lengthened, keep the overlap small, since lengthening uncovers it.
+You supply a `Form` for each shape that a letter takes, with its dots, and list the forms of a line in reading order. A space is a form with only a width. Two neighbors join if the first has an `exit` and the second an `entry`. Put those points in the middle of the stroke, since one that's off the ink is refused. Letters may overlap, or just meet along an upright, a slant or a curve. Give that curve by the same steps in both, or the join can be slightly pale. Where a stroke slopes and may be lengthened, keep the overlap small, since lengthening uncovers it.
 
 A join is only lengthened if its exit has a `stretch`. The joins of the lowest `rank` share the spare width evenly, each up to its `limit` if it has one, and then the next rank does. The added stroke takes its thickness from where the two letters touch.
 
@@ -54,7 +54,9 @@ A join is only lengthened if its exit has a `stretch`. The joins of the lowest `
 | `line.draw(visit)` | Passes each row to `visit`. A pixel is its coverage from 0 to 255, to use as alpha. |
 | `line.painter()`, `painter.draw_row(x, y, edit pixels)` | Draws any part of any row into your own buffer. |
 
-A painter's scratch memory is 4 KB, plus 64 bytes for each edge that one row of a letter can cross, whatever the line's size. `draw` adds one row of pixels. On a server core, a heading of 447 × 80 pixels takes about 0.1 ms to justify and 0.2 ms to draw (bench/main.stet).
+A painter's scratch memory is 4 KB, plus 64 bytes for each edge that one row of a letter can cross, whatever the line's size. `draw` adds one row of pixels. The line itself keeps 256 bytes for each pixel of a lengthened join's thickness.
+
+On a server core, a heading of 447 × 80 pixels takes about 0.1 ms to justify and 0.2 ms to draw (bench/main.stet). Both times grow with the square of the number of strokes that one row of a letter crosses, which matters only if there are hundreds.
 
 ## The demo
 demo/ has a small Kufi font, and a program that writes a picture of two headings at several widths.
@@ -66,17 +68,17 @@ demo/ has a small Kufi font, and a program that writes a picture of two headings
 A line is made of pieces: its letters, and a bar for each join that's lengthened. These hold for every line that `line` or `justify` returns. The proofs start from outlines whose curves are already flattened, and stop before the pieces are turned into pixels.
 - Each entry point is placed exactly on the exit point before it, and that's where the join is. It has the permission that its form gives, and `set_stretch` changes only the one that you name.
 - Spare width goes only to permitted joins, and none passes its limit. While a join can take more, the line isn't short, later ranks get nothing, and no join of its own rank is ahead of it, except that earlier ones may be by one cell.
-- Each length is added at its own join. Every letter moves left by just what's added before it, a bar of that length starts from the cut across each lengthened join, and the line has nothing else. A line that's too wide isn't lengthened.
+- Each length is added at its own join. Each letter moves away from the first by just what's added between them, a bar of that length starts from the cut across each lengthened join, and the line has nothing else. A line that's too wide isn't lengthened.
 - Both letters' ink reaches every row of a cut, and there is a cut if both reach the join point on the row of cells above or below it. A join with no cut takes nothing. Finding a letter's ink on a row, and that the cut crosses the whole stroke, are only tested.
-- The width that a justified line reports is the requested one, or misses it by exactly the reported amount. That its ink reaches both ends is only tested.
+- The width that a justified line reports is the requested one, or misses it by exactly the reported amount. Unless the line is too wide, that width is the least that holds its letters' bounds and its forms' room after lengthening, so it has no margin. That those bounds and that room are no larger than they should be is only tested, and so is the natural width.
 - Every letter and bar is inside the picture, however far a letter hangs over.
 - A row is drawn in runs of 128 pixels, and no run leaves out a piece that reaches it. Dividing the row into runs, and inking each piece, are only tested.
 - `draw_row` never allocates.
 
 ## What's only tested
-- That joins have no seams. A level stroke that's cut into pieces at generated slants, curves and overlaps, and then lengthened, has to give the very pixels of one that's drawn whole. So does a leaning one, with its points anywhere in their forms. NOTES.md has two kinds of join that don't lengthen cleanly.
+- That joins have no seams. A level stroke that's cut into pieces at generated slants, curves and overlaps, and then lengthened, has to give the very pixels of one that's drawn whole. So does a leaning one, with its points anywhere in their forms. So do letters that interlock, or give one curve by different steps. The open questions in NOTES.md have the kinds of join that aren't clean.
 - That each pixel is right. Lines, including those whose letters hang over, are compared with a slow version that asks of each cell whether it's inside an outline.
 - That `draw` takes just one row and a painter's scratch memory. A test counts the bytes that it allocates, and a script measures the peak memory while it draws a picture of over 100 MB.
-- That curves are followed to within about half a cell, and that a point is refused just when it's off the ink.
+- That curves are followed to within about half a cell, and that a point is refused just when it's off the ink, with the slack that NOTES.md gives for curves.
 
 Overflow and indexes are checked at run time where the compiler couldn't rule them out, and so are the ranges of the numbers that you pass in.

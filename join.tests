@@ -58,7 +58,7 @@ test "other places where the letters touch aren't part of the cut" {
   expect cut_between(first, second, 0, 1) == cut_at(-2, [0, 0])
 }
 
-test "a seam takes in both touches on a row, and the cut goes on from the nearer, or else the left" {
+test "a seam has both touches on a row, and the cut follows the nearer, or else the left" {
   // The second letter bridges a gap in the first, and has a dot that touches nothing. On the row
   // above, they touch in two places that aren't connected.
   first = rectangle(-30, 0, -24, 2) + rectangle(-20, 0, -10, 2)
