@@ -1,4 +1,3 @@
-import arrays
 import ./plain { Small, rectangle }
 
 test "a point has to be inside its outline or on it" {
@@ -43,7 +42,7 @@ test "a point on a curve is accepted, and one that's clear of it isn't" (
   units_per_em: UnitsPerEm,
 ) {
   // The curve is the form's left side. It rises evenly, and is on whole units at each quarter.
-  [a, b, c, d] = arrays.map(sways, sway => 64 * sway)
+  (a, b, c, d) = (64 * sways[0], 64 * sways[1], 64 * sways[2], 64 * sways[3])
   (t, u) = (quarters, 4 - quarters)
   (curve, x) = if is_cubic {
     weighted = u * u * u * a + 3 * u * u * t * b + 3 * u * t * t * c + t * t * t * d

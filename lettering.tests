@@ -1,6 +1,5 @@
 // Tests of whole lines, from forms to pixels.
 
-import arrays
 import ./outline { Scale, Side, Spot, flatten }
 import ./plain { Scribble, Small, is_inked, level, polygon, rectangle, rows_of, scribble_steps }
 
@@ -115,14 +114,14 @@ test "letters that interlock are lengthened like one stroke" (
 ) {
   // The seam zigzags up and down as it goes sideways. The letter that's under it may overlap.
   step = if lean < 0 { lean } else { lean + 1 }
-  [upper, lower] = arrays.map([0, 3 * overlap], raise => {
+  raises = if step > 0 { [3 * overlap, 0] } else { [0, 3 * overlap] }
+  seams = raises.map(raise => {
     zigzag =
       List.filled_by(heights.size, i => Step.line(step * (i + 1), 5 * heights[i] + 5 + raise))
     zigzag + [Step.line(step * (heights.size + 1), 220)]
   })
 
-  (first, second) = if step > 0 { (lower, upper) } else { (upper, lower) }
-  expect_solid(first, second, 220, 5 + size, spare)
+  expect_solid(seams[0], seams[1], 220, 5 + size, spare)
 }
 
 test "a curved seam isn't torn if one letter gives it in two halves" {
