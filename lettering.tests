@@ -129,6 +129,46 @@ test "a curved seam isn't torn if one letter gives it in two halves" {
   expect_solid(halves, [Step.quad(200, 200, 0, 400)], 400, 12, 10)
 }
 
+// Two forms that meet exactly along a curve, which the first gives in two halves.
+const halved = Form {
+  outline: [
+    :move(1000, 400),
+    :line(1000, 0),
+    :line(0, 0),
+    :quad(100, 100, 100, 200),
+    :quad(100, 300, 0, 400),
+  ],
+  width: 1000,
+  exit: Exit { x: 100, y: 200 },
+}
+
+const unhalved = Form {
+  outline: [:move(0, 400), :line(0, 0), :line(1000, 0), :quad(1200, 200, 1000, 400)],
+  width: 1000,
+  entry: Entry { x: 1100, y: 200 },
+}
+
+test "a curved seam that isn't lengthened isn't pale" {
+  whole = Form { outline: rectangle(0, 0, 2000, 400), width: 2000 }
+  for size in 4..=128 {
+    font = Font.new([halved, unhalved, whole], 1000, size)
+    expect rows_of(Chain.new(font, [0, 1]).line()) == rows_of(Chain.new(font, [2]).line())
+  }
+}
+
+test "a curved seam isn't pale when another join is lengthened" {
+  exit = Exit { x: 0, y: 200, stretch: Stretch { rank: 0 } }
+  forms = [
+    Form { outline: rectangle(0, 0, 1000, 400), width: 1000, exit },
+    Form { ..halved, entry: Entry { x: 1000, y: 200 } },
+    unhalved,
+  ]
+
+  fit = Chain.new(Font.new(forms, 1000, 128), [0, 1, 2]).justify(500)
+  expect fit is :exact(_)
+  expect rows_of(line_of(fit)).count(row => row.any(pixel => pixel != row[0])) == 0
+}
+
 type Spelling = quad | halves | cubic
 
 // Returns the same curve in any of three ways. Its control point and its end are given in twelves,
