@@ -200,6 +200,56 @@ test "letters that meet along a curve are lengthened like one stroke, however ea
   expect_solid(seams[0], seams[1], 12 * rise, 5 + size, 1 + spare)
 }
 
+// The ways in which a join ends up with nothing added.
+type Unlengthened = natural | too_wide | forbidden | limited | outranked
+
+test "letters that meet along a curve are one stroke, though their join isn't lengthened" (
+  reason: Unlengthened,
+  spellings: [Spelling; 2],
+  bulge: Lean,
+  lift: Upto40,
+  lean: Lean,
+  thickness: Upto40,
+  size: Upto40,
+  spare: u8,
+) {
+  (rise, pixels_per_em) = (1 + thickness, 5 + size)
+  control = (Int(bulge), lift * rise / 40)
+  seams = spellings.map(spelling => curved_seam(spelling, control, (Int(lean), rise)))
+  stretch: Stretch? = match reason {
+    :natural | :too_wide => Stretch { rank: 0 }
+    :forbidden => none
+    :limited => Stretch { rank: 0, limit: 0 }
+    :outranked => Stretch { rank: 1 }
+  }
+
+  // The curve is at the second join, and the first takes any spare width.
+  open = Exit { x: 0, y: 0, stretch: Stretch { rank: 0 } }
+  (right, left) = (half_stroke(seams[0], 1000, 12 * rise), half_stroke(seams[1], -1000, 12 * rise))
+  forms = [
+    Form { outline: rectangle(0, 0, 1000, 12 * rise), width: 1000, exit: open },
+    Form {
+      outline: right,
+      width: 0,
+      entry: Entry { x: 1000, y: 0 },
+      exit: Exit { ..open, stretch },
+    },
+    Form { outline: left, width: 0, entry: Entry { x: 0, y: 0 } },
+  ]
+
+  font = Font.new(forms, 1000, pixels_per_em)
+  chain = Chain.new(font, [0, 1, 2])
+  natural = 3 * pixels_per_em
+  (line, width) = match reason {
+    :natural => (chain.line(), natural)
+    :too_wide => (line_of(chain.justify(natural - 1)), natural)
+    :forbidden | :limited | :outranked => (line_of(chain.justify(natural + spare)), natural + spare)
+  }
+
+  expect rows_of(line)
+    == rows_of(Chain.new(font, [0]).line()).map(row => List.filled(width, row[0]))
+}
+
 test "a nearly level seam isn't torn if one letter gives it in two halves" {
   seams = [Spelling.quad, :halves].map(spelling => curved_seam(spelling, (-15, 0), (-30, 4)))
   expect_solid(seams[0], seams[1], 48, 42, 5)
