@@ -1,16 +1,11 @@
-import ./outline { Scale, Step, flatten }
-import ./plain { cut_at, polygon, rectangle }
+import ./outline { Scale, Step }
+import ./plain { cell_letter, cut_at, polygon, rectangle }
 
 // A font unit is one cell.
 const cell_units = Scale { units_per_em: 16, pixels_per_em: 1 }
 
 fn cut_between(first: [Step], second: [Step], x: Int, y: Int) -> Cut? {
-  find_cut(letter(first), letter(second), cell_units.spot(x, y))
-}
-
-fn letter(steps: [Step]) -> Letter {
-  shape = Shape.new(flatten(steps, cell_units), cell_units)
-  Letter { shape: Frozen.of(shape), origin: Spot { x: 0, y: 0 } }
+  find_cut(cell_letter(first), cell_letter(second), cell_units.spot(x, y))
 }
 
 test "the cut crosses the whole stroke, from a point on its bottom, middle or top" {
@@ -100,7 +95,7 @@ test "letters that only touch at a corner have no cut" {
 }
 
 test "a point that a flattened curve has left just outside the stroke still finds it" {
-  (first, second) = (letter(rectangle(0, 0, 9, 3)), letter(rectangle(-9, 0, 0, 3)))
+  (first, second) = (cell_letter(rectangle(0, 0, 9, 3)), cell_letter(rectangle(-9, 0, 0, 3)))
 
   // A cell is 32 ticks, so the stroke runs from -96 down to 0.
   spot = Spot { x: 0, y: each(-113, 17) }

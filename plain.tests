@@ -1,10 +1,10 @@
 // Helpers for the tests, and a slow picture of what the spec asks for. It asks of each cell whether
 // it's inside any outline, so it has no edges, spans, bands or tiles.
 
-import ./join { Cut }
+import ./join { Cut, Letter }
 import ./line { Line }
-import ./outline { Scale, Side, Spot, Step }
-import ./shape { Span }
+import ./outline { Scale, Side, Spot, Step, flatten }
+import ./shape { Shape, Span }
 
 pub type Small = Int where -12 <= it <= 12
 
@@ -24,6 +24,20 @@ pub fn polygon(corners: [(Int, Int)]) -> List<Step> {
 
 pub fn rectangle(left: Int, bottom: Int, right: Int, top: Int) -> List<Step> {
   polygon([(left, bottom), (right, bottom), (right, top), (left, top)])
+}
+
+// Returns a letter in which a font unit is one cell.
+pub fn cell_letter(steps: [Step]) -> Letter {
+  scale = Scale { units_per_em: 16, pixels_per_em: 1 }
+  Letter { shape: Frozen.of(Shape.new(flatten(steps, scale), scale)), origin: Spot { x: 0, y: 0 } }
+}
+
+// Returns a letter that's moved `x` ticks to the right. A font unit is about 7 cells, so its ink is
+// within 90 of the origin.
+pub fn scribbled_letter(scribble: Scribble, x: Small) -> Letter {
+  scale = Scale { units_per_em: 7, pixels_per_em: 3 }
+  shape = Shape.new(flatten(scribble_steps(scribble), scale), scale)
+  Letter { shape: Frozen.of(shape), origin: Spot { x, y: 0 } }
 }
 
 // Returns a cut that goes through one column of each row, and whose seams have no width.

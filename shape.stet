@@ -18,6 +18,9 @@ pub data Edge {
   slope_rest: Int,
 }
 
+// Centers are on whole ticks, so rounding up to a tick can't change which cell comes first.
+pub fn Edge.x_at(self, y: Int) -> Int { @x + ((y - @top) * @run).ceil_div(@drop) }
+
 // The right and the bottom are just past the end.
 pub data Bounds { left: Int, top: Int, right: Int, bottom: Int }
 
@@ -44,6 +47,8 @@ pub type Shape {
   pub readonly bounds: Bounds?,
   // No fine row crosses more edges than this.
   pub readonly max_crossings: Size,
+  // The top and the bottom of each edge, from the top down.
+  corners: List<Int>,
   band_height: Int,
   // Each band has the edges that a row of pixels may cross if it starts in that band.
   bands: List<List<Edge>>,
@@ -64,8 +69,14 @@ pub fn Shape.new(sides: [Side], scale: Scale) -> Shape {
 
   edges = sides.filter_map(side => edge_of(side))
   pixel = grid * scale.cell()
-  bounds = bounds_of(edges)
-    else return Shape { scale, bounds: none, max_crossings: 0, band_height: pixel, bands: [[]] }
+  bounds = bounds_of(edges) else return Shape {
+    scale,
+    bounds: none,
+    max_crossings: 0,
+    corners: [],
+    band_height: pixel,
+    bands: [[]],
+  }
 
   height = bounds.bottom - bounds.top
   band_height = max(pixel, height.ceil_div(max_bands))
@@ -77,7 +88,10 @@ pub fn Shape.new(sides: [Side], scale: Scale) -> Shape {
     }
   }
 
-  Shape { scale, bounds, max_crossings: most_crossings(edges), band_height, bands }
+  tops = edges.map(edge => edge.top).sorted()
+  bottoms = edges.map(edge => edge.top + edge.drop).sorted()
+  max_crossings = most_crossings(tops, bottoms)
+  Shape { scale, bounds, max_crossings, corners: (tops + bottoms).sorted(), band_height, bands }
 }
 
 fn edge_of(side: Side) -> Edge? {
@@ -116,9 +130,7 @@ pub fn around(parts: [Bounds]) -> Bounds? {
   whole
 }
 
-fn most_crossings(edges: [Edge]) -> Size {
-  tops = edges.map(edge => edge.top).sorted()
-  bottoms = edges.map(edge => edge.top + edge.drop).sorted()
+fn most_crossings(tops: [Int], bottoms: [Int]) -> Size {
   var most = 0
   for i, top in tops {
     most = max(most, i + 1 - bottoms.partition_point(bottom => bottom <= top))
@@ -131,6 +143,24 @@ fn most_crossings(edges: [Edge]) -> Size {
 pub fn Shape.edges_near(self, y: Int) -> [Edge] {
   band = (y - (@bounds?.top else 0)) / @band_height
   @bands[band.clamp(0, @bands.size - 1)]
+}
+
+// Returns the edges that a fine row crosses, moved so that the shape's origin is at the given spot.
+pub fn Shape.edges_on(self, origin: Spot, row: Int) -> List<Edge> {
+  y = @scale.center(row) - origin.y
+  @edges_near(y).filter_map(edge => {
+    if not (edge.top <= y < edge.top + edge.drop) { return none }
+    Edge { ..edge, x: origin.x + edge.x, top: origin.y + edge.top }
+  })
+}
+
+// Returns how many fine rows there are between this one and the next corner above it (-1) or below
+// it (1), or 0 if there's no such corner. They all cross the same edges.
+pub fn Shape.rows_to_corner(self, origin: Spot, row: Int, direction: Int) -> Int {
+  y = @scale.center(row) - origin.y
+  below = @corners.partition_point(corner => corner <= y)
+  next = @corners.get(if direction < 0 { below - 1 } else { below }) else return 0
+  (if direction < 0 { y - next } else { next - y - 1 }) / @scale.cell()
 }
 
 // Returns the cells that the shape inks on a fine row, from left to right, if its origin is put at
@@ -147,9 +177,7 @@ pub fn Shape.spans(self, origin: Spot, row: Int) -> List<Span> {
     invariant every crossing in crossings { @is_in_width(origin, crossing.0) }
 
     if not (edge.top <= y < edge.top + edge.drop) { continue }
-
-    // Centers are on whole ticks, so rounding up to a tick can't change which cell comes first.
-    x = origin.x + edge.x + ((y - edge.top) * edge.run).ceil_div(edge.drop)
+    x = origin.x + edge.x_at(y)
     crossings.push((@scale.first_cell(x), if edge.is_downward { 1 } else { -1 }))
   }
 
