@@ -7,7 +7,6 @@
 - **Should lengthening trim the ends that an overlap hid?** Where letters overlap on a sloping stroke, pulling them apart uncovers a wedge of each beside the level bar. A slope of 1 in 4 that runs 4 pixels past the join leaves one that's a pixel high. Rules 1 and 5 conflict there, and the ink is kept.
 - **Can a join have more than one stroke?** Taken as no. Only the stroke through the join point is lengthened, so the other line of a hollow or double stroke is left with a gap. Lengthening every stroke there would also smear a dot or a tail that happens to touch.
 - **How thick should the added stroke be?** It's level, and as tall as the place where the letters touch. So two uprights that touch at a join become a solid block, and a 45° stroke with square ends gets a bar that's 71% as thick. The alternative is for each exit to give a thickness.
-- **Should a join that isn't lengthened be patched?** If letters only meet along a curve, and give it by different steps, flattening can leave a crack that makes a pixel paler by about 16 of 255, against rule 1. Overlapping them avoids it. Patching would mean searching every join, and adding ink to a line that isn't justified.
 
 ## Rules that must always hold
 1. A join is never lighter or darker than the solid stroke around it, whether it's lengthened or not.
@@ -28,7 +27,7 @@
 - Joins grow by whole cells. A limit is rounded down to one, and the odd cells of a rank go to its earliest joins.
 - A permitted join whose letters share no row of cells, as when they only touch at a corner, isn't lengthened. What it would have taken goes to other joins, or to the shortfall.
 - The added stroke covers only the rows of cells that connect to the join point. A sliver that's under a cell thick, along a nearly level seam, may be left out.
-- Lengthening a join also fills a crack in it that's about a cell thick. A wider gap is kept.
+- Every join closes the cracks in it that are about a cell thick, whether or not it's permitted or gets any width. On one row, that's a cell plus as much as the seam leans from the next row. A wider gap is kept, no width changes, and nothing is added between letters that aren't joined.
 - A point counts as on a curve if it's within about 1/32,768 of an em of it. On a straight side it has to be exact.
 - A vowel mark has to be part of its letter's form. A form of its own would break the join.
 - An outline that doesn't begin with a `move` begins at (0, 0).

@@ -39,7 +39,7 @@ fn main() {
 }
 ```
 
-You supply a `Form` for each shape that a letter takes, with its dots, and list the forms of a line in reading order. A space is a form with only a width. Two neighbors join if the first has an `exit` and the second an `entry`. Put those points in the middle of the stroke, since one that's off the ink is refused. Letters may overlap, or just meet along an upright, a slant or a curve. Give that curve by the same steps in both, or the join can be slightly pale. Where a stroke slopes and may be lengthened, keep the overlap small, since lengthening uncovers it.
+You supply a `Form` for each shape that a letter takes, with its dots, and list the forms of a line in reading order. A space is a form with only a width. Two neighbors join if the first has an `exit` and the second an `entry`. Put those points in the middle of the stroke, since one that's off the ink is refused. Letters may overlap, or just meet along an upright, a slant or a curve. A crack between them that's about a cell thick is closed, so they needn't give that curve by the same steps. Where a stroke slopes and may be lengthened, keep the overlap small, since lengthening uncovers it.
 
 A join is only lengthened if its exit has a `stretch`. The joins of the lowest `rank` share the spare width evenly, each up to its `limit` if it has one, and then the next rank does. The added stroke takes its thickness from where the two letters touch.
 

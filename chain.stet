@@ -1,8 +1,8 @@
 // Chains forms from right to left, and fills out a line by lengthening its joins.
 
-import ./extent { extent, grows_by_a_cell, grows_by_at_most_added, is_nowhere_longer }
+import ./extent { extent, grows_by_a_cell, grows_by_at_most_added, holds_line, is_nowhere_longer }
 import ./font { Font, Glyph, Stretch }
-import ./join { Cut, Letter, find_cut }
+import ./join { Cut, Letter, cracks_in_cut, cuts_of, find_cut }
 import ./line { Line, Piece, bar_piece, holds_its_ink, letter_piece, new_line, pieces_of }
 import ./outline { Scale, Spot, grid }
 import ./shape { Span }
@@ -220,32 +220,30 @@ pub fn Chain.set_stretch(edit self, position: Int, stretch: Stretch?) fails NoJo
 
 // Returns the line at its natural width.
 pub fn Chain.line(self) -> Line {
-  claim @is_unlengthened(result)
+  claim @is_unlengthened(result, @cracks())
   claim holds_its_ink(result)
 
-  var pieces = List<Piece>()
-  for i, letter in @letters {
-    invariant every piece in pieces { piece.fits_width(@fine_width) }
-    invariant are_unmoved(@letters[..i], pieces)
+  @line_of(@cracks(), List.filled(@letters.size, 0), Span { start: -@fine_width, end: 0 })
+}
 
-    if letter_piece(letter, 0) is some(piece) { pieces.push(piece) }
+// Whether a line has each letter where the chain put it, a bar of no length over each of the
+// cracks, and nothing else.
+spec fn Chain.is_unlengthened(self, line: Line, cracks: [List<Cut>]) -> Bool {
+  line.fine_width == @fine_width and @is_made_of(line, cracks, List.filled(@letters.size, 0), 0)
+}
+
+fn Chain.cracks(self) -> List<List<Cut>> {
+  List.filled_by(@joins.size, position => @cracks_after(position))
+}
+
+// Returns the cracks between a letter and the next one.
+fn Chain.cracks_after(self, position: Size) -> List<Cut> {
+  claim every cut in result {
+    @joins[position] is not none and cut.is_amid(@letters[position], @letters[position + 1])
   }
 
-  new_line(pieces, @fine_width)
-}
-
-// Whether a line has each letter where the chain put it, and nothing else.
-spec fn Chain.is_unlengthened(self, line: Line) -> Bool {
-  line.fine_width == @fine_width and are_unmoved(@letters, pieces_of(line))
-}
-
-spec fn are_unmoved(letters: [Letter], pieces: [Piece]) -> Bool {
-  (every letter in letters {
-    letter.shape.bounds is none or any piece in pieces { piece.is_letter(letter, 0) }
-  })
-    and every piece in pieces {
-      any letter in letters { piece.is_letter(letter, 0) }
-    }
+  join = @joins[position] else return []
+  cuts_of(cracks_in_cut(@letters[position], @letters[position + 1], join.spot))
 }
 
 // Lengthens the permitted joins until the line is `width` pixels wide, or they reach their limits.
@@ -258,13 +256,13 @@ pub fn Chain.justify(self, width: Width) -> Fit {
 
   claim holds_its_ink(line_in(result))
   claim (result is :over(_, _)) == (@fine_width > 16 * width)
-  claim if result is :over(line, _) { @is_unlengthened(line) }
+  claim if result is :over(line, _) { @is_unlengthened(line, @cracks()) }
 
   // Any other line is the chain with some cells added at each join, and those keep every rule.
   claim if @fine_width <= 16 * width {
     found = @permitted_cuts()
     added = @lengths_to_fill(found, 16 * width)
-    @is_lengthened(line_in(result), found, added)
+    @is_lengthened(line_in(result), @cuts_to_fill(found, added), added)
       and @is_permitted(added)
       and every i in 0..added.size {
         if @has_room(i, found, added) { result is :exact(_) and @is_not_passed_over(i, added) }
@@ -275,7 +273,7 @@ pub fn Chain.justify(self, width: Width) -> Fit {
   if spare < 0 { return :over(@line(), -spare) }
   cuts = @permitted_cuts()
   lengths = @lengths_to_fill(cuts, width * grid)
-  line = @lengthened(cuts, lengths)
+  line = @line_of(@cuts_to_fill(cuts, lengths), lengths, extent(@body, @letters, lengths))
   shortfall = width * grid - line.fine_width
   if shortfall == 0 { :exact(line) } else { :short(line, shortfall) }
 }
@@ -436,16 +434,27 @@ fn limit_in_cells(stretch: Stretch, scale: Scale) -> Cells {
   min(scale.ticks(units) / scale.cell(), max_cells)
 }
 
+// Returns where the bars go after each letter: at its cut if the join is lengthened, and otherwise
+// over its cracks.
+fn Chain.cuts_to_fill(self, cuts: [Cut?], lengths: [Int]) -> List<List<Cut>> {
+  List.filled_by(@joins.size, i => {
+    if lengths[i] > 0 and cuts[i] is some(cut) { [cut] } else { @cracks_after(i) }
+  })
+}
+
 // Letters move by whole cells, so each keeps the very cells that its cuts were found from.
-fn Chain.lengthened(self, cuts: [Cut?], lengths: [Int]) -> Line {
+fn Chain.line_of(self, cuts: [List<Cut>], lengths: [Int], ends: Span) -> Line {
   require lengths.size == @letters.size
-  proved require cuts.size == lengths.size and @holds_cuts(cuts)
-  proved require every i, cells in lengths { cells == 0 or (cells > 0 and cuts[i] is not none) }
-  claim @is_lengthened(result, cuts, lengths)
+  proved require holds_line(ends.start, ends.end, @body, @letters, lengths)
+  proved require cuts.size == lengths.size and every i, cells in lengths {
+    every cut in cuts[i] { @holds_bar(i, cut, cells) }
+  }
+
+  claim @is_made_of(result, cuts, lengths, ends.end)
+  claim result.fine_width == ends.end - ends.start
   claim result.width == result.fine_width.ceil_div(16)
   claim holds_its_ink(result)
 
-  ends = extent(@body, @letters, lengths)
   fine_width: Size = ends.end - ends.start
   var pieces = List<Piece>(), shift = ends.end
   for i, length in lengths {
@@ -457,39 +466,51 @@ fn Chain.lengthened(self, cuts: [Cut?], lengths: [Int]) -> Line {
     }
 
     if letter_piece(@letters[i], shift) is some(piece) { pieces.push(piece) }
-    if length > 0 and cuts[i] is some(cut) { pieces.push(bar_piece(cut, shift, length)) }
+    pieces.append(cuts[i].map(cut => bar_piece(cut, shift, length)))
     shift += length
   }
 
   new_line(pieces, fine_width)
 }
 
-// Whether a line is the chain with `added[i]` cells after each letter i, and has nothing else.
-// It has no margin at either end.
-spec fn Chain.is_lengthened(self, line: Line, cuts: [Cut?], added: [Int]) -> Bool {
-  pieces = pieces_of(line)
+// Whether a bar stays within the room that letter i and the next take up, once they're parted by
+// its length.
+spec fn Chain.holds_bar(self, i: Int, cut: Cut, length: Int) -> Bool {
+  i + 1 < @letters.size
+    and (cut.is_in_letters(@letters[i], @letters[i + 1])
+      or (length == 0 and cut.is_amid(@letters[i], @letters[i + 1])))
+}
+
+// Whether a line is the chain with `added[i]` cells after each letter i, and no margin at either
+// end.
+spec fn Chain.is_lengthened(self, line: Line, cuts: [List<Cut>], added: [Int]) -> Bool {
   ends = extent(@body, @letters, added)
-  line.fine_width == ends.end - ends.start
-    and (every i in 0..@letters.size { @has_pieces_for(i, pieces, cuts, added, ends.end) })
+  line.fine_width == ends.end - ends.start and @is_made_of(line, cuts, added, ends.end)
+}
+
+// Whether a line has the pieces for each letter, and nothing else.
+spec fn Chain.is_made_of(self, line: Line, cuts: [List<Cut>], added: [Int], right: Int) -> Bool {
+  pieces = pieces_of(line)
+  (every i in 0..@letters.size { @has_pieces_for(i, pieces, cuts, added, right) })
     and every piece in pieces {
-      any i in 0..@letters.size { @is_piece_for(i, piece, cuts, added, ends.end) }
+      any i in 0..@letters.size { @is_piece_for(i, piece, cuts, added, right) }
     }
 }
 
-// A letter moves left by all that's added before it. So does its cut, from which a bar fills what's
-// added after it. Then both are placed from the line's `right` end.
+// A letter moves left by all that's added before it. So do its cuts, from each of which a bar fills
+// what's added after it. Then they're all placed from the line's `right` end.
 spec fn Chain.has_pieces_for(
   self,
   i: Int,
   pieces: [Piece],
-  cuts: [Cut?],
+  cuts: [List<Cut>],
   added: [Int],
   right: Int,
 ) -> Bool {
   shift = right + added[..i].sum()
   (@letters[i].shape.bounds is none or any piece in pieces { piece.is_letter(@letters[i], shift) })
-    and if added[i] > 0 {
-      cuts[i] is some(cut) and any piece in pieces { piece.is_bar(cut, shift, added[i]) }
+    and every cut in cuts[i] {
+      any piece in pieces { piece.is_bar(cut, shift, added[i]) }
     }
 }
 
@@ -497,11 +518,10 @@ spec fn Chain.is_piece_for(
   self,
   i: Int,
   piece: Piece,
-  cuts: [Cut?],
+  cuts: [List<Cut>],
   added: [Int],
   right: Int,
 ) -> Bool {
   shift = right + added[..i].sum()
-  piece.is_letter(@letters[i], shift)
-    or (added[i] > 0 and cuts[i] is some(cut) and piece.is_bar(cut, shift, added[i]))
+  piece.is_letter(@letters[i], shift) or any cut in cuts[i] { piece.is_bar(cut, shift, added[i]) }
 }

@@ -2,9 +2,11 @@
 //
 // The gap is filled on just the fine rows where the letters touch. So the added stroke has the
 // join's own thickness, whether the letters overlap or meet along an upright, a slant or a curve.
+// A join that isn't lengthened is followed in the same way, to find its cracks.
 
 import ./outline { Spot }
 import ./shape { Shape, Span }
+import ./steady { steady_rows }
 
 // Its origin is in ticks from the right end of the baseline.
 pub data Letter { shape: Frozen<Shape>, origin: Spot }
@@ -47,11 +49,43 @@ pub spec fn Cut.is_in_letters(self, first: Letter, second: Letter) -> Bool {
   }
 }
 
+// Whether each seam has the ink of one letter or the other at both of its ends.
+pub spec fn Cut.is_amid(self, first: Letter, second: Letter) -> Bool {
+  every i, seam in @seams { is_amid(first, second, @top + i, seam) }
+}
+
+pub spec fn is_amid(first: Letter, second: Letter, row: Int, seam: Span) -> Bool {
+  (first.reaches(row, seam.start) or second.reaches(row, seam.start))
+    and (first.reaches(row, seam.end) or second.reaches(row, seam.end))
+}
+
+pub data RowSeam { row: Int, seam: Span }
+
+// Gathers seams into cuts. Each cut goes on for as long as the next seam is on the next row down.
+pub fn cuts_of(found: [RowSeam]) -> List<Cut> {
+  claim every cut in result {
+    every i, seam in cut.seams {
+      any given in found { given.row == cut.top + i and given.seam == seam }
+    }
+  }
+
+  var cuts = List<Cut>()
+  for next in found {
+    if edit cuts.last() is some(cut) and cut.top + cut.seams.size == next.row {
+      cut.seams.push(next.seam)
+    } else {
+      cuts.push(Cut { top: next.row, seams: [next.seam] })
+    }
+  }
+
+  cuts
+}
+
 // The columns that a span of each letter both reach, and the ink that the two spans make together.
 data Overlap { from: Int, to: Int, ink: Span }
 
 // Where the letters meet on one row, the column there that the cut follows, and the seam around it.
-data Touch { from: Int, to: Int, column: Int, seam: Span }
+data Touch { from: Int, to: Int, column: Int, seam: Span, is_crack: Bool = false }
 
 // Returns the cut through the stroke at the spot where two letters join. It's none if they share no
 // fine row there, as when they only touch at a corner.
@@ -69,19 +103,69 @@ pub fn find_cut(first: Letter, second: Letter, spot: Spot) -> Cut? {
     if both_reach(first, second, y, x) or both_reach(first, second, y - 1, x) { result is not none }
   }
 
+  (row, middle) = try first_touch(first, second, spot)
+  above = follow(first, second, row, middle, -1)
+  below = follow(first, second, row, middle, 1)
+  Cut { top: row - above.size, seams: above.reversed() + [middle.seam] + below }
+}
+
+// Returns where the letters touch at the spot where they join, and on which row.
+fn first_touch(first: Letter, second: Letter, spot: Spot) -> (Int, Touch)? {
+  claim if result is some((start, touch)) { is_between(first, second, start, touch.seam) }
+
   scale = first.shape.scale
   (column, row) = (scale.first_cell(spot.x), scale.first_cell(spot.y))
   point = Touch { from: column, to: column, column, seam: Span { start: column, end: column } }
 
   // The spot may be on the stroke's outline, and a flattened curve can miss it by half a cell.
   for start in [row, row - 1, row + 1, row - 2] {
-    middle = next_touch(first, second, start, point) else continue
-    above = follow(first, second, start, middle, -1)
-    below = follow(first, second, start, middle, 1)
-    return Cut { top: start - above.size, seams: above.reversed() + [middle.seam] + below }
+    if next_touch(first, second, start, point) is some(touch) { return (start, touch) }
   }
 
   none
+}
+
+// Returns the cracks that the cut through this spot crosses, from the top down.
+pub fn cracks_in_cut(first: Letter, second: Letter, spot: Spot) -> List<RowSeam> {
+  claim every crack in result { is_between(first, second, crack.row, crack.seam) }
+
+  (start, middle) = first_touch(first, second, spot) else return []
+  var cracks = List<RowSeam>()
+  if middle.is_crack { cracks.push(RowSeam { row: start, seam: middle.seam }) }
+  for direction in [-1, 1] {
+    var row = start, touch = middle
+    loop {
+      (last_row, last) = skip_steady(first, second, row, touch, direction) else (row, touch)
+      row = last_row + direction
+      touch = next_touch(first, second, row, last) else break
+      if touch.is_crack { cracks.push(RowSeam { row, seam: touch.seam }) }
+    }
+  }
+
+  cracks.sorted_by(crack => crack.row)
+}
+
+// Returns a further row, and the touch that following this one would come to there, if there can't
+// be a crack on the way.
+fn skip_steady(
+  first: Letter,
+  second: Letter,
+  row: Int,
+  touch: Touch,
+  direction: Int,
+) -> (Int, Touch)? {
+  end = row + direction * steady_rows(first, second, row, direction)
+  if end == row { return none }
+  place = try overlaps_on(first, second, row)
+    .find_where(overlap => { overlap.from == touch.from and overlap.to == touch.to })
+
+  overlaps = overlaps_on(first, second, end)
+  Overlap { from, to, ink } = overlaps[place]
+  column = touch.column.clamp(from, to)
+
+  // A cut ends where the stroke's own side crosses its column.
+  if column != touch.column and not (ink.start < column < ink.end) { return none }
+  (end, Touch { from, to, column, seam: seam_around(column, overlaps) })
 }
 
 // Returns a seam for each row above or below this one, for as long as the letters go on touching.
@@ -143,7 +227,7 @@ fn next_crack(first: Letter, second: Letter, row: Int, last: Touch) -> Touch? {
       lean = max(0, max(from - last.to, last.from - to))
       if to - from > lean + 1 { continue }
       seam = Span { start: from, end: to }
-      return Touch { from, to, column: last.column.clamp(from, to), seam }
+      return Touch { from, to, column: last.column.clamp(from, to), seam, is_crack: true }
     }
   }
 

@@ -1,5 +1,5 @@
 import ./outline { Scale, Step }
-import ./plain { cell_letter, cut_at, polygon, rectangle }
+import ./plain { Scribble, Small, cell_letter, cut_at, polygon, rectangle, scribbled_letter }
 
 // A font unit is one cell.
 const cell_units = Scale { units_per_em: 16, pixels_per_em: 1 }
@@ -100,4 +100,51 @@ test "a point that a flattened curve has left just outside the stroke still find
   // A cell is 32 ticks, so the stroke runs from -96 down to 0.
   spot = Spot { x: 0, y: each(-113, 17) }
   expect find_cut(first, second, spot) == cut_at(-3, [0, 0, 0])
+}
+
+fn has_blank(first: Letter, second: Letter, row: Int, seam: Span) -> Bool {
+  spans = first.shape.spans(first.origin, row) + second.shape.spans(second.origin, row)
+  for column in seam.start..seam.end {
+    if not spans.any(span => span.start <= column < span.end) { return true }
+  }
+
+  false
+}
+
+test "passing over steady rows finds just the cracks that the whole cut has" (
+  zigzag: [Small; 3],
+  scribbles: [Scribble; 2],
+  ticks: Small,
+) {
+  // The letters have the same side, but the first is moved by less than a cell.
+  seam = [(zigzag[0], Small(-12)), (zigzag[1], Small(0)), (zigzag[2], Small(12))]
+  sides = [Small(12), Small(-12)].map(x => [seam[0], seam[1], seam[2], (x, Small(0))])
+  first = scribbled_letter([sides[0]] + scribbles[0].first_items(1), ticks)
+  second = scribbled_letter([sides[1]] + scribbles[1].first_items(1), 0)
+  for (x, y) in seam {
+    spot = first.shape.scale.spot(x, y)
+    var seams = List<RowSeam>()
+    if find_cut(first, second, spot) is some(cut) {
+      for i, each in cut.seams { seams.push(RowSeam { row: cut.top + i, seam: each }) }
+    }
+
+    cracks = cracks_in_cut(first, second, spot)
+    expect cracks.all(crack => seams.has(crack))
+    expect seams.all(each => cracks.has(each) or not has_blank(first, second, each.row, each.seam))
+  }
+}
+
+test "a crack is found at the far end of a tall seam, unless a gap comes first" {
+  resumes = each(30_000, 30_001)
+  first = cell_letter(rectangle(0, 0, 9, 30_000) + rectangle(1, resumes, 9, resumes + 1))
+  cracks = cracks_in_cut(first, cell_letter(rectangle(-9, 0, 0, 32_000)), Spot { x: 0, y: 0 })
+  crack = RowSeam { row: -30_001, seam: Span { start: 0, end: 1 } }
+  expect cracks == List.filled(Int(resumes == 30_000), crack)
+}
+
+test "a crack isn't found past where a sloping stroke's cut ends" {
+  slope = polygon([(-50, 0), (50, 0), (350, 300), (250, 300)])
+  first = cell_letter(slope + rectangle(251, 300, 400, 301))
+  second = cell_letter(slope + rectangle(200, 300, 250, 301))
+  expect cracks_in_cut(first, second, Spot { x: 0, y: 0 }) == []
 }

@@ -1,7 +1,9 @@
 // Tests of whole lines, from forms to pixels.
 
+import ./join { Letter, find_cut }
 import ./outline { Scale, Side, Spot, flatten }
 import ./plain { Scribble, Small, is_inked, level, polygon, rectangle, rows_of, scribble_steps }
+import ./shape { Shape }
 
 fn line_of(fit: Fit) -> Line {
   match fit {
@@ -167,6 +169,22 @@ test "a curved seam isn't pale when another join is lengthened" {
   fit = Chain.new(Font.new(forms, 1000, 128), [0, 1, 2]).justify(500)
   expect fit is :exact(_)
   expect rows_of(line_of(fit)).count(row => row.any(pixel => pixel != row[0])) == 0
+}
+
+test "a slit is only closed if it's one cell wide, and its letters are joined" {
+  (gap, is_joined) = (each(1, 2), each(true, false))
+  outline = rectangle(0, 0, 16, 16) + rectangle(gap, 16, 16, 32)
+  entry: Entry? = if is_joined { Entry { x: 16, y: 8 } } else { none }
+  forms = [
+    Form { outline, width: 16, exit: Exit { x: 0, y: 8 } },
+    Form { outline: rectangle(0, 0, 16, 32), width: 16, entry },
+  ]
+
+  // A font unit is one cell.
+  chain = Chain.new(Font.new(forms, 16, 1), [0, 1])
+  slit: u8 = if gap == 2 { 223 } else if is_joined { 255 } else { 239 }
+  expect rows_of(chain.line()) == [[255, slit], [255, 255]]
+  expect rows_of(line_of(chain.justify(each(1, 2, 3)))) == rows_of(chain.line())
 }
 
 type Spelling = quad | halves | cubic
@@ -467,6 +485,19 @@ test "a line of letters that hang over has all of their ink" (sprawls: Sprawls) 
     y: 26 * 16 * line.baseline - 32 * y,
   })
 
+  // Each join closes the cracks that lengthening it would.
+  letters = List.filled_by(forms.size, i => Letter {
+    shape: Frozen.of(Shape.new(outlines[i], scale)),
+    origin: spots[i],
+  })
+
+  cuts = List.filled_by(forms.size, i => i).filter_map(i => {
+    exit = try forms[i].exit
+    if forms.get(i + 1)?.entry is none { return none }
+    spot = Spot { x: spots[i].x + 32 * exit.x, y: spots[i].y - 32 * exit.y }
+    find_cut(letters[i], letters[i + 1], spot)
+  })
+
   rows = rows_of(line)
   for row in -1..=line.height {
     for column in -1..=line.width {
@@ -475,7 +506,9 @@ test "a line of letters that hang over has all of their ink" (sprawls: Sprawls) 
           if is_inked(sides, scale, spots[i], across, down) { return true }
         }
 
-        false
+        cuts.any(
+          cut => cut.seams.get(down - cut.top) is some(seam) and seam.start <= across < seam.end
+        )
       })
     }
   }

@@ -11,7 +11,8 @@ import ./tile { Tile, tile_cells, tile_pixels }
 // Something to draw, and the cells that it may ink.
 pub data Piece { bounds: Bounds, ink: Ink }
 
-// A bar covers a cut's seams, and runs leftward from them for a number of cells.
+// A bar covers a cut's seams, and runs leftward from them for a number of cells. One of no length
+// just closes a crack.
 pub type Ink = letter(Letter) | bar(Cut, Int)
 
 // Whether the ink takes no cell outside these bounds.
