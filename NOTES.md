@@ -28,6 +28,7 @@
 - A permitted join whose letters share no row of cells, as when they only touch at a corner, isn't lengthened. What it would have taken goes to other joins, or to the shortfall.
 - The added stroke covers only the rows of cells that connect to the join point. A sliver that's under a cell thick, along a nearly level seam, may be left out.
 - Every join closes the cracks in it that are about a cell thick, whether or not it's permitted or gets any width. On one row, that's a cell plus as much as the seam leans from the next row. A wider gap is kept, no width changes, and nothing is added between letters that aren't joined.
+- A form is refused if a stroke's top isn't above its bottom, or else if its exit lists strokes and its point's height is in none of them, ends included. The first bad form is the one reported, and its points are checked before its strokes.
 - A point counts as on a curve if it's within about 1/32,768 of an em of it. On a straight side it has to be exact.
 - A vowel mark has to be part of its letter's form. A form of its own would break the join.
 - An outline that doesn't begin with a `move` begins at (0, 0).

@@ -20,28 +20,51 @@ pub data Form {
 
 pub data Entry { x: Coordinate, y: Coordinate }
 
-// The join that starts here is only lengthened if it has a `stretch`.
-pub data Exit { x: Coordinate, y: Coordinate, stretch: Stretch? = none }
+pub data Exit {
+  x: Coordinate,
+  y: Coordinate,
+  // The join that starts here is only lengthened if it has this.
+  stretch: Stretch? = none,
+  // What to lengthen, in any order. If there are none, it's whatever connects to the point.
+  strokes: List<Stroke> = [],
+}
+
+// The heights between which a stroke crosses a join, in the units of the form that it leaves.
+pub data Stroke { bottom: Coordinate, top: Coordinate }
 
 // Permission to lengthen a join. Lower ranks are preferred. The limit is the most that may be
 // added, in font units, and none means that there's no limit.
 pub data Stretch { rank: u16, limit: u32? = none }
 
-// A stroke that stops short of its point would leave a crack that no merging could close. Each case
-// has the form's position in the list.
-pub type BadForm = entry_off_ink(Size) | exit_off_ink(Size)
+// Each case has the form's position in the list.
+pub type BadForm =
+  // A stroke that stops short of its point would leave a crack that no merging could close.
+  | entry_off_ink(Size)
+  | exit_off_ink(Size)
+  // A stroke's top isn't above its bottom.
+  | empty_stroke(Size)
+  | exit_off_strokes(Size)
 
 BadForm is Shown {
   fn text(self) -> Text {
     match self {
       :entry_off_ink(form) => "form {form}'s entry point isn't inside its outline or on it"
       :exit_off_ink(form) => "form {form}'s exit point isn't inside its outline or on it"
+      :empty_stroke(form) => "form {form} has a stroke whose top isn't above its bottom"
+      :exit_off_strokes(form) => "form {form}'s exit point is in none of its strokes"
     }
   }
 }
 
-// A form at the font's size, in ticks.
-pub data Glyph { shape: Frozen<Shape>, width: Int, entry: Spot?, exit: Spot?, stretch: Stretch? }
+// A form at the font's size. Its width and its points are in ticks.
+pub data Glyph {
+  shape: Frozen<Shape>,
+  width: Int,
+  entry: Spot?,
+  exit: Spot?,
+  stretch: Stretch?,
+  strokes: List<Stroke>,
+}
 
 pub type Font { internal readonly scale: Scale, internal readonly glyphs: List<Glyph> }
   claim every glyph in @glyphs { glyph.shape.scale == @scale }
@@ -53,18 +76,23 @@ pub fn Font.new(forms: [Form], units_per_em: UnitsPerEm, pixels_per_em: PixelsPe
     result.scale == Scale { units_per_em, pixels_per_em } and result.glyphs.size == forms.size
   }
 
-  // Each form keeps its points and its permission. A font unit is 32 ticks for each pixel of the
-  // em.
+  // Each form keeps its points, its permission and its strokes. A font unit is 32 ticks for each
+  // pixel of the em.
   claim if succeeds {
     every i, form in forms {
       (glyph, unit) = (result.glyphs[i], 32 * pixels_per_em)
       glyph.entry == form.entry.map(entry => Spot { x: entry.x * unit, y: -entry.y * unit })
         and glyph.exit == form.exit.map(exit => Spot { x: exit.x * unit, y: -exit.y * unit })
         and glyph.stretch == form.exit?.stretch
+        and (if form.exit is some(exit) { glyph.strokes == exit.strokes })
     }
   }
 
-  for i, form in forms { check_points(form, i, units_per_em) }
+  for i, form in forms {
+    check_points(form, i, units_per_em)
+    if form.exit is some(exit) { check_strokes(exit, i) }
+  }
+
   scale = Scale { units_per_em, pixels_per_em }
   Font { scale, glyphs: forms.map(form => glyph_of(form, scale)) }
 }
@@ -76,6 +104,7 @@ fn glyph_of(form: Form, scale: Scale) -> Glyph {
     entry: form.entry.map(entry => scale.spot(entry.x, entry.y)),
     exit: form.exit.map(exit => scale.spot(exit.x, exit.y)),
     stretch: form.exit?.stretch,
+    strokes: form.exit?.strokes else [],
   }
 }
 
@@ -90,6 +119,14 @@ fn check_points(form: Form, index: Size, units_per_em: UnitsPerEm) fails BadForm
 
   if form.exit is some(exit) and not is_on_ink(sides, scale.spot(exit.x, exit.y), scale) {
     fail :exit_off_ink(index)
+  }
+}
+
+fn check_strokes(exit: Exit, index: Size) fails BadForm {
+  if exit.strokes.is_empty() { return }
+  if exit.strokes.any(stroke => stroke.top <= stroke.bottom) { fail :empty_stroke(index) }
+  if not exit.strokes.any(stroke => stroke.bottom <= exit.y <= stroke.top) {
+    fail :exit_off_strokes(index)
   }
 }
 

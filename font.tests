@@ -100,3 +100,32 @@ test "a point is accepted just if there's ink beside it" (patches: Patches, path
     }
   }
 }
+
+// A double stroke whose exit is at (x, 1), and lists these bottoms and tops.
+fn listing(x: Int, heights: [(Int, Int)]) -> Form {
+  strokes = heights.map(((bottom, top)) => Stroke { bottom, top })
+  outline = rectangle(0, 0, 40, 3) + rectangle(0, 9, 40, 12)
+  Form { outline, width: 40, exit: Exit { x, y: 1, strokes } }
+}
+
+test "a stroke's top has to be above its bottom" {
+  form = listing(0, [(0, 3), (each(9, 12), 9)])
+  expect Font.new([listing(0, []), form], 100, 100) fails :empty_stroke(1)
+  expect "{BadForm.empty_stroke(1)}" == "form 1 has a stroke whose top isn't above its bottom"
+}
+
+test "an exit point has to be in one of its strokes, or at an end of one" {
+  outside = listing(0, [each((9, 12), (2, 3), (-1, 0))])
+  expect Font.new([listing(0, []), outside], 100, 100) fails :exit_off_strokes(1)
+  expect "{BadForm.exit_off_strokes(1)}" == "form 1's exit point is in none of its strokes"
+  inside = each((1, 3), (0, 1), (0, 3))
+  expect Font.new([listing(0, [inside]), listing(0, [(9, 12), inside])], 100, 100) succeeds
+}
+
+test "a form's points are checked before its strokes, and those before the next form" {
+  bad = [each((9, 9), (9, 12))]
+  entering = Form { ..listing(0, bad), entry: Entry { x: 41, y: 1 } }
+  expect Font.new([entering], 100, 100) fails :entry_off_ink(0)
+  expect Font.new([listing(-1, bad)], 100, 100) fails :exit_off_ink(0)
+  expect Font.new([listing(0, [(9, 9)]), entering], 100, 100) fails :empty_stroke(0)
+}

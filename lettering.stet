@@ -21,6 +21,7 @@ pub type Form = font.Form
 pub type Entry = font.Entry
 pub type Exit = font.Exit
 pub type Stretch = font.Stretch
+pub type Stroke = font.Stroke
 pub type Font = font.Font
 pub type BadForm = font.BadForm
 

@@ -516,6 +516,20 @@ test "a line of letters that hang over has all of their ink" (sprawls: Sprawls) 
 
 type AnyForms = List<Form> where it.size <= 3
 
+// Turns an exit's strokes the right way up, and if it has any, adds one that holds its point.
+fn with_good_strokes(exit: Exit) -> Exit {
+  var strokes = exit.strokes.filter(stroke => stroke.bottom != stroke.top).map(stroke => Stroke {
+    bottom: min(stroke.bottom, stroke.top),
+    top: max(stroke.bottom, stroke.top),
+  })
+
+  if not strokes.is_empty() {
+    strokes.push(Stroke { bottom: min(exit.y, 0), top: max(exit.y, 99) })
+  }
+
+  Exit { ..exit, strokes }
+}
+
 test "any forms that are accepted can be justified and drawn" (
   forms: AnyForms,
   size: PixelsPerEm,
@@ -531,6 +545,7 @@ test "any forms that are accepted can be justified and drawn" (
     Form {
       ..form,
       outline: form.outline + stroke + speck(entry.x, entry.y) + speck(exit.x, exit.y),
+      exit: form.exit.map(given => with_good_strokes(given)),
     }
   })
 
