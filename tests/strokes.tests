@@ -58,3 +58,28 @@ test "a listed stroke that the next letter doesn't have isn't drawn out" {
   chain = pair(double, rectangle(0, 0, 40, 3), 40, exit)
   expect exact_rows(chain, 120) == double_rows(120, [(80, 120)])
 }
+
+// Two letters on a stroke that's 10 thick, each with an upright, and `gap` between those.
+fn uprights(gap: Int, strokes: [Stroke]) -> Chain {
+  base = rectangle(0, 0, 30, 10)
+  exit = Exit { x: 0, y: 5, stretch: permitted, strokes }
+  pair(base + rectangle(gap, 0, gap + 10, 60), base + rectangle(20, 0, 30, 50), 30, exit)
+}
+
+test "uprights that touch don't become a block, if the stroke is listed" {
+  expect exact_rows(uprights(0, strokes_at([(0, 10)])), 140)
+    == rows(10, 140, [(110, 120)])
+      + rows(40, 140, [(20, 30), (110, 120)])
+      + rows(10, 140, [(0, 140)])
+}
+
+test "uprights that touch are drawn out together, if no stroke is listed" {
+  expect exact_rows(uprights(0, []), 140)
+    == rows(10, 140, [(110, 120)]) + rows(40, 140, [(20, 120)]) + rows(10, 140, [(0, 140)])
+}
+
+test "a gap of a pixel between uprights is kept" {
+  chain = uprights(1, each(strokes_at([]), strokes_at([(0, 60)])))
+  expect rows_of(chain.line())
+    == rows(10, 60, [(31, 41)]) + rows(40, 60, [(20, 30), (31, 41)]) + rows(10, 60, [(0, 60)])
+}
