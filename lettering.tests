@@ -2,7 +2,10 @@
 
 import ./join { Letter, find_cut }
 import ./outline { Scale, Side, Spot, flatten }
-import ./plain { Scribble, Small, is_inked, level, polygon, rectangle, rows_of, scribble_steps }
+import ./plain {
+  Scribble, Small, Spelling, curved_seam, is_inked, level, polygon, rectangle, rows_of,
+  scribble_steps,
+}
 import ./shape { Shape }
 
 fn line_of(fit: Fit) -> Line {
@@ -185,22 +188,6 @@ test "a slit is only closed if it's one cell wide, and its letters are joined" {
   slit: u8 = if gap == 2 { 223 } else if is_joined { 255 } else { 239 }
   expect rows_of(chain.line()) == [[255, slit], [255, 255]]
   expect rows_of(line_of(chain.justify(each(1, 2, 3)))) == rows_of(chain.line())
-}
-
-type Spelling = quad | halves | cubic
-
-// Returns the same curve in any of three ways. Its control point and its end are given in twelves,
-// so that each way has whole numbers.
-fn curved_seam(spelling: Spelling, control: (Int, Int), end: (Int, Int)) -> List<Step> {
-  ((a, b), (x, y)) = (control, end)
-  match spelling {
-    :quad => [:quad(12 * a, 12 * b, 12 * x, 12 * y)]
-    :halves => [
-      :quad(6 * a, 6 * b, 6 * a + 3 * x, 6 * b + 3 * y),
-      :quad(6 * a + 6 * x, 6 * b + 6 * y, 12 * x, 12 * y),
-    ]
-    :cubic => [:cubic(8 * a, 8 * b, 8 * a + 4 * x, 8 * b + 4 * y, 12 * x, 12 * y)]
-  }
 }
 
 test "letters that meet along a curve are lengthened like one stroke, however each spells it" (

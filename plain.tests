@@ -26,6 +26,22 @@ pub fn rectangle(left: Int, bottom: Int, right: Int, top: Int) -> List<Step> {
   polygon([(left, bottom), (right, bottom), (right, top), (left, top)])
 }
 
+pub type Spelling = quad | halves | cubic
+
+// Returns the same curve in any of three ways. Its control point and its end are given in twelves,
+// so that each way has whole numbers.
+pub fn curved_seam(spelling: Spelling, control: (Int, Int), end: (Int, Int)) -> List<Step> {
+  ((a, b), (x, y)) = (control, end)
+  match spelling {
+    :quad => [:quad(12 * a, 12 * b, 12 * x, 12 * y)]
+    :halves => [
+      :quad(6 * a, 6 * b, 6 * a + 3 * x, 6 * b + 3 * y),
+      :quad(6 * a + 6 * x, 6 * b + 6 * y, 12 * x, 12 * y),
+    ]
+    :cubic => [:cubic(8 * a, 8 * b, 8 * a + 4 * x, 8 * b + 4 * y, 12 * x, 12 * y)]
+  }
+}
+
 // Returns a letter in which a font unit is one cell.
 pub fn cell_letter(steps: [Step]) -> Letter {
   scale = Scale { units_per_em: 16, pixels_per_em: 1 }

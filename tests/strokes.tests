@@ -1,7 +1,7 @@
 // Tests of whole lines whose exits list their strokes.
 
 import lettering { Chain, Entry, Exit, Font, Form, Step, Stretch, Stroke }
-import ../plain { rectangle, rows_of }
+import ../plain { Small, Spelling, curved_seam, level, rectangle, rows_of }
 
 const permitted = Stretch { rank: 0 }
 
@@ -82,4 +82,137 @@ test "a gap of a pixel between uprights is kept" {
   chain = uprights(1, each(strokes_at([]), strokes_at([(0, 60)])))
   expect rows_of(chain.line())
     == rows(10, 60, [(31, 41)]) + rows(40, 60, [(20, 30), (31, 41)]) + rows(10, 60, [(0, 60)])
+}
+
+type Upto40 = Int where 0 <= it <= 40
+type Lean = Int where -30 <= it <= 30
+type Gap = Int where -2 <= it <= 3
+
+// One of several level lines. The first letter's part starts at x, and the second's ends `gap` to
+// the left of that.
+data Band { x: Small, gap: Gap }
+
+// The bottoms of some strokes, and how much thicker than one unit each is.
+type Listed = List<(Upto40, Upto40)> where it.size <= 3
+
+test "just the listed rows where the letters touch or leave a crack are drawn out" (
+  others: [Band; 4],
+  listed: Listed,
+  lift: Lean,
+  spare: Upto40,
+) {
+  // A font unit is one cell. Each band is 7 thick, and has a blank row above it.
+  bands = [Band { x: 0, gap: 0 }] + others[..]
+  heights = listed.map(((bottom, more)) => (Int(bottom), bottom + more + 1)) + [(0, 1)]
+  var first = List<Step>(), second = List<Step>()
+  for i, band in bands {
+    first += rectangle(band.x, lift + 8 * i, 32, lift + 8 * i + 7)
+    second += rectangle(-32, 8 * i, band.x - band.gap, 8 * i + 7)
+  }
+
+  strokes = strokes_at(heights.map(((bottom, top)) => (lift + bottom, lift + top)))
+  forms = [
+    Form { outline: first, width: 32, exit: Exit { x: 0, y: lift, stretch: permitted, strokes } },
+    Form { outline: second, width: 0, entry: Entry { x: 0, y: 0 } },
+  ]
+
+  chain = Chain.new(Font.new(forms, 16, 1), [0, 1])
+  for added in [0, spare] {
+    expected = List.filled_by(
+      3,
+      y => List.filled_by(4 + added, x => u8(level(x, y, (column, row) => {
+        height = 47 - row
+        band = bands.get(height / 8) else return false
+        is_listed = heights.any(((bottom, top)) => bottom <= height < top)
+        is_in_letter = not (band.x - band.gap <= column - 32 < band.x + 16 * added)
+        height % 8 < 7 and (is_in_letter or (is_listed and band.gap <= 1))
+      }))),
+    )
+
+    expect exact_rows(chain, 4 + added) == expected
+  }
+}
+
+test "a stroke has the rows that a rectangle in its form would ink" (
+  listed: Listed,
+  lift: Lean,
+  size: Upto40,
+  odd: Upto40,
+) {
+  heights = listed.map(((bottom, more)) => (Int(bottom), bottom + more + 1)) + [(-2, 0)]
+
+  // The first form has those rectangles on the right of a wall, which the second touches.
+  boxes = heights.flat_map(((bottom, top)) => rectangle(0, bottom, 200, top))
+  exit = Exit { x: 0, y: 0, stretch: permitted, strokes: strokes_at(heights) }
+  forms = [
+    Form { outline: rectangle(0, -50, 100, 70) + boxes, width: 200, exit },
+    Form { outline: rectangle(0, -99, 100, 200), width: 100, entry: Entry { x: 100, y: lift } },
+  ]
+
+  chain = Chain.new(Font.new(forms, 100 + odd, 5 + size), [0, 1])
+  expect exact_rows(chain, 200).all(row => row[100] == row[199])
+}
+
+// Returns part of a level line, from a seam that rises from (0, 0) to an upright end.
+fn half_line(seam: [Step], end: Int, thickness: Int) -> List<Step> {
+  seam + [Step.line(end, thickness), Step.line(end, 0)]
+}
+
+// Expects the pixels of a double stroke that's drawn whole, whether it's lengthened or not. Each
+// letter has its own side of the upper line's seam, and they join in the lower line, at x.
+fn expect_solid(first: [Step], second: [Step], thickness: Int, x: Int, size: Int, spare: Int) {
+  strokes = strokes_at([(-200, -100), (0, thickness)])
+  right = half_line(first, 1000, thickness) + rectangle(x, -200, 1000, -100)
+  left = half_line(second, -1000, thickness) + rectangle(-1000, -200, x, -100)
+  forms = [
+    Form { outline: right, width: 1000, exit: Exit { x, y: -150, stretch: permitted, strokes } },
+    Form { outline: left, width: 0, entry: Entry { x, y: -150 } },
+    Form {
+      outline: rectangle(0, 0, 1000, thickness) + rectangle(0, -200, 1000, -100),
+      width: 1000,
+    },
+  ]
+
+  font = Font.new(forms, 1000, size)
+  (chain, whole) = (Chain.new(font, [0, 1]), rows_of(Chain.new(font, [2]).line()))
+  expect rows_of(chain.line()) == whole.map(row => List.filled(2 * size, row[0]))
+  width = 2 * size + spare
+  expect exact_rows(chain, width) == whole.map(row => List.filled(width, row[0]))
+}
+
+test "a listed line is solid along a curve, however each letter spells it" (
+  spellings: [Spelling; 2],
+  bulge: Lean,
+  lift: Upto40,
+  lean: Lean,
+  thickness: Upto40,
+  x: Lean,
+  size: Upto40,
+  spare: u8,
+) {
+  rise = 1 + thickness
+  control = (Int(bulge), lift * rise / 40)
+  seams = spellings.map(spelling => curved_seam(spelling, control, (Int(lean), rise)))
+  expect_solid(seams[0], seams[1], 12 * rise, 30 * x, 5 + size, spare)
+}
+
+test "a listed line is solid where its letters interlock, and one gives the curve in halves" (
+  sways: [Lean; 3],
+  is_first_halved: Bool,
+  size: Upto40,
+  spare: u8,
+) {
+  // The curve rises, falls and rises again as it goes sideways.
+  way = if sways[0] < 0 { -1 } else { 1 }
+  a = way * (1 + sways[0].abs())
+  b = a + way * sways[1].abs()
+  c = b + way * sways[2].abs()
+  whole: List<Step> = [:cubic(8 * a, 896, 8 * b, -496, 8 * c, 400)]
+  halves: List<Step> = [
+    :cubic(4 * a, 448, 4 * a + 2 * b, 324, 3 * a + 3 * b + c, 200),
+    :cubic(2 * a + 4 * b + 2 * c, 76, 4 * b + 4 * c, -48, 8 * c, 400),
+  ]
+
+  (first, second) = if is_first_halved { (halves, whole) } else { (whole, halves) }
+  expect_solid(first, second, 400, 0, 5 + size, spare)
 }
