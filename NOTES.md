@@ -1,20 +1,16 @@
 # Notes
 
 ## Open questions about the spec
-- **Who picks each letter's form?** The spec has members supply forms, so the caller lists them in reading order. The package doesn't read Unicode text.
-- **Does a preferred join take everything first?** Taken as yes: the joins of one rank share evenly, and reach their limits before a later rank gets any width.
-- **What if a line is too wide before anything is lengthened?** The spec only names a shortfall. The line isn't squeezed or cut, and the excess is reported.
-- **Should lengthening trim the ends that an overlap hid?** Where letters overlap on a sloping stroke, pulling them apart uncovers a wedge of each beside the level bar. A slope of 1 in 4 that runs 4 pixels past the join leaves one that's a pixel high. Rules 1 and 5 conflict there, and the ink is kept.
-- **Can a join have more than one stroke?** Taken as no. Only the stroke through the join point is lengthened, so the other line of a hollow or double stroke is left with a gap. Lengthening every stroke there would also smear a dot or a tail that happens to touch.
-- **How thick should the added stroke be?** It's level, and as tall as the place where the letters touch. So two uprights that touch at a join become a solid block, and a 45° stroke with square ends gets a bar that's 71% as thick. The alternative is for each exit to give a thickness.
+None.
 
 ## Rules that must always hold
-1. A join is never lighter or darker than the solid stroke around it, whether it's lengthened or not.
+1. Where two joined letters meet, the join is never lighter or darker than the solid stroke around it, whether it's lengthened or not.
 2. Only permitted joins are lengthened, and never past their limits.
 3. A join isn't lengthened while one that I prefer still has room.
 4. A justified line has exactly the width that I asked for, or I'm told by how much it misses.
 5. Each letter's entry point lands on the exit point of the letter to its right, and no ink is cut off.
 6. Drawing a line takes only a few rows of scratch memory, however tall the line is.
+7. If I list a join's strokes, lengthening draws out each one wherever the letters touch, and adds ink on no other row.
 
 ## Other rules that a user would notice
 - A line's natural width runs from its first form's right side to its last form's left side, and is widened to take in ink that hangs over. It's rounded to the nearest cell.
@@ -23,10 +19,14 @@
 - A picture is only as tall as its ink and the baseline need, so lines are aligned by `baseline`. A blank line has no rows.
 - Where joins slope, the last of the joined letters sits on the baseline.
 - An exit with no entry after it, or an entry with no exit before it, isn't an error. The letters stand side by side, and nothing is lengthened between them.
-- Spaces are never widened, and letters are never squeezed.
+- Spaces are never widened. A line that's too wide isn't squeezed or cut, and the excess is reported.
 - Joins grow by whole cells. A limit is rounded down to one, and the odd cells of a rank go to its earliest joins.
 - A permitted join whose letters share no row of cells, as when they only touch at a corner, isn't lengthened. What it would have taken goes to other joins, or to the shortfall.
-- The added stroke covers only the rows of cells that connect to the join point. A sliver that's under a cell thick, along a nearly level seam, may be left out.
+- If an exit lists no strokes, the added stroke covers only the rows of cells that connect to the join point.
+- A listed stroke has the rows of cells that a rectangle in its form, with that bottom and top, would ink. Order doesn't matter, and strokes that overlap count as their union.
+- A listed row is lengthened if the letters touch on it or leave only a crack, and at every such place on it, however far from the point. If there's no such row, the join takes no width.
+- A join that lists strokes closes the cracks in each of them. While it isn't lengthened, it also closes those that connect to its point on other rows.
+- A sliver that's under a cell thick, along a nearly level seam, may be left out of the added stroke.
 - Every join closes the cracks in it that are about a cell thick, whether or not it's permitted or gets any width. On one row, that's a cell plus as much as the seam leans from the next row. A wider gap is kept, no width changes, and nothing is added between letters that aren't joined.
 - A form is refused if a stroke's top isn't above its bottom, or else if its exit lists strokes and its point's height is in none of them, ends included. The first bad form is the one reported, and its points are checked before its strokes.
 - A point counts as on a curve if it's within about 1/32,768 of an em of it. On a straight side it has to be exact.

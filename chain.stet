@@ -1,12 +1,13 @@
 // Chains forms from right to left, and fills out a line by lengthening its joins.
 
 import ./extent { extent, grows_by_a_cell, grows_by_at_most_added, holds_line, is_nowhere_longer }
-import ./font { Font, Glyph, Stretch }
-import ./join { Cut, Letter, cracks_in_cut, cuts_of, find_cut }
+import ./font { Font, Glyph, Stretch, Stroke }
+import ./join { Cut, Letter, RowSeam, cracks_in_cut, cuts_of, find_cut }
 import ./line { Line, Piece, bar_piece, holds_its_ink, letter_piece, new_line, pieces_of }
 import ./outline { Scale, Spot, grid }
 import ./shape { Span }
 import ./share { Cells, Room, max_cells, share }
+import ./stroke { cracks_in_strokes, is_listed, seams_in_strokes }
 
 // The letter at this position in a line names a form that the font doesn't have.
 pub data UnknownForm { position: Size, form: Int }
@@ -43,7 +44,8 @@ pub type Chain {
   claim every letter in @letters { letter.is_within(-@fine_width, 0) }
   claim -@fine_width <= @body.start <= @body.end <= 0
 
-data Join { spot: Spot, stretch: Stretch? }
+// Its strokes are in the units of the first letter's form.
+data Join { spot: Spot, stretch: Stretch?, strokes: List<Stroke> }
 
 // A line's width in pixels.
 pub type Width = Int where 0 <= it <= max_cells / grid
@@ -74,7 +76,7 @@ pub fn Chain.new(font: Font, forms: [Int]) -> Chain fails UnknownForm {
   }
 
   // Two letters join if they have an exit and an entry. Both points are then at the join's spot,
-  // and it has the permission that the first one's form gives.
+  // and it has the permission and the strokes that the first one's form gives.
   claim if succeeds {
     every i in 0..forms.size - 1 {
       (first, second) = (font.glyphs[forms[i]], font.glyphs[forms[i + 1]])
@@ -83,6 +85,7 @@ pub fn Chain.new(font: Font, forms: [Int]) -> Chain fails UnknownForm {
           and lands_on(exit, result.letters[i], join.spot)
           and lands_on(entry, result.letters[i + 1], join.spot)
           and join.stretch == first.stretch
+          and join.strokes == first.strokes
       } else {
         result.joins[i] is none
       }
@@ -194,7 +197,7 @@ fn join_after(glyphs: [Glyph], position: Size, origin: Spot) -> Join? {
   exit = try glyphs[position].exit
   if glyphs.get(position + 1)?.entry is none { return none }
   spot = Spot { x: origin.x + exit.x, y: origin.y + exit.y }
-  Join { spot, stretch: glyphs[position].stretch }
+  Join { spot, stretch: glyphs[position].stretch, strokes: glyphs[position].strokes }
 }
 
 // Replaces what its form says about lengthening the join after one letter. With none, it's
@@ -207,7 +210,7 @@ pub fn Chain.set_stretch(edit self, position: Int, stretch: Stretch?) fails NoJo
   claim identical(@letters, old @letters)
   claim every i, before in old @joins {
     if i == position and before is some(join) {
-      @joins[i] == Join { spot: join.spot, stretch }
+      @joins[i] == Join { ..join, stretch }
     } else {
       @joins[i] == before
     }
@@ -243,7 +246,15 @@ fn Chain.cracks_after(self, position: Size) -> List<Cut> {
   }
 
   join = @joins[position] else return []
-  cuts_of(cracks_in_cut(@letters[position], @letters[position + 1], join.spot))
+  cuts_of(join.cracks(@letters[position], @letters[position + 1]))
+}
+
+// Returns the cracks that connect to a join's point, and those in its strokes, from the top down.
+fn Join.cracks(self, first: Letter, second: Letter) -> List<RowSeam> {
+  var cracks = cracks_in_cut(first, second, @spot) + cracks_in_strokes(first, second, @strokes)
+  cracks.sort_by(crack => crack.row)
+  cracks.dedup()
+  cracks
 }
 
 // Lengthens the permitted joins until the line is `width` pixels wide, or they reach their limits.
@@ -278,45 +289,62 @@ pub fn Chain.justify(self, width: Width) -> Fit {
   if shortfall == 0 { :exact(line) } else { :short(line, shortfall) }
 }
 
-// Returns the cut after each letter, if its join may be lengthened.
-fn Chain.permitted_cuts(self) -> List<Cut?> {
+// Returns the cuts after each letter, if its join may be lengthened.
+fn Chain.permitted_cuts(self) -> List<List<Cut>> {
   claim result.size == @joins.size
   claim @holds_cuts(result)
-  claim every i, cut in result {
+  claim every i, cuts in result {
     if @joins[i] is some(join) and join.stretch is not none {
-      cut == find_cut(@letters[i], @letters[i + 1], join.spot)
+      cuts == join.cuts(@letters[i], @letters[i + 1])
     } else {
-      cut is none
+      cuts.is_empty()
     }
   }
 
-  List.filled_by(@joins.size, position => @permitted_cut(position))
+  List.filled_by(@joins.size, i => {
+    if @joins[i] is some(join) and join.stretch is not none {
+      join.cuts(@letters[i], @letters[i + 1])
+    } else {
+      []
+    }
+  })
 }
 
-spec fn Chain.holds_cuts(self, cuts: [Cut?]) -> Bool {
+spec fn Chain.holds_cuts(self, cuts: [List<Cut>]) -> Bool {
   every i, found in cuts {
-    if found is some(cut) {
+    every cut in found {
       i + 1 < @letters.size and cut.is_in_letters(@letters[i], @letters[i + 1])
     }
   }
 }
 
-fn Chain.permitted_cut(self, position: Size) -> Cut? {
-  claim if result is some(cut) {
-    cut.is_in_letters(@letters[position], @letters[position + 1])
+// Returns where a join is pulled apart to lengthen it.
+fn Join.cuts(self, first: Letter, second: Letter) -> List<Cut> {
+  claim every cut in result { cut.is_in_letters(first, second) }
+
+  // A bar meets both letters on each of its rows. If strokes are listed, it has no other rows.
+  claim every cut in result {
+    every i, seam in cut.seams {
+      second.reaches(cut.top + i, seam.start)
+        and first.reaches(cut.top + i, seam.end)
+        and (@strokes.is_empty() or is_listed(first, @strokes, cut.top + i))
+    }
   }
 
-  join = try @joins[position]
-  if join.stretch is none { return none }
-  find_cut(@letters[position], @letters[position + 1], join.spot)
+  if @strokes.is_empty() {
+    cut = find_cut(first, second, @spot) else return []
+    return [cut]
+  }
+
+  cuts_of(seams_in_strokes(first, second, @strokes, @cracks(first, second)))
 }
 
 // Returns how many cells to add after each letter, to bring the line as near to `target` cells as
 // its joins allow.
-fn Chain.lengths_to_fill(self, cuts: [Cut?], target: Cells) -> List<Int> {
+fn Chain.lengths_to_fill(self, cuts: [List<Cut>], target: Cells) -> List<Int> {
   require cuts.size == @joins.size and @fine_width <= target
   claim @is_permitted(result)
-  claim every i, cells in result { cells == 0 or cuts[i] is not none }
+  claim every i, cells in result { cells == 0 or cuts[i].size > 0 }
   claim @width_with(result) <= target
   claim every i in 0..result.size {
     if @has_room(i, cuts, result) {
@@ -364,12 +392,12 @@ fn Chain.width_with(self, added: [Int]) -> Int {
 
 // Shares some cells among the joins. A join with no cut has no stroke to draw out, so lengthening
 // it would only part its letters.
-fn Chain.lengths(self, cuts: [Cut?], spare: Cells) -> List<Int> {
+fn Chain.lengths(self, cuts: [List<Cut>], spare: Cells) -> List<Int> {
   require cuts.size == @joins.size
   claim @is_shared(cuts, result, spare)
 
   rooms = List.filled_by(@joins.size, i => {
-    if cuts[i] is not none and @joins[i]?.stretch is some(stretch) {
+    if cuts[i].size > 0 and @joins[i]?.stretch is some(stretch) {
       Room { rank: stretch.rank, limit: limit_in_cells(stretch, @scale) }
     } else {
       Room { rank: 0, limit: 0 }
@@ -380,17 +408,24 @@ fn Chain.lengths(self, cuts: [Cut?], spare: Cells) -> List<Int> {
 }
 
 // Whether lengths keep every rule, and use as many of the spare cells as the joins can take.
-spec fn Chain.is_shared(self, cuts: [Cut?], added: [Int], spare: Int) -> Bool {
+spec fn Chain.is_shared(self, cuts: [List<Cut>], added: [Int], spare: Int) -> Bool {
   @is_permitted(added)
     and added.sum() <= spare
-    and (every i, cells in added { cells == 0 or cuts[i] is not none })
+    and (every i, cells in added { cells == 0 or cuts[i].size > 0 })
     and every i in 0..added.size {
       if @has_room(i, cuts, added) { added.sum() == spare and @is_not_passed_over(i, added) }
     }
 }
 
 // With more cells to share, no join gets fewer.
-proof fn Chain.no_join_shrinks(self, cuts: [Cut?], fewer: [Int], low: Int, more: [Int], high: Int) {
+proof fn Chain.no_join_shrinks(
+  self,
+  cuts: [List<Cut>],
+  fewer: [Int],
+  low: Int,
+  more: [Int],
+  high: Int,
+) {
   require cuts.size == @joins.size and low <= high
   require @is_shared(cuts, fewer, low) and @is_shared(cuts, more, high)
   claim is_nowhere_longer(fewer, more) and more.sum() - fewer.sum() <= high - low
@@ -408,8 +443,8 @@ spec fn Chain.is_permitted(self, added: [Int]) -> Bool {
 }
 
 // Whether a join could take another cell.
-spec fn Chain.has_room(self, i: Int, cuts: [Cut?], added: [Int]) -> Bool {
-  cuts[i] is not none and @joins[i]?.stretch is some(open) and allows(open, added[i] + 1, @scale)
+spec fn Chain.has_room(self, i: Int, cuts: [List<Cut>], added: [Int]) -> Bool {
+  cuts[i].size > 0 and @joins[i]?.stretch is some(open) and allows(open, added[i] + 1, @scale)
 }
 
 // Whether the joins of a later rank than this one got nothing, and none of its own rank is more
@@ -434,11 +469,11 @@ fn limit_in_cells(stretch: Stretch, scale: Scale) -> Cells {
   min(scale.ticks(units) / scale.cell(), max_cells)
 }
 
-// Returns where the bars go after each letter: at its cut if the join is lengthened, and otherwise
+// Returns where the bars go after each letter: at its cuts if the join is lengthened, and otherwise
 // over its cracks.
-fn Chain.cuts_to_fill(self, cuts: [Cut?], lengths: [Int]) -> List<List<Cut>> {
+fn Chain.cuts_to_fill(self, cuts: [List<Cut>], lengths: [Int]) -> List<List<Cut>> {
   List.filled_by(@joins.size, i => {
-    if lengths[i] > 0 and cuts[i] is some(cut) { [cut] } else { @cracks_after(i) }
+    if lengths[i] > 0 { cuts[i] } else { @cracks_after(i) }
   })
 }
 

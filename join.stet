@@ -34,7 +34,8 @@ spec fn is_between(first: Letter, second: Letter, row: Int, seam: Span) -> Bool 
 }
 
 // A way across a stroke. For each fine row from `top` down, it has the seam where one letter gives
-// way to the other. A seam has no width, unless the letters interlock or leave a crack.
+// way to the other. A seam starts in the second letter's ink and ends in the first one's, so a bar
+// from it meets both. One that ends before it starts is a crack with the first letter on its left.
 pub data Cut { top: Int, seams: List<Span> } where seams.size > 0
 
 pub spec fn Cut.is_within(self, left: Int, right: Int) -> Bool {
@@ -125,7 +126,7 @@ fn first_touch(first: Letter, second: Letter, spot: Spot) -> (Int, Touch)? {
   none
 }
 
-// Returns the cracks that the cut through this spot crosses, from the top down.
+// Returns the cracks that the cut through this spot crosses.
 pub fn cracks_in_cut(first: Letter, second: Letter, spot: Spot) -> List<RowSeam> {
   claim every crack in result { is_between(first, second, crack.row, crack.seam) }
 
@@ -142,7 +143,7 @@ pub fn cracks_in_cut(first: Letter, second: Letter, spot: Spot) -> List<RowSeam>
     }
   }
 
-  cracks.sorted_by(crack => crack.row)
+  cracks
 }
 
 // Returns a further row, and the touch that following this one would come to there, if there can't

@@ -163,6 +163,23 @@ pub fn Shape.rows_to_corner(self, origin: Spot, row: Int, direction: Int) -> Int
   (if direction < 0 { y - next } else { next - y - 1 }) / @scale.cell()
 }
 
+// Whether the way from a cell's center to some edge, across and then up or down, is a cell at most.
+pub fn Shape.has_edge_near(self, origin: Spot, column: Int, row: Int) -> Bool {
+  cell = @scale.cell()
+  (x, y) = (@scale.center(column) - origin.x, @scale.center(row) - origin.y)
+
+  // Those spots make a diamond. An edge misses it if it's clear along either diagonal, or if the
+  // whole line that it's on is.
+  @edges_near(y - cell).any(edge => {
+    Edge { run, drop, .. } = edge
+    (across, down) = (x - edge.x, y - edge.top)
+    most = i128(cell) * max(run.abs(), drop)
+    min(0, run + drop) - cell <= across + down <= max(0, run + drop) + cell
+      and min(0, run - drop) - cell <= across - down <= max(0, run - drop) + cell
+      and -most <= i128(across) * drop - i128(down) * run <= most
+  })
+}
+
 // Returns the cells that the shape inks on a fine row, from left to right, if its origin is put at
 // the given spot. Ink is wherever the contours' winding number isn't zero.
 pub fn Shape.spans(self, origin: Spot, row: Int) -> List<Span> {

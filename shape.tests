@@ -42,3 +42,16 @@ test "spans have just the cells whose centers are inside" (scribble: Scribble, x
     }
   }
 }
+
+test "an edge is near the cells that are within a cell of it, across and up or down" {
+  wedge = shape_of([:move(0, 0), :line(12, 3), :line(12, 0)])
+  (row, near) = each(
+    (0, "##.........##."),
+    (-1, "######.....##."),
+    (-2, "..########.##."),
+    (-4, "..........###."),
+    (-5, ".............."),
+  )
+  expect List.filled_by(14, column => wedge.has_edge_near(at_origin, column, row))
+    == near.bytes.map(mark => mark == '#')
+}

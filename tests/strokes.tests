@@ -84,6 +84,62 @@ test "a gap of a pixel between uprights is kept" {
     == rows(10, 60, [(31, 41)]) + rows(40, 60, [(20, 30), (31, 41)]) + rows(10, 60, [(0, 60)])
 }
 
+test "a join whose letters touch on no listed row takes no width" {
+  // They touch from the point down, and the stroke runs from the point up.
+  exit = Exit { x: 0, y: 3, stretch: permitted, strokes: strokes_at([(3, 12)]) }
+  chain = pair(rectangle(0, 0, 40, 12), rectangle(0, 0, 40, 3), 40, exit)
+  expect chain.justify(120) is :short(line, 640) and rows_of(line) == rows_of(chain.line())
+}
+
+test "a listed stroke is drawn out though the point is only at a corner" {
+  exit = Exit { x: 0, y: 3, stretch: permitted, strokes: both }
+  expect exact_rows(pair(double, rectangle(0, 3, 40, 12), 40, exit), 120)
+    == rows(3, 120, [(0, 120)]) + rows(6, 120, [(0, 40)]) + rows(3, 120, [(80, 120)])
+}
+
+test "a join of two strokes takes one share of the spare width" {
+  (entry, exit) = (Entry { x: 40, y: 1 }, Exit { x: 0, y: 1, stretch: permitted })
+  plain = Form { outline: double, width: 40, entry, exit }
+  font = Font.new([Form { ..plain, exit: Exit { ..exit, strokes: both } }, plain], 100, 100)
+  expect exact_rows(Chain.new(font, [0, 1, 1]), 180) == double_rows(180, [(0, 40), (70, 180)])
+}
+
+test "a row is drawn out at each place where the letters touch" {
+  first = rectangle(0, 0, 5, 1) + rectangle(30, 0, 40, 1)
+  second = rectangle(0, 0, 40, 1) + rectangle(65, 0, 70, 1)
+  exit = Exit { x: 0, y: 0, stretch: permitted, strokes: strokes_at([(0, 1)]) }
+  expect exact_rows(pair(first, second, 40, exit), 90) == rows(1, 90, [(0, 55), (65, 90)])
+}
+
+test "a crack on rows that aren't listed is closed, but isn't drawn out" {
+  exit = Exit { x: 0, y: 8, stretch: permitted, strokes: strokes_at([(0, 16)]) }
+  forms = [
+    Form { outline: rectangle(0, 0, 16, 16) + rectangle(1, 16, 16, 32), width: 16, exit },
+    Form { outline: rectangle(0, 0, 16, 32), width: 16, entry: Entry { x: 16, y: 8 } },
+  ]
+
+  // A font unit is one cell.
+  chain = Chain.new(Font.new(forms, 16, 1), [0, 1])
+  expect exact_rows(chain, 2) == [[255, 255], [255, 255]]
+  expect exact_rows(chain, 3) == [[255, 0, 239], [255, 255, 255]]
+}
+
+test "a wide gap on a listed row is kept, beside an overlap or a touch" {
+  // The bases overlap. The first letter has two posts, and the second's one touches the left one.
+  first = rectangle(-20, 0, 40, 1) + rectangle(-6, 1, -4, 2) + rectangle(0, 1, 2, 2)
+  second = rectangle(0, 0, 60, 1) + rectangle(36, 1, 39, 2)
+  exit = Exit { x: 0, y: 0, strokes: strokes_at([(0, 2)]) }
+  expect rows_of(pair(first, second, 40, exit).line())
+    == rows(1, 80, [(34, 39), (40, 42)]) + rows(1, 80, [(0, 80)])
+}
+
+test "a stroke may be far taller than its letters" {
+  exit = Exit { x: 0, y: 0, stretch: permitted, strokes: strokes_at([(-32_768, 32_767)]) }
+  form = Form { outline: rectangle(0, 0, 1, 1), width: 1, entry: Entry { x: 1, y: 0 }, exit }
+  chain = Chain.new(Font.new([form], 1, 1024), [0, 0])
+  expect exact_rows(chain, 2050) == rows(1024, 2050, [(0, 2050)])
+}
+
 type Upto40 = Int where 0 <= it <= 40
 type Lean = Int where -30 <= it <= 30
 type Gap = Int where -2 <= it <= 3
@@ -194,6 +250,24 @@ test "a listed line is solid along a curve, however each letter spells it" (
   control = (Int(bulge), lift * rise / 40)
   seams = spellings.map(spelling => curved_seam(spelling, control, (Int(lean), rise)))
   expect_solid(seams[0], seams[1], 12 * rise, 30 * x, 5 + size, spare)
+}
+
+test "a listed line that's one row thick is solid along a nearly level seam" {
+  seams = [Spelling.halves, :cubic].map(spelling => curved_seam(spelling, (4, 0), (9, 1)))
+  expect_solid(seams[0], seams[1], 12, 0, 5, 3)
+}
+
+test "a listed line is solid across a slit that runs right through it" (
+  lean: Lean,
+  thickness: Upto40,
+  size: Upto40,
+  spare: u8,
+) {
+  // The slit is at most a cell wide, or else at most a third of a cell tall.
+  (top, pixels_per_em) = (30 + thickness, 5 + size)
+  width = 1000 * max(3 * top, 20 * lean.abs()) / (3 * top * 16 * pixels_per_em)
+  first = [Step.move(width, 0), Step.line(20 * lean + width, top)]
+  expect_solid(first, [Step.line(20 * lean, top)], top, 0, pixels_per_em, spare)
 }
 
 test "a listed line is solid where its letters interlock, and one gives the curve in halves" (
