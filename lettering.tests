@@ -4,7 +4,7 @@ import ./join { Letter, find_cut }
 import ./outline { Scale, Side, Spot, flatten }
 import ./plain {
   Scribble, Small, Spelling, curved_seam, is_inked, level, polygon, rectangle, rows_of,
-  scribble_steps,
+  scribble_steps, winding_seam,
 }
 import ./shape { Shape }
 
@@ -106,6 +106,12 @@ fn expect_solid(first: [Step], second: [Step], thickness: Int, pixels_per_em: In
 test "a seam that's shaped like an S leaves no hole when it's lengthened" {
   seam = [Step.cubic(100, 900, 500, -500, 600, 400)]
   expect_solid(seam, seam, 400, 10, 10)
+}
+
+test "a seam that's shaped like an S is solid if one letter gives it in two halves" {
+  (whole, halves) = winding_seam(11, 50, 13)
+  spare = each(0, 10)
+  for size in 4..=20 { expect_solid(halves, whole, 400, size, spare) }
 }
 
 type Heights = List<Upto40> where it.size <= 8

@@ -42,6 +42,21 @@ pub fn curved_seam(spelling: Spelling, control: (Int, Int), end: (Int, Int)) -> 
   }
 }
 
+// Returns a curve that rises, falls and rises again to 400, both whole and in two halves. It goes
+// sideways by each of three sways, in eights, in the direction of the first.
+pub fn winding_seam(first: Int, second: Int, third: Int) -> (List<Step>, List<Step>) {
+  way = if first < 0 { -1 } else { 1 }
+  a = way * (1 + first.abs())
+  b = a + way * second.abs()
+  c = b + way * third.abs()
+  halves: List<Step> = [
+    :cubic(4 * a, 448, 4 * a + 2 * b, 324, 3 * a + 3 * b + c, 200),
+    :cubic(2 * a + 4 * b + 2 * c, 76, 4 * b + 4 * c, -48, 8 * c, 400),
+  ]
+
+  ([:cubic(8 * a, 896, 8 * b, -496, 8 * c, 400)], halves)
+}
+
 // Returns a letter in which a font unit is one cell.
 pub fn cell_letter(steps: [Step]) -> Letter {
   scale = Scale { units_per_em: 16, pixels_per_em: 1 }

@@ -1,7 +1,7 @@
 // Tests of whole lines whose exits list their strokes.
 
 import lettering { Chain, Entry, Exit, Font, Form, Step, Stretch, Stroke }
-import ../plain { Small, Spelling, curved_seam, level, rectangle, rows_of }
+import ../plain { Small, Spelling, curved_seam, level, rectangle, rows_of, winding_seam }
 
 const permitted = Stretch { rank: 0 }
 
@@ -276,17 +276,7 @@ test "a listed line is solid where its letters interlock, and one gives the curv
   size: Upto40,
   spare: u8,
 ) {
-  // The curve rises, falls and rises again as it goes sideways.
-  way = if sways[0] < 0 { -1 } else { 1 }
-  a = way * (1 + sways[0].abs())
-  b = a + way * sways[1].abs()
-  c = b + way * sways[2].abs()
-  whole: List<Step> = [:cubic(8 * a, 896, 8 * b, -496, 8 * c, 400)]
-  halves: List<Step> = [
-    :cubic(4 * a, 448, 4 * a + 2 * b, 324, 3 * a + 3 * b + c, 200),
-    :cubic(2 * a + 4 * b + 2 * c, 76, 4 * b + 4 * c, -48, 8 * c, 400),
-  ]
-
+  (whole, halves) = winding_seam(sways[0], sways[1], sways[2])
   (first, second) = if is_first_halved { (halves, whole) } else { (whole, halves) }
   expect_solid(first, second, 400, 0, 5 + size, spare)
 }
