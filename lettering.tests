@@ -114,6 +114,17 @@ test "a seam that's shaped like an S is solid if one letter gives it in two halv
   for size in 4..=20 { expect_solid(halves, whole, 400, size, spare) }
 }
 
+test "letters that interlock along a curve are one stroke, whichever gives it in halves" (
+  sways: [Lean; 3],
+  is_first_halved: Bool,
+  size: Upto40,
+  spare: u8,
+) {
+  (whole, halves) = winding_seam(sways[0], sways[1], sways[2])
+  (first, second) = if is_first_halved { (halves, whole) } else { (whole, halves) }
+  for added in [0, spare] { expect_solid(first, second, 400, 5 + size, added) }
+}
+
 type Heights = List<Upto40> where it.size <= 8
 
 test "letters that interlock are lengthened like one stroke" (
