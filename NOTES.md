@@ -1,7 +1,7 @@
 # Notes
 
 ## Open questions about the spec
-None.
+- **May a join that lists no strokes change, where it used to tear?** Letters that interlock, and leave a crack where they do, got a hole when they were lengthened. The ticket keeps such an exit's lengthening as it was, but rule 1 outranks that, so those cracks are closed too.
 
 ## Rules that must always hold
 1. Where two joined letters meet, the join is never lighter or darker than the solid stroke around it, whether it's lengthened or not.
@@ -27,7 +27,7 @@ None.
 - A listed row is lengthened if the letters touch on it or leave only a crack, and at every such place on it, however far from the point. If there's no such row, the join takes no width.
 - A join that lists strokes closes the cracks in each of them. While it isn't lengthened, it also closes those that connect to its point on other rows.
 - A sliver that's under a cell thick, along a nearly level seam, may be left out of the added stroke.
-- Every join closes the cracks in it that are about a cell thick, whether or not it's permitted or gets any width. On one row, that's a cell plus as much as the seam leans from the next row. A wider gap is kept, no width changes, and nothing is added between letters that aren't joined.
+- Every join closes the cracks in it that are about a cell thick, whether or not it's permitted or gets any width. On one row, a gap is a crack if it's no wider than a cell plus as much as the seam leans from the next row. In a listed stroke, or where letters interlock, so is any gap that's all within a cell of both outlines. A wider gap is kept, no width changes, and nothing is added between letters that aren't joined.
 - A form is refused if a stroke's top isn't above its bottom, or else if its exit lists strokes and its point's height is in none of them, ends included. The first bad form is the one reported, and its points are checked before its strokes.
 - A point counts as on a curve if it's within about 1/32,768 of an em of it. On a straight side it has to be exact.
 - A vowel mark has to be part of its letter's form. A form of its own would break the join.

@@ -5,7 +5,8 @@
 // A join that isn't lengthened is followed in the same way, to find its cracks.
 
 import ./outline { Spot }
-import ./shape { Shape, Span }
+import ./row { Row }
+import ./shape { Shape, Span, reach }
 import ./steady { steady_rows }
 
 // Its origin is in ticks from the right end of the baseline.
@@ -21,7 +22,7 @@ pub spec fn Letter.is_within(self, left: Int, right: Int) -> Bool {
 pub spec fn Letter.reaches(self, row: Int, column: Int) -> Bool {
   Int.min_value() <= row <= Int.max_value()
     and @shape.spans(@origin, row) returns _
-    and any span in @shape.spans(@origin, row) { span.start <= column <= span.end }
+    and reach(@shape.spans(@origin, row), column)
 }
 
 spec fn both_reach(first: Letter, second: Letter, row: Int, column: Int) -> Bool {
@@ -86,7 +87,11 @@ pub fn cuts_of(found: [RowSeam]) -> List<Cut> {
 data Overlap { from: Int, to: Int, ink: Span }
 
 // Where the letters meet on one row, the column there that the cut follows, and the seam around it.
-data Touch { from: Int, to: Int, column: Int, seam: Span, is_crack: Bool = false }
+data Touch { from: Int, to: Int, column: Int, seam: Span, has_crack: Bool = false }
+
+fn touch_at(column: Int) -> Touch {
+  Touch { from: column, to: column, column, seam: Span { start: column, end: column } }
+}
 
 // Returns the cut through the stroke at the spot where two letters join. It's none if they share no
 // fine row there, as when they only touch at a corner.
@@ -116,7 +121,7 @@ fn first_touch(first: Letter, second: Letter, spot: Spot) -> (Int, Touch)? {
 
   scale = first.shape.scale
   (column, row) = (scale.first_cell(spot.x), scale.first_cell(spot.y))
-  point = Touch { from: column, to: column, column, seam: Span { start: column, end: column } }
+  point = touch_at(column)
 
   // The spot may be on the stroke's outline, and a flattened curve can miss it by half a cell.
   for start in [row, row - 1, row + 1, row - 2] {
@@ -126,20 +131,20 @@ fn first_touch(first: Letter, second: Letter, spot: Spot) -> (Int, Touch)? {
   none
 }
 
-// Returns the cracks that the cut through this spot crosses.
+// Returns those seams of the cut through this spot that have a crack in them.
 pub fn cracks_in_cut(first: Letter, second: Letter, spot: Spot) -> List<RowSeam> {
   claim every crack in result { is_between(first, second, crack.row, crack.seam) }
 
   (start, middle) = first_touch(first, second, spot) else return []
   var cracks = List<RowSeam>()
-  if middle.is_crack { cracks.push(RowSeam { row: start, seam: middle.seam }) }
+  if middle.has_crack { cracks.push(RowSeam { row: start, seam: middle.seam }) }
   for direction in [-1, 1] {
     var row = start, touch = middle
     loop {
       (last_row, last) = skip_steady(first, second, row, touch, direction) else (row, touch)
       row = last_row + direction
       touch = next_touch(first, second, row, last) else break
-      if touch.is_crack { cracks.push(RowSeam { row, seam: touch.seam }) }
+      if touch.has_crack { cracks.push(RowSeam { row, seam: touch.seam }) }
     }
   }
 
@@ -157,10 +162,10 @@ fn skip_steady(
 ) -> (Int, Touch)? {
   end = row + direction * steady_rows(first, second, row, direction)
   if end == row { return none }
-  place = try overlaps_on(first, second, row)
-    .find_where(overlap => { overlap.from == touch.from and overlap.to == touch.to })
+  place = try overlaps_on(Row.new(first, second, row))
+    .find_where(overlap => overlap.from == touch.from and overlap.to == touch.to)
 
-  overlaps = overlaps_on(first, second, end)
+  overlaps = overlaps_on(Row.new(first, second, end))
   Overlap { from, to, ink } = overlaps[place]
   column = touch.column.clamp(from, to)
 
@@ -192,7 +197,8 @@ fn next_touch(first: Letter, second: Letter, row: Int, last: Touch) -> Touch? {
     result is not none
   }
 
-  overlaps = overlaps_on(first, second, row)
+  spans = Row.new(first, second, row)
+  overlaps = overlaps_on(spans)
   var best: Touch? = none
   for i, overlap in overlaps {
     invariant if last.from <= last.column <= last.to and best is none {
@@ -210,17 +216,33 @@ fn next_touch(first: Letter, second: Letter, row: Int, last: Touch) -> Touch? {
     best = Touch { from, to, column, seam: seam_around(column, overlaps) }
   }
 
-  best else next_crack(first, second, row, last)
+  found = best else next_crack(spans, last)
+  touch = found else touch_at(last.column)
+  seam = cracked_interlock(first, second, spans, touch.seam) else return found
+  Touch { ..touch, seam, has_crack: true }
+}
+
+// Returns the whole seam that this is part of, if the letters interlock there and leave a crack.
+// The row then crosses between them more than once, and the crack would hide some of those places.
+fn cracked_interlock(first: Letter, second: Letter, row: Row, part: Span) -> Span? {
+  if row.firsts.size + row.seconds.size <= 2 { return none }
+  cracks = row.cracks(first, second)
+  if cracks.is_empty() { return none }
+  seams = row.seams(cracks + [part])
+  seam = try seams.first_where(each => each.holds(part))
+  is_interlocked = (row.firsts + row.seconds).count(span => seam.holds(span)) > 2
+  if is_interlocked and cracks.any(crack => seam.holds(crack)) { seam } else { none }
 }
 
 // Returns a crack between the letters that's about a cell thick at most, and goes on from where
 // they last met. Flattening can leave one, if they give the same curve by different steps.
-fn next_crack(first: Letter, second: Letter, row: Int, last: Touch) -> Touch? {
-  claim if result is some(touch) { is_between(first, second, row, touch.seam) }
+fn next_crack(row: Row, last: Touch) -> Touch? {
+  claim if result is some(Touch { seam, .. }) {
+    seam.start <= seam.end and reach(row.seconds, seam.start) and reach(row.firsts, seam.end)
+  }
 
-  others = second.shape.spans(second.origin, row)
-  for right in first.shape.spans(first.origin, row) {
-    for left in reverse others {
+  for right in row.firsts {
+    for left in reverse row.seconds {
       (from, to) = (left.end, right.start)
       if from > to or left.start > last.to or right.end < last.from { continue }
 
@@ -228,7 +250,7 @@ fn next_crack(first: Letter, second: Letter, row: Int, last: Touch) -> Touch? {
       lean = max(0, max(from - last.to, last.from - to))
       if to - from > lean + 1 { continue }
       seam = Span { start: from, end: to }
-      return Touch { from, to, column: last.column.clamp(from, to), seam, is_crack: true }
+      return Touch { from, to, column: last.column.clamp(from, to), seam, has_crack: true }
     }
   }
 
@@ -236,20 +258,21 @@ fn next_crack(first: Letter, second: Letter, row: Int, last: Touch) -> Touch? {
 }
 
 // Returns each place on a row where the letters overlap or just meet, from left to right.
-fn overlaps_on(first: Letter, second: Letter, row: Int) -> List<Overlap> {
+fn overlaps_on(row: Row) -> List<Overlap> {
   claim every overlap in result {
     overlap.ink.start <= overlap.from <= overlap.to <= overlap.ink.end
-      and every column in overlap.from..=overlap.to { both_reach(first, second, row, column) }
+      and every column in overlap.from..=overlap.to {
+        reach(row.firsts, column) and reach(row.seconds, column)
+      }
   }
 
   claim every column: Int {
-    if both_reach(first, second, row, column) { is_in_overlap(column, result) }
+    if reach(row.firsts, column) and reach(row.seconds, column) { is_in_overlap(column, result) }
   }
 
   var overlaps = List<Overlap>()
-  others = second.shape.spans(second.origin, row)
-  for a in first.shape.spans(first.origin, row) {
-    for b in others {
+  for a in row.firsts {
+    for b in row.seconds {
       (from, to) = (max(a.start, b.start), min(a.end, b.end))
       ink = Span { start: min(a.start, b.start), end: max(a.end, b.end) }
       if from <= to { overlaps.push(Overlap { from, to, ink }) }

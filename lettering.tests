@@ -114,6 +114,11 @@ test "a seam that's shaped like an S is solid if one letter gives it in two halv
   for size in 4..=20 { expect_solid(halves, whole, 400, size, spare) }
 }
 
+test "a seam is followed past the tip of a hook that falls short of its notch" {
+  (whole, halves) = winding_seam(0, 2, 0)
+  expect_solid(whole, halves, 400, 5, each(0, 10))
+}
+
 test "letters that interlock along a curve are one stroke, whichever gives it in halves" (
   sways: [Lean; 3],
   is_first_halved: Bool,

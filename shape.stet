@@ -41,6 +41,31 @@ pub spec fn Bounds.holds(self, part: Bounds) -> Bool {
 // The cells of one fine row from start up to end.
 pub data Span { start: Int, end: Int }
 
+pub fn Span.holds(self, part: Span) -> Bool { @start <= part.start and part.end <= @end }
+
+// Whether a column is in one of some spans, or just past its end.
+pub spec fn reach(spans: [Span], column: Int) -> Bool {
+  any span in spans { span.start <= column <= span.end }
+}
+
+// Returns the union of some spans, in order. Those that overlap or meet become one.
+pub fn merged(spans: List<Span>) -> List<Span> {
+  claim every run in result {
+    (any span in spans { span.start == run.start }) and any span in spans { span.end == run.end }
+  }
+
+  var runs = List<Span>()
+  for span in spans.sorted_by(each => each.start) {
+    if edit runs.last() is some(run) and span.start <= run.end {
+      run.end = max(run.end, span.end)
+    } else {
+      runs.push(span)
+    }
+  }
+
+  runs
+}
+
 pub type Shape {
   pub readonly scale: Scale,
   // In ticks. It's none for a shape with no ink, such as a space.
