@@ -2,7 +2,7 @@
 
 import ./extent { extent, grows_by_a_cell, grows_by_at_most_added, holds_line, is_nowhere_longer }
 import ./font { Font, Glyph, Stretch, Stroke }
-import ./join { Cut, Letter, RowSeam, cracks_in_cut, cuts_of, find_cut }
+import ./join { Cut, Letter, RowSeam, both_reach, cracks_in_cut, cuts_of, find_cut }
 import ./line { Line, Piece, bar_piece, holds_its_ink, letter_piece, new_line, pieces_of }
 import ./outline { Scale, Spot, grid }
 import ./shape { Span }
@@ -251,6 +251,8 @@ fn Chain.cracks_after(self, position: Size) -> List<Cut> {
 
 // Returns the cracks that connect to a join's point, and those in its strokes, from the top down.
 fn Join.cracks(self, first: Letter, second: Letter) -> List<RowSeam> {
+  proved require first.shape.scale == second.shape.scale
+
   var cracks = cracks_in_cut(first, second, @spot) + cracks_in_strokes(first, second, @strokes)
   cracks.sort_by(crack => crack.row)
   cracks.dedup()
@@ -320,6 +322,7 @@ spec fn Chain.holds_cuts(self, cuts: [List<Cut>]) -> Bool {
 
 // Returns where a join is pulled apart to lengthen it.
 fn Join.cuts(self, first: Letter, second: Letter) -> List<Cut> {
+  proved require first.shape.scale == second.shape.scale
   claim every cut in result { cut.is_in_letters(first, second) }
 
   // A bar meets both letters on each of its rows. If strokes are listed, it has no other rows.
@@ -328,6 +331,17 @@ fn Join.cuts(self, first: Letter, second: Letter) -> List<Cut> {
       second.reaches(cut.top + i, seam.start)
         and first.reaches(cut.top + i, seam.end)
         and (@strokes.is_empty() or is_listed(first, @strokes, cut.top + i))
+    }
+  }
+
+  claim if @strokes.is_empty() {
+    if find_cut(first, second, @spot) is some(cut) { result == [cut] } else { result.is_empty() }
+  }
+
+  // No listed row where the letters touch is left out.
+  claim every row: Int, column: Int {
+    if is_listed(first, @strokes, row) and both_reach(first, second, row, column) {
+      any cut in result { cut.has_row(row) }
     }
   }
 
@@ -472,6 +486,11 @@ fn limit_in_cells(stretch: Stretch, scale: Scale) -> Cells {
 // Returns where the bars go after each letter: at its cuts if the join is lengthened, and otherwise
 // over its cracks.
 fn Chain.cuts_to_fill(self, cuts: [List<Cut>], lengths: [Int]) -> List<List<Cut>> {
+  claim result.size == @joins.size
+  claim every i, found in result {
+    found == if lengths[i] > 0 { cuts[i] } else { @cracks_after(i) }
+  }
+
   List.filled_by(@joins.size, i => {
     if lengths[i] > 0 { cuts[i] } else { @cracks_after(i) }
   })
@@ -482,7 +501,7 @@ fn Chain.line_of(self, cuts: [List<Cut>], lengths: [Int], ends: Span) -> Line {
   require lengths.size == @letters.size
   proved require holds_line(ends.start, ends.end, @body, @letters, lengths)
   proved require cuts.size == lengths.size and every i, cells in lengths {
-    every cut in cuts[i] { @holds_bar(i, cut, cells) }
+    cells >= 0 and every cut in cuts[i] { @holds_bar(i, cut, cells) }
   }
 
   claim @is_made_of(result, cuts, lengths, ends.end)
@@ -501,6 +520,10 @@ fn Chain.line_of(self, cuts: [List<Cut>], lengths: [Int], ends: Span) -> Line {
     }
 
     if letter_piece(@letters[i], shift) is some(piece) { pieces.push(piece) }
+    prove every cut in cuts[i] { cut.is_within(shift + length - fine_width, shift) } by {
+      @bar_is_inside(i, cut, lengths, ends)
+    }
+
     pieces.append(cuts[i].map(cut => bar_piece(cut, shift, length)))
     shift += length
   }
@@ -514,6 +537,17 @@ spec fn Chain.holds_bar(self, i: Int, cut: Cut, length: Int) -> Bool {
   i + 1 < @letters.size
     and (cut.is_in_letters(@letters[i], @letters[i + 1])
       or (length == 0 and cut.is_amid(@letters[i], @letters[i + 1])))
+}
+
+proof fn Chain.bar_is_inside(self, i: Size, cut: Cut, added: [Int], ends: Span) {
+  require i < added.size
+    and added.size == @letters.size
+    and added[i] >= 0
+    and @holds_bar(i, cut, added[i])
+  require holds_line(ends.start, ends.end, @body, @letters, added)
+  claim cut.is_within(ends.start + added[..i].sum() + added[i], ends.end + added[..i].sum())
+
+  prove added[..i + 1].sum() == added[..i].sum() + added[i]
 }
 
 // Whether a line is the chain with `added[i]` cells after each letter i, and no margin at either

@@ -84,7 +84,7 @@ pub fn Font.new(forms: [Form], units_per_em: UnitsPerEm, pixels_per_em: PixelsPe
       glyph.entry == form.entry.map(entry => Spot { x: entry.x * unit, y: -entry.y * unit })
         and glyph.exit == form.exit.map(exit => Spot { x: exit.x * unit, y: -exit.y * unit })
         and glyph.stretch == form.exit?.stretch
-        and (if form.exit is some(exit) { glyph.strokes == exit.strokes })
+        and glyph.strokes == (form.exit?.strokes else [])
     }
   }
 

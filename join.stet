@@ -25,7 +25,7 @@ pub spec fn Letter.reaches(self, row: Int, column: Int) -> Bool {
     and reach(@shape.spans(@origin, row), column)
 }
 
-spec fn both_reach(first: Letter, second: Letter, row: Int, column: Int) -> Bool {
+pub spec fn both_reach(first: Letter, second: Letter, row: Int, column: Int) -> Bool {
   first.reaches(row, column) and second.reaches(row, column)
 }
 
@@ -38,6 +38,8 @@ spec fn is_between(first: Letter, second: Letter, row: Int, seam: Span) -> Bool 
 // way to the other. A seam starts in the second letter's ink and ends in the first one's, so a bar
 // from it meets both. One that ends before it starts is a crack with the first letter on its left.
 pub data Cut { top: Int, seams: List<Span> } where seams.size > 0
+
+pub spec fn Cut.has_row(self, row: Int) -> Bool { @top <= row < @top + @seams.size }
 
 pub spec fn Cut.is_within(self, left: Int, right: Int) -> Bool {
   every seam in @seams { left <= seam.start and seam.end <= right }
@@ -69,6 +71,10 @@ pub fn cuts_of(found: [RowSeam]) -> List<Cut> {
     every i, seam in cut.seams {
       any given in found { given.row == cut.top + i and given.seam == seam }
     }
+  }
+
+  claim every given in found {
+    any cut in result { cut.has_row(given.row) }
   }
 
   var cuts = List<Cut>()

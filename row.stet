@@ -3,7 +3,9 @@
 import ./join { Letter }
 import ./shape { Span, merged, reach }
 
-pub data Row { number: Int, firsts: List<Span>, seconds: List<Span> }
+pub type Row { number: Int, pub readonly firsts: List<Span>, pub readonly seconds: List<Span> }
+  claim every span in @firsts { span.start < span.end }
+  claim every span in @seconds { span.start < span.end }
 
 pub fn Row.new(first: Letter, second: Letter, number: Int) -> Row {
   Row { number, firsts: spans_of(first, number), seconds: spans_of(second, number) }
@@ -16,6 +18,9 @@ fn spans_of(letter: Letter, row: Int) -> List<Span> { letter.shape.spans(letter.
 // leaves no hole however they interlock.
 pub fn Row.seams(self, cracks: [Span]) -> List<Span> {
   claim every seam in result { reach(@seconds, seam.start) and reach(@firsts, seam.end) }
+  claim every column: Int {
+    if reach(@firsts, column) and reach(@seconds, column) { result.size > 0 }
+  }
 
   merged(@firsts + @seconds + cracks).filter_map(run => {
     left = try @seconds.first_where(span => run.holds(span))

@@ -29,9 +29,12 @@ spec fn Bounds.has(self, spot: Spot) -> Bool {
   @left <= spot.x <= @right and @top <= spot.y <= @bottom
 }
 
-// Whether both ends of an edge are between the left and the right.
+// Whether both ends of an edge are inside the bounds or on their border.
 spec fn Bounds.spans_edge(self, edge: Edge) -> Bool {
-  @left <= edge.x <= @right and @left <= edge.x + edge.run <= @right
+  @left <= edge.x <= @right
+    and @left <= edge.x + edge.run <= @right
+    and @top <= edge.top
+    and edge.top + edge.drop <= @bottom
 }
 
 pub spec fn Bounds.holds(self, part: Bounds) -> Bool {
@@ -48,14 +51,45 @@ pub spec fn reach(spans: [Span], column: Int) -> Bool {
   any span in spans { span.start <= column <= span.end }
 }
 
+pub spec fn has_cell(spans: [Span], cell: Int) -> Bool {
+  any span in spans { span.start <= cell < span.end }
+}
+
+// Whether spans are in order, with a gap after each.
+spec fn are_apart(runs: [Span]) -> Bool {
+  every j in 0..runs.size {
+    every i in 0..j { runs[i].end < runs[j].start }
+  }
+}
+
 // Returns the union of some spans, in order. Those that overlap or meet become one.
-pub fn merged(spans: List<Span>) -> List<Span> {
+pub fn merged(spans: [Span]) -> List<Span> {
+  claim are_apart(result)
+  claim every span in spans {
+    any run in result { run.holds(span) }
+  }
+
+  claim every cell: Int {
+    if has_cell(result, cell) { has_cell(spans, cell) }
+  }
+
   claim every run in result {
     (any span in spans { span.start == run.start }) and any span in spans { span.end == run.end }
   }
 
+  sorted = spans.sorted_by(span => span.start)
   var runs = List<Span>()
-  for span in spans.sorted_by(each => each.start) {
+  for at, span in sorted {
+    invariant are_apart(runs)
+    invariant every run in runs { at > 0 and run.start <= sorted[at - 1].start }
+    invariant every i in 0..at {
+      any run in runs { run.holds(sorted[i]) }
+    }
+
+    invariant every cell: Int {
+      if has_cell(runs, cell) { has_cell(spans, cell) }
+    }
+
     if edit runs.last() is some(run) and span.start <= run.end {
       run.end = max(run.end, span.end)
     } else {
@@ -213,10 +247,15 @@ pub fn Shape.spans(self, origin: Spot, row: Int) -> List<Span> {
     @is_in_width(origin, span.start) and @is_in_width(origin, span.end)
   }
 
+  claim if result.size > 0 {
+    @bounds is some(ink) and ink.top <= (2 * row + 1) * @scale.units_per_em - origin.y < ink.bottom
+  }
+
   y = @scale.center(row) - origin.y
   var crossings = List<(Int, Int)>()
   for edge in @edges_near(y) {
     invariant every crossing in crossings { @is_in_width(origin, crossing.0) }
+    invariant if crossings.size > 0 { @bounds is some(ink) and ink.top <= y < ink.bottom }
 
     if not (edge.top <= y < edge.top + edge.drop) { continue }
     x = origin.x + edge.x_at(y)
@@ -228,6 +267,7 @@ pub fn Shape.spans(self, origin: Spot, row: Int) -> List<Span> {
   for i, (column, turn) in crossings {
     invariant winding == 0 or @is_in_width(origin, start)
     invariant winding == 0 or (i > 0 and start <= crossings[i - 1].0)
+    invariant spans.size <= i
 
     if winding == 0 { start = column }
     winding += turn

@@ -4,9 +4,9 @@
 // is judged by itself instead, and every place on it where the letters meet counts.
 
 import ./font { Stroke }
-import ./join { Letter, RowSeam, is_amid }
+import ./join { Letter, RowSeam, both_reach, is_amid }
 import ./row { Row }
-import ./shape { Span, merged }
+import ./shape { Span, has_cell, merged }
 import ./steady { steady_rows }
 
 // Whether a rectangle in a letter's form, with the bottom and top of one of these strokes, would
@@ -25,20 +25,57 @@ pub fn seams_in_strokes(
   strokes: [Stroke],
   cracks: [RowSeam],
 ) -> List<RowSeam> {
+  proved require first.shape.scale == second.shape.scale
   claim every found in result {
     is_listed(first, strokes, found.row)
       and second.reaches(found.row, found.seam.start)
       and first.reaches(found.row, found.seam.end)
   }
 
-  var seams = List<RowSeam>()
-  for rows in listed_rows(first, second, strokes) {
-    for row in rows.start..rows.end {
-      from = cracks.partition_point(crack => crack.row < row)
-      to = cracks.partition_point(crack => crack.row <= row)
-      gaps = cracks[from..to].map(crack => crack.seam)
-      for seam in Row.new(first, second, row).seams(gaps) { seams.push(RowSeam { row, seam }) }
+  claim every row: Int, column: Int {
+    if is_listed(first, strokes, row) and both_reach(first, second, row, column) {
+      any found in result { found.row == row }
     }
+  }
+
+  listed = listed_rows(first, second, strokes)
+  var seams = List<RowSeam>()
+  for at, rows in listed {
+    invariant every i in 0..at {
+      has_touches(seams, first, second, listed[i].start, listed[i].end)
+    }
+
+    seams.append(seams_on_rows(first, second, rows, cracks))
+  }
+
+  seams
+}
+
+// Whether there's a seam on each row from `start` up to `end` where the letters touch.
+spec fn has_touches(seams: [RowSeam], first: Letter, second: Letter, start: Int, end: Int) -> Bool {
+  every row: Int, column: Int {
+    if start <= row < end and both_reach(first, second, row, column) {
+      any found in seams { found.row == row }
+    }
+  }
+}
+
+fn seams_on_rows(first: Letter, second: Letter, rows: Span, cracks: [RowSeam]) -> List<RowSeam> {
+  claim has_touches(result, first, second, rows.start, rows.end)
+  claim every found in result {
+    rows.start <= found.row < rows.end
+      and second.reaches(found.row, found.seam.start)
+      and first.reaches(found.row, found.seam.end)
+  }
+
+  var seams = List<RowSeam>()
+  for row in rows.start..rows.end {
+    invariant has_touches(seams, first, second, rows.start, row)
+
+    from = cracks.partition_point(crack => crack.row < row)
+    to = cracks.partition_point(crack => crack.row <= row)
+    gaps = cracks[from..to].map(crack => crack.seam)
+    seams.append(Row.new(first, second, row).seams(gaps).map(seam => RowSeam { row, seam }))
   }
 
   seams
@@ -46,6 +83,7 @@ pub fn seams_in_strokes(
 
 // Returns the cracks on the listed rows.
 pub fn cracks_in_strokes(first: Letter, second: Letter, strokes: [Stroke]) -> List<RowSeam> {
+  proved require first.shape.scale == second.shape.scale
   claim every crack in result { is_amid(first, second, crack.row, crack.seam) }
 
   var cracks = List<RowSeam>()
@@ -66,8 +104,15 @@ pub fn cracks_in_strokes(first: Letter, second: Letter, strokes: [Stroke]) -> Li
 // Returns the ranges of listed rows, from the top down. A stroke may be far taller than the
 // letters, so this leaves out the rows that are above or below either of them.
 fn listed_rows(first: Letter, second: Letter, strokes: [Stroke]) -> List<Span> {
-  claim every rows in result {
-    every row in rows.start..rows.end { is_listed(first, strokes, row) }
+  proved require first.shape.scale == second.shape.scale
+  claim every row: Int {
+    if has_cell(result, row) { is_listed(first, strokes, row) }
+  }
+
+  claim every row: Int, column: Int {
+    if is_listed(first, strokes, row) and both_reach(first, second, row, column) {
+      has_cell(result, row)
+    }
   }
 
   scale = first.shape.scale
