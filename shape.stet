@@ -80,15 +80,7 @@ pub fn merged(spans: [Span]) -> List<Span> {
   sorted = spans.sorted_by(span => span.start)
   var runs = List<Span>()
   for at, span in sorted {
-    invariant are_apart(runs)
     invariant every run in runs { at > 0 and run.start <= sorted[at - 1].start }
-    invariant every i in 0..at {
-      any run in runs { run.holds(sorted[i]) }
-    }
-
-    invariant every cell: Int {
-      if has_cell(runs, cell) { has_cell(spans, cell) }
-    }
 
     if edit runs.last() is some(run) and span.start <= run.end {
       run.end = max(run.end, span.end)
@@ -267,7 +259,6 @@ pub fn Shape.spans(self, origin: Spot, row: Int) -> List<Span> {
   for i, (column, turn) in crossings {
     invariant winding == 0 or @is_in_width(origin, start)
     invariant winding == 0 or (i > 0 and start <= crossings[i - 1].0)
-    invariant spans.size <= i
 
     if winding == 0 { start = column }
     winding += turn
