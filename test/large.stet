@@ -1,7 +1,7 @@
 // Draws a very long line and a very large one, and checks that no join has a seam, and that
 // drawing doesn't hold the picture in memory.
 
-import lettering { Chain }
+import lettering { Chain, Entry, Exit, Font, Form, Stretch, Stroke }
 import unix
 import ../demo/kufi { Name }
 
@@ -17,6 +17,34 @@ fn is_seamless(pixels_per_em: Int, letters: Size) -> Bool {
   })
 
   is_solid and line.painter().scratch_bytes() < 5000
+}
+
+// Returns whether each row of a word is even, if flattening leaves cracks in all of its joins. Only
+// every other join is lengthened.
+fn closes_cracks(pixels_per_em: Int, pairs: Size, strokes: [Stroke]) -> Bool {
+  exit = Exit { x: 0, y: 0, strokes }
+  fixed = Form {
+    outline: [
+      :quad(100, 100, 100, 200),
+      :quad(100, 300, 0, 400),
+      :line(1000, 400),
+      :quad(1200, 200, 1000, 0),
+    ],
+    width: 1000,
+    entry: Entry { x: 1000, y: 0 },
+    exit,
+  }
+
+  permitted = Form { ..fixed, exit: Exit { ..exit, stretch: Stretch { rank: 0 } } }
+  chain = Chain.new(Font.new([fixed, permitted], 1000, pixels_per_em), [0, 1].repeat(pairs))
+  :exact(line) = chain.justify(chain.fine_width / 12) else return false
+  var even_rows = 0
+  line.draw((_, row) => {
+    middle = row[pixels_per_em..row.size - pixels_per_em]
+    even_rows += Int(middle[0] > 0 and middle.all(pixel => pixel == middle[0]))
+  })
+
+  even_rows == line.height
 }
 
 fn peak_memory() -> Int {
@@ -45,6 +73,14 @@ fn main() -> u8 {
     if not is_seamless(pixels_per_em, letters) {
       Log.line("a word of {letters} letters at {pixels_per_em} pixels to the em is wrong")
       return 1
+    }
+
+    for count in 0..=1 {
+      strokes = List.filled(count, Stroke { bottom: 0, top: 400 })
+      if not closes_cracks(pixels_per_em, letters / 2, strokes) {
+        Log.line("a word of {letters} letters with {count} strokes listed has a crack")
+        return 1
+      }
     }
   }
 

@@ -140,6 +140,32 @@ test "a stroke may be far taller than its letters" {
   expect exact_rows(chain, 2050) == rows(1024, 2050, [(0, 2050)])
 }
 
+test "the tallest listed join is searched for cracks in good time" {
+  exit = Exit { x: 0, y: 0, strokes: strokes_at([(-32_768, 32_767)]) }
+  form = Form {
+    outline: rectangle(0, -32_768, 1, 32_767),
+    width: 1,
+    entry: Entry { x: 1, y: 0 },
+    exit,
+  }
+
+  expect Chain.new(Font.new([form], 1, 1024), [0, 0]).line().height == 65_535 * 1024
+}
+
+test "a listed crack is closed and drawn out if the first letter is on its left" {
+  exit = Exit { x: 0, y: 0, stretch: permitted, strokes: strokes_at([(0, 48)]) }
+  (first, second) = (rectangle(-16, 32, 0, 48), rectangle(1, 32, 16, 48))
+  forms = [
+    Form { outline: rectangle(0, 0, 16, 16) + first, width: 16, exit },
+    Form { outline: rectangle(-16, 0, 0, 16) + second, width: 0, entry: Entry { x: 0, y: 0 } },
+  ]
+
+  // A font unit is one cell.
+  chain = Chain.new(Font.new(forms, 16, 1), [0, 1])
+  expect exact_rows(chain, 2)[0] == [255, 255]
+  expect exact_rows(chain, 6)[0] == [0, 239, 255, 255, 255, 0]
+}
+
 type Upto40 = Int where 0 <= it <= 40
 type Lean = Int where -30 <= it <= 30
 type Gap = Int where -2 <= it <= 3
