@@ -90,6 +90,12 @@ test "a crack between other parts of the letters isn't part of the cut" {
   expect cut_between(first, second, 0, 0) == cut_at(-1, [0])
 }
 
+test "a dot on the same row doesn't carry the cut across a gap" {
+  first = rectangle(0, 0, 20, 1) + rectangle(8, 1, 20, 2) + rectangle(-9, 2, 20, 3)
+  second = rectangle(-9, 0, 0, 1) + rectangle(-9, 1, 3, 2) + rectangle(-20, 1, -15, 2)
+  expect cut_between(first, second, 0, 0) == cut_at(-1, [0])
+}
+
 test "letters that only touch at a corner have no cut" {
   expect cut_between(rectangle(0, 0, 9, 3), rectangle(-9, -3, 0, 0), 0, 0) is none
 }
