@@ -39,13 +39,15 @@ fn main() {
 }
 ```
 
-You supply a `Form` for each shape that a letter takes, with its dots, and list the forms of a line in reading order. A space is a form with only a width. Two neighbors join if the first has an `exit` and the second an `entry`. Put those points in the middle of the stroke, since one that's off the ink is refused. Letters may overlap, or just meet along an upright, a slant or a curve. A crack between them that's about a cell thick is closed, so they needn't give that curve by the same steps. Where a stroke slopes and may be lengthened, keep the overlap small, since lengthening uncovers it.
+You supply a `Form` for each shape that a letter takes, with its dots, and list the forms of a line in reading order. A space is a form with only a width. Two neighbors join if the first has an `exit` and the second an `entry`. Put those points in the middle of the stroke, since one that's off the ink is refused. Letters may overlap, or just meet along an upright, a slant or a curve. A crack between them that's about a cell thick is closed, so they needn't give that curve by the same steps.
 
-A join is only lengthened if its exit has a `stretch`. The joins of the lowest `rank` share the spare width evenly, each up to its `limit` if it has one, and then the next rank does. The added stroke takes its thickness from where the two letters touch.
+A join is only lengthened if its exit has a `stretch`. The joins of the lowest `rank` share the spare width evenly, each up to its `limit` if it has one, and then the next rank does. Lengthening has two limits:
+- Overlapped ends are never trimmed. Pulling the letters apart uncovers them, so keep the overlap small where a stroke slopes, or a wedge will show beside the bar.
+- The added stroke is level, and no thicker than where the letters touch. So a 45° stroke with square ends gets a bar that's 71% as thick, and rounded tips that barely meet get a thin one.
 
 | Call | What it does |
 |-|-|
-| `Font.new(forms, units_per_em, pixels_per_em)` | Prepares forms at one size, of up to 1024 pixels to the em. |
+| `Font.new(forms, units_per_em, pixels_per_em)` | Prepares forms at one size, of up to 1024 pixels to the em. It fails with a `BadForm`, which gives the reason and the form's position. |
 | `Chain.new(font, forms)` | Places forms from right to left. Each is named by its position in the font. |
 | `chain.set_stretch(position, stretch)` | Permits the join after one letter, or with `none` forbids it. |
 | `chain.line()` | Returns the line at its natural width. |
@@ -54,9 +56,29 @@ A join is only lengthened if its exit has a `stretch`. The joins of the lowest `
 | `line.draw(visit)` | Passes each row to `visit`. A pixel is its coverage from 0 to 255, to use as alpha. |
 | `line.painter()`, `painter.draw_row(x, y, edit pixels)` | Draws any part of any row into your own buffer. |
 
-A painter's scratch memory is 4 KB, plus 64 bytes for each edge that one row of a letter can cross, whatever the line's size. `draw` adds one row of pixels. The line itself keeps 256 bytes for each pixel of a lengthened join's thickness.
+A painter's scratch memory is 4 KB, plus 64 bytes for each edge that one row of a letter can cross, whatever the line's size. `draw` adds one row of pixels. The line itself keeps 256 bytes for each pixel of a lengthened join's thickness, and under 200 for each row of cells on which it closes a crack.
 
-On a server core, a heading of 447 × 80 pixels takes about 0.1 ms to justify and 0.2 ms to draw (bench/main.stet). Both times grow with the square of the number of strokes that one row of a letter crosses, which matters only if there are hundreds.
+On a server core, a heading of 447 × 80 pixels takes about 0.1 ms to justify and 0.2 ms to draw (bench/main.stet). `chain.line()` takes about half as long as justifying, since it searches each join for cracks, so keep the line if you draw it often. These times grow with the square of the number of strokes that one row of a letter crosses, which matters only if there are hundreds.
+
+## Listing a join's strokes
+Unless you say otherwise, lengthening draws out all the ink that touches across the join and connects to its point. List the exit's `strokes` where that's too little or too much:
+- **A hollow or double stroke.** List each line, or only the one through the point runs on.
+- **Uprights or other parts that touch beside the stroke.** List just the stroke, or they're drawn out into a block.
+
+Import `Stroke`, and give each one's bottom and top in the units of the exit's own form, in any order.
+
+```stet
+exit = Exit {
+  x: 0,
+  y: 1,
+  stretch: Stretch { rank: 0 },
+  strokes: [Stroke { bottom: 0, top: 3 }, Stroke { bottom: 9, top: 12 }],
+}
+```
+
+The join is then lengthened on just those of the listed rows where the two letters touch or leave only a crack, however far left or right that is. It's still one join, which needs a `stretch`, and all of its strokes grow alike. Cracks in them are closed even if it isn't lengthened, so list a double stroke's lines either way.
+
+`Font.new` fails with `:empty_stroke` if a top isn't above its bottom, and with `:exit_off_strokes` if the exit point's height is in none of its strokes, ends included.
 
 ## The demo
 demo/ has a small Kufi font, and a program that writes a picture of two headings at several widths.
@@ -65,20 +87,23 @@ demo/ has a small Kufi font, and a program that writes a picture of two headings
     tmp/demo > tmp/headings.pgm
 
 ## What's proved
-A line is made of pieces: its letters, and a bar for each join that's lengthened. These hold for every line that `line` or `justify` returns. The proofs start from outlines whose curves are already flattened, and stop before the pieces are turned into pixels.
-- Each entry point is placed exactly on the exit point before it, and that's where the join is. It has the permission that its form gives, and `set_stretch` changes only the one that you name.
+A line is made of pieces: its letters, the bars of each join that's lengthened, and patches over the cracks in the others. A bar starts from a cut, which is where its join is pulled apart. These hold for every line that `line` or `justify` returns. The proofs start from outlines whose curves are already flattened, and stop before the pieces are turned into pixels.
+- Each entry point is placed exactly on the exit point before it, and that's where the join is. It has the permission and the strokes that its form gives, and `set_stretch` changes only the permission that you name.
 - Spare width goes only to permitted joins, and none passes its limit. While a join can take more, the line isn't short, later ranks get nothing, and no join of its own rank is ahead of it, except that earlier ones may be by one cell.
-- Each length is added at its own join. Each letter moves away from the first by just what's added between them, a bar of that length starts from the cut across each lengthened join, and the line has nothing else. A line that's too wide isn't lengthened.
-- Both letters' ink reaches every row of a cut, and there is a cut if both reach the join point on the row of cells above or below it. A join with no cut takes nothing. Finding a letter's ink on a row, and that the cut crosses the whole stroke, are only tested.
+- Each length is added at its own join. Each letter moves away from the first by just what's added between them, a bar of that length starts from each cut across a lengthened join, and the line has nothing else but the other joins' patches. A line that's too wide isn't lengthened.
+- Each row of a bar meets both letters' ink. A join with no cut takes nothing. If no strokes are listed, there is a cut if both letters reach the join point on the row of cells above or below it. Finding a letter's ink on a row, and that such a cut crosses the whole stroke, are only tested.
+- If strokes are listed, lengthening puts a bar on every listed row where the letters touch, and on no row that isn't listed. That a bar also crosses a crack, but no wider gap, and fills the right part of its row, is only tested.
+- Every crack that's found in a join that isn't lengthened is patched. Only joined letters get a patch, and it has their ink at both ends. Finding the cracks, and telling them from wider gaps, is only tested.
 - The width that a justified line reports is the requested one, or misses it by exactly the reported amount. Unless the line is too wide, that width is the least that holds its letters' bounds and its forms' room after lengthening, so it has no margin. That those bounds and that room are no larger than they should be is only tested, and so is the natural width.
-- Every letter and bar is inside the picture, however far a letter hangs over.
+- Every letter, bar and patch is inside the picture, however far a letter hangs over.
 - A row is drawn in runs of 128 pixels, and no run leaves out a piece that reaches it. Dividing the row into runs, and inking each piece, are only tested.
 - `draw_row` never allocates.
 
 ## What's only tested
-- That joins have no seams. A level stroke that's cut into pieces at generated slants, curves and overlaps, and then lengthened, has to give the very pixels of one that's drawn whole. So does a leaning one, with its points anywhere in their forms. So do letters that interlock, or give one curve by different steps. The open questions in NOTES.md have the kinds of join that aren't clean.
-- That each pixel is right. Lines, including those whose letters hang over, are compared with a slow version that asks of each cell whether it's inside an outline.
+- That joins have no seams. A level stroke that's cut into pieces at generated slants, curves and overlaps, and then lengthened, has to give the very pixels of one that's drawn whole. So does a leaning one, with its points anywhere in their forms. So do letters that interlock, or give one curve by different steps, and both lines of a double stroke that lists them, lengthened or not.
+- That each pixel is right. Lines, including those whose letters hang over, are compared with a slow version that asks of each cell whether it's inside an outline. For cracks, it uses the cut that lengthening would.
 - That `draw` takes just one row and a painter's scratch memory. A test counts the bytes that it allocates, and a script measures the peak memory while it draws a picture of over 100 MB.
 - That curves are followed to within about half a cell, and that a point is refused just when it's off the ink, with the slack that NOTES.md gives for curves.
+- That a bad list of strokes is refused.
 
 Overflow and indexes are checked at run time where the compiler couldn't rule them out, and so are the ranges of the numbers that you pass in.
