@@ -56,7 +56,7 @@ A join is only lengthened if its exit has a `stretch`. The joins of the lowest `
 | `line.draw(visit)` | Passes each row to `visit`. A pixel is its coverage from 0 to 255, to use as alpha. |
 | `line.painter()`, `painter.draw_row(x, y, edit pixels)` | Draws any part of any row into your own buffer. |
 
-A painter's scratch memory is 4 KB, plus 64 bytes for each edge that one row of a letter can cross, whatever the line's size. `draw` adds one row of pixels. The line itself keeps 256 bytes for each pixel of a lengthened join's thickness, and under 200 for each row of cells on which it closes a crack.
+A painter's scratch memory is 4 KB, plus 64 bytes for each edge that one row of a letter can cross, whatever the line's size. `draw` adds one row of pixels. The line itself keeps 256 bytes for each pixel of a lengthened join's thickness, and a little for each crack that it closes.
 
 On a server core, a heading of 447 × 80 pixels takes about 0.1 ms to justify and 0.2 ms to draw (bench/main.stet). `chain.line()` takes about half as long as justifying, since it searches each join for cracks, so keep the line if you draw it often. These times grow with the square of the number of strokes that one row of a letter crosses, which matters only if there are hundreds.
 
@@ -93,7 +93,7 @@ A line is made of pieces: its letters, the bars of each join that's lengthened, 
 - Each length is added at its own join. Each letter moves away from the first by just what's added between them, a bar of that length starts from each cut across a lengthened join, and the line has nothing else but the other joins' patches. A line that's too wide isn't lengthened.
 - Each row of a bar meets both letters' ink. A join with no cut takes nothing. If no strokes are listed, there is a cut if both letters reach the join point on the row of cells above or below it. Finding a letter's ink on a row, and that such a cut crosses the whole stroke, are only tested.
 - If strokes are listed, lengthening puts a bar on every listed row where the letters touch, and on no row that isn't listed. That a bar also crosses a crack, but no wider gap, and fills the right part of its row, is only tested.
-- Every crack that's found in a join that isn't lengthened is patched. Only joined letters get a patch, and it has their ink at both ends. Finding the cracks, and telling them from wider gaps, is only tested.
+- Only joined letters get a patch, and each of its rows has their ink at both ends. That patches cover the cracks, and no wider gap, is only tested.
 - The width that a justified line reports is the requested one, or misses it by exactly the reported amount. Unless the line is too wide, that width is the least that holds its letters' bounds and its forms' room after lengthening, so it has no margin. That those bounds and that room are no larger than they should be is only tested, and so is the natural width.
 - Every letter, bar and patch is inside the picture, however far a letter hangs over.
 - A row is drawn in runs of 128 pixels, and no run leaves out a piece that reaches it. Dividing the row into runs, and inking each piece, are only tested.
