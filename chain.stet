@@ -124,8 +124,8 @@ pub fn Chain.new(font: Font, forms: [Int]) -> Chain fails UnknownForm {
 
   // Moving every letter alike keeps each entry point on its join.
   prove every i in 0..glyphs.size - 1 {
-    if joins[i] is some(join) and glyphs[i + 1].entry is some(entry) {
-      lands_on(entry, letters[i + 1], join.spot)
+    if font.glyphs[forms[i]].exit is not none and font.glyphs[forms[i + 1]].entry is some(entry) {
+      joins[i] is some(join) and lands_on(entry, letters[i + 1], join.spot)
     }
   }
 
