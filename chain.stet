@@ -131,6 +131,8 @@ pub fn Chain.new(font: Font, forms: [Int]) -> Chain fails UnknownForm {
 
   body = Span { start: scale.first_cell(left_side) - overhang, end: -overhang }
   fine_width = overhang - scale.first_cell(left)
+
+  // Rounding the ends to whole cells cuts off no ink.
   prove scale.is_within(left - shift, right - shift, -fine_width, 0)
   Chain { scale, letters, joins, body, fine_width }
 }
