@@ -1,7 +1,8 @@
 # Notes
 
 ## Open questions about the spec
-- **May a join that lists no strokes change, where it used to tear?** Letters that interlock, and leave a crack where they do, got a hole when they were lengthened. The ticket keeps such an exit's lengthening as it was, but rule 1 outranks that, so those cracks are closed too.
+- **Should anchors be fields of `Form`?** A form may give anchors, but members' programs have to build unchanged, and a new field breaks any pattern that lists all of a form's fields. So a form's anchors are given to the alphabet, by the form's number.
+- **Which mark is refused if shadda has no form, and is typed after a mark that goes on it?** The shadda is, although the other is earlier, since only shadda's form could say whether there's an anchor.
 
 ## Rules that must always hold
 1. Where two joined letters meet, the join is never lighter or darker than the solid stroke around it, whether it's lengthened or not.
@@ -11,6 +12,8 @@
 5. Each letter's entry point lands on the exit point of the letter to its right, and no ink is cut off.
 6. Drawing a line takes only a few rows of scratch memory, however tall the line is.
 7. If I list a join's strokes, lengthening draws out each one wherever the letters touch, and adds ink on no other row.
+8. Every character of my text is drawn once, in the shape for its place and joined just where README.md's rules say, or the text is refused.
+9. Vowel marks never change which shapes are picked, which letters join, or which rows lengthening draws out.
 
 ## Other rules that a user would notice
 - A line's natural width runs from its first form's right side to its last form's left side, and is widened to take in ink that hangs over. It's rounded to the nearest cell.
@@ -30,7 +33,14 @@
 - Every join closes the cracks in it that are about a cell thick, whether or not it's permitted or gets any width. On one row, a gap is a crack if it's no wider than a cell plus as much as the seam leans from the next row. In a listed stroke, or where letters interlock, so is any gap that's all within a cell of both outlines. A wider gap is kept, no width changes, and nothing is added between letters that aren't joined.
 - A form is refused if a stroke's top isn't above its bottom, or else if its exit lists strokes and its point's height is in none of them, ends included. The first bad form is the one reported, and its points are checked before its strokes.
 - A point counts as on a curve if it's within about 1/32,768 of an em of it. On a straight side it has to be exact.
-- A vowel mark has to be part of its letter's form. A form of its own would break the join.
+- In a chain of listed forms, a vowel mark has to be part of its letter's form. A form of its own would break the join.
+- An alphabet may give a form that no text can use, such as a medial dal, or a lam-alef for some other alef. It's checked like the rest. If a shape, a mark or a form's anchors are given twice, the later ones are used.
+- An alphabet's first fault is the one reported. Its shapes are checked first, then its lam-alefs, its marks and its anchors, and an exit before an entry. A bad lam-alef's character is lam. Anchors for a form that the font lacks have no character, so the refusal gives the form.
+- Shapes don't decide whether an Arabic letter or a digit joins. If it lacks the shape that its neighbors call for, the text is refused.
+- Text isn't normalized, and no character is invisible. A line break, a zero-width joiner or a combining hamza is like any other character, and needs a shape.
+- A mark may belong to any character, such as a space, a digit or a tatweel. Its form's width, entry and exit are ignored.
+- The two letters of a lam-alef have separate stacks of marks, and neither uses the other's anchors. Neither one's position has a join.
+- If a letter has several shaddas, they all come before its other marks above. A mark that has no form is refused for that, even if it also has nothing to belong to, or no anchor.
 - An outline that doesn't begin with a `move` begins at (0, 0).
 - Coverage is linear, with no gamma.
 - Coordinates are 16-bit and the size is at most 1024 pixels to the em, so that the exact arithmetic fits in 64 bits. A justified line is at most 2^31 pixels wide.
