@@ -4,10 +4,12 @@
 
 pub module
 
+import ./alphabet
 import ./chain
 import ./font
 import ./line
 import ./outline
+import ./script
 
 // Ink is merged on a grid with this many cells along each side of a pixel.
 pub const cells_per_pixel = outline.grid
@@ -24,6 +26,12 @@ pub type Stretch = font.Stretch
 pub type Stroke = font.Stroke
 pub type Font = font.Font
 pub type BadForm = font.BadForm
+
+pub type Alphabet = alphabet.Alphabet
+pub type Shapes = alphabet.Shapes
+pub type Place = script.Place
+pub type Role = alphabet.Role
+pub type BadAlphabet = alphabet.BadAlphabet
 
 pub type Chain = chain.Chain
 pub type Width = chain.Width

@@ -1,0 +1,77 @@
+// Says which of a font's forms are each character's shapes, and where marks go on them.
+
+import ./font { Font }
+import ./script { Place, code_point }
+
+// The forms of one character, by their positions in the font. Give only those that you have.
+pub data Shapes {
+  character: Char,
+  isolated: Int? = none,
+  initial: Int? = none,
+  medial: Int? = none,
+  final: Int? = none,
+}
+
+// What a form is to a character.
+pub type Role = shape(Place)
+
+Role is Shown {
+  fn text(self) -> Text {
+    match self {
+      :shape(place) => "{place.name} shape"
+    }
+  }
+}
+
+pub type BadAlphabet = unknown_form(Char, Role) | no_exit(Char, Role) | no_entry(Char, Role)
+
+BadAlphabet is Shown {
+  fn text(self) -> Text {
+    match self {
+      :unknown_form(character, role) => "{code_point(character)}'s {role} isn't in the font"
+      :no_exit(character, role) => "{code_point(character)}'s {role} has no exit"
+      :no_entry(character, role) => "{code_point(character)}'s {role} has no entry"
+    }
+  }
+}
+
+// A font, and what it takes to set text in it.
+pub type Alphabet { internal readonly font: Font, forms: Map<(Char, Role), Int> }
+
+// One thing that a member says about a form.
+data Use { character: Char, role: Role, form: Int }
+
+// The same lists serve for every size of a font.
+pub fn Alphabet.new(take font: Font, shapes: [Shapes]) -> Alphabet fails BadAlphabet {
+  var forms = Map<(Char, Role), Int>()
+  for use in shapes.flat_map(given => given.uses()) {
+    check_use(use, font)
+    forms[(use.character, use.role)] = use.form
+  }
+
+  Alphabet { font, forms }
+}
+
+fn Shapes.uses(self) -> List<Use> {
+  use_of(@character, :shape(:isolated), @isolated)
+    + use_of(@character, :shape(:initial), @initial)
+    + use_of(@character, :shape(:medial), @medial)
+    + use_of(@character, :shape(:final), @final)
+}
+
+fn use_of(character: Char, role: Role, given: Int?) -> List<Use> {
+  form = given else return []
+  [Use { character, role, form }]
+}
+
+fn check_use(use: Use, font: Font) fails BadAlphabet {
+  Use { character, role, form } = use
+  glyph = font.glyphs.get(form) else fail :unknown_form(character, role)
+  :shape(place) = role
+  if place.joins_next and glyph.exit is none { fail :no_exit(character, role) }
+  if place.joins_previous and glyph.entry is none { fail :no_entry(character, role) }
+}
+
+internal fn Alphabet.form(self, character: Char, role: Role) -> Int? {
+  @forms.get((character, role))
+}
