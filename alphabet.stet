@@ -1,7 +1,7 @@
 // Says which of a font's forms are each character's shapes, and where marks go on them.
 
 import ./font { Font }
-import ./script { Place, code_point }
+import ./script { Joining, Place, code_point, fixed_joining }
 
 // The forms of one character, by their positions in the font. Give only those that you have.
 pub data Shapes {
@@ -74,4 +74,14 @@ fn check_use(use: Use, font: Font) fails BadAlphabet {
 
 internal fn Alphabet.form(self, character: Char, role: Role) -> Int? {
   @forms.get((character, role))
+}
+
+internal fn Alphabet.joining(self, character: Char) -> Joining {
+  if fixed_joining(character) is some(joining) { return joining }
+  if @has_shape(character, :initial) or @has_shape(character, :medial) { return :both }
+  if @has_shape(character, :final) { :previous } else { :neither }
+}
+
+fn Alphabet.has_shape(self, character: Char, place: Place) -> Bool {
+  @form(character, :shape(place)) is not none
 }

@@ -1,5 +1,6 @@
 // Chains forms from right to left, and fills out a line by lengthening its joins.
 
+import ./alphabet { Alphabet }
 import ./extent { extent, grows_by_a_cell, grows_by_at_most_added, holds_line, is_nowhere_longer }
 import ./font { Font, Glyph, Stretch, Stroke }
 import ./join { Cut, Letter, RowSeam, both_reach, cracks_in_cut, cuts_of, find_cut }
@@ -7,6 +8,7 @@ import ./line { Line, Piece, bar_piece, holds_its_ink, letter_piece, new_line, p
 import ./outline { Scale, Spot, grid }
 import ./shape { Span }
 import ./share { Cells, Room, max_cells, share }
+import ./spelling { BadText, Spelling, spell }
 import ./stroke { cracks_in_strokes, is_listed, seams_in_strokes }
 
 // The letter at this position in a line names a form that the font doesn't have.
@@ -31,6 +33,8 @@ pub type Chain {
   letters: List<Letter>,
   // For each letter, its join to the next one, if they're joined.
   joins: List<Join?>,
+  // For each position that a member may name, the letter that starts there, if one does.
+  letter_at: List<Size?>,
   // The columns from the last form's left side to the first one's right side.
   body: Span,
   // The width in cells, of which a pixel has 16. It takes in any ink that hangs over either end.
@@ -97,6 +101,17 @@ pub fn Chain.new(font: Font, forms: [Int]) -> Chain fails UnknownForm {
     glyphs.push(font.glyphs.get(form) else fail UnknownForm { position, form })
   }
 
+  chain_of(Spelling { glyphs, letter_at: List.filled_by(forms.size, i => i) }, font.scale)
+}
+
+// Picks a form for each character of a text, and places them. A position in this chain is one of
+// the text's code points, as typed.
+pub fn Chain.from_text(alphabet: Alphabet, text: Str) -> Chain fails BadText {
+  chain_of(spell(alphabet, text.char_list()), alphabet.font.scale)
+}
+
+fn chain_of(take spelling: Spelling, scale: Scale) -> Chain {
+  Spelling { glyphs, letter_at } = take spelling
   origins = chain_origins(glyphs)
   left_side = min(0, origins.last()?.x else 0)
   var left = left_side, right = 0
@@ -112,7 +127,6 @@ pub fn Chain.new(font: Font, forms: [Int]) -> Chain fails UnknownForm {
     right = max(right, origins[i].x + ink.right)
   }
 
-  scale = font.scale
   overhang = scale.first_cell(right)
   shift = overhang * scale.cell()
   letters = List.filled_by(glyphs.size, i => Letter {
@@ -124,7 +138,7 @@ pub fn Chain.new(font: Font, forms: [Int]) -> Chain fails UnknownForm {
 
   // Moving every letter alike keeps each entry point on its join.
   prove every i in 0..glyphs.size - 1 {
-    if font.glyphs[forms[i]].exit is not none and font.glyphs[forms[i + 1]].entry is some(entry) {
+    if glyphs[i].exit is not none and glyphs[i + 1].entry is some(entry) {
       joins[i] is some(join) and lands_on(entry, letters[i + 1], join.spot)
     }
   }
@@ -134,7 +148,7 @@ pub fn Chain.new(font: Font, forms: [Int]) -> Chain fails UnknownForm {
 
   // Rounding the ends to whole cells cuts off no ink.
   prove scale.is_within(left - shift, right - shift, -fine_width, 0)
-  Chain { scale, letters, joins, body, fine_width }
+  Chain { scale, letters, joins, letter_at, body, fine_width }
 }
 
 // Whether a point of a letter's form is at a spot of the line.
@@ -205,22 +219,28 @@ fn join_after(glyphs: [Glyph], position: Size, origin: Spot) -> Join? {
 // Replaces what its form says about lengthening the join after one letter. With none, it's
 // forbidden.
 pub fn Chain.set_stretch(edit self, position: Int, stretch: Stretch?) fails NoJoin {
-  claim succeeds == (0 <= position < @joins.size and (old @joins)[position] is not none)
+  claim succeeds == (old self).has_join_at(position)
 
   // Nothing changes but that one join's permission.
   claim @scale == old @scale and @fine_width == old @fine_width
   claim identical(@letters, old @letters)
   claim every i, before in old @joins {
-    if i == position and before is some(join) {
+    if @letter_starting(position) == i and before is some(join) {
       @joins[i] == Join { ..join, stretch }
     } else {
       @joins[i] == before
     }
   }
 
-  edit slot = @joins.get(position) else fail NoJoin { position }
-  edit join = slot else fail NoJoin { position }
+  letter = @letter_starting(position) else fail NoJoin { position }
+  edit join = @joins[letter] else fail NoJoin { position }
   join.stretch = stretch
+}
+
+fn Chain.letter_starting(self, position: Int) -> Size? { try @letter_at.get(position) }
+
+spec fn Chain.has_join_at(self, position: Int) -> Bool {
+  @letter_starting(position) is some(i) and @joins[i] is not none
 }
 
 // Returns the line at its natural width.

@@ -10,6 +10,7 @@ import ./font
 import ./line
 import ./outline
 import ./script
+import ./spelling
 
 // Ink is merged on a grid with this many cells along each side of a pixel.
 pub const cells_per_pixel = outline.grid
@@ -32,6 +33,8 @@ pub type Shapes = alphabet.Shapes
 pub type Place = script.Place
 pub type Role = alphabet.Role
 pub type BadAlphabet = alphabet.BadAlphabet
+pub type BadText = spelling.BadText
+pub type Missing = spelling.Missing
 
 pub type Chain = chain.Chain
 pub type Width = chain.Width

@@ -8,5 +8,30 @@ pub table Place | joins_previous: Bool | joins_next: Bool {
   final         | true                 | false
 }
 
+pub table place_between(joins_previous: Bool, joins_next: Bool) -> Place {
+  false | false => :isolated
+  false | true  => :initial
+  true  | true  => :medial
+  true  | false => :final
+}
+
+// Which neighbors a character can join.
+pub type Joining = neither | previous | both
+
+// It's none for a character that's left to the alphabet.
+pub fn fixed_joining(character: Char) -> Joining? {
+  if is_digit(character) { return :neither }
+  match Int(character) {
+    0x621 => :neither
+    0x622..=0x625 | 0x627 | 0x629 | 0x62f..=0x632 | 0x648 => :previous
+    0x626..=0x64a => :both
+    else => none
+  }
+}
+
+pub fn is_digit(character: Char) -> Bool {
+  Int(character) is 0x30..=0x39 | 0x660..=0x669 | 0x6f0..=0x6f9
+}
+
 // Messages name a character by its number, since a mark or a space is hard to see by itself.
 pub fn code_point(character: Char) -> Text { "U+{Int(character).hex(4).upper_ascii()}" }

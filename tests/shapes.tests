@@ -1,0 +1,117 @@
+// Tests of which forms a text gives, where every shape has a form of its own.
+
+import lettering { Alphabet, BadText, Chain, Entry, Exit, Font, Form, Place, Shapes, Stretch }
+import ../plain { rectangle }
+import ./typing {
+  ain, beh, dal, hamza, jeem, joined_positions, lam, peh, pictures, sheen, teh_marbuta, typed, yeh,
+}
+
+const arabic = List.filled_by(42, i => Char.of(u32(0x621 + i)) else panic("it's a letter"))
+
+const digits = "0123456789\u{660}\u{669}\u{6f0}\u{6f9}".char_list()
+const signs = " /:.,-()ab\u{65f}\u{66a}\u{66b}\u{66c}\u{6ef}\u{6fa}".char_list()
+const characters = arabic + [peh] + digits + signs
+
+fn number(character: Char, place: Place) -> Int {
+  4 * (characters.find(character) else panic("the font has it")) + Int(place)
+}
+
+fn isolated(character: Char) -> Int { number(character, :isolated) }
+fn initial(character: Char) -> Int { number(character, :initial) }
+fn medial(character: Char) -> Int { number(character, :medial) }
+fn final(character: Char) -> Int { number(character, :final) }
+
+// A stroke with just the points that its place needs, under a column that shows its number's bits.
+fn numbered_form(form: Int) -> Form {
+  place = Place.all[form % 4]
+  bits = List.filled_by(9, bit => bit).filter(bit => ((form >> bit) & 1) == 1)
+  Form {
+    outline: rectangle(0, 0, 3, 1) + bits.flat_map(bit => rectangle(1, bit + 2, 2, bit + 3)),
+    width: 3,
+    entry: if place is :medial | :final { Entry { x: 3, y: 0 } } else { none },
+    exit: if place is :initial | :medial {
+      Exit { x: 0, y: 0, stretch: Stretch { rank: 0 } }
+    } else {
+      none
+    },
+  }
+}
+
+fn font() -> Font {
+  Font.new(List.filled_by(4 * characters.size, form => numbered_form(form)), 1, 1)
+}
+
+fn shapes_of(character: Char, places: [Place] = Place.all) -> Shapes {
+  Shapes {
+    character,
+    isolated: if places.has(:isolated) { isolated(character) } else { none },
+    initial: if places.has(:initial) { initial(character) } else { none },
+    medial: if places.has(:medial) { medial(character) } else { none },
+    final: if places.has(:final) { final(character) } else { none },
+  }
+}
+
+// A space or a sign would join its neighbors if it had more than one shape.
+const all_shapes = characters.map(character => {
+  if signs.has(character) { shapes_of(character, [:isolated]) } else { shapes_of(character) }
+})
+
+fn whole_alphabet() -> Alphabet { Alphabet.new(font(), all_shapes) }
+
+fn expect_forms(text: Str, forms: [Int], alphabet: Alphabet = whole_alphabet()) {
+  expect pictures(Chain.from_text(alphabet, text)) == pictures(Chain.new(font(), forms))
+}
+
+test "each letter takes the shape for its place" {
+  game = [initial(lam), medial(ain), medial(beh), final(teh_marbuta)]
+  new = [initial(jeem), final(dal), initial(yeh), final(dal), isolated(teh_marbuta)]
+  expect_forms("لعبة جديدة", game + [isolated(' ')] + new)
+  expect_forms("شيء", [initial(sheen), final(yeh), isolated(hamza)])
+  expect_forms("", [])
+}
+
+test "a letter from beyond Arabic joins if it's given the shapes to" {
+  text = typed([beh, peh, beh])
+  expect_forms(text, [initial(beh), medial(peh), final(beh)])
+  alphabet = Alphabet.new(font(), [shapes_of(beh), shapes_of(peh, [:isolated])])
+  expect_forms(text, [isolated(beh), isolated(peh), isolated(beh)], alphabet)
+}
+
+test "a letter from beyond Arabic with only a final shape joins just the one before" {
+  alphabet = Alphabet.new(font(), [shapes_of(beh), shapes_of(peh, [:final])])
+  expect_forms(typed([beh, peh, beh]), [initial(beh), final(peh), isolated(beh)], alphabet)
+}
+
+test "either an initial or a medial shape makes such a letter join on both sides" {
+  text = typed([beh, peh, beh])
+  with_medial = Alphabet.new(font(), [shapes_of(beh), shapes_of(peh, [:medial])])
+  expect_forms(text, [initial(beh), medial(peh), final(beh)], with_medial)
+  with_initial = Alphabet.new(font(), [shapes_of(beh), shapes_of(peh, [:isolated, :initial])])
+  expect Chain.from_text(with_initial, text) fails BadText {
+    position: 1,
+    character: peh,
+    missing: :form(:shape(:medial)),
+  }
+}
+
+test "each Arabic letter and digit joins as the script says, whatever shapes it's given" {
+  alphabet = whole_alphabet()
+  for character in arabic + digits {
+    joined = joined_positions(Chain.from_text(alphabet, typed([beh, character, beh])), 3)
+    if character == hamza or digits.has(character) {
+      expect joined == []
+    } else if "آأؤإاةدذرزو".char_list().has(character) {
+      expect joined == [0]
+    } else {
+      expect joined == [0, 1]
+    }
+  }
+}
+
+test "text is refused at the first character that lacks the shape that it needs" {
+  alphabet = Alphabet.new(font(), [shapes_of(beh, [:isolated, :initial, :final])])
+  expect_forms(typed([beh, beh]), [initial(beh), final(beh)], alphabet)
+  refusal = BadText { position: 1, character: beh, missing: :form(:shape(:medial)) }
+  expect Chain.from_text(alphabet, typed([beh].repeat(each(3, 4)))) fails refusal
+  expect "{refusal}" == "U+0628 at position 1 has no medial shape"
+}
