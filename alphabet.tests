@@ -55,3 +55,15 @@ test "a bad alphabet's message names the character and the reason" {
   expect "{BadAlphabet.unknown_form('/', :shape(:isolated))}"
     == "U+002F's isolated shape isn't in the font"
 }
+
+test "a lam-alef's forms have to be in the font, and its final one needs an entry" {
+  alef: Char = '\u{622}'
+  expect Alphabet.new(four_forms(), [], [LamAlef { alef, isolated: 0, final: 3 }]) succeeds
+  expect Alphabet.new(four_forms(), [], [LamAlef { alef, isolated: 4 }]) fails :unknown_form(
+    lam,
+    :lam_alef(alef, :isolated),
+  )
+  refusal = BadAlphabet.no_entry(lam, :lam_alef(alef, :final))
+  expect Alphabet.new(four_forms(), [], [LamAlef { alef, final: 1 }]) fails refusal
+  expect "{refusal}" == "U+0644's final lam-alef with U+0622 has no entry"
+}

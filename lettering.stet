@@ -30,6 +30,7 @@ pub type BadForm = font.BadForm
 
 pub type Alphabet = alphabet.Alphabet
 pub type Shapes = alphabet.Shapes
+pub type LamAlef = alphabet.LamAlef
 pub type Place = script.Place
 pub type Role = alphabet.Role
 pub type BadAlphabet = alphabet.BadAlphabet

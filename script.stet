@@ -29,6 +29,11 @@ pub fn fixed_joining(character: Char) -> Joining? {
   }
 }
 
+pub const lam: Char = '\u{644}'
+
+// Whether a character makes one form with a lam before it.
+pub fn is_alef(character: Char) -> Bool { Int(character) is 0x622 | 0x623 | 0x625 | 0x627 }
+
 pub fn is_digit(character: Char) -> Bool {
   Int(character) is 0x30..=0x39 | 0x660..=0x669 | 0x6f0..=0x6f9
 }

@@ -1,6 +1,7 @@
 // Picks the forms that spell a text, or says why it can't be set.
 
 import ./alphabet { Alphabet, Role }
+import ./cluster { Sign, clusters_of }
 import ./font { Glyph }
 import ./script { Place, code_point, place_between }
 
@@ -28,27 +29,37 @@ pub data Spelling {
 }
 
 pub fn spell(alphabet: Alphabet, text: [Char]) -> Spelling fails BadText {
-  var glyphs = List<Glyph>()
-  for position, character in text {
-    place = place_of(alphabet, text, position)
-    role = Role.shape(place)
+  clusters = clusters_of(text)
+  signs = clusters.map(cluster => cluster.sign)
+  var glyphs = List<Glyph>(), letter_at = List<Size?>.filled(text.size, none)
+  for i, cluster in clusters {
+    place = place_of(alphabet, signs, i)
+    (position, character, role) =
+      (cluster.start, cluster.sign.character, role_of(cluster.sign, place))
     form = alphabet.form(character, role)
       else fail BadText { position, character, missing: :form(role) }
     glyphs.push(with_points_for(place, alphabet.font.glyphs[form]))
+    letter_at[position] = i
   }
 
-  Spelling { glyphs, letter_at: List.filled_by(text.size, i => i) }
+  Spelling { glyphs, letter_at }
 }
 
-fn place_of(alphabet: Alphabet, text: [Char], i: Size) -> Place {
+fn place_of(alphabet: Alphabet, signs: [Sign], i: Size) -> Place {
   place_between(
-    i > 0 and are_joined(alphabet, text[i - 1], text[i]),
-    i + 1 < text.size and are_joined(alphabet, text[i], text[i + 1]),
+    i > 0 and are_joined(alphabet, signs[i - 1], signs[i]),
+    i + 1 < signs.size and are_joined(alphabet, signs[i], signs[i + 1]),
   )
 }
 
-fn are_joined(alphabet: Alphabet, first: Char, second: Char) -> Bool {
-  alphabet.joining(first) == :both and alphabet.joining(second) != :neither
+fn are_joined(alphabet: Alphabet, first: Sign, second: Sign) -> Bool {
+  first.alef is none
+    and alphabet.joining(first.character) == :both
+    and alphabet.joining(second.character) != :neither
+}
+
+fn role_of(sign: Sign, place: Place) -> Role {
+  if sign.alef is some(alef) { :lam_alef(alef, place) } else { :shape(place) }
 }
 
 // A form may serve several places, so it loses the points that this one doesn't join by.

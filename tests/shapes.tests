@@ -1,9 +1,12 @@
 // Tests of which forms a text gives, where every shape has a form of its own.
 
-import lettering { Alphabet, BadText, Chain, Entry, Exit, Font, Form, Place, Shapes, Stretch }
+import lettering {
+  Alphabet, BadText, Chain, Entry, Exit, Font, Form, LamAlef, Place, Shapes, Stretch,
+}
 import ../plain { rectangle }
 import ./typing {
-  ain, beh, dal, hamza, jeem, joined_positions, lam, peh, pictures, sheen, teh_marbuta, typed, yeh,
+  ain, alef, alef_madda, beh, dal, hamza, jeem, joined_positions, lam, meem, noon, peh, pictures,
+  seen, sheen, teh_marbuta, typed, yeh,
 }
 
 const arabic = List.filled_by(42, i => Char.of(u32(0x621 + i)) else panic("it's a letter"))
@@ -11,6 +14,7 @@ const arabic = List.filled_by(42, i => Char.of(u32(0x621 + i)) else panic("it's 
 const digits = "0123456789\u{660}\u{669}\u{6f0}\u{6f9}".char_list()
 const signs = " /:.,-()ab\u{65f}\u{66a}\u{66b}\u{66c}\u{6ef}\u{6fa}".char_list()
 const characters = arabic + [peh] + digits + signs
+const alefs = "\u{622}\u{623}\u{625}\u{627}".char_list()
 
 fn number(character: Char, place: Place) -> Int {
   4 * (characters.find(character) else panic("the font has it")) + Int(place)
@@ -20,6 +24,10 @@ fn isolated(character: Char) -> Int { number(character, :isolated) }
 fn initial(character: Char) -> Int { number(character, :initial) }
 fn medial(character: Char) -> Int { number(character, :medial) }
 fn final(character: Char) -> Int { number(character, :final) }
+
+fn lam_with(second: Char, place: Place) -> Int {
+  4 * (characters.size + (alefs.find(second) else panic("it's an alef"))) + Int(place)
+}
 
 // A stroke with just the points that its place needs, under a column that shows its number's bits.
 fn numbered_form(form: Int) -> Form {
@@ -38,7 +46,7 @@ fn numbered_form(form: Int) -> Form {
 }
 
 fn font() -> Font {
-  Font.new(List.filled_by(4 * characters.size, form => numbered_form(form)), 1, 1)
+  Font.new(List.filled_by(4 * (characters.size + alefs.size), form => numbered_form(form)), 1, 1)
 }
 
 fn shapes_of(character: Char, places: [Place] = Place.all) -> Shapes {
@@ -56,7 +64,13 @@ const all_shapes = characters.map(character => {
   if signs.has(character) { shapes_of(character, [:isolated]) } else { shapes_of(character) }
 })
 
-fn whole_alphabet() -> Alphabet { Alphabet.new(font(), all_shapes) }
+const lam_alefs = alefs.map(second => LamAlef {
+  alef: second,
+  isolated: lam_with(second, :isolated),
+  final: lam_with(second, :final),
+})
+
+fn whole_alphabet() -> Alphabet { Alphabet.new(font(), all_shapes, lam_alefs) }
 
 fn expect_forms(text: Str, forms: [Int], alphabet: Alphabet = whole_alphabet()) {
   expect pictures(Chain.from_text(alphabet, text)) == pictures(Chain.new(font(), forms))
@@ -114,4 +128,32 @@ test "text is refused at the first character that lacks the shape that it needs"
   refusal = BadText { position: 1, character: beh, missing: :form(:shape(:medial)) }
   expect Chain.from_text(alphabet, typed([beh].repeat(each(3, 4)))) fails refusal
   expect "{refusal}" == "U+0628 at position 1 has no medial shape"
+}
+
+test "lam and alef are one form, which joins only the letter before" {
+  expect_forms("سلام", [initial(seen), lam_with(alef, :final), isolated(meem)])
+  expect_forms("الآن", [isolated(alef), lam_with(alef_madda, :isolated), isolated(noon)])
+}
+
+test "a lam-alef takes just one lam and one alef" {
+  second = each(alefs)
+  text = typed([lam, lam, second, second, beh, beh])
+  expect_forms(text, [
+    initial(lam),
+    lam_with(second, :final),
+    isolated(second),
+    initial(beh),
+    final(beh),
+  ])
+  expect joined_positions(Chain.from_text(whole_alphabet(), text), 6) == [0, 4]
+}
+
+test "a missing lam-alef is refused at its lam, and isn't made from its letters" {
+  alphabet =
+    Alphabet.new(font(), all_shapes, lam_alefs.map(pair => LamAlef { ..pair, final: none }))
+  expect Chain.from_text(alphabet, "سلام") fails BadText {
+    position: 1,
+    character: lam,
+    missing: :form(:lam_alef(alef, :final)),
+  }
 }
