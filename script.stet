@@ -38,5 +38,10 @@ pub fn is_digit(character: Char) -> Bool {
   Int(character) is 0x30..=0x39 | 0x660..=0x669 | 0x6f0..=0x6f9
 }
 
+// Whether a character is part of a number if it has a digit on each side.
+pub fn is_separator(character: Char) -> Bool {
+  character is '.' | ',' | ':' | '/' | '\u{66b}' | '\u{66c}'
+}
+
 // Messages name a character by its number, since a mark or a space is hard to see by itself.
 pub fn code_point(character: Char) -> Text { "U+{Int(character).hex(4).upper_ascii()}" }

@@ -1,7 +1,7 @@
 // Picks the forms that spell a text, or says why it can't be set.
 
 import ./alphabet { Alphabet, Role }
-import ./cluster { Sign, clusters_of }
+import ./cluster { Sign, clusters_of, right_to_left }
 import ./font { Glyph }
 import ./script { Place, code_point, place_between }
 
@@ -31,6 +31,7 @@ pub data Spelling {
 pub fn spell(alphabet: Alphabet, text: [Char]) -> Spelling fails BadText {
   clusters = clusters_of(text)
   signs = clusters.map(cluster => cluster.sign)
+  order = right_to_left(signs)
   var glyphs = List<Glyph>(), letter_at = List<Size?>.filled(text.size, none)
   for i, cluster in clusters {
     place = place_of(alphabet, signs, i)
@@ -39,10 +40,10 @@ pub fn spell(alphabet: Alphabet, text: [Char]) -> Spelling fails BadText {
     form = alphabet.form(character, role)
       else fail BadText { position, character, missing: :form(role) }
     glyphs.push(with_points_for(place, alphabet.font.glyphs[form]))
-    letter_at[position] = i
+    letter_at[position] = order[i]
   }
 
-  Spelling { glyphs, letter_at }
+  Spelling { glyphs: order.map(i => glyphs[i]), letter_at }
 }
 
 fn place_of(alphabet: Alphabet, signs: [Sign], i: Size) -> Place {

@@ -157,3 +157,35 @@ test "a missing lam-alef is refused at its lam, and isn't made from its letters"
     missing: :form(:lam_alef(alef, :final)),
   }
 }
+
+// Expects a text to give the isolated shapes of some characters, which are listed from the right.
+fn expect_order(text: Str, from_right: Str) {
+  expect_forms(text, from_right.char_list().map(character => isolated(character)))
+}
+
+test "a number reads from left to right" {
+  expect_order("{beh} 12:05, 3", "{beh} 50:21, 3")
+  expect_order("1{beh}23{beh}", "1{beh}32{beh}")
+  expect_order(typed(digits), typed(digits.reversed()))
+}
+
+test "a separator is part of a number only if it's alone between two digits" {
+  sign = each(".,:/\u{66b}\u{66c}".char_list())
+  expect_order("{sign}12{sign}3{sign}45{sign}", "{sign}54{sign}3{sign}21{sign}")
+  expect_order("1{sign}{sign}2", "1{sign}{sign}2")
+}
+
+test "everything else runs from right to left, unmirrored" {
+  expect_order("(ab)", "(ab)")
+  sign = each(" -a\u{65f}\u{66a}\u{6ef}\u{6fa}".char_list())
+  expect_order("12{sign}34", "21{sign}43")
+}
+
+test "a number is refused at the digit that was typed first" {
+  alphabet = Alphabet.new(font(), [shapes_of('1')])
+  expect Chain.from_text(alphabet, "1231") fails BadText {
+    position: 1,
+    character: '2',
+    missing: :form(:shape(:isolated)),
+  }
+}
