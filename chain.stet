@@ -1,7 +1,9 @@
 // Chains forms from right to left, and fills out a line by lengthening its joins.
 
 import ./alphabet { Alphabet }
-import ./extent { extent, grows_by_a_cell, grows_by_at_most_added, holds_line, is_nowhere_longer }
+import ./extent {
+  extent, grows_by_a_cell, grows_by_at_most_added, holds_letter, holds_line, is_nowhere_longer,
+}
 import ./font { Font, Glyph, Stretch, Stroke }
 import ./join { Cut, Letter, RowSeam, both_reach, cracks_in_cut, cuts_of, find_cut }
 import ./line { Line, Piece, bar_piece, holds_its_ink, letter_piece, new_line, pieces_of }
@@ -31,6 +33,8 @@ NoJoin is Shown {
 pub type Chain {
   scale: Scale,
   letters: List<Letter>,
+  // For each letter, the vowel marks that move with it. No join is ever shown them.
+  marks: List<List<Letter>>,
   // For each letter, its join to the next one, if they're joined.
   joins: List<Join?>,
   // For each position that a member may name, the letter that starts there, if one does.
@@ -41,11 +45,11 @@ pub type Chain {
   pub readonly fine_width: Size,
 }
   claim every letter in @letters { letter.shape.scale == @scale }
-  claim @joins.size == @letters.size
+  claim @joins.size == @letters.size and @marks.size == @letters.size
   claim @joins.size == 0 or @joins[@joins.size - 1] is none
 
-  // No letter's ink hangs over either end.
-  claim every letter in @letters { letter.is_within(-@fine_width, 0) }
+  // No ink hangs over either end.
+  claim every i, letter in @letters { holds_letter(-@fine_width, 0, letter, @marks[i]) }
   claim -@fine_width <= @body.start <= @body.end <= 0
 
 // Its strokes are in the units of the first letter's form.
@@ -101,7 +105,8 @@ pub fn Chain.new(font: Font, forms: [Int]) -> Chain fails UnknownForm {
     glyphs.push(font.glyphs.get(form) else fail UnknownForm { position, form })
   }
 
-  chain_of(Spelling { glyphs, letter_at: List.filled_by(forms.size, i => i) }, font.scale)
+  marks = List.filled(forms.size, List<Letter>())
+  chain_of(Spelling { glyphs, marks, letter_at: List.filled_by(forms.size, i => i) }, font.scale)
 }
 
 // Picks a form for each character of a text, and places them. A position in this chain is one of
@@ -111,44 +116,24 @@ pub fn Chain.from_text(alphabet: Alphabet, text: Str) -> Chain fails BadText {
 }
 
 fn chain_of(take spelling: Spelling, scale: Scale) -> Chain {
-  Spelling { glyphs, letter_at } = take spelling
+  Spelling { glyphs, marks: given, letter_at } = take spelling
   origins = chain_origins(glyphs)
-  left_side = min(0, origins.last()?.x else 0)
-  var left = left_side, right = 0
-  for i, glyph in glyphs {
-    invariant every j in 0..i {
-      if glyphs[j].shape.bounds is some(seen) {
-        left <= origins[j].x + seen.left and origins[j].x + seen.right <= right
-      }
-    }
+  room = Span { start: scale.first_cell(min(0, origins.last()?.x else 0)), end: 0 }
+  placed = List.filled_by(glyphs.size, i => Letter { shape: glyphs[i].shape, origin: origins[i] })
+  ends = extent(room, placed, marks_on(placed, given), List.filled(glyphs.size, 0))
 
-    ink = glyph.shape.bounds else continue
-    left = min(left, origins[i].x + ink.left)
-    right = max(right, origins[i].x + ink.right)
-  }
-
-  overhang = scale.first_cell(right)
-  shift = overhang * scale.cell()
-  letters = List.filled_by(glyphs.size, i => Letter {
-    shape: glyphs[i].shape,
-    origin: Spot { x: origins[i].x - shift, y: origins[i].y },
-  })
-
+  // The line's right end is where its ink stops hanging over.
+  shift = Spot { x: -ends.end * scale.cell(), y: 0 }
+  letters = placed.map(letter => letter.moved(shift))
+  marks = marks_on(letters, given)
   joins = List.filled_by(glyphs.size, i => join_after(glyphs, i, letters[i].origin))
+  body = Span { start: room.start - ends.end, end: -ends.end }
+  Chain { scale, letters, marks, joins, letter_at, body, fine_width: ends.end - ends.start }
+}
 
-  // Moving every letter alike keeps each entry point on its join.
-  prove every i in 0..glyphs.size - 1 {
-    if glyphs[i].exit is not none and glyphs[i + 1].entry is some(entry) {
-      joins[i] is some(join) and lands_on(entry, letters[i + 1], join.spot)
-    }
-  }
-
-  body = Span { start: scale.first_cell(left_side) - overhang, end: -overhang }
-  fine_width = overhang - scale.first_cell(left)
-
-  // Rounding the ends to whole cells cuts off no ink.
-  prove scale.is_within(left - shift, right - shift, -fine_width, 0)
-  Chain { scale, letters, joins, letter_at, body, fine_width }
+// Places each letter's marks, which are given from its own origin.
+fn marks_on(letters: [Letter], marks: [List<Letter>]) -> List<List<Letter>> {
+  List.filled_by(letters.size, i => marks[i].map(mark => mark.moved(letters[i].origin)))
 }
 
 // Whether a point of a letter's form is at a spot of the line.
@@ -223,7 +208,8 @@ pub fn Chain.set_stretch(edit self, position: Int, stretch: Stretch?) fails NoJo
 
   // Nothing changes but that one join's permission.
   claim @scale == old @scale and @fine_width == old @fine_width
-  claim identical(@letters, old @letters)
+  claim identical(@letters, old @letters) and identical(@marks, old @marks)
+  claim @letter_at == old @letter_at
   claim every i, before in old @joins {
     if @letter_starting(position) == i and before is some(join) {
       @joins[i] == Join { ..join, stretch }
@@ -308,7 +294,7 @@ pub fn Chain.justify(self, width: Width) -> Fit {
   if spare < 0 { return :over(@line(), -spare) }
   cuts = @permitted_cuts()
   lengths = @lengths_to_fill(cuts, width * grid)
-  line = @line_of(@cuts_to_fill(cuts, lengths), lengths, extent(@body, @letters, lengths))
+  line = @line_of(@cuts_to_fill(cuts, lengths), lengths, extent(@body, @letters, @marks, lengths))
   shortfall = width * grid - line.fine_width
   if shortfall == 0 { :exact(line) } else { :short(line, shortfall) }
 }
@@ -391,7 +377,7 @@ fn Chain.lengths_to_fill(self, cuts: [List<Cut>], target: Cells) -> List<Int> {
   // The spare width is enough, unless some of it goes to take up an overhang.
   var low = target - @fine_width, high = target - (@body.end - @body.start)
   var fewer = @lengths(cuts, low)
-  proof grows_by_at_most_added(-@fine_width, 0, @body, @letters, fewer)
+  proof grows_by_at_most_added(-@fine_width, 0, @body, @letters, @marks, fewer)
   if @width_with(fewer) == target { return fewer }
   var more = @lengths(cuts, high)
   if @width_with(more) < target { return more }
@@ -414,15 +400,15 @@ fn Chain.lengths_to_fill(self, cuts: [List<Cut>], target: Cells) -> List<Int> {
 
   // The two are a cell apart, so the longer can't have passed the target.
   proof @no_join_shrinks(cuts, fewer, low, more, high)
-  spec narrow = extent(@body, @letters, fewer)
-  spec wide = extent(@body, @letters, more)
+  spec narrow = extent(@body, @letters, @marks, fewer)
+  spec wide = extent(@body, @letters, @marks, more)
   prove narrow.end - narrow.start < target
-  proof grows_by_a_cell(narrow, wide, @body, @letters, fewer, more)
+  proof grows_by_a_cell(narrow, wide, @body, @letters, @marks, fewer, more)
   more
 }
 
 fn Chain.width_with(self, added: [Int]) -> Int {
-  ends = extent(@body, @letters, added)
+  ends = extent(@body, @letters, @marks, added)
   ends.end - ends.start
 }
 
@@ -521,7 +507,7 @@ fn Chain.cuts_to_fill(self, cuts: [List<Cut>], lengths: [Int]) -> List<List<Cut>
 // Letters move by whole cells, so each keeps the very cells that its cuts were found from.
 fn Chain.line_of(self, cuts: [List<Cut>], lengths: [Int], ends: Span) -> Line {
   require lengths.size == @letters.size
-  proved require holds_line(ends.start, ends.end, @body, @letters, lengths)
+  proved require holds_line(ends.start, ends.end, @body, @letters, @marks, lengths)
   proved require cuts.size == lengths.size and every i, cells in lengths {
     cells >= 0 and every cut in cuts[i] { @holds_bar(i, cut, cells) }
   }
@@ -542,6 +528,7 @@ fn Chain.line_of(self, cuts: [List<Cut>], lengths: [Int], ends: Span) -> Line {
     }
 
     if letter_piece(@letters[i], shift) is some(piece) { pieces.push(piece) }
+    pieces.append(@marks[i].filter_map(mark => letter_piece(mark, shift)))
     prove every cut in cuts[i] { cut.is_within(shift + length - fine_width, shift) } by {
       @bar_is_inside(i, cut, lengths, ends)
     }
@@ -566,7 +553,7 @@ proof fn Chain.bar_is_inside(self, i: Size, cut: Cut, added: [Int], ends: Span) 
     and added.size == @letters.size
     and added[i] >= 0
     and @holds_bar(i, cut, added[i])
-  require holds_line(ends.start, ends.end, @body, @letters, added)
+  require holds_line(ends.start, ends.end, @body, @letters, @marks, added)
   claim cut.is_within(ends.start + added[..i].sum() + added[i], ends.end + added[..i].sum())
 
   prove added[..i + 1].sum() == added[..i].sum() + added[i]
@@ -575,7 +562,7 @@ proof fn Chain.bar_is_inside(self, i: Size, cut: Cut, added: [Int], ends: Span) 
 // Whether a line is the chain with `added[i]` cells after each letter i, and no margin at either
 // end.
 spec fn Chain.is_lengthened(self, line: Line, cuts: [List<Cut>], added: [Int]) -> Bool {
-  ends = extent(@body, @letters, added)
+  ends = extent(@body, @letters, @marks, added)
   line.fine_width == ends.end - ends.start and @is_made_of(line, cuts, added, ends.end)
 }
 
@@ -588,8 +575,8 @@ spec fn Chain.is_made_of(self, line: Line, cuts: [List<Cut>], added: [Int], righ
     }
 }
 
-// A letter moves left by all that's added before it. So do its cuts, from each of which a bar fills
-// what's added after it. Then they're all placed from the line's `right` end.
+// A letter moves left by all that's added before it. So do its marks, and its cuts, from each of
+// which a bar fills what's added after it. Then they're all placed from the line's `right` end.
 spec fn Chain.has_pieces_for(
   self,
   i: Int,
@@ -599,10 +586,15 @@ spec fn Chain.has_pieces_for(
   right: Int,
 ) -> Bool {
   shift = right + added[..i].sum()
-  (@letters[i].shape.bounds is none or any piece in pieces { piece.is_letter(@letters[i], shift) })
+  has_letter(pieces, @letters[i], shift)
+    and (every mark in @marks[i] { has_letter(pieces, mark, shift) })
     and every cut in cuts[i] {
       any piece in pieces { piece.is_bar(cut, shift, added[i]) }
     }
+}
+
+spec fn has_letter(pieces: [Piece], letter: Letter, shift: Int) -> Bool {
+  letter.shape.bounds is none or any piece in pieces { piece.is_letter(letter, shift) }
 }
 
 spec fn Chain.is_piece_for(
@@ -614,5 +606,7 @@ spec fn Chain.is_piece_for(
   right: Int,
 ) -> Bool {
   shift = right + added[..i].sum()
-  piece.is_letter(@letters[i], shift) or any cut in cuts[i] { piece.is_bar(cut, shift, added[i]) }
+  piece.is_letter(@letters[i], shift)
+    or (any mark in @marks[i] { piece.is_letter(mark, shift) })
+    or any cut in cuts[i] { piece.is_bar(cut, shift, added[i]) }
 }

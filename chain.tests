@@ -193,3 +193,26 @@ test "a justified line's ink is as wide as it says, whatever hangs over" (
   longest = 16 * (2 * word.size + word[..word.size - 1].sum(letter => letter.limit))
   expect if shortfall > 0 { lengths[0] == longest } else { lengths[0] <= longest }
 }
+
+// Returns a word of two letters, with a mark that's 4 wide at some place over one of them.
+fn marked(letter: Size, x: Int) -> Chain {
+  font = blocks()
+  var marks = List.filled(2, List<Letter>())
+  marks[letter].push(Letter { shape: font.glyphs[hooked].shape, origin: font.scale.spot(x, 3) })
+  glyphs = [tall, ending].map(form => font.glyphs[form])
+  chain_of(Spelling { glyphs, marks, letter_at: [0, 1] }, font.scale)
+}
+
+test "a mark moves with its letter" {
+  (letter, top_row) = each((0, "....####"), (1, "..####.."))
+  :exact(line) =
+    marked(letter, if letter == 0 { 0 } else { 3 }).justify(8) else panic("there's room")
+  expect sketch(line) == [top_row, "......#.", "......#.", "#######.", "#......."]
+}
+
+test "a mark's ink is kept where it hangs over, and lengthening may take that up" {
+  chain = marked(1, 4)
+  expect sketch(chain.line()) == ["...####", "...#...", "...#...", "####...", "#......"]
+  :exact(line) = chain.justify(8) else panic("there's room")
+  expect sketch(line) == ["...####.", "......#.", "......#.", "#######.", "#......."]
+}

@@ -8,40 +8,66 @@ import ./shape { Span }
 
 // Whether the columns from `left` up to `right` hold a line that has `added[i]` cells after each
 // letter i. Its `body` is the room that its forms take up with nothing added.
-pub spec fn holds_line(left: Int, right: Int, body: Span, letters: [Letter], added: [Int]) -> Bool {
+pub spec fn holds_line(
+  left: Int,
+  right: Int,
+  body: Span,
+  letters: [Letter],
+  marks: [List<Letter>],
+  added: [Int],
+) -> Bool {
   left <= body.start - added.sum() and body.end <= right and every i, letter in letters {
-    letter.is_within(left + added[..i].sum(), right + added[..i].sum())
+    holds_letter(left + added[..i].sum(), right + added[..i].sum(), letter, marks[i])
   }
+}
+
+// Whether the columns from `left` up to `right` hold the ink of a letter and its marks.
+pub spec fn holds_letter(left: Int, right: Int, letter: Letter, marks: [Letter]) -> Bool {
+  letter.is_within(left, right) and every mark in marks { mark.is_within(left, right) }
 }
 
 // Whether these are the fewest columns that hold such a line.
-pub spec fn is_extent(ends: Span, body: Span, letters: [Letter], added: [Int]) -> Bool {
-  holds_line(ends.start, ends.end, body, letters, added) and every left: Int, right: Int {
-    if holds_line(left, right, body, letters, added) { left <= ends.start and ends.end <= right }
+pub spec fn is_extent(
+  ends: Span,
+  body: Span,
+  letters: [Letter],
+  marks: [List<Letter>],
+  added: [Int],
+) -> Bool {
+  holds_line(ends.start, ends.end, body, letters, marks, added) and every left: Int, right: Int {
+    if holds_line(left, right, body, letters, marks, added) {
+      left <= ends.start and ends.end <= right
+    }
   }
 }
 
-pub fn extent(body: Span, letters: [Letter], added: [Int]) -> Span {
-  require added.size == letters.size
-  claim is_extent(result, body, letters, added)
+pub fn extent(body: Span, letters: [Letter], marks: [List<Letter>], added: [Int]) -> Span {
+  require added.size == letters.size and marks.size == letters.size
+  claim is_extent(result, body, letters, marks, added)
 
-  var start = body.start - added.sum(), end = body.end, shift = 0
+  var ends = Span { start: body.start - added.sum(), end: body.end }, shift = 0
   for i, letter in letters {
     invariant shift == added[..i].sum()
     invariant every j in 0..i {
-      letters[j].is_within(start + added[..j].sum(), end + added[..j].sum())
+      holds_letter(ends.start + added[..j].sum(), ends.end + added[..j].sum(), letters[j], marks[j])
     }
 
-    if letter.shape.bounds is some(ink) {
-      scale = letter.shape.scale
-      start = min(start, scale.first_cell(letter.origin.x + ink.left) - shift)
-      end = max(end, scale.first_cell(letter.origin.x + ink.right) - shift)
-    }
-
+    ends = widened(ends, letter, shift)
+    for mark in marks[i] { ends = widened(ends, mark, shift) }
     shift += added[i]
   }
 
-  Span { start, end }
+  ends
+}
+
+// Returns columns that also hold a letter's ink, once it's moved left by `shift` cells.
+fn widened(ends: Span, letter: Letter, shift: Int) -> Span {
+  ink = letter.shape.bounds else return ends
+  scale = letter.shape.scale
+  Span {
+    start: min(ends.start, scale.first_cell(letter.origin.x + ink.left) - shift),
+    end: max(ends.end, scale.first_cell(letter.origin.x + ink.right) - shift),
+  }
 }
 
 // A line widens by no more than is added to it.
@@ -50,12 +76,14 @@ pub proof fn grows_by_at_most_added(
   right: Int,
   body: Span,
   letters: [Letter],
+  marks: [List<Letter>],
   added: [Int],
 ) {
   require added.size == letters.size and every cells in added { cells >= 0 }
   require left <= body.start and body.end <= right
-  require every letter in letters { letter.is_within(left, right) }
-  claim holds_line(left - added.sum(), right, body, letters, added)
+  require marks.size == letters.size
+    and every i, letter in letters { holds_letter(left, right, letter, marks[i]) }
+  claim holds_line(left - added.sum(), right, body, letters, marks, added)
 }
 
 // Adding one more cell at a join widens a line by no more than that.
@@ -64,17 +92,21 @@ pub proof fn grows_by_a_cell(
   wide: Span,
   body: Span,
   letters: [Letter],
+  marks: [List<Letter>],
   fewer: [Int],
   more: [Int],
 ) {
-  require fewer.size == letters.size and is_nowhere_longer(fewer, more)
+  require fewer.size == letters.size
+    and marks.size == letters.size
+    and is_nowhere_longer(fewer, more)
   require more.sum() <= fewer.sum() + 1
-  require is_extent(narrow, body, letters, fewer) and is_extent(wide, body, letters, more)
+  require is_extent(narrow, body, letters, marks, fewer)
+    and is_extent(wide, body, letters, marks, more)
   claim narrow.start - 1 <= wide.start and wide.end <= narrow.end
 
   compare_sums(fewer, more)
-  prove holds_line(narrow.start - 1, narrow.end, body, letters, more)
-  prove holds_line(wide.start, narrow.end, body, letters, more)
+  prove holds_line(narrow.start - 1, narrow.end, body, letters, marks, more)
+  prove holds_line(wide.start, narrow.end, body, letters, marks, more)
 }
 
 pub spec fn is_nowhere_longer(fewer: [Int], more: [Int]) -> Bool {

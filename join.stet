@@ -12,6 +12,10 @@ import ./steady { steady_rows }
 // Its origin is in ticks from the right end of the baseline.
 pub data Letter { shape: Frozen<Shape>, origin: Spot }
 
+pub fn Letter.moved(self, way: Spot) -> Letter {
+  Letter { shape: @shape, origin: Spot { x: @origin.x + way.x, y: @origin.y + way.y } }
+}
+
 // Whether a letter's ink is within the columns from `left` up to `right`.
 pub spec fn Letter.is_within(self, left: Int, right: Int) -> Bool {
   ink = @shape.bounds else return true

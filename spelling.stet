@@ -3,6 +3,7 @@
 import ./alphabet { Alphabet, Role }
 import ./cluster { Sign, clusters_of, right_to_left }
 import ./font { Glyph }
+import ./join { Letter }
 import ./script { Place, code_point, place_between }
 
 // The earliest character of a text that can't be set. Positions count code points from 0.
@@ -24,6 +25,8 @@ BadText is Shown {
 pub data Spelling {
   // From right to left. Neighbors join if the first has an exit and the second has an entry.
   glyphs: List<Glyph>,
+  // For each glyph, its vowel marks, placed from its own origin.
+  marks: List<List<Letter>>,
   // For each position that a member may name, the glyph that starts there, if one does.
   letter_at: List<Size?>,
 }
@@ -43,7 +46,11 @@ pub fn spell(alphabet: Alphabet, text: [Char]) -> Spelling fails BadText {
     letter_at[position] = order[i]
   }
 
-  Spelling { glyphs: order.map(i => glyphs[i]), letter_at }
+  Spelling {
+    glyphs: order.map(i => glyphs[i]),
+    marks: List.filled(order.size, List<Letter>()),
+    letter_at,
+  }
 }
 
 fn place_of(alphabet: Alphabet, signs: [Sign], i: Size) -> Place {
