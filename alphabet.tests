@@ -67,3 +67,14 @@ test "a lam-alef's forms have to be in the font, and its final one needs an entr
   expect Alphabet.new(four_forms(), [], [LamAlef { alef, final: 1 }]) fails refusal
   expect "{refusal}" == "U+0644's final lam-alef with U+0622 has no entry"
 }
+
+test "a mark's form has to be in the font, and so does one that's given anchors" {
+  character: Char = '\u{64e}'
+  form = each(-1, 4)
+  expect Alphabet.new(four_forms(), [], marks: [Mark { character, form }]) fails :unknown_form(
+    character, :mark,
+  )
+  refusal = BadAlphabet.anchors_for_unknown_form(form)
+  expect Alphabet.new(four_forms(), [], anchors: [Anchors { form }]) fails refusal
+  expect "{refusal}" == "form {form} is given anchors, but isn't in the font"
+}

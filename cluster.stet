@@ -1,21 +1,23 @@
 // Divides a text into the parts that each take one form, and puts them in order.
 
-import ./script { is_alef, is_digit, is_separator, lam }
+import ./script { is_alef, is_digit, is_mark, is_separator, lam }
 
 // What one form stands for: a character, or a lam and the alef after it.
 pub data Sign { character: Char, alef: Char? = none }
 
-// A sign, and the position in the text where it starts.
-pub data Cluster { sign: Sign, start: Size }
+// A sign, and where its characters are in the text. Each may have vowel marks after it.
+pub data Cluster { sign: Sign, start: Size, alef_at: Size? = none }
 
 // Returns a text's clusters in the order that they were typed.
 pub fn clusters_of(text: [Char]) -> List<Cluster> {
   var clusters = List<Cluster>()
   for position, character in text {
+    if is_mark(character) { continue }
     if is_alef(character)
         and edit clusters.last() is some(last)
         and last.sign == (Sign { character: lam }) {
       last.sign.alef = character
+      last.alef_at = position
     } else {
       clusters.push(Cluster { sign: Sign { character }, start: position })
     }

@@ -31,6 +31,9 @@ pub type BadForm = font.BadForm
 pub type Alphabet = alphabet.Alphabet
 pub type Shapes = alphabet.Shapes
 pub type LamAlef = alphabet.LamAlef
+pub type Mark = alphabet.Mark
+pub type Anchors = alphabet.Anchors
+pub type Anchor = alphabet.Anchor
 pub type Place = script.Place
 pub type Role = alphabet.Role
 pub type BadAlphabet = alphabet.BadAlphabet

@@ -34,6 +34,13 @@ pub const lam: Char = '\u{644}'
 // Whether a character makes one form with a lam before it.
 pub fn is_alef(character: Char) -> Bool { Int(character) is 0x622 | 0x623 | 0x625 | 0x627 }
 
+pub const shadda: Char = '\u{651}'
+
+pub fn is_mark(character: Char) -> Bool { Int(character) is 0x64b..=0x652 | 0x670 }
+
+// Whether a mark is kasratan or kasra.
+pub fn is_below(mark: Char) -> Bool { Int(mark) is 0x64d | 0x650 }
+
 pub fn is_digit(character: Char) -> Bool {
   Int(character) is 0x30..=0x39 | 0x660..=0x669 | 0x6f0..=0x6f9
 }

@@ -1,20 +1,27 @@
 // Picks the forms that spell a text, or says why it can't be set.
 
 import ./alphabet { Alphabet, Role }
-import ./cluster { Sign, clusters_of, right_to_left }
+import ./cluster { Cluster, Sign, clusters_of, right_to_left }
 import ./font { Glyph }
 import ./join { Letter }
-import ./script { Place, code_point, place_between }
+import ./mark { Base, place_marks }
+import ./script { Place, code_point, is_mark, place_between }
 
 // The earliest character of a text that can't be set. Positions count code points from 0.
 pub data BadText { position: Size, character: Char, missing: Missing }
 
-pub type Missing = form(Role)
+pub type Missing =
+  | form(Role)
+  // A mark has no character before it.
+  | base
+  | anchor
 
 BadText is Shown {
   fn text(self) -> Text {
     missing = match @missing {
       :form(role) => "{role}"
+      :base => Text("character to belong to")
+      :anchor => Text("anchor to go on")
     }
 
     "{code_point(@character)} at position {@position} has no {missing}"
@@ -32,25 +39,41 @@ pub data Spelling {
 }
 
 pub fn spell(alphabet: Alphabet, text: [Char]) -> Spelling fails BadText {
+  if text.first() is some(character) and is_mark(character) {
+    missing: Missing = if alphabet.form(character, :mark) is none { :form(:mark) } else { :base }
+    fail BadText { position: 0, character, missing }
+  }
+
+  // Shapes, joins and order come from the signs alone, so marks can't change them.
   clusters = clusters_of(text)
   signs = clusters.map(cluster => cluster.sign)
   order = right_to_left(signs)
-  var glyphs = List<Glyph>(), letter_at = List<Size?>.filled(text.size, none)
+
+  // This goes as the text was typed, so that the first refusal is the earliest.
+  var glyphs = List<Glyph>(), marks = List<List<Letter>>()
+  var letter_at = List<Size?>.filled(text.size, none)
   for i, cluster in clusters {
     place = place_of(alphabet, signs, i)
-    (position, character, role) =
-      (cluster.start, cluster.sign.character, role_of(cluster.sign, place))
-    form = alphabet.form(character, role)
-      else fail BadText { position, character, missing: :form(role) }
+    form = form_of(alphabet, cluster, place)
     glyphs.push(with_points_for(place, alphabet.font.glyphs[form]))
-    letter_at[position] = order[i]
+    marks.push(marks_of(alphabet, text, cluster, form))
+    letter_at[cluster.start] = order[i]
   }
 
-  Spelling {
-    glyphs: order.map(i => glyphs[i]),
-    marks: List.filled(order.size, List<Letter>()),
-    letter_at,
-  }
+  Spelling { glyphs: order.map(i => glyphs[i]), marks: order.map(i => marks[i]), letter_at }
+}
+
+fn form_of(alphabet: Alphabet, cluster: Cluster, place: Place) -> Int fails BadText {
+  (character, role) = (cluster.sign.character, role_of(cluster.sign, place))
+  alphabet.form(character, role)
+    else fail BadText { position: cluster.start, character, missing: :form(role) }
+}
+
+fn marks_of(alphabet: Alphabet, text: [Char], cluster: Cluster, form: Int) -> List<Letter>
+    fails BadText {
+  first = place_marks(alphabet, text, Base { position: cluster.start, form })
+  position = cluster.alef_at else return first
+  first + place_marks(alphabet, text, Base { position, form, is_alef: true })
 }
 
 fn place_of(alphabet: Alphabet, signs: [Sign], i: Size) -> Place {

@@ -1,8 +1,14 @@
 // Tests of text whose forms are boxes. A font unit is one pixel.
 
-import lettering { Alphabet, Chain, Entry, Exit, Font, Form, Shapes, Stretch }
+import lettering {
+  Alphabet, Anchor, Anchors, BadText, Chain, Entry, Exit, Font, Form, LamAlef, Mark, Missing,
+  Shapes, Step, Stretch,
+}
 import ../plain { rectangle }
-import ./typing { Picture, beh, dal, joined_positions, picture, typed }
+import ./typing {
+  Picture, alef, beh, dal, damma, fatha, joined_positions, kasra, lam, picture, shadda, sukun,
+  typed,
+}
 
 const t_form = Form {
   outline: rectangle(0, 0, 40, 10),
@@ -11,10 +17,28 @@ const t_form = Form {
   exit: Exit { x: 0, y: 5, stretch: Stretch { rank: 0 } },
 }
 
-fn alphabet() -> Alphabet {
+fn alphabet(sukun_outline: [Step] = []) -> Alphabet {
+  forms = [
+    t_form,
+    Form { outline: rectangle(0, 0, 40, 30), width: 40 },
+    Form { outline: rectangle(-8, 0, 8, 6), width: 0 },
+    Form { outline: rectangle(-5, 0, 5, 4), width: 0 },
+    Form { outline: rectangle(-5, -4, 5, 0), width: 0 },
+    Form { outline: rectangle(10, 0, 30, 4), width: 0 },
+    Form { outline: sukun_outline, width: 0 },
+  ]
+
   shapes =
     [beh, dal].map(character => Shapes { character, isolated: 0, initial: 0, medial: 0, final: 0 })
-  Alphabet.new(Font.new([t_form], 100, 100), shapes)
+  vowels = [shadda, fatha, kasra, damma, sukun]
+  marks = List.filled_by(vowels.size, i => Mark { character: vowels[i], form: 2 + i })
+  anchors = [
+    Anchors { form: 0, above: Anchor { x: 20, y: 20 }, below: Anchor { x: 20, y: -10 } },
+    Anchors { form: 1, above: Anchor { x: 30, y: 40 }, alef_above: Anchor { x: 10, y: 35 } },
+    Anchors { form: 2, above: Anchor { x: 0, y: 8 } },
+  ]
+
+  Alphabet.new(Font.new(forms, 100, 100), shapes, [LamAlef { alef, isolated: 1 }], marks, anchors)
 }
 
 fn set(characters: [Char]) -> Chain { Chain.from_text(alphabet(), typed(characters)) }
@@ -38,4 +62,65 @@ test "letters that can't join stand side by side, though their forms have an exi
   chain = set([dal, beh])
   expect chain.justify(120) is :short(line, 640) and line.width == 80
   expect joined_positions(chain, 2) == []
+}
+
+test "a mark moves with its letter, and its position has no join" {
+  var chain = set([beh, fatha, beh, kasra, beh])
+  expect exact(chain, 160) == boxes([(0, 0, 160, 10), (135, 20, 145, 24), (75, -14, 85, -10)])
+  chain.set_stretch(2, none)
+  expect exact(chain, 160) == boxes([(0, 0, 160, 10), (135, 20, 145, 24), (55, -14, 65, -10)])
+  expect joined_positions(chain, 5) == [0, 2]
+}
+
+test "a mark goes on shadda, whichever is typed first" {
+  (first, second) = each((fatha, shadda), (shadda, fatha))
+  expect exact(set([beh, first, second, beh, kasra]), 120)
+    == boxes([(0, 0, 120, 10), (92, 20, 108, 26), (95, 28, 105, 32), (15, -14, 25, -10)])
+}
+
+test "a mark's ink may hang over" {
+  chain = set([beh, damma, beh])
+  expect chain.line().width == 90
+  expect exact(chain, 120) == boxes([(0, 0, 110, 10), (100, 20, 120, 24)])
+}
+
+test "marks that touch across a join aren't drawn out, and cancel none of their letters' ink" {
+  outline = each(rectangle(-20, -12, 20, 0), rectangle(20, -12, -20, 0))
+  chain = Chain.from_text(alphabet(outline), typed([beh, sukun, beh, sukun]))
+  expect exact(chain, 120) == boxes([(0, 0, 120, 10), (0, 10, 40, 20), (80, 10, 120, 20)])
+}
+
+test "each letter of a lam-alef has its own anchors" {
+  expect picture(set([lam, fatha, alef]).line()) == boxes([(0, 0, 40, 30), (25, 40, 35, 44)])
+  expect picture(set([lam, alef, fatha]).line()) == boxes([(0, 0, 40, 30), (5, 35, 15, 39)])
+  expect_refusal([lam, kasra, alef], 1, :anchor)
+}
+
+fn expect_refusal(characters: [Char], position: Size, missing: Missing) {
+  character = characters[position]
+  expect Chain.from_text(alphabet(), typed(characters)) fails BadText {
+    position,
+    character,
+    missing,
+  }
+}
+
+test "a mark needs a form, a character to belong to and an anchor" {
+  expect_refusal([beh, '\u{670}'], 1, :form(:mark))
+  expect_refusal([fatha, beh], 0, :base)
+  expect_refusal([beh, fatha, fatha], 2, :anchor)
+  for (missing, words) in [
+    (Missing.form(:mark), "form"),
+    (:base, "character to belong to"),
+    (:anchor, "anchor to go on"),
+  ] {
+    refusal = BadText { position: 2, character: fatha, missing }
+    expect "{refusal}" == "U+064E at position 2 has no {words}"
+  }
+}
+
+test "the earliest position is the one refused" {
+  expect_refusal([beh, fatha, 'x', 'y'], 2, :form(:shape(:isolated)))
+  expect_refusal([beh, fatha, damma, shadda, 'x'], 2, :anchor)
+  expect_refusal([beh, lam, kasra, alef], 1, :form(:lam_alef(alef, :final)))
 }

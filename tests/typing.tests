@@ -17,6 +17,11 @@ pub const lam: Char = '\u{644}'
 pub const meem: Char = '\u{645}'
 pub const noon: Char = '\u{646}'
 pub const yeh: Char = '\u{64a}'
+pub const fatha: Char = '\u{64e}'
+pub const damma: Char = '\u{64f}'
+pub const kasra: Char = '\u{650}'
+pub const shadda: Char = '\u{651}'
+pub const sukun: Char = '\u{652}'
 pub const peh: Char = '\u{67e}'
 
 pub fn typed(characters: [Char]) -> Text { characters.map(character => "{character}").join("") }
