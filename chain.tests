@@ -1,5 +1,6 @@
+import ./alphabet { Anchor, Anchors, Mark, Shapes }
 import ./font { Entry, Exit, Form }
-import ./plain { rectangle, rows_of }
+import ./plain { Scribble, Small, rectangle, rows_of, scribble_steps }
 
 // Shows a picture whose pixels are all either solid or blank.
 fn sketch(line: Line) -> List<Text> {
@@ -215,4 +216,45 @@ test "a mark's ink is kept where it hangs over, and lengthening may take that up
   expect sketch(chain.line()) == ["...####", "...#...", "...#...", "####...", "#......"]
   :exact(line) = chain.justify(8) else panic("there's room")
   expect sketch(line) == ["...####.", "......#.", "......#.", "#######.", "#......."]
+}
+
+// Returns the seams of each join's cuts, measured from the right side of the first form.
+fn Chain.seams_in(self, found: [List<Cut>]) -> List<List<RowSeam>> {
+  found.map(cuts => cuts.flat_map(cut => List.filled_by(cut.seams.size, i => RowSeam {
+    row: cut.top + i,
+    seam: Span { start: cut.seams[i].start - @body.end, end: cut.seams[i].end - @body.end },
+  })))
+}
+
+test "marks change no cut or crack, however they lie across the joins or hang over" (
+  letter: Scribble,
+  mark: Scribble,
+  x: Small,
+  y: Small,
+  lists_strokes: Bool,
+) {
+  // The stroke is wound too often for the scribble to cancel.
+  outline = rectangle(0, 0, 6, 2).repeat(8) + scribble_steps(letter)
+  strokes = List.filled(Int(lists_strokes), Stroke { bottom: -5, top: 9 })
+  forms = [
+    Form {
+      outline,
+      width: 6,
+      entry: Entry { x: 6, y: 0 },
+      exit: Exit { ..exit(0, none), strokes },
+    },
+    Form { outline: scribble_steps(mark), width: 9 },
+  ]
+
+  alphabet = Alphabet.new(
+    Font.new(forms, 7, 3),
+    [Shapes { character: 'b', initial: 0, medial: 0, final: 0 }],
+    marks: [Mark { character: '\u{64e}', form: 1 }],
+    anchors: [Anchors { form: 0, above: Anchor { x, y } }],
+  )
+
+  bare = Chain.from_text(alphabet, "bbb")
+  vowelled = Chain.from_text(alphabet, "b\u{64e}".repeat(3))
+  expect vowelled.seams_in(vowelled.permitted_cuts()) == bare.seams_in(bare.permitted_cuts())
+  expect vowelled.seams_in(vowelled.cracks()) == bare.seams_in(bare.cracks())
 }
