@@ -16,19 +16,22 @@ fn total_ink(line: Line) -> Int {
 }
 
 fn main() {
-  heading = kufi.club.map(name => Int(name))
   report = timing.run((edit bench) => {
     for (size, repeats) in [(16, 1), (64, 1), (1024, 1), (64, 1000)] {
-      font = kufi.font(size)
-      forms = heading.repeat(repeats)
-      line = justified(Chain.new(font, forms))
-      name = "{forms.size} forms, {line.width} x {line.height}"
+      alphabet = kufi.alphabet(size)
+      text = kufi.club.repeat(repeats)
+      line = justified(Chain.from_text(alphabet, text))
+      name = "{text.char_count()} forms, {line.width} x {line.height}"
       once = timing.inputs([0])
       if repeats == 1 {
-        bench.time("font at {size}", once, _ => Chain.new(kufi.font(size), forms).fine_width)
+        bench.time(
+          "font at {size}",
+          once,
+          _ => Chain.from_text(kufi.alphabet(size), text).fine_width,
+        )
       }
 
-      bench.time("justify {name}", once, _ => justified(Chain.new(font, forms)).width)
+      bench.time("justify {name}", once, _ => justified(Chain.from_text(alphabet, text)).width)
       bench.time("draw {name}", once, _ => total_ink(line))
     }
   })

@@ -3,7 +3,7 @@
 // Its strokes are 100 units thick, and stand on the baseline. Ink runs counterclockwise, and holes
 // run clockwise.
 
-import lettering { Entry, Exit, Font, Form, PixelsPerEm, Step, Stretch }
+import lettering { Alphabet, Entry, Exit, Font, Form, PixelsPerEm, Shapes, Step, Stretch }
 
 pub type Name =
   | space
@@ -24,40 +24,39 @@ pub type Name =
   | yeh
   | yeh_initial
 
-// "نادي البرمجة", the programming club
-pub const club: List<Name> = [
-  :noon_initial,
-  :alef_final,
-  :dal,
-  :yeh,
-  :space,
-  :alef,
-  :lam_initial,
-  :beh_medial,
-  :reh_final,
-  :meem_initial,
-  :jeem_medial,
-  :teh_marbuta_final,
-]
+// The programming club
+pub const club = "نادي البرمجة"
 
-// "لعبة جديدة", a new game
-pub const new_game: List<Name> = [
-  :lam_initial,
-  :ain_medial,
-  :beh_medial,
-  :teh_marbuta_final,
-  :space,
-  :jeem_initial,
-  :dal_final,
-  :yeh_initial,
-  :dal_final,
-  :teh_marbuta,
-]
+// A new game
+pub const new_game = "لعبة جديدة"
 
 // A form's number in this font is `Int(name)`.
 pub fn font(pixels_per_em: PixelsPerEm) -> Font {
   Font.new(Name.all.map(name => form(name)), 1000, pixels_per_em)
 }
+
+pub fn alphabet(pixels_per_em: PixelsPerEm) -> Alphabet {
+  Alphabet.new(font(pixels_per_em), shapes)
+}
+
+const shapes: List<Shapes> = [
+  Shapes { character: ' ', isolated: Int(Name.space) },
+  Shapes { character: '\u{627}', isolated: Int(Name.alef), final: Int(Name.alef_final) },
+  Shapes { character: '\u{628}', medial: Int(Name.beh_medial) },
+  Shapes {
+    character: '\u{629}',
+    isolated: Int(Name.teh_marbuta),
+    final: Int(Name.teh_marbuta_final),
+  },
+  Shapes { character: '\u{62c}', initial: Int(Name.jeem_initial), medial: Int(Name.jeem_medial) },
+  Shapes { character: '\u{62f}', isolated: Int(Name.dal), final: Int(Name.dal_final) },
+  Shapes { character: '\u{631}', final: Int(Name.reh_final) },
+  Shapes { character: '\u{639}', medial: Int(Name.ain_medial) },
+  Shapes { character: '\u{644}', initial: Int(Name.lam_initial) },
+  Shapes { character: '\u{645}', initial: Int(Name.meem_initial) },
+  Shapes { character: '\u{646}', initial: Int(Name.noon_initial) },
+  Shapes { character: '\u{64a}', isolated: Int(Name.yeh), initial: Int(Name.yeh_initial) },
+]
 
 // Scribes like to draw out the stroke after a wide letter, and leave the one after a lam alone.
 const best = Exit { x: 0, y: 50, stretch: Stretch { rank: 0, limit: 1500 } }

@@ -1,13 +1,13 @@
 // Writes a PGM picture of two headings to standard output, each justified to several widths.
 
-import lettering { Chain, Font, Line, cells_per_pixel }
-import ./kufi { Name }
+import lettering { Alphabet, Chain, Line, cells_per_pixel }
+import ./kufi
 
 const page_width = 760
 const margin = 20
 
-fn heading(font: Font, names: [Name], width: Int) -> Line {
-  chain = Chain.new(font, names.map(name => Int(name)))
+fn heading(alphabet: Alphabet, text: Str, width: Int) -> Line {
+  chain = Chain.from_text(alphabet, text)
   match chain.justify(width) {
     :exact(line) => line
     :short(line, cells) => {
@@ -24,7 +24,7 @@ fn heading(font: Font, names: [Name], width: Int) -> Line {
 fn write_margin() { Stdout.write(List.filled(margin * page_width, u8(255))) }
 
 fn main() {
-  (large, small) = (kufi.font(80), kufi.font(27))
+  (large, small) = (kufi.alphabet(80), kufi.alphabet(27))
   lines = [
     heading(large, kufi.club, 720),
     heading(large, kufi.new_game, 720),

@@ -1,4 +1,6 @@
 import system { FakeLog, FakeStdout }
+import ../tests/typing { pictures }
+import ./kufi { Name }
 
 test "the demo writes a whole picture, and reports the heading that falls short" {
   var stdout = FakeStdout.new(), log = FakeLog.new()
@@ -20,4 +22,38 @@ test "the sample font's joins are as solid as its strokes at every size" {
   painter.draw_row(0, line.baseline - 1, edit row)
   stroke = row[size / 5 + 1..line.width - size / 5 - 1]
   expect stroke.size > size and stroke.all(pixel => pixel == 255)
+}
+
+const club_forms: List<Name> = [
+  :noon_initial,
+  :alef_final,
+  :dal,
+  :yeh,
+  :space,
+  :alef,
+  :lam_initial,
+  :beh_medial,
+  :reh_final,
+  :meem_initial,
+  :jeem_medial,
+  :teh_marbuta_final,
+]
+
+const new_game_forms: List<Name> = [
+  :lam_initial,
+  :ain_medial,
+  :beh_medial,
+  :teh_marbuta_final,
+  :space,
+  :jeem_initial,
+  :dal_final,
+  :yeh_initial,
+  :dal_final,
+  :teh_marbuta,
+]
+
+test "each heading's text gives the forms that a scribe would pick" {
+  (text, names) = each((kufi.club, club_forms), (kufi.new_game, new_game_forms))
+  listed = Chain.new(kufi.font(27), names.map(name => Int(name)))
+  expect pictures(Chain.from_text(kufi.alphabet(27), text)) == pictures(listed)
 }

@@ -55,7 +55,7 @@ fn peak_memory() -> Int {
 // Returns whether a picture of over 100 MB is drawn with less than 4 MB added to the peak memory.
 // That's more than a few rows, since the system may hand out memory 2 MB at a time.
 fn is_drawn_in_little_memory() -> Bool {
-  line = Chain.new(kufi.font(1024), kufi.club.map(name => Int(name)).repeat(20)).line()
+  line = Chain.from_text(kufi.alphabet(1024), kufi.club.repeat(20)).line()
   before = peak_memory()
   var pixels = 0
   line.draw((_, row) => { pixels += row.size })
