@@ -83,6 +83,11 @@ pub fn Chain.new(font: Font, forms: [Int]) -> Chain fails UnknownForm {
     every i, form in forms { identical(result.letters[i].shape, font.glyphs[form].shape) }
   }
 
+  // A position is just a letter's place in the list.
+  claim if succeeds {
+    result.letter_at.size == forms.size and every i, letter in result.letter_at { letter == i }
+  }
+
   // Two letters join if they have an exit and an entry. Both points are then at the join's spot,
   // and it has the permission and the strokes that the first one's form gives.
   claim if succeeds {
@@ -115,24 +120,69 @@ pub fn Chain.from_text(alphabet: Alphabet, text: Str) -> Chain fails BadText {
   chain_of(spell(alphabet, text.char_list()), alphabet.font.scale)
 }
 
-fn chain_of(take spelling: Spelling, scale: Scale) -> Chain {
-  Spelling { glyphs, marks: given, letter_at } = take spelling
+fn chain_of(spelling: Spelling, scale: Scale) -> Chain {
+  proved require spelling.has_scale(scale)
+  claim result.scale == scale and result.is_chain_of(spelling)
+
+  Spelling { glyphs, marks: given, letter_at } = spelling
   origins = chain_origins(glyphs)
   room = Span { start: scale.first_cell(min(0, origins.last()?.x else 0)), end: 0 }
   placed = List.filled_by(glyphs.size, i => Letter { shape: glyphs[i].shape, origin: origins[i] })
-  ends = extent(room, placed, marks_on(placed, given), List.filled(glyphs.size, 0))
+  (placed_marks, added) = (marks_on(placed, given), List.filled(glyphs.size, 0))
+  ends = extent(room, placed, placed_marks, added)
+  prove every i in 0..=added.size { added[..i].sum() == 0 }
+  prove every i, letter in placed { holds_letter(ends.start, ends.end, letter, placed_marks[i]) }
 
   // The line's right end is where its ink stops hanging over.
   shift = Spot { x: -ends.end * scale.cell(), y: 0 }
   letters = placed.map(letter => letter.moved(shift))
   marks = marks_on(letters, given)
   joins = List.filled_by(glyphs.size, i => join_after(glyphs, i, letters[i].origin))
+
+  // Moving every letter alike keeps each entry point on its join.
+  prove every i in 0..glyphs.size - 1 {
+    if glyphs[i].exit is not none and glyphs[i + 1].entry is some(entry) {
+      joins[i] is some(join) and lands_on(entry, letters[i + 1], join.spot)
+    }
+  }
+
   body = Span { start: room.start - ends.end, end: -ends.end }
   Chain { scale, letters, marks, joins, letter_at, body, fine_width: ends.end - ends.start }
 }
 
+// Whether a chain has just these glyphs and marks, with each mark placed from its own letter.
+spec fn Chain.is_chain_of(self, spelling: Spelling) -> Bool {
+  Spelling { glyphs, marks, letter_at } = spelling
+  @letters.size == glyphs.size
+    and marks.size == glyphs.size
+    and @letter_at == letter_at
+    and (every i, glyph in glyphs { identical(@letters[i].shape, glyph.shape) })
+    and (every i, letter in @letters { are_moved(@marks[i], marks[i], letter.origin) })
+    and every i in 0..glyphs.size - 1 {
+      if glyphs[i].exit is some(exit) and glyphs[i + 1].entry is some(entry) {
+        @joins[i] is some(join)
+          and lands_on(exit, @letters[i], join.spot)
+          and lands_on(entry, @letters[i + 1], join.spot)
+          and join.stretch == glyphs[i].stretch
+          and join.strokes == glyphs[i].strokes
+      } else {
+        @joins[i] is none
+      }
+    }
+}
+
+spec fn are_moved(placed: [Letter], given: [Letter], way: Spot) -> Bool {
+  placed.size == given.size and every i, mark in given {
+    identical(placed[i].shape, mark.shape) and lands_on(way, mark, placed[i].origin)
+  }
+}
+
 // Places each letter's marks, which are given from its own origin.
 fn marks_on(letters: [Letter], marks: [List<Letter>]) -> List<List<Letter>> {
+  require marks.size == letters.size
+  claim result.size == letters.size
+  claim every i, letter in letters { are_moved(result[i], marks[i], letter.origin) }
+
   List.filled_by(letters.size, i => marks[i].map(mark => mark.moved(letters[i].origin)))
 }
 
@@ -218,12 +268,15 @@ pub fn Chain.set_stretch(edit self, position: Int, stretch: Stretch?) fails NoJo
     }
   }
 
-  letter = @letter_starting(position) else fail NoJoin { position }
+  slot = @letter_at.get(position) else fail NoJoin { position }
+  letter = slot else fail NoJoin { position }
   edit join = @joins[letter] else fail NoJoin { position }
   join.stretch = stretch
 }
 
-fn Chain.letter_starting(self, position: Int) -> Size? { try @letter_at.get(position) }
+spec fn Chain.letter_starting(self, position: Int) -> Size? {
+  if 0 <= position < @letter_at.size { @letter_at[position] } else { none }
+}
 
 spec fn Chain.has_join_at(self, position: Int) -> Bool {
   @letter_starting(position) is some(i) and @joins[i] is not none

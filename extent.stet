@@ -52,15 +52,30 @@ pub fn extent(body: Span, letters: [Letter], marks: [List<Letter>], added: [Int]
       holds_letter(ends.start + added[..j].sum(), ends.end + added[..j].sum(), letters[j], marks[j])
     }
 
-    ends = widened(ends, letter, shift)
-    for mark in marks[i] { ends = widened(ends, mark, shift) }
+    ends = around_letter(ends, letter, marks[i], shift)
     shift += added[i]
   }
 
   ends
 }
 
-// Returns columns that also hold a letter's ink, once it's moved left by `shift` cells.
+// Returns the fewest columns that hold these, and also a letter and its marks once they're moved
+// left by `shift` cells.
+fn around_letter(ends: Span, letter: Letter, marks: [Letter], shift: Int) -> Span {
+  claim result.holds(ends) and holds_letter(result.start + shift, result.end + shift, letter, marks)
+  claim every left: Int, right: Int {
+    if left <= ends.start
+        and ends.end <= right
+        and holds_letter(left + shift, right + shift, letter, marks) {
+      left <= result.start and result.end <= right
+    }
+  }
+
+  var wider = widened(ends, letter, shift)
+  for mark in marks { wider = widened(wider, mark, shift) }
+  wider
+}
+
 fn widened(ends: Span, letter: Letter, shift: Int) -> Span {
   ink = letter.shape.bounds else return ends
   scale = letter.shape.scale

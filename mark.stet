@@ -12,6 +12,10 @@ pub data Base { position: Size, form: Int, is_alef: Bool = false }
 
 // Returns the marks that are typed after a character, in that order, placed from its form's origin.
 pub fn place_marks(alphabet: Alphabet, text: [Char], base: Base) -> List<Letter> fails BadText {
+  claim if succeeds {
+    every mark in result { mark.shape.scale == alphabet.font.scale }
+  }
+
   marks = marks_after(text, base.position)
   for i, character in marks {
     if missing_for(alphabet, base, marks, i) is some(missing) {

@@ -5,6 +5,7 @@ import ./cluster { Cluster, Sign, clusters_of, right_to_left }
 import ./font { Glyph }
 import ./join { Letter }
 import ./mark { Base, place_marks }
+import ./outline { Scale }
 import ./script { Place, code_point, is_mark, place_between }
 
 // The earliest character of a text that can't be set. Positions count code points from 0.
@@ -38,7 +39,15 @@ pub data Spelling {
   letter_at: List<Size?>,
 }
 
+pub spec fn Spelling.has_scale(self, scale: Scale) -> Bool {
+  @marks.size == @glyphs.size and every i, glyph in @glyphs {
+    glyph.shape.scale == scale and every mark in @marks[i] { mark.shape.scale == scale }
+  }
+}
+
 pub fn spell(alphabet: Alphabet, text: [Char]) -> Spelling fails BadText {
+  claim if succeeds { result.has_scale(alphabet.font.scale) }
+
   if text.first() is some(character) and is_mark(character) {
     missing: Missing = if alphabet.form(character, :mark) is none { :form(:mark) } else { :base }
     fail BadText { position: 0, character, missing }
@@ -53,6 +62,12 @@ pub fn spell(alphabet: Alphabet, text: [Char]) -> Spelling fails BadText {
   var glyphs = List<Glyph>(), marks = List<List<Letter>>()
   var letter_at = List<Size?>.filled(text.size, none)
   for i, cluster in clusters {
+    invariant glyphs.size == i and marks.size == i
+    invariant every glyph in glyphs { glyph.shape.scale == alphabet.font.scale }
+    invariant every own in marks {
+      every mark in own { mark.shape.scale == alphabet.font.scale }
+    }
+
     place = place_of(alphabet, signs, i)
     form = form_of(alphabet, cluster, place)
     glyphs.push(with_points_for(place, alphabet.font.glyphs[form]))
