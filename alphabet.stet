@@ -69,6 +69,18 @@ pub type Alphabet {
   forms: Map<(Char, Role), Int>,
   anchors: Map<Int, Anchors>,
 }
+  claim every key, form in @forms { suits(@font, key.1, form) }
+
+// Whether a font has a form, with the points that it would join by.
+spec fn suits(font: Font, role: Role, form: Int) -> Bool {
+  0 <= form < font.glyphs.size and match role {
+    :shape(place) | :lam_alef(_, place) => {
+      (if place is :initial | :medial { font.glyphs[form].exit is not none })
+        and (if place is :medial | :final { font.glyphs[form].entry is not none })
+    }
+    :mark => true
+  }
+}
 
 // One thing that a member says about a form.
 data Use { character: Char, role: Role, form: Int }
@@ -81,6 +93,10 @@ pub fn Alphabet.new(
   marks: [Mark] = [],
   anchors: [Anchors] = [],
 ) -> Alphabet fails BadAlphabet {
+  claim succeeds
+    == ((every use in uses_in(shapes, lam_alefs, marks) { suits(old font, use.role, use.form) })
+      and every given in anchors { 0 <= given.form < (old font).glyphs.size })
+
   var forms = Map<(Char, Role), Int>()
   for use in uses_in(shapes, lam_alefs, marks) {
     check_use(use, font)

@@ -1,6 +1,7 @@
 // Chains forms from right to left, and fills out a line by lengthening its joins.
 
 import ./alphabet { Alphabet }
+import ./cluster { clusters_of, right_to_left }
 import ./extent {
   extent, grows_by_a_cell, grows_by_at_most_added, holds_letter, holds_line, is_nowhere_longer,
 }
@@ -10,7 +11,9 @@ import ./line { Line, Piece, bar_piece, holds_its_ink, letter_piece, new_line, p
 import ./outline { Scale, Spot, grid }
 import ./shape { Span }
 import ./share { Cells, Room, max_cells, share }
-import ./spelling { BadText, Spelling, spell }
+import ./spelling {
+  BadText, Spelling, are_joined, finds_letters, form_of, marks_of, place_of, spell,
+}
 import ./stroke { cracks_in_strokes, is_listed, seams_in_strokes }
 
 // The letter at this position in a line names a form that the font doesn't have.
@@ -117,6 +120,37 @@ pub fn Chain.new(font: Font, forms: [Int]) -> Chain fails UnknownForm {
 // Picks a form for each character of a text, and places them. A position in this chain is one of
 // the text's code points, as typed.
 pub fn Chain.from_text(alphabet: Alphabet, text: Str) -> Chain fails BadText {
+  spec typed = text.char_list()
+  spec clusters = clusters_of(typed)
+  spec signs = clusters.map(cluster => cluster.sign)
+  spec order = right_to_left(signs)
+  claim succeeds == (spell(alphabet, typed) succeeds)
+
+  // Each cluster is one letter, in the form for its place and with just its own marks.
+  claim if succeeds {
+    result.letters.size == clusters.size and every i, cluster in clusters {
+      letter = result.letters[order[i]]
+      form_of(alphabet, cluster, place_of(alphabet, signs, i)) returns form
+        and identical(letter.shape, alphabet.font.glyphs[form].shape)
+        and marks_of(alphabet, typed, cluster, form) returns marks
+        and are_moved(result.marks[order[i]], marks, letter.origin)
+    }
+  }
+
+  // A letter has a join just if it can join the one that's typed next, and then that's its
+  // neighbor.
+  claim if succeeds {
+    every i, at in order {
+      if i + 1 < signs.size and are_joined(alphabet, signs[i], signs[i + 1]) {
+        result.joins[at] is not none and order[i + 1] == at + 1
+      } else {
+        result.joins[at] is none
+      }
+    }
+  }
+
+  claim if succeeds { finds_letters(result.letter_at, clusters, order) }
+
   chain_of(spell(alphabet, text.char_list()), alphabet.font.scale)
 }
 

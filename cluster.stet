@@ -111,6 +111,17 @@ pub spec fn is_ordered(order: [Size], signs: [Sign]) -> Bool {
   }
 }
 
+pub proof fn only_numbers_move(order: [Size], signs: [Sign], i: Size) {
+  require order.size == signs.size and is_ordered(order, signs) and i + 1 < signs.size
+  claim is_digit(signs[i].character)
+    or is_digit(signs[i + 1].character)
+    or (order[i] == i and order[i + 1] == i + 1)
+
+  prove has_digit(signs, i)
+    or has_digit(signs, i + 1)
+    or (is_break(signs, i) and is_break(signs, i + 1) and is_break(signs, i + 2))
+}
+
 // Whether a sign isn't in the same number as the one before it.
 spec fn is_break(signs: [Sign], i: Int) -> Bool {
   not (is_numeral(signs, i - 1) and is_numeral(signs, i))
