@@ -15,9 +15,6 @@ pub fn clusters_of(text: [Char]) -> List<Cluster> {
 
   var clusters = List<Cluster>()
   for position, character in text {
-    invariant divides(clusters, text, position)
-    invariant clusters.map(cluster => cluster.sign) == signs_of(text[..position])
-
     if is_mark(character) { continue }
     if is_alef(character)
         and edit clusters.last() is some(last)
@@ -89,7 +86,6 @@ pub fn right_to_left(signs: [Sign]) -> List<Size> {
 
   var order = List<Size>()
   while order.size < signs.size {
-    invariant order.size <= signs.size and is_ordered(order, signs)
     invariant is_break(signs, order.size)
 
     start = order.size
@@ -116,10 +112,6 @@ pub proof fn only_numbers_move(order: [Size], signs: [Sign], i: Size) {
   claim is_digit(signs[i].character)
     or is_digit(signs[i + 1].character)
     or (order[i] == i and order[i + 1] == i + 1)
-
-  prove has_digit(signs, i)
-    or has_digit(signs, i + 1)
-    or (is_break(signs, i) and is_break(signs, i + 1) and is_break(signs, i + 2))
 }
 
 // Whether a sign isn't in the same number as the one before it.

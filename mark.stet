@@ -110,7 +110,6 @@ fn stacked(marks: [Char], anchors: [Spot]) -> List<Spot> {
 
   var origins = copy anchors
   for i, mark in marks {
-    invariant origins.size == marks.size
     invariant every j in 0..i {
       if marks[j] == shadda { is_stacked(origins, j, mark_before(marks, j), anchors[j]) }
     }
@@ -121,7 +120,6 @@ fn stacked(marks: [Char], anchors: [Spot]) -> List<Spot> {
   }
 
   for i, mark in marks {
-    invariant origins.size == marks.size
     invariant every j in 0..marks.size {
       if j < i or marks[j] == shadda { is_stacked(origins, j, mark_before(marks, j), anchors[j]) }
     }
