@@ -124,3 +124,30 @@ test "the earliest position is the one refused" {
   expect_refusal([beh, fatha, damma, shadda, 'x'], 2, :anchor)
   expect_refusal([beh, lam, kasra, alef], 1, :form(:lam_alef(alef, :final)))
 }
+
+test "just the vowel marks go on anchors, and only kasra and kasratan go below" {
+  font = Font.new([t_form, Form { outline: rectangle(0, 0, 1, 1), width: 0 }], 100, 100)
+  anchors = [Anchors { form: 0, above: Anchor { x: 0, y: 20 }, below: Anchor { x: 0, y: -10 } }]
+  for number in 0x64b..=0x671 {
+    character = Char.of(u32(number)) else panic("it's in the Arabic block")
+    given = Alphabet.new(
+      font,
+      [Shapes { character: beh, isolated: 0 }],
+      [],
+      [Mark { character, form: 1 }],
+      anchors,
+    )
+    text = typed([beh, character])
+    if number <= 0x652 or number == 0x670 {
+      y = if number == 0x64d or character == kasra { -10 } else { 20 }
+      expect picture(Chain.from_text(given, text).line())
+        == boxes([(0, 0, 40, 10), (0, y, 1, y + 1)])
+    } else {
+      expect Chain.from_text(given, text) fails BadText {
+        position: 1,
+        character,
+        missing: :form(:shape(:isolated)),
+      }
+    }
+  }
+}
