@@ -9,7 +9,7 @@
 2. Only permitted joins are lengthened, and never past their limits.
 3. A join isn't lengthened while one that I prefer still has room.
 4. A justified line has exactly the width that I asked for, or I'm told by how much it misses.
-5. Each letter's entry point lands on the exit point of the letter to its right, and no ink is cut off.
+5. Each joined letter's entry point lands on the exit point of the letter to its right, and no ink is cut off.
 6. Drawing a line takes only a few rows of scratch memory, however tall the line is.
 7. If I list a join's strokes, lengthening draws out each one wherever the letters touch, and adds ink on no other row.
 8. Every character of my text is drawn once, in the shape for its place and joined just where README.md's rules say, or the text is refused.

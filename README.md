@@ -39,7 +39,7 @@ fn main() {
 }
 ```
 
-You supply a `Form` for each shape that a letter takes, with its dots, and list the forms of a line in reading order. A space is a form with only a width. Two neighbors join if the first has an `exit` and the second an `entry`. Put those points in the middle of the stroke, since one that's off the ink is refused. Letters may overlap, or just meet along an upright, a slant or a curve. A crack between them that's about a cell thick is closed, so they needn't give that curve by the same steps.
+You supply a `Form` for each shape that a letter takes, with its dots, and either list the forms of a line in reading order or set it from text, as the next section shows. A space is a form with only a width. Two listed neighbors join if the first has an `exit` and the second an `entry`. Put those points in the middle of the stroke, since one that's off the ink is refused. Letters may overlap, or just meet along an upright, a slant or a curve. A crack between them that's about a cell thick is closed, so they needn't give that curve by the same steps.
 
 A join is only lengthened if its exit has a `stretch`. The joins of the lowest `rank` share the spare width evenly, each up to its `limit` if it has one, and then the next rank does. Lengthening has two limits:
 - Overlapped ends are never trimmed. Pulling the letters apart uncovers them, so keep the overlap small where a stroke slopes, or a wedge will show beside the bar.
@@ -49,7 +49,9 @@ A join is only lengthened if its exit has a `stretch`. The joins of the lowest `
 |-|-|
 | `Font.new(forms, units_per_em, pixels_per_em)` | Prepares forms at one size, of up to 1024 pixels to the em. It fails with a `BadForm`, which gives the reason and the form's position. |
 | `Chain.new(font, forms)` | Places forms from right to left. Each is named by its position in the font. |
-| `chain.set_stretch(position, stretch)` | Permits the join after one letter, or with `none` forbids it. |
+| `Alphabet.new(font, shapes, lam_alefs, marks, anchors)` | Says which forms stand for which characters. The last three lists may be left out. It fails with a `BadAlphabet`, which gives the character and the reason. |
+| `Chain.from_text(alphabet, text)` | Picks and places the forms for a text. It fails with a `BadText`, which gives the earliest position that can't be set, its character and what's missing. |
+| `chain.set_stretch(position, stretch)` | Permits the join after one letter, or with `none` forbids it. The position is the letter's in the list of forms, or in the text. |
 | `chain.line()` | Returns the line at its natural width. |
 | `chain.justify(width)` | Returns `:exact(line)`, or `:short(line, cells)` or `:over(line, cells)`, with the miss in sixteenths of a pixel. |
 | `line.width`, `line.height`, `line.baseline` | The picture's size in pixels, and how many of its rows are above the baseline. |
@@ -58,7 +60,49 @@ A join is only lengthened if its exit has a `stretch`. The joins of the lowest `
 
 A painter's scratch memory is 4 KB, plus 64 bytes for each edge that one row of a letter can cross, whatever the line's size. `draw` adds one row of pixels. The line itself keeps 256 bytes for each pixel of a lengthened join's thickness, and a little for each crack that it closes.
 
-On a server core, a heading of 447 × 80 pixels takes about 0.1 ms to justify and 0.2 ms to draw (bench/main.stet). `chain.line()` takes about half as long as justifying, since it searches each join for cracks, so keep the line if you draw it often. These times grow with the square of the number of strokes that one row of a letter crosses, which matters only if there are hundreds.
+On a server core, a heading of 447 × 80 pixels takes about 0.1 ms to justify and 0.2 ms to draw (bench/main.stet). `chain.line()` takes about half as long as justifying, since it searches each join for cracks, so keep the line if you draw it often. These times grow with the square of the number of strokes that one row of a letter crosses, which matters only if there are hundreds. Setting that heading from text adds a microsecond or two. Drawing slows with the square of the number of marks on one letter: a stack of 1,000 takes 7 ms, and 10,000 take 0.7 s.
+
+## Setting text
+Say once which forms are each character's shapes, by their positions in the font, and give only those that you have. One form may serve several. An alphabet holds its font, so make one for each size, from the same lists.
+
+```stet
+import club/lettering { Alphabet, Anchor, Anchors, Chain, Font, LamAlef, Mark, Shapes, Stretch }
+
+fn greeting(font: Font) -> Chain {
+  alphabet = Alphabet.new(
+    font,
+    [
+      Shapes { character: 'س', isolated: 0, initial: 1, medial: 2, final: 3 },
+      Shapes { character: 'م', isolated: 4 },
+    ],
+    lam_alefs: [LamAlef { alef: 'ا', isolated: 5, final: 6 }],
+    marks: [Mark { character: '\u{64e}', form: 7 }],
+    anchors: [
+      Anchors { form: 1, above: Anchor { x: 5, y: 6 } },
+      Anchors { form: 6, above: Anchor { x: 6, y: 9 }, alef_above: Anchor { x: 1, y: 9 } },
+    ],
+  )
+
+  var chain = Chain.from_text(alphabet, "سَلَام")
+  chain.set_stretch(0, Stretch { rank: 0 })
+  chain
+}
+```
+
+That chain is justified and drawn like any other. Positions count the text's code points from 0, as typed, and a mark's has no join.
+
+- **Joining.** Neighbors join when both can, and that picks their shapes. Otherwise they stand side by side, whatever points their forms have.
+  - Hamza (U+0621) and digits never join.
+  - U+0622 to U+0625, U+0627, U+0629, U+062F to U+0632 and U+0648 join only the letter before.
+  - The rest of U+0626 to U+064A, including tatweel, join on both sides.
+  - Any other character joins on both sides if you give it an initial or medial shape, or else only the letter before if you give it a final one. So give a space or a sign just its isolated shape.
+- **Lam-alef.** Lam followed by U+0622, U+0623, U+0625 or U+0627 is always one form, even with marks between. It joins only the letter before.
+- **Vowel marks** are U+064B to U+0652 and U+0670. A mark belongs to the last character before it that isn't one, and interrupts neither a join nor a number. Kasra and kasratan go below, and the others above. It moves with its letter and takes no room, though ink that hangs over widens the line. It's never drawn out.
+- **Anchors.** The first mark on a side has its (0, 0) on its letter's anchor, and each further one on that side's anchor of the mark before. Shadda comes first, and the others as typed. In a lam-alef, `above` and `below` are the lam's, and `alef_above` and `alef_below` the alef's.
+- **Numbers.** A run of digits (0 to 9, U+0660 to U+0669, U+06F0 to U+06F9) reads from left to right. A single period, comma, colon, slash, U+066B or U+066C between two digits is part of it.
+- **Refusals.** An alphabet is refused if it names a form that the font lacks, an initial or medial shape with no exit, or a medial or final one with no entry. Text is refused if a character lacks the shape that it needs, or a mark has no form, nothing to belong to or no anchor. A missing lam-alef is reported at its lam. Nothing is dropped or substituted, so catch `BadText` if a player typed the text.
+
+Text has one limit: **everything but numbers runs from right to left, even Latin letters and brackets, and nothing is mirrored.** So a Latin name comes out backwards.
 
 ## Listing a join's strokes
 Unless you say otherwise, lengthening draws out all the ink that touches across the join and connects to its point. List the exit's `strokes` where that's too little or too much:
@@ -81,23 +125,31 @@ The join is then lengthened on just those of the listed rows where the two lette
 `Font.new` fails with `:empty_stroke` if a top isn't above its bottom, and with `:exit_off_strokes` if the exit point's height is in none of its strokes, ends included.
 
 ## The demo
-demo/ has a small Kufi font, and a program that writes a picture of two headings at several widths.
+demo/ has a small Kufi font, and a program that sets two headings from text and writes a picture of them at several widths.
 
     stet build demo/main.stet -o tmp/demo
     tmp/demo > tmp/headings.pgm
 
 ## What's proved
-A line is made of pieces: its letters, the bars of each join that's lengthened, and patches over the cracks in the others. A bar starts from a cut, which is where its join is pulled apart. These hold for every line that `line` or `justify` returns. The proofs start from outlines whose curves are already flattened, and stop before the pieces are turned into pixels.
-- Each entry point is placed exactly on the exit point before it, and that's where the join is. It has the permission and the strokes that its form gives, and `set_stretch` changes only the permission that you name.
+A line is made of pieces: its letters and their marks, the bars of each join that's lengthened, and patches over the cracks in the others. A bar starts from a cut, which is where its join is pulled apart. These hold for every line that `line` or `justify` returns. The proofs start from outlines whose curves are already flattened, and stop before the pieces are turned into pixels.
+- Each joined letter's entry point is placed exactly on the exit point before it, and that's where the join is. It has the permission and the strokes that its form gives, and `set_stretch` changes only the permission that you name.
 - Spare width goes only to permitted joins, and none passes its limit. While a join can take more, the line isn't short, later ranks get nothing, and no join of its own rank is ahead of it, except that earlier ones may be by one cell.
-- Each length is added at its own join. Each letter moves away from the first by just what's added between them, a bar of that length starts from each cut across a lengthened join, and the line has nothing else but the other joins' patches. A line that's too wide isn't lengthened.
+- Each length is added at its own join. Each letter, with its marks, moves away from the first by just what's added between them, a bar of that length starts from each cut across a lengthened join, and the line has nothing else but the other joins' patches. A line that's too wide isn't lengthened.
 - Each row of a bar meets both letters' ink. A join with no cut takes nothing. If no strokes are listed, there is a cut if both letters reach the join point on the row of cells above or below it. Finding a letter's ink on a row, and that such a cut crosses the whole stroke, are only tested.
 - If strokes are listed, lengthening puts a bar on every listed row where the letters touch, and on no row that isn't listed. That a bar also crosses a crack, but no wider gap, and fills the right part of its row, is only tested.
 - Only joined letters get a patch, and each of its rows has their ink at both ends. That patches cover the cracks, and no wider gap, is only tested.
-- The width that a justified line reports is the requested one, or misses it by exactly the reported amount. Unless the line is too wide, that width is the least that holds its letters' bounds and its forms' room after lengthening, so it has no margin. That those bounds and that room are no larger than they should be is only tested, and so is the natural width.
-- Every letter, bar and patch is inside the picture, however far a letter hangs over.
+- The width that a justified line reports is the requested one, or misses it by exactly the reported amount. Unless the line is too wide, that width is the least that holds its letters' and marks' bounds and its forms' room after lengthening, so it has no margin. That those bounds and that room are no larger than they should be is only tested, and so is the natural width.
+- Every letter, mark, bar and patch is inside the picture, however far it hangs over.
 - A row is drawn in runs of 128 pixels, and no run leaves out a piece that reaches it. Dividing the row into runs, and inking each piece, are only tested.
 - `draw_row` never allocates.
+
+These hold for any text that's accepted:
+- Each character that isn't a mark is in exactly one letter of the chain, and a lam is never parted from its alef. The letters run from right to left as typed, except that each number is reversed. Which characters are marks, alefs, digits and separators is only tested.
+- Each letter has the form that was picked for it, and is joined to the next just if the two were found able to join. Deciding that, and picking the form from what you listed, are only tested.
+- A letter's join is found by its first character's position, and by no other.
+- Each mark that's typed after a character is placed once, in its own form, on the mark before it on that side or else on the letter, with shadda first. Looking up the anchor, and putting a lam-alef's two stacks together, are only tested.
+- Taking a text's marks out doesn't change the letters from which shapes, joins and order are worked out, and a join's cuts come from its two letters alone. That the cuts stay the same when a mark's overhang shifts the whole line is only tested.
+- Every shape in an alphabet is a form of its font, with the points that it joins by.
 
 ## What's only tested
 - That joins have no seams. A level stroke that's cut into pieces at generated slants, curves and overlaps, and then lengthened, has to give the very pixels of one that's drawn whole. So does a leaning one, with its points anywhere in their forms. So do letters that interlock, or give one curve by different steps, and both lines of a double stroke that lists them, lengthened or not.
@@ -105,5 +157,6 @@ A line is made of pieces: its letters, the bars of each join that's lengthened, 
 - That `draw` takes just one row and a painter's scratch memory. A test counts the bytes that it allocates, and a script measures the peak memory while it draws a picture of over 100 MB.
 - That curves are followed to within about half a cell, and that a point is refused just when it's off the ink, with the slack that NOTES.md gives for curves.
 - That a bad list of strokes is refused.
+- That text keeps all of the rules above together, and that a refusal gives the earliest position and the right reason. Generated texts, in alphabets with generated gaps, are compared with a slow version of those rules, pixel by pixel.
 
 Overflow and indexes are checked at run time where the compiler couldn't rule them out, and so are the ranges of the numbers that you pass in.

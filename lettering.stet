@@ -1,6 +1,7 @@
 // Draws connected Arabic letters as whole words, with no seams between the pieces.
 //
-// Make a Font from your forms, Chain some of them, and draw the Line that the chain gives.
+// Make a Font from your forms, Chain some of them, and draw the Line that the chain gives. With
+// an Alphabet, a chain can be made from text.
 
 pub module
 
