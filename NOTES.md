@@ -1,8 +1,8 @@
 # Notes
 
 ## Open questions about the spec
-- **Should anchors be fields of `Form`?** A form may give anchors, but members' programs have to build unchanged, and a new field breaks any pattern that lists all of a form's fields. So a form's anchors are given to the alphabet, by the form's number.
-- **Which mark is refused if shadda has no form, and is typed after a mark that goes on it?** The shadda is, although the other is earlier, since only shadda's form could say whether there's an anchor.
+- **With one kashida to a word, should a word's last join win over one that I prefer?** The ticket puts the kashida on the last join, and doesn't mention ranks. Rule 3 outranks it, so just where the last joins would break that rule, each word's kashida goes on the last of its most preferred joins instead.
+- **Does a join that isn't its word's kashida still have room, for rule 3?** It's taken to. So if a word has two joins of rank 0 that could take width, no other word's kashida of rank 1 is lengthened, even if the line is then short.
 
 ## Rules that must always hold
 1. Where two joined letters meet, the join is never lighter or darker than the solid stroke around it, whether it's lengthened or not.
@@ -14,6 +14,7 @@
 7. If I list a join's strokes, lengthening draws out each one wherever the letters touch, and adds ink on no other row.
 8. Every character of my text is drawn once, in the shape for its place and joined just where README.md's rules say, or the text is refused.
 9. Vowel marks never change which shapes are picked, which letters join, or which rows lengthening draws out.
+10. If I choose one kashida to a word, no word has more than one lengthened join. If I don't, words make no difference to a line.
 
 ## Other rules that a user would notice
 - A line's natural width runs from its first form's right side to its last form's left side, and is widened to take in ink that hangs over. It's rounded to the nearest cell.
@@ -25,6 +26,8 @@
 - Spaces are never widened. A line that's too wide isn't squeezed or cut, and the excess is reported.
 - Joins grow by whole cells. A limit is rounded down to one, and the odd cells of a rank go to its earliest joins.
 - A permitted join whose letters share no row of cells, as when they only touch at a corner, isn't lengthened. What it would have taken goes to other joins, or to the shortfall.
+- A form is a space just if its outline has no steps. One whose steps ink nothing doesn't end a word.
+- Whether the last joins would break rule 3 is decided for the whole line, at the width asked for. So a word's kashida may be on different joins at different widths.
 - If an exit lists no strokes, the added stroke covers only the rows of cells that connect to the join point.
 - A listed stroke has the rows of cells that a rectangle in its form, with that bottom and top, would ink. Order doesn't matter, and strokes that overlap count as their union.
 - A listed row is lengthened if the letters touch on it or leave only a crack, and at every such place on it, however far from the point. If there's no such row, the join takes no width.
@@ -40,7 +43,7 @@
 - Text isn't normalized, and no character is invisible. A line break, a zero-width joiner or a combining hamza is like any other character, and needs a shape.
 - A mark may belong to any character, such as a space, a digit or a tatweel. Its form's width, entry and exit are ignored.
 - The two letters of a lam-alef have separate stacks of marks, and neither uses the other's anchors. Neither one's position has a join.
-- If a letter has several shaddas, they all come before its other marks above. A mark that has no form is refused for that, even if it also has nothing to belong to, or no anchor.
+- If a letter has several shaddas, they all come before its other marks above. A mark that has no form is refused for that, even if it also has nothing to belong to, or no anchor. If that's a shadda, it's refused rather than an earlier mark that goes on it.
 - An outline that doesn't begin with a `move` begins at (0, 0).
 - Coverage is linear, with no gamma.
 - Coordinates are 16-bit and the size is at most 1024 pixels to the em, so that the exact arithmetic fits in 64 bits. A justified line is at most 2^31 pixels wide.
