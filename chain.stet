@@ -7,6 +7,7 @@ import ./extent {
 }
 import ./font { Font, Glyph, Stretch, Stroke }
 import ./join { Cut, Letter, RowSeam, both_reach, cracks_in_cut, cuts_of, find_cut }
+import ./kashida { Slot, last_joins }
 import ./line { Line, Piece, bar_piece, holds_its_ink, letter_piece, new_line, pieces_of }
 import ./outline { Scale, Spot, grid }
 import ./shape { Span }
@@ -40,6 +41,8 @@ pub type Chain {
   marks: List<List<Letter>>,
   // For each letter, its join to the next one, if they're joined.
   joins: List<Join?>,
+  // For each letter, whether it's a space, which ends a word.
+  spaces: List<Bool>,
   // For each position that a member may name, the letter that starts there, if one does.
   letter_at: List<Size?>,
   // The columns from the last form's left side to the first one's right side.
@@ -49,6 +52,7 @@ pub type Chain {
 }
   claim every letter in @letters { letter.shape.scale == @scale }
   claim @joins.size == @letters.size and @marks.size == @letters.size
+  claim @spaces.size == @letters.size
   claim @joins.size == 0 or @joins[@joins.size - 1] is none
 
   // No ink hangs over either end.
@@ -61,10 +65,13 @@ data Join { spot: Spot, stretch: Stretch?, strokes: List<Stroke> }
 // A line's width in pixels.
 pub type Width = Int where 0 <= it <= max_cells / grid
 
+// How many of a word's joins may be lengthened.
+pub type Kashidas = any_number | one_per_word
+
 // A justified line, and by how many cells it misses the requested width. A pixel has 16.
 pub type Fit =
   | exact(Line)
-  // Every permitted join is at its limit, and the line is still too narrow.
+  // Every join that may be lengthened is at its limit, and the line is still too narrow.
   | short(Line, Size)
   // The line is too wide with nothing lengthened.
   | over(Line, Size)
@@ -181,7 +188,8 @@ fn chain_of(spelling: Spelling, scale: Scale) -> Chain {
   }
 
   body = Span { start: room.start - ends.end, end: -ends.end }
-  Chain { scale, letters, marks, joins, letter_at, body, fine_width: ends.end - ends.start }
+  spaces = glyphs.map(glyph => glyph.is_space)
+  Chain { scale, letters, marks, joins, spaces, letter_at, body, fine_width: ends.end - ends.start }
 }
 
 // Whether a chain has just these glyphs and marks, with each mark placed from its own letter.
@@ -355,7 +363,7 @@ fn Join.cracks(self, first: Letter, second: Letter) -> List<RowSeam> {
 }
 
 // Lengthens the permitted joins until the line is `width` pixels wide, or they reach their limits.
-pub fn Chain.justify(self, width: Width) -> Fit {
+pub fn Chain.justify(self, width: Width, kashidas: Kashidas = :any_number) -> Fit {
   claim match result {
     :exact(line) => line.width == width and line.fine_width == 16 * width
     :short(line, cells) => cells > 0 and line.fine_width + cells == 16 * width
@@ -368,7 +376,7 @@ pub fn Chain.justify(self, width: Width) -> Fit {
 
   // Any other line is the chain with some cells added at each join, and those keep every rule.
   claim if @fine_width <= 16 * width {
-    found = @permitted_cuts()
+    found = @chosen_cuts(kashidas)
     added = @lengths_to_fill(found, 16 * width)
     @is_lengthened(line_in(result), @cuts_to_fill(found, added), added)
       and @is_permitted(added)
@@ -379,11 +387,29 @@ pub fn Chain.justify(self, width: Width) -> Fit {
 
   spare = width * grid - @fine_width
   if spare < 0 { return :over(@line(), -spare) }
-  cuts = @permitted_cuts()
+  cuts = @chosen_cuts(kashidas)
   lengths = @lengths_to_fill(cuts, width * grid)
   line = @line_of(@cuts_to_fill(cuts, lengths), lengths, extent(@body, @letters, @marks, lengths))
   shortfall = width * grid - line.fine_width
   if shortfall == 0 { :exact(line) } else { :short(line, shortfall) }
+}
+
+// Returns the cuts after each letter, if its join is one of those that share the spare width.
+fn Chain.chosen_cuts(self, kashidas: Kashidas) -> List<List<Cut>> {
+  cuts = @permitted_cuts()
+  if kashidas is :any_number { return cuts }
+  only(cuts, last_joins(@slots(cuts)))
+}
+
+fn only(cuts: [List<Cut>], picked: [Bool]) -> List<List<Cut>> {
+  List.filled_by(cuts.size, i => if picked[i] { cuts[i] } else { [] })
+}
+
+fn Chain.slots(self, cuts: [List<Cut>]) -> List<Slot> {
+  List.filled_by(@joins.size, i => {
+    Room { rank, limit } = @room_after(i, cuts)
+    if @spaces[i] { :space } else if limit > 0 { :open(rank) } else { :fixed }
+  })
 }
 
 // Returns the cuts after each letter, if its join may be lengthened.
@@ -499,21 +525,21 @@ fn Chain.width_with(self, added: [Int]) -> Int {
   ends.end - ends.start
 }
 
-// Shares some cells among the joins. A join with no cut has no stroke to draw out, so lengthening
-// it would only part its letters.
+// Shares some cells among the joins.
 fn Chain.lengths(self, cuts: [List<Cut>], spare: Cells) -> List<Int> {
   require cuts.size == @joins.size
   claim @is_shared(cuts, result, spare)
 
-  rooms = List.filled_by(@joins.size, i => {
-    if cuts[i].size > 0 and @joins[i]?.stretch is some(stretch) {
-      Room { rank: stretch.rank, limit: limit_in_cells(stretch, @scale) }
-    } else {
-      Room { rank: 0, limit: 0 }
-    }
-  })
+  share(List.filled_by(@joins.size, i => @room_after(i, cuts)), spare)
+}
 
-  share(rooms, spare)
+// A join with no cut has no stroke to draw out, so lengthening it would only part its letters.
+fn Chain.room_after(self, i: Size, cuts: [List<Cut>]) -> Room {
+  if cuts[i].size > 0 and @joins[i]?.stretch is some(stretch) {
+    Room { rank: stretch.rank, limit: limit_in_cells(stretch, @scale) }
+  } else {
+    Room { rank: 0, limit: 0 }
+  }
 }
 
 // Whether lengths keep every rule, and use as many of the spare cells as the joins can take.

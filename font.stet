@@ -59,6 +59,7 @@ BadForm is Shown {
 // A form at the font's size. Its width and its points are in ticks.
 pub data Glyph {
   shape: Frozen<Shape>,
+  is_space: Bool,
   width: Int,
   entry: Spot?,
   exit: Spot?,
@@ -100,6 +101,7 @@ pub fn Font.new(forms: [Form], units_per_em: UnitsPerEm, pixels_per_em: PixelsPe
 fn glyph_of(form: Form, scale: Scale) -> Glyph {
   Glyph {
     shape: Frozen.of(Shape.new(flatten(form.outline, scale), scale)),
+    is_space: form.outline.is_empty(),
     width: scale.ticks(form.width),
     entry: form.entry.map(entry => scale.spot(entry.x, entry.y)),
     exit: form.exit.map(exit => scale.spot(exit.x, exit.y)),

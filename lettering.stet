@@ -43,6 +43,7 @@ pub type Missing = spelling.Missing
 
 pub type Chain = chain.Chain
 pub type Width = chain.Width
+pub type Kashidas = chain.Kashidas
 pub type Fit = chain.Fit
 pub type UnknownForm = chain.UnknownForm
 pub type NoJoin = chain.NoJoin

@@ -1,0 +1,154 @@
+// Tests of one kashida to a word. A font unit is one pixel, unless a test says otherwise.
+
+import lettering {
+  Alphabet, Anchor, Anchors, Chain, Entry, Exit, Font, Form, Mark, Shapes, Step, Stretch,
+}
+import ../plain { rectangle }
+import ./typing { Picture, beh, dal, fatha, fitted, picture, typed }
+
+const t_form = Form {
+  outline: rectangle(0, 0, 40, 10) + rectangle(15, 10, 25, 30),
+  width: 40,
+  entry: Entry { x: 40, y: 5 },
+  exit: Exit { x: 0, y: 5, stretch: Stretch { rank: 0 } },
+}
+
+const forms: List<Form> = [
+  t_form,
+  Form { width: 20 },
+  Form { outline: rectangle(-5, 0, 5, 4), width: 0 },
+]
+
+fn set(characters: [Char]) -> Chain {
+  shapes = [beh, dal].map(character => Shapes {
+    character,
+    isolated: 0,
+    initial: 0,
+    medial: 0,
+    final: 0,
+  })
+    + ['1', '!'].map(character => Shapes { character, isolated: 0 })
+    + [Shapes { character: ' ', isolated: 1 }]
+  alphabet = Alphabet.new(
+    Font.new(forms, 100, 100),
+    shapes,
+    marks: [Mark { character: fatha, form: 2 }],
+    anchors: [0, 1].map(form => Anchors { form, above: Anchor { x: 20, y: 35 } }),
+  )
+
+  Chain.from_text(alphabet, typed(characters))
+}
+
+// Returns the picture of one form that has these strokes, each by its ends, and these uprights,
+// each by its left side.
+fn drawn(strokes: [(Int, Int)], uprights: [Int], marks: [Step] = []) -> Picture {
+  outline = strokes.flat_map(((left, right)) => rectangle(left, 0, right, 10))
+    + uprights.flat_map(left => rectangle(left, 10, left + 10, 30))
+    + marks
+  picture(Chain.new(Font.new([Form { outline, width: 0 }], 100, 100), [0]).line())
+}
+
+fn exact(chain: Chain, width: Int) -> Picture {
+  :exact(line) = chain.justify(width, kashidas: :one_per_word) else panic("the line isn't exact")
+  picture(line)
+}
+
+test "a word's last join is lengthened, and one chain can be justified both ways" {
+  chain = set([beh, beh, beh])
+  for _ in 0..2 {
+    expect exact(chain, 150) == drawn([(0, 150)], [125, 85, 15])
+    expect chain.justify(150) is :exact(line) and picture(line) == drawn([(0, 150)], [125, 70, 15])
+  }
+}
+
+test "each word has a kashida, in text or in listed forms" {
+  expected = drawn([(0, 110), (130, 280)], [255, 215, 145, 85, 15])
+  expect exact(set([beh, beh, beh, ' ', beh, beh]), 280) == expected
+  expect exact(Chain.new(Font.new(forms, 100, 100), [0, 0, 0, 1, 0, 0]), 280) == expected
+}
+
+test "a letter that doesn't join the next doesn't end its word" {
+  expect exact(set([beh, dal, beh, beh]), 200) == drawn([(0, 200)], [175, 135, 95, 15])
+  expect exact(set([beh, dal, dal]), 150) == drawn([(0, 150)], [125, 55, 15])
+}
+
+test "a digit or a sign doesn't end a word" {
+  expect exact(set([beh, beh, each('1', '!'), beh, beh]), 230)
+    == drawn([(0, 230)], [205, 165, 125, 85, 15])
+}
+
+test "a form whose outline inks nothing doesn't end a word, and a space of no width does" {
+  font = Font.new([t_form, Form { outline: [:line(9, 0)], width: 0 }, Form { width: 0 }], 100, 100)
+  expect exact(Chain.new(font, [0, 0, 1, 0, 0]), 180) == drawn([(0, 180)], [155, 115, 75, 15])
+  expect exact(Chain.new(font, [0, 0, 2, 0, 0]), 180) == drawn([(0, 180)], [155, 105, 65, 15])
+}
+
+test "a space that carries a mark ends a word" {
+  expect exact(set([beh, beh, ' ', fatha, beh, beh]), 200)
+    == drawn([(0, 90), (110, 200)], [175, 125, 65, 15], rectangle(105, 35, 115, 39))
+}
+
+test "a join that's forbidden, or has a limit of 0, is passed over" {
+  var chain = set([beh, beh, beh])
+  chain.set_stretch(1, each(none, some(Stretch { rank: 0, limit: 0 })))
+  expect exact(chain, 150) == drawn([(0, 150)], [125, 55, 15])
+}
+
+test "a join is passed over just if its limit is under a cell" {
+  // A cell is 5 units, so the word is 24 cells wide.
+  var chain = Chain.new(Font.new(forms, 80, 1), [0, 0, 0])
+  chain.set_stretch(1, Stretch { rank: 0, limit: 4 })
+  expect chain.justify(2, kashidas: :one_per_word) is :exact(_)
+  chain.set_stretch(1, Stretch { rank: 0, limit: 5 })
+  expect chain.justify(2, kashidas: :one_per_word) is :short(_, 7)
+}
+
+test "a join whose letters only touch at a corner is passed over" {
+  above = Form { ..t_form, exit: Exit { x: 0, y: 0, stretch: Stretch { rank: 0 } } }
+  below = Form { outline: rectangle(0, -10, 40, 0), width: 40, entry: Entry { x: 40, y: 0 } }
+  chain = Chain.new(Font.new([t_form, above, below], 100, 100), [0, 1, 2])
+  expect exact(chain, 150) == fitted(chain.justify(150))
+}
+
+test "what a kashida can't take goes to the other words" {
+  var chain = set([beh, beh, ' ', beh, beh, beh])
+  chain.set_stretch(0, Stretch { rank: 0, limit: 10 })
+  expect exact(chain, 280) == drawn([(0, 170), (190, 280)], [255, 205, 145, 105, 15])
+}
+
+test "a word whose kashida is at its limit gets no second one" {
+  var chain = set([beh, beh, beh])
+  for position in 0..2 { chain.set_stretch(position, Stretch { rank: 0, limit: 10 }) }
+  expect chain.justify(150, kashidas: :one_per_word) is :short(line, 320)
+    and picture(line) == drawn([(0, 130)], [105, 65, 15])
+}
+
+test "the earliest kashida gets the odd cell" {
+  // Here a unit is one cell. The last word is the leftmost.
+  var outline = List<Step>(), x = 0
+  for cells in [5, 5, 6] {
+    outline.append(rectangle(x, 0, x + 16 * 120 + cells, 16 * 10))
+    for left in [16 * 15, 16 * 55 + cells, 16 * 95 + cells] {
+      outline.append(rectangle(x + left, 16 * 10, x + left + 16 * 10, 16 * 30))
+    }
+
+    x += 16 * 140 + cells
+  }
+
+  expect exact(set([beh, beh, beh, ' ', beh, beh, beh, ' ', beh, beh, beh]), 401)
+    == picture(Chain.new(Font.new([Form { outline, width: 0 }], 1600, 100), [0]).line())
+}
+
+test "a mark moves with its letter, and ends no word" {
+  expect exact(set([beh, beh, fatha, beh]), 150)
+    == drawn([(0, 150)], [125, 85, 15], rectangle(85, 35, 95, 39))
+}
+
+test "a line with no joins is short, and one that's too wide is left as it is" {
+  expect set([dal, ' ', dal]).justify(120, kashidas: :one_per_word) is :short(narrow, 320)
+    and picture(narrow) == drawn([(0, 40), (60, 100)], [75, 15])
+  expect set([beh, beh, beh]).justify(100, kashidas: :one_per_word) is :over(wide, 320)
+    and picture(wide) == drawn([(0, 120)], [95, 55, 15])
+  expect set([]).justify(1, kashidas: :one_per_word) is :short(_, 16)
+  expect set([' ', ' ']).justify(40, kashidas: :one_per_word) is :exact(_)
+}
