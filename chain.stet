@@ -7,7 +7,7 @@ import ./extent {
 }
 import ./font { Font, Glyph, Stretch, Stroke }
 import ./join { Cut, Letter, RowSeam, both_reach, cracks_in_cut, cuts_of, find_cut }
-import ./kashida { Slot, last_joins }
+import ./kashida { Slot, last_joins, not_outranked, preferred_joins }
 import ./line { Line, Piece, bar_piece, holds_its_ink, letter_piece, new_line, pieces_of }
 import ./outline { Scale, Spot, grid }
 import ./shape { Span }
@@ -376,7 +376,7 @@ pub fn Chain.justify(self, width: Width, kashidas: Kashidas = :any_number) -> Fi
 
   // Any other line is the chain with some cells added at each join, and those keep every rule.
   claim if @fine_width <= 16 * width {
-    found = @chosen_cuts(kashidas)
+    found = @chosen_cuts(kashidas, 16 * width)
     added = @lengths_to_fill(found, 16 * width)
     @is_lengthened(line_in(result), @cuts_to_fill(found, added), added)
       and @is_permitted(added)
@@ -387,7 +387,7 @@ pub fn Chain.justify(self, width: Width, kashidas: Kashidas = :any_number) -> Fi
 
   spare = width * grid - @fine_width
   if spare < 0 { return :over(@line(), -spare) }
-  cuts = @chosen_cuts(kashidas)
+  cuts = @chosen_cuts(kashidas, width * grid)
   lengths = @lengths_to_fill(cuts, width * grid)
   line = @line_of(@cuts_to_fill(cuts, lengths), lengths, extent(@body, @letters, @marks, lengths))
   shortfall = width * grid - line.fine_width
@@ -395,10 +395,19 @@ pub fn Chain.justify(self, width: Width, kashidas: Kashidas = :any_number) -> Fi
 }
 
 // Returns the cuts after each letter, if its join is one of those that share the spare width.
-fn Chain.chosen_cuts(self, kashidas: Kashidas) -> List<List<Cut>> {
+fn Chain.chosen_cuts(self, kashidas: Kashidas, target: Cells) -> List<List<Cut>> {
   cuts = @permitted_cuts()
   if kashidas is :any_number { return cuts }
-  only(cuts, last_joins(@slots(cuts)))
+
+  // Each word's last join is used, unless that would lengthen one while a preferred one has room.
+  slots = @slots(cuts)
+  last = last_joins(slots)
+  (last_cuts, may_grow) = (only(cuts, last), not_outranked(slots, last))
+  for i, cells in @lengths_to_fill(last_cuts, target) {
+    if cells > 0 and not may_grow[i] { return only(cuts, preferred_joins(slots)) }
+  }
+
+  last_cuts
 }
 
 fn only(cuts: [List<Cut>], picked: [Bool]) -> List<List<Cut>> {

@@ -152,3 +152,36 @@ test "a line with no joins is short, and one that's too wide is left as it is" {
   expect set([]).justify(1, kashidas: :one_per_word) is :short(_, 16)
   expect set([' ', ' ']).justify(40, kashidas: :one_per_word) is :exact(_)
 }
+
+test "a word's last join gives way to the last of those that are preferred to it" {
+  var chain = set([beh, beh, beh, beh])
+  expect exact(chain, 190) == drawn([(0, 190)], [165, 125, 85, 15])
+  chain.set_stretch(2, Stretch { rank: 1 })
+  expect exact(chain, 190) == drawn([(0, 190)], [165, 125, 55, 15])
+}
+
+test "a preferred join that could take no width doesn't move the kashida" {
+  var chain = set([beh, beh, beh])
+  chain.set_stretch(0, Stretch { rank: 0, limit: 0 })
+  chain.set_stretch(1, Stretch { rank: 65_535 })
+  expect exact(chain, 150) == drawn([(0, 150)], [125, 85, 15])
+}
+
+test "kashidas stay on the last joins for as long as no preferred join is passed over" {
+  var chain = set([beh, beh, beh, ' ', beh, beh])
+  chain.set_stretch(1, Stretch { rank: 1 })
+  chain.set_stretch(4, Stretch { rank: 0, limit: 20 })
+  expect exact(chain, 240) == drawn([(0, 100), (120, 240)], [215, 175, 135, 75, 15])
+  expect exact(chain, 250) == drawn([(0, 95), (115, 250)], [225, 170, 130, 70, 15])
+}
+
+test "a kashida of a later rank takes what's left, unless a preferred join still has room" {
+  var chain = set([beh, beh, beh, ' ', beh, beh])
+  chain.set_stretch(1, Stretch { rank: 0, limit: 10 })
+  chain.set_stretch(4, Stretch { rank: 1 })
+  expect chain.justify(250, kashidas: :one_per_word) is :short(line, 320)
+    and picture(line) == drawn([(0, 80), (100, 230)], [205, 165, 115, 55, 15])
+
+  chain.set_stretch(0, Stretch { rank: 1 })
+  expect exact(chain, 250) == drawn([(0, 100), (120, 250)], [225, 185, 135, 75, 15])
+}
