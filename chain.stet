@@ -90,7 +90,10 @@ pub fn Chain.new(font: Font, forms: [Int]) -> Chain fails UnknownForm {
   }
 
   claim if succeeds {
-    every i, form in forms { identical(result.letters[i].shape, font.glyphs[form].shape) }
+    every i, form in forms {
+      identical(result.letters[i].shape, font.glyphs[form].shape)
+        and result.spaces[i] == font.glyphs[form].is_space
+    }
   }
 
   // A position is just a letter's place in the list.
@@ -139,6 +142,7 @@ pub fn Chain.from_text(alphabet: Alphabet, text: Str) -> Chain fails BadText {
       letter = result.letters[order[i]]
       form_of(alphabet, cluster, place_of(alphabet, signs, i)) returns form
         and identical(letter.shape, alphabet.font.glyphs[form].shape)
+        and result.spaces[order[i]] == alphabet.font.glyphs[form].is_space
         and marks_of(alphabet, typed, cluster, form) returns marks
         and are_moved(result.marks[order[i]], marks, letter.origin)
     }
@@ -199,6 +203,7 @@ spec fn Chain.is_chain_of(self, spelling: Spelling) -> Bool {
     and marks.size == glyphs.size
     and @letter_at == letter_at
     and (every i, glyph in glyphs { identical(@letters[i].shape, glyph.shape) })
+    and (every i, glyph in glyphs { @spaces[i] == glyph.is_space })
     and (every i, letter in @letters { are_moved(@marks[i], marks[i], letter.origin) })
     and every i in 0..glyphs.size - 1 {
       if glyphs[i].exit is some(exit) and glyphs[i + 1].entry is some(entry) {
@@ -380,6 +385,12 @@ pub fn Chain.justify(self, width: Width, kashidas: Kashidas = :any_number) -> Fi
     added = @lengths_to_fill(found, 16 * width)
     @is_lengthened(line_in(result), @cuts_to_fill(found, added), added)
       and @is_permitted(added)
+      and @keeps_preference(@permitted_cuts(), added)
+      and (if kashidas is :one_per_word {
+        @is_one_per_word(added)
+      } else {
+        found == @permitted_cuts()
+      })
       and every i in 0..added.size {
         if @has_room(i, found, added) { result is :exact(_) and @is_not_passed_over(i, added) }
       }
@@ -396,18 +407,78 @@ pub fn Chain.justify(self, width: Width, kashidas: Kashidas = :any_number) -> Fi
 
 // Returns the cuts after each letter, if its join is one of those that share the spare width.
 fn Chain.chosen_cuts(self, kashidas: Kashidas, target: Cells) -> List<List<Cut>> {
+  require @fine_width <= target
+
+  spec all = @permitted_cuts()
+  claim result.size == @joins.size and @holds_cuts(result)
+  claim every i, found in result { found.is_empty() or found == all[i] }
+  claim @keeps_preference(all, @lengths_to_fill(result, target))
+  claim if kashidas is :one_per_word {
+    @is_one_per_word(@lengths_to_fill(result, target))
+  } else {
+    result == all
+  }
+
+  // Only the order of preference can take a kashida off its word's last open join.
+  claim if kashidas is :one_per_word {
+    at_ends = last_joins(@slots(all))
+    if @can_fill_in_order(all, at_ends, target) { result == only(all, at_ends) }
+  }
+
   cuts = @permitted_cuts()
   if kashidas is :any_number { return cuts }
 
-  // Each word's last join is used, unless that would lengthen one while a preferred one has room.
   slots = @slots(cuts)
   last = last_joins(slots)
-  (last_cuts, may_grow) = (only(cuts, last), not_outranked(slots, last))
-  for i, cells in @lengths_to_fill(last_cuts, target) {
-    if cells > 0 and not may_grow[i] { return only(cuts, preferred_joins(slots)) }
+  picked = if @can_fill_in_order(cuts, last, target) { last } else { preferred_joins(slots) }
+  prove every j in 0..picked.size {
+    every i in 0..j {
+      if picked[i] and picked[j] { @has_space_between(i, j) }
+    }
   }
 
-  last_cuts
+  only(cuts, picked)
+}
+
+// Whether filling the line from just the picked joins would pass over no preferred one.
+fn Chain.can_fill_in_order(self, cuts: [List<Cut>], picked: [Bool], target: Cells) -> Bool {
+  require cuts.size == @joins.size and picked.size == @joins.size and @fine_width <= target
+  claim result == @keeps_preference(cuts, @lengths_to_fill(only(cuts, picked), target))
+
+  may_grow = not_outranked(@slots(cuts), picked)
+  for i, cells in @lengths_to_fill(only(cuts, picked), target) {
+    if cells > 0 and not may_grow[i] { return false }
+  }
+
+  true
+}
+
+// Whether no word has more than one lengthened join.
+spec fn Chain.is_one_per_word(self, added: [Int]) -> Bool {
+  every j in 0..added.size {
+    every i in 0..j {
+      if added[i] > 0 and added[j] > 0 { @has_space_between(i, j) }
+    }
+  }
+}
+
+// Whether the joins after these two letters are in different words.
+spec fn Chain.has_space_between(self, first: Int, second: Int) -> Bool {
+  any i in first + 1..=second { @spaces[i] }
+}
+
+// Whether no join is lengthened while one of a lower rank could take another cell.
+spec fn Chain.keeps_preference(self, cuts: [List<Cut>], added: [Int]) -> Bool {
+  every i in 0..added.size {
+    every j, cells in added {
+      if cells > 0
+          and @has_room(i, cuts, added)
+          and @joins[i]?.stretch is some(open)
+          and @joins[j]?.stretch is some(other) {
+        other.rank <= open.rank
+      }
+    }
+  }
 }
 
 fn only(cuts: [List<Cut>], picked: [Bool]) -> List<List<Cut>> {
@@ -415,9 +486,20 @@ fn only(cuts: [List<Cut>], picked: [Bool]) -> List<List<Cut>> {
 }
 
 fn Chain.slots(self, cuts: [List<Cut>]) -> List<Slot> {
+  require cuts.size == @joins.size
+  claim result.size == @joins.size
+  claim every i, slot in result {
+    slot.is_space == @spaces[i]
+      and if cuts[i].size > 0 and @joins[i]?.stretch is some(open) and allows(open, 1, @scale) {
+        slot.rank == open.rank
+      } else {
+        slot.rank is none
+      }
+  }
+
   List.filled_by(@joins.size, i => {
     Room { rank, limit } = @room_after(i, cuts)
-    if @spaces[i] { :space } else if limit > 0 { :open(rank) } else { :fixed }
+    Slot { is_space: @spaces[i], rank: if limit > 0 { rank } else { none } }
   })
 }
 
