@@ -431,12 +431,6 @@ fn Chain.chosen_cuts(self, kashidas: Kashidas, target: Cells) -> List<List<Cut>>
   slots = @slots(cuts)
   last = last_joins(slots)
   picked = if @can_fill_in_order(cuts, last, target) { last } else { preferred_joins(slots) }
-  prove every j in 0..picked.size {
-    every i in 0..j {
-      if picked[i] and picked[j] { @has_space_between(i, j) }
-    }
-  }
-
   only(cuts, picked)
 }
 

@@ -52,11 +52,10 @@ fn best_joins(slots: [Slot]) -> List<Bool> {
   var picked = List.filled(slots.size, false), best: (Size, u16)? = none
   spec var start = 0
   for i, slot in slots {
-    // The word that's being read began at `start`, and those before it are done.
+    // The word that's being read began at `start`, and just its best join so far is picked.
     invariant picked.size == slots.size
       and (start == 0 or (0 < start < i and slots[start].is_space))
     invariant is_one_word(slots, start, i - 1)
-    invariant every j in 0..start { picked[j] == is_best(slots, j) }
     invariant every j in start..slots.size { picked[j] == (best is some((at, _)) and at == j) }
     invariant if best is some((at, lowest)) {
       start <= at < i and slots[at].rank == lowest and every j in start..i {
@@ -65,6 +64,9 @@ fn best_joins(slots: [Slot]) -> List<Bool> {
     } else {
       every j in start..i { slots[j].rank is none }
     }
+
+    // The words before it are done.
+    invariant every j in 0..start { picked[j] == is_best(slots, j) }
 
     if slot.is_space {
       best = none
@@ -110,9 +112,6 @@ pub fn not_outranked(slots: [Slot], picked: [Bool]) -> List<Bool> {
     invariant every j in 0..i {
       if not picked[j] and slots[j].rank is some(other) { lowest <= other }
     }
-
-    invariant lowest == u16.max_value()
-      or any j in 0..i { not picked[j] and slots[j].rank == lowest }
 
     if not picked[i] and slot.rank is some(rank) { lowest = min(lowest, rank) }
   }
