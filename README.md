@@ -54,6 +54,7 @@ A join is only lengthened if its exit has a `stretch`. The joins of the lowest `
 | `chain.set_stretch(position, stretch)` | Permits the join after one letter, or with `none` forbids it. The position is the letter's in the list of forms, or in the text. |
 | `chain.line()` | Returns the line at its natural width. |
 | `chain.justify(width)` | Returns `:exact(line)`, or `:short(line, cells)` or `:over(line, cells)`, with the miss in sixteenths of a pixel. |
+| `chain.justify(width, kashidas: :one_per_word)` | The same, but lengthens at most one join in each word. The other `Kashidas`, and the default, is `:any_number`. |
 | `line.width`, `line.height`, `line.baseline` | The picture's size in pixels, and how many of its rows are above the baseline. |
 | `line.draw(visit)` | Passes each row to `visit`. A pixel is its coverage from 0 to 255, to use as alpha. |
 | `line.painter()`, `painter.draw_row(x, y, edit pixels)` | Draws any part of any row into your own buffer. |
@@ -104,6 +105,20 @@ That chain is justified and drawn like any other. Positions count the text's cod
 
 Text has one limit: **everything but numbers runs from right to left, even Latin letters and brackets, and nothing is mirrored.** So a Latin name comes out backwards.
 
+## One kashida to a word
+Words look strung out if all of their joins are lengthened. You can choose one to a word when you justify any chain, whether it's from text or from listed forms.
+
+```stet
+fit = Chain.from_text(alphabet, "السلام عليكم").justify(400, kashidas: :one_per_word)
+```
+
+- **Words** are parted by spaces. A space is any letter whose form has no outline, even if it carries a mark. Nothing else ends a word: not a digit, a sign, or a letter that doesn't join the next.
+- **A word's kashida** goes on its last permitted join, in reading order. One that could take no width is passed over, as when its limit is under a cell. A word with no join left has no kashida.
+- **The kashidas share** the spare width by their ranks and limits, as joins do. When one reaches its limit, its word doesn't get a second, and what the others can't take is the shortfall.
+- **Your ranks still come first.** If using the last joins would lengthen one while any join of a lower rank has room, then each word's kashida goes on the last join of that word's lowest rank instead. A join that isn't a kashida keeps its room, so no kashida of a later rank is lengthened, even if the line is left short. Give every join the same rank if you always want the last ones.
+
+The permissions are those in force when you justify. The choice changes none of them, so one chain can be justified both ways.
+
 ## Listing a join's strokes
 Unless you say otherwise, lengthening draws out all the ink that touches across the join and connects to its point. List the exit's `strokes` where that's too little or too much:
 - **A hollow or double stroke.** List each line, or only the one through the point runs on.
@@ -133,7 +148,8 @@ demo/ has a small Kufi font, and a program that sets two headings from text and 
 ## What's proved
 A line is made of pieces: its letters and their marks, the bars of each join that's lengthened, and patches over the cracks in the others. A bar starts from a cut, which is where its join is pulled apart. These hold for every line that `line` or `justify` returns. The proofs start from outlines whose curves are already flattened, and stop before the pieces are turned into pixels.
 - Each joined letter's entry point is placed exactly on the exit point before it, and that's where the join is. It has the permission and the strokes that its form gives, and `set_stretch` changes only the permission that you name.
-- Spare width goes only to permitted joins, and none passes its limit. While a join can take more, the line isn't short, later ranks get nothing, and no join of its own rank is ahead of it, except that earlier ones may be by one cell.
+- Spare width goes only to permitted joins, and none passes its limit. While a join can take more, the line isn't short, later ranks get nothing, and no join of its own rank is ahead of it, except that earlier ones may be by one cell. With one kashida to a word, that's said of the joins that were chosen.
+- With one kashida to a word, there's a space between any two lengthened joins, and none is lengthened while any permitted join of a lower rank has room. The chosen joins are each word's last that could take a cell, unless that would break the order of ranks. Which are chosen then is only tested.
 - Each length is added at its own join. Each letter, with its marks, moves away from the first by just what's added between them, a bar of that length starts from each cut across a lengthened join, and the line has nothing else but the other joins' patches. A line that's too wide isn't lengthened.
 - Each row of a bar meets both letters' ink. A join with no cut takes nothing. If no strokes are listed, there is a cut if both letters reach the join point on the row of cells above or below it. Finding a letter's ink on a row, and that such a cut crosses the whole stroke, are only tested.
 - If strokes are listed, lengthening puts a bar on every listed row where the letters touch, and on no row that isn't listed. That a bar also crosses a crack, but no wider gap, and fills the right part of its row, is only tested.
@@ -157,6 +173,7 @@ These hold for any text that's accepted:
 - That `draw` takes just one row and a painter's scratch memory. A test counts the bytes that it allocates, and a script measures the peak memory while it draws a picture of over 100 MB.
 - That curves are followed to within about half a cell, and that a point is refused just when it's off the ink, with the slack that NOTES.md gives for curves.
 - That a bad list of strokes is refused.
+- That one kashida to a word keeps all of its rules together. Lines with generated spaces, ranks and limits are compared with a slow version, pixel by pixel, with the choice and without.
 - That text keeps all of the rules above together, and that a refusal gives the earliest position and the right reason. Generated texts, in alphabets with generated gaps, are compared with a slow version of those rules, pixel by pixel.
 
 Overflow and indexes are checked at run time where the compiler couldn't rule them out, and so are the ranges of the numbers that you pass in.
