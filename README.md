@@ -146,25 +146,29 @@ demo/ has a small Kufi font, and a program that sets two headings from text and 
     tmp/demo > tmp/headings.pgm
 
 ## What's proved
-A line is made of pieces: its letters and their marks, the bars of each join that's lengthened, and patches over the cracks in the others. A bar starts from a cut, which is where its join is pulled apart. These hold for every line that `line` or `justify` returns. The proofs start from outlines whose curves are already flattened, and stop before the pieces are turned into pixels.
-- Each joined letter's entry point is placed exactly on the exit point before it, and that's where the join is. It has the permission and the strokes that its form gives, and `set_stretch` changes only the permission that you name.
-- Spare width goes only to permitted joins, and none passes its limit. While a join can take more, the line isn't short, later ranks get nothing, and no join of its own rank is ahead of it, except that earlier ones may be by one cell. With one kashida to a word, that's said of the joins that were chosen.
-- With one kashida to a word, there's a space between any two lengthened joins, and none is lengthened while any permitted join of a lower rank has room. The chosen joins are each word's last that could take a cell, unless that would break the order of ranks. Which are chosen then is only tested.
-- Each length is added at its own join. Each letter, with its marks, moves away from the first by just what's added between them, a bar of that length starts from each cut across a lengthened join, and the line has nothing else but the other joins' patches. A line that's too wide isn't lengthened.
-- Each row of a bar meets both letters' ink. A join with no cut takes nothing. If no strokes are listed, there is a cut if both letters reach the join point on the row of cells above or below it. Finding a letter's ink on a row, and that such a cut crosses the whole stroke, are only tested.
+A line is made of pieces: letters, their marks, the bars that lengthen joins, and the patches that close cracks in the other joins. A bar starts from a cut, which is where its join is pulled apart. A cell is a sixteenth of a pixel wide. The proofs start from outlines whose curves are already straight sides, and stop before the pieces are turned into pixels.
+
+These hold for every line that `line` or `justify` returns:
+- Each joined letter's entry point is placed exactly on the exit point before it. That join has the permission and the strokes that its form gives. This is proved for listed forms. That a text's letters keep their forms' points and permissions is only tested, and that they keep their strokes is neither proved nor tested.
+- `set_stretch` changes just the permission that you name, and moves no letter or mark. That it leaves the words as they were is only tested.
+- Spare width goes only to permitted joins that have a cut, and none passes its limit. None is lengthened while such a join of a lower rank has room.
+- While one of those joins has room, the line isn't short, and no other of its rank gets more than it does, except that an earlier one may get one more cell. With one kashida to a word, this holds among the kashidas.
+- With one kashida to a word, there's a space between any two lengthened joins. Each word's last join that could take a cell is found correctly. That it then gets the kashida, and which join does if your ranks rule it out, are only tested.
+- Each length is added at its own join, as a bar of that length from each of its cuts. Each letter, with its marks, moves away from the first letter by just what's added between them. The line has nothing else but the other joins' patches. A line that's too wide isn't lengthened.
+- Each row of a bar meets both letters' ink. If no strokes are listed, a join has a cut whenever both letters reach its point on the row of cells above or below it. Finding a letter's ink on a row, and that such a cut crosses the whole stroke, are only tested.
 - If strokes are listed, lengthening puts a bar on every listed row where the letters touch, and on no row that isn't listed. That a bar also crosses a crack, but no wider gap, and fills the right part of its row, is only tested.
 - Only joined letters get a patch, and each of its rows has their ink at both ends. That patches cover the cracks, and no wider gap, is only tested.
-- The width that a justified line reports is the requested one, or misses it by exactly the reported amount. Unless the line is too wide, that width is the least that holds its letters' and marks' bounds and its forms' room after lengthening, so it has no margin. That those bounds and that room are no larger than they should be is only tested, and so is the natural width.
+- A justified line has the width that you asked for, or misses it by exactly the reported amount. Unless it's too wide, it's no wider than it needs to be to hold its forms' widths and a box around each outline. That those are measured tightly is only tested, and so is the natural width. A contour that inks nothing can widen its box, and so leave a blank margin.
 - Every letter, mark, bar and patch is inside the picture, however far it hangs over.
 - A row is drawn in runs of 128 pixels, and no run leaves out a piece that reaches it. Dividing the row into runs, and inking each piece, are only tested.
 - `draw_row` never allocates.
 
 These hold for any text that's accepted:
 - Each character that isn't a mark is in exactly one letter of the chain, and a lam is never parted from its alef. The letters run from right to left as typed, except that each number is reversed. Which characters are marks, alefs, digits and separators is only tested.
-- Each letter has the form that was picked for it, and is joined to the next just if the two were found able to join. Deciding that, and picking the form from what you listed, are only tested.
+- Each letter has the outline of the form that was picked for it, and is joined to the next just if the two were found able to join. Deciding that, and picking the form from what you listed, are only tested.
 - A letter's join is found by its first character's position, and by no other.
-- Each mark that's typed after a character is placed once, in its own form, on the mark before it on that side or else on the letter, with shadda first. Looking up the anchor, and putting a lam-alef's two stacks together, are only tested.
-- Taking a text's marks out doesn't change the letters from which shapes, joins and order are worked out, and a join's cuts come from its two letters alone. That the cuts stay the same when a mark's overhang shifts the whole line is only tested.
+- When a character's marks are stacked, each is placed once, in its own form, on the mark before it on that side or else on the letter, with shadda first. Which side a mark goes on, looking up its anchor, and that each letter is then given its stacks, are only tested.
+- Marks don't change which shapes are picked, which letters join or their order, and a join's cuts come from its two letters alone. That the cuts stay the same when a mark's overhang shifts the whole line is only tested.
 - Every shape in an alphabet is a form of its font, with the points that it joins by.
 
 ## What's only tested
