@@ -38,3 +38,51 @@ Each of these slips was made in a scratch copy, and `stet prove` still passed. T
 | `marks_of` drops the marks of every letter but a lam-alef | Yes |
 | `is_below` puts kasratan above | Yes |
 | `set_stretch` turns its letter into a space, so a word can get two kashidas | Yes |
+
+## 2027-01-08, of b15ac12
+Two bugs were found, both where two letters meet along a curve that's level in part, and give it by different steps. The bug of the last review is still open.
+
+### What was tried
+It went through the public calls, from callers that aren't committed, and was aimed at what the last review left out.
+- 56,000 strokes cut in two along a curve that one letter gives in halves: upright ones, ones at six slopes, and level ones whose seam runs level in the middle. Each was compared with the whole stroke. These found the bugs.
+- 20,000 strokes that end on just a part of a bowl's curve, natural and lengthened, with strokes listed and not. Each gave the very pixels of a stroke that overlaps the bowl.
+- 10,000 lines in pixel fonts of 8 units to the em, made of unit squares that run either way, with their points on corners. Each matched its bitmap drawn as one form.
+- One chain justified to 40 widths from tasks at once, a copy of it changed, and `draw_row` at the smallest and largest Ints.
+- The tests as Wasm and as JavaScript, where all 177 that can run there pass. The demo's picture looks right, and the benchmark agrees with README.md's times.
+
+### Bug 1: lengthening tears away half of a stroke, in an "exact" line
+**Input.** There are 1000 units and 60 pixels to the em. Two forms are 2000 wide, and meet exactly along a step with a slightly arched tread. The first gives the arch in two halves. Its exit is permitted, with no limit and no strokes listed, and both points are halfway up the stroke.
+
+```stet
+first = Form {
+  outline: [:move(2000, 0), :line(1100, 0), :line(1100, 100), :quad(1050, 110, 1000, 110),
+    :quad(950, 110, 900, 100), :line(900, 200), :line(2000, 200)],
+  width: 2000,
+  exit: Exit { x: 1100, y: 100, stretch: Stretch { rank: 0 } },
+}
+
+second = Form {
+  outline: [:move(0, 0), :line(1100, 0), :line(1100, 100), :quad(1000, 120, 900, 100),
+    :line(900, 200), :line(0, 200)],
+  width: 2000,
+  entry: Entry { x: 1100, y: 100 },
+}
+```
+
+**Right answer.** Together they're box 0, 0, 2000, 200, so justified to 180 they should be 180 × 12 pixels of 255. That's NOTES.md's first rule, and README.md says that letters "needn't give that curve by the same steps". They touch from the stroke's bottom to its top, so neither of its limits on lengthening applies.
+
+**What happened.** The line is `:exact`, but columns 54 to 113 are blank in the top five rows, and 143 in the sixth. Justified to three ems, it's torn at 22 of the sizes from 4 to 128, among them 14, 18, 22, 56, 64 and 72. It's solid at all of them if both forms give the arch by the same steps. With the stroke listed, or the points at (1000, 110), it isn't torn, but has bug 2.
+
+### Bug 2: a seam is pale where it runs level, as it does across an upright stroke
+**Input.** There are 1000 units and 128 pixels to the em, and both forms are 400 wide. The first is stacked on the second, and the line is natural. It's the seam of the first case of the ticket on pale seams, turned on its side.
+- The first is `:move(0, 1000), :line(0, 500), :quad(100, 600, 200, 600), :quad(300, 600, 400, 500), :line(400, 1000)`, with an exit at (200, 600).
+- The second is `:move(0, 0), :line(0, 500), :quad(200, 700, 400, 500), :line(400, 0)`, with an entry at (200, 600).
+
+**Right answer.** The very pixels of one form with box 0, 0, 400, 1000. By NOTES.md, "every join closes the cracks in it that are about a cell thick".
+
+**What happened.** 27 pixels along the seam are paler, by up to 13 of 255, and 62 of the sizes from 4 to 128 are wrong. With x and y swapped, none is. Listing the stroke 0 to 1000 still leaves 22 sizes wrong. A level stroke can be pale too: bug 1's natural line has 252 in columns 59 and 60 of its sixth row. The palest pixel in any generated seam was 16 too light.
+
+### For the owner to decide
+These follow NOTES.md, but could hurt a member. There are 100 units to the em.
+1. **Uprights that don't touch can become a block, at some small sizes only.** Take case 7 of the ticket on pale seams, whose uprights are one unit apart, and justify it to two ems. At 4, 5, 6, 8 and 9 pixels to the em, the gap counts as a crack, and the bar is five times as thick as the stroke. At 7, and from 10 to 19, it's right. So a member can't tell from one size whether to list a stroke.
+2. **Justifying can make a short line shorter.** At 100 pixels to the em, two forms are 40 wide, and each has box 0, 0, 40, 10. The first also has box -60, 20, 10, 24, and an exit at (0, 5) with a limit of 10. The second also has box 30, -10, 100, -6, and an entry at (40, 5). The natural line is 120 wide. Justified to 121, it's 110 wide and short by 176 cells, where leaving it alone would miss by 16.
