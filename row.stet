@@ -1,7 +1,7 @@
 // The ink of two joined letters on one fine row, and the cracks and seams in it.
 
 import ./join { Letter }
-import ./shape { Span, merged, reach }
+import ./shape { Span, common, merged, reach }
 
 pub type Row { number: Int, pub readonly firsts: List<Span>, pub readonly seconds: List<Span> }
   claim every span in @firsts { span.start < span.end }
@@ -37,7 +37,7 @@ pub fn Row.cracks(self, first: Letter, second: Letter) -> List<Span> {
   }
 
   runs = merged(@firsts + @seconds)
-  var cracks = List<Span>()
+  var cracks = level_cracks(first, second, @number, runs)
   for i in 1..runs.size {
     gap = Span { start: runs[i - 1].end, end: runs[i].start }
     if (parts(gap, @seconds, @firsts) and is_slit(second, first, @number, gap))
@@ -47,7 +47,41 @@ pub fn Row.cracks(self, first: Letter, second: Letter) -> List<Span> {
     }
   }
 
+  merged(cracks)
+}
+
+// Returns the cells outside some runs of ink that have one letter's outline just above them, and
+// the other's just below.
+fn level_cracks(first: Letter, second: Letter, row: Int, runs: [Span]) -> List<Span> {
+  a = first.shape.columns(first.origin) else return []
+  b = second.shape.columns(second.origin) else return []
+  shared = Span { start: max(a.start, b.start), end: min(a.end, b.end) }
+  if shared.start >= shared.end or runs.any(run => run.holds(shared)) { return [] }
+
+  (over_first, under_first) = outline_around(first, row)
+  (over_second, under_second) = outline_around(second, row)
+  between = merged(common(over_first, under_second) + common(over_second, under_first))
+  own = common(over_first, under_first) + common(over_second, under_second)
+  var cracks = List<Span>()
+  for i in 0..=runs.size {
+    gap = Span {
+      start: if i > 0 { runs[i - 1].end } else { Int.min_value() },
+      end: if i < runs.size { runs[i].start } else { Int.max_value() },
+    }
+
+    // A gap that runs on inside one letter, as it does in a fine double stroke, is meant.
+    if common(own, [gap]).all(part => between.any(span => span.holds(part))) {
+      cracks.append(common(common(between, [gap]), [shared]))
+    }
+  }
+
   cracks
+}
+
+// Returns the columns where a letter's outline is within a cell above a row, and within one below.
+fn outline_around(letter: Letter, row: Int) -> (List<Span>, List<Span>) {
+  Letter { shape, origin } = letter
+  (shape.outline_below(origin, row - 1), shape.outline_below(origin, row))
 }
 
 fn parts(gap: Span, lefts: [Span], rights: [Span]) -> Bool {

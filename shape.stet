@@ -92,6 +92,19 @@ pub fn merged(spans: [Span]) -> List<Span> {
   runs
 }
 
+// Returns the cells that are in both lists of spans.
+pub fn common(these: [Span], those: [Span]) -> List<Span> {
+  var parts = List<Span>()
+  for a in these {
+    for b in those {
+      part = Span { start: max(a.start, b.start), end: min(a.end, b.end) }
+      if part.start < part.end { parts.push(part) }
+    }
+  }
+
+  parts
+}
+
 pub type Shape {
   pub readonly scale: Scale,
   // In ticks. It's none for a shape with no ink, such as a space.
@@ -103,6 +116,8 @@ pub type Shape {
   band_height: Int,
   // Each band has the edges that a row of pixels may cross if it starts in that band.
   bands: List<List<Edge>>,
+  // The sides that no row crosses, from the top down.
+  level_sides: List<Side>,
 }
   claim every band in @bands {
     every edge in band { @bounds is some(ink) and ink.spans_edge(edge) }
@@ -127,6 +142,7 @@ pub fn Shape.new(sides: [Side], scale: Scale) -> Shape {
     corners: [],
     band_height: pixel,
     bands: [[]],
+    level_sides: [],
   }
 
   height = bounds.bottom - bounds.top
@@ -142,7 +158,9 @@ pub fn Shape.new(sides: [Side], scale: Scale) -> Shape {
   tops = edges.map(edge => edge.top).sorted()
   bottoms = edges.map(edge => edge.top + edge.drop).sorted()
   max_crossings = most_crossings(tops, bottoms)
-  Shape { scale, bounds, max_crossings, corners: (tops + bottoms).sorted(), band_height, bands }
+  corners = (tops + bottoms).sorted()
+  level_sides = sides.filter(side => side.from.y == side.to.y).sorted_by(side => side.from.y)
+  Shape { scale, bounds, max_crossings, corners, band_height, bands, level_sides }
 }
 
 fn edge_of(side: Side) -> Edge? {
@@ -229,6 +247,39 @@ pub fn Shape.has_edge_near(self, origin: Spot, column: Int, row: Int) -> Bool {
       and min(0, run - drop) - cell <= across - down <= max(0, run - drop) + cell
       and -most <= i128(across) * drop - i128(down) * run <= most
   })
+}
+
+// Returns the columns where the outline passes between a fine row's centers and those of the next
+// row down.
+pub fn Shape.outline_below(self, origin: Spot, row: Int) -> List<Span> {
+  top = @scale.center(row) - origin.y
+  bottom = top + @scale.cell()
+  var parts = List<Span>()
+  for edge in @edges_near(top) {
+    end = edge.top + edge.drop
+    if edge.top > bottom or end <= top { continue }
+    parts.push(@columns_between(origin, edge.x_at(max(edge.top, top)), edge.x_at(min(end, bottom))))
+  }
+
+  for side in @level_sides[@level_sides.partition_point(side => side.from.y <= top)..] {
+    if side.from.y > bottom { break }
+    parts.push(@columns_between(origin, side.from.x, side.to.x))
+  }
+
+  merged(parts)
+}
+
+fn Shape.columns_between(self, origin: Spot, a: Int, b: Int) -> Span {
+  Span {
+    start: @scale.first_cell(origin.x + min(a, b)),
+    end: @scale.first_cell(origin.x + max(a, b)),
+  }
+}
+
+// Returns the columns that the shape's bounds take, if its origin is put at the given spot.
+pub fn Shape.columns(self, origin: Spot) -> Span? {
+  ink = try @bounds
+  @columns_between(origin, ink.left, ink.right)
 }
 
 // Returns the cells that the shape inks on a fine row, from left to right, if its origin is put at

@@ -55,3 +55,30 @@ test "an edge is near the cells that are within a cell of it, across and up or d
   expect List.filled_by(14, column => wedge.has_edge_near(at_origin, column, row))
     == near.bytes.map(mark => mark == '#')
 }
+
+test "an outline passes between two rows along its level sides and its slopes" {
+  wedge = shape_of([:move(0, 0), :line(12, 3), :line(12, 0)])
+  (row, columns) = each((-4, (10, 12)), (-3, (6, 10)), (-2, (2, 6)), (-1, (0, 12)))
+  expect wedge.outline_below(at_origin, row).first() == Span { start: columns.0, end: columns.1 }
+  expect wedge.outline_below(at_origin, each(-5, 0)) == []
+}
+
+test "an outline passes wherever one of two cells is inked, and the one below it isn't" (
+  scribble: Scribble,
+  x: i8,
+  y: i8,
+) {
+  // Some centers are exactly on the outline.
+  (scale, origin) = (cell_units, Spot { x: 16 * Int(x % 3), y: 16 * Int(y % 3) })
+  sides = flatten(scribble_steps(scribble), scale)
+  shape = Shape.new(sides, scale)
+  for row in -15..15 {
+    passes = shape.outline_below(origin, row)
+    for column in -15..15 {
+      if is_inked(sides, scale, origin, column, row)
+          != is_inked(sides, scale, origin, column, row + 1) {
+        expect passes.any(span => span.start <= column < span.end)
+      }
+    }
+  }
+}
