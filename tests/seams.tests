@@ -69,6 +69,27 @@ test "a step with an arched tread isn't pale" {
   }
 }
 
+test "an arched seam across an upright stroke isn't pale" {
+  first: List<Step> = [
+    :move(0, 1000),
+    :line(0, 500),
+    :quad(100, 600, 200, 600),
+    :quad(300, 600, 400, 500),
+    :line(400, 1000),
+  ]
+
+  second: List<Step> = [:move(0, 0), :line(0, 500), :quad(200, 700, 400, 500), :line(400, 0)]
+  strokes = List.filled(each(0, 1), Stroke { bottom: 0, top: 1000 })
+  forms = [
+    Form { outline: first, width: 400, exit: Exit { x: 200, y: 600, strokes } },
+    Form { outline: second, width: 400, entry: Entry { x: 200, y: 600 } },
+  ]
+
+  for size in 4..=128 {
+    expect picture(chain_at(forms, size).line()) == box(400, 1000, size)
+  }
+}
+
 type Sway = Int where -10 <= it <= 10
 type Quarters = Int where 0 <= it <= 4
 type Upto40 = Int where 0 <= it <= 40
