@@ -1,7 +1,8 @@
-// Tests of seams that run level. There are 1000 units to the em.
+// Tests of seams that run level, in part or all the way. There are 1000 units to the em, unless a
+// test says otherwise.
 
 import lettering { Chain, Entry, Exit, Font, Form, Step, Stretch, Stroke }
-import ../plain { Spelling, curved_seam, rectangle }
+import ../plain { Spelling, curved_seam, polygon, rectangle }
 import ./typing { Picture, picture }
 
 const permitted = Stretch { rank: 0 }
@@ -10,10 +11,12 @@ fn chain_at(forms: [Form], size: Int) -> Chain {
   Chain.new(Font.new(forms, 1000, size), List.filled_by(forms.size, i => i))
 }
 
+fn alone(outline: [Step], size: Int) -> Picture {
+  picture(chain_at([Form { outline, width: 0 }], size).line())
+}
+
 fn box(width: Int, height: Int, size: Int) -> Picture {
-  picture(
-    chain_at([Form { outline: rectangle(0, 0, width, height), width: u16(width) }], size).line()
-  )
+  alone(rectangle(0, 0, width, height), size)
 }
 
 fn exact(chain: Chain, width: Int) -> Picture {
@@ -142,11 +145,126 @@ test "a step in a level stroke is solid, whatever its tread's curve, lengthened 
   strokes = List.filled(Int(is_listed), Stroke { bottom: -100, top: 100 })
   for size in some_sizes(from) {
     chain = chain_at(joined(outlines, tread.point(along), strokes), size)
-    whole =
-      picture(chain_at([Form { outline: rectangle(0, -100, 1000, 100), width: 0 }], size).line())
+    whole = alone(rectangle(0, -100, 1000, 100), size)
     for added in [0, 1 + spare] {
       width = 2 * size + added
       expect exact(chain, width).rows == whole.rows.map(row => List.filled(width, row[0]))
     }
   }
+}
+
+// A straight stroke that runs any way, and is cut across along a curve that's often nearly level.
+data Crossing {
+  spellings: [Spelling; 2],
+  run: Sway,
+  rise: Sway,
+  lean: Sway,
+  climb: Quarters,
+  peak: Quarters,
+  arch: Sway,
+  along: Along,
+  is_first_below: Bool,
+  is_listed: Bool,
+}
+
+fn Crossing.way(self) -> (Int, Int) {
+  // The stroke can't run along its own seam.
+  climb = 1 + @climb
+  (@lean, if @lean * (@rise / 3) == climb * (11 + @run) { climb + 1 } else { climb })
+}
+
+fn Crossing.seam(self) -> Curve {
+  ((x, y), (lean, climb)) = ((11 + @run, @rise / 3), @way())
+  control = (@peak * x + @arch * lean, @peak * y + @arch * climb)
+  Curve { control, end: (4 * x, 4 * y), spellings: @spellings }
+}
+
+// Returns the corners at the stroke's upper end (1) or its lower one (-1).
+fn Crossing.corners(self, side: Int) -> List<(Int, Int)> {
+  ((x, y), (lean, climb)) = (@seam().point(2), @way())
+  (across, up) = (130 * side * lean, 130 * side * climb)
+  [(x + across, y + up), (across, up)]
+}
+
+fn Crossing.forms(self) -> List<Form> {
+  outlines = List.filled_by(2, letter => {
+    corners = @corners(if @is_first_below == (letter == 0) { -1 } else { 1 })
+    @seam().steps(letter) + corners.map(((x, y)) => Step.line(x, y))
+  })
+
+  strokes = List.filled(Int(@is_listed), Stroke { bottom: -2000, top: 2000 })
+  joined(outlines, @seam().point(@along), strokes)
+}
+
+test "a stroke in two letters looks like a whole one, whichever way it and its seam run" (
+  crossing: Crossing,
+  from: Upto40,
+) {
+  set_time_limit(120s)
+  whole = polygon(crossing.corners(1) + crossing.corners(-1).reversed())
+  for size in some_sizes(from) {
+    expect picture(chain_at(crossing.forms(), size).line()) == alone(whole, size)
+  }
+}
+
+test "a thin arch that's split along its length looks like a whole one" (
+  spellings: [Spelling; 2],
+  peak: Along,
+  arch: Sway,
+  rise: Sway,
+  along: Along,
+  from: Upto40,
+) {
+  set_time_limit(120s)
+  seam = Curve { control: (10 + 10 * peak, 4 * arch), end: (40, rise), spellings }
+  ((a, b), (x, y)) = ((12 * seam.control.0, 12 * seam.control.1), seam.point(2))
+  outlines = List.filled_by(2, letter => {
+    lift = 90 - 180 * letter
+    seam.steps(letter) + [:line(x, y + lift), :quad(a, b + lift, 0, lift)]
+  })
+
+  whole: List<Step> = [
+    :move(0, -90),
+    :quad(a, b - 90, x, y - 90),
+    :line(x, y + 90),
+    :quad(a, b + 90, 0, 90),
+  ]
+  for size in some_sizes(from) {
+    expect picture(chain_at(joined(outlines, seam.point(along), []), size).line())
+      == alone(whole, size)
+  }
+}
+
+// The eight ways to turn a drawing, or turn it over.
+data Turn { swaps: Bool, flips_x: Bool, flips_y: Bool }
+
+fn Turn.boxes(self, boxes: [(Int, Int, Int, Int)]) -> List<Step> {
+  (across, up) = (1 - 2 * Int(@flips_x), 1 - 2 * Int(@flips_y))
+  boxes.flat_map(((left, bottom, right, top)) => {
+    (a, b, c, d) = if @swaps { (bottom, left, top, right) } else { (left, bottom, right, top) }
+    rectangle(across * a, up * b, across * c, up * d)
+  })
+}
+
+// Returns the picture of some forms in which a font unit is one cell.
+fn in_cells(forms: [Form]) -> Picture {
+  picture(Chain.new(Font.new(forms, 16, 1), List.filled_by(forms.size, i => i)).line())
+}
+
+test "a slit is closed if it's one cell thick and kept if it's more, whichever way it runs" (
+  turn: Turn,
+  touching: Upto40,
+  length: Upto40,
+  is_open: Bool,
+  is_listed: Bool,
+) {
+  gap = each(1, 2, 3)
+  (start, end) = (1 + touching, 2 + touching + length)
+  top = if is_open { end } else { end + 9 }
+  first = [(0, -9, 20, start), (gap, start, 20, end), (0, end, 20, top)]
+  second = [(-20, -9, 0, top)]
+  strokes = List.filled(Int(is_listed), Stroke { bottom: -99, top: 99 })
+  slit = List.filled(Int(gap == 1), (0, start, 1, end))
+  expect in_cells(joined([turn.boxes(first), turn.boxes(second)], (0, 0), strokes))
+    == in_cells([Form { outline: turn.boxes(first[..] + second + slit), width: 0 }])
 }
