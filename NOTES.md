@@ -33,7 +33,11 @@
 - A listed row is lengthened if the letters touch on it or leave only a crack, and at every such place on it, however far from the point. If there's no such row, the join takes no width.
 - A join that lists strokes closes the cracks in each of them. While it isn't lengthened, it also closes those that connect to its point on other rows.
 - A sliver that's under a cell thick, along a nearly level seam, may be left out of the added stroke.
-- Every join closes the cracks in it that are about a cell thick, whether or not it's permitted or gets any width. On one row, a gap is a crack if it's no wider than a cell plus as much as the seam leans from the next row. In a listed stroke, or where letters interlock, so is any gap that's all within a cell of both outlines. So is a cell that has one letter's outline within a cell above it and the other's within a cell below, unless its gap runs on as a slit in one letter. A wider gap is kept, no width changes, and nothing is added between letters that aren't joined.
+- Every join closes the cracks in it that are about a cell thick, whether or not it's permitted or gets any width. A wider gap is kept, no width changes, and nothing is added between letters that aren't joined. These are cracks:
+  - A gap between the letters on one row, if it's no wider than a cell plus as much as the seam leans from the row above or below.
+  - A cell that has one letter's outline within a cell above it and the other's within a cell below, unless its gap runs on as a slit in one letter.
+  - A gap on one row that's all within a cell of both outlines. But the tip of a plain notch between the letters is kept, unless it's in a listed stroke.
+- A crack connects to a join's point if unbroken runs of ink lead there from row to row, and each has both letters or a crack in it.
 - A form is refused if a stroke's top isn't above its bottom, or else if its exit lists strokes and its point's height is in none of them, ends included. The first bad form is the one reported, and its points are checked before its strokes.
 - A point counts as on a curve if it's within about 1/32,768 of an em of it. On a straight side it has to be exact.
 - In a chain of listed forms, a vowel mark has to be part of its letter's form. A form of its own would break the join.

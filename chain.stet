@@ -2,11 +2,12 @@
 
 import ./alphabet { Alphabet }
 import ./cluster { clusters_of, right_to_left }
+import ./crack { cracks_around }
 import ./extent {
   extent, grows_by_a_cell, grows_by_at_most_added, holds_letter, holds_line, is_nowhere_longer,
 }
 import ./font { Font, Glyph, Stretch, Stroke }
-import ./join { Cut, Letter, RowSeam, both_reach, cracks_in_cut, cuts_of, find_cut }
+import ./join { Cut, Letter, RowSeam, both_reach, cuts_of, find_cut }
 import ./kashida { Slot, last_joins, not_outranked, preferred_joins }
 import ./line { Line, Piece, bar_piece, holds_its_ink, letter_piece, new_line, pieces_of }
 import ./outline { Scale, Spot, grid }
@@ -361,7 +362,7 @@ fn Chain.cracks_after(self, position: Size) -> List<Cut> {
 fn Join.cracks(self, first: Letter, second: Letter) -> List<RowSeam> {
   proved require first.shape.scale == second.shape.scale
 
-  var cracks = cracks_in_cut(first, second, @spot) + cracks_in_strokes(first, second, @strokes)
+  var cracks = cracks_around(first, second, @spot) + cracks_in_strokes(first, second, @strokes)
   cracks.sort_by(crack => crack.row)
   cracks.dedup()
   cracks

@@ -2,12 +2,10 @@
 //
 // The gap is filled on just the fine rows where the letters touch. So the added stroke has the
 // join's own thickness, whether the letters overlap or meet along an upright, a slant or a curve.
-// A join that isn't lengthened is followed in the same way, to find its cracks.
 
 import ./outline { Spot }
 import ./row { Row }
 import ./shape { Shape, Span, reach }
-import ./steady { steady_rows }
 
 // Its origin is in ticks from the right end of the baseline.
 pub data Letter { shape: Frozen<Shape>, origin: Spot }
@@ -35,7 +33,7 @@ pub spec fn both_reach(first: Letter, second: Letter, row: Int, column: Int) -> 
 
 // Whether a seam runs from the second letter's ink, on its left, to the first one's.
 spec fn is_between(first: Letter, second: Letter, row: Int, seam: Span) -> Bool {
-  seam.start <= seam.end and second.reaches(row, seam.start) and first.reaches(row, seam.end)
+  second.reaches(row, seam.start) and first.reaches(row, seam.end)
 }
 
 // A way across a stroke. For each fine row from `top` down, it has the seam where one letter gives
@@ -97,7 +95,7 @@ pub fn cuts_of(found: [RowSeam]) -> List<Cut> {
 data Overlap { from: Int, to: Int, ink: Span }
 
 // Where the letters meet on one row, the column there that the cut follows, and the seam around it.
-data Touch { from: Int, to: Int, column: Int, seam: Span, has_crack: Bool = false }
+data Touch { from: Int, to: Int, column: Int, seam: Span }
 
 fn touch_at(column: Int) -> Touch {
   Touch { from: column, to: column, column, seam: Span { start: column, end: column } }
@@ -141,49 +139,6 @@ fn first_touch(first: Letter, second: Letter, spot: Spot) -> (Int, Touch)? {
   none
 }
 
-// Returns those seams of the cut through this spot that have a crack in them.
-pub fn cracks_in_cut(first: Letter, second: Letter, spot: Spot) -> List<RowSeam> {
-  claim every crack in result { is_between(first, second, crack.row, crack.seam) }
-
-  (start, middle) = first_touch(first, second, spot) else return []
-  var cracks = List<RowSeam>()
-  if middle.has_crack { cracks.push(RowSeam { row: start, seam: middle.seam }) }
-  for direction in [-1, 1] {
-    var row = start, touch = middle
-    loop {
-      (last_row, last) = skip_steady(first, second, row, touch, direction) else (row, touch)
-      row = last_row + direction
-      touch = next_touch(first, second, row, last) else break
-      if touch.has_crack { cracks.push(RowSeam { row, seam: touch.seam }) }
-    }
-  }
-
-  cracks
-}
-
-// Returns a further row, and the touch that following this one would come to there, if there can't
-// be a crack on the way.
-fn skip_steady(
-  first: Letter,
-  second: Letter,
-  row: Int,
-  touch: Touch,
-  direction: Int,
-) -> (Int, Touch)? {
-  end = row + direction * steady_rows(first, second, row, direction)
-  if end == row { return none }
-  place = try overlaps_on(Row.new(first, second, row))
-    .find_where(overlap => overlap.from == touch.from and overlap.to == touch.to)
-
-  overlaps = overlaps_on(Row.new(first, second, end))
-  Overlap { from, to, ink } = overlaps[place]
-  column = touch.column.clamp(from, to)
-
-  // A cut ends where the stroke's own side crosses its column.
-  if column != touch.column and not (ink.start < column < ink.end) { return none }
-  (end, Touch { from, to, column, seam: seam_around(column, overlaps) })
-}
-
 // Returns a seam for each row above or below this one, for as long as the letters go on touching.
 fn follow(first: Letter, second: Letter, row: Int, start: Touch, direction: Int) -> List<Span> {
   claim every i, seam in result { is_between(first, second, row + direction * (i + 1), seam) }
@@ -215,56 +170,49 @@ fn next_touch(first: Letter, second: Letter, row: Int, last: Touch) -> Touch? {
       every j in 0..i { not (overlaps[j].from <= last.column <= overlaps[j].to) }
     }
 
-    Overlap { from, to, ink } = overlap
-
-    // A seam that's nearly level goes on from one end of the last overlap, wherever the cut was.
-    near = if to < last.from { last.from } else if from > last.to { last.to } else { last.column }
-    if near < ink.start or near > ink.end { continue }
-    column = last.column.clamp(from, to)
-    distance = (column - last.column).abs()
-    if best is some(other) and (other.column - last.column).abs() <= distance { continue }
-    best = Touch { from, to, column, seam: seam_around(column, overlaps) }
+    column = last.column.clamp(overlap.from, overlap.to)
+    if not last.goes_on_to(overlap) or last.is_nearer(best, column) { continue }
+    best = Touch { from: overlap.from, to: overlap.to, column, seam: seam_around(column, overlaps) }
   }
 
-  found = best else next_crack(spans, last)
-  touch = found else touch_at(last.column)
-  seam = cracked_interlock(first, second, spans, touch.seam) else return found
-  Touch { ..touch, seam, has_crack: true }
+  if best is not none and spans.firsts.size + spans.seconds.size == 2 { return best }
+  across_cracks(spans, spans.cracks(first, second, is_listed: false), best, last)
 }
 
-// Returns the whole seam that this is part of, if the letters interlock there and leave a crack.
-// The row then crosses between them more than once, and the crack would hide some of those places.
-fn cracked_interlock(first: Letter, second: Letter, row: Row, part: Span) -> Span? {
-  if row.firsts.size + row.seconds.size <= 2 { return none }
-  cracks = row.cracks(first, second)
-  if cracks.is_empty() { return none }
-  seams = row.seams(cracks + [part])
-  seam = try seams.first_where(each => each.holds(part))
-  is_interlocked = (row.firsts + row.seconds).count(span => seam.holds(span)) > 2
-  if is_interlocked and cracks.any(crack => seam.holds(crack)) { seam } else { none }
+// Whether a place where the letters meet on the next row has ink where they meet on this one.
+fn Touch.goes_on_to(self, next: Overlap) -> Bool {
+  // A seam that's nearly level goes on from one end of the last overlap, wherever the cut was.
+  near = if next.to < @from { @from } else if next.from > @to { @to } else { @column }
+  next.ink.start <= near <= next.ink.end
 }
 
-// Returns a crack between the letters that's about a cell thick at most, and goes on from where
-// they last met. Flattening can leave one, if they give the same curve by different steps.
-fn next_crack(row: Row, last: Touch) -> Touch? {
-  claim if result is some(Touch { seam, .. }) {
-    seam.start <= seam.end and reach(row.seconds, seam.start) and reach(row.firsts, seam.end)
-  }
+fn Touch.is_nearer(self, other: Touch?, column: Int) -> Bool {
+  other is some(touch) and (touch.column - @column).abs() <= (column - @column).abs()
+}
 
-  for right in row.firsts {
-    for left in reverse row.seconds {
-      (from, to) = (left.end, right.start)
-      if from > to or left.start > last.to or right.end < last.from { continue }
+// Returns where the letters touch on a row if its cracks count as ink, given where they do if not.
+// Flattening can leave cracks, if the letters give the same curve by different steps.
+fn across_cracks(row: Row, cracks: [Span], plain: Touch?, last: Touch) -> Touch? {
+  places = overlaps_on(row).map(overlap => Span { start: overlap.from, end: overlap.to })
+    + cracks.filter(crack => row.is_between_letters(crack))
+  var best = plain
+  for ink in row.runs(cracks) {
+    if not cracks.any(crack => ink.holds(crack)) { continue }
+    seam = row.seam_in(ink) else continue
+    if plain is some(touch) {
+      if ink.holds(touch.seam) { return Touch { ..touch, seam } }
+      continue
+    }
 
-      // The more a crack leans, the more of a row it takes.
-      lean = max(0, max(from - last.to, last.from - to))
-      if to - from > lean + 1 { continue }
-      seam = Span { start: from, end: to }
-      return Touch { from, to, column: last.column.clamp(from, to), seam, has_crack: true }
+    for place in places.filter(place => ink.holds(place)) {
+      Span { start: from, end: to } = place
+      column = last.column.clamp(from, to)
+      if not last.goes_on_to(Overlap { from, to, ink }) or last.is_nearer(best, column) { continue }
+      best = Touch { from, to, column, seam }
     }
   }
 
-  none
+  best
 }
 
 // Returns each place on a row where the letters overlap or just meet, from left to right.

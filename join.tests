@@ -71,7 +71,7 @@ test "the cut follows a crack of one cell, but not a wider gap between two uprig
   gap = each(1, 2, 5)
   first = rectangle(0, 0, 9, 1) + rectangle(gap, 1, 9, 2)
   cut = cut_between(first, rectangle(-9, 0, 0, 2), 0, 0)
-  (crack, touch) = (Span { start: 0, end: 1 }, Span { start: 0, end: 0 })
+  (crack, touch) = (Span { start: -9, end: 9 }, Span { start: 0, end: 0 })
   expect cut == if gap == 1 { Cut { top: -2, seams: [crack, touch] } } else { cut_at(-1, [0]) }
 }
 
@@ -79,7 +79,7 @@ test "a crack may be wider by as much as it leans, and no more" {
   gap = each(4, 5)
   first = rectangle(0, 0, 20, 1) + rectangle(3 + gap, 1, 20, 2)
   cut = cut_between(first, rectangle(-9, 0, 0, 1) + rectangle(-9, 1, 3, 2), 0, 0)
-  (crack, touch) = (Span { start: 3, end: 7 }, Span { start: 0, end: 0 })
+  (crack, touch) = (Span { start: -9, end: 20 }, Span { start: 0, end: 0 })
   expect cut == if gap == 4 { Cut { top: -2, seams: [crack, touch] } } else { cut_at(-1, [0]) }
 }
 
@@ -91,8 +91,8 @@ test "a crack between other parts of the letters isn't part of the cut" {
 }
 
 test "a dot on the same row doesn't carry the cut across a gap" {
-  first = rectangle(0, 0, 20, 1) + rectangle(8, 1, 20, 2) + rectangle(-9, 2, 20, 3)
-  second = rectangle(-9, 0, 0, 1) + rectangle(-9, 1, 3, 2) + rectangle(-20, 1, -15, 2)
+  first = rectangle(0, 0, 20, 1) + rectangle(1, 1, 20, 3)
+  second = rectangle(-9, 0, 0, 1) + rectangle(-9, 1, -1, 3) + rectangle(-20, 1, -15, 2)
   expect cut_between(first, second, 0, 0) == cut_at(-1, [0])
 }
 
@@ -106,51 +106,4 @@ test "a point that a flattened curve has left just outside the stroke still find
   // A cell is 32 ticks, so the stroke runs from -96 down to 0.
   spot = Spot { x: 0, y: each(-113, 17) }
   expect find_cut(first, second, spot) == cut_at(-3, [0, 0, 0])
-}
-
-fn has_blank(first: Letter, second: Letter, row: Int, seam: Span) -> Bool {
-  spans = first.shape.spans(first.origin, row) + second.shape.spans(second.origin, row)
-  for column in seam.start..seam.end {
-    if not spans.any(span => span.start <= column < span.end) { return true }
-  }
-
-  false
-}
-
-test "passing over steady rows finds just the cracks that the whole cut has" (
-  zigzag: [Small; 3],
-  scribbles: [Scribble; 2],
-  ticks: Small,
-) {
-  // The letters have the same side, but the first is moved by less than a cell.
-  seam = [(zigzag[0], Small(-12)), (zigzag[1], Small(0)), (zigzag[2], Small(12))]
-  sides = [Small(12), Small(-12)].map(x => [seam[0], seam[1], seam[2], (x, Small(0))])
-  first = scribbled_letter([sides[0]] + scribbles[0].first_items(1), ticks)
-  second = scribbled_letter([sides[1]] + scribbles[1].first_items(1), 0)
-  for (x, y) in seam {
-    spot = first.shape.scale.spot(x, y)
-    var seams = List<RowSeam>()
-    if find_cut(first, second, spot) is some(cut) {
-      for i, each in cut.seams { seams.push(RowSeam { row: cut.top + i, seam: each }) }
-    }
-
-    cracks = cracks_in_cut(first, second, spot)
-    expect cracks.all(crack => seams.has(crack))
-    expect seams.all(each => cracks.has(each) or not has_blank(first, second, each.row, each.seam))
-  }
-}
-
-test "a crack is found at the far end of a tall seam, unless a gap comes first" {
-  resumes = each(30_000, 30_001)
-  first = cell_letter(rectangle(0, 0, 9, 30_000) + rectangle(1, resumes, 9, resumes + 1))
-  cracks = cracks_in_cut(first, cell_letter(rectangle(-9, 0, 0, 32_000)), Spot { x: 0, y: 0 })
-  crack = RowSeam { row: -30_001, seam: Span { start: 0, end: 1 } }
-  expect cracks == List.filled(Int(resumes == 30_000), crack)
-}
-
-test "a crack isn't found past where a sloping stroke's cut ends" {
-  slope = polygon([(-50, 0), (50, 0), (350, 300), (250, 300)])
-  first = cell_letter(slope + rectangle(251, 300, 400, 301))
-  second = cell_letter(slope + rectangle(200, 300, 250, 301))
-  expect cracks_in_cut(first, second, Spot { x: 0, y: 0 }) == []
 }

@@ -1,6 +1,7 @@
 // Tests of whole lines, from forms to pixels.
 
-import ./join { Letter, find_cut }
+import ./crack { cracks_around }
+import ./join { Letter }
 import ./outline { Scale, Side, Spot, flatten }
 import ./plain {
   Scribble, Small, Spelling, curved_seam, is_inked, level, polygon, rectangle, rows_of,
@@ -494,17 +495,17 @@ test "a line of letters that hang over has all of their ink" (sprawls: Sprawls) 
     y: 26 * 16 * line.baseline - 32 * y,
   })
 
-  // Each join closes the cracks that lengthening it would.
+  // Each join closes its cracks, which have tests of their own.
   letters = List.filled_by(forms.size, i => Letter {
     shape: Frozen.of(Shape.new(outlines[i], scale)),
     origin: spots[i],
   })
 
-  cuts = List.filled_by(forms.size, i => i).filter_map(i => {
-    exit = try forms[i].exit
-    if forms.get(i + 1)?.entry is none { return none }
+  cracks = List.filled_by(forms.size, i => i).flat_map(i => {
+    exit = forms[i].exit else return []
+    if forms.get(i + 1)?.entry is none { return [] }
     spot = Spot { x: spots[i].x + 32 * exit.x, y: spots[i].y - 32 * exit.y }
-    find_cut(letters[i], letters[i + 1], spot)
+    cracks_around(letters[i], letters[i + 1], spot)
   })
 
   rows = rows_of(line)
@@ -515,9 +516,7 @@ test "a line of letters that hang over has all of their ink" (sprawls: Sprawls) 
           if is_inked(sides, scale, spots[i], across, down) { return true }
         }
 
-        cuts.any(
-          cut => cut.seams.get(down - cut.top) is some(seam) and seam.start <= across < seam.end
-        )
+        cracks.any(crack => crack.row == down and crack.seam.start <= across < crack.seam.end)
       })
     }
   }

@@ -22,42 +22,77 @@ pub fn Row.seams(self, cracks: [Span]) -> List<Span> {
     if reach(@firsts, column) and reach(@seconds, column) { result.size > 0 }
   }
 
-  merged(@firsts + @seconds + cracks).filter_map(run => {
-    left = try @seconds.first_where(span => run.holds(span))
-    right = try @firsts.last_where(span => run.holds(span))
-    Span { start: left.start, end: right.end }
-  })
+  @runs(cracks).filter_map(run => @seam_in(run))
+}
+
+// Returns the unbroken runs of ink from left to right, if these cracks count as ink.
+pub fn Row.runs(self, cracks: [Span]) -> List<Span> { merged(@firsts + @seconds + cracks) }
+
+// Returns a run's seam, or none if it lacks one of the letters.
+pub fn Row.seam_in(self, run: Span) -> Span? {
+  left = try @seconds.first_where(span => run.holds(span))
+  right = try @firsts.last_where(span => run.holds(span))
+  Span { start: left.start, end: right.end }
+}
+
+// Whether both letters are part of a run, even if one is too thin there to ink a cell.
+pub fn Row.has_both(self, first: Letter, second: Letter, run: Span) -> Bool {
+  @seam_in(run) is not none
+    or (sides_of(first, @number).any(side => run.holds(side))
+      and sides_of(second, @number).any(side => run.holds(side)))
 }
 
 // Returns the gaps where the letters are about a cell apart at most.
-pub fn Row.cracks(self, first: Letter, second: Letter) -> List<Span> {
+pub fn Row.cracks(self, first: Letter, second: Letter, is_listed: Bool) -> List<Span> {
   claim every crack in result {
     (reach(@firsts, crack.start) or reach(@seconds, crack.start))
       and (reach(@firsts, crack.end) or reach(@seconds, crack.end))
   }
 
-  runs = merged(@firsts + @seconds)
-  var cracks = level_cracks(first, second, @number, runs)
-  for i in 1..runs.size {
-    gap = Span { start: runs[i - 1].end, end: runs[i].start }
-    if (parts(gap, @seconds, @firsts) and is_slit(second, first, @number, gap))
-        or (parts(gap, @firsts, @seconds) and is_slit(first, second, @number, gap))
-        or is_sliver(first, second, @number, gap) {
-      cracks.push(gap)
-    }
+  runs = @runs([])
+  var cracks = gaps_in(runs).filter(gap => {
+    (parts(gap, @seconds, @firsts) and is_slit(second, first, @number, gap))
+      or (parts(gap, @firsts, @seconds) and is_slit(first, second, @number, gap))
+  })
+
+  // The other kinds are within a cell of both letters, and most rows are solid there.
+  a = first.shape.columns(first.origin) else return cracks
+  b = second.shape.columns(second.origin) else return cracks
+  shared = Span { start: max(a.start, b.start), end: min(a.end, b.end) }
+  if runs.any(run => run.start < shared.start and shared.end < run.end) { return cracks }
+  if shared.start < shared.end {
+    cracks.append(common(level_cracks(first, second, @number, runs), [shared]))
   }
 
-  merged(cracks)
+  // The ink beside a sliver may be too thin to take a cell.
+  var slivers = gaps_in(merged(runs + sides_of(first, @number) + sides_of(second, @number)))
+    .filter(gap => is_sliver(first, second, @number, gap))
+
+  // The tip of a notch between the letters is a sliver too, and is kept unless its row is listed.
+  if not (is_listed or slivers.is_empty()) {
+    plain = @runs(cracks + slivers).filter(run => @has_one_span_of_each(run))
+    slivers.retain(gap => not (@is_between_letters(gap) and plain.any(run => run.holds(gap))))
+  }
+
+  merged(cracks + slivers)
+}
+
+fn gaps_in(runs: [Span]) -> List<Span> {
+  List.filled_by(max(0, runs.size - 1), i => Span { start: runs[i].end, end: runs[i + 1].start })
+}
+
+// Returns an empty span at each place where a row crosses a letter's outline.
+fn sides_of(letter: Letter, row: Int) -> List<Span> {
+  letter.shape.crossings(letter.origin, row).map(column => Span { start: column, end: column })
+}
+
+fn Row.has_one_span_of_each(self, run: Span) -> Bool {
+  @firsts.count(span => run.holds(span)) == 1 and @seconds.count(span => run.holds(span)) == 1
 }
 
 // Returns the cells outside some runs of ink that have one letter's outline just above them, and
 // the other's just below.
 fn level_cracks(first: Letter, second: Letter, row: Int, runs: [Span]) -> List<Span> {
-  a = first.shape.columns(first.origin) else return []
-  b = second.shape.columns(second.origin) else return []
-  shared = Span { start: max(a.start, b.start), end: min(a.end, b.end) }
-  if shared.start >= shared.end or runs.any(run => run.holds(shared)) { return [] }
-
   (over_first, under_first) = outline_around(first, row)
   (over_second, under_second) = outline_around(second, row)
   between = merged(common(over_first, under_second) + common(over_second, under_first))
@@ -71,7 +106,7 @@ fn level_cracks(first: Letter, second: Letter, row: Int, runs: [Span]) -> List<S
 
     // A gap that runs on inside one letter, as it does in a fine double stroke, is meant.
     if common(own, [gap]).all(part => between.any(span => span.holds(part))) {
-      cracks.append(common(common(between, [gap]), [shared]))
+      cracks.append(common(between, [gap]))
     }
   }
 
@@ -82,6 +117,11 @@ fn level_cracks(first: Letter, second: Letter, row: Int, runs: [Span]) -> List<S
 fn outline_around(letter: Letter, row: Int) -> (List<Span>, List<Span>) {
   Letter { shape, origin } = letter
   (shape.outline_below(origin, row - 1), shape.outline_below(origin, row))
+}
+
+// Whether a gap has one letter's ink at one end, and the other's at the other.
+pub fn Row.is_between_letters(self, gap: Span) -> Bool {
+  parts(gap, @seconds, @firsts) or parts(gap, @firsts, @seconds)
 }
 
 fn parts(gap: Span, lefts: [Span], rights: [Span]) -> Bool {

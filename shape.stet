@@ -46,6 +46,9 @@ pub data Span { start: Int, end: Int }
 
 pub fn Span.holds(self, part: Span) -> Bool { @start <= part.start and part.end <= @end }
 
+// Whether two spans overlap or just meet.
+pub fn Span.touches(self, other: Span) -> Bool { @start <= other.end and other.start <= @end }
+
 // Whether a column is in one of some spans, or just past its end.
 pub spec fn reach(spans: [Span], column: Int) -> Bool {
   any span in spans { span.start <= column <= span.end }
@@ -221,6 +224,13 @@ pub fn Shape.edges_on(self, origin: Spot, row: Int) -> List<Edge> {
     if not (edge.top <= y < edge.top + edge.drop) { return none }
     Edge { ..edge, x: origin.x + edge.x, top: origin.y + edge.top }
   })
+}
+
+// Returns the first column past each edge that a fine row crosses. Ink that's too thin to take a
+// cell has no span, but still has these.
+pub fn Shape.crossings(self, origin: Spot, row: Int) -> List<Int> {
+  y = @scale.center(row)
+  @edges_on(origin, row).map(edge => @scale.first_cell(edge.x_at(y)))
 }
 
 // Returns how many fine rows there are between this one and the next corner above it (-1) or below

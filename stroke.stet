@@ -92,7 +92,7 @@ pub fn cracks_in_strokes(first: Letter, second: Letter, strokes: [Stroke]) -> Li
     while row < rows.end {
       decreases rows.end - row
 
-      gaps = Row.new(first, second, row).cracks(first, second)
+      gaps = Row.new(first, second, row).cracks(first, second, is_listed: true)
       for seam in gaps { cracks.push(RowSeam { row, seam }) }
       row += max(1, steady_rows(first, second, row, 1))
     }

@@ -110,9 +110,19 @@ fn Curve.point(self, along: Along) -> (Int, Int) {
   [(0, 0), (6 * a + 3 * x, 6 * b + 3 * y), (12 * x, 12 * y)][along]
 }
 
-// Returns two forms whose outlines are given from the same origin, and that join at a point.
-fn joined(outlines: [List<Step>], point: (Int, Int), strokes: [Stroke]) -> List<Form> {
-  (x, y) = point
+// Raises an outline, so that its corners may fall anywhere in a row of cells.
+fn raised(steps: [Step], lift: Int) -> List<Step> {
+  [Step.move(0, lift)] + steps.map(step => match step {
+    :move(x, y) => Step.move(x, y + lift)
+    :line(x, y) => Step.line(x, y + lift)
+    :quad(a, b, x, y) => Step.quad(a, b + lift, x, y + lift)
+    :cubic(a, b, c, d, x, y) => Step.cubic(a, b + lift, c, d + lift, x, y + lift)
+  })
+}
+
+// Raises two outlines that are given from the same origin, and joins them at a point.
+fn joined(given: [List<Step>], point: (Int, Int), strokes: [Stroke], lift: Int) -> List<Form> {
+  (outlines, x, y) = (given.map(outline => raised(outline, lift)), point.0, point.1 + lift)
   [
     Form { outline: outlines[0], width: 0, exit: Exit { x, y, stretch: permitted, strokes } },
     Form { outline: outlines[1], width: 0, entry: Entry { x, y } },
@@ -130,6 +140,7 @@ test "a step in a level stroke is solid, whatever its tread's curve, lengthened 
   arch: Sway,
   along: Along,
   is_listed: Bool,
+  lift: Upto40,
   from: Upto40,
   spare: Upto40,
 ) {
@@ -142,10 +153,10 @@ test "a step in a level stroke is solid, whatever its tread's curve, lengthened 
     tread.steps(letter) + [:line(x, 100), :line(end, 100), :line(end, -100), :line(0, -100)]
   })
 
-  strokes = List.filled(Int(is_listed), Stroke { bottom: -100, top: 100 })
+  strokes = List.filled(Int(is_listed), Stroke { bottom: lift - 100, top: lift + 100 })
   for size in some_sizes(from) {
-    chain = chain_at(joined(outlines, tread.point(along), strokes), size)
-    whole = alone(rectangle(0, -100, 1000, 100), size)
+    chain = chain_at(joined(outlines, tread.point(along), strokes, lift), size)
+    whole = alone(rectangle(0, lift - 100, 1000, lift + 100), size)
     for added in [0, 1 + spare] {
       width = 2 * size + added
       expect exact(chain, width).rows == whole.rows.map(row => List.filled(width, row[0]))
@@ -165,6 +176,7 @@ data Crossing {
   along: Along,
   is_first_below: Bool,
   is_listed: Bool,
+  lift: Upto40,
 }
 
 fn Crossing.way(self) -> (Int, Int) {
@@ -193,7 +205,14 @@ fn Crossing.forms(self) -> List<Form> {
   })
 
   strokes = List.filled(Int(@is_listed), Stroke { bottom: -2000, top: 2000 })
-  joined(outlines, @seam().point(@along), strokes)
+  joined(outlines, @seam().point(@along), strokes, @lift)
+}
+
+fn expect_whole(crossing: Crossing, from: Upto40) {
+  whole = raised(polygon(crossing.corners(1) + crossing.corners(-1).reversed()), crossing.lift)
+  for size in some_sizes(from) {
+    expect picture(chain_at(crossing.forms(), size).line()) == alone(whole, size)
+  }
 }
 
 test "a stroke in two letters looks like a whole one, whichever way it and its seam run" (
@@ -201,10 +220,31 @@ test "a stroke in two letters looks like a whole one, whichever way it and its s
   from: Upto40,
 ) {
   set_time_limit(120s)
-  whole = polygon(crossing.corners(1) + crossing.corners(-1).reversed())
-  for size in some_sizes(from) {
-    expect picture(chain_at(crossing.forms(), size).line()) == alone(whole, size)
+  expect_whole(crossing, from)
+}
+
+test "a crack is closed where the ink beside it, or on the way to it, is too thin to take a cell" {
+  (spellings, run, rise, lean, climb, peak, arch, is_first_below, lift, from) = each(
+    ([Spelling.cubic, :halves], -6, 3, 0, 3, 0, 1, false, 0, 0),
+    ([Spelling.cubic, :halves], -10, 0, 9, 3, 4, 4, false, 40, 0),
+    ([Spelling.quad, :halves], 4, 0, 1, 2, 4, 4, true, 0, 1),
+  )
+
+  crossing = Crossing {
+    spellings,
+    run,
+    rise,
+    lean,
+    climb,
+    peak,
+    arch,
+    along: 0,
+    is_first_below,
+    is_listed: false,
+    lift,
   }
+
+  expect_whole(crossing, from)
 }
 
 test "a thin arch that's split along its length looks like a whole one" (
@@ -213,14 +253,15 @@ test "a thin arch that's split along its length looks like a whole one" (
   arch: Sway,
   rise: Sway,
   along: Along,
+  lift: Upto40,
   from: Upto40,
 ) {
   set_time_limit(120s)
   seam = Curve { control: (10 + 10 * peak, 4 * arch), end: (40, rise), spellings }
   ((a, b), (x, y)) = ((12 * seam.control.0, 12 * seam.control.1), seam.point(2))
   outlines = List.filled_by(2, letter => {
-    lift = 90 - 180 * letter
-    seam.steps(letter) + [:line(x, y + lift), :quad(a, b + lift, 0, lift)]
+    side = 90 - 180 * letter
+    seam.steps(letter) + [:line(x, y + side), :quad(a, b + side, 0, side)]
   })
 
   whole: List<Step> = [
@@ -230,8 +271,8 @@ test "a thin arch that's split along its length looks like a whole one" (
     :quad(a, b + 90, 0, 90),
   ]
   for size in some_sizes(from) {
-    expect picture(chain_at(joined(outlines, seam.point(along), []), size).line())
-      == alone(whole, size)
+    expect picture(chain_at(joined(outlines, seam.point(along), [], lift), size).line())
+      == alone(raised(whole, lift), size)
   }
 }
 
@@ -261,10 +302,11 @@ test "a slit is closed if it's one cell thick and kept if it's more, whichever w
   gap = each(1, 2, 3)
   (start, end) = (1 + touching, 2 + touching + length)
   top = if is_open { end } else { end + 9 }
-  first = [(0, -9, 20, start), (gap, start, 20, end), (0, end, 20, top)]
+  first =
+    List.filled(Int(not is_open), (0, end, 20, top)) + [(0, -9, 20, start), (gap, start, 20, end)]
   second = [(-20, -9, 0, top)]
   strokes = List.filled(Int(is_listed), Stroke { bottom: -99, top: 99 })
   slit = List.filled(Int(gap == 1), (0, start, 1, end))
-  expect in_cells(joined([turn.boxes(first), turn.boxes(second)], (0, 0), strokes))
-    == in_cells([Form { outline: turn.boxes(first[..] + second + slit), width: 0 }])
+  expect in_cells(joined([turn.boxes(first), turn.boxes(second)], (0, 0), strokes, 0))
+    == in_cells([Form { outline: turn.boxes(first + second + slit), width: 0 }])
 }

@@ -1,0 +1,80 @@
+// Finds the cracks in a join that connect to its point.
+//
+// A seam may run any way, turn back, or fork around a hollow. So the search spreads from the point,
+// up and down, through every unbroken run of ink in which the two letters meet.
+
+import ./join { Letter, RowSeam, is_amid }
+import ./outline { Spot }
+import ./row { Row }
+import ./shape { Span }
+import ./steady { steady_rows }
+
+// A row to search for runs that touch some columns, on the way up (-1) or down (1).
+data Visit { row: Int, from: Span, direction: Int, is_at_point: Bool = false }
+
+// Returns the cracks that connect to the spot where two letters join, in no order.
+pub fn cracks_around(first: Letter, second: Letter, spot: Spot) -> List<RowSeam> {
+  claim every crack in result { is_amid(first, second, crack.row, crack.seam) }
+
+  // The spot may be on the stroke's outline, and a flattened curve can miss it by half a cell.
+  scale = first.shape.scale
+  (column, below) = (scale.first_cell(spot.x), scale.first_cell(spot.y))
+  point = Span { start: column - 1, end: column + 1 }
+  var cracks = List<RowSeam>(), seen = Set<(Int, Int)>()
+  for distance in 0..2 {
+    var visits: List<Visit> = [
+      Visit { row: below - 1 - distance, from: point, direction: -1, is_at_point: true },
+      Visit { row: below + distance, from: point, direction: 1, is_at_point: true },
+    ]
+
+    while visits.pop() is some(visit) {
+      cracks.append(search(first, second, visit, edit seen, edit visits))
+    }
+
+    if not seen.is_empty() { break }
+  }
+
+  cracks
+}
+
+// Returns the cracks in those of a visit's runs that haven't been seen, and adds the visits that
+// those lead to. A run is known by its row and its start.
+fn search(
+  first: Letter,
+  second: Letter,
+  visit: Visit,
+  edit seen: Set<(Int, Int)>,
+  edit visits: List<Visit>,
+) -> List<RowSeam> {
+  claim every crack in result { is_amid(first, second, crack.row, crack.seam) }
+
+  Visit { row, from, direction, is_at_point } = visit
+  ink = Row.new(first, second, row)
+  gaps = ink.cracks(first, second, is_listed: false)
+  var cracks = List<RowSeam>()
+  for i, run in ink.runs(gaps) {
+    if not run.touches(from) or seen.has((row, run.start)) { continue }
+    inside = gaps.filter(gap => run.holds(gap))
+    is_shared = not inside.is_empty() or ink.has_both(first, second, run)
+    if not (is_shared or is_at_point) { continue }
+    seen.add((row, run.start))
+    for seam in inside { cracks.push(RowSeam { row, seam }) }
+    if not from.holds(run) {
+      visits.push(Visit { row: row - direction, from: run, direction: -direction })
+    }
+
+    // The last of the steady rows may have a crack along a level side, so it isn't skipped.
+    steady = if is_shared and gaps.is_empty() {
+      steady_rows(first, second, row, direction)
+    } else {
+      0
+    }
+
+    end = row + direction * max(0, steady - 1)
+    last = if end == row { run } else { Row.new(first, second, end).runs([])[i] }
+    seen.add((end, last.start))
+    visits.push(Visit { row: end + direction, from: last, direction })
+  }
+
+  cracks
+}
