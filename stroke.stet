@@ -102,7 +102,7 @@ pub fn cracks_in_strokes(first: Letter, second: Letter, strokes: [Stroke]) -> Li
 }
 
 // Returns the ranges of listed rows, from the top down. A stroke may be far taller than the
-// letters, so this leaves out the rows that are above or below either of them.
+// letters, so this leaves out the rows that are too far above or below either to be a crack.
 fn listed_rows(first: Letter, second: Letter, strokes: [Stroke]) -> List<Span> {
   proved require first.shape.scale == second.shape.scale
   claim every row: Int {
@@ -118,8 +118,8 @@ fn listed_rows(first: Letter, second: Letter, strokes: [Stroke]) -> List<Span> {
   scale = first.shape.scale
   a = first.shape.bounds else return []
   b = second.shape.bounds else return []
-  top = max(first.origin.y + a.top, second.origin.y + b.top)
-  bottom = min(first.origin.y + a.bottom, second.origin.y + b.bottom)
+  top = max(first.origin.y + a.top, second.origin.y + b.top) - scale.cell()
+  bottom = min(first.origin.y + a.bottom, second.origin.y + b.bottom) + scale.cell()
   merged(strokes.map(stroke => Span {
     start: scale.first_cell(max(top, first.origin.y - scale.ticks(stroke.top))),
     end: scale.first_cell(min(bottom, first.origin.y - scale.ticks(stroke.bottom))),

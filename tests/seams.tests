@@ -310,3 +310,11 @@ test "a slit is closed if it's one cell thick and kept if it's more, whichever w
   expect in_cells(joined([turn.boxes(first), turn.boxes(second)], (0, 0), strokes, 0))
     == in_cells([Form { outline: turn.boxes(first + second + slit), width: 0 }])
 }
+
+test "a level slit in a listed stroke is closed, though it's outside one letter's rows" {
+  turn = Turn { swaps: false, flips_x: false, flips_y: each(false, true) }
+  (first, second) = ([(0, 0, 9, 20), (20, 1, 29, 20)], [(0, -20, 9, 0), (20, -20, 29, 0)])
+  strokes = [Stroke { bottom: -20, top: 20 }]
+  expect in_cells(joined([turn.boxes(first), turn.boxes(second)], (0, 0), strokes, 0))
+    == in_cells([Form { outline: turn.boxes([(0, -20, 9, 20), (20, -20, 29, 20)]), width: 0 }])
+}
