@@ -3,7 +3,7 @@
 
 import lettering { Chain, Entry, Exit, Font, Form, Step, Stretch, Stroke }
 import ../plain { Spelling, curved_seam, polygon, rectangle }
-import ./typing { Picture, picture }
+import ./typing { Picture, fitted, picture }
 
 const permitted = Stretch { rank: 0 }
 
@@ -247,6 +247,32 @@ test "a crack is closed where the ink beside it, or on the way to it, is too thi
   expect_whole(crossing, from)
 }
 
+test "a lengthened stroke is solid or blank wherever it would be if its letters spelled it alike" (
+  crossing: Crossing,
+  from: Upto40,
+  spare: Upto40,
+) {
+  set_time_limit(120s)
+  for size in some_sizes(from) {
+    chain = chain_at(crossing.forms(), size)
+    width = chain.line().width + spare
+    [a, b] = crossing.spellings[..].map(spelling => {
+      alike = Crossing { ..crossing, spellings: [spelling, spelling] }
+      fitted(chain_at(alike.forms(), size).justify(width))
+    }) else panic("there are two letters")
+
+    // Letters that share no row aren't lengthened, and a spelling can decide that.
+    if a.fine_width != b.fine_width { continue }
+    found = fitted(chain.justify(width))
+    expect found.fine_width == a.fine_width
+    for y, row in a.rows {
+      for x, pixel in row {
+        if pixel is 0 | 255 and pixel == b.rows[y][x] { expect found.rows[y][x] == pixel }
+      }
+    }
+  }
+}
+
 test "a thin arch that's split along its length looks like a whole one" (
   spellings: [Spelling; 2],
   peak: Along,
@@ -317,4 +343,27 @@ test "a level slit in a listed stroke is closed, though it's outside one letter'
   strokes = [Stroke { bottom: -20, top: 20 }]
   expect in_cells(joined([turn.boxes(first), turn.boxes(second)], (0, 0), strokes, 0))
     == in_cells([Form { outline: turn.boxes([(0, -20, 9, 20), (20, -20, 29, 20)]), width: 0 }])
+}
+
+test "a level slit stays closed when its join is lengthened, and isn't drawn out" (
+  flips_y: Bool,
+  is_first_flagged: Bool,
+  is_listed: Bool,
+  length: Upto40,
+  spare: Upto40,
+) {
+  // A post on one letter has a flag that hangs a cell above the other one's stroke.
+  turn = Turn { swaps: false, flips_x: not is_first_flagged, flips_y }
+  (flagged, plain) = ([(0, 0, 48, 30), (-1 - length, 11, 0, 30)], [(-48, 0, 0, 10)])
+  strokes = List.filled(Int(is_listed), Stroke { bottom: -30, top: 30 })
+  pictures = [0, 1].map(filled => {
+    parts = [
+      turn.boxes(flagged[..] + List.filled(filled, (-1 - length, 10, 0, 11))),
+      turn.boxes(plain),
+    ]
+    forms = joined(if is_first_flagged { parts[..] } else { parts.reversed() }, (0, 0), strokes, 0)
+    exact(Chain.new(Font.new(forms, 16, 1), [0, 1]), 6 + spare)
+  })
+
+  expect pictures[0] == pictures[1]
 }
