@@ -32,6 +32,7 @@
 - A listed stroke has the rows of cells that a rectangle in its form, with that bottom and top, would ink. Order doesn't matter, and strokes that overlap count as their union.
 - A listed row is lengthened if the letters touch on it or leave only a crack, and at every such place on it, however far from the point. If there's no such row, the join takes no width.
 - A join that lists strokes closes the cracks in each of them. While it isn't lengthened, it also closes those that connect to its point on other rows.
+- When a join is lengthened, a crack that no bar crosses stays closed, and moves with the letter beside it.
 - A sliver that's under a cell thick, along a nearly level seam, may be left out of the added stroke.
 - Every join closes the cracks in it that are about a cell thick, whether or not it's permitted or gets any width. A wider gap is kept, no width changes, and nothing is added between letters that aren't joined. These are cracks:
   - A gap between the letters on one row, if it's no wider than a cell plus as much as the seam leans from the row above or below.

@@ -2,12 +2,12 @@
 
 import ./alphabet { Alphabet }
 import ./cluster { clusters_of, right_to_left }
-import ./crack { cracks_around }
+import ./crack { cracks_around, parted }
 import ./extent {
   extent, grows_by_a_cell, grows_by_at_most_added, holds_letter, holds_line, is_nowhere_longer,
 }
 import ./font { Font, Glyph, Stretch, Stroke }
-import ./join { Cut, Letter, RowSeam, both_reach, cuts_of, find_cut }
+import ./join { Cut, Letter, RowSeam, both_reach, cuts_of, find_cut, is_amid }
 import ./kashida { Slot, last_joins, not_outranked, preferred_joins }
 import ./line { Line, Piece, bar_piece, holds_its_ink, letter_piece, new_line, pieces_of }
 import ./outline { Scale, Spot, grid }
@@ -62,6 +62,9 @@ pub type Chain {
 
 // Its strokes are in the units of the first letter's form.
 data Join { spot: Spot, stretch: Stretch?, strokes: List<Stroke> }
+
+// A cut that's drawn out leftward by some cells. A patch, which closes cracks, has no length.
+data Bar { cut: Cut, length: Int }
 
 // A line's width in pixels.
 pub type Width = Int where 0 <= it <= max_cells / grid
@@ -332,40 +335,50 @@ spec fn Chain.has_join_at(self, position: Int) -> Bool {
 
 // Returns the line at its natural width.
 pub fn Chain.line(self) -> Line {
-  claim @is_unlengthened(result, @cracks())
+  claim @is_unlengthened(result, @patches())
   claim holds_its_ink(result)
 
-  @line_of(@cracks(), List.filled(@letters.size, 0), Span { start: -@fine_width, end: 0 })
+  @line_of(@patches(), List.filled(@letters.size, 0), Span { start: -@fine_width, end: 0 })
 }
 
-// Whether a line has each letter where the chain put it, a bar of no length over each of the
-// cracks, and nothing else.
-spec fn Chain.is_unlengthened(self, line: Line, cracks: [List<Cut>]) -> Bool {
-  line.fine_width == @fine_width and @is_made_of(line, cracks, List.filled(@letters.size, 0), 0)
+// Whether a line has each letter where the chain put it, these patches, and nothing else.
+spec fn Chain.is_unlengthened(self, line: Line, patches: [List<Bar>]) -> Bool {
+  line.fine_width == @fine_width and @is_made_of(line, patches, List.filled(@letters.size, 0), 0)
 }
 
-fn Chain.cracks(self) -> List<List<Cut>> {
-  List.filled_by(@joins.size, position => @cracks_after(position))
+fn Chain.patches(self) -> List<List<Bar>> {
+  List.filled_by(@joins.size, position => @patches_after(position, 0))
 }
 
-// Returns the cracks between a letter and the next one.
-fn Chain.cracks_after(self, position: Size) -> List<Cut> {
-  claim every cut in result {
-    @joins[position] is not none and cut.is_amid(@letters[position], @letters[position + 1])
+// Returns the patches between a letter and the next one, if their join gets `length` cells.
+fn Chain.patches_after(self, position: Size, length: Int) -> List<Bar> {
+  claim every patch in result {
+    @joins[position] is not none
+      and patch.length == 0
+      and patch.cut.is_amid(@letters[position], @letters[position + 1], length)
   }
 
   join = @joins[position] else return []
-  cuts_of(join.cracks(@letters[position], @letters[position + 1]))
-}
-
-// Returns the cracks that connect to a join's point, and those in its strokes, from the top down.
-fn Join.cracks(self, first: Letter, second: Letter) -> List<RowSeam> {
-  proved require first.shape.scale == second.shape.scale
-
-  var cracks = cracks_around(first, second, @spot) + cracks_in_strokes(first, second, @strokes)
+  var cracks = join.cracks(@letters[position], @letters[position + 1], length)
   cracks.sort_by(crack => crack.row)
   cracks.dedup()
-  cracks
+  cuts_of(cracks).map(cut => Bar { cut, length: 0 })
+}
+
+// Returns the cracks that a join has if it gets `length` cells, but for those that it draws out.
+fn Join.cracks(self, first: Letter, second: Letter, length: Int) -> List<RowSeam> {
+  proved require first.shape.scale == second.shape.scale
+  claim every crack in result { is_amid(first, second, length, crack.seam) }
+
+  // While it's lengthened, a join that lists strokes adds ink on no other row.
+  claim every crack in result {
+    length == 0 or @strokes.is_empty() or is_listed(first, @strokes, crack.row)
+  }
+
+  var cracks = cracks_in_strokes(first, second, @strokes)
+  if length == 0 or @strokes.is_empty() { cracks.append(cracks_around(first, second, @spot)) }
+  if length == 0 { return cracks }
+  cracks.filter_map(crack => parted(first, second, crack, length))
 }
 
 // Lengthens the permitted joins until the line is `width` pixels wide, or they reach their limits.
@@ -378,13 +391,13 @@ pub fn Chain.justify(self, width: Width, kashidas: Kashidas = :any_number) -> Fi
 
   claim holds_its_ink(line_in(result))
   claim (result is :over(_, _)) == (@fine_width > 16 * width)
-  claim if result is :over(line, _) { @is_unlengthened(line, @cracks()) }
+  claim if result is :over(line, _) { @is_unlengthened(line, @patches()) }
 
   // Any other line is the chain with some cells added at each join, and those keep every rule.
   claim if @fine_width <= 16 * width {
     found = @chosen_cuts(kashidas, 16 * width)
     added = @lengths_to_fill(found, 16 * width)
-    @is_lengthened(line_in(result), @cuts_to_fill(found, added), added)
+    @is_lengthened(line_in(result), @bars_for(found, added), added)
       and @is_permitted(added)
       and @keeps_preference(@permitted_cuts(), added)
       and (if kashidas is :one_per_word {
@@ -401,7 +414,7 @@ pub fn Chain.justify(self, width: Width, kashidas: Kashidas = :any_number) -> Fi
   if spare < 0 { return :over(@line(), -spare) }
   cuts = @chosen_cuts(kashidas, width * grid)
   lengths = @lengths_to_fill(cuts, width * grid)
-  line = @line_of(@cuts_to_fill(cuts, lengths), lengths, extent(@body, @letters, @marks, lengths))
+  line = @line_of(@bars_for(cuts, lengths), lengths, extent(@body, @letters, @marks, lengths))
   shortfall = width * grid - line.fine_width
   if shortfall == 0 { :exact(line) } else { :short(line, shortfall) }
 }
@@ -557,7 +570,7 @@ fn Join.cuts(self, first: Letter, second: Letter) -> List<Cut> {
     return [cut]
   }
 
-  cuts_of(seams_in_strokes(first, second, @strokes, @cracks(first, second)))
+  cuts_of(seams_in_strokes(first, second, @strokes, cracks_in_strokes(first, second, @strokes)))
 }
 
 // Returns how many cells to add after each letter, to bring the line as near to `target` cells as
@@ -690,28 +703,33 @@ fn limit_in_cells(stretch: Stretch, scale: Scale) -> Cells {
   min(scale.ticks(units) / scale.cell(), max_cells)
 }
 
-// Returns where the bars go after each letter: at its cuts if the join is lengthened, and otherwise
-// over its cracks.
-fn Chain.cuts_to_fill(self, cuts: [List<Cut>], lengths: [Int]) -> List<List<Cut>> {
+// Returns the bars after each letter: one from each of its cuts if the join is lengthened, and the
+// patches.
+fn Chain.bars_for(self, cuts: [List<Cut>], lengths: [Int]) -> List<List<Bar>> {
   claim result.size == @joins.size
-  claim every i, found in result {
-    found == if lengths[i] > 0 { cuts[i] } else { @cracks_after(i) }
+  claim every i, bars in result {
+    bars == drawn_out(cuts[i], lengths[i]) + @patches_after(i, lengths[i])
   }
 
-  List.filled_by(@joins.size, i => {
-    if lengths[i] > 0 { cuts[i] } else { @cracks_after(i) }
-  })
+  List.filled_by(@joins.size, i => drawn_out(cuts[i], lengths[i]) + @patches_after(i, lengths[i]))
+}
+
+fn drawn_out(cuts: [Cut], length: Int) -> List<Bar> {
+  claim result.size == if length > 0 { cuts.size } else { 0 }
+  claim every i, bar in result { bar.cut == cuts[i] and bar.length == length }
+
+  if length > 0 { cuts.map(cut => Bar { cut, length }) } else { [] }
 }
 
 // Letters move by whole cells, so each keeps the very cells that its cuts were found from.
-fn Chain.line_of(self, cuts: [List<Cut>], lengths: [Int], ends: Span) -> Line {
+fn Chain.line_of(self, bars: [List<Bar>], lengths: [Int], ends: Span) -> Line {
   require lengths.size == @letters.size
   proved require holds_line(ends.start, ends.end, @body, @letters, @marks, lengths)
-  proved require cuts.size == lengths.size and every i, cells in lengths {
-    cells >= 0 and every cut in cuts[i] { @holds_bar(i, cut, cells) }
+  proved require bars.size == lengths.size and every i, cells in lengths {
+    cells >= 0 and every bar in bars[i] { @holds_bar(i, bar, cells) }
   }
 
-  claim @is_made_of(result, cuts, lengths, ends.end)
+  claim @is_made_of(result, bars, lengths, ends.end)
   claim result.fine_width == ends.end - ends.start
   claim result.width == result.fine_width.ceil_div(16)
   claim holds_its_ink(result)
@@ -721,18 +739,18 @@ fn Chain.line_of(self, cuts: [List<Cut>], lengths: [Int], ends: Span) -> Line {
   for i, length in lengths {
     invariant shift == ends.end + lengths[..i].sum()
     invariant every piece in pieces { piece.fits_width(fine_width) }
-    invariant every j in 0..i { @has_pieces_for(j, pieces, cuts, lengths, ends.end) }
+    invariant every j in 0..i { @has_pieces_for(j, pieces, bars, lengths, ends.end) }
     invariant every piece in pieces {
-      any j in 0..i { @is_piece_for(j, piece, cuts, lengths, ends.end) }
+      any j in 0..i { @is_piece_for(j, piece, bars, lengths, ends.end) }
     }
 
     if letter_piece(@letters[i], shift) is some(piece) { pieces.push(piece) }
     pieces.append(@marks[i].filter_map(mark => letter_piece(mark, shift)))
-    prove every cut in cuts[i] { cut.is_within(shift + length - fine_width, shift) } by {
-      @bar_is_inside(i, cut, lengths, ends)
+    prove every bar in bars[i] { bar.cut.is_within(shift + bar.length - fine_width, shift) } by {
+      @bar_is_inside(i, bar, lengths, ends)
     }
 
-    pieces.append(cuts[i].map(cut => bar_piece(cut, shift, length)))
+    pieces.append(bars[i].map(bar => bar_piece(bar.cut, shift, bar.length)))
     shift += length
   }
 
@@ -740,55 +758,55 @@ fn Chain.line_of(self, cuts: [List<Cut>], lengths: [Int], ends: Span) -> Line {
 }
 
 // Whether a bar stays within the room that letter i and the next take up, once they're parted by
-// its length.
-spec fn Chain.holds_bar(self, i: Int, cut: Cut, length: Int) -> Bool {
+// `length` cells.
+spec fn Chain.holds_bar(self, i: Int, bar: Bar, length: Int) -> Bool {
   i + 1 < @letters.size
-    and (cut.is_in_letters(@letters[i], @letters[i + 1])
-      or (length == 0 and cut.is_amid(@letters[i], @letters[i + 1])))
+    and ((bar.length == length and bar.cut.is_in_letters(@letters[i], @letters[i + 1]))
+      or (bar.length == 0 and bar.cut.is_amid(@letters[i], @letters[i + 1], length)))
 }
 
-proof fn Chain.bar_is_inside(self, i: Size, cut: Cut, added: [Int], ends: Span) {
+proof fn Chain.bar_is_inside(self, i: Size, bar: Bar, added: [Int], ends: Span) {
   require i < added.size
     and added.size == @letters.size
     and added[i] >= 0
-    and @holds_bar(i, cut, added[i])
+    and @holds_bar(i, bar, added[i])
   require holds_line(ends.start, ends.end, @body, @letters, @marks, added)
-  claim cut.is_within(ends.start + added[..i].sum() + added[i], ends.end + added[..i].sum())
+  claim bar.cut.is_within(ends.start + added[..i].sum() + bar.length, ends.end + added[..i].sum())
 
   prove added[..i + 1].sum() == added[..i].sum() + added[i]
 }
 
 // Whether a line is the chain with `added[i]` cells after each letter i, and no margin at either
 // end.
-spec fn Chain.is_lengthened(self, line: Line, cuts: [List<Cut>], added: [Int]) -> Bool {
+spec fn Chain.is_lengthened(self, line: Line, bars: [List<Bar>], added: [Int]) -> Bool {
   ends = extent(@body, @letters, @marks, added)
-  line.fine_width == ends.end - ends.start and @is_made_of(line, cuts, added, ends.end)
+  line.fine_width == ends.end - ends.start and @is_made_of(line, bars, added, ends.end)
 }
 
 // Whether a line has the pieces for each letter, and nothing else.
-spec fn Chain.is_made_of(self, line: Line, cuts: [List<Cut>], added: [Int], right: Int) -> Bool {
+spec fn Chain.is_made_of(self, line: Line, bars: [List<Bar>], added: [Int], right: Int) -> Bool {
   pieces = pieces_of(line)
-  (every i in 0..@letters.size { @has_pieces_for(i, pieces, cuts, added, right) })
+  (every i in 0..@letters.size { @has_pieces_for(i, pieces, bars, added, right) })
     and every piece in pieces {
-      any i in 0..@letters.size { @is_piece_for(i, piece, cuts, added, right) }
+      any i in 0..@letters.size { @is_piece_for(i, piece, bars, added, right) }
     }
 }
 
-// A letter moves left by all that's added before it. So do its marks, and its cuts, from each of
-// which a bar fills what's added after it. Then they're all placed from the line's `right` end.
+// A letter moves left by all that's added before it. So do its marks, and the bars after it.
+// Then they're all placed from the line's `right` end.
 spec fn Chain.has_pieces_for(
   self,
   i: Int,
   pieces: [Piece],
-  cuts: [List<Cut>],
+  bars: [List<Bar>],
   added: [Int],
   right: Int,
 ) -> Bool {
   shift = right + added[..i].sum()
   has_letter(pieces, @letters[i], shift)
     and (every mark in @marks[i] { has_letter(pieces, mark, shift) })
-    and every cut in cuts[i] {
-      any piece in pieces { piece.is_bar(cut, shift, added[i]) }
+    and every bar in bars[i] {
+      any piece in pieces { piece.is_bar(bar.cut, shift, bar.length) }
     }
 }
 
@@ -800,12 +818,12 @@ spec fn Chain.is_piece_for(
   self,
   i: Int,
   piece: Piece,
-  cuts: [List<Cut>],
+  bars: [List<Bar>],
   added: [Int],
   right: Int,
 ) -> Bool {
   shift = right + added[..i].sum()
   piece.is_letter(@letters[i], shift)
     or (any mark in @marks[i] { piece.is_letter(mark, shift) })
-    or any cut in cuts[i] { piece.is_bar(cut, shift, added[i]) }
+    or any bar in bars[i] { piece.is_bar(bar.cut, shift, bar.length) }
 }

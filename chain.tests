@@ -218,6 +218,8 @@ test "a mark's ink is kept where it hangs over, and lengthening may take that up
   expect sketch(line) == ["...####.", "......#.", "......#.", "#######.", "#......."]
 }
 
+fn Chain.cracks(self) -> List<List<Cut>> { @patches().map(bars => bars.map(bar => bar.cut)) }
+
 // Returns the seams of each join's cuts, measured from the right side of the first form.
 fn Chain.seams_in(self, found: [List<Cut>]) -> List<List<RowSeam>> {
   found.map(cuts => cuts.flat_map(cut => List.filled_by(cut.seams.size, i => RowSeam {

@@ -14,7 +14,7 @@ data Visit { row: Int, from: Span, direction: Int, is_at_point: Bool = false }
 
 // Returns the cracks that connect to the spot where two letters join, in no order.
 pub fn cracks_around(first: Letter, second: Letter, spot: Spot) -> List<RowSeam> {
-  claim every crack in result { is_amid(first, second, crack.row, crack.seam) }
+  claim every crack in result { is_amid(first, second, 0, crack.seam) }
 
   // The spot may be on the stroke's outline, and a flattened curve can miss it by half a cell.
   scale = first.shape.scale
@@ -46,7 +46,7 @@ fn search(
   edit seen: Set<(Int, Int)>,
   edit visits: List<Visit>,
 ) -> List<RowSeam> {
-  claim every crack in result { is_amid(first, second, crack.row, crack.seam) }
+  claim every crack in result { is_amid(first, second, 0, crack.seam) }
 
   Visit { row, from, direction, is_at_point } = visit
   ink = Row.new(first, second, row)
@@ -77,4 +77,30 @@ fn search(
   }
 
   cracks
+}
+
+// Returns what's left to close of a crack once the second letter has moved left by `length` cells.
+// Each end goes with the letter beside it, so that a letter takes along a crack that's all its own.
+pub fn parted(first: Letter, second: Letter, crack: RowSeam, length: Int) -> RowSeam? {
+  claim if result is some(RowSeam { row, seam }) {
+    row == crack.row and is_amid(first, second, length, seam)
+  }
+
+  row = Row.new(first, second, crack.row)
+  Span { start, end } = crack.seam
+  (first_at_start, second_at_start) = row.letters_at(start)
+  (first_at_end, second_at_end) = row.letters_at(end)
+  start_moves = not first_at_start and (second_at_start or second_at_end)
+  end_moves = second_at_end or (start_moves and not first_at_end)
+
+  // This one would be drawn out, which is for a bar to do.
+  if start_moves and not end_moves { return none }
+  (staying, moving) =
+    (try first.shape.columns(first.origin), try second.shape.columns(second.origin))
+  seam = Span {
+    start: if start_moves { moving.nearest(start) - length } else { staying.nearest(start) },
+    end: if end_moves { moving.nearest(end) - length } else { staying.nearest(end) },
+  }
+
+  if seam.start < seam.end { RowSeam { row: crack.row, seam } } else { none }
 }

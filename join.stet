@@ -55,14 +55,19 @@ pub spec fn Cut.is_in_letters(self, first: Letter, second: Letter) -> Bool {
   }
 }
 
-// Whether each seam has the ink of one letter or the other at both of its ends.
-pub spec fn Cut.is_amid(self, first: Letter, second: Letter) -> Bool {
-  every i, seam in @seams { is_amid(first, second, @top + i, seam) }
+// Whether a column is within either letter's width, once the second has moved left by `length`.
+pub spec fn is_in_either(first: Letter, second: Letter, length: Int, column: Int) -> Bool {
+  first.shape.is_in_width(first.origin, column)
+    or second.shape.is_in_width(second.origin, column + length)
 }
 
-pub spec fn is_amid(first: Letter, second: Letter, row: Int, seam: Span) -> Bool {
-  (first.reaches(row, seam.start) or second.reaches(row, seam.start))
-    and (first.reaches(row, seam.end) or second.reaches(row, seam.end))
+// Whether both ends of a span are.
+pub spec fn is_amid(first: Letter, second: Letter, length: Int, span: Span) -> Bool {
+  is_in_either(first, second, length, span.start) and is_in_either(first, second, length, span.end)
+}
+
+pub spec fn Cut.is_amid(self, first: Letter, second: Letter, length: Int) -> Bool {
+  every seam in @seams { is_amid(first, second, length, seam) }
 }
 
 pub data RowSeam { row: Int, seam: Span }
@@ -199,11 +204,7 @@ fn across_cracks(row: Row, cracks: [Span], plain: Touch?, last: Touch) -> Touch?
   for ink in row.runs(cracks) {
     if not cracks.any(crack => ink.holds(crack)) { continue }
     seam = row.seam_in(ink) else continue
-    if plain is some(touch) {
-      if ink.holds(touch.seam) { return Touch { ..touch, seam } }
-      continue
-    }
-
+    if best is some(touch) and ink.holds(touch.seam) { best = Touch { ..touch, seam } }
     for place in places.filter(place => ink.holds(place)) {
       Span { start: from, end: to } = place
       column = last.column.clamp(from, to)

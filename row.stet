@@ -1,6 +1,6 @@
 // The ink of two joined letters on one fine row, and the cracks and seams in it.
 
-import ./join { Letter }
+import ./join { Letter, is_in_either }
 import ./shape { Span, common, merged, reach }
 
 pub type Row { number: Int, pub readonly firsts: List<Span>, pub readonly seconds: List<Span> }
@@ -45,8 +45,7 @@ pub fn Row.has_both(self, first: Letter, second: Letter, run: Span) -> Bool {
 // Returns the gaps where the letters are about a cell apart at most.
 pub fn Row.cracks(self, first: Letter, second: Letter, is_listed: Bool) -> List<Span> {
   claim every crack in result {
-    (reach(@firsts, crack.start) or reach(@seconds, crack.start))
-      and (reach(@firsts, crack.end) or reach(@seconds, crack.end))
+    @is_beside(first, second, crack.start) and @is_beside(first, second, crack.end)
   }
 
   runs = @runs([])
@@ -75,6 +74,11 @@ pub fn Row.cracks(self, first: Letter, second: Letter, is_listed: Bool) -> List<
   }
 
   merged(cracks + slivers)
+}
+
+// Whether a column is at the end of some of the row's ink, or else within either letter's width.
+pub spec fn Row.is_beside(self, first: Letter, second: Letter, column: Int) -> Bool {
+  reach(@firsts, column) or reach(@seconds, column) or is_in_either(first, second, 0, column)
 }
 
 fn gaps_in(runs: [Span]) -> List<Span> {
@@ -117,6 +121,11 @@ fn level_cracks(first: Letter, second: Letter, row: Int, runs: [Span]) -> List<S
 fn outline_around(letter: Letter, row: Int) -> (List<Span>, List<Span>) {
   Letter { shape, origin } = letter
   (shape.outline_below(origin, row - 1), shape.outline_below(origin, row))
+}
+
+// Returns whether the first letter's ink reaches a column, and whether the second's does.
+pub fn Row.letters_at(self, column: Int) -> (Bool, Bool) {
+  (has_column(@firsts, column), has_column(@seconds, column))
 }
 
 // Whether a gap has one letter's ink at one end, and the other's at the other.

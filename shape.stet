@@ -46,6 +46,8 @@ pub data Span { start: Int, end: Int }
 
 pub fn Span.holds(self, part: Span) -> Bool { @start <= part.start and part.end <= @end }
 
+pub fn Span.nearest(self, column: Int) -> Int { column.clamp(@start, @end) }
+
 // Whether two spans overlap or just meet.
 pub fn Span.touches(self, other: Span) -> Bool { @start <= other.end and other.start <= @end }
 

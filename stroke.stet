@@ -84,7 +84,9 @@ fn seams_on_rows(first: Letter, second: Letter, rows: Span, cracks: [RowSeam]) -
 // Returns the cracks on the listed rows.
 pub fn cracks_in_strokes(first: Letter, second: Letter, strokes: [Stroke]) -> List<RowSeam> {
   proved require first.shape.scale == second.shape.scale
-  claim every crack in result { is_amid(first, second, crack.row, crack.seam) }
+  claim every crack in result {
+    is_listed(first, strokes, crack.row) and is_amid(first, second, 0, crack.seam)
+  }
 
   var cracks = List<RowSeam>()
   for rows in listed_rows(first, second, strokes) {

@@ -247,12 +247,7 @@ test "a crack is closed where the ink beside it, or on the way to it, is too thi
   expect_whole(crossing, from)
 }
 
-test "a lengthened stroke is solid or blank wherever it would be if its letters spelled it alike" (
-  crossing: Crossing,
-  from: Upto40,
-  spare: Upto40,
-) {
-  set_time_limit(120s)
+fn expect_as_if_alike(crossing: Crossing, from: Upto40, spare: Upto40) {
   for size in some_sizes(from) {
     chain = chain_at(crossing.forms(), size)
     width = chain.line().width + spare
@@ -271,6 +266,33 @@ test "a lengthened stroke is solid or blank wherever it would be if its letters 
       }
     }
   }
+}
+
+test "a lengthened stroke is solid or blank wherever it would be if its letters spelled it alike" (
+  crossing: Crossing,
+  from: Upto40,
+  spare: Upto40,
+) {
+  set_time_limit(120s)
+  expect_as_if_alike(crossing, from, spare)
+}
+
+test "a cut goes on through a crack, and not by a farther touch on its row" {
+  crossing = Crossing {
+    spellings: [:halves, :quad],
+    run: 0,
+    rise: 0,
+    lean: 6,
+    climb: 0,
+    peak: 0,
+    arch: 10,
+    along: 2,
+    is_first_below: false,
+    is_listed: false,
+    lift: 0,
+  }
+
+  expect_as_if_alike(crossing, 0, 0)
 }
 
 test "a thin arch that's split along its length looks like a whole one" (
