@@ -185,3 +185,18 @@ test "a kashida of a later rank takes what's left, unless a preferred join still
   chain.set_stretch(0, Stretch { rank: 1 })
   expect exact(chain, 250) == drawn([(0, 100), (120, 250)], [225, 185, 135, 75, 15])
 }
+
+test "a later rank fills the line once a word's preferred kashida is at its limit" {
+  var chain = set([beh, beh, beh, ' ', beh, beh])
+  chain.set_stretch(0, Stretch { rank: 0, limit: each(some(u32(10)), none) })
+  chain.set_stretch(1, Stretch { rank: 0, limit: 10 })
+  chain.set_stretch(4, Stretch { rank: 1 })
+  expect exact(chain, 280) == drawn([(0, 130), (150, 280)], [255, 215, 165, 105, 15])
+  expect exact(chain, 225) == drawn([(0, 80), (100, 225)], [200, 160, 115, 55, 15])
+}
+
+test "a join that's preferred to its word's last one still has room" {
+  var chain = set([beh, beh, beh])
+  chain.set_stretch(1, Stretch { rank: 1, limit: 10 })
+  expect exact(chain, 150) == drawn([(0, 150)], [125, 55, 15])
+}
