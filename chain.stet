@@ -410,6 +410,12 @@ pub fn Chain.justify(self, width: Width, kashidas: Kashidas = :any_number) -> Fi
       }
   }
 
+  // A line is only short if no permitted join could take more, whichever ones were picked.
+  claim if result is :short(_, _) {
+    added = @lengths_to_fill(@chosen_cuts(kashidas, 16 * width), 16 * width)
+    every i in 0..added.size { not @may_grow(i, kashidas, @permitted_cuts(), added) }
+  }
+
   spare = width * grid - @fine_width
   if spare < 0 { return :over(@line(), -spare) }
   cuts = @chosen_cuts(kashidas, width * grid)
@@ -679,6 +685,23 @@ spec fn Chain.is_permitted(self, added: [Int]) -> Bool {
 // Whether a join could take another cell.
 spec fn Chain.has_room(self, i: Int, cuts: [List<Cut>], added: [Int]) -> Bool {
   cuts[i].size > 0 and @joins[i]?.stretch is some(open) and allows(open, added[i] + 1, @scale)
+}
+
+// Whether a join has room, given that a word may be unable to get a second kashida.
+spec fn Chain.may_grow(self, i: Int, kashidas: Kashidas, cuts: [List<Cut>], added: [Int]) -> Bool {
+  @has_room(i, cuts, added) and (kashidas is :any_number or not @is_shut_out(i, cuts, added))
+}
+
+// Whether a join's word has a kashida that's at its limit, and the join isn't preferred to that.
+spec fn Chain.is_shut_out(self, i: Int, cuts: [List<Cut>], added: [Int]) -> Bool {
+  any k, cells in added {
+    cells > 0
+      and not @has_room(k, cuts, added)
+      and not @has_space_between(min(i, k), max(i, k))
+      and @joins[k]?.stretch is some(full)
+      and @joins[i]?.stretch is some(open)
+      and full.rank <= open.rank
+  }
 }
 
 // Whether the joins of a later rank than this one got nothing, and none of its own rank is more

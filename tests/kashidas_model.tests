@@ -66,10 +66,20 @@ fn hand_out(links: [Link], kashidas: [Int], cells: Int) -> List<Int> {
   added
 }
 
-// Returns the joins that are lengthened while a preferred one still has room.
-fn out_of_turn(links: [Link], open: [Int], added: [Int]) -> List<Int> {
-  with_room = open.filter(i => links[i].can_take(added[i] + 1))
-  open.filter(i => added[i] > 0 and with_room.any(j => links[j].rank() < links[i].rank()))
+// Returns the joins that could take another cell. Once a word's kashida is at its limit, those are
+// just the ones that are preferred to it.
+fn with_room(links: [Link], words: [List<Int>], added: [Int]) -> List<Int> {
+  words.flat_map(word => {
+    full = word.filter(i => added[i] > 0 and not links[i].can_take(added[i] + 1))
+    word.filter(i => full.all(kashida => links[i].rank() < links[kashida].rank()))
+  })
+}
+
+// Whether a join is lengthened while a preferred one still has room.
+fn is_out_of_turn(links: [Link], words: [List<Int>], added: [Int]) -> Bool {
+  with_room(links, words, added).any(j => {
+    words.any(word => word.any(i => added[i] > 0 and links[j].rank() < links[i].rank()))
+  })
 }
 
 fn expect_plain(links: [Link], spare: Int) {
@@ -80,14 +90,14 @@ fn expect_plain(links: [Link], spare: Int) {
   )
 
   var added = hand_out(links, words.filter_map(word => word.max()), 16 * spare)
-  if not out_of_turn(links, open, added).is_empty() {
+  if is_out_of_turn(links, words, added) {
     preferred = words.filter_map(word => word.min_by(i => (links[i].rank(), -i)))
     added = hand_out(links, preferred, 16 * spare)
-    for i in out_of_turn(links, open, added) { added[i] = 0 }
   }
 
   expect words.all(word => word.count(i => added[i] > 0) <= 1)
-  expect out_of_turn(links, open, added) == []
+  expect not is_out_of_turn(links, words, added)
+  expect added.sum() == 16 * spare or with_room(links, words, added) == []
 
   chain = chain_of(links)
   width = chain.line().width + spare
