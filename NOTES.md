@@ -1,20 +1,19 @@
 # Notes
 
 ## Open questions about the spec
-- **With one kashida to a word, should a word's last join win over one that I prefer?** The ticket puts the kashida on the last join, and doesn't mention ranks. Rule 3 outranks it, so just where the last joins would break that rule, each word's kashida goes on the last of its most preferred joins instead.
-- **Does a join that isn't its word's kashida still have room, for rule 3?** It's taken to. So if a word has two joins of rank 0 that could take width, no other word's kashida of rank 1 is lengthened, even if the line is then short.
+None.
 
 ## Rules that must always hold
-1. Where two joined letters meet, the join is never lighter or darker than the solid stroke around it, whether it's lengthened or not.
+1. Where two joined letters meet, the join is never lighter or darker than the solid stroke around it, whichever way the seam runs, lengthened or not.
 2. Only permitted joins are lengthened, and never past their limits.
-3. A join isn't lengthened while one that I prefer still has room.
+3. A join isn't lengthened while one that I prefer still has room. With one kashida to a word, once a word's kashida is at its limit, only that word's joins that I prefer to it have room.
 4. A justified line has exactly the width that I asked for, or I'm told by how much it misses.
 5. Each joined letter's entry point lands on the exit point of the letter to its right, and no ink is cut off.
 6. Drawing a line takes only a few rows of scratch memory, however tall the line is.
 7. If I list a join's strokes, lengthening draws out each one wherever the letters touch, and adds ink on no other row.
 8. Every character of my text is drawn once, in the shape for its place and joined just where README.md's rules say, or the text is refused.
 9. Vowel marks never change which shapes are picked, which letters join, or which rows lengthening draws out.
-10. If I choose one kashida to a word, no word has more than one lengthened join. If I don't, words make no difference to a line.
+10. If I choose one kashida to a word, no word has more than one lengthened join, and a line is short only if all of its kashidas are at their limits. If I don't, words make no difference to a line.
 
 ## Other rules that a user would notice
 - A line's natural width runs from its first form's right side to its last form's left side, and is widened to take in ink that hangs over. It's rounded to the nearest cell.

@@ -115,7 +115,7 @@ fit = Chain.from_text(alphabet, "السلام عليكم").justify(400, kashidas
 - **Words** are parted by spaces. A space is any letter whose form has no outline, even if it carries a mark. Nothing else ends a word: not a digit, a sign, or a letter that doesn't join the next.
 - **A word's kashida** goes on its last permitted join, in reading order. One that could take no width is passed over, as when its limit is under a cell. A word with no join left has no kashida.
 - **The kashidas share** the spare width by their ranks and limits, as joins do. When one reaches its limit, its word doesn't get a second, and what the others can't take is the shortfall.
-- **Your ranks still come first.** If using the last joins would lengthen one while any join of a lower rank has room, then each word's kashida goes on the last join of that word's lowest rank instead. A join that isn't a kashida keeps its room, so no kashida of a later rank is lengthened, even if the line is left short. Give every join the same rank if you always want the last ones.
+- **Your ranks still come first.** If using the last joins would lengthen one while any join of a lower rank has room, then each word's kashida goes on the last join of that word's lowest rank instead. Once a word's kashida is at its limit, that word's other joins of the same or a later rank have no room, so the other words' kashidas take the rest. Give every join the same rank if you always want the last ones.
 
 The permissions are those in force when you justify. The choice changes none of them, so one chain can be justified both ways.
 

@@ -8,7 +8,7 @@ import ./extent {
 }
 import ./font { Font, Glyph, Stretch, Stroke }
 import ./join { Cut, Letter, RowSeam, both_reach, cuts_of, find_cut, is_amid }
-import ./kashida { Slot, last_joins, not_outranked, preferred_joins }
+import ./kashida { Slot, best_joins, last_joins, not_outranked }
 import ./line { Line, Piece, bar_piece, holds_its_ink, letter_piece, new_line, pieces_of }
 import ./outline { Scale, Spot, grid }
 import ./shape { Span }
@@ -399,7 +399,7 @@ pub fn Chain.justify(self, width: Width, kashidas: Kashidas = :any_number) -> Fi
     added = @lengths_to_fill(found, 16 * width)
     @is_lengthened(line_in(result), @bars_for(found, added), added)
       and @is_permitted(added)
-      and @keeps_preference(@permitted_cuts(), added)
+      and @keeps_preference(kashidas, @permitted_cuts(), added)
       and (if kashidas is :one_per_word {
         @is_one_per_word(added)
       } else {
@@ -432,7 +432,7 @@ fn Chain.chosen_cuts(self, kashidas: Kashidas, target: Cells) -> List<List<Cut>>
   spec all = @permitted_cuts()
   claim result.size == @joins.size and @holds_cuts(result)
   claim every i, found in result { found.is_empty() or found == all[i] }
-  claim @keeps_preference(all, @lengths_to_fill(result, target))
+  claim @keeps_preference(kashidas, all, @lengths_to_fill(result, target))
   claim if kashidas is :one_per_word {
     @is_one_per_word(@lengths_to_fill(result, target))
   } else {
@@ -450,14 +450,15 @@ fn Chain.chosen_cuts(self, kashidas: Kashidas, target: Cells) -> List<List<Cut>>
 
   slots = @slots(cuts)
   last = last_joins(slots)
-  picked = if @can_fill_in_order(cuts, last, target) { last } else { preferred_joins(slots) }
+  picked = if @can_fill_in_order(cuts, last, target) { last } else { best_joins(slots) }
   only(cuts, picked)
 }
 
 // Whether filling the line from just the picked joins would pass over no preferred one.
 fn Chain.can_fill_in_order(self, cuts: [List<Cut>], picked: [Bool], target: Cells) -> Bool {
   require cuts.size == @joins.size and picked.size == @joins.size and @fine_width <= target
-  claim result == @keeps_preference(cuts, @lengths_to_fill(only(cuts, picked), target))
+  claim result
+    == @keeps_preference(:one_per_word, cuts, @lengths_to_fill(only(cuts, picked), target))
 
   may_grow = not_outranked(@slots(cuts), picked)
   for i, cells in @lengths_to_fill(only(cuts, picked), target) {
@@ -482,11 +483,11 @@ spec fn Chain.has_space_between(self, first: Int, second: Int) -> Bool {
 }
 
 // Whether no join is lengthened while one of a lower rank could take another cell.
-spec fn Chain.keeps_preference(self, cuts: [List<Cut>], added: [Int]) -> Bool {
+spec fn Chain.keeps_preference(self, kashidas: Kashidas, cuts: [List<Cut>], added: [Int]) -> Bool {
   every i in 0..added.size {
     every j, cells in added {
       if cells > 0
-          and @has_room(i, cuts, added)
+          and @may_grow(i, kashidas, cuts, added)
           and @joins[i]?.stretch is some(open)
           and @joins[j]?.stretch is some(other) {
         other.rank <= open.rank

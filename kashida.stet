@@ -31,23 +31,12 @@ spec fn is_last(slots: [Slot], i: Int) -> Bool {
     and every j in i + 1..slots.size { slots[j].rank is none or not is_one_word(slots, i, j) }
 }
 
-// Returns, for each letter, whether it has its word's best join, and that can be lengthened without
-// passing over a preferred one that's left out.
-pub fn preferred_joins(slots: [Slot]) -> List<Bool> {
-  claim result.size == slots.size
-  claim every i, is_picked in result {
-    if is_picked { is_best(slots, i) }
-  }
-
-  claim are_in_separate_words(slots, result)
-
-  not_outranked(slots, best_joins(slots))
-}
-
-// A word's best join is the last of those that have its lowest rank.
-fn best_joins(slots: [Slot]) -> List<Bool> {
+// Returns, for each letter, whether it has its word's best join. That's the last of those that have
+// the word's lowest rank.
+pub fn best_joins(slots: [Slot]) -> List<Bool> {
   claim result.size == slots.size
   claim every i, is_picked in result { is_picked == is_best(slots, i) }
+  claim are_in_separate_words(slots, result)
 
   var picked = List.filled(slots.size, false), best: (Size, u16)? = none
   spec var start = 0
@@ -95,25 +84,26 @@ spec fn is_best(slots: [Slot], i: Int) -> Bool {
   }
 }
 
-// A join that isn't picked never runs out of room. Returns those of the picked joins that no such
-// one is preferred to.
+// A word's best join never runs out of room if a worse one is picked in its place. Returns those of
+// the picked joins that no such one is preferred to.
 pub fn not_outranked(slots: [Slot], picked: [Bool]) -> List<Bool> {
   require picked.size == slots.size
   claim result.size == slots.size
   claim every i, is_kept in result {
     is_kept
       == (picked[i] and slots[i].rank is some(rank) and every j, slot in slots {
-        if not picked[j] and slot.rank is some(other) { rank <= other }
+        if is_best(slots, j) and not picked[j] and slot.rank is some(other) { rank <= other }
       })
   }
 
+  best = best_joins(slots)
   var lowest = u16.max_value()
   for i, slot in slots {
     invariant every j in 0..i {
-      if not picked[j] and slots[j].rank is some(other) { lowest <= other }
+      if best[j] and not picked[j] and slots[j].rank is some(other) { lowest <= other }
     }
 
-    if not picked[i] and slot.rank is some(rank) { lowest = min(lowest, rank) }
+    if best[i] and not picked[i] and slot.rank is some(rank) { lowest = min(lowest, rank) }
   }
 
   List.filled_by(slots.size, i => picked[i] and slots[i].rank is some(rank) and rank <= lowest)

@@ -175,14 +175,11 @@ test "kashidas stay on the last joins for as long as no preferred join is passed
   expect exact(chain, 250) == drawn([(0, 95), (115, 250)], [225, 170, 130, 70, 15])
 }
 
-test "a kashida of a later rank takes what's left, unless a preferred join still has room" {
+test "a kashida of a later rank takes what's left, whatever the rank of a full word's other join" {
   var chain = set([beh, beh, beh, ' ', beh, beh])
+  chain.set_stretch(0, Stretch { rank: each(0, 1) })
   chain.set_stretch(1, Stretch { rank: 0, limit: 10 })
   chain.set_stretch(4, Stretch { rank: 1 })
-  expect chain.justify(250, kashidas: :one_per_word) is :short(line, 320)
-    and picture(line) == drawn([(0, 80), (100, 230)], [205, 165, 115, 55, 15])
-
-  chain.set_stretch(0, Stretch { rank: 1 })
   expect exact(chain, 250) == drawn([(0, 100), (120, 250)], [225, 185, 135, 75, 15])
 }
 
