@@ -48,6 +48,7 @@ None.
 - A mark may belong to any character, such as a space, a digit or a tatweel. Its form's width, entry and exit are ignored.
 - The two letters of a lam-alef have separate stacks of marks, and neither uses the other's anchors. Neither one's position has a join.
 - If a letter has several shaddas, they all come before its other marks above. A mark that has no form is refused for that, even if it also has nothing to belong to, or no anchor. If that's a shadda, it's refused rather than an earlier mark that goes on it.
+- A contour whose points, control points included, all lie on one straight line is ignored. It changes no line's size, pixels or miss.
 - An outline that doesn't begin with a `move` begins at (0, 0).
 - Coverage is linear, with no gamma.
 - Coordinates are 16-bit and the size is at most 1024 pixels to the em, so that the exact arithmetic fits in 64 bits. A justified line is at most 2^31 pixels wide.

@@ -41,6 +41,8 @@ fn main() {
 
 You supply a `Form` for each shape that a letter takes, with its dots, and either list the forms of a line in reading order or set it from text, as the next section shows. A space is a form with only a width. Two listed neighbors join if the first has an `exit` and the second an `entry`. Put those points in the middle of the stroke, since one that's off the ink is refused. Letters may overlap, or just meet along an upright, a slant or a curve. A crack between them that's about a cell thick is closed, so they needn't give that curve by the same steps.
 
+A contour whose points all lie on one straight line, such as a stray path from a drawing program, is ignored. Any other counts toward a line's size even where it inks nothing, so **these can still leave a blank margin:** a spike or a bent path that's drawn out and back, contours that cancel each other, and a tip or a hairline that's too thin to take a cell.
+
 A join is only lengthened if its exit has a `stretch`. The joins of the lowest `rank` share the spare width evenly, each up to its `limit` if it has one, and then the next rank does. Lengthening has two limits:
 - Overlapped ends are never trimmed. Pulling the letters apart uncovers them, so keep the overlap small where a stroke slopes, or a wedge will show beside the bar.
 - The added stroke is level, and no thicker than where the letters touch. So a 45° stroke with square ends gets a bar that's 71% as thick, and rounded tips that barely meet get a thin one.
@@ -158,7 +160,7 @@ These hold for every line that `line` or `justify` returns:
 - Each row of a bar meets both letters' ink. If no strokes are listed, a join has a cut whenever both letters reach its point on the row of cells above or below it. Finding a letter's ink on a row, and that such a cut crosses the whole stroke, are only tested.
 - If strokes are listed, lengthening puts a bar on every listed row where the letters touch, and on no row that isn't listed. That a bar also crosses a crack, but no wider gap, and fills the right part of its row, is only tested.
 - Only joined letters get a patch, and each of its rows has their ink at both ends. That patches cover the cracks, and no wider gap, is only tested.
-- A justified line has the width that you asked for, or misses it by exactly the reported amount. Unless it's too wide, it's no wider than it needs to be to hold its forms' widths and a box around each outline. That those are measured tightly is only tested, and so is the natural width. A contour that inks nothing can widen its box, and so leave a blank margin.
+- A justified line has the width that you asked for, or misses it by exactly the reported amount. Unless it's too wide, it's no wider than it needs to be to hold its forms' widths and a box around each outline. That those are measured tightly is only tested, and so is the natural width. That a stray path is left out of the box is only tested too.
 - Every letter, mark, bar and patch is inside the picture, however far it hangs over.
 - A row is drawn in runs of 128 pixels, and no run leaves out a piece that reaches it. Dividing the row into runs, and inking each piece, are only tested.
 - `draw_row` never allocates.

@@ -2,6 +2,7 @@
 
 import ./outline {
   Coordinate, PixelsPerEm, Scale, Side, Spot, Step, UnitsPerEm, flatten, max_pixels_per_em,
+  without_strays,
 }
 import ./shape { Shape }
 
@@ -101,7 +102,7 @@ pub fn Font.new(forms: [Form], units_per_em: UnitsPerEm, pixels_per_em: PixelsPe
 
 fn glyph_of(form: Form, scale: Scale) -> Glyph {
   Glyph {
-    shape: Frozen.of(Shape.new(flatten(form.outline, scale), scale)),
+    shape: Frozen.of(Shape.new(sides_of(form, scale), scale)),
     is_space: form.outline.is_empty(),
     width: scale.ticks(form.width),
     entry: form.entry.map(entry => scale.spot(entry.x, entry.y)),
@@ -111,11 +112,13 @@ fn glyph_of(form: Form, scale: Scale) -> Glyph {
   }
 }
 
+fn sides_of(form: Form, scale: Scale) -> List<Side> { flatten(without_strays(form.outline), scale) }
+
 // This uses the largest size, where curves are followed most closely, so that a form that's
 // accepted at one size is accepted at all of them.
 fn check_points(form: Form, index: Size, units_per_em: UnitsPerEm) fails BadForm {
   scale = Scale { units_per_em, pixels_per_em: max_pixels_per_em }
-  sides = flatten(form.outline, scale)
+  sides = sides_of(form, scale)
   if form.entry is some(entry) and not is_on_ink(sides, scale.spot(entry.x, entry.y), scale) {
     fail :entry_off_ink(index)
   }

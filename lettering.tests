@@ -441,11 +441,22 @@ data Sprawl {
 
 type Sprawls = List<Sprawl> where it.size <= 5
 
-fn sprawl_form(sprawl: Sprawl) -> Form {
+// Whether any three of some corners make a triangle.
+fn has_triangle(corners: [(Small, Small)]) -> Bool {
+  corners.any(
+    a => corners.any(b => corners.any(c => (b.0 - a.0) * (c.1 - a.1) != (c.0 - a.0) * (b.1 - a.1)))
+  )
+}
+
+// A form that's tidied has no contour that lies on a straight line.
+fn sprawl_form(sprawl: Sprawl, is_tidied: Bool = false) -> Form {
   (entry, exit) = (sprawl.corners[0], sprawl.corners[2])
-  body = scribble_steps([sprawl.corners]) + speck(entry.0, entry.1) + speck(exit.0, exit.1)
+  contours =
+    (sprawl.scribble + [sprawl.corners]).filter(corners => has_triangle(corners) or not is_tidied)
   Form {
-    outline: body + scribble_steps(sprawl.scribble),
+    outline: contours.flat_map(corners => scribble_steps([corners]))
+      + speck(entry.0, entry.1)
+      + speck(exit.0, exit.1),
     width: u16(sprawl.width),
     entry: if sprawl.enters { Entry { x: entry.0, y: entry.1 } } else { none },
     exit: if sprawl.exits { Exit { x: exit.0, y: exit.1 } } else { none },
@@ -474,7 +485,7 @@ test "a line of letters that hang over has all of their ink" (sprawls: Sprawls) 
   scale = Scale { units_per_em: 13, pixels_per_em: 1 }
   forms = sprawls.map(sprawl => sprawl_form(sprawl))
   line = Chain.new(Font.new(forms, 13, 1), List.filled_by(forms.size, i => i)).line()
-  outlines = forms.map(form => flatten(form.outline, scale))
+  outlines = sprawls.map(sprawl => flatten(sprawl_form(sprawl, is_tidied: true).outline, scale))
   origins = plain_origins(forms)
 
   // The line runs leftward to its last form's origin, and takes in each side that isn't level.

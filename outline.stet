@@ -56,6 +56,34 @@ pub spec fn Scale.is_within(self, from: Int, to: Int, first: Int, end: Int) -> B
   (2 * first - 1) * @units_per_em < from and to <= (2 * end + 1) * @units_per_em
 }
 
+// Leaves out each contour whose points all lie on one straight line. It inks nothing, but its sides
+// would count toward its letter's size. This is decided in font units, before curves are rounded.
+pub fn without_strays(steps: [Step]) -> List<Step> {
+  var kept = List<Step>(), start = 0
+  for end in 1..=steps.size {
+    if end < steps.size and steps[end] is not :move(_, _) { continue }
+    if not is_straight(steps[start..end]) { kept.extend(steps[start..end]) }
+    start = end
+  }
+
+  kept
+}
+
+fn is_straight(contour: [Step]) -> Bool {
+  (x0, y0) = if contour[0] is :move(x, y) { (Int(x), Int(y)) } else { (0, 0) }
+  ways = contour.flat_map(step => step.points()).map(((x, y)) => (x - x0, y - y0))
+  (across, up) = ways.first_where(way => way != (0, 0)) else return true
+  ways.all(((x, y)) => x * up == y * across)
+}
+
+fn Step.points(self) -> List<(Int, Int)> {
+  match self {
+    :move(x, y) | :line(x, y) => [(x, y)]
+    :quad(x1, y1, x, y) => [(x1, y1), (x, y)]
+    :cubic(x1, y1, x2, y2, x, y) => [(x1, y1), (x2, y2), (x, y)]
+  }
+}
+
 // Returns the sides of an outline's closed contours. The pen starts at the origin.
 pub fn flatten(steps: [Step], scale: Scale) -> List<Side> {
   var sides = List<Side>(), start = Spot { x: 0, y: 0 }, pen = Spot { x: 0, y: 0 }
