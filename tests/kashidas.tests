@@ -17,7 +17,10 @@ const forms: List<Form> = [
   t_form,
   Form { width: 20 },
   Form { outline: rectangle(-5, 0, 5, 4), width: 0 },
+  Form { width: 0 },
 ]
+
+const non_joiner: Char = '\u{200c}'
 
 fn set(characters: [Char]) -> Chain {
   shapes = [beh, dal].map(character => Shapes {
@@ -28,7 +31,7 @@ fn set(characters: [Char]) -> Chain {
     final: 0,
   })
     + ['1', '!'].map(character => Shapes { character, isolated: 0 })
-    + [Shapes { character: ' ', isolated: 1 }]
+    + [Shapes { character: ' ', isolated: 1 }, Shapes { character: non_joiner, isolated: 3 }]
   alphabet = Alphabet.new(
     Font.new(forms, 100, 100),
     shapes,
@@ -81,6 +84,12 @@ test "a form whose outline inks nothing doesn't end a word, and a space of no wi
   font = Font.new([t_form, Form { outline: [:line(9, 0)], width: 0 }, Form { width: 0 }], 100, 100)
   expect exact(Chain.new(font, [0, 0, 1, 0, 0]), 180) == drawn([(0, 180)], [155, 115, 75, 15])
   expect exact(Chain.new(font, [0, 0, 2, 0, 0]), 180) == drawn([(0, 180)], [155, 105, 65, 15])
+}
+
+test "a zero-width non-joiner doesn't end a word, and a space does" {
+  expect exact(set([beh, beh, non_joiner, beh, beh]), 200) == drawn([(0, 200)], [175, 135, 95, 15])
+  expect exact(set([beh, beh, ' ', beh, beh]), 220)
+    == drawn([(0, 100), (120, 220)], [195, 135, 75, 15])
 }
 
 test "a space that carries a mark ends a word" {
