@@ -78,14 +78,14 @@ pub fn Font.new(forms: [Form], units_per_em: UnitsPerEm, pixels_per_em: PixelsPe
     result.scale == Scale { units_per_em, pixels_per_em } and result.glyphs.size == forms.size
   }
 
-  // Each form keeps its points, its permission and its strokes, and is a space if it has no
-  // outline. A font unit is 32 ticks for each pixel of the em.
+  // Each form keeps its points, its permission and its strokes, and is a space if it has a width
+  // but no outline. A font unit is 32 ticks for each pixel of the em.
   claim if succeeds {
     every i, form in forms {
       (glyph, unit) = (result.glyphs[i], 32 * pixels_per_em)
       glyph.entry == form.entry.map(entry => Spot { x: entry.x * unit, y: -entry.y * unit })
         and glyph.exit == form.exit.map(exit => Spot { x: exit.x * unit, y: -exit.y * unit })
-        and glyph.is_space == (form.outline.size == 0)
+        and glyph.is_space == (form.outline.size == 0 and form.width > 0)
         and glyph.stretch == form.exit?.stretch
         and glyph.strokes == (form.exit?.strokes else [])
     }

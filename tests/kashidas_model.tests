@@ -9,8 +9,9 @@ type Rank = Int where 0 <= it <= 2
 type Limit = Int where 0 <= it <= 24
 type Spare = Int where 0 <= it <= 5
 
-// A letter, by what comes after it.
-type Link = space | apart | forbidden | limited(Rank, Limit) | unlimited(Rank)
+// A letter, by what comes after it. A blank has no outline and no width, and a stray has a width
+// and an outline that inks nothing.
+type Link = space | blank | stray | apart | forbidden | limited(Rank, Limit) | unlimited(Rank)
 
 type Links = List<Link> where it.size <= 12
 
@@ -37,6 +38,8 @@ fn chain_of(links: [Link]) -> Chain {
 
   forms = links.flat_map(link => match link {
     :space => List.filled(1, letter) + [Form { width: 32 }]
+    :blank => [letter, Form { width: 0 }]
+    :stray => [letter, Form { outline: [:line(9, 40)], width: 32 }]
     :apart => [letter]
     else => [Form { ..letter, exit: Exit { x: 0, y: 8, stretch: link.stretch() } }]
   })
@@ -47,7 +50,7 @@ fn chain_of(links: [Link]) -> Chain {
 fn plain_picture(links: [Link], added: [Int]) -> Picture {
   var outline = List<Step>(), x = 0
   for i in reverse 0..=links.size {
-    if links.get(i) == :space { x += 32 }
+    if links.get(i) is some(:space | :stray) { x += 32 }
     left = x + if i < links.size { added[i] } else { 0 }
     outline.append(rectangle(x, 0, left + 32, 16) + rectangle(left, 16, left + 16, 32))
     x = left + 32
