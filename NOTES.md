@@ -25,7 +25,7 @@ None.
 - Spaces are never widened. A line that's too wide isn't squeezed or cut, and the excess is reported.
 - Joins grow by whole cells. A limit is rounded down to one, and the odd cells of a rank go to its earliest joins.
 - A permitted join whose letters share no row of cells, as when they only touch at a corner, isn't lengthened. What it would have taken goes to other joins, or to the shortfall.
-- A form is a space just if its outline has no steps. One whose steps ink nothing doesn't end a word.
+- A form is a space just if its outline has no steps and its width is above 0. One whose steps ink nothing doesn't end a word.
 - Whether the last joins would break rule 3 is decided for the whole line, at the width asked for. So a word's kashida may be on different joins at different widths.
 - If an exit lists no strokes, the added stroke covers only the rows of cells that connect to the join point.
 - A listed stroke has the rows of cells that a rectangle in its form, with that bottom and top, would ink. Order doesn't matter, and strokes that overlap count as their union.

@@ -114,7 +114,7 @@ Words look strung out if all of their joins are lengthened. You can choose one t
 fit = Chain.from_text(alphabet, "السلام عليكم").justify(400, kashidas: :one_per_word)
 ```
 
-- **Words** are parted by spaces. A space is any letter whose form has no outline, even if it carries a mark. Nothing else ends a word: not a digit, a sign, or a letter that doesn't join the next.
+- **Words** are parted by spaces. A space is any letter whose form has no outline and a width above 0, even if it carries a mark. Nothing else ends a word: not a digit, a sign, a zero-width non-joiner, or a letter that doesn't join the next.
 - **A word's kashida** goes on its last permitted join, in reading order. One that could take no width is passed over, as when its limit is under a cell. A word with no join left has no kashida.
 - **The kashidas share** the spare width by their ranks and limits, as joins do. When one reaches its limit, its word doesn't get a second, and what the others can't take is the shortfall.
 - **Your ranks still come first.** If using the last joins would lengthen one while any join of a lower rank has room, then each word's kashida goes on the last join of that word's lowest rank instead. Once a word's kashida is at its limit, that word's other joins of the same or a later rank have no room, so the other words' kashidas take the rest. Give every join the same rank if you always want the last ones.

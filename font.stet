@@ -9,7 +9,7 @@ import ./shape { Shape }
 // One form of a letter, such as a medial beh, with its dots. Its numbers are in font units. Two
 // neighbors join if the first has an exit and the second has an entry.
 pub data Form {
-  // Ink is wherever the contours' winding number isn't zero. A space has no steps.
+  // Ink is wherever the contours' winding number isn't zero. A space has a width, but no steps.
   outline: List<Step> = [],
   // The form takes up the room from x = 0 to x = width, on each side where it isn't joined.
   width: u16,
@@ -103,7 +103,7 @@ pub fn Font.new(forms: [Form], units_per_em: UnitsPerEm, pixels_per_em: PixelsPe
 fn glyph_of(form: Form, scale: Scale) -> Glyph {
   Glyph {
     shape: Frozen.of(Shape.new(sides_of(form, scale), scale)),
-    is_space: form.outline.is_empty(),
+    is_space: form.outline.is_empty() and form.width > 0,
     width: scale.ticks(form.width),
     entry: form.entry.map(entry => scale.spot(entry.x, entry.y)),
     exit: form.exit.map(exit => scale.spot(exit.x, exit.y)),

@@ -80,10 +80,10 @@ test "a digit or a sign doesn't end a word" {
     == drawn([(0, 230)], [205, 165, 125, 85, 15])
 }
 
-test "a form whose outline inks nothing doesn't end a word, and a space of no width does" {
+test "a form whose outline inks nothing doesn't end a word, and nor does one with no width" {
   font = Font.new([t_form, Form { outline: [:line(9, 0)], width: 0 }, Form { width: 0 }], 100, 100)
-  expect exact(Chain.new(font, [0, 0, 1, 0, 0]), 180) == drawn([(0, 180)], [155, 115, 75, 15])
-  expect exact(Chain.new(font, [0, 0, 2, 0, 0]), 180) == drawn([(0, 180)], [155, 105, 65, 15])
+  expect exact(Chain.new(font, [0, 0, each(1, 2), 0, 0]), 180)
+    == drawn([(0, 180)], [155, 115, 75, 15])
 }
 
 test "a zero-width non-joiner doesn't end a word, and a space does" {
