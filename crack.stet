@@ -5,16 +5,18 @@
 
 import ./join { Letter, RowSeam, is_amid }
 import ./outline { Spot }
-import ./row { Row }
+import ./row { Row, near_both }
 import ./shape { Span }
-import ./steady { steady_rows }
+import ./steady { Strip, steady_rows }
 
-// A row to search for runs that touch some columns, on the way up (-1) or down (1).
-data Visit { row: Int, from: Span, direction: Int, is_at_point: Bool = false }
+// A row to search for runs that touch any of some spans, on the way up (-1) or down (1).
+data Visit { row: Int, from: List<Span>, direction: Int, is_at_point: Bool = false }
 
 // Returns the cracks that connect to the spot where two letters join, in no order.
 pub fn cracks_around(first: Letter, second: Letter, spot: Spot) -> List<RowSeam> {
   claim every crack in result { is_amid(first, second, 0, crack.seam) }
+
+  strip = Strip.new(first, second, near_both(first, second) else return [])
 
   // The spot may be on the stroke's outline, and a flattened curve can miss it by half a cell.
   scale = first.shape.scale
@@ -23,12 +25,12 @@ pub fn cracks_around(first: Letter, second: Letter, spot: Spot) -> List<RowSeam>
   var cracks = List<RowSeam>(), seen = Set<(Int, Int)>()
   for distance in 0..2 {
     var visits: List<Visit> = [
-      Visit { row: below - 1 - distance, from: point, direction: -1, is_at_point: true },
-      Visit { row: below + distance, from: point, direction: 1, is_at_point: true },
+      Visit { row: below - 1 - distance, from: [point], direction: -1, is_at_point: true },
+      Visit { row: below + distance, from: [point], direction: 1, is_at_point: true },
     ]
 
     while visits.pop() is some(visit) {
-      cracks.append(search(first, second, visit, edit seen, edit visits))
+      cracks.append(search(first, second, strip, visit, edit seen, edit visits))
     }
 
     if not seen.is_empty() { break }
@@ -42,6 +44,7 @@ pub fn cracks_around(first: Letter, second: Letter, spot: Spot) -> List<RowSeam>
 fn search(
   first: Letter,
   second: Letter,
+  strip: Strip,
   visit: Visit,
   edit seen: Set<(Int, Int)>,
   edit visits: List<Visit>,
@@ -51,32 +54,52 @@ fn search(
   Visit { row, from, direction, is_at_point } = visit
   ink = Row.new(first, second, row)
   gaps = ink.cracks(first, second, is_listed: false)
-  var cracks = List<RowSeam>()
-  for i, run in ink.runs(gaps) {
-    if not run.touches(from) or seen.has((row, run.start)) { continue }
-    inside = gaps.filter(gap => run.holds(gap))
-    is_shared = not inside.is_empty() or ink.has_both(first, second, run)
-    if not (is_shared or is_at_point) { continue }
-    seen.add((row, run.start))
-    for seam in inside { cracks.push(RowSeam { row, seam }) }
-    if not from.holds(run) {
-      visits.push(Visit { row: row - direction, from: run, direction: -direction })
-    }
+  runs = ink.runs(gaps).filter(run => {
+    from.any(span => span.touches(run))
+      and not seen.has((row, run.start))
+      and (is_at_point or ink.has_both(first, second, run) or gaps.any(gap => run.holds(gap)))
+  })
 
-    // The last of the steady rows may have a crack along a level side, so it isn't skipped.
-    steady = if is_shared and gaps.is_empty() {
-      steady_rows(first, second, row, direction)
-    } else {
-      0
-    }
-
-    end = row + direction * max(0, steady - 1)
-    last = if end == row { run } else { Row.new(first, second, end).runs([])[i] }
-    seen.add((end, last.start))
-    visits.push(Visit { row: end + direction, from: last, direction })
+  if runs.is_empty() { return [] }
+  if not runs.all(run => from.any(span => span.holds(run))) {
+    visits.push(Visit { row: row - direction, from: runs, direction: -direction })
   }
 
-  cracks
+  can_skip = gaps.is_empty() and runs.all(run => ink.has_both(first, second, run))
+  (end, last) = if can_skip {
+    skip(first, second, strip, row, runs, direction)
+  } else {
+    (row, runs)
+  }
+
+  for run in runs { seen.add((row, run.start)) }
+  for run in last { seen.add((end, run.start)) }
+  visits.push(Visit { row: end + direction, from: last, direction })
+  gaps.filter(gap => runs.any(run => run.holds(gap))).map(seam => RowSeam { row, seam })
+}
+
+// Returns the furthest row that some runs, which have both letters, are known to lead to with no
+// crack on the way, and the runs that they've become there.
+fn skip(
+  first: Letter,
+  second: Letter,
+  strip: Strip,
+  row: Int,
+  runs: [Span],
+  direction: Int,
+) -> (Int, List<Span>) {
+  solid = if runs[0].holds(strip.columns) { strip.steady_rows(row, direction) } else { 0 }
+  if solid > 0 {
+    end = row + direction * solid
+    return (end, Row.new(first, second, end).runs([]).filter(run => run.holds(strip.columns)))
+  }
+
+  // The last of the steady rows may have a crack along a level side, so it isn't skipped.
+  count = steady_rows(first, second, row, direction) - 1
+  if count <= 0 { return (row, runs) }
+  end = row + direction * count
+  (here, there) = (Row.new(first, second, row).runs([]), Row.new(first, second, end).runs([]))
+  (end, runs.map(run => there[here.partition_point(other => other.start < run.start)]))
 }
 
 // Returns what's left to close of a crack once the second letter has moved left by `length` cells.

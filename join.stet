@@ -198,6 +198,7 @@ fn Touch.is_nearer(self, other: Touch?, column: Int) -> Bool {
 // Returns where the letters touch on a row if its cracks count as ink, given where they do if not.
 // Flattening can leave cracks, if the letters give the same curve by different steps.
 fn across_cracks(row: Row, cracks: [Span], plain: Touch?, last: Touch) -> Touch? {
+  if cracks.is_empty() { return plain }
   places = overlaps_on(row).map(overlap => Span { start: overlap.from, end: overlap.to })
     + cracks.filter(crack => row.is_between_letters(crack))
   var best = plain

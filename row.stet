@@ -54,11 +54,10 @@ pub fn Row.cracks(self, first: Letter, second: Letter, is_listed: Bool) -> List<
       or (parts(gap, @firsts, @seconds) and is_slit(first, second, @number, gap))
   })
 
-  // The other kinds are within a cell of both letters, and most rows are solid there.
-  a = first.shape.columns(first.origin) else return cracks
-  b = second.shape.columns(second.origin) else return cracks
-  shared = Span { start: max(a.start, b.start), end: min(a.end, b.end) }
-  if runs.any(run => run.start < shared.start and shared.end < run.end) { return cracks }
+  // Most rows are solid wherever the letters are near each other.
+  near = near_both(first, second) else return cracks
+  if runs.any(run => run.holds(near)) { return cracks }
+  shared = Span { start: near.start + 1, end: near.end - 1 }
   if shared.start < shared.end {
     cracks.append(common(level_cracks(first, second, @number, runs), [shared]))
   }
@@ -74,6 +73,13 @@ pub fn Row.cracks(self, first: Letter, second: Letter, is_listed: Bool) -> List<
   }
 
   merged(cracks + slivers)
+}
+
+// Returns the columns that are within a cell of both letters' widths. A row that's solid there has
+// no crack, and no other run that has both letters.
+pub fn near_both(first: Letter, second: Letter) -> Span? {
+  (a, b) = (try first.shape.columns(first.origin), try second.shape.columns(second.origin))
+  Span { start: max(a.start, b.start) - 1, end: min(a.end, b.end) + 1 }
 }
 
 // Whether a column is at the end of some of the row's ink, or else within either letter's width.

@@ -19,7 +19,9 @@ pub data Edge {
 }
 
 // Centers are on whole ticks, so rounding up to a tick can't change which cell comes first.
-pub fn Edge.x_at(self, y: Int) -> Int { @x + ((y - @top) * @run).ceil_div(@drop) }
+pub fn Edge.x_at(self, y: Int) -> Int {
+  if @run == 0 { @x } else { @x + ((y - @top) * @run).ceil_div(@drop) }
+}
 
 // The right and the bottom are just past the end.
 pub data Bounds { left: Int, top: Int, right: Int, bottom: Int }
@@ -116,13 +118,15 @@ pub type Shape {
   pub readonly bounds: Bounds?,
   // No fine row crosses more edges than this.
   pub readonly max_crossings: Size,
-  // The top and the bottom of each edge, from the top down.
+  // The heights of the sides' ends, from the top down.
   corners: List<Int>,
   band_height: Int,
   // Each band has the edges that a row of pixels may cross if it starts in that band.
   bands: List<List<Edge>>,
   // The sides that no row crosses, from the top down.
   level_sides: List<Side>,
+  // Those that aren't upright, in no order.
+  sideways_sides: List<Side>,
 }
   claim every band in @bands {
     every edge in band { @bounds is some(ink) and ink.spans_edge(edge) }
@@ -148,6 +152,7 @@ pub fn Shape.new(sides: [Side], scale: Scale) -> Shape {
     band_height: pixel,
     bands: [[]],
     level_sides: [],
+    sideways_sides: [],
   }
 
   height = bounds.bottom - bounds.top
@@ -163,9 +168,10 @@ pub fn Shape.new(sides: [Side], scale: Scale) -> Shape {
   tops = edges.map(edge => edge.top).sorted()
   bottoms = edges.map(edge => edge.top + edge.drop).sorted()
   max_crossings = most_crossings(tops, bottoms)
-  corners = (tops + bottoms).sorted()
   level_sides = sides.filter(side => side.from.y == side.to.y).sorted_by(side => side.from.y)
-  Shape { scale, bounds, max_crossings, corners, band_height, bands, level_sides }
+  corners = (tops + bottoms + level_sides.map(side => side.from.y)).sorted()
+  sideways_sides = sides.filter(side => side.from.x != side.to.x)
+  Shape { scale, bounds, max_crossings, corners, band_height, bands, level_sides, sideways_sides }
 }
 
 fn edge_of(side: Side) -> Edge? {
@@ -279,6 +285,21 @@ pub fn Shape.outline_below(self, origin: Spot, row: Int) -> List<Span> {
   }
 
   merged(parts)
+}
+
+// Returns the rows of each side that passes through some columns, and isn't upright. A level side's
+// range is empty. Between those ranges, every row has the same ink in the columns.
+pub fn Shape.changes_in(self, origin: Spot, columns: Span) -> List<Span> {
+  (left, right) =
+    (@scale.center(columns.start) - origin.x, @scale.center(columns.end - 1) - origin.x)
+  @sideways_sides.filter_map(side => {
+    Side { from, to, .. } = side
+    if max(from.x, to.x) < left or min(from.x, to.x) > right { return none }
+    Span {
+      start: @scale.first_cell(origin.y + min(from.y, to.y)),
+      end: @scale.first_cell(origin.y + max(from.y, to.y)),
+    }
+  })
 }
 
 fn Shape.columns_between(self, origin: Spot, a: Int, b: Int) -> Span {

@@ -3,7 +3,7 @@
 
 import ./join { Letter }
 import ./outline { Scale }
-import ./shape { Edge }
+import ./shape { Edge, Span, merged }
 
 // It's quicker to look at fewer rows than this than to show that they're alike.
 const min_rows = 4
@@ -48,4 +48,28 @@ fn are_in_line(a: Edge, b: Edge) -> Bool {
 
 fn column_on(edge: Edge, row: Int, scale: Scale) -> Int {
   scale.first_cell(edge.x_at(scale.center(row)))
+}
+
+// Some columns, and the rows on which either letter's ink changes in them.
+pub type Strip { pub readonly columns: Span, changes: List<Span> }
+
+pub fn Strip.new(first: Letter, second: Letter, columns: Span) -> Strip {
+  changes =
+    first.shape.changes_in(first.origin, columns) + second.shape.changes_in(second.origin, columns)
+  Strip { columns, changes: merged(changes) }
+}
+
+// Returns a number of rows, just above or below this one, on which each letter has the same ink in
+// the strip, whatever it has elsewhere.
+pub fn Strip.steady_rows(self, row: Int, direction: Int) -> Int {
+  at = @changes.partition_point(change => change.end <= row)
+  below = @changes.get(at) else return 0
+  above = @changes.get(at - 1) else return 0
+  if below.start <= row {
+    0
+  } else if direction < 0 {
+    row - above.end
+  } else {
+    below.start - 1 - row
+  }
 }
