@@ -8,7 +8,9 @@ import ./extent {
 }
 import ./font { Font, Glyph, Stretch, Stroke }
 import ./join { Cut, Letter, RowSeam, both_reach, cuts_of, find_cut, is_amid }
-import ./kashida { Slot, best_joins, last_joins, not_outranked }
+import ./kashida {
+  Slot, are_kashidas, best_joins, is_passed_over, last_joins, rank_passed_over, share_a_word,
+}
 import ./line { Line, Piece, bar_piece, holds_its_ink, letter_piece, new_line, pieces_of }
 import ./outline { Scale, Spot, grid }
 import ./shape { Span }
@@ -439,33 +441,149 @@ fn Chain.chosen_cuts(self, kashidas: Kashidas, target: Cells) -> List<List<Cut>>
     result == all
   }
 
+  claim @leaves_no_room(kashidas, all, @lengths_to_fill(result, target), target)
+
   // Only the order of preference can take a kashida off its word's last open join.
   claim if kashidas is :one_per_word {
-    at_ends = last_joins(@slots(all))
-    if @can_fill_in_order(all, at_ends, target) { result == only(all, at_ends) }
+    slots = @slots(all)
+    result == only(
+      all,
+      if @last_joins_keep_order(all, target) { last_joins(slots) } else { best_joins(slots) },
+    )
   }
 
   cuts = @permitted_cuts()
   if kashidas is :any_number { return cuts }
 
   slots = @slots(cuts)
-  last = last_joins(slots)
-  picked = if @can_fill_in_order(cuts, last, target) { last } else { best_joins(slots) }
-  only(cuts, picked)
+  picked = if @last_joins_keep_order(cuts, target) { last_joins(slots) } else { best_joins(slots) }
+  chosen = only(cuts, picked)
+  prove if @lengths_to_fill(chosen, target) returns added {
+    @keeps_preference(kashidas, cuts, added)
+      and @leaves_no_room(kashidas, cuts, added, target)
+      and @is_one_per_word(added)
+  } by {
+    @kashidas_suffice(cuts, picked, @lengths_to_fill(chosen, target), target)
+  }
+
+  chosen
 }
 
-// Whether filling the line from just the picked joins would pass over no preferred one.
-fn Chain.can_fill_in_order(self, cuts: [List<Cut>], picked: [Bool], target: Cells) -> Bool {
-  require cuts.size == @joins.size and picked.size == @joins.size and @fine_width <= target
-  claim result
-    == @keeps_preference(:one_per_word, cuts, @lengths_to_fill(only(cuts, picked), target))
+// Whether filling the line from each word's last join would pass over no preferred one.
+fn Chain.last_joins_keep_order(self, cuts: [List<Cut>], target: Cells) -> Bool {
+  require cuts.size == @joins.size and @fine_width <= target
+  claim {
+    added = @lengths_to_fill(only(cuts, last_joins(@slots(cuts))), target)
+    result == @keeps_preference(:one_per_word, cuts, added)
+  }
 
-  may_grow = not_outranked(@slots(cuts), picked)
-  for i, cells in @lengths_to_fill(only(cuts, picked), target) {
-    if cells > 0 and not may_grow[i] { return false }
+  slots = @slots(cuts)
+  last = last_joins(slots)
+  chosen = only(cuts, last)
+  added = @lengths_to_fill(chosen, target)
+  proof @kashidas_decide(cuts, last, added)
+  prove every i in 0..added.size {
+    if last[i] and @has_room(i, cuts, added) { @is_not_passed_over(i, added) }
+  }
+
+  lowest = rank_passed_over(slots, last) else return true
+  for i, slot in slots {
+    invariant every j in 0..i {
+      if added[j] > 0 and slots[j].rank is some(rank) { rank <= lowest }
+    }
+
+    if added[i] > 0 and slot.rank is some(rank) and rank > lowest { return false }
   }
 
   true
+}
+
+// Whether a line is `target` cells wide, or else no join could take more.
+spec fn Chain.leaves_no_room(
+  self,
+  kashidas: Kashidas,
+  cuts: [List<Cut>],
+  added: [Int],
+  target: Int,
+) -> Bool {
+  every i in 0..added.size {
+    if @may_grow(i, kashidas, cuts, added) { @width_with(added) == target }
+  }
+}
+
+// If the kashidas share the width fairly, and none is lengthened before a join that's passed over,
+// then no other join has room while it's needed.
+proof fn Chain.kashidas_suffice(
+  self,
+  cuts: [List<Cut>],
+  picked: [Bool],
+  added: [Int],
+  target: Int,
+) {
+  require cuts.size == @joins.size and picked.size == @joins.size and @is_permitted(added)
+
+  spec slots = @slots(cuts)
+
+  require are_kashidas(slots, picked) and every i, cells in added { cells == 0 or picked[i] }
+  require every i in 0..added.size {
+    if picked[i] and @has_room(i, cuts, added) {
+      @width_with(added) == target and @is_not_passed_over(i, added)
+    }
+  }
+
+  require @keeps_preference(:one_per_word, cuts, added)
+    or every i in 0..added.size { not is_passed_over(slots, picked, i) }
+
+  claim @keeps_preference(:one_per_word, cuts, added)
+  claim @leaves_no_room(:one_per_word, cuts, added, target)
+  claim @is_one_per_word(added)
+
+  @kashidas_decide(cuts, picked, added)
+}
+
+// With one join picked in each word, any join may grow if it's preferred to its word's kashida, and
+// otherwise only if that has room.
+proof fn Chain.kashidas_decide(self, cuts: [List<Cut>], picked: [Bool], added: [Int]) {
+  require cuts.size == @joins.size and picked.size == @joins.size and @is_permitted(added)
+
+  spec slots = @slots(cuts)
+
+  require are_kashidas(slots, picked) and every i, cells in added { cells == 0 or picked[i] }
+
+  claim every i in 0..added.size {
+    if is_passed_over(slots, picked, i) {
+      @may_grow(i, :one_per_word, cuts, added)
+    } else if @may_grow(i, :one_per_word, cuts, added) {
+      any k in 0..added.size {
+        picked[k] and @has_room(k, cuts, added) and @is_no_later(k, i)
+      }
+    }
+  }
+
+  prove every i in 0..slots.size {
+    every k in 0..slots.size {
+      share_a_word(slots, i, k) == not @has_space_between(min(i, k), max(i, k))
+    }
+  }
+
+  prove every i, slot in slots {
+    every k, kashida in slots {
+      if picked[k]
+          and share_a_word(slots, i, k)
+          and slot.rank is some(rank)
+          and kashida.rank is some(other) {
+        (if rank < other { @may_grow(i, :one_per_word, cuts, added) })
+          and (if rank >= other and @may_grow(i, :one_per_word, cuts, added) {
+            @has_room(k, cuts, added)
+          })
+      }
+    }
+  }
+}
+
+// Whether one permitted join's rank is no later than another's.
+spec fn Chain.is_no_later(self, first: Int, second: Int) -> Bool {
+  @joins[first]?.stretch is some(a) and @joins[second]?.stretch is some(b) and a.rank <= b.rank
 }
 
 // Whether no word has more than one lengthened join.
@@ -699,9 +817,7 @@ spec fn Chain.is_shut_out(self, i: Int, cuts: [List<Cut>], added: [Int]) -> Bool
     cells > 0
       and not @has_room(k, cuts, added)
       and not @has_space_between(min(i, k), max(i, k))
-      and @joins[k]?.stretch is some(full)
-      and @joins[i]?.stretch is some(open)
-      and full.rank <= open.rank
+      and @is_no_later(k, i)
   }
 }
 

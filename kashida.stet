@@ -9,7 +9,11 @@ spec fn is_one_word(slots: [Slot], from: Int, to: Int) -> Bool {
   every i in from + 1..=to { not slots[i].is_space }
 }
 
-pub spec fn are_in_separate_words(slots: [Slot], picked: [Bool]) -> Bool {
+pub spec fn share_a_word(slots: [Slot], i: Int, j: Int) -> Bool {
+  is_one_word(slots, min(i, j), max(i, j))
+}
+
+spec fn are_in_separate_words(slots: [Slot], picked: [Bool]) -> Bool {
   every j in 0..slots.size {
     every i in 0..j {
       if picked[i] and picked[j] { not is_one_word(slots, i, j) }
@@ -17,11 +21,23 @@ pub spec fn are_in_separate_words(slots: [Slot], picked: [Bool]) -> Bool {
   }
 }
 
+// Whether just one open join is picked in each word that has any, and nothing else is.
+pub spec fn are_kashidas(slots: [Slot], picked: [Bool]) -> Bool {
+  are_in_separate_words(slots, picked) and every i, slot in slots {
+    if slot.rank is none { not picked[i] } else { has_pick(slots, picked, i, slots.size) }
+  }
+}
+
+// Whether one of the first `count` letters is picked, and is in letter i's word.
+spec fn has_pick(slots: [Slot], picked: [Bool], i: Int, count: Int) -> Bool {
+  any k in 0..count { picked[k] and share_a_word(slots, i, k) }
+}
+
 // Returns, for each letter, whether it has its word's last open join.
 pub fn last_joins(slots: [Slot]) -> List<Bool> {
   claim result.size == slots.size
   claim every i, is_picked in result { is_picked == is_last(slots, i) }
-  claim are_in_separate_words(slots, result)
+  claim are_kashidas(slots, result)
 
   best_joins(slots.map(slot => Slot { ..slot, rank: slot.rank.map(_ => u16(0)) }))
 }
@@ -36,7 +52,8 @@ spec fn is_last(slots: [Slot], i: Int) -> Bool {
 pub fn best_joins(slots: [Slot]) -> List<Bool> {
   claim result.size == slots.size
   claim every i, is_picked in result { is_picked == is_best(slots, i) }
-  claim are_in_separate_words(slots, result)
+  claim every i in 0..slots.size { not is_passed_over(slots, result, i) }
+  claim are_kashidas(slots, result)
 
   var picked = List.filled(slots.size, false), best: (Size, u16)? = none
   spec var start = 0
@@ -56,6 +73,9 @@ pub fn best_joins(slots: [Slot]) -> List<Bool> {
 
     // The words before it are done.
     invariant every j in 0..start { picked[j] == is_best(slots, j) }
+    invariant every j in 0..start {
+      if slots[j].rank is not none { has_pick(slots, picked, j, start) }
+    }
 
     if slot.is_space {
       best = none
@@ -84,27 +104,53 @@ spec fn is_best(slots: [Slot], i: Int) -> Bool {
   }
 }
 
-// A word's best join never runs out of room if a worse one is picked in its place. Returns those of
-// the picked joins that no such one is preferred to.
-pub fn not_outranked(slots: [Slot], picked: [Bool]) -> List<Bool> {
-  require picked.size == slots.size
-  claim result.size == slots.size
-  claim every i, is_kept in result {
-    is_kept
-      == (picked[i] and slots[i].rank is some(rank) and every j, slot in slots {
-        if is_best(slots, j) and not picked[j] and slot.rank is some(other) { rank <= other }
-      })
+// Whether a join is preferred to the one that's picked in its word.
+pub spec fn is_passed_over(slots: [Slot], picked: [Bool], i: Int) -> Bool {
+  slots[i].rank is some(rank) and any k, slot in slots {
+    picked[k] and share_a_word(slots, i, k) and slot.rank is some(other) and rank < other
+  }
+}
+
+// A join that's preferred to its word's last one never runs out of room, if that's the kashida.
+// Returns the lowest rank of those, or none if there aren't any.
+pub fn rank_passed_over(slots: [Slot], last: [Bool]) -> u16? {
+  proved require last == last_joins(slots)
+  claim every i, slot in slots {
+    if is_passed_over(slots, last, i) and slot.rank is some(rank) {
+      result is some(lowest) and lowest <= rank
+    }
+  }
+
+  claim if result is some(lowest) {
+    any i, slot in slots { is_passed_over(slots, last, i) and slot.rank == lowest }
   }
 
   best = best_joins(slots)
-  var lowest = u16.max_value()
-  for i, slot in slots {
-    invariant every j in 0..i {
-      if best[j] and not picked[j] and slots[j].rank is some(other) { lowest <= other }
-    }
-
-    if best[i] and not picked[i] and slot.rank is some(rank) { lowest = min(lowest, rank) }
+  prove every i in 0..slots.size {
+    if best[i] and not last[i] { is_passed_over(slots, last, i) }
   }
 
-  List.filled_by(slots.size, i => picked[i] and slots[i].rank is some(rank) and rank <= lowest)
+  prove every i, slot in slots {
+    if is_passed_over(slots, last, i) and slot.rank is some(rank) {
+      any k in 0..slots.size {
+        best[k] and not last[k] and slots[k].rank is some(other) and other <= rank
+      }
+    }
+  }
+
+  var lowest: u16? = none
+  for i, slot in slots {
+    invariant every j in 0..i {
+      if best[j] and not last[j] and slots[j].rank is some(other) {
+        lowest is some(rank) and rank <= other
+      }
+    }
+
+    invariant lowest is none
+      or any j in 0..i { best[j] and not last[j] and slots[j].rank == lowest }
+
+    if best[i] and not last[i] and slot.rank is some(rank) { lowest = min(lowest else rank, rank) }
+  }
+
+  lowest
 }

@@ -44,9 +44,7 @@ pub fn Row.has_both(self, first: Letter, second: Letter, run: Span) -> Bool {
 
 // Returns the gaps where the letters are about a cell apart at most.
 pub fn Row.cracks(self, first: Letter, second: Letter, is_listed: Bool) -> List<Span> {
-  claim every crack in result {
-    @is_beside(first, second, crack.start) and @is_beside(first, second, crack.end)
-  }
+  claim @has_ends_of(first, second, result)
 
   runs = @runs([])
   var cracks = gaps_in(runs).filter(gap => {
@@ -62,9 +60,8 @@ pub fn Row.cracks(self, first: Letter, second: Letter, is_listed: Bool) -> List<
     cracks.append(common(level_cracks(first, second, @number, runs), [shared]))
   }
 
-  // The ink beside a sliver may be too thin to take a cell.
-  var slivers = gaps_in(merged(runs + sides_of(first, @number) + sides_of(second, @number)))
-    .filter(gap => is_sliver(first, second, @number, gap))
+  prove @has_ends_of(first, second, cracks)
+  var slivers = @slivers(first, second)
 
   // The tip of a notch between the letters is a sliver too, and is kept unless its row is listed.
   if not (is_listed or slivers.is_empty()) {
@@ -72,27 +69,56 @@ pub fn Row.cracks(self, first: Letter, second: Letter, is_listed: Bool) -> List<
     slivers.retain(gap => not (@is_between_letters(gap) and plain.any(run => run.holds(gap))))
   }
 
+  prove @has_ends_of(first, second, cracks + slivers)
   merged(cracks + slivers)
+}
+
+fn Row.slivers(self, first: Letter, second: Letter) -> List<Span> {
+  claim @has_ends_of(first, second, result)
+
+  // The ink beside one may be too thin to take a cell.
+  ink = @firsts + @seconds + sides_of(first, @number) + sides_of(second, @number)
+  prove @has_ends_of(first, second, ink)
+  prove @has_ends_of(first, second, merged(ink))
+  gaps_in(merged(ink)).filter(gap => is_sliver(first, second, @number, gap))
 }
 
 // Returns the columns that are within a cell of both letters' widths. A row that's solid there has
 // no crack, and no other run that has both letters.
 pub fn near_both(first: Letter, second: Letter) -> Span? {
+  claim if result is some(near) {
+    every column in near.start + 1..near.end { first.shape.is_in_width(first.origin, column) }
+  }
+
   (a, b) = (try first.shape.columns(first.origin), try second.shape.columns(second.origin))
   Span { start: max(a.start, b.start) - 1, end: min(a.end, b.end) + 1 }
 }
 
-// Whether a column is at the end of some of the row's ink, or else within either letter's width.
-pub spec fn Row.is_beside(self, first: Letter, second: Letter, column: Int) -> Bool {
+// Whether each end of some spans is at the row's ink, or else within either letter's width.
+pub spec fn Row.has_ends_of(self, first: Letter, second: Letter, spans: [Span]) -> Bool {
+  every span in spans {
+    @has_end(first, second, span.start) and @has_end(first, second, span.end)
+  }
+}
+
+spec fn Row.has_end(self, first: Letter, second: Letter, column: Int) -> Bool {
   reach(@firsts, column) or reach(@seconds, column) or is_in_either(first, second, 0, column)
 }
 
 fn gaps_in(runs: [Span]) -> List<Span> {
+  claim every gap in result {
+    (any run in runs { run.end == gap.start }) and any run in runs { run.start == gap.end }
+  }
+
   List.filled_by(max(0, runs.size - 1), i => Span { start: runs[i].end, end: runs[i + 1].start })
 }
 
 // Returns an empty span at each place where a row crosses a letter's outline.
 fn sides_of(letter: Letter, row: Int) -> List<Span> {
+  claim every side in result {
+    side.start == side.end and letter.shape.is_in_width(letter.origin, side.start)
+  }
+
   letter.shape.crossings(letter.origin, row).map(column => Span { start: column, end: column })
 }
 

@@ -101,6 +101,10 @@ pub fn merged(spans: [Span]) -> List<Span> {
 
 // Returns the cells that are in both lists of spans.
 pub fn common(these: [Span], those: [Span]) -> List<Span> {
+  claim every part in result {
+    part.start < part.end and any span in those { span.holds(part) }
+  }
+
   var parts = List<Span>()
   for a in these {
     for b in those {
@@ -128,6 +132,7 @@ pub type Shape {
   // Those that aren't upright, in no order.
   sideways_sides: List<Side>,
 }
+  claim if @bounds is some(ink) { ink.left <= ink.right }
   claim every band in @bands {
     every edge in band { @bounds is some(ink) and ink.spans_edge(edge) }
   }
@@ -237,8 +242,13 @@ pub fn Shape.edges_on(self, origin: Spot, row: Int) -> List<Edge> {
 // Returns the first column past each edge that a fine row crosses. Ink that's too thin to take a
 // cell has no span, but still has these.
 pub fn Shape.crossings(self, origin: Spot, row: Int) -> List<Int> {
-  y = @scale.center(row)
-  @edges_on(origin, row).map(edge => @scale.first_cell(edge.x_at(y)))
+  claim every column in result { @is_in_width(origin, column) }
+
+  y = @scale.center(row) - origin.y
+  @edges_near(y).filter_map(edge => {
+    if not (edge.top <= y < edge.top + edge.drop) { return none }
+    @scale.first_cell(origin.x + edge.x_at(y))
+  })
 }
 
 // Returns how many fine rows there are between this one and the next corner above it (-1) or below
@@ -311,6 +321,10 @@ fn Shape.columns_between(self, origin: Spot, a: Int, b: Int) -> Span {
 
 // Returns the columns that the shape's bounds take, if its origin is put at the given spot.
 pub fn Shape.columns(self, origin: Spot) -> Span? {
+  claim if result is some(all) {
+    all.start <= all.end and every column in all.start..=all.end { @is_in_width(origin, column) }
+  }
+
   ink = try @bounds
   @columns_between(origin, ink.left, ink.right)
 }

@@ -92,10 +92,12 @@ pub fn cracks_in_strokes(first: Letter, second: Letter, strokes: [Stroke]) -> Li
   for rows in listed_rows(first, second, strokes) {
     var row = rows.start
     while row < rows.end {
+      invariant rows.start <= row
       decreases rows.end - row
 
       gaps = Row.new(first, second, row).cracks(first, second, is_listed: true)
-      for seam in gaps { cracks.push(RowSeam { row, seam }) }
+      prove is_listed(first, strokes, row) and every gap in gaps { is_amid(first, second, 0, gap) }
+      cracks.append(gaps.map(seam => RowSeam { row, seam }))
       row += max(1, steady_rows(first, second, row, 1))
     }
   }
