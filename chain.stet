@@ -565,20 +565,6 @@ proof fn Chain.kashidas_decide(self, cuts: [List<Cut>], picked: [Bool], added: [
       share_a_word(slots, i, k) == not @has_space_between(min(i, k), max(i, k))
     }
   }
-
-  prove every i, slot in slots {
-    every k, kashida in slots {
-      if picked[k]
-          and share_a_word(slots, i, k)
-          and slot.rank is some(rank)
-          and kashida.rank is some(other) {
-        (if rank < other { @may_grow(i, :one_per_word, cuts, added) })
-          and (if rank >= other and @may_grow(i, :one_per_word, cuts, added) {
-            @has_room(k, cuts, added)
-          })
-      }
-    }
-  }
 }
 
 // Whether one permitted join's rank is no later than another's.
@@ -912,8 +898,6 @@ proof fn Chain.bar_is_inside(self, i: Size, bar: Bar, added: [Int], ends: Span) 
     and @holds_bar(i, bar, added[i])
   require holds_line(ends.start, ends.end, @body, @letters, @marks, added)
   claim bar.cut.is_within(ends.start + added[..i].sum() + bar.length, ends.end + added[..i].sum())
-
-  prove added[..i + 1].sum() == added[..i].sum() + added[i]
 }
 
 // Whether a line is the chain with `added[i]` cells after each letter i, and no margin at either

@@ -73,9 +73,6 @@ pub fn best_joins(slots: [Slot]) -> List<Bool> {
 
     // The words before it are done.
     invariant every j in 0..start { picked[j] == is_best(slots, j) }
-    invariant every j in 0..start {
-      if slots[j].rank is not none { has_pick(slots, picked, j, start) }
-    }
 
     if slot.is_space {
       best = none

@@ -78,8 +78,6 @@ fn Row.slivers(self, first: Letter, second: Letter) -> List<Span> {
 
   // The ink beside one may be too thin to take a cell.
   ink = @firsts + @seconds + sides_of(first, @number) + sides_of(second, @number)
-  prove @has_ends_of(first, second, ink)
-  prove @has_ends_of(first, second, merged(ink))
   gaps_in(merged(ink)).filter(gap => is_sliver(first, second, @number, gap))
 }
 
