@@ -389,3 +389,18 @@ test "a level slit stays closed when its join is lengthened, and isn't drawn out
 
   expect pictures[0] == pictures[1]
 }
+
+test "a fine gap between the lines of a double stroke is kept across a join, whichever way it runs" (
+  turn: Turn,
+  overlap: Quarters,
+  is_listed: Bool,
+) {
+  gap = each(1, 2, 3)
+  halves = [(-overlap, 30), (-30, 0)].map(((left, right)) => {
+    turn.boxes([(left, -9, right, 1), (left, 1 + gap, right, 20)])
+  })
+
+  strokes = List.filled(Int(is_listed), Stroke { bottom: -99, top: 99 })
+  expect in_cells(joined(halves, (0, 0), strokes, 0))
+    == in_cells([Form { outline: halves[0] + halves[1], width: 0 }])
+}
