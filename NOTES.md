@@ -37,6 +37,7 @@ None.
   - A gap between the letters on one row, if it's no wider than a cell plus as much as the seam leans from the row above or below.
   - A cell that has one letter's outline within a cell above it and the other's within a cell below, unless its gap runs on as a slit in one letter.
   - A gap on one row that's all within a cell of both outlines. But the tip of a plain notch between the letters is kept, unless it's in a listed stroke.
+- A gap in one letter that goes on as a gap in the other, as in a fine double stroke, isn't a crack.
 - A crack connects to a join's point if unbroken runs of ink lead there from row to row, and each has both letters or a crack in it.
 - A form is refused if a stroke's top isn't above its bottom, or else if its exit lists strokes and its point's height is in none of them, ends included. The first bad form is the one reported, and its points are checked before its strokes.
 - A point counts as on a curve if it's within about 1/32,768 of an em of it. On a straight side it has to be exact.

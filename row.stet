@@ -48,8 +48,9 @@ pub fn Row.cracks(self, first: Letter, second: Letter, is_listed: Bool) -> List<
 
   runs = @runs([])
   var cracks = gaps_in(runs).filter(gap => {
-    (parts(gap, @seconds, @firsts) and is_slit(second, first, @number, gap))
-      or (parts(gap, @firsts, @seconds) and is_slit(first, second, @number, gap))
+    ((parts(gap, @seconds, @firsts) and is_slit(second, first, @number, gap))
+        or (parts(gap, @firsts, @seconds) and is_slit(first, second, @number, gap)))
+      and not @runs_through_both(first, second, gap)
   })
 
   // Most rows are solid wherever the letters are near each other.
@@ -78,7 +79,23 @@ fn Row.slivers(self, first: Letter, second: Letter) -> List<Span> {
 
   // The ink beside one may be too thin to take a cell.
   ink = @firsts + @seconds + sides_of(first, @number) + sides_of(second, @number)
-  gaps_in(merged(ink)).filter(gap => is_sliver(first, second, @number, gap))
+  gaps_in(merged(ink)).filter(
+    gap => is_sliver(first, second, @number, gap) and not @runs_through_both(first, second, gap)
+  )
+}
+
+// Whether a gap in one letter goes on as a gap in the other on the row above or below, as it does
+// in a fine double stroke.
+fn Row.runs_through_both(self, first: Letter, second: Letter, gap: Span) -> Bool {
+  (in_first, in_second) = (parts(gap, @firsts, @firsts), parts(gap, @seconds, @seconds))
+  (in_first or in_second) and [@number - 1, @number + 1].any(number => {
+    next = Row.new(first, second, number)
+    gaps_in(next.runs([])).any(other => {
+      other.touches(gap)
+        and ((in_first and parts(other, next.seconds, next.seconds))
+          or (in_second and parts(other, next.firsts, next.firsts)))
+    })
+  })
 }
 
 // Returns the columns that are within a cell of both letters' widths. A row that's solid there has
