@@ -62,7 +62,7 @@ pub fn Row.cracks(self, first: Letter, second: Letter, is_listed: Bool) -> List<
   }
 
   prove @has_ends_of(first, second, cracks)
-  var slivers = @slivers(first, second)
+  var slivers = @slivers(first, second, cracks)
 
   // The tip of a notch between the letters is a sliver too, and is kept unless its row is listed.
   if not (is_listed or slivers.is_empty()) {
@@ -74,14 +74,17 @@ pub fn Row.cracks(self, first: Letter, second: Letter, is_listed: Bool) -> List<
   merged(cracks + slivers)
 }
 
-fn Row.slivers(self, first: Letter, second: Letter) -> List<Span> {
+// Leaves out the cracks that are known already, since a sliver is tested a cell at a time.
+fn Row.slivers(self, first: Letter, second: Letter, known: [Span]) -> List<Span> {
   claim @has_ends_of(first, second, result)
 
   // The ink beside one may be too thin to take a cell.
   ink = @firsts + @seconds + sides_of(first, @number) + sides_of(second, @number)
-  gaps_in(merged(ink)).filter(
-    gap => is_sliver(first, second, @number, gap) and not @runs_through_both(first, second, gap)
-  )
+  gaps_in(merged(ink)).filter(gap => {
+    not known.any(crack => crack.holds(gap))
+      and is_sliver(first, second, @number, gap)
+      and not @runs_through_both(first, second, gap)
+  })
 }
 
 // Whether a gap in one letter goes on as a gap in the other on the row above or below, as it does

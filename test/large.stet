@@ -47,6 +47,36 @@ fn closes_cracks(pixels_per_em: Int, pairs: Size, strokes: [Stroke]) -> Bool {
   even_rows == line.height
 }
 
+// Returns whether a seam that's four million pixels long, and only a few units high, is closed.
+fn closes_level_cracks(strokes: [Stroke]) -> Bool {
+  upper = Form {
+    outline: [
+      :move(-32_000, 9),
+      :line(-32_000, 0),
+      :quad(-16_000, 3, 0, 3),
+      :quad(16_000, 3, 32_000, 0),
+      :line(32_000, 9),
+    ],
+    width: 0,
+    exit: Exit { x: 0, y: 3, strokes },
+  }
+
+  lower = Form {
+    outline: [:move(-32_000, -9), :line(-32_000, 0), :quad(0, 6, 32_000, 0), :line(32_000, -9)],
+    width: 0,
+    entry: Entry { x: 0, y: 3 },
+  }
+
+  line = Chain.new(Font.new([upper, lower], 16, 1024), [0, 1]).line()
+  var painter = line.painter(), row = List.filled(line.width, u8(0))
+  for y in line.baseline - 3 * 64 - 1..line.baseline by 16 {
+    painter.draw_row(0, y, edit row)
+    if row.any(pixel => pixel != 255) { return false }
+  }
+
+  true
+}
+
 fn peak_memory() -> Int {
   :ok(_, _, bytes) = Process.resource_usage() else panic("the system doesn't report memory")
   bytes
@@ -67,6 +97,13 @@ fn main() -> u8 {
   if not is_drawn_in_little_memory() {
     Log.line("drawing a large line takes too much memory")
     return 1
+  }
+
+  for count in 0..=1 {
+    if not closes_level_cracks(List.filled(count, Stroke { bottom: -9, top: 9 })) {
+      Log.line("a very long seam with {count} strokes listed has a crack")
+      return 1
+    }
   }
 
   for (pixels_per_em, letters) in [(23, 30_000), (1024, 30)] {
