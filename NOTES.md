@@ -1,7 +1,7 @@
 # Notes
 
 ## Open questions about the spec
-None.
+- **Should a join that lists no strokes be drawn out past a thin wedge?** If the seam runs nearly along a sloping stroke, or the point is on a sharp corner, a letter's rows can stop connecting. The bar ends there, and the rest of the seam is pulled apart. That's taken as a limit, which README.md gives, since going on would change which rows other joins draw out.
 
 ## Rules that must always hold
 1. Where two joined letters meet, the join is never lighter or darker than the solid stroke around it, whichever way the seam runs, lengthened or not.
@@ -30,8 +30,8 @@ None.
 - If an exit lists no strokes, the added stroke covers only the rows of cells that connect to the join point.
 - A listed stroke has the rows of cells that a rectangle in its form, with that bottom and top, would ink. Order doesn't matter, and strokes that overlap count as their union.
 - A listed row is lengthened if the letters touch on it or leave only a crack, and at every such place on it, however far from the point. If there's no such row, the join takes no width.
-- A join that lists strokes closes the cracks in each of them. While it isn't lengthened, it also closes those that connect to its point on other rows.
-- When a join is lengthened, a crack that no bar crosses stays closed, and moves with the letter beside it.
+- A join that lists strokes closes the cracks in each of them, lengthened or not. While it isn't lengthened, it also closes those that connect to its point on other rows.
+- When a join is lengthened, a crack that no bar crosses stays closed and moves with the letter beside it, unless the letters are pulled apart there.
 - A sliver that's under a cell thick, along a nearly level seam, may be left out of the added stroke.
 - Every join closes the cracks in it that are about a cell thick, whether or not it's permitted or gets any width. A wider gap is kept, no width changes, and nothing is added between letters that aren't joined. These are cracks:
   - A gap between the letters on one row, if it's no wider than a cell plus as much as the seam leans from the row above or below.

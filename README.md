@@ -39,13 +39,14 @@ fn main() {
 }
 ```
 
-You supply a `Form` for each shape that a letter takes, with its dots, and either list the forms of a line in reading order or set it from text, as the next section shows. A space is a form with only a width. Two listed neighbors join if the first has an `exit` and the second an `entry`. Put those points in the middle of the stroke, since one that's off the ink is refused. Letters may overlap, or just meet along an upright, a slant or a curve. A crack between them that's about a cell thick is closed, so they needn't give that curve by the same steps.
+You supply a `Form` for each shape that a letter takes, with its dots, and either list the forms of a line in reading order or set it from text, as the next section shows. A space is a form with only a width. Two listed neighbors join if the first has an `exit` and the second an `entry`. Put those points in the middle of the stroke, since one that's off the ink is refused. Letters may overlap, or just meet along an upright, a slant or a curve. A crack between them that's about a cell thick is closed whichever way it runs, so they needn't give that curve by the same steps.
 
 A contour whose points all lie on one straight line, such as a stray path from a drawing program, is ignored. Any other counts toward a line's size even where it inks nothing, so **these can still leave a blank margin:** a spike or a bent path that's drawn out and back, contours that cancel each other, and a tip or a hairline that's too thin to take a cell.
 
-A join is only lengthened if its exit has a `stretch`. The joins of the lowest `rank` share the spare width evenly, each up to its `limit` if it has one, and then the next rank does. Lengthening has two limits:
+A join is only lengthened if its exit has a `stretch`. The joins of the lowest `rank` share the spare width evenly, each up to its `limit` if it has one, and then the next rank does. Lengthening has three limits:
 - Overlapped ends are never trimmed. Pulling the letters apart uncovers them, so keep the overlap small where a stroke slopes, or a wedge will show beside the bar.
 - The added stroke is level, and no thicker than where the letters touch. So a 45° stroke with square ends gets a bar that's 71% as thick, and rounded tips that barely meet get a thin one.
+- The seam is followed from the point a row at a time, and may be lost where a letter tapers to a thin wedge. That happens in a sloping or upright stroke, if the seam runs nearly along it or the point is on a sharp corner. The bar then covers only part of the seam, or the join takes no width, unless you list the stroke.
 
 | Call | What it does |
 |-|-|
@@ -63,7 +64,7 @@ A join is only lengthened if its exit has a `stretch`. The joins of the lowest `
 
 A painter's scratch memory is 4 KB, plus 64 bytes for each edge that one row of a letter can cross, whatever the line's size. `draw` adds one row of pixels. The line itself keeps 256 bytes for each pixel of a lengthened join's thickness, and a little for each crack that it closes.
 
-On a server core, a heading of 447 × 80 pixels takes about 0.1 ms to justify and 0.2 ms to draw (bench/main.stet). `chain.line()` takes about half as long as justifying, since it searches each join for cracks, so keep the line if you draw it often. These times grow with the square of the number of strokes that one row of a letter crosses, which matters only if there are hundreds. Setting that heading from text adds a microsecond or two. Drawing slows with the square of the number of marks on one letter: a stack of 1,000 takes 7 ms, and 10,000 take 0.7 s.
+On a server core, a heading of 447 × 80 pixels takes about 0.1 ms to justify and 0.2 ms to draw (bench/main.stet). `chain.line()` also searches each join for cracks, so keep the line if you draw it often. These times grow with the square of the number of strokes that one row of a letter crosses, which matters only if there are hundreds. Setting that heading from text adds a microsecond or two. Drawing slows with the square of the number of marks on one letter: a stack of 1,000 takes 7 ms, and 10,000 take 0.7 s.
 
 ## Setting text
 Say once which forms are each character's shapes, by their positions in the font, and give only those that you have. One form may serve several. An alphabet holds its font, so make one for each size, from the same lists.
@@ -148,18 +149,19 @@ demo/ has a small Kufi font, and a program that sets two headings from text and 
     tmp/demo > tmp/headings.pgm
 
 ## What's proved
-A line is made of pieces: letters, their marks, the bars that lengthen joins, and the patches that close cracks in the other joins. A bar starts from a cut, which is where its join is pulled apart. A cell is a sixteenth of a pixel wide. The proofs start from outlines whose curves are already straight sides, and stop before the pieces are turned into pixels.
+A line is made of pieces: letters, their marks, the bars that lengthen joins, and the patches that close the cracks that no bar crosses. A bar starts from a cut, which is where its join is pulled apart. A cell is a sixteenth of a pixel wide. The proofs start from outlines whose curves are already straight sides, and stop before the pieces are turned into pixels.
 
 These hold for every line that `line` or `justify` returns:
 - Each joined letter's entry point is placed exactly on the exit point before it. That join has the permission and the strokes that its form gives. This is proved for listed forms. That a text's letters keep their forms' points and permissions is only tested, and that they keep their strokes is neither proved nor tested.
+- A form is a space just if it has no outline and its width is above 0.
 - `set_stretch` changes just the permission that you name, and moves no letter or mark. That it leaves the words as they were is only tested.
-- Spare width goes only to permitted joins that have a cut, and none passes its limit. None is lengthened while such a join of a lower rank has room.
-- While one of those joins has room, the line isn't short, and no other of its rank gets more than it does, except that an earlier one may get one more cell. With one kashida to a word, this holds among the kashidas.
+- Spare width goes only to permitted joins that have a cut, and none passes its limit. None is lengthened while such a join of a lower rank has room. With one kashida to a word, once a word's kashida is at its limit, that word's joins of the same or a later rank have no room.
+- While one of those joins has room, the line isn't short, and no other of its rank gets more than it does, except that an earlier one may get one more cell. With one kashida to a word, the even shares are among the kashidas.
 - With one kashida to a word, there's a space between any two lengthened joins. Each word's last join that could take a cell is found correctly. That it then gets the kashida, and which join does if your ranks rule it out, are only tested.
-- Each length is added at its own join, as a bar of that length from each of its cuts. Each letter, with its marks, moves away from the first letter by just what's added between them. The line has nothing else but the other joins' patches. A line that's too wide isn't lengthened.
+- Each length is added at its own join, as a bar of that length from each of its cuts. Each letter, with its marks, moves away from the first letter by just what's added between them. The line has nothing else but patches. A line that's too wide isn't lengthened.
 - Each row of a bar meets both letters' ink. If no strokes are listed, a join has a cut whenever both letters reach its point on the row of cells above or below it. Finding a letter's ink on a row, and that such a cut crosses the whole stroke, are only tested.
 - If strokes are listed, lengthening puts a bar on every listed row where the letters touch, and on no row that isn't listed. That a bar also crosses a crack, but no wider gap, and fills the right part of its row, is only tested.
-- Only joined letters get a patch, and each of its rows has their ink at both ends. That patches cover the cracks, and no wider gap, is only tested.
+- Only joined letters get a patch, and it stays between their outer sides. That patches cover the cracks and no wider gap, and move with the right letter, is only tested.
 - A justified line has the width that you asked for, or misses it by exactly the reported amount. Unless it's too wide, it's no wider than it needs to be to hold its forms' widths and a box around each outline. That those are measured tightly is only tested, and so is the natural width. That a stray path is left out of the box is only tested too.
 - Every letter, mark, bar and patch is inside the picture, however far it hangs over.
 - A row is drawn in runs of 128 pixels, and no run leaves out a piece that reaches it. Dividing the row into runs, and inking each piece, are only tested.
@@ -174,10 +176,11 @@ These hold for any text that's accepted:
 - Every shape in an alphabet is a form of its font, with the points that it joins by.
 
 ## What's only tested
-- That joins have no seams. A level stroke that's cut into pieces at generated slants, curves and overlaps, and then lengthened, has to give the very pixels of one that's drawn whole. So does a leaning one, with its points anywhere in their forms. So do letters that interlock, or give one curve by different steps, and both lines of a double stroke that lists them, lengthened or not.
-- That each pixel is right. Lines, including those whose letters hang over, are compared with a slow version that asks of each cell whether it's inside an outline. For cracks, it uses the cut that lengthening would.
+- That joins have no seams. A level stroke that's cut into pieces at generated slants, curves and overlaps, and then lengthened, has to give the very pixels of one that's drawn whole. So does a leaning one, with its points anywhere in their forms. So do letters that interlock, or give one curve by different steps, and both lines of a double stroke that lists them, lengthened or not. So do steps with curved treads, and when they're not lengthened, strokes and thin arches whose seams run any way. Lengthened strokes of that kind are compared with ones whose letters give the curve alike.
+- That each pixel is right. Lines, including those whose letters hang over, are compared with a slow version that asks of each cell whether it's inside an outline. It takes the cracks from the package's own search, which is compared with one that skips no row.
 - That `draw` takes just one row and a painter's scratch memory. A test counts the bytes that it allocates, and a script measures the peak memory while it draws a picture of over 100 MB.
 - That curves are followed to within about half a cell, and that a point is refused just when it's off the ink, with the slack that NOTES.md gives for curves.
+- That a contour on one straight line changes no size, pixel or miss.
 - That a bad list of strokes is refused.
 - That one kashida to a word keeps all of its rules together. Lines with generated spaces, ranks and limits are compared with a slow version, pixel by pixel, with the choice and without.
 - That text keeps all of the rules above together, and that a refusal gives the earliest position and the right reason. Generated texts, in alphabets with generated gaps, are compared with a slow version of those rules, pixel by pixel.
