@@ -39,14 +39,9 @@ fn main() {
 }
 ```
 
-You supply a `Form` for each shape that a letter takes, with its dots, and either list the forms of a line in reading order or set it from text, as the next section shows. A space is a form with only a width. Two listed neighbors join if the first has an `exit` and the second an `entry`. Put those points in the middle of the stroke, since one that's off the ink is refused. Letters may overlap, or just meet along an upright, a slant or a curve. A crack between them that's about a cell thick is closed whichever way it runs, so they needn't give that curve by the same steps.
+You supply a `Form` for each shape that a letter takes, with its dots, and either list the forms of a line in reading order or set it from text, as the next section shows. A space is a form with only a width. Two listed neighbors join if the first has an `exit` and the second an `entry`, and otherwise they stand side by side. Put those points in the middle of the stroke, since one that's off the ink is refused. Letters may overlap, or just meet along an upright, a slant or a curve. A crack between them that's about a cell thick is closed whichever way it runs, so they needn't give that curve by the same steps.
 
-A contour whose points all lie on one straight line, such as a stray path from a drawing program, is ignored. Any other counts toward a line's size even where it inks nothing, so **these can still leave a blank margin:** a spike or a bent path that's drawn out and back, contours that cancel each other, and a tip or a hairline that's too thin to take a cell.
-
-A join is only lengthened if its exit has a `stretch`. The joins of the lowest `rank` share the spare width evenly, each up to its `limit` if it has one, and then the next rank does. Lengthening has three limits:
-- Overlapped ends are never trimmed. Pulling the letters apart uncovers them, so keep the overlap small where a stroke slopes, or a wedge will show beside the bar.
-- The added stroke is level, and no thicker than where the letters touch. So a 45° stroke with square ends gets a bar that's 71% as thick, and rounded tips that barely meet get a thin one.
-- The seam is followed from the point a row at a time, and may be lost where a letter tapers to a thin wedge. That happens in a sloping or upright stroke, if the seam runs nearly along it or the point is on a sharp corner. The bar then covers only part of the seam, or the join takes no width, unless you list the stroke.
+A join is only lengthened if its exit has a `stretch`. The joins of the lowest `rank` share the spare width evenly, each up to its `limit` if it has one, and then the next rank does.
 
 | Call | What it does |
 |-|-|
@@ -106,8 +101,6 @@ That chain is justified and drawn like any other. Positions count the text's cod
 - **Numbers.** A run of digits (0 to 9, U+0660 to U+0669, U+06F0 to U+06F9) reads from left to right. A single period, comma, colon, slash, U+066B or U+066C between two digits is part of it.
 - **Refusals.** An alphabet is refused if it names a form that the font lacks, an initial or medial shape with no exit, or a medial or final one with no entry. Text is refused if a character lacks the shape that it needs, or a mark has no form, nothing to belong to or no anchor. A missing lam-alef is reported at its lam. Nothing is dropped or substituted, so catch `BadText` if a player typed the text.
 
-Text has one limit: **everything but numbers runs from right to left, even Latin letters and brackets, and nothing is mirrored.** So a Latin name comes out backwards.
-
 ## One kashida to a word
 Words look strung out if all of their joins are lengthened. You can choose one to a word when you justify any chain, whether it's from text or from listed forms.
 
@@ -141,6 +134,25 @@ exit = Exit {
 The join is then lengthened on just those of the listed rows where the two letters touch or leave only a crack, however far left or right that is. It's still one join, which needs a `stretch`, and all of its strokes grow alike. Cracks in them are closed even if it isn't lengthened, so list a double stroke's lines either way.
 
 `Font.new` fails with `:empty_stroke` if a top isn't above its bottom, and with `:exit_off_strokes` if the exit point's height is in none of its strokes, ends included.
+
+## Limits
+
+### Limits on lengthening
+- Overlapped ends are never trimmed. Pulling the letters apart uncovers them, so keep the overlap small where a stroke slopes, or a wedge will show beside the bar.
+- The added stroke is level, and no thicker than where the letters touch. So a 45° stroke with square ends gets a bar that's 71% as thick, and rounded tips that barely meet get a thin one.
+- The seam is followed from the point a row at a time, and may be lost where a letter tapers to a thin wedge. That happens in a sloping or upright stroke, if the seam runs nearly along it or the point is on a sharp corner. The bar then covers only part of the seam, or the join takes no width, unless you list the stroke.
+- Uprights with a narrow gap between them can count as touching at some small sizes only, and are then drawn out into a block. Trying one size won't show that, so list the stroke.
+- If two letters hang over each other's far ends, pulling them apart narrows the line at first. So a line that falls short can be narrower than the natural one.
+
+### Limits on text
+- Everything but numbers runs from right to left, even Latin letters and brackets, and nothing is mirrored. So a Latin name comes out backwards.
+- A combining hamza (U+0654 or U+0655) can't be set as a mark. An alphabet accepts a `Mark` for one, but a text that has it is refused for want of an isolated shape.
+
+### Limits on outlines
+A contour is ignored if all of its points, including its control points, lie on one straight line. So a stray path from a drawing program changes no line's size, pixels or miss. Any other contour counts toward a line's size even where it inks nothing, so these can still leave a blank margin:
+- A spike or a bent path may be drawn out and back.
+- Two contours may cancel each other.
+- A tip or a hairline may be too thin to take a cell.
 
 ## The demo
 demo/ has a small Kufi font, and a program that sets two headings from text and writes a picture of them at several widths.
