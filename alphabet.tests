@@ -1,5 +1,5 @@
 import ./font { Entry, Exit, Form }
-import ./plain { rectangle }
+import ./helpers { rectangle }
 
 const beh: Char = '\u{628}'
 

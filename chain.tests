@@ -1,6 +1,6 @@
 import ./alphabet { Anchor, Anchors, Mark, Shapes }
 import ./font { Entry, Exit, Form }
-import ./plain { Scribble, Small, rectangle, rows_of, scribble_steps }
+import ./helpers { Scribble, Small, rectangle, rows_of, scribble_steps }
 
 // Shows a picture whose pixels are all either solid or blank.
 fn sketch(line: Line) -> List<Text> {

@@ -1,4 +1,4 @@
-import ./plain { Small, rectangle }
+import ./helpers { Small, rectangle }
 
 test "a point has to be inside its outline or on it" {
   (x, y) = (each(-1..=10), each(-1, 0, 3, 4, 9, 10))

@@ -1,5 +1,5 @@
+import ./helpers { cell_letter, cut_at, polygon, rectangle }
 import ./outline { Scale, Step }
-import ./plain { Scribble, Small, cell_letter, cut_at, polygon, rectangle, scribbled_letter }
 
 // A font unit is one cell.
 const cell_units = Scale { units_per_em: 16, pixels_per_em: 1 }

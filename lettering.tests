@@ -1,12 +1,12 @@
 // Tests of whole lines, from forms to pixels.
 
 import ./crack { cracks_around }
+import ./helpers {
+  Scribble, Small, Tracing, curved_seam, polygon, rectangle, rows_of, scribble_steps, winding_seam,
+}
 import ./join { Letter }
 import ./outline { Scale, Side, Spot, flatten }
-import ./plain {
-  Scribble, Small, Spelling, curved_seam, is_inked, level, polygon, rectangle, rows_of,
-  scribble_steps, winding_seam,
-}
+import ./plain { is_inked, level }
 import ./shape { Shape }
 
 fn line_of(fit: Fit) -> Line {
@@ -213,8 +213,8 @@ test "a slit is only closed if it's one cell wide, and its letters are joined" {
   expect rows_of(line_of(chain.justify(each(1, 2, 3)))) == rows_of(chain.line())
 }
 
-test "letters that meet along a curve are lengthened like one stroke, however each spells it" (
-  spellings: [Spelling; 2],
+test "letters that meet along a curve are lengthened like one stroke, however each traces it" (
+  tracings: [Tracing; 2],
   bulge: Lean,
   lift: Upto40,
   lean: Lean,
@@ -224,7 +224,7 @@ test "letters that meet along a curve are lengthened like one stroke, however ea
 ) {
   rise = 1 + thickness
   control = (Int(bulge), lift * rise / 40)
-  seams = spellings.map(spelling => curved_seam(spelling, control, (Int(lean), rise)))
+  seams = tracings.map(tracing => curved_seam(tracing, control, (Int(lean), rise)))
   expect_solid(seams[0], seams[1], 12 * rise, 5 + size, 1 + spare)
 }
 
@@ -233,7 +233,7 @@ type Unlengthened = natural | too_wide | forbidden | limited | outranked
 
 test "letters that meet along a curve are one stroke, though their join isn't lengthened" (
   reason: Unlengthened,
-  spellings: [Spelling; 2],
+  tracings: [Tracing; 2],
   bulge: Lean,
   lift: Upto40,
   lean: Lean,
@@ -243,7 +243,7 @@ test "letters that meet along a curve are one stroke, though their join isn't le
 ) {
   (rise, pixels_per_em) = (1 + thickness, 5 + size)
   control = (Int(bulge), lift * rise / 40)
-  seams = spellings.map(spelling => curved_seam(spelling, control, (Int(lean), rise)))
+  seams = tracings.map(tracing => curved_seam(tracing, control, (Int(lean), rise)))
   stretch: Stretch? = match reason {
     :natural | :too_wide => Stretch { rank: 0 }
     :forbidden => none
@@ -279,7 +279,7 @@ test "letters that meet along a curve are one stroke, though their join isn't le
 }
 
 test "a nearly level seam isn't torn if one letter gives it in two halves" {
-  seams = [Spelling.quad, :halves].map(spelling => curved_seam(spelling, (-15, 0), (-30, 4)))
+  seams = [Tracing.quad, :halves].map(tracing => curved_seam(tracing, (-15, 0), (-30, 4)))
   expect_solid(seams[0], seams[1], 48, 42, 5)
 }
 

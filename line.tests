@@ -1,6 +1,6 @@
 import sim
+import ./helpers { cut_at, rectangle, rows_of }
 import ./outline { Scale, flatten }
-import ./plain { cut_at, rectangle, rows_of }
 import ./shape { Shape }
 
 // A font unit is one cell.

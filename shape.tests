@@ -1,5 +1,6 @@
+import ./helpers { Scribble, rectangle, scribble_steps }
 import ./outline { Step, flatten }
-import ./plain { Scribble, is_inked, rectangle, scribble_steps }
+import ./plain { is_inked }
 
 // A font unit is one cell.
 const cell_units = Scale { units_per_em: 16, pixels_per_em: 1 }

@@ -1,5 +1,5 @@
+import ./helpers { Scribble, Small, cell_letter, polygon, rectangle, scribbled_letter }
 import ./outline { Step }
-import ./plain { Scribble, Small, cell_letter, polygon, rectangle, scribbled_letter }
 import ./shape { common }
 
 test "rows are steady as far as the next corner of either letter" {

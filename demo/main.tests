@@ -1,5 +1,5 @@
 import system { FakeLog, FakeStdout }
-import ../tests/typing { pictures }
+import ../helpers { pictures }
 import ./kufi { Name }
 
 test "the demo writes a whole picture, and reports the heading that falls short" {

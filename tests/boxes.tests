@@ -4,11 +4,8 @@ import lettering {
   Alphabet, Anchor, Anchors, BadText, Chain, Entry, Exit, Font, Form, LamAlef, Mark, Missing,
   Shapes, Step, Stretch,
 }
-import ../plain { rectangle }
-import ./typing {
-  Picture, alef, beh, dal, damma, fatha, joined_positions, kasra, lam, picture, shadda, sukun,
-  typed,
-}
+import ../helpers { Picture, picture, rectangle }
+import ./typing { alef, beh, dal, damma, fatha, joined_positions, kasra, lam, shadda, sukun, typed }
 
 const t_form = Form {
   outline: rectangle(0, 0, 40, 10),

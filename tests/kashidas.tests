@@ -3,8 +3,8 @@
 import lettering {
   Alphabet, Anchor, Anchors, Chain, Entry, Exit, Font, Form, Mark, Shapes, Step, Stretch,
 }
-import ../plain { rectangle }
-import ./typing { Picture, beh, dal, fatha, fitted, picture, typed }
+import ../helpers { Picture, fitted, picture, rectangle }
+import ./typing { beh, dal, fatha, typed }
 
 const t_form = Form {
   outline: rectangle(0, 0, 40, 10) + rectangle(15, 10, 25, 30),

@@ -2,8 +2,7 @@
 // and shares no code with it. A font unit is one cell.
 
 import lettering { Chain, Entry, Exit, Font, Form, Step, Stretch }
-import ../plain { rectangle }
-import ./typing { Picture, fitted, picture }
+import ../helpers { Picture, fitted, picture, rectangle }
 
 type Rank = Int where 0 <= it <= 2
 type Limit = Int where 0 <= it <= 24

@@ -4,10 +4,9 @@ import lettering {
   Alphabet, Anchor, Anchors, BadText, Chain, Entry, Exit, Font, Form, LamAlef, Mark, Missing, Place,
   Role, Shapes, Step, Stretch,
 }
-import ../plain { rectangle }
+import ../helpers { fitted, picture, rectangle }
 import ./typing {
-  alef, alef_madda, beh, dal, fatha, fitted, hamza, joined_positions, kasra, lam, peh, picture,
-  shadda, typed,
+  alef, alef_madda, beh, dal, fatha, hamza, joined_positions, kasra, lam, peh, shadda, typed,
 }
 
 const kasratan: Char = '\u{64d}'

@@ -2,8 +2,7 @@
 // test says otherwise.
 
 import lettering { Chain, Entry, Exit, Font, Form, Step, Stretch, Stroke }
-import ../plain { Spelling, curved_seam, polygon, rectangle }
-import ./typing { Picture, fitted, picture }
+import ../helpers { Picture, Tracing, curved_seam, fitted, picture, polygon, rectangle }
 
 const permitted = Stretch { rank: 0 }
 
@@ -100,10 +99,10 @@ type Upto40 = Int where 0 <= it <= 40
 // The start, the middle or the end of a curve.
 type Along = Int where 0 <= it <= 2
 
-// A curve from (0, 0), as `curved_seam` takes it, and how each of two letters spells it.
-data Curve { control: (Int, Int), end: (Int, Int), spellings: [Spelling; 2] }
+// A curve from (0, 0), as `curved_seam` takes it, and how each of two letters traces it.
+data Curve { control: (Int, Int), end: (Int, Int), tracings: [Tracing; 2] }
 
-fn Curve.steps(self, letter: Size) -> List<Step> { curved_seam(@spellings[letter], @control, @end) }
+fn Curve.steps(self, letter: Size) -> List<Step> { curved_seam(@tracings[letter], @control, @end) }
 
 fn Curve.point(self, along: Along) -> (Int, Int) {
   ((a, b), (x, y)) = (@control, @end)
@@ -133,7 +132,7 @@ fn joined(given: [List<Step>], point: (Int, Int), strokes: [Stroke], lift: Int) 
 fn some_sizes(from: Upto40) -> List<Int> { List.filled_by(8, i => 4 + from + 11 * i) }
 
 test "a step in a level stroke is solid, whatever its tread's curve, lengthened or not" (
-  spellings: [Spelling; 2],
+  tracings: [Tracing; 2],
   run: Sway,
   rise: Sway,
   peak: Quarters,
@@ -146,7 +145,7 @@ test "a step in a level stroke is solid, whatever its tread's curve, lengthened 
 ) {
   set_time_limit(120s)
   across = if run < 0 { run } else { run + 1 }
-  tread = Curve { control: (peak * across, arch), end: (4 * across, rise / 3), spellings }
+  tread = Curve { control: (peak * across, arch), end: (4 * across, rise / 3), tracings }
   (x, _) = tread.point(2)
   outlines = List.filled_by(2, letter => {
     end = 1000 - 2000 * letter
@@ -166,7 +165,7 @@ test "a step in a level stroke is solid, whatever its tread's curve, lengthened 
 
 // A straight stroke that runs any way, and is cut across along a curve that's often nearly level.
 data Crossing {
-  spellings: [Spelling; 2],
+  tracings: [Tracing; 2],
   run: Sway,
   rise: Sway,
   lean: Sway,
@@ -188,7 +187,7 @@ fn Crossing.way(self) -> (Int, Int) {
 fn Crossing.seam(self) -> Curve {
   ((x, y), (lean, climb)) = ((11 + @run, @rise / 3), @way())
   control = (@peak * x + @arch * lean, @peak * y + @arch * climb)
-  Curve { control, end: (4 * x, 4 * y), spellings: @spellings }
+  Curve { control, end: (4 * x, 4 * y), tracings: @tracings }
 }
 
 // Returns the corners at the stroke's upper end (1) or its lower one (-1).
@@ -224,14 +223,14 @@ test "a stroke in two letters looks like a whole one, whichever way it and its s
 }
 
 test "a crack is closed where the ink beside it, or on the way to it, is too thin to take a cell" {
-  (spellings, run, rise, lean, climb, peak, arch, is_first_below, lift, from) = each(
-    ([Spelling.cubic, :halves], -6, 3, 0, 3, 0, 1, false, 0, 0),
-    ([Spelling.cubic, :halves], -10, 0, 9, 3, 4, 4, false, 40, 0),
-    ([Spelling.quad, :halves], 4, 0, 1, 2, 4, 4, true, 0, 1),
+  (tracings, run, rise, lean, climb, peak, arch, is_first_below, lift, from) = each(
+    ([Tracing.cubic, :halves], -6, 3, 0, 3, 0, 1, false, 0, 0),
+    ([Tracing.cubic, :halves], -10, 0, 9, 3, 4, 4, false, 40, 0),
+    ([Tracing.quad, :halves], 4, 0, 1, 2, 4, 4, true, 0, 1),
   )
 
   crossing = Crossing {
-    spellings,
+    tracings,
     run,
     rise,
     lean,
@@ -251,12 +250,12 @@ fn expect_as_if_alike(crossing: Crossing, from: Upto40, spare: Upto40) {
   for size in some_sizes(from) {
     chain = chain_at(crossing.forms(), size)
     width = chain.line().width + spare
-    [a, b] = crossing.spellings[..].map(spelling => {
-      alike = Crossing { ..crossing, spellings: [spelling, spelling] }
+    [a, b] = crossing.tracings[..].map(tracing => {
+      alike = Crossing { ..crossing, tracings: [tracing, tracing] }
       fitted(chain_at(alike.forms(), size).justify(width))
     }) else panic("there are two letters")
 
-    // Letters that share no row aren't lengthened, and a spelling can decide that.
+    // Letters that share no row aren't lengthened, and a tracing can decide that.
     if a.fine_width != b.fine_width { continue }
     found = fitted(chain.justify(width))
     expect found.fine_width == a.fine_width
@@ -268,7 +267,7 @@ fn expect_as_if_alike(crossing: Crossing, from: Upto40, spare: Upto40) {
   }
 }
 
-test "a lengthened stroke is solid or blank wherever it would be if its letters spelled it alike" (
+test "a lengthened stroke is solid or blank wherever it would be if its letters traced it alike" (
   crossing: Crossing,
   from: Upto40,
   spare: Upto40,
@@ -279,7 +278,7 @@ test "a lengthened stroke is solid or blank wherever it would be if its letters 
 
 test "a cut goes on through a crack, and not by a farther touch on its row" {
   crossing = Crossing {
-    spellings: [:halves, :quad],
+    tracings: [:halves, :quad],
     run: 0,
     rise: 0,
     lean: 6,
@@ -296,7 +295,7 @@ test "a cut goes on through a crack, and not by a farther touch on its row" {
 }
 
 test "a thin arch that's split along its length looks like a whole one" (
-  spellings: [Spelling; 2],
+  tracings: [Tracing; 2],
   peak: Along,
   arch: Sway,
   rise: Sway,
@@ -305,7 +304,7 @@ test "a thin arch that's split along its length looks like a whole one" (
   from: Upto40,
 ) {
   set_time_limit(120s)
-  seam = Curve { control: (10 + 10 * peak, 4 * arch), end: (40, rise), spellings }
+  seam = Curve { control: (10 + 10 * peak, 4 * arch), end: (40, rise), tracings }
   ((a, b), (x, y)) = ((12 * seam.control.0, 12 * seam.control.1), seam.point(2))
   outlines = List.filled_by(2, letter => {
     side = 90 - 180 * letter

@@ -3,10 +3,10 @@
 import lettering {
   Alphabet, BadText, Chain, Entry, Exit, Font, Form, LamAlef, Place, Shapes, Stretch,
 }
-import ../plain { rectangle }
+import ../helpers { pictures, rectangle }
 import ./typing {
-  ain, alef, alef_madda, beh, dal, hamza, jeem, joined_positions, lam, meem, noon, peh, pictures,
-  seen, sheen, teh_marbuta, typed, yeh,
+  ain, alef, alef_madda, beh, dal, hamza, jeem, joined_positions, lam, meem, noon, peh, seen, sheen,
+  teh_marbuta, typed, yeh,
 }
 
 const arabic = List.filled_by(42, i => Char.of(u32(0x621 + i)) else panic("it's a letter"))

@@ -1,8 +1,7 @@
 // Tests of contours that lie on one straight line, and so ink nothing.
 
 import lettering { Chain, Entry, Exit, Font, Form, Step, Stretch }
-import ../plain { Scribble, Small, rectangle, scribble_steps }
-import ./typing { picture, pictures }
+import ../helpers { Scribble, Small, picture, pictures, rectangle, scribble_steps }
 
 // Two forms that are 40 wide, in which a font unit is one pixel.
 fn pair(first: [Step], second: [Step], stretch: Stretch?) -> Chain {

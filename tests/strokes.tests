@@ -1,7 +1,8 @@
 // Tests of whole lines whose exits list their strokes.
 
 import lettering { Chain, Entry, Exit, Font, Form, Step, Stretch, Stroke }
-import ../plain { Small, Spelling, curved_seam, level, rectangle, rows_of, winding_seam }
+import ../helpers { Small, Tracing, curved_seam, rectangle, rows_of, winding_seam }
+import ../plain { level }
 
 const permitted = Stretch { rank: 0 }
 
@@ -262,8 +263,8 @@ fn expect_solid(first: [Step], second: [Step], thickness: Int, x: Int, size: Int
   expect exact_rows(chain, width) == whole.map(row => List.filled(width, row[0]))
 }
 
-test "a listed line is solid along a curve, however each letter spells it" (
-  spellings: [Spelling; 2],
+test "a listed line is solid along a curve, however each letter traces it" (
+  tracings: [Tracing; 2],
   bulge: Lean,
   lift: Upto40,
   lean: Lean,
@@ -274,12 +275,12 @@ test "a listed line is solid along a curve, however each letter spells it" (
 ) {
   rise = 1 + thickness
   control = (Int(bulge), lift * rise / 40)
-  seams = spellings.map(spelling => curved_seam(spelling, control, (Int(lean), rise)))
+  seams = tracings.map(tracing => curved_seam(tracing, control, (Int(lean), rise)))
   expect_solid(seams[0], seams[1], 12 * rise, 30 * x, 5 + size, spare)
 }
 
 test "a listed line that's one row thick is solid along a nearly level seam" {
-  seams = [Spelling.halves, :cubic].map(spelling => curved_seam(spelling, (4, 0), (9, 1)))
+  seams = [Tracing.halves, :cubic].map(tracing => curved_seam(tracing, (4, 0), (9, 1)))
   expect_solid(seams[0], seams[1], 12, 0, 5, 3)
 }
 

@@ -1,7 +1,6 @@
 // Names and helpers for the tests of text.
 
-import lettering { Chain, Fit, Line, Stretch }
-import ../plain { rows_of }
+import lettering { Chain, Stretch }
 
 pub const hamza: Char = '\u{621}'
 pub const alef_madda: Char = '\u{622}'
@@ -25,24 +24,6 @@ pub const sukun: Char = '\u{652}'
 pub const peh: Char = '\u{67e}'
 
 pub fn typed(characters: [Char]) -> Text { characters.map(character => "{character}").join("") }
-
-// All that a member can see of a line.
-pub data Picture { fine_width: Int, baseline: Int, rows: List<List<u8>> }
-
-pub fn picture(line: Line) -> Picture {
-  Picture { fine_width: line.fine_width, baseline: line.baseline, rows: rows_of(line) }
-}
-
-pub fn fitted(fit: Fit) -> Picture {
-  match fit {
-    :exact(line) | :short(line, _) | :over(line, _) => picture(line)
-  }
-}
-
-// Returns a chain's picture at its natural width, and justified to a greater one.
-pub fn pictures(chain: Chain) -> (Picture, Picture) {
-  (picture(chain.line()), fitted(chain.justify(chain.fine_width / 16 + 13)))
-}
 
 // Returns the positions that have a join to permit, in a text of some size and just outside it.
 pub fn joined_positions(take chain: Chain, size: Int) -> List<Int> {
