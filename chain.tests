@@ -1,6 +1,6 @@
 import ./alphabet { Anchor, Anchors, Mark, Shapes }
 import ./font { Entry, Exit, Form }
-import ./helpers { Scribble, Small, rectangle, rows_of, scribble_steps }
+import ./helpers { Scribble, Small, chained, rectangle, rows_of, scribble_steps }
 
 // Shows a picture whose pixels are all either solid or blank.
 fn sketch(line: Line) -> List<Text> {
@@ -176,7 +176,7 @@ test "a justified line's ink is as wide as it says, whatever hangs over" (
     exit: exit(u16(not word[i].is_preferred), u32(word[i].limit)),
   })
 
-  chain = Chain.new(Font.new(forms, 1, 1), List.filled_by(word.size, i => i))
+  chain = chained(forms, 1, 1)
   width = chain.line().width + spare
   (line, shortfall) = match chain.justify(width) {
     :exact(line) => (line, 0)

@@ -1,4 +1,4 @@
-import ./helpers { Small, rectangle }
+import ./helpers { Quarters, Small, rectangle }
 
 test "a point has to be inside its outline or on it" {
   (x, y) = (each(-1..=10), each(-1, 0, 3, 4, 9, 10))
@@ -33,7 +33,6 @@ test "the tip of a rounded stroke is on the ink" {
 }
 
 type Sway = Int where -8 <= it <= 8
-type Quarters = Int where 0 <= it <= 4
 
 test "a point on a curve is accepted, and one that's clear of it isn't" (
   sways: [Sway; 4],

@@ -1,12 +1,22 @@
 // Helpers that the tests share, to make outlines and letters and to look at lines.
 
-import ./chain { Chain, Fit }
+import ./chain { Chain, Fit, Kashidas }
+import ./font { Entry, Exit, Font, Form, Stretch }
 import ./join { Cut, Letter }
 import ./line { Line }
 import ./outline { Scale, Spot, Step, flatten }
 import ./shape { Shape, Span }
 
 pub type Small = Int where -12 <= it <= 12
+pub type Lean = Int where -30 <= it <= 30
+pub type Upto3 = Int where 0 <= it <= 3
+pub type Upto40 = Int where 0 <= it <= 40
+pub type Quarters = Int where 0 <= it <= 4
+
+pub const permitted = Stretch { rank: 0 }
+
+// A font unit is one cell.
+pub const cell_units = Scale { units_per_em: 16, pixels_per_em: 1 }
 
 // Up to three contours, which may cross themselves and each other, and run either way.
 pub type Scribble = List<[(Small, Small); 4]> where it.size <= 3
@@ -26,6 +36,12 @@ pub fn rectangle(left: Int, bottom: Int, right: Int, top: Int) -> List<Step> {
   polygon([(left, bottom), (right, bottom), (right, top), (left, top)])
 }
 
+// Returns some rectangles, each by its left, bottom, right and top.
+pub fn boxes(sides: [(Int, Int, Int, Int)]) -> List<Step> {
+  sides.flat_map(((left, bottom, right, top)) => rectangle(left, bottom, right, top))
+}
+
+// The steps by which a letter may give a curve.
 pub type Tracing = quad | halves | cubic
 
 // Returns the same curve in any of three ways. Its control point and its end are given in twelves,
@@ -59,8 +75,8 @@ pub fn winding_seam(first: Int, second: Int, third: Int) -> (List<Step>, List<St
 
 // Returns a letter in which a font unit is one cell.
 pub fn cell_letter(steps: [Step]) -> Letter {
-  scale = Scale { units_per_em: 16, pixels_per_em: 1 }
-  Letter { shape: Frozen.of(Shape.new(flatten(steps, scale), scale)), origin: Spot { x: 0, y: 0 } }
+  shape = Shape.new(flatten(steps, cell_units), cell_units)
+  Letter { shape: Frozen.of(shape), origin: Spot { x: 0, y: 0 } }
 }
 
 // Returns a letter that's moved `x` ticks to the right. A font unit is about 7 cells, so its ink is
@@ -76,6 +92,25 @@ pub fn cut_at(top: Int, columns: [Int]) -> Cut {
   Cut { top, seams: columns.map(column => Span { start: column, end: column }) }
 }
 
+// A level stroke that's 40 long and 10 thick, and joins on both sides.
+pub const level_form = Form {
+  outline: rectangle(0, 0, 40, 10),
+  width: 40,
+  entry: Entry { x: 40, y: 5 },
+  exit: Exit { x: 0, y: 5, stretch: permitted },
+}
+
+// Chains each of some forms once, in order. By default, a font unit is one pixel.
+pub fn chained(forms: [Form], units_per_em: Int = 100, pixels_per_em: Int = 100) -> Chain {
+  Chain.new(Font.new(forms, units_per_em, pixels_per_em), List.filled_by(forms.size, i => i))
+}
+
+// Chains two forms of the same width, in which a font unit is one pixel.
+pub fn pair(first: [Step], second: [Step], width: u16, exit: Exit) -> Chain {
+  entry = Entry { x: width, y: exit.y }
+  chained([Form { outline: first, width, exit }, Form { outline: second, width, entry }])
+}
+
 pub fn rows_of(line: Line) -> List<List<u8>> {
   var rows = List<List<u8>>()
   line.draw((_, row) => rows.push(copy row))
@@ -89,13 +124,48 @@ pub fn picture(line: Line) -> Picture {
   Picture { fine_width: line.fine_width, baseline: line.baseline, rows: rows_of(line) }
 }
 
-pub fn fitted(fit: Fit) -> Picture {
+pub fn line_of(fit: Fit) -> Line {
   match fit {
-    :exact(line) | :short(line, _) | :over(line, _) => picture(line)
+    :exact(line) | :short(line, _) | :over(line, _) => line
   }
+}
+
+// Returns the picture of a chain that has to reach a width.
+pub fn exact(chain: Chain, width: Int, kashidas: Kashidas = :any_number) -> Picture {
+  :exact(line) = chain.justify(width, kashidas) else panic("the line isn't exact")
+  picture(line)
+}
+
+// Returns the picture of one form that has this outline, to compare a line with.
+pub fn alone(outline: [Step], units_per_em: Int = 100, pixels_per_em: Int = 100) -> Picture {
+  picture(chained([Form { outline, width: 0 }], units_per_em, pixels_per_em).line())
 }
 
 // Returns a chain's picture at its natural width, and justified to a greater one.
 pub fn pictures(chain: Chain) -> (Picture, Picture) {
-  (picture(chain.line()), fitted(chain.justify(chain.fine_width / 16 + 13)))
+  (picture(chain.line()), picture(line_of(chain.justify(chain.fine_width / 16 + 13))))
+}
+
+// Two forms that join to make a level stroke from x = -1000 to 1000, and that stroke drawn whole.
+pub data Split { first: Form, second: Form, whole: List<Step> }
+
+// Each letter has its own side of a seam that rises from (0, 0), which is where they join.
+pub fn split_stroke(first: [Step], second: [Step], thickness: Int) -> Split {
+  right = first + [Step.line(1000, thickness), Step.line(1000, 0)]
+  left = second + [Step.line(-1000, thickness), Step.line(-1000, 0)]
+  Split {
+    first: Form { outline: right, width: 1000, exit: Exit { x: 0, y: 0, stretch: permitted } },
+    second: Form { outline: left, width: 0, entry: Entry { x: 0, y: 0 } },
+    whole: rectangle(-1000, 0, 1000, thickness),
+  }
+}
+
+// Expects the pixels of the whole stroke, both at its natural width and with `spare` pixels added.
+// There are 1000 units to the em.
+pub fn expect_solid(split: Split, pixels_per_em: Int, spare: Int) {
+  chain = chained([split.first, split.second], 1000, pixels_per_em)
+  whole = alone(split.whole, 1000, pixels_per_em).rows
+  expect rows_of(chain.line()) == whole.map(row => List.filled(2 * pixels_per_em, row[0]))
+  width = 2 * pixels_per_em + spare
+  expect exact(chain, width).rows == whole.map(row => List.filled(width, row[0]))
 }

@@ -1,8 +1,5 @@
-import ./helpers { cell_letter, cut_at, polygon, rectangle }
-import ./outline { Scale, Step }
-
-// A font unit is one cell.
-const cell_units = Scale { units_per_em: 16, pixels_per_em: 1 }
+import ./helpers { cell_letter, cell_units, cut_at, polygon, rectangle }
+import ./outline { Step }
 
 fn cut_between(first: [Step], second: [Step], x: Int, y: Int) -> Cut? {
   find_cut(cell_letter(first), cell_letter(second), cell_units.spot(x, y))

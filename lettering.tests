@@ -2,22 +2,13 @@
 
 import ./crack { cracks_around }
 import ./helpers {
-  Scribble, Small, Tracing, curved_seam, polygon, rectangle, rows_of, scribble_steps, winding_seam,
+  Lean, Scribble, Small, Split, Tracing, Upto3, Upto40, chained, curved_seam, expect_solid, line_of,
+  permitted, polygon, rectangle, rows_of, scribble_steps, split_stroke, winding_seam,
 }
 import ./join { Letter }
 import ./outline { Scale, Side, Spot, flatten }
 import ./plain { is_inked, level }
 import ./shape { Shape }
-
-fn line_of(fit: Fit) -> Line {
-  match fit {
-    :exact(line) | :short(line, _) | :over(line, _) => line
-  }
-}
-
-type Upto3 = Int where 0 <= it <= 3
-type Upto40 = Int where 0 <= it <= 40
-type Lean = Int where -30 <= it <= 30
 
 // How the two ends of a stroke are shaped where they meet.
 data Seam { lean: Lean, bulge: Lean, overlap: Upto3 }
@@ -82,42 +73,20 @@ test "a stroke in pieces looks like one that was drawn whole" (
   expect unjustified == solid.map(row => List.filled(natural.width - 1, row[1]))
 }
 
-// Returns part of a level stroke, from a seam that rises from (0, 0) to an upright end at x =
-// `end`.
-fn half_stroke(seam: [Step], end: Int, thickness: Int) -> List<Step> {
-  seam + [Step.line(end, thickness), Step.line(end, 0)]
-}
-
-// Lengthens a level stroke of two letters, each with its own side of the seam, and expects the
-// pixels of one that's drawn whole.
-fn expect_solid(first: [Step], second: [Step], thickness: Int, pixels_per_em: Int, spare: Int) {
-  exit = Exit { x: 0, y: 0, stretch: Stretch { rank: 0 } }
-  forms = [
-    Form { outline: half_stroke(first, 1000, thickness), width: 1000, exit },
-    Form { outline: half_stroke(second, -1000, thickness), width: 0, entry: Entry { x: 0, y: 0 } },
-    Form { outline: rectangle(0, 0, 1000, thickness), width: 1000 },
-  ]
-
-  font = Font.new(forms, 1000, pixels_per_em)
-  width = 2 * pixels_per_em + spare
-  solid = rows_of(Chain.new(font, [2]).line()).map(row => List.filled(width, row[0]))
-  expect rows_of(line_of(Chain.new(font, [0, 1]).justify(width))) == solid
-}
-
 test "a seam that's shaped like an S leaves no hole when it's lengthened" {
   seam = [Step.cubic(100, 900, 500, -500, 600, 400)]
-  expect_solid(seam, seam, 400, 10, 10)
+  expect_solid(split_stroke(seam, seam, 400), 10, 10)
 }
 
 test "a seam that's shaped like an S is solid if one letter gives it in two halves" {
   (whole, halves) = winding_seam(11, 50, 13)
   spare = each(0, 10)
-  for size in 4..=20 { expect_solid(halves, whole, 400, size, spare) }
+  for size in 4..=20 { expect_solid(split_stroke(halves, whole, 400), size, spare) }
 }
 
 test "a seam is followed past the tip of a hook that falls short of its notch" {
   (whole, halves) = winding_seam(0, 2, 0)
-  expect_solid(whole, halves, 400, 5, each(0, 10))
+  expect_solid(split_stroke(whole, halves, 400), 5, each(0, 10))
 }
 
 test "letters that interlock along a curve are one stroke, whichever gives it in halves" (
@@ -128,7 +97,9 @@ test "letters that interlock along a curve are one stroke, whichever gives it in
 ) {
   (whole, halves) = winding_seam(sways[0], sways[1], sways[2])
   (first, second) = if is_first_halved { (halves, whole) } else { (whole, halves) }
-  for added in [0, spare] { expect_solid(first, second, 400, 5 + size, added) }
+  for added in [0, spare] {
+    expect_solid(split_stroke(first, second, 400), 5 + size, added)
+  }
 }
 
 type Heights = List<Upto40> where it.size <= 8
@@ -149,12 +120,12 @@ test "letters that interlock are lengthened like one stroke" (
     zigzag + [Step.line(step * (heights.size + 1), 220)]
   })
 
-  expect_solid(seams[0], seams[1], 220, 5 + size, spare)
+  expect_solid(split_stroke(seams[0], seams[1], 220), 5 + size, spare)
 }
 
 test "a curved seam isn't torn if one letter gives it in two halves" {
   halves = [Step.quad(100, 100, 100, 200), Step.quad(100, 300, 0, 400)]
-  expect_solid(halves, [Step.quad(200, 200, 0, 400)], 400, 12, 10)
+  expect_solid(split_stroke(halves, [Step.quad(200, 200, 0, 400)], 400), 12, 10)
 }
 
 // Two forms that meet exactly along a curve, which the first gives in two halves.
@@ -225,7 +196,7 @@ test "letters that meet along a curve are lengthened like one stroke, however ea
   rise = 1 + thickness
   control = (Int(bulge), lift * rise / 40)
   seams = tracings.map(tracing => curved_seam(tracing, control, (Int(lean), rise)))
-  expect_solid(seams[0], seams[1], 12 * rise, 5 + size, 1 + spare)
+  expect_solid(split_stroke(seams[0], seams[1], 12 * rise), 5 + size, 1 + spare)
 }
 
 // The ways in which a join ends up with nothing added.
@@ -252,17 +223,12 @@ test "letters that meet along a curve are one stroke, though their join isn't le
   }
 
   // The curve is at the second join, and the first takes any spare width.
-  open = Exit { x: 0, y: 0, stretch: Stretch { rank: 0 } }
-  (right, left) = (half_stroke(seams[0], 1000, 12 * rise), half_stroke(seams[1], -1000, 12 * rise))
+  open = Exit { x: 0, y: 0, stretch: permitted }
+  Split { first, second, .. } = split_stroke(seams[0], seams[1], 12 * rise)
   forms = [
     Form { outline: rectangle(0, 0, 1000, 12 * rise), width: 1000, exit: open },
-    Form {
-      outline: right,
-      width: 0,
-      entry: Entry { x: 1000, y: 0 },
-      exit: Exit { ..open, stretch },
-    },
-    Form { outline: left, width: 0, entry: Entry { x: 0, y: 0 } },
+    Form { ..first, width: 0, entry: Entry { x: 1000, y: 0 }, exit: Exit { ..open, stretch } },
+    second,
   ]
 
   font = Font.new(forms, 1000, pixels_per_em)
@@ -280,12 +246,12 @@ test "letters that meet along a curve are one stroke, though their join isn't le
 
 test "a nearly level seam isn't torn if one letter gives it in two halves" {
   seams = [Tracing.quad, :halves].map(tracing => curved_seam(tracing, (-15, 0), (-30, 4)))
-  expect_solid(seams[0], seams[1], 48, 42, 5)
+  expect_solid(split_stroke(seams[0], seams[1], 48), 42, 5)
 }
 
 test "a thick stroke is lengthened from top to bottom at the largest size" {
   upright = [Step.line(0, 500)]
-  expect_solid(upright, upright, 500, 1024, 5)
+  expect_solid(split_stroke(upright, upright, 500), 1024, 5)
 }
 
 // A piece of a leaning stroke. It's drawn anywhere in its own form, and its exit point is some
@@ -328,7 +294,7 @@ test "a leaning stroke that's lengthened looks like a longer one" (
   // A font unit is one cell, so the longer stroke can be given exactly.
   slant = (Int(lean), 1 + 4 * rise)
   forms = slab_forms(slabs, slant)
-  chain = Chain.new(Font.new(forms, 16, 1), List.filled_by(forms.size, i => i))
+  chain = chained(forms, 16, 1)
   :exact(line) = chain.justify(chain.line().width + spare) else panic("one join has no limit")
 
   // The whole stroke leaves the same blank margin on its right as the first form does.
@@ -383,7 +349,7 @@ test "a justified line agrees with the plain picture" (samples: Samples, width: 
   set_time_limit(120s)
   scale = Scale { units_per_em: 31, pixels_per_em: 2 }
   forms = samples.map(sample => sample_form(sample))
-  chain = Chain.new(Font.new(forms, 31, 2), List.filled_by(forms.size, i => i))
+  chain = chained(forms, 31, 2)
   natural = (2 * samples.size * 30 * 32 + 31) / 62
   lengths = plain_lengths(samples, 16 * width - natural, scale)
   miss = 16 * width - natural - lengths.sum()
@@ -484,7 +450,7 @@ test "a line of letters that hang over has all of their ink" (sprawls: Sprawls) 
   // A font unit is 32 ticks, and a cell is 26.
   scale = Scale { units_per_em: 13, pixels_per_em: 1 }
   forms = sprawls.map(sprawl => sprawl_form(sprawl))
-  line = Chain.new(Font.new(forms, 13, 1), List.filled_by(forms.size, i => i)).line()
+  line = chained(forms, 13, 1).line()
   outlines = sprawls.map(sprawl => flatten(sprawl_form(sprawl, is_tidied: true).outline, scale))
   origins = plain_origins(forms)
 
@@ -568,7 +534,7 @@ test "any forms that are accepted can be justified and drawn" (
     }
   })
 
-  chain = Chain.new(Font.new(joined, 16_384, size), List.filled_by(forms.size, i => i))
+  chain = chained(joined, 16_384, size)
   line = line_of(chain.justify(width))
   expect line.fine_width <= max(chain.fine_width, 16 * width)
   var painter = line.painter(), pixels = [u8(0); 200]

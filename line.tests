@@ -1,15 +1,8 @@
 import sim
-import ./helpers { cut_at, rectangle, rows_of }
-import ./outline { Scale, flatten }
-import ./shape { Shape }
-
-// A font unit is one cell.
-const cell_units = Scale { units_per_em: 16, pixels_per_em: 1 }
+import ./helpers { cell_letter, cut_at, rectangle, rows_of }
 
 fn block(left: Int, bottom: Int, right: Int, top: Int) -> Piece {
-  shape = Shape.new(flatten(rectangle(left, bottom, right, top), cell_units), cell_units)
-  letter = Letter { shape: Frozen.of(shape), origin: Spot { x: 0, y: 0 } }
-  letter_piece(letter, 0) else panic("a block has ink")
+  letter_piece(cell_letter(rectangle(left, bottom, right, top)), 0) else panic("a block has ink")
 }
 
 test "the picture holds the ink above and below the baseline" {

@@ -1,9 +1,7 @@
-import ./helpers { Scribble, rectangle, scribble_steps }
+import ./helpers { Scribble, cell_units, rectangle, scribble_steps }
 import ./outline { Step, flatten }
 import ./plain { is_inked }
 
-// A font unit is one cell.
-const cell_units = Scale { units_per_em: 16, pixels_per_em: 1 }
 const at_origin = Spot { x: 0, y: 0 }
 
 fn shape_of(steps: [Step]) -> Shape { Shape.new(flatten(steps, cell_units), cell_units) }

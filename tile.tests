@@ -1,9 +1,6 @@
-import ./helpers { Scribble, polygon, rectangle, scribble_steps }
+import ./helpers { Scribble, cell_units, polygon, rectangle, scribble_steps }
 import ./outline { Scale, Step, flatten }
 import ./plain { is_inked, level }
-
-// A font unit is one cell.
-const cell_units = Scale { units_per_em: 16, pixels_per_em: 1 }
 
 // Draws outlines that stand on the bottom of a tile, and returns its first three pixels.
 fn merged(outlines: [List<Step>]) -> [u8; 3] {

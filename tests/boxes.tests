@@ -1,22 +1,14 @@
 // Tests of text whose forms are boxes. A font unit is one pixel.
 
 import lettering {
-  Alphabet, Anchor, Anchors, BadText, Chain, Entry, Exit, Font, Form, LamAlef, Mark, Missing,
-  Shapes, Step, Stretch,
+  Alphabet, Anchor, Anchors, BadText, Chain, Font, Form, LamAlef, Mark, Missing, Shapes, Step,
 }
-import ../helpers { Picture, picture, rectangle }
+import ../helpers { alone, boxes, exact, level_form, picture, rectangle }
 import ./typing { alef, beh, dal, damma, fatha, joined_positions, kasra, lam, shadda, sukun, typed }
-
-const t_form = Form {
-  outline: rectangle(0, 0, 40, 10),
-  width: 40,
-  entry: Entry { x: 40, y: 5 },
-  exit: Exit { x: 0, y: 5, stretch: Stretch { rank: 0 } },
-}
 
 fn alphabet(sukun_outline: [Step] = []) -> Alphabet {
   forms = [
-    t_form,
+    level_form,
     Form { outline: rectangle(0, 0, 40, 30), width: 40 },
     Form { outline: rectangle(-8, 0, 8, 6), width: 0 },
     Form { outline: rectangle(-5, 0, 5, 4), width: 0 },
@@ -40,19 +32,8 @@ fn alphabet(sukun_outline: [Step] = []) -> Alphabet {
 
 fn set(characters: [Char]) -> Chain { Chain.from_text(alphabet(), typed(characters)) }
 
-// Returns the picture of one form that has these boxes, each by its left, bottom, right and top.
-fn boxes(sides: [(Int, Int, Int, Int)]) -> Picture {
-  outline = sides.flat_map(((left, bottom, right, top)) => rectangle(left, bottom, right, top))
-  picture(Chain.new(Font.new([Form { outline, width: 0 }], 100, 100), [0]).line())
-}
-
-fn exact(chain: Chain, width: Int) -> Picture {
-  :exact(line) = chain.justify(width) else panic("the line isn't exact")
-  picture(line)
-}
-
 test "one form may serve every shape" {
-  expect exact(set([beh, beh]), 120) == boxes([(0, 0, 120, 10)])
+  expect exact(set([beh, beh]), 120) == alone(boxes([(0, 0, 120, 10)]))
 }
 
 test "letters that can't join stand side by side, though their forms have an exit and an entry" {
@@ -63,33 +44,35 @@ test "letters that can't join stand side by side, though their forms have an exi
 
 test "a mark moves with its letter, and its position has no join" {
   var chain = set([beh, fatha, beh, kasra, beh])
-  expect exact(chain, 160) == boxes([(0, 0, 160, 10), (135, 20, 145, 24), (75, -14, 85, -10)])
+  expect exact(chain, 160)
+    == alone(boxes([(0, 0, 160, 10), (135, 20, 145, 24), (75, -14, 85, -10)]))
   chain.set_stretch(2, none)
-  expect exact(chain, 160) == boxes([(0, 0, 160, 10), (135, 20, 145, 24), (55, -14, 65, -10)])
+  expect exact(chain, 160)
+    == alone(boxes([(0, 0, 160, 10), (135, 20, 145, 24), (55, -14, 65, -10)]))
   expect joined_positions(chain, 5) == [0, 2]
 }
 
 test "a mark goes on shadda, whichever is typed first" {
   (first, second) = each((fatha, shadda), (shadda, fatha))
   expect exact(set([beh, first, second, beh, kasra]), 120)
-    == boxes([(0, 0, 120, 10), (92, 20, 108, 26), (95, 28, 105, 32), (15, -14, 25, -10)])
+    == alone(boxes([(0, 0, 120, 10), (92, 20, 108, 26), (95, 28, 105, 32), (15, -14, 25, -10)]))
 }
 
 test "a mark's ink may hang over" {
   chain = set([beh, damma, beh])
   expect chain.line().width == 90
-  expect exact(chain, 120) == boxes([(0, 0, 110, 10), (100, 20, 120, 24)])
+  expect exact(chain, 120) == alone(boxes([(0, 0, 110, 10), (100, 20, 120, 24)]))
 }
 
 test "marks that touch across a join aren't drawn out, and cancel none of their letters' ink" {
   outline = each(rectangle(-20, -12, 20, 0), rectangle(20, -12, -20, 0))
   chain = Chain.from_text(alphabet(outline), typed([beh, sukun, beh, sukun]))
-  expect exact(chain, 120) == boxes([(0, 0, 120, 10), (0, 10, 40, 20), (80, 10, 120, 20)])
+  expect exact(chain, 120) == alone(boxes([(0, 0, 120, 10), (0, 10, 40, 20), (80, 10, 120, 20)]))
 }
 
 test "each letter of a lam-alef has its own anchors" {
-  expect picture(set([lam, fatha, alef]).line()) == boxes([(0, 0, 40, 30), (25, 40, 35, 44)])
-  expect picture(set([lam, alef, fatha]).line()) == boxes([(0, 0, 40, 30), (5, 35, 15, 39)])
+  expect picture(set([lam, fatha, alef]).line()) == alone(boxes([(0, 0, 40, 30), (25, 40, 35, 44)]))
+  expect picture(set([lam, alef, fatha]).line()) == alone(boxes([(0, 0, 40, 30), (5, 35, 15, 39)]))
   expect_refusal([lam, kasra, alef], 1, :anchor)
 }
 
@@ -123,7 +106,7 @@ test "the earliest position is the one refused" {
 }
 
 test "just the vowel marks go on anchors, and only kasra and kasratan go below" {
-  font = Font.new([t_form, Form { outline: rectangle(0, 0, 1, 1), width: 0 }], 100, 100)
+  font = Font.new([level_form, Form { outline: rectangle(0, 0, 1, 1), width: 0 }], 100, 100)
   anchors = [Anchors { form: 0, above: Anchor { x: 0, y: 20 }, below: Anchor { x: 0, y: -10 } }]
   for number in 0x64b..=0x671 {
     character = Char.of(u32(number)) else panic("it's in the Arabic block")
@@ -138,7 +121,7 @@ test "just the vowel marks go on anchors, and only kasra and kasratan go below" 
     if number <= 0x652 or number == 0x670 {
       y = if number == 0x64d or character == kasra { -10 } else { 20 }
       expect picture(Chain.from_text(given, text).line())
-        == boxes([(0, 0, 40, 10), (0, y, 1, y + 1)])
+        == alone(boxes([(0, 0, 40, 10), (0, y, 1, y + 1)]))
     } else {
       expect Chain.from_text(given, text) fails BadText {
         position: 1,

@@ -1,8 +1,8 @@
 // Compares one kashida to a word with a slow version that follows the ticket's words and rule 3,
 // and shares no code with it. A font unit is one cell.
 
-import lettering { Chain, Entry, Exit, Font, Form, Step, Stretch }
-import ../helpers { Picture, fitted, picture, rectangle }
+import lettering { Chain, Entry, Exit, Form, Step, Stretch }
+import ../helpers { Picture, alone, chained, line_of, permitted, picture, rectangle }
 
 type Rank = Int where 0 <= it <= 2
 type Limit = Int where 0 <= it <= 24
@@ -43,7 +43,7 @@ fn chain_of(links: [Link]) -> Chain {
     else => [Form { ..letter, exit: Exit { x: 0, y: 8, stretch: link.stretch() } }]
   })
 
-  Chain.new(Font.new(forms + [letter], 16, 1), List.filled_by(forms.size + 1, i => i))
+  chained(forms + [letter], 16, 1)
 }
 
 fn plain_picture(links: [Link], added: [Int]) -> Picture {
@@ -55,7 +55,7 @@ fn plain_picture(links: [Link], added: [Int]) -> Picture {
     x = left + 32
   }
 
-  picture(Chain.new(Font.new([Form { outline, width: 0 }], 16, 1), [0]).line())
+  alone(outline, 16, 1)
 }
 
 fn hand_out(links: [Link], kashidas: [Int], cells: Int) -> List<Int> {
@@ -103,8 +103,10 @@ fn expect_plain(links: [Link], spare: Int) {
 
   chain = chain_of(links)
   width = chain.line().width + spare
-  expect fitted(chain.justify(width, kashidas: :one_per_word)) == plain_picture(links, added)
-  expect fitted(chain.justify(width)) == plain_picture(links, hand_out(links, open, 16 * spare))
+  expect picture(line_of(chain.justify(width, kashidas: :one_per_word)))
+    == plain_picture(links, added)
+  expect picture(line_of(chain.justify(width)))
+    == plain_picture(links, hand_out(links, open, 16 * spare))
 }
 
 test "any line agrees with the plain version, with the choice or without" (

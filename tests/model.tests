@@ -4,7 +4,7 @@ import lettering {
   Alphabet, Anchor, Anchors, BadText, Chain, Entry, Exit, Font, Form, LamAlef, Mark, Missing, Place,
   Role, Shapes, Step, Stretch,
 }
-import ../helpers { fitted, picture, rectangle }
+import ../helpers { line_of, picture, rectangle }
 import ./typing {
   alef, alef_madda, beh, dal, fatha, hamza, joined_positions, kasra, lam, peh, shadda, typed,
 }
@@ -248,7 +248,7 @@ fn expect_plain(gaps: Gaps, alphabet: Alphabet, text: [Char]) {
     chain.set_stretch(position, Stretch { rank: 0, limit: u32(position + 1) })
   }
 
-  expect fitted(chain.justify(1 << 20))
+  expect picture(line_of(chain.justify(1 << 20)))
     == picture(plain_chain(from_right, position => position + 1).line())
 }
 

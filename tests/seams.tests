@@ -1,26 +1,10 @@
 // Tests of seams that run level, in part or all the way. There are 1000 units to the em, unless a
 // test says otherwise.
 
-import lettering { Chain, Entry, Exit, Font, Form, Step, Stretch, Stroke }
-import ../helpers { Picture, Tracing, curved_seam, fitted, picture, polygon, rectangle }
-
-const permitted = Stretch { rank: 0 }
-
-fn chain_at(forms: [Form], size: Int) -> Chain {
-  Chain.new(Font.new(forms, 1000, size), List.filled_by(forms.size, i => i))
-}
-
-fn alone(outline: [Step], size: Int) -> Picture {
-  picture(chain_at([Form { outline, width: 0 }], size).line())
-}
-
-fn box(width: Int, height: Int, size: Int) -> Picture {
-  alone(rectangle(0, 0, width, height), size)
-}
-
-fn exact(chain: Chain, width: Int) -> Picture {
-  :exact(line) = chain.justify(width) else panic("the line isn't exact")
-  picture(line)
+import lettering { Entry, Exit, Form, Step, Stroke }
+import ../helpers {
+  Quarters, Tracing, Upto40, alone, chained, curved_seam, exact, line_of, permitted, picture,
+  polygon, rectangle,
 }
 
 // Two forms that meet along a step with an arched tread, which the first gives in two halves.
@@ -58,16 +42,18 @@ const step_exits = [
 
 test "lengthening a step with an arched tread tears none of the stroke away" {
   forms = stepped(each(step_exits))
-  expect exact(chain_at(forms, 60), 180).rows == List.filled(12, List.filled(180, u8(255)))
+  expect exact(chained(forms, 1000, 60), 180).rows == List.filled(12, List.filled(180, u8(255)))
   for size in 4..=128 {
-    expect exact(chain_at(forms, size), 3 * size) == box(3000, 200, size)
+    expect exact(chained(forms, 1000, size), 3 * size)
+      == alone(rectangle(0, 0, 3000, 200), 1000, size)
   }
 }
 
 test "a step with an arched tread isn't pale" {
   forms = stepped(each(step_exits))
   for size in 4..=128 {
-    expect picture(chain_at(forms, size).line()) == box(2000, 200, size)
+    expect picture(chained(forms, 1000, size).line())
+      == alone(rectangle(0, 0, 2000, 200), 1000, size)
   }
 }
 
@@ -88,13 +74,12 @@ test "an arched seam across an upright stroke isn't pale" {
   ]
 
   for size in 4..=128 {
-    expect picture(chain_at(forms, size).line()) == box(400, 1000, size)
+    expect picture(chained(forms, 1000, size).line())
+      == alone(rectangle(0, 0, 400, 1000), 1000, size)
   }
 }
 
 type Sway = Int where -10 <= it <= 10
-type Quarters = Int where 0 <= it <= 4
-type Upto40 = Int where 0 <= it <= 40
 
 // The start, the middle or the end of a curve.
 type Along = Int where 0 <= it <= 2
@@ -154,8 +139,8 @@ test "a step in a level stroke is solid, whatever its tread's curve, lengthened 
 
   strokes = List.filled(Int(is_listed), Stroke { bottom: lift - 100, top: lift + 100 })
   for size in some_sizes(from) {
-    chain = chain_at(joined(outlines, tread.point(along), strokes, lift), size)
-    whole = alone(rectangle(0, lift - 100, 1000, lift + 100), size)
+    chain = chained(joined(outlines, tread.point(along), strokes, lift), 1000, size)
+    whole = alone(rectangle(0, lift - 100, 1000, lift + 100), 1000, size)
     for added in [0, 1 + spare] {
       width = 2 * size + added
       expect exact(chain, width).rows == whole.rows.map(row => List.filled(width, row[0]))
@@ -210,7 +195,7 @@ fn Crossing.forms(self) -> List<Form> {
 fn expect_whole(crossing: Crossing, from: Upto40) {
   whole = raised(polygon(crossing.corners(1) + crossing.corners(-1).reversed()), crossing.lift)
   for size in some_sizes(from) {
-    expect picture(chain_at(crossing.forms(), size).line()) == alone(whole, size)
+    expect picture(chained(crossing.forms(), 1000, size).line()) == alone(whole, 1000, size)
   }
 }
 
@@ -248,16 +233,16 @@ test "a crack is closed where the ink beside it, or on the way to it, is too thi
 
 fn expect_as_if_alike(crossing: Crossing, from: Upto40, spare: Upto40) {
   for size in some_sizes(from) {
-    chain = chain_at(crossing.forms(), size)
+    chain = chained(crossing.forms(), 1000, size)
     width = chain.line().width + spare
     [a, b] = crossing.tracings[..].map(tracing => {
       alike = Crossing { ..crossing, tracings: [tracing, tracing] }
-      fitted(chain_at(alike.forms(), size).justify(width))
+      picture(line_of(chained(alike.forms(), 1000, size).justify(width)))
     }) else panic("there are two letters")
 
     // Letters that share no row aren't lengthened, and a tracing can decide that.
     if a.fine_width != b.fine_width { continue }
-    found = fitted(chain.justify(width))
+    found = picture(line_of(chain.justify(width)))
     expect found.fine_width == a.fine_width
     for y, row in a.rows {
       for x, pixel in row {
@@ -318,8 +303,8 @@ test "a thin arch that's split along its length looks like a whole one" (
     :quad(a, b + 90, 0, 90),
   ]
   for size in some_sizes(from) {
-    expect picture(chain_at(joined(outlines, seam.point(along), [], lift), size).line())
-      == alone(raised(whole, lift), size)
+    expect picture(chained(joined(outlines, seam.point(along), [], lift), 1000, size).line())
+      == alone(raised(whole, lift), 1000, size)
   }
 }
 
@@ -332,11 +317,6 @@ fn Turn.boxes(self, boxes: [(Int, Int, Int, Int)]) -> List<Step> {
     (a, b, c, d) = if @swaps { (bottom, left, top, right) } else { (left, bottom, right, top) }
     rectangle(across * a, up * b, across * c, up * d)
   })
-}
-
-// Returns the picture of some forms in which a font unit is one cell.
-fn in_cells(forms: [Form]) -> Picture {
-  picture(Chain.new(Font.new(forms, 16, 1), List.filled_by(forms.size, i => i)).line())
 }
 
 test "a slit is closed if it's one cell thick and kept if it's more, whichever way it runs" (
@@ -354,16 +334,17 @@ test "a slit is closed if it's one cell thick and kept if it's more, whichever w
   second = [(-20, -9, 0, top)]
   strokes = List.filled(Int(is_listed), Stroke { bottom: -99, top: 99 })
   slit = List.filled(Int(gap == 1), (0, start, 1, end))
-  expect in_cells(joined([turn.boxes(first), turn.boxes(second)], (0, 0), strokes, 0))
-    == in_cells([Form { outline: turn.boxes(first + second + slit), width: 0 }])
+  forms = joined([turn.boxes(first), turn.boxes(second)], (0, 0), strokes, 0)
+  expect picture(chained(forms, 16, 1).line()) == alone(turn.boxes(first + second + slit), 16, 1)
 }
 
 test "a level slit in a listed stroke is closed, though it's outside one letter's rows" {
   turn = Turn { swaps: false, flips_x: false, flips_y: each(false, true) }
   (first, second) = ([(0, 0, 9, 20), (20, 1, 29, 20)], [(0, -20, 9, 0), (20, -20, 29, 0)])
   strokes = [Stroke { bottom: -20, top: 20 }]
-  expect in_cells(joined([turn.boxes(first), turn.boxes(second)], (0, 0), strokes, 0))
-    == in_cells([Form { outline: turn.boxes([(0, -20, 9, 20), (20, -20, 29, 20)]), width: 0 }])
+  forms = joined([turn.boxes(first), turn.boxes(second)], (0, 0), strokes, 0)
+  expect picture(chained(forms, 16, 1).line())
+    == alone(turn.boxes([(0, -20, 9, 20), (20, -20, 29, 20)]), 16, 1)
 }
 
 test "a level slit stays closed when its join is lengthened, and isn't drawn out" (
@@ -383,7 +364,7 @@ test "a level slit stays closed when its join is lengthened, and isn't drawn out
       turn.boxes(plain),
     ]
     forms = joined(if is_first_flagged { parts[..] } else { parts.reversed() }, (0, 0), strokes, 0)
-    exact(Chain.new(Font.new(forms, 16, 1), [0, 1]), 6 + spare)
+    exact(chained(forms, 16, 1), 6 + spare)
   })
 
   expect pictures[0] == pictures[1]
@@ -400,6 +381,6 @@ test "a fine gap between the lines of a double stroke is kept across a join, whi
   })
 
   strokes = List.filled(Int(is_listed), Stroke { bottom: -99, top: 99 })
-  expect in_cells(joined(halves, (0, 0), strokes, 0))
-    == in_cells([Form { outline: halves[0] + halves[1], width: 0 }])
+  expect picture(chained(joined(halves, (0, 0), strokes, 0), 16, 1).line())
+    == alone(halves[0] + halves[1], 16, 1)
 }

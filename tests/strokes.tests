@@ -1,25 +1,14 @@
 // Tests of whole lines whose exits list their strokes.
 
 import lettering { Chain, Entry, Exit, Font, Form, Step, Stretch, Stroke }
-import ../helpers { Small, Tracing, curved_seam, rectangle, rows_of, winding_seam }
+import ../helpers {
+  Lean, Small, Split, Tracing, Upto40, curved_seam, exact, expect_solid, pair, permitted, rectangle,
+  rows_of, split_stroke, winding_seam,
+}
 import ../plain { level }
-
-const permitted = Stretch { rank: 0 }
 
 fn strokes_at(heights: [(Int, Int)]) -> List<Stroke> {
   heights.map(((bottom, top)) => Stroke { bottom, top })
-}
-
-// Chains two forms of the same width, in which a font unit is one pixel.
-fn pair(first: [Step], second: [Step], width: u16, exit: Exit) -> Chain {
-  entry = Entry { x: width, y: exit.y }
-  forms = [Form { outline: first, width, exit }, Form { outline: second, width, entry }]
-  Chain.new(Font.new(forms, 100, 100), [0, 1])
-}
-
-fn exact_rows(chain: Chain, width: Int) -> List<List<u8>> {
-  :exact(line) = chain.justify(width) else panic("the line isn't exact")
-  rows_of(line)
 }
 
 // Returns rows that are solid in each of these ranges of columns, and otherwise blank.
@@ -39,12 +28,12 @@ fn double_rows(width: Size, upper: [(Int, Int)]) -> List<List<u8>> {
 test "both lines of a double stroke run on, if they're listed" {
   strokes = each(both, strokes_at([(9, 12), (1, 3), (0, 2)]))
   chain = pair(double, double, 40, Exit { x: 0, y: 1, stretch: permitted, strokes })
-  expect exact_rows(chain, 120) == double_rows(120, [(0, 120)])
+  expect exact(chain, 120).rows == double_rows(120, [(0, 120)])
 }
 
 test "only the line through the point runs on, if none is listed" {
   chain = pair(double, double, 40, Exit { x: 0, y: 1, stretch: permitted })
-  expect exact_rows(chain, 120) == double_rows(120, [(0, 40), (80, 120)])
+  expect exact(chain, 120).rows == double_rows(120, [(0, 40), (80, 120)])
 }
 
 test "strokes give no permission, and stay with a join that's given one" {
@@ -57,7 +46,7 @@ test "strokes give no permission, and stay with a join that's given one" {
 test "a listed stroke that the next letter doesn't have isn't drawn out" {
   exit = Exit { x: 0, y: 1, stretch: permitted, strokes: both }
   chain = pair(double, rectangle(0, 0, 40, 3), 40, exit)
-  expect exact_rows(chain, 120) == double_rows(120, [(80, 120)])
+  expect exact(chain, 120).rows == double_rows(120, [(80, 120)])
 }
 
 // Two letters on a stroke that's 10 thick, each with an upright, and `gap` between those.
@@ -68,14 +57,14 @@ fn uprights(gap: Int, strokes: [Stroke]) -> Chain {
 }
 
 test "uprights that touch don't become a block, if the stroke is listed" {
-  expect exact_rows(uprights(0, strokes_at([(0, 10)])), 140)
+  expect exact(uprights(0, strokes_at([(0, 10)])), 140).rows
     == rows(10, 140, [(110, 120)])
       + rows(40, 140, [(20, 30), (110, 120)])
       + rows(10, 140, [(0, 140)])
 }
 
 test "uprights that touch are drawn out together, if no stroke is listed" {
-  expect exact_rows(uprights(0, []), 140)
+  expect exact(uprights(0, []), 140).rows
     == rows(10, 140, [(110, 120)]) + rows(40, 140, [(20, 120)]) + rows(10, 140, [(0, 140)])
 }
 
@@ -94,7 +83,7 @@ test "a join whose letters touch on no listed row takes no width" {
 
 test "a listed stroke is drawn out though the point is only at a corner" {
   exit = Exit { x: 0, y: 3, stretch: permitted, strokes: both }
-  expect exact_rows(pair(double, rectangle(0, 3, 40, 12), 40, exit), 120)
+  expect exact(pair(double, rectangle(0, 3, 40, 12), 40, exit), 120).rows
     == rows(3, 120, [(0, 120)]) + rows(6, 120, [(0, 40)]) + rows(3, 120, [(80, 120)])
 }
 
@@ -102,14 +91,14 @@ test "a join of two strokes takes one share of the spare width" {
   (entry, exit) = (Entry { x: 40, y: 1 }, Exit { x: 0, y: 1, stretch: permitted })
   plain = Form { outline: double, width: 40, entry, exit }
   font = Font.new([Form { ..plain, exit: Exit { ..exit, strokes: both } }, plain], 100, 100)
-  expect exact_rows(Chain.new(font, [0, 1, 1]), 180) == double_rows(180, [(0, 40), (70, 180)])
+  expect exact(Chain.new(font, [0, 1, 1]), 180).rows == double_rows(180, [(0, 40), (70, 180)])
 }
 
 test "a row is drawn out at each place where the letters touch" {
   first = rectangle(0, 0, 5, 1) + rectangle(30, 0, 40, 1)
   second = rectangle(0, 0, 40, 1) + rectangle(65, 0, 70, 1)
   exit = Exit { x: 0, y: 0, stretch: permitted, strokes: strokes_at([(0, 1)]) }
-  expect exact_rows(pair(first, second, 40, exit), 90) == rows(1, 90, [(0, 55), (65, 90)])
+  expect exact(pair(first, second, 40, exit), 90).rows == rows(1, 90, [(0, 55), (65, 90)])
 }
 
 test "a crack on rows that aren't listed is closed, but isn't drawn out" {
@@ -121,8 +110,8 @@ test "a crack on rows that aren't listed is closed, but isn't drawn out" {
 
   // A font unit is one cell.
   chain = Chain.new(Font.new(forms, 16, 1), [0, 1])
-  expect exact_rows(chain, 2) == [[255, 255], [255, 255]]
-  expect exact_rows(chain, 3) == [[255, 0, 239], [255, 255, 255]]
+  expect exact(chain, 2).rows == [[255, 255], [255, 255]]
+  expect exact(chain, 3).rows == [[255, 0, 239], [255, 255, 255]]
 }
 
 test "a wide gap on a listed row is kept, beside an overlap or a touch" {
@@ -138,7 +127,7 @@ test "a stroke may be far taller than its letters" {
   exit = Exit { x: 0, y: 0, stretch: permitted, strokes: strokes_at([(-32_768, 32_767)]) }
   form = Form { outline: rectangle(0, 0, 1, 1), width: 1, entry: Entry { x: 1, y: 0 }, exit }
   chain = Chain.new(Font.new([form], 1, 1024), [0, 0])
-  expect exact_rows(chain, 2050) == rows(1024, 2050, [(0, 2050)])
+  expect exact(chain, 2050).rows == rows(1024, 2050, [(0, 2050)])
 }
 
 test "the tallest listed join is searched for cracks in good time" {
@@ -163,12 +152,10 @@ test "a listed crack is closed and drawn out if the first letter is on its left"
 
   // A font unit is one cell.
   chain = Chain.new(Font.new(forms, 16, 1), [0, 1])
-  expect exact_rows(chain, 2)[0] == [255, 255]
-  expect exact_rows(chain, 6)[0] == [0, 239, 255, 255, 255, 0]
+  expect exact(chain, 2).rows[0] == [255, 255]
+  expect exact(chain, 6).rows[0] == [0, 239, 255, 255, 255, 0]
 }
 
-type Upto40 = Int where 0 <= it <= 40
-type Lean = Int where -30 <= it <= 30
 type Gap = Int where -2 <= it <= 3
 
 // One of several level lines. The first letter's part starts at x, and the second's ends `gap` to
@@ -212,7 +199,7 @@ test "just the listed rows where the letters touch or leave a crack are drawn ou
       }))),
     )
 
-    expect exact_rows(chain, 4 + added) == expected
+    expect exact(chain, 4 + added).rows == expected
   }
 }
 
@@ -233,34 +220,27 @@ test "a stroke has the rows that a rectangle in its form would ink" (
   ]
 
   chain = Chain.new(Font.new(forms, 100 + odd, 5 + size), [0, 1])
-  expect exact_rows(chain, 200).all(row => row[100] == row[199])
+  expect exact(chain, 200).rows.all(row => row[100] == row[199])
 }
 
-// Returns part of a level line, from a seam that rises from (0, 0) to an upright end.
-fn half_line(seam: [Step], end: Int, thickness: Int) -> List<Step> {
-  seam + [Step.line(end, thickness), Step.line(end, 0)]
-}
+// Returns a double stroke that lists both of its lines. Each letter has its own side of the upper
+// line's seam, and they join in the lower line, at x.
+fn split_double(first: [Step], second: [Step], thickness: Int, x: Int) -> Split {
+  upper = split_stroke(first, second, thickness)
+  right = upper.first.outline + rectangle(x, -200, 1000, -100)
+  left = upper.second.outline + rectangle(-1000, -200, x, -100)
+  exit = Exit {
+    x,
+    y: -150,
+    stretch: permitted,
+    strokes: strokes_at([(-200, -100), (0, thickness)]),
+  }
 
-// Expects the pixels of a double stroke that's drawn whole, whether it's lengthened or not. Each
-// letter has its own side of the upper line's seam, and they join in the lower line, at x.
-fn expect_solid(first: [Step], second: [Step], thickness: Int, x: Int, size: Int, spare: Int) {
-  strokes = strokes_at([(-200, -100), (0, thickness)])
-  right = half_line(first, 1000, thickness) + rectangle(x, -200, 1000, -100)
-  left = half_line(second, -1000, thickness) + rectangle(-1000, -200, x, -100)
-  forms = [
-    Form { outline: right, width: 1000, exit: Exit { x, y: -150, stretch: permitted, strokes } },
-    Form { outline: left, width: 0, entry: Entry { x, y: -150 } },
-    Form {
-      outline: rectangle(0, 0, 1000, thickness) + rectangle(0, -200, 1000, -100),
-      width: 1000,
-    },
-  ]
-
-  font = Font.new(forms, 1000, size)
-  (chain, whole) = (Chain.new(font, [0, 1]), rows_of(Chain.new(font, [2]).line()))
-  expect rows_of(chain.line()) == whole.map(row => List.filled(2 * size, row[0]))
-  width = 2 * size + spare
-  expect exact_rows(chain, width) == whole.map(row => List.filled(width, row[0]))
+  Split {
+    first: Form { outline: right, width: 1000, exit },
+    second: Form { outline: left, width: 0, entry: Entry { x, y: -150 } },
+    whole: upper.whole + rectangle(-1000, -200, 1000, -100),
+  }
 }
 
 test "a listed line is solid along a curve, however each letter traces it" (
@@ -276,12 +256,12 @@ test "a listed line is solid along a curve, however each letter traces it" (
   rise = 1 + thickness
   control = (Int(bulge), lift * rise / 40)
   seams = tracings.map(tracing => curved_seam(tracing, control, (Int(lean), rise)))
-  expect_solid(seams[0], seams[1], 12 * rise, 30 * x, 5 + size, spare)
+  expect_solid(split_double(seams[0], seams[1], 12 * rise, 30 * x), 5 + size, spare)
 }
 
 test "a listed line that's one row thick is solid along a nearly level seam" {
   seams = [Tracing.halves, :cubic].map(tracing => curved_seam(tracing, (4, 0), (9, 1)))
-  expect_solid(seams[0], seams[1], 12, 0, 5, 3)
+  expect_solid(split_double(seams[0], seams[1], 12, 0), 5, 3)
 }
 
 test "a listed line is solid across a slit that runs right through it" (
@@ -294,7 +274,7 @@ test "a listed line is solid across a slit that runs right through it" (
   (top, pixels_per_em) = (30 + thickness, 5 + size)
   width = 1000 * max(3 * top, 20 * lean.abs()) / (3 * top * 16 * pixels_per_em)
   first = [Step.move(width, 0), Step.line(20 * lean + width, top)]
-  expect_solid(first, [Step.line(20 * lean, top)], top, 0, pixels_per_em, spare)
+  expect_solid(split_double(first, [Step.line(20 * lean, top)], top, 0), pixels_per_em, spare)
 }
 
 test "a listed line is solid where its letters interlock, and one gives the curve in halves" (
@@ -305,5 +285,5 @@ test "a listed line is solid where its letters interlock, and one gives the curv
 ) {
   (whole, halves) = winding_seam(sways[0], sways[1], sways[2])
   (first, second) = if is_first_halved { (halves, whole) } else { (whole, halves) }
-  expect_solid(first, second, 400, 0, 5 + size, spare)
+  expect_solid(split_double(first, second, 400, 0), 5 + size, spare)
 }
