@@ -1,7 +1,7 @@
 // Helpers that the tests share, to make outlines and letters and to look at lines.
 
 import ./chain { Chain, Fit, Kashidas }
-import ./font { Entry, Exit, Font, Form, Stretch }
+import ./font { Entry, Exit, Font, Form, Stretch, Stroke }
 import ./join { Cut, Letter }
 import ./line { Line }
 import ./outline { Scale, Spot, Step, flatten }
@@ -169,3 +169,42 @@ pub fn expect_solid(split: Split, pixels_per_em: Int, spare: Int) {
   width = 2 * pixels_per_em + spare
   expect exact(chain, width).rows == whole.map(row => List.filled(width, row[0]))
 }
+
+pub type Sway = Int where -10 <= it <= 10
+
+// The start, the middle or the end of a curve.
+pub type Along = Int where 0 <= it <= 2
+
+// A curve from (0, 0), as `curved_seam` takes it, and how each of two letters traces it.
+pub data Curve { control: (Int, Int), end: (Int, Int), tracings: [Tracing; 2] }
+
+pub fn Curve.steps(self, letter: Size) -> List<Step> {
+  curved_seam(@tracings[letter], @control, @end)
+}
+
+pub fn Curve.point(self, along: Along) -> (Int, Int) {
+  ((a, b), (x, y)) = (@control, @end)
+  [(0, 0), (6 * a + 3 * x, 6 * b + 3 * y), (12 * x, 12 * y)][along]
+}
+
+// Raises an outline, so that its corners may fall anywhere in a row of cells.
+pub fn raised(steps: [Step], lift: Int) -> List<Step> {
+  [Step.move(0, lift)] + steps.map(step => match step {
+    :move(x, y) => Step.move(x, y + lift)
+    :line(x, y) => Step.line(x, y + lift)
+    :quad(a, b, x, y) => Step.quad(a, b + lift, x, y + lift)
+    :cubic(a, b, c, d, x, y) => Step.cubic(a, b + lift, c, d + lift, x, y + lift)
+  })
+}
+
+// Raises two outlines that are given from the same origin, and joins them at a point.
+pub fn joined(given: [List<Step>], point: (Int, Int), strokes: [Stroke], lift: Int) -> List<Form> {
+  (outlines, x, y) = (given.map(outline => raised(outline, lift)), point.0, point.1 + lift)
+  [
+    Form { outline: outlines[0], width: 0, exit: Exit { x, y, stretch: permitted, strokes } },
+    Form { outline: outlines[1], width: 0, entry: Entry { x, y } },
+  ]
+}
+
+// A seam is only wrong at the sizes where a row's center falls in its crack.
+pub fn some_sizes(from: Upto40) -> List<Int> { List.filled_by(8, i => 4 + from + 11 * i) }

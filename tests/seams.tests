@@ -1,10 +1,239 @@
-// Tests of seams that run level, in part or all the way. There are 1000 units to the em, unless a
-// test says otherwise.
+// Tests that a level stroke in several letters looks like a whole one, whatever shape its seams
+// are.
 
-import lettering { Entry, Exit, Form, Step, Stroke }
+import lettering { Chain, Entry, Exit, Font, Form, Step, Stretch, Stroke }
 import ../helpers {
-  Quarters, Tracing, Upto40, alone, chained, curved_seam, exact, line_of, permitted, picture,
-  polygon, rectangle,
+  Along, Curve, Lean, Quarters, Split, Sway, Tracing, Upto3, Upto40, alone, chained, curved_seam,
+  exact, expect_solid, joined, line_of, permitted, picture, rectangle, rows_of, some_sizes,
+  split_stroke, winding_seam,
+}
+
+// How the two ends of a stroke are shaped where they meet.
+data Seam { lean: Lean, bulge: Lean, overlap: Upto3 }
+
+// A piece of a level stroke. It's drawn at any height in its own form, and either way round.
+data Segment { length: Upto40, lift: Lean, is_reversed: Bool, left: Seam }
+
+type Segments = List<Segment> where 2 <= it.size <= 4
+
+const square = Seam { lean: 0, bulge: 0, overlap: 0 }
+
+// Each seam is one curve that starts at the join point, on the bottom of the stroke.
+fn stroke_forms(segments: Segments, thickness: Int) -> List<Form> {
+  List.filled_by(segments.size, i => {
+    Segment { length, lift, is_reversed, .. } = segments[i]
+    is_last = i == segments.size - 1
+    left = if is_last { square } else { segments[i].left }
+    right = if i == 0 { square } else { segments[i - 1].left }
+    (width, low) = (length + 70, if is_last { 0 } else { Int(lift) })
+    (middle, high, end) = (low + thickness / 2, low + thickness, width + right.overlap)
+    outline: List<Step> = if is_reversed {
+      [
+        :move(0, low),
+        :quad(left.bulge, middle, left.lean, high),
+        :line(end + right.lean, high),
+        :quad(end + right.bulge, middle, end, low),
+      ]
+    } else {
+      [
+        :move(end, low),
+        :quad(end + right.bulge, middle, end + right.lean, high),
+        :line(left.lean, high),
+        :quad(left.bulge, middle, 0, low),
+      ]
+    }
+
+    exit = Exit { x: 0, y: low, stretch: Stretch { rank: 0 } }
+    Form { outline, width: u16(width), entry: Entry { x: width, y: low }, exit }
+  })
+}
+
+test "a stroke in pieces looks like one that was drawn whole" (
+  segments: Segments,
+  thickness: Upto40,
+  size: Upto40,
+  odd: Upto40,
+  spare: u8,
+) {
+  (units_per_em, pixels_per_em) = (100 + odd, 5 + size)
+  font = Font.new(stroke_forms(segments, thickness + 4), units_per_em, pixels_per_em)
+  chain = Chain.new(font, List.filled_by(segments.size, i => i))
+  natural = chain.line()
+  fit = chain.justify(natural.width + spare)
+  expect fit is :exact(_) and line_of(fit).width == natural.width + spare
+
+  whole = Form { outline: rectangle(0, 0, 200, thickness + 4), width: 200 }
+  solid = rows_of(Chain.new(Font.new([whole], units_per_em, pixels_per_em), [0]).line())
+  expect rows_of(line_of(fit)) == solid.map(row => List.filled(natural.width + spare, row[1]))
+
+  // A line that isn't justified may only cover part of its first pixel.
+  unjustified = rows_of(natural).map(row => copy row[1..])
+  expect unjustified == solid.map(row => List.filled(natural.width - 1, row[1]))
+}
+
+test "a seam that's shaped like an S leaves no hole when it's lengthened" {
+  seam = [Step.cubic(100, 900, 500, -500, 600, 400)]
+  expect_solid(split_stroke(seam, seam, 400), 10, 10)
+}
+
+test "a seam that's shaped like an S is solid if one letter gives it in two halves" {
+  (whole, halves) = winding_seam(11, 50, 13)
+  spare = each(0, 10)
+  for size in 4..=20 { expect_solid(split_stroke(halves, whole, 400), size, spare) }
+}
+
+test "a seam is followed past the tip of a hook that falls short of its notch" {
+  (whole, halves) = winding_seam(0, 2, 0)
+  expect_solid(split_stroke(whole, halves, 400), 5, each(0, 10))
+}
+
+test "letters that interlock along a curve are one stroke, whichever gives it in halves" (
+  sways: [Lean; 3],
+  is_first_halved: Bool,
+  size: Upto40,
+  spare: u8,
+) {
+  (whole, halves) = winding_seam(sways[0], sways[1], sways[2])
+  (first, second) = if is_first_halved { (halves, whole) } else { (whole, halves) }
+  for added in [0, spare] {
+    expect_solid(split_stroke(first, second, 400), 5 + size, added)
+  }
+}
+
+type Heights = List<Upto40> where it.size <= 8
+
+test "letters that interlock are lengthened like one stroke" (
+  heights: Heights,
+  lean: Lean,
+  overlap: Upto3,
+  size: Upto40,
+  spare: u8,
+) {
+  // The seam zigzags up and down as it goes sideways. The letter that's under it may overlap.
+  step = if lean < 0 { lean } else { lean + 1 }
+  raises = if step > 0 { [3 * overlap, 0] } else { [0, 3 * overlap] }
+  seams = raises.map(raise => {
+    zigzag =
+      List.filled_by(heights.size, i => Step.line(step * (i + 1), 5 * heights[i] + 5 + raise))
+    zigzag + [Step.line(step * (heights.size + 1), 220)]
+  })
+
+  expect_solid(split_stroke(seams[0], seams[1], 220), 5 + size, spare)
+}
+
+test "a curved seam isn't torn if one letter gives it in two halves" {
+  halves = [Step.quad(100, 100, 100, 200), Step.quad(100, 300, 0, 400)]
+  expect_solid(split_stroke(halves, [Step.quad(200, 200, 0, 400)], 400), 12, 10)
+}
+
+// Two forms that meet exactly along a curve, which the first gives in two halves.
+const halved = Form {
+  outline: [
+    :move(1000, 400),
+    :line(1000, 0),
+    :line(0, 0),
+    :quad(100, 100, 100, 200),
+    :quad(100, 300, 0, 400),
+  ],
+  width: 1000,
+  exit: Exit { x: 100, y: 200 },
+}
+
+const unhalved = Form {
+  outline: [:move(0, 400), :line(0, 0), :line(1000, 0), :quad(1200, 200, 1000, 400)],
+  width: 1000,
+  entry: Entry { x: 1100, y: 200 },
+}
+
+test "a curved seam that isn't lengthened isn't pale" {
+  whole = Form { outline: rectangle(0, 0, 2000, 400), width: 2000 }
+  for size in 4..=128 {
+    font = Font.new([halved, unhalved, whole], 1000, size)
+    expect rows_of(Chain.new(font, [0, 1]).line()) == rows_of(Chain.new(font, [2]).line())
+  }
+}
+
+test "a curved seam isn't pale when another join is lengthened" {
+  exit = Exit { x: 0, y: 200, stretch: Stretch { rank: 0 } }
+  forms = [
+    Form { outline: rectangle(0, 0, 1000, 400), width: 1000, exit },
+    Form { ..halved, entry: Entry { x: 1000, y: 200 } },
+    unhalved,
+  ]
+
+  fit = Chain.new(Font.new(forms, 1000, 128), [0, 1, 2]).justify(500)
+  expect fit is :exact(_)
+  expect rows_of(line_of(fit)).count(row => row.any(pixel => pixel != row[0])) == 0
+}
+
+test "letters that meet along a curve are lengthened like one stroke, however each traces it" (
+  tracings: [Tracing; 2],
+  bulge: Lean,
+  lift: Upto40,
+  lean: Lean,
+  thickness: Upto40,
+  size: Upto40,
+  spare: u8,
+) {
+  rise = 1 + thickness
+  control = (Int(bulge), lift * rise / 40)
+  seams = tracings.map(tracing => curved_seam(tracing, control, (Int(lean), rise)))
+  expect_solid(split_stroke(seams[0], seams[1], 12 * rise), 5 + size, 1 + spare)
+}
+
+// The ways in which a join ends up with nothing added.
+type Unlengthened = natural | too_wide | forbidden | limited | outranked
+
+test "letters that meet along a curve are one stroke, though their join isn't lengthened" (
+  reason: Unlengthened,
+  tracings: [Tracing; 2],
+  bulge: Lean,
+  lift: Upto40,
+  lean: Lean,
+  thickness: Upto40,
+  size: Upto40,
+  spare: u8,
+) {
+  (rise, pixels_per_em) = (1 + thickness, 5 + size)
+  control = (Int(bulge), lift * rise / 40)
+  seams = tracings.map(tracing => curved_seam(tracing, control, (Int(lean), rise)))
+  stretch: Stretch? = match reason {
+    :natural | :too_wide => Stretch { rank: 0 }
+    :forbidden => none
+    :limited => Stretch { rank: 0, limit: 0 }
+    :outranked => Stretch { rank: 1 }
+  }
+
+  // The curve is at the second join, and the first takes any spare width.
+  open = Exit { x: 0, y: 0, stretch: permitted }
+  Split { first, second, .. } = split_stroke(seams[0], seams[1], 12 * rise)
+  forms = [
+    Form { outline: rectangle(0, 0, 1000, 12 * rise), width: 1000, exit: open },
+    Form { ..first, width: 0, entry: Entry { x: 1000, y: 0 }, exit: Exit { ..open, stretch } },
+    second,
+  ]
+
+  font = Font.new(forms, 1000, pixels_per_em)
+  chain = Chain.new(font, [0, 1, 2])
+  natural = 3 * pixels_per_em
+  (line, width) = match reason {
+    :natural => (chain.line(), natural)
+    :too_wide => (line_of(chain.justify(natural - 1)), natural)
+    :forbidden | :limited | :outranked => (line_of(chain.justify(natural + spare)), natural + spare)
+  }
+
+  expect rows_of(line)
+    == rows_of(Chain.new(font, [0]).line()).map(row => List.filled(width, row[0]))
+}
+
+test "a nearly level seam isn't torn if one letter gives it in two halves" {
+  seams = [Tracing.quad, :halves].map(tracing => curved_seam(tracing, (-15, 0), (-30, 4)))
+  expect_solid(split_stroke(seams[0], seams[1], 48), 42, 5)
+}
+
+test "a thick stroke is lengthened from top to bottom at the largest size" {
+  upright = [Step.line(0, 500)]
+  expect_solid(split_stroke(upright, upright, 500), 1024, 5)
 }
 
 // Two forms that meet along a step with an arched tread, which the first gives in two halves.
@@ -57,65 +286,6 @@ test "a step with an arched tread isn't pale" {
   }
 }
 
-test "an arched seam across an upright stroke isn't pale" {
-  first: List<Step> = [
-    :move(0, 1000),
-    :line(0, 500),
-    :quad(100, 600, 200, 600),
-    :quad(300, 600, 400, 500),
-    :line(400, 1000),
-  ]
-
-  second: List<Step> = [:move(0, 0), :line(0, 500), :quad(200, 700, 400, 500), :line(400, 0)]
-  strokes = List.filled(each(0, 1), Stroke { bottom: 0, top: 1000 })
-  forms = [
-    Form { outline: first, width: 400, exit: Exit { x: 200, y: 600, strokes } },
-    Form { outline: second, width: 400, entry: Entry { x: 200, y: 600 } },
-  ]
-
-  for size in 4..=128 {
-    expect picture(chained(forms, 1000, size).line())
-      == alone(rectangle(0, 0, 400, 1000), 1000, size)
-  }
-}
-
-type Sway = Int where -10 <= it <= 10
-
-// The start, the middle or the end of a curve.
-type Along = Int where 0 <= it <= 2
-
-// A curve from (0, 0), as `curved_seam` takes it, and how each of two letters traces it.
-data Curve { control: (Int, Int), end: (Int, Int), tracings: [Tracing; 2] }
-
-fn Curve.steps(self, letter: Size) -> List<Step> { curved_seam(@tracings[letter], @control, @end) }
-
-fn Curve.point(self, along: Along) -> (Int, Int) {
-  ((a, b), (x, y)) = (@control, @end)
-  [(0, 0), (6 * a + 3 * x, 6 * b + 3 * y), (12 * x, 12 * y)][along]
-}
-
-// Raises an outline, so that its corners may fall anywhere in a row of cells.
-fn raised(steps: [Step], lift: Int) -> List<Step> {
-  [Step.move(0, lift)] + steps.map(step => match step {
-    :move(x, y) => Step.move(x, y + lift)
-    :line(x, y) => Step.line(x, y + lift)
-    :quad(a, b, x, y) => Step.quad(a, b + lift, x, y + lift)
-    :cubic(a, b, c, d, x, y) => Step.cubic(a, b + lift, c, d + lift, x, y + lift)
-  })
-}
-
-// Raises two outlines that are given from the same origin, and joins them at a point.
-fn joined(given: [List<Step>], point: (Int, Int), strokes: [Stroke], lift: Int) -> List<Form> {
-  (outlines, x, y) = (given.map(outline => raised(outline, lift)), point.0, point.1 + lift)
-  [
-    Form { outline: outlines[0], width: 0, exit: Exit { x, y, stretch: permitted, strokes } },
-    Form { outline: outlines[1], width: 0, entry: Entry { x, y } },
-  ]
-}
-
-// A seam is only wrong at the sizes where a row's center falls in its crack.
-fn some_sizes(from: Upto40) -> List<Int> { List.filled_by(8, i => 4 + from + 11 * i) }
-
 test "a step in a level stroke is solid, whatever its tread's curve, lengthened or not" (
   tracings: [Tracing; 2],
   run: Sway,
@@ -146,241 +316,4 @@ test "a step in a level stroke is solid, whatever its tread's curve, lengthened 
       expect exact(chain, width).rows == whole.rows.map(row => List.filled(width, row[0]))
     }
   }
-}
-
-// A straight stroke that runs any way, and is cut across along a curve that's often nearly level.
-data Crossing {
-  tracings: [Tracing; 2],
-  run: Sway,
-  rise: Sway,
-  lean: Sway,
-  climb: Quarters,
-  peak: Quarters,
-  arch: Sway,
-  along: Along,
-  is_first_below: Bool,
-  is_listed: Bool,
-  lift: Upto40,
-}
-
-fn Crossing.way(self) -> (Int, Int) {
-  // The stroke can't run along its own seam.
-  climb = 1 + @climb
-  (@lean, if @lean * (@rise / 3) == climb * (11 + @run) { climb + 1 } else { climb })
-}
-
-fn Crossing.seam(self) -> Curve {
-  ((x, y), (lean, climb)) = ((11 + @run, @rise / 3), @way())
-  control = (@peak * x + @arch * lean, @peak * y + @arch * climb)
-  Curve { control, end: (4 * x, 4 * y), tracings: @tracings }
-}
-
-// Returns the corners at the stroke's upper end (1) or its lower one (-1).
-fn Crossing.corners(self, side: Int) -> List<(Int, Int)> {
-  ((x, y), (lean, climb)) = (@seam().point(2), @way())
-  (across, up) = (130 * side * lean, 130 * side * climb)
-  [(x + across, y + up), (across, up)]
-}
-
-fn Crossing.forms(self) -> List<Form> {
-  outlines = List.filled_by(2, letter => {
-    corners = @corners(if @is_first_below == (letter == 0) { -1 } else { 1 })
-    @seam().steps(letter) + corners.map(((x, y)) => Step.line(x, y))
-  })
-
-  strokes = List.filled(Int(@is_listed), Stroke { bottom: -2000, top: 2000 })
-  joined(outlines, @seam().point(@along), strokes, @lift)
-}
-
-fn expect_whole(crossing: Crossing, from: Upto40) {
-  whole = raised(polygon(crossing.corners(1) + crossing.corners(-1).reversed()), crossing.lift)
-  for size in some_sizes(from) {
-    expect picture(chained(crossing.forms(), 1000, size).line()) == alone(whole, 1000, size)
-  }
-}
-
-test "a stroke in two letters looks like a whole one, whichever way it and its seam run" (
-  crossing: Crossing,
-  from: Upto40,
-) {
-  set_time_limit(120s)
-  expect_whole(crossing, from)
-}
-
-test "a crack is closed where the ink beside it, or on the way to it, is too thin to take a cell" {
-  (tracings, run, rise, lean, climb, peak, arch, is_first_below, lift, from) = each(
-    ([Tracing.cubic, :halves], -6, 3, 0, 3, 0, 1, false, 0, 0),
-    ([Tracing.cubic, :halves], -10, 0, 9, 3, 4, 4, false, 40, 0),
-    ([Tracing.quad, :halves], 4, 0, 1, 2, 4, 4, true, 0, 1),
-  )
-
-  crossing = Crossing {
-    tracings,
-    run,
-    rise,
-    lean,
-    climb,
-    peak,
-    arch,
-    along: 0,
-    is_first_below,
-    is_listed: false,
-    lift,
-  }
-
-  expect_whole(crossing, from)
-}
-
-fn expect_as_if_alike(crossing: Crossing, from: Upto40, spare: Upto40) {
-  for size in some_sizes(from) {
-    chain = chained(crossing.forms(), 1000, size)
-    width = chain.line().width + spare
-    [a, b] = crossing.tracings[..].map(tracing => {
-      alike = Crossing { ..crossing, tracings: [tracing, tracing] }
-      picture(line_of(chained(alike.forms(), 1000, size).justify(width)))
-    }) else panic("there are two letters")
-
-    // Letters that share no row aren't lengthened, and a tracing can decide that.
-    if a.fine_width != b.fine_width { continue }
-    found = picture(line_of(chain.justify(width)))
-    expect found.fine_width == a.fine_width
-    for y, row in a.rows {
-      for x, pixel in row {
-        if pixel is 0 | 255 and pixel == b.rows[y][x] { expect found.rows[y][x] == pixel }
-      }
-    }
-  }
-}
-
-test "a lengthened stroke is solid or blank wherever it would be if its letters traced it alike" (
-  crossing: Crossing,
-  from: Upto40,
-  spare: Upto40,
-) {
-  set_time_limit(120s)
-  expect_as_if_alike(crossing, from, spare)
-}
-
-test "a cut goes on through a crack, and not by a farther touch on its row" {
-  crossing = Crossing {
-    tracings: [:halves, :quad],
-    run: 0,
-    rise: 0,
-    lean: 6,
-    climb: 0,
-    peak: 0,
-    arch: 10,
-    along: 2,
-    is_first_below: false,
-    is_listed: false,
-    lift: 0,
-  }
-
-  expect_as_if_alike(crossing, 0, 0)
-}
-
-test "a thin arch that's split along its length looks like a whole one" (
-  tracings: [Tracing; 2],
-  peak: Along,
-  arch: Sway,
-  rise: Sway,
-  along: Along,
-  lift: Upto40,
-  from: Upto40,
-) {
-  set_time_limit(120s)
-  seam = Curve { control: (10 + 10 * peak, 4 * arch), end: (40, rise), tracings }
-  ((a, b), (x, y)) = ((12 * seam.control.0, 12 * seam.control.1), seam.point(2))
-  outlines = List.filled_by(2, letter => {
-    side = 90 - 180 * letter
-    seam.steps(letter) + [:line(x, y + side), :quad(a, b + side, 0, side)]
-  })
-
-  whole: List<Step> = [
-    :move(0, -90),
-    :quad(a, b - 90, x, y - 90),
-    :line(x, y + 90),
-    :quad(a, b + 90, 0, 90),
-  ]
-  for size in some_sizes(from) {
-    expect picture(chained(joined(outlines, seam.point(along), [], lift), 1000, size).line())
-      == alone(raised(whole, lift), 1000, size)
-  }
-}
-
-// The eight ways to turn a drawing, or turn it over.
-data Turn { swaps: Bool, flips_x: Bool, flips_y: Bool }
-
-fn Turn.boxes(self, boxes: [(Int, Int, Int, Int)]) -> List<Step> {
-  (across, up) = (1 - 2 * Int(@flips_x), 1 - 2 * Int(@flips_y))
-  boxes.flat_map(((left, bottom, right, top)) => {
-    (a, b, c, d) = if @swaps { (bottom, left, top, right) } else { (left, bottom, right, top) }
-    rectangle(across * a, up * b, across * c, up * d)
-  })
-}
-
-test "a slit is closed if it's one cell thick and kept if it's more, whichever way it runs" (
-  turn: Turn,
-  touching: Upto40,
-  length: Upto40,
-  is_open: Bool,
-  is_listed: Bool,
-) {
-  gap = each(1, 2, 3)
-  (start, end) = (1 + touching, 2 + touching + length)
-  top = if is_open { end } else { end + 9 }
-  first =
-    List.filled(Int(not is_open), (0, end, 20, top)) + [(0, -9, 20, start), (gap, start, 20, end)]
-  second = [(-20, -9, 0, top)]
-  strokes = List.filled(Int(is_listed), Stroke { bottom: -99, top: 99 })
-  slit = List.filled(Int(gap == 1), (0, start, 1, end))
-  forms = joined([turn.boxes(first), turn.boxes(second)], (0, 0), strokes, 0)
-  expect picture(chained(forms, 16, 1).line()) == alone(turn.boxes(first + second + slit), 16, 1)
-}
-
-test "a level slit in a listed stroke is closed, though it's outside one letter's rows" {
-  turn = Turn { swaps: false, flips_x: false, flips_y: each(false, true) }
-  (first, second) = ([(0, 0, 9, 20), (20, 1, 29, 20)], [(0, -20, 9, 0), (20, -20, 29, 0)])
-  strokes = [Stroke { bottom: -20, top: 20 }]
-  forms = joined([turn.boxes(first), turn.boxes(second)], (0, 0), strokes, 0)
-  expect picture(chained(forms, 16, 1).line())
-    == alone(turn.boxes([(0, -20, 9, 20), (20, -20, 29, 20)]), 16, 1)
-}
-
-test "a level slit stays closed when its join is lengthened, and isn't drawn out" (
-  flips_y: Bool,
-  is_first_flagged: Bool,
-  is_listed: Bool,
-  length: Upto40,
-  spare: Upto40,
-) {
-  // A post on one letter has a flag that hangs a cell above the other one's stroke.
-  turn = Turn { swaps: false, flips_x: not is_first_flagged, flips_y }
-  (flagged, plain) = ([(0, 0, 48, 30), (-1 - length, 11, 0, 30)], [(-48, 0, 0, 10)])
-  strokes = List.filled(Int(is_listed), Stroke { bottom: -30, top: 30 })
-  pictures = [0, 1].map(filled => {
-    parts = [
-      turn.boxes(flagged[..] + List.filled(filled, (-1 - length, 10, 0, 11))),
-      turn.boxes(plain),
-    ]
-    forms = joined(if is_first_flagged { parts[..] } else { parts.reversed() }, (0, 0), strokes, 0)
-    exact(chained(forms, 16, 1), 6 + spare)
-  })
-
-  expect pictures[0] == pictures[1]
-}
-
-test "a fine gap between the lines of a double stroke is kept across a join, whichever way it runs" (
-  turn: Turn,
-  overlap: Quarters,
-  is_listed: Bool,
-) {
-  gap = each(1, 2, 3)
-  halves = [(-overlap, 30), (-30, 0)].map(((left, right)) => {
-    turn.boxes([(left, -9, right, 1), (left, 1 + gap, right, 20)])
-  })
-
-  strokes = List.filled(Int(is_listed), Stroke { bottom: -99, top: 99 })
-  expect picture(chained(joined(halves, (0, 0), strokes, 0), 16, 1).line())
-    == alone(halves[0] + halves[1], 16, 1)
 }

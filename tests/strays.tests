@@ -26,13 +26,6 @@ test "a form that has only a stray path has no rows" {
   expect line.width == 20 and line.height == 0
 }
 
-test "a row that's blank between two letters is kept" {
-  first = rectangle(0, 0, 40, 10) + rectangle(-20, 21, 40, 30)
-  line = pair(first, rectangle(0, 0, 40, 20), 40, Exit { x: 0, y: 5 }).line()
-  expect line.width == 80 and line.height == 30
-  expect picture(line).rows[9] == List.filled(80, u8(0))
-}
-
 // A step along a line. Each of its points is some number of paces from the line's start.
 type Pacing = line(Small) | quad(Small, Small) | cubic(Small, Small, Small)
 
