@@ -41,6 +41,12 @@ pub fn boxes(sides: [(Int, Int, Int, Int)]) -> List<Step> {
   sides.flat_map(((left, bottom, right, top)) => rectangle(left, bottom, right, top))
 }
 
+// Puts ink at a point, with a small triangle that's wound too often for other contours to cancel.
+pub fn speck(x: Int, y: Int) -> List<Step> {
+  (across, up) = (if x > 0 { -1 } else { 1 }, if y > 0 { -1 } else { 1 })
+  polygon([(x, y), (x + across, y), (x, y + up)]).repeat(8)
+}
+
 // The steps by which a letter may give a curve.
 pub type Tracing = quad | halves | cubic
 

@@ -1,5 +1,6 @@
-// Compares one kashida to a word with a slow version that follows the ticket's words and rule 3,
-// and shares no code with it. A font unit is one cell.
+// Compares one kashida to a word with a slow version that shares no code with it. That version
+// follows "One kashida to a word" in README.md, and rules 3 and 10 in NOTES.md. A font unit is one
+// cell.
 
 import lettering { Chain, Entry, Exit, Form, Step, Stretch }
 import ../helpers { Picture, alone, chained, line_of, permitted, picture, rectangle }

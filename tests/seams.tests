@@ -1,5 +1,4 @@
-// Tests that a level stroke in several letters looks like a whole one, whatever shape its seams
-// are.
+// Tests that a level stroke in several letters looks like a whole one, however its seams run.
 
 import lettering { Chain, Entry, Exit, Font, Form, Step, Stretch, Stroke }
 import ../helpers {

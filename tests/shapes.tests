@@ -1,9 +1,9 @@
-// Tests of which forms a text gives, where every shape has a form of its own.
+// Tests of which forms a text gives. In most of them, every shape has a form of its own.
 
 import lettering {
   Alphabet, BadText, Chain, Entry, Exit, Font, Form, LamAlef, Place, Shapes, Stretch,
 }
-import ../helpers { pictures, rectangle }
+import ../helpers { alone, boxes, exact, level_form, pictures, rectangle }
 import ./typing {
   ain, alef, alef_madda, beh, dal, hamza, jeem, joined_positions, lam, meem, noon, peh, seen, sheen,
   teh_marbuta, typed, yeh,
@@ -82,6 +82,23 @@ test "each letter takes the shape for its place" {
   expect_forms("لعبة جديدة", game + [isolated(' ')] + new)
   expect_forms("شيء", [initial(sheen), final(yeh), isolated(hamza)])
   expect_forms("", [])
+}
+
+// Sets a text in an alphabet whose shapes are all the same form. A font unit is one pixel.
+fn in_one_form(text: [Char]) -> Chain {
+  shapes =
+    [beh, dal].map(character => Shapes { character, isolated: 0, initial: 0, medial: 0, final: 0 })
+  Chain.from_text(Alphabet.new(Font.new([level_form], 100, 100), shapes), typed(text))
+}
+
+test "one form may serve every shape" {
+  expect exact(in_one_form([beh, beh]), 120) == alone(boxes([(0, 0, 120, 10)]))
+}
+
+test "letters that can't join stand side by side, though their forms have an exit and an entry" {
+  chain = in_one_form([dal, beh])
+  expect chain.justify(120) is :short(line, 640) and line.width == 80
+  expect joined_positions(chain, 2) == []
 }
 
 test "a letter from beyond Arabic joins if it's given the shapes to" {

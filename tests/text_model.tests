@@ -1,4 +1,5 @@
-// Compares text with a slow version that follows the ticket's words, and shares no code with it.
+// Compares setting text with a slow version that shares no code with it. That version follows
+// "Setting text" in README.md, and "Text" in NOTES.md.
 
 import lettering {
   Alphabet, Anchor, Anchors, BadText, Chain, Entry, Exit, Font, Form, LamAlef, Mark, Missing, Place,

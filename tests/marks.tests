@@ -1,10 +1,10 @@
-// Tests of text whose forms are boxes. A font unit is one pixel.
+// Tests of vowel marks. The forms are boxes, and a font unit is one pixel.
 
 import lettering {
   Alphabet, Anchor, Anchors, BadText, Chain, Font, Form, LamAlef, Mark, Missing, Shapes, Step,
 }
 import ../helpers { alone, boxes, exact, level_form, picture, rectangle }
-import ./typing { alef, beh, dal, damma, fatha, joined_positions, kasra, lam, shadda, sukun, typed }
+import ./typing { alef, beh, damma, fatha, joined_positions, kasra, lam, shadda, sukun, typed }
 
 fn alphabet(sukun_outline: [Step] = []) -> Alphabet {
   forms = [
@@ -17,8 +17,7 @@ fn alphabet(sukun_outline: [Step] = []) -> Alphabet {
     Form { outline: sukun_outline, width: 0 },
   ]
 
-  shapes =
-    [beh, dal].map(character => Shapes { character, isolated: 0, initial: 0, medial: 0, final: 0 })
+  shapes = [Shapes { character: beh, isolated: 0, initial: 0, medial: 0, final: 0 }]
   vowels = [shadda, fatha, kasra, damma, sukun]
   marks = List.filled_by(vowels.size, i => Mark { character: vowels[i], form: 2 + i })
   anchors = [
@@ -31,16 +30,6 @@ fn alphabet(sukun_outline: [Step] = []) -> Alphabet {
 }
 
 fn set(characters: [Char]) -> Chain { Chain.from_text(alphabet(), typed(characters)) }
-
-test "one form may serve every shape" {
-  expect exact(set([beh, beh]), 120) == alone(boxes([(0, 0, 120, 10)]))
-}
-
-test "letters that can't join stand side by side, though their forms have an exit and an entry" {
-  chain = set([dal, beh])
-  expect chain.justify(120) is :short(line, 640) and line.width == 80
-  expect joined_positions(chain, 2) == []
-}
 
 test "a mark moves with its letter, and its position has no join" {
   var chain = set([beh, fatha, beh, kasra, beh])
