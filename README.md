@@ -164,7 +164,7 @@ demo/ has a small Kufi font, and a program that sets two headings from text and 
 A line is made of pieces: letters, their marks, the bars that lengthen joins, and the patches that close the cracks that no bar crosses. A bar starts from a cut, which is where its join is pulled apart. A cell is a sixteenth of a pixel wide. The proofs start from outlines whose curves are already straight sides, and stop before the pieces are turned into pixels.
 
 These hold for every line that `line` or `justify` returns:
-- Each joined letter's entry point is placed exactly on the exit point before it. That join has the permission and the strokes that its form gives. This is proved for listed forms. That a text's letters keep their forms' points and permissions is only tested, and that they keep their strokes is neither proved nor tested.
+- Each joined letter's entry point is placed exactly on the exit point before it. That join has the permission and the strokes that its form gives. This is proved for listed forms. That a text's letters keep their forms' points, permissions and strokes is only tested.
 - A form is a space just if it has no outline and its width is above 0.
 - `set_stretch` changes just the permission that you name, and moves no letter or mark. That it leaves the words as they were is only tested.
 - Spare width goes only to permitted joins that have a cut, and none passes its limit. None is lengthened while such a join of a lower rank has room. With one kashida to a word, once a word's kashida is at its limit, that word's joins of the same or a later rank have no room.

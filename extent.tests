@@ -1,8 +1,10 @@
 // Tests of whole lines whose letters hang over.
 
 import ./crack { cracks_around }
-import ./font { Entry, Exit, Form }
-import ./helpers { Scribble, Small, Upto3, chained, rows_of, scribble_steps, speck }
+import ./font { Entry, Exit, Form, Stretch }
+import ./helpers {
+  Scribble, Small, Upto3, chained, pair, rectangle, rows_of, scribble_steps, speck,
+}
 import ./outline { Scale, Spot, flatten }
 import ./plain { is_inked, level }
 import ./shape { Shape }
@@ -108,4 +110,13 @@ test "a line of letters that hang over has all of their ink" (sprawls: Sprawls) 
       })
     }
   }
+}
+
+test "a short line can be narrower than the natural one, if its letters hang over each other" {
+  stroke = rectangle(0, 0, 40, 10)
+  exit = Exit { x: 0, y: 5, stretch: Stretch { rank: 0, limit: 10 } }
+  chain = pair(stroke + rectangle(-60, 20, 10, 24), stroke + rectangle(30, -10, 100, -6), 40, exit)
+  expect chain.line().width == 120
+  expect chain.justify(120) is :exact(_)
+  expect chain.justify(121) is :short(line, 176) and line.width == 110
 }

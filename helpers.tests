@@ -106,6 +106,19 @@ pub const level_form = Form {
   exit: Exit { x: 0, y: 5, stretch: permitted },
 }
 
+// A double stroke that's 40 long, joins on both sides, and lists both of its lines.
+pub const double_form = Form {
+  outline: rectangle(0, 0, 40, 3) + rectangle(0, 9, 40, 12),
+  width: 40,
+  entry: Entry { x: 40, y: 1 },
+  exit: Exit {
+    x: 0,
+    y: 1,
+    stretch: permitted,
+    strokes: [Stroke { bottom: 0, top: 3 }, Stroke { bottom: 9, top: 12 }],
+  },
+}
+
 // Chains each of some forms once, in order. By default, a font unit is one pixel.
 pub fn chained(forms: [Form], units_per_em: Int = 100, pixels_per_em: Int = 100) -> Chain {
   Chain.new(Font.new(forms, units_per_em, pixels_per_em), List.filled_by(forms.size, i => i))

@@ -2,7 +2,8 @@
 
 import lettering { Chain, Entry, Exit, Font, Form, Step, Stroke }
 import ../helpers {
-  Quarters, Upto40, alone, chained, exact, joined, line_of, pair, picture, rectangle, rows_of,
+  Quarters, Upto40, alone, boxes, chained, exact, joined, line_of, pair, picture, rectangle,
+  rows_of,
 }
 
 test "a slit is only closed if it's one cell wide, and its letters are joined" {
@@ -103,4 +104,20 @@ test "a row that's blank between two letters is kept" {
   line = pair(first, rectangle(0, 0, 40, 20), 40, Exit { x: 0, y: 5 }).line()
   expect line.width == 80 and line.height == 30
   expect picture(line).rows[9] == List.filled(80, u8(0))
+}
+
+test "the tip of a notch between two letters is kept, unless it's in a listed stroke" {
+  is_listed = each(false, true)
+  exit = Exit { x: 0, y: 8, strokes: List.filled(Int(is_listed), Stroke { bottom: 0, top: 16 }) }
+  forms = [
+    Form { outline: boxes([(0, 0, 16, 15), (1, 15, 16, 16)]), width: 16, exit },
+    Form {
+      outline: boxes([(0, 0, 16, 15), (0, 15, 15, 16)]),
+      width: 16,
+      entry: Entry { x: 16, y: 8 },
+    },
+  ]
+
+  pixel: u8 = if is_listed { 255 } else { 254 }
+  expect rows_of(chained(forms, 16, 1).line()) == [[pixel, pixel]]
 }

@@ -3,7 +3,7 @@
 import lettering {
   Alphabet, Anchor, Anchors, BadText, Chain, Font, Form, LamAlef, Mark, Missing, Shapes, Step,
 }
-import ../helpers { alone, boxes, exact, level_form, picture, rectangle }
+import ../helpers { alone, boxes, double_form, exact, level_form, picture, rectangle }
 import ./typing { alef, beh, damma, fatha, joined_positions, kasra, lam, shadda, sukun, typed }
 
 fn alphabet(sukun_outline: [Step] = []) -> Alphabet {
@@ -65,6 +65,26 @@ test "each letter of a lam-alef has its own anchors" {
   expect_refusal([lam, kasra, alef], 1, :anchor)
 }
 
+test "an alef doesn't borrow its lam's anchor" {
+  forms = [
+    Form { outline: rectangle(0, 0, 40, 30), width: 40 },
+    Form { outline: rectangle(-5, -4, 5, 0), width: 0 },
+  ]
+
+  given = Alphabet.new(
+    Font.new(forms, 100, 100),
+    [],
+    [LamAlef { alef, isolated: 0 }],
+    [Mark { character: kasra, form: 1 }],
+    [Anchors { form: 0, below: Anchor { x: 30, y: -5 } }],
+  )
+
+  refusal = BadText { position: 2, character: kasra, missing: :anchor }
+  expect Chain.from_text(given, typed([lam, alef, kasra])) fails refusal
+  expect picture(Chain.from_text(given, typed([lam, kasra, alef])).line())
+    == alone(boxes([(0, 0, 40, 30), (25, -9, 35, -5)]))
+}
+
 fn expect_refusal(characters: [Char], position: Size, missing: Missing) {
   character = characters[position]
   expect Chain.from_text(alphabet(), typed(characters)) fails BadText {
@@ -119,4 +139,16 @@ test "just the vowel marks go on anchors, and only kasra and kasratan go below" 
       }
     }
   }
+}
+
+test "an alphabet accepts a combining hamza as a mark, but a text that has one is refused" {
+  character = each('\u{654}', '\u{655}')
+  given = Alphabet.new(
+    Font.new([double_form, Form { outline: rectangle(-5, 0, 5, 4), width: 0 }], 100, 100),
+    [Shapes { character: beh, isolated: 0, initial: 0, medial: 0, final: 0 }],
+    marks: [Mark { character, form: 1 }],
+  )
+
+  refusal = BadText { position: 1, character, missing: :form(:shape(:isolated)) }
+  expect Chain.from_text(given, typed([beh, character])) fails refusal
 }

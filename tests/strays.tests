@@ -1,7 +1,9 @@
 // Tests of contours that lie on one straight line, and so ink nothing.
 
 import lettering { Chain, Entry, Exit, Font, Form, Step, Stretch }
-import ../helpers { Scribble, Small, pair, permitted, picture, pictures, rectangle, scribble_steps }
+import ../helpers {
+  Scribble, Small, chained, pair, permitted, picture, pictures, rectangle, scribble_steps,
+}
 
 fn solid(width: Size) -> List<List<u8>> { List.filled(10, List.filled(width, u8(255))) }
 
@@ -24,6 +26,13 @@ test "a form that has only a stray path has no rows" {
   font = Font.new([Form { outline: [:move(0, 0), :line(0, 50)], width: 20 }], 100, 100)
   line = Chain.new(font, [0]).line()
   expect line.width == 20 and line.height == 0
+}
+
+test "a curve is a stray path only if both of its control points are in line with its ends" {
+  (first, second, height) = each((0, 44, 20), (44, 0, 20), (0, 0, 0))
+  form = Form { outline: [:move(0, 0), :cubic(10, first, 30, second, 40, 0)], width: 40 }
+  line = chained([form]).line()
+  expect line.width == 40 and line.height == height
 }
 
 // A step along a line. Each of its points is some number of paces from the line's start.

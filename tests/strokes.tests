@@ -1,11 +1,12 @@
 // Tests of whole lines whose exits list their strokes.
 
-import lettering { Chain, Entry, Exit, Font, Form, Step, Stretch, Stroke }
+import lettering { Alphabet, Chain, Entry, Exit, Font, Form, Shapes, Step, Stretch, Stroke }
 import ../helpers {
-  Lean, Small, Split, Tracing, Upto40, curved_seam, exact, expect_solid, pair, permitted, rectangle,
-  rows_of, split_stroke, winding_seam,
+  Lean, Small, Split, Tracing, Upto40, chained, curved_seam, double_form, exact, expect_solid, pair,
+  permitted, polygon, rectangle, rows_of, split_stroke, winding_seam,
 }
 import ../plain { level }
+import ./typing { beh, typed }
 
 fn strokes_at(heights: [(Int, Int)]) -> List<Stroke> {
   heights.map(((bottom, top)) => Stroke { bottom, top })
@@ -17,7 +18,7 @@ fn rows(count: Size, width: Size, inked: [(Int, Int)]) -> List<List<u8>> {
   List.filled(count, row)
 }
 
-const double = rectangle(0, 0, 40, 3) + rectangle(0, 9, 40, 12)
+const double = double_form.outline
 const both = strokes_at([(0, 3), (9, 12)])
 
 // The picture of a double stroke whose lower line is whole.
@@ -29,6 +30,13 @@ test "both lines of a double stroke run on, if they're listed" {
   strokes = each(both, strokes_at([(9, 12), (1, 3), (0, 2)]))
   chain = pair(double, double, 40, Exit { x: 0, y: 1, stretch: permitted, strokes })
   expect exact(chain, 120).rows == double_rows(120, [(0, 120)])
+}
+
+test "a letter that's set from text keeps its strokes" {
+  shapes = Shapes { character: beh, isolated: 0, initial: 0, medial: 0, final: 0 }
+  alphabet = Alphabet.new(Font.new([double_form], 100, 100), [shapes])
+  expect exact(Chain.from_text(alphabet, typed([beh, beh])), 120).rows
+    == double_rows(120, [(0, 120)])
 }
 
 test "only the line through the point runs on, if none is listed" {
@@ -85,6 +93,19 @@ test "a listed stroke is drawn out though the point is only at a corner" {
   exit = Exit { x: 0, y: 3, stretch: permitted, strokes: both }
   expect exact(pair(double, rectangle(0, 3, 40, 12), 40, exit), 120).rows
     == rows(3, 120, [(0, 120)]) + rows(6, 120, [(0, 40)]) + rows(3, 120, [(80, 120)])
+}
+
+test "a listed stroke is drawn out past a thin wedge" {
+  exit = Exit { x: 0, y: 0, stretch: permitted, strokes: strokes_at([(0, 60)]) }
+  first = polygon([(0, 0), (10, 60), (10, -20), (0, -20)])
+  second = polygon([(0, 0), (10, 60), (10, 80), (0, 80)])
+  forms = [
+    Form { outline: first, width: 10, exit },
+    Form { outline: second, width: 10, entry: Entry { x: 0, y: 0 } },
+  ]
+
+  found = exact(chained(forms), 40).rows
+  expect found.size == 100 and found[21..79] == rows(58, 40, [(0, 40)])
 }
 
 test "a join of two strokes takes one share of the spare width" {
