@@ -13,8 +13,8 @@ import ./kashida {
 }
 import ./line { Line, Piece, bar_piece, holds_its_ink, letter_piece, new_line, pieces_of }
 import ./outline { Scale, Spot, grid }
-import ./shape { Span }
 import ./share { Cells, Room, max_cells, share }
+import ./span { Span }
 import ./spelling {
   BadText, Spelling, are_joined, finds_letters, form_of, marks_of, place_of, spell,
 }

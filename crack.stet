@@ -6,7 +6,7 @@
 import ./join { Letter, RowSeam, is_amid }
 import ./outline { Spot }
 import ./row { Row, near_both }
-import ./shape { Span }
+import ./span { Span }
 import ./steady { Strip, steady_rows }
 
 // A row to search for runs that touch any of some spans, on the way up (-1) or down (1).

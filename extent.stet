@@ -4,7 +4,7 @@
 // then lengthening a join between them only takes up that overhang.
 
 import ./join { Letter }
-import ./shape { Span }
+import ./span { Span }
 
 // Whether the columns from `left` up to `right` hold a line that has `added[i]` cells after each
 // letter i. Its `body` is the room that its forms take up with nothing added.

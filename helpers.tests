@@ -5,7 +5,8 @@ import ./font { Entry, Exit, Font, Form, Stretch, Stroke }
 import ./join { Cut, Letter }
 import ./line { Line }
 import ./outline { Scale, Spot, Step, flatten }
-import ./shape { Shape, Span }
+import ./shape { Shape }
+import ./span { Span }
 
 pub type Small = Int where -12 <= it <= 12
 pub type Lean = Int where -30 <= it <= 30

@@ -5,7 +5,8 @@
 
 import ./outline { Spot }
 import ./row { Row }
-import ./shape { Shape, Span, reach }
+import ./shape { Shape }
+import ./span { Span, reach }
 
 // Its origin is in ticks from the right end of the baseline.
 pub data Letter { shape: Frozen<Shape>, origin: Spot }

@@ -5,7 +5,8 @@
 
 import ./join { Cut, Letter }
 import ./outline { Spot, grid }
-import ./shape { Bounds, Span, around }
+import ./shape { Bounds, around }
+import ./span { Span }
 import ./tile { Tile, tile_cells, tile_pixels }
 
 // Something to draw, and the cells that it may ink.

@@ -1,7 +1,7 @@
 // The ink of two joined letters on one fine row, and the cracks and seams in it.
 
 import ./join { Letter, is_in_either }
-import ./shape { Span, common, merged, reach }
+import ./span { Span, common, merged, reach }
 
 pub type Row { number: Int, pub readonly firsts: List<Span>, pub readonly seconds: List<Span> }
   claim every span in @firsts { span.start < span.end }

@@ -1,12 +1,12 @@
 // A form's outline at one size, arranged so that the edges that cross a row are quick to find.
 
 import ./outline { Scale, Side, Spot, grid }
+import ./span { Rows, Span, merged }
 
 // More bands would mean fewer edges to pass over in each, but more copies of the tall ones.
 const max_bands = 64
 
-// A side that isn't level, from its top down. It crosses the rows whose centers are at or below
-// its top and above its bottom, so a row through a corner crosses just one of the sides there.
+// A side that isn't level, from its top down.
 pub data Edge {
   x: Int,
   top: Int,
@@ -17,6 +17,10 @@ pub data Edge {
   slope: Int,
   slope_rest: Int,
 }
+
+// Whether a row whose centers are at y crosses the edge. That takes in its top but not its bottom,
+// so a row through a corner crosses just one of the sides there.
+fn Edge.is_crossed_at(self, y: Int) -> Bool { @top <= y < @top + @drop }
 
 // Centers are on whole ticks, so rounding up to a tick can't change which cell comes first.
 pub fn Edge.x_at(self, y: Int) -> Int {
@@ -41,79 +45,6 @@ spec fn Bounds.spans_edge(self, edge: Edge) -> Bool {
 
 pub spec fn Bounds.holds(self, part: Bounds) -> Bool {
   @left <= part.left and @top <= part.top and part.right <= @right and part.bottom <= @bottom
-}
-
-// The cells of one fine row from start up to end.
-pub data Span { start: Int, end: Int }
-
-pub fn Span.holds(self, part: Span) -> Bool { @start <= part.start and part.end <= @end }
-
-pub fn Span.nearest(self, column: Int) -> Int { column.clamp(@start, @end) }
-
-// Whether two spans overlap or just meet.
-pub fn Span.touches(self, other: Span) -> Bool { @start <= other.end and other.start <= @end }
-
-// Whether a column is in one of some spans, or just past its end.
-pub spec fn reach(spans: [Span], column: Int) -> Bool {
-  any span in spans { span.start <= column <= span.end }
-}
-
-pub spec fn has_cell(spans: [Span], cell: Int) -> Bool {
-  any span in spans { span.start <= cell < span.end }
-}
-
-// Whether spans are in order, with a gap after each.
-spec fn are_apart(runs: [Span]) -> Bool {
-  every j in 0..runs.size {
-    every i in 0..j { runs[i].end < runs[j].start }
-  }
-}
-
-// Returns the union of some spans, in order. Those that overlap or meet become one.
-pub fn merged(spans: [Span]) -> List<Span> {
-  claim are_apart(result)
-  claim every span in spans {
-    any run in result { run.holds(span) }
-  }
-
-  claim every cell: Int {
-    if has_cell(result, cell) { has_cell(spans, cell) }
-  }
-
-  claim every run in result {
-    (any span in spans { span.start == run.start }) and any span in spans { span.end == run.end }
-  }
-
-  sorted = spans.sorted_by(span => span.start)
-  var runs = List<Span>()
-  for at, span in sorted {
-    invariant every run in runs { at > 0 and run.start <= sorted[at - 1].start }
-
-    if edit runs.last() is some(run) and span.start <= run.end {
-      run.end = max(run.end, span.end)
-    } else {
-      runs.push(span)
-    }
-  }
-
-  runs
-}
-
-// Returns the cells that are in both lists of spans.
-pub fn common(these: [Span], those: [Span]) -> List<Span> {
-  claim every part in result {
-    part.start < part.end and any span in those { span.holds(part) }
-  }
-
-  var parts = List<Span>()
-  for a in these {
-    for b in those {
-      part = Span { start: max(a.start, b.start), end: min(a.end, b.end) }
-      if part.start < part.end { parts.push(part) }
-    }
-  }
-
-  parts
 }
 
 pub type Shape {
@@ -234,7 +165,7 @@ pub fn Shape.edges_near(self, y: Int) -> [Edge] {
 pub fn Shape.edges_on(self, origin: Spot, row: Int) -> List<Edge> {
   y = @scale.center(row) - origin.y
   @edges_near(y).filter_map(edge => {
-    if not (edge.top <= y < edge.top + edge.drop) { return none }
+    if not edge.is_crossed_at(y) { return none }
     Edge { ..edge, x: origin.x + edge.x, top: origin.y + edge.top }
   })
 }
@@ -246,7 +177,7 @@ pub fn Shape.crossings(self, origin: Spot, row: Int) -> List<Int> {
 
   y = @scale.center(row) - origin.y
   @edges_near(y).filter_map(edge => {
-    if not (edge.top <= y < edge.top + edge.drop) { return none }
+    if not edge.is_crossed_at(y) { return none }
     @scale.first_cell(origin.x + edge.x_at(y))
   })
 }
@@ -299,13 +230,13 @@ pub fn Shape.outline_below(self, origin: Spot, row: Int) -> List<Span> {
 
 // Returns the rows of each side that passes through some columns, and isn't upright. A level side's
 // range is empty. Between those ranges, every row has the same ink in the columns.
-pub fn Shape.changes_in(self, origin: Spot, columns: Span) -> List<Span> {
+pub fn Shape.changes_in(self, origin: Spot, columns: Span) -> List<Rows> {
   (left, right) =
     (@scale.center(columns.start) - origin.x, @scale.center(columns.end - 1) - origin.x)
   @sideways_sides.filter_map(side => {
     Side { from, to, .. } = side
     if max(from.x, to.x) < left or min(from.x, to.x) > right { return none }
-    Span {
+    Rows {
       start: @scale.first_cell(origin.y + min(from.y, to.y)),
       end: @scale.first_cell(origin.y + max(from.y, to.y)),
     }
@@ -347,7 +278,7 @@ pub fn Shape.spans(self, origin: Spot, row: Int) -> List<Span> {
     invariant every crossing in crossings { @is_in_width(origin, crossing.0) }
     invariant if crossings.size > 0 { @bounds is some(ink) and ink.top <= y < ink.bottom }
 
-    if not (edge.top <= y < edge.top + edge.drop) { continue }
+    if not edge.is_crossed_at(y) { continue }
     x = origin.x + edge.x_at(y)
     crossings.push((@scale.first_cell(x), if edge.is_downward { 1 } else { -1 }))
   }

@@ -3,7 +3,8 @@
 
 import ./join { Letter }
 import ./outline { Scale }
-import ./shape { Edge, Span, merged }
+import ./shape { Edge }
+import ./span { Rows, Span, merged }
 
 // It's quicker to look at fewer rows than this than to show that they're alike.
 const min_rows = 4
@@ -51,7 +52,7 @@ fn column_on(edge: Edge, row: Int, scale: Scale) -> Int {
 }
 
 // Some columns, and the rows on which either letter's ink changes in them.
-pub type Strip { pub readonly columns: Span, changes: List<Span> }
+pub type Strip { pub readonly columns: Span, changes: List<Rows> }
 
 pub fn Strip.new(first: Letter, second: Letter, columns: Span) -> Strip {
   changes =

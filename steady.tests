@@ -1,6 +1,6 @@
 import ./helpers { Scribble, Small, cell_letter, polygon, rectangle, scribbled_letter }
 import ./outline { Step }
-import ./shape { common }
+import ./span { common }
 
 test "rows are steady as far as the next corner of either letter" {
   first = cell_letter(rectangle(each(0, -9), 0, 90, 1000))

@@ -6,7 +6,7 @@
 import ./font { Stroke }
 import ./join { Letter, RowSeam, both_reach, is_amid }
 import ./row { Row }
-import ./shape { Span, has_cell, merged }
+import ./span { Rows, has_cell, merged }
 import ./steady { steady_rows }
 
 // Whether a rectangle in a letter's form, with the bottom and top of one of these strokes, would
@@ -60,7 +60,7 @@ spec fn has_touches(seams: [RowSeam], first: Letter, second: Letter, start: Int,
   }
 }
 
-fn seams_on_rows(first: Letter, second: Letter, rows: Span, cracks: [RowSeam]) -> List<RowSeam> {
+fn seams_on_rows(first: Letter, second: Letter, rows: Rows, cracks: [RowSeam]) -> List<RowSeam> {
   claim has_touches(result, first, second, rows.start, rows.end)
   claim every found in result {
     rows.start <= found.row < rows.end
@@ -107,7 +107,7 @@ pub fn cracks_in_strokes(first: Letter, second: Letter, strokes: [Stroke]) -> Li
 
 // Returns the ranges of listed rows, from the top down. A stroke may be far taller than the
 // letters, so this leaves out the rows that are too far above or below either to be a crack.
-fn listed_rows(first: Letter, second: Letter, strokes: [Stroke]) -> List<Span> {
+fn listed_rows(first: Letter, second: Letter, strokes: [Stroke]) -> List<Rows> {
   proved require first.shape.scale == second.shape.scale
   claim every row: Int {
     if has_cell(result, row) { is_listed(first, strokes, row) }
@@ -124,7 +124,7 @@ fn listed_rows(first: Letter, second: Letter, strokes: [Stroke]) -> List<Span> {
   b = second.shape.bounds else return []
   top = max(first.origin.y + a.top, second.origin.y + b.top) - scale.cell()
   bottom = min(first.origin.y + a.bottom, second.origin.y + b.bottom) + scale.cell()
-  merged(strokes.map(stroke => Span {
+  merged(strokes.map(stroke => Rows {
     start: scale.first_cell(max(top, first.origin.y - scale.ticks(stroke.top))),
     end: scale.first_cell(min(bottom, first.origin.y - scale.ticks(stroke.bottom))),
   }))
