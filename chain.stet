@@ -3,14 +3,15 @@
 import ./alphabet { Alphabet }
 import ./cluster { clusters_of, right_to_left }
 import ./crack { cracks_around, parted }
+import ./cut { Cut, RowSeam, cuts_of, find_cut }
 import ./extent {
   extent, grows_by_a_cell, grows_by_at_most_added, holds_letter, holds_line, is_nowhere_longer,
 }
 import ./font { Font, Glyph, Stretch, Stroke }
-import ./join { Cut, Letter, RowSeam, both_reach, cuts_of, find_cut, is_amid }
 import ./kashida {
   Slot, are_kashidas, best_joins, is_passed_over, last_joins, rank_passed_over, share_a_word,
 }
+import ./letter { Letter, both_reach, is_amid }
 import ./line { Line, Piece, bar_piece, holds_its_ink, letter_piece, new_line, pieces_of }
 import ./outline { Scale, Spot, grid }
 import ./share { Cells, Room, max_cells, share }

@@ -3,7 +3,8 @@
 // A seam may run any way, turn back, or fork around a hollow. So the search spreads from the point,
 // up and down, through every unbroken run of ink in which the two letters meet.
 
-import ./join { Letter, RowSeam, is_amid }
+import ./cut { RowSeam }
+import ./letter { Letter, is_amid }
 import ./outline { Spot }
 import ./row { Row, near_both }
 import ./span { Span }
@@ -118,8 +119,7 @@ pub fn parted(first: Letter, second: Letter, crack: RowSeam, length: Int) -> Row
 
   // This one would be drawn out, which is for a bar to do.
   if start_moves and not end_moves { return none }
-  (staying, moving) =
-    (try first.shape.columns(first.origin), try second.shape.columns(second.origin))
+  (staying, moving) = (try first.columns(), try second.columns())
   seam = Span {
     start: if start_moves { moving.nearest(start) - length } else { staying.nearest(start) },
     end: if end_moves { moving.nearest(end) - length } else { staying.nearest(end) },

@@ -1,5 +1,5 @@
+import ./cut { find_cut }
 import ./helpers { Scribble, Small, cell_letter, polygon, rectangle, scribbled_letter }
-import ./join { find_cut }
 
 fn is_blank(first: Letter, second: Letter, row: Int, column: Int) -> Bool {
   not Row.new(first, second, row).runs([]).any(run => run.start <= column < run.end)

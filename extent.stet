@@ -3,7 +3,7 @@
 // A line doesn't always grow by what's added to it. If a letter hangs over an end from further in,
 // then lengthening a join between them only takes up that overhang.
 
-import ./join { Letter }
+import ./letter { Letter }
 import ./span { Span }
 
 // Whether the columns from `left` up to `right` hold a line that has `added[i]` cells after each

@@ -1,8 +1,9 @@
 // Helpers that the tests share, to make outlines and letters and to look at lines.
 
 import ./chain { Chain, Fit, Kashidas }
+import ./cut { Cut }
 import ./font { Entry, Exit, Font, Form, Stretch, Stroke }
-import ./join { Cut, Letter }
+import ./letter { Letter }
 import ./line { Line }
 import ./outline { Scale, Spot, Step, flatten }
 import ./shape { Shape }

@@ -3,7 +3,8 @@
 // Pieces are placed from the right end of the baseline, so their columns are negative, and so are
 // the rows above the baseline. Callers see pixels, counted from the picture's top left corner.
 
-import ./join { Cut, Letter }
+import ./cut { Cut }
+import ./letter { Letter }
 import ./outline { Spot, grid }
 import ./shape { Bounds, around }
 import ./span { Span }

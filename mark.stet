@@ -1,7 +1,7 @@
 // Stacks the vowel marks that belong to one character.
 
 import ./alphabet { Alphabet, Anchor }
-import ./join { Letter }
+import ./letter { Letter }
 import ./outline { Spot }
 import ./script { is_below, is_mark, shadda }
 import ./spelling { BadText, Missing }

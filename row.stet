@@ -1,6 +1,6 @@
 // The ink of two joined letters on one fine row, and the cracks and seams in it.
 
-import ./join { Letter, is_in_either }
+import ./letter { Letter, is_in_either }
 import ./span { Span, common, merged, reach }
 
 pub type Row { number: Int, pub readonly firsts: List<Span>, pub readonly seconds: List<Span> }
@@ -8,10 +8,8 @@ pub type Row { number: Int, pub readonly firsts: List<Span>, pub readonly second
   claim every span in @seconds { span.start < span.end }
 
 pub fn Row.new(first: Letter, second: Letter, number: Int) -> Row {
-  Row { number, firsts: spans_of(first, number), seconds: spans_of(second, number) }
+  Row { number, firsts: first.spans(number), seconds: second.spans(number) }
 }
-
-fn spans_of(letter: Letter, row: Int) -> List<Span> { letter.shape.spans(letter.origin, row) }
 
 // Returns a seam for each unbroken run of ink that has both letters in it, if these cracks count as
 // ink. It runs from the second letter's first cell to the first letter's last, so that its bar
@@ -108,7 +106,7 @@ pub fn near_both(first: Letter, second: Letter) -> Span? {
     every column in near.start + 1..near.end { first.shape.is_in_width(first.origin, column) }
   }
 
-  (a, b) = (try first.shape.columns(first.origin), try second.shape.columns(second.origin))
+  (a, b) = (try first.columns(), try second.columns())
   Span { start: max(a.start, b.start) - 1, end: min(a.end, b.end) + 1 }
 }
 
@@ -193,7 +191,7 @@ fn is_slit(left: Letter, right: Letter, row: Int, gap: Span) -> Bool {
   lean = gap.end - gap.start - 1
   (before, after) = (gap.start - lean, gap.end + lean)
   lean == 0 or [row - 1, row + 1].any(next => {
-    (lefts, rights) = (spans_of(left, next), spans_of(right, next))
+    (lefts, rights) = (left.spans(next), right.spans(next))
     (has_column(rights, before) and is_clear(lefts, before, gap.end))
       or (has_column(lefts, after) and is_clear(rights, gap.start, after))
   })

@@ -3,7 +3,7 @@
 import ./alphabet { Alphabet, Role }
 import ./cluster { Cluster, Sign, clusters_of, divides, only_numbers_move, right_to_left }
 import ./font { Glyph }
-import ./join { Letter }
+import ./letter { Letter }
 import ./mark { Base, place_marks }
 import ./outline { Scale }
 import ./script { Place, code_point, is_digit, is_mark, place_between }

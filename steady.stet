@@ -1,7 +1,7 @@
 // Finds the rows that a search for cracks can pass over, since nothing changes on them. Every join
 // is searched, and one can be a billion fine rows tall.
 
-import ./join { Letter }
+import ./letter { Letter }
 import ./outline { Scale }
 import ./shape { Edge }
 import ./span { Rows, Span, merged }

@@ -3,8 +3,9 @@
 // A listed stroke needn't connect to the join point, so there's nowhere to follow it from. Each row
 // is judged by itself instead, and every place on it where the letters meet counts.
 
+import ./cut { RowSeam }
 import ./font { Stroke }
-import ./join { Letter, RowSeam, both_reach, is_amid }
+import ./letter { Letter, both_reach, is_amid }
 import ./row { Row }
 import ./span { Rows, has_cell, merged }
 import ./steady { steady_rows }

@@ -3,34 +3,10 @@
 // The gap is filled on just the fine rows where the letters touch. So the added stroke has the
 // join's own thickness, whether the letters overlap or meet along an upright, a slant or a curve.
 
+import ./letter { Letter, both_reach, is_amid }
 import ./outline { Spot }
 import ./row { Row }
-import ./shape { Shape }
 import ./span { Span, reach }
-
-// Its origin is in ticks from the right end of the baseline.
-pub data Letter { shape: Frozen<Shape>, origin: Spot }
-
-pub fn Letter.moved(self, way: Spot) -> Letter {
-  Letter { shape: @shape, origin: Spot { x: @origin.x + way.x, y: @origin.y + way.y } }
-}
-
-// Whether a letter's ink is within the columns from `left` up to `right`.
-pub spec fn Letter.is_within(self, left: Int, right: Int) -> Bool {
-  ink = @shape.bounds else return true
-  @shape.scale.is_within(@origin.x + ink.left, @origin.x + ink.right, left, right)
-}
-
-// Whether a column of a fine row is in a letter's ink, or just past its end.
-pub spec fn Letter.reaches(self, row: Int, column: Int) -> Bool {
-  Int.min_value() <= row <= Int.max_value()
-    and @shape.spans(@origin, row) returns _
-    and reach(@shape.spans(@origin, row), column)
-}
-
-pub spec fn both_reach(first: Letter, second: Letter, row: Int, column: Int) -> Bool {
-  first.reaches(row, column) and second.reaches(row, column)
-}
 
 // Whether a seam runs from the second letter's ink, on its left, to the first one's.
 spec fn is_between(first: Letter, second: Letter, row: Int, seam: Span) -> Bool {
@@ -54,17 +30,6 @@ pub spec fn Cut.is_in_letters(self, first: Letter, second: Letter) -> Bool {
     second.shape.is_in_width(second.origin, seam.start)
       and first.shape.is_in_width(first.origin, seam.end)
   }
-}
-
-// Whether a column is within either letter's width, once the second has moved left by `length`.
-pub spec fn is_in_either(first: Letter, second: Letter, length: Int, column: Int) -> Bool {
-  first.shape.is_in_width(first.origin, column)
-    or second.shape.is_in_width(second.origin, column + length)
-}
-
-// Whether both ends of a span are.
-pub spec fn is_amid(first: Letter, second: Letter, length: Int, span: Span) -> Bool {
-  is_in_either(first, second, length, span.start) and is_in_either(first, second, length, span.end)
 }
 
 pub spec fn Cut.is_amid(self, first: Letter, second: Letter, length: Int) -> Bool {
