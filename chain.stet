@@ -3,7 +3,7 @@
 import ./alphabet { Alphabet }
 import ./cluster { clusters_of, right_to_left }
 import ./crack { cracks_around, parted }
-import ./cut { Cut, RowSeam, cuts_of, find_cut }
+import ./cut { Cut, find_cut }
 import ./extent {
   extent, grows_by_a_cell, grows_by_at_most_added, holds_letter, holds_line, is_nowhere_longer,
 }
@@ -12,8 +12,9 @@ import ./kashida {
   Slot, are_kashidas, best_joins, is_passed_over, last_joins, rank_passed_over, share_a_word,
 }
 import ./letter { Letter, both_reach, is_amid }
-import ./line { Line, Piece, bar_piece, holds_its_ink, letter_piece, new_line, pieces_of }
+import ./line { Line, Piece, holds_its_ink, letter_piece, new_line, pieces_of, ribbon_piece }
 import ./outline { Scale, Spot, grid }
+import ./ribbon { Ribbon, RowSpan, ribbons_of }
 import ./share { Cells, Room, max_cells, share }
 import ./span { Span }
 import ./spelling {
@@ -65,9 +66,6 @@ pub type Chain {
 
 // Its strokes are in the units of the first letter's form.
 data Join { spot: Spot, stretch: Stretch?, strokes: List<Stroke> }
-
-// A cut that's drawn out leftward by some cells. A patch, which closes cracks, has no length.
-data Bar { cut: Cut, length: Int }
 
 // A line's width in pixels.
 pub type Width = Int where 0 <= it <= max_cells / grid
@@ -345,33 +343,32 @@ pub fn Chain.line(self) -> Line {
 }
 
 // Whether a line has each letter where the chain put it, these patches, and nothing else.
-spec fn Chain.is_unlengthened(self, line: Line, patches: [List<Bar>]) -> Bool {
+spec fn Chain.is_unlengthened(self, line: Line, patches: [List<Ribbon>]) -> Bool {
   line.fine_width == @fine_width and @is_made_of(line, patches, List.filled(@letters.size, 0), 0)
 }
 
-fn Chain.patches(self) -> List<List<Bar>> {
+fn Chain.patches(self) -> List<List<Ribbon>> {
   List.filled_by(@joins.size, position => @patches_after(position, 0))
 }
 
 // Returns the patches between a letter and the next one, if their join gets `length` cells.
-fn Chain.patches_after(self, position: Size, length: Int) -> List<Bar> {
+fn Chain.patches_after(self, position: Size, length: Int) -> List<Ribbon> {
   claim every patch in result {
     @joins[position] is not none
-      and patch.length == 0
-      and patch.cut.is_amid(@letters[position], @letters[position + 1], length)
+      and patch.is_amid(@letters[position], @letters[position + 1], length)
   }
 
   join = @joins[position] else return []
   var cracks = join.cracks(@letters[position], @letters[position + 1], length)
   cracks.sort_by(crack => crack.row)
   cracks.dedup()
-  cuts_of(cracks).map(cut => Bar { cut, length: 0 })
+  ribbons_of(cracks)
 }
 
 // Returns the cracks that a join has if it gets `length` cells, but for those that it draws out.
-fn Join.cracks(self, first: Letter, second: Letter, length: Int) -> List<RowSeam> {
+fn Join.cracks(self, first: Letter, second: Letter, length: Int) -> List<RowSpan> {
   proved require first.shape.scale == second.shape.scale
-  claim every crack in result { is_amid(first, second, length, crack.seam) }
+  claim every crack in result { is_amid(first, second, length, crack.span) }
 
   // While it's lengthened, a join that lists strokes adds ink on no other row.
   claim every crack in result {
@@ -400,7 +397,7 @@ pub fn Chain.justify(self, width: Width, kashidas: Kashidas = :any_number) -> Fi
   claim if @fine_width <= 16 * width {
     found = @chosen_cuts(kashidas, 16 * width)
     added = @lengths_to_fill(found, 16 * width)
-    @is_lengthened(line_in(result), @bars_for(found, added), added)
+    @is_lengthened(line_in(result), @ribbons_for(found, added), added)
       and @is_permitted(added)
       and @keeps_preference(kashidas, @permitted_cuts(), added)
       and (if kashidas is :one_per_word {
@@ -423,7 +420,7 @@ pub fn Chain.justify(self, width: Width, kashidas: Kashidas = :any_number) -> Fi
   if spare < 0 { return :over(@line(), -spare) }
   cuts = @chosen_cuts(kashidas, width * grid)
   lengths = @lengths_to_fill(cuts, width * grid)
-  line = @line_of(@bars_for(cuts, lengths), lengths, extent(@body, @letters, @marks, lengths))
+  line = @line_of(@ribbons_for(cuts, lengths), lengths, extent(@body, @letters, @marks, lengths))
   shortfall = width * grid - line.fine_width
   if shortfall == 0 { :exact(line) } else { :short(line, shortfall) }
 }
@@ -682,7 +679,8 @@ fn Join.cuts(self, first: Letter, second: Letter) -> List<Cut> {
     return [cut]
   }
 
-  cuts_of(seams_in_strokes(first, second, @strokes, cracks_in_strokes(first, second, @strokes)))
+  seams = seams_in_strokes(first, second, @strokes, cracks_in_strokes(first, second, @strokes))
+  ribbons_of(seams).map(ribbon => Cut { top: ribbon.top, seams: ribbon.spans })
 }
 
 // Returns how many cells to add after each letter, to bring the line as near to `target` cells as
@@ -830,33 +828,33 @@ fn limit_in_cells(stretch: Stretch, scale: Scale) -> Cells {
   min(scale.ticks(units) / scale.cell(), max_cells)
 }
 
-// Returns the bars after each letter: one from each of its cuts if the join is lengthened, and the
-// patches.
-fn Chain.bars_for(self, cuts: [List<Cut>], lengths: [Int]) -> List<List<Bar>> {
+// Returns the ribbons after each letter: a bar from each of its cuts if the join is lengthened, and
+// the patches.
+fn Chain.ribbons_for(self, cuts: [List<Cut>], lengths: [Int]) -> List<List<Ribbon>> {
   claim result.size == @joins.size
-  claim every i, bars in result {
-    bars == drawn_out(cuts[i], lengths[i]) + @patches_after(i, lengths[i])
+  claim every i, ribbons in result {
+    ribbons == drawn_out(cuts[i], lengths[i]) + @patches_after(i, lengths[i])
   }
 
   List.filled_by(@joins.size, i => drawn_out(cuts[i], lengths[i]) + @patches_after(i, lengths[i]))
 }
 
-fn drawn_out(cuts: [Cut], length: Int) -> List<Bar> {
+fn drawn_out(cuts: [Cut], length: Int) -> List<Ribbon> {
   claim result.size == if length > 0 { cuts.size } else { 0 }
-  claim every i, bar in result { bar.cut == cuts[i] and bar.length == length }
+  claim every i, bar in result { cuts[i].has_bar(bar, length) }
 
-  if length > 0 { cuts.map(cut => Bar { cut, length }) } else { [] }
+  if length > 0 { cuts.map(cut => cut.bar(length)) } else { [] }
 }
 
 // Letters move by whole cells, so each keeps the very cells that its cuts were found from.
-fn Chain.line_of(self, bars: [List<Bar>], lengths: [Int], ends: Span) -> Line {
+fn Chain.line_of(self, ribbons: [List<Ribbon>], lengths: [Int], ends: Span) -> Line {
   require lengths.size == @letters.size
   proved require holds_line(ends.start, ends.end, @body, @letters, @marks, lengths)
-  proved require bars.size == lengths.size and every i, cells in lengths {
-    cells >= 0 and every bar in bars[i] { @holds_bar(i, bar, cells) }
+  proved require ribbons.size == lengths.size and every i, cells in lengths {
+    cells >= 0 and every ribbon in ribbons[i] { @holds_ribbon(i, ribbon, cells) }
   }
 
-  claim @is_made_of(result, bars, lengths, ends.end)
+  claim @is_made_of(result, ribbons, lengths, ends.end)
   claim result.fine_width == ends.end - ends.start
   claim result.width == result.fine_width.ceil_div(16)
   claim holds_its_ink(result)
@@ -866,72 +864,76 @@ fn Chain.line_of(self, bars: [List<Bar>], lengths: [Int], ends: Span) -> Line {
   for i, length in lengths {
     invariant shift == ends.end + lengths[..i].sum()
     invariant every piece in pieces { piece.fits_width(fine_width) }
-    invariant every j in 0..i { @has_pieces_for(j, pieces, bars, lengths, ends.end) }
+    invariant every j in 0..i { @has_pieces_for(j, pieces, ribbons, lengths, ends.end) }
     invariant every piece in pieces {
-      any j in 0..i { @is_piece_for(j, piece, bars, lengths, ends.end) }
+      any j in 0..i { @is_piece_for(j, piece, ribbons, lengths, ends.end) }
     }
 
     if letter_piece(@letters[i], shift) is some(piece) { pieces.push(piece) }
     pieces.append(@marks[i].filter_map(mark => letter_piece(mark, shift)))
-    prove every bar in bars[i] { bar.cut.is_within(shift + bar.length - fine_width, shift) } by {
-      @bar_is_inside(i, bar, lengths, ends)
+    prove every ribbon in ribbons[i] { ribbon.is_within(shift - fine_width, shift) } by {
+      @ribbon_is_inside(i, ribbon, lengths, ends)
     }
 
-    pieces.append(bars[i].map(bar => bar_piece(bar.cut, shift, bar.length)))
+    pieces.append(ribbons[i].map(ribbon => ribbon_piece(ribbon, shift)))
     shift += length
   }
 
   new_line(pieces, fine_width)
 }
 
-// Whether a bar stays within the room that letter i and the next take up, once they're parted by
-// `length` cells.
-spec fn Chain.holds_bar(self, i: Int, bar: Bar, length: Int) -> Bool {
-  i + 1 < @letters.size
-    and ((bar.length == length and bar.cut.is_in_letters(@letters[i], @letters[i + 1]))
-      or (bar.length == 0 and bar.cut.is_amid(@letters[i], @letters[i + 1], length)))
+// Whether a ribbon stays within the columns that letter i and the next take up, once they're parted
+// by `length` cells.
+spec fn Chain.holds_ribbon(self, i: Int, ribbon: Ribbon, length: Int) -> Bool {
+  i + 1 < @letters.size and ribbon.is_amid(@letters[i], @letters[i + 1], length)
 }
 
-proof fn Chain.bar_is_inside(self, i: Size, bar: Bar, added: [Int], ends: Span) {
+proof fn Chain.ribbon_is_inside(self, i: Size, ribbon: Ribbon, added: [Int], ends: Span) {
   require i < added.size
     and added.size == @letters.size
     and added[i] >= 0
-    and @holds_bar(i, bar, added[i])
+    and @holds_ribbon(i, ribbon, added[i])
   require holds_line(ends.start, ends.end, @body, @letters, @marks, added)
-  claim bar.cut.is_within(ends.start + added[..i].sum() + bar.length, ends.end + added[..i].sum())
+  claim ribbon.is_within(ends.start + added[..i].sum(), ends.end + added[..i].sum())
 }
 
 // Whether a line is the chain with `added[i]` cells after each letter i, and no margin at either
 // end.
-spec fn Chain.is_lengthened(self, line: Line, bars: [List<Bar>], added: [Int]) -> Bool {
+spec fn Chain.is_lengthened(self, line: Line, ribbons: [List<Ribbon>], added: [Int]) -> Bool {
   ends = extent(@body, @letters, @marks, added)
-  line.fine_width == ends.end - ends.start and @is_made_of(line, bars, added, ends.end)
+  line.fine_width == ends.end - ends.start and @is_made_of(line, ribbons, added, ends.end)
 }
 
 // Whether a line has the pieces for each letter, and nothing else.
-spec fn Chain.is_made_of(self, line: Line, bars: [List<Bar>], added: [Int], right: Int) -> Bool {
+spec fn Chain.is_made_of(
+  self,
+  line: Line,
+  ribbons: [List<Ribbon>],
+  added: [Int],
+  right: Int,
+) -> Bool {
   pieces = pieces_of(line)
-  (every i in 0..@letters.size { @has_pieces_for(i, pieces, bars, added, right) })
+  (every i in 0..@letters.size { @has_pieces_for(i, pieces, ribbons, added, right) })
     and every piece in pieces {
-      any i in 0..@letters.size { @is_piece_for(i, piece, bars, added, right) }
+      any i in 0..@letters.size { @is_piece_for(i, piece, ribbons, added, right) }
     }
 }
 
-// A letter moves left by all that's added before it. So do its marks, and the bars after it.
+// A letter moves left by all that's added before it. So do its marks, and the ribbons after it.
 // Then they're all placed from the line's `right` end.
 spec fn Chain.has_pieces_for(
   self,
   i: Int,
   pieces: [Piece],
-  bars: [List<Bar>],
+  ribbons: [List<Ribbon>],
   added: [Int],
   right: Int,
 ) -> Bool {
   shift = right + added[..i].sum()
   has_letter(pieces, @letters[i], shift)
     and (every mark in @marks[i] { has_letter(pieces, mark, shift) })
-    and every bar in bars[i] {
-      any piece in pieces { piece.is_bar(bar.cut, shift, bar.length) }
+    and every ribbon in ribbons[i] {
+      any piece in pieces { piece.is_ribbon(ribbon, shift) }
     }
 }
 
@@ -943,12 +945,12 @@ spec fn Chain.is_piece_for(
   self,
   i: Int,
   piece: Piece,
-  bars: [List<Bar>],
+  ribbons: [List<Ribbon>],
   added: [Int],
   right: Int,
 ) -> Bool {
   shift = right + added[..i].sum()
   piece.is_letter(@letters[i], shift)
     or (any mark in @marks[i] { piece.is_letter(mark, shift) })
-    or any bar in bars[i] { piece.is_bar(bar.cut, shift, bar.length) }
+    or any ribbon in ribbons[i] { piece.is_ribbon(ribbon, shift) }
 }

@@ -218,13 +218,16 @@ test "a mark's ink is kept where it hangs over, and lengthening may take that up
   expect sketch(line) == ["...####.", "......#.", "......#.", "#######.", "#......."]
 }
 
-fn Chain.cracks(self) -> List<List<Cut>> { @patches().map(bars => bars.map(bar => bar.cut)) }
+// Returns the seams of each join's cuts, as bars of no length.
+fn Chain.seams(self) -> List<List<Ribbon>> {
+  @permitted_cuts().map(cuts => cuts.map(cut => cut.bar(0)))
+}
 
-// Returns the seams of each join's cuts, measured from the right side of the first form.
-fn Chain.seams_in(self, found: [List<Cut>]) -> List<List<RowSeam>> {
-  found.map(cuts => cuts.flat_map(cut => List.filled_by(cut.seams.size, i => RowSeam {
-    row: cut.top + i,
-    seam: Span { start: cut.seams[i].start - @body.end, end: cut.seams[i].end - @body.end },
+// Returns the spans of each join's ribbons, measured from the right side of the first form.
+fn Chain.spans_in(self, found: [List<Ribbon>]) -> List<List<RowSpan>> {
+  found.map(ribbons => ribbons.flat_map(ribbon => List.filled_by(ribbon.spans.size, i => RowSpan {
+    row: ribbon.top + i,
+    span: Span { start: ribbon.spans[i].start - @body.end, end: ribbon.spans[i].end - @body.end },
   })))
 }
 
@@ -257,6 +260,6 @@ test "marks change no cut or crack, however they lie across the joins or hang ov
 
   bare = Chain.from_text(alphabet, "bbb")
   vowelled = Chain.from_text(alphabet, "b\u{64e}".repeat(3))
-  expect vowelled.seams_in(vowelled.permitted_cuts()) == bare.seams_in(bare.permitted_cuts())
-  expect vowelled.seams_in(vowelled.cracks()) == bare.seams_in(bare.cracks())
+  expect vowelled.spans_in(vowelled.seams()) == bare.spans_in(bare.seams())
+  expect vowelled.spans_in(vowelled.patches()) == bare.spans_in(bare.patches())
 }

@@ -3,9 +3,9 @@
 // A seam may run any way, turn back, or fork around a hollow. So the search spreads from the point,
 // up and down, through every unbroken run of ink in which the two letters meet.
 
-import ./cut { RowSeam }
 import ./letter { Letter, is_amid }
 import ./outline { Spot }
+import ./ribbon { RowSpan }
 import ./row { Row, near_both }
 import ./span { Span }
 import ./steady { Strip, steady_rows }
@@ -14,8 +14,8 @@ import ./steady { Strip, steady_rows }
 data Visit { row: Int, from: List<Span>, direction: Int, is_at_point: Bool = false }
 
 // Returns the cracks that connect to the spot where two letters join, in no order.
-pub fn cracks_around(first: Letter, second: Letter, spot: Spot) -> List<RowSeam> {
-  claim every crack in result { is_amid(first, second, 0, crack.seam) }
+pub fn cracks_around(first: Letter, second: Letter, spot: Spot) -> List<RowSpan> {
+  claim every crack in result { is_amid(first, second, 0, crack.span) }
 
   strip = Strip.new(first, second, near_both(first, second) else return [])
 
@@ -23,7 +23,7 @@ pub fn cracks_around(first: Letter, second: Letter, spot: Spot) -> List<RowSeam>
   scale = first.shape.scale
   (column, below) = (scale.first_cell(spot.x), scale.first_cell(spot.y))
   point = Span { start: column - 1, end: column + 1 }
-  var cracks = List<RowSeam>(), seen = Set<(Int, Int)>()
+  var cracks = List<RowSpan>(), seen = Set<(Int, Int)>()
   for distance in 0..2 {
     var visits: List<Visit> = [
       Visit { row: below - 1 - distance, from: [point], direction: -1, is_at_point: true },
@@ -49,8 +49,8 @@ fn search(
   visit: Visit,
   edit seen: Set<(Int, Int)>,
   edit visits: List<Visit>,
-) -> List<RowSeam> {
-  claim every crack in result { is_amid(first, second, 0, crack.seam) }
+) -> List<RowSpan> {
+  claim every crack in result { is_amid(first, second, 0, crack.span) }
 
   Visit { row, from, direction, is_at_point } = visit
   ink = Row.new(first, second, row)
@@ -76,7 +76,7 @@ fn search(
   for run in runs { seen.add((row, run.start)) }
   for run in last { seen.add((end, run.start)) }
   visits.push(Visit { row: end + direction, from: last, direction })
-  gaps.filter(gap => runs.any(run => run.holds(gap))).map(seam => RowSeam { row, seam })
+  gaps.filter(gap => runs.any(run => run.holds(gap))).map(span => RowSpan { row, span })
 }
 
 // Returns the furthest row that some runs, which have both letters, are known to lead to with no
@@ -105,13 +105,13 @@ fn skip(
 
 // Returns what's left to close of a crack once the second letter has moved left by `length` cells.
 // Each end goes with the letter beside it, so that a letter takes along a crack that's all its own.
-pub fn parted(first: Letter, second: Letter, crack: RowSeam, length: Int) -> RowSeam? {
-  claim if result is some(RowSeam { row, seam }) {
-    row == crack.row and is_amid(first, second, length, seam)
+pub fn parted(first: Letter, second: Letter, crack: RowSpan, length: Int) -> RowSpan? {
+  claim if result is some(RowSpan { row, span }) {
+    row == crack.row and is_amid(first, second, length, span)
   }
 
   row = Row.new(first, second, crack.row)
-  Span { start, end } = crack.seam
+  Span { start, end } = crack.span
   (first_at_start, second_at_start) = row.letters_at(start)
   (first_at_end, second_at_end) = row.letters_at(end)
   start_moves = not first_at_start and (second_at_start or second_at_end)
@@ -120,10 +120,10 @@ pub fn parted(first: Letter, second: Letter, crack: RowSeam, length: Int) -> Row
   // This one would be drawn out, which is for a bar to do.
   if start_moves and not end_moves { return none }
   (staying, moving) = (try first.columns(), try second.columns())
-  seam = Span {
+  span = Span {
     start: if start_moves { moving.nearest(start) - length } else { staying.nearest(start) },
     end: if end_moves { moving.nearest(end) - length } else { staying.nearest(end) },
   }
 
-  if seam.start < seam.end { RowSeam { row: crack.row, seam } } else { none }
+  if span.start < span.end { RowSpan { row: crack.row, span } } else { none }
 }

@@ -8,7 +8,7 @@ fn is_blank(first: Letter, second: Letter, row: Int, column: Int) -> Bool {
 data Run { row: Int, span: Span, cracks: List<Span>, is_shared: Bool }
 
 // Looks at every row, and takes in runs until there are no more that touch one that it has.
-fn plain_cracks(first: Letter, second: Letter, spot: Spot) -> List<RowSeam> {
+fn plain_cracks(first: Letter, second: Letter, spot: Spot) -> List<RowSpan> {
   scale = first.shape.scale
   (column, start) = (scale.first_cell(spot.x), scale.first_cell(spot.y))
   var left = List<Run>()
@@ -30,9 +30,9 @@ fn plain_cracks(first: Letter, second: Letter, spot: Spot) -> List<RowSeam> {
 
   left.retain(run => run.is_shared)
 
-  var found = List<RowSeam>()
+  var found = List<RowSpan>()
   while taken.pop() is some(Run { row, span, cracks, .. }) {
-    for seam in cracks { found.push(RowSeam { row, seam }) }
+    for crack in cracks { found.push(RowSpan { row, span: crack }) }
     while left.find_where(run => (run.row - row).abs() == 1 and run.span.touches(span)) is some(i) {
       taken.push(left.swap_remove(i))
     }
@@ -60,7 +60,7 @@ test "passing over steady rows finds just the cracks that connect to the point, 
       for column in part.start..part.end {
         expect not is_blank(first, second, cut.top + i, column)
           or cracks.any(
-            crack => crack.row == cut.top + i and crack.seam.start <= column < crack.seam.end
+            crack => crack.row == cut.top + i and crack.span.start <= column < crack.span.end
           )
       }
     }
@@ -71,7 +71,7 @@ test "a crack is found at the far end of a tall seam, unless a gap comes first" 
   resumes = each(30_000, 30_001)
   first = cell_letter(rectangle(0, 0, 9, 30_000) + rectangle(1, resumes, 9, resumes + 1))
   cracks = cracks_around(first, cell_letter(rectangle(-9, 0, 0, 32_000)), Spot { x: 0, y: 0 })
-  crack = RowSeam { row: -30_001, seam: Span { start: 0, end: 1 } }
+  crack = RowSpan { row: -30_001, span: Span { start: 0, end: 1 } }
   expect cracks == List.filled(Int(resumes == 30_000), crack)
 }
 
@@ -79,6 +79,6 @@ test "a crack is found at the far end of an overlap, past where its cut ends" {
   slope = polygon([(-50, 0), (50, 0), (350, 300), (250, 300)])
   first = cell_letter(slope + rectangle(251, 300, 400, 301))
   second = cell_letter(slope + rectangle(200, 300, 250, 301))
-  crack = RowSeam { row: -301, seam: Span { start: 250, end: 251 } }
+  crack = RowSpan { row: -301, span: Span { start: 250, end: 251 } }
   expect cracks_around(first, second, Spot { x: 0, y: 0 }).has(crack)
 }

@@ -3,8 +3,9 @@
 // The gap is filled on just the fine rows where the letters touch. So the added stroke has the
 // join's own thickness, whether the letters overlap or meet along an upright, a slant or a curve.
 
-import ./letter { Letter, both_reach, is_amid }
+import ./letter { Letter, both_reach }
 import ./outline { Spot }
+import ./ribbon { Ribbon }
 import ./row { Row }
 import ./span { Span, reach }
 
@@ -15,14 +16,10 @@ spec fn is_between(first: Letter, second: Letter, row: Int, seam: Span) -> Bool 
 
 // A way across a stroke. For each fine row from `top` down, it has the seam where one letter gives
 // way to the other. A seam starts in the second letter's ink and ends in the first one's, so a bar
-// from it meets both. One that ends before it starts is a crack with the first letter on its left.
+// from it meets both. It may end before it starts, if the first letter is on the left of a crack.
 pub data Cut { top: Int, seams: List<Span> } where seams.size > 0
 
 pub spec fn Cut.has_row(self, row: Int) -> Bool { @top <= row < @top + @seams.size }
-
-pub spec fn Cut.is_within(self, left: Int, right: Int) -> Bool {
-  every seam in @seams { left <= seam.start and seam.end <= right }
-}
 
 // Whether each seam starts within the second letter's width, and ends within the first one's.
 pub spec fn Cut.is_in_letters(self, first: Letter, second: Letter) -> Bool {
@@ -32,34 +29,19 @@ pub spec fn Cut.is_in_letters(self, first: Letter, second: Letter) -> Bool {
   }
 }
 
-pub spec fn Cut.is_amid(self, first: Letter, second: Letter, length: Int) -> Bool {
-  every seam in @seams { is_amid(first, second, length, seam) }
+// Returns the bar that covers a cut's seams, and runs leftward from them for `length` cells.
+pub fn Cut.bar(self, length: Int) -> Ribbon {
+  claim @has_bar(result, length)
+
+  spans = @seams.map(seam => Span { start: seam.start - length, end: seam.end })
+  Ribbon { top: @top, spans }
 }
 
-pub data RowSeam { row: Int, seam: Span }
-
-// Gathers seams into cuts. Each cut goes on for as long as the next seam is on the next row down.
-pub fn cuts_of(found: [RowSeam]) -> List<Cut> {
-  claim every cut in result {
-    every i, seam in cut.seams {
-      any given in found { given.row == cut.top + i and given.seam == seam }
-    }
+// Whether a bar has just a cut's rows, and is `length` cells longer on the left of each.
+pub spec fn Cut.has_bar(self, bar: Ribbon, length: Int) -> Bool {
+  bar.top == @top and bar.spans.size == @seams.size and every i, seam in @seams {
+    bar.spans[i].start == seam.start - length and bar.spans[i].end == seam.end
   }
-
-  claim every given in found {
-    any cut in result { cut.has_row(given.row) }
-  }
-
-  var cuts = List<Cut>()
-  for next in found {
-    if edit cuts.last() is some(cut) and cut.top + cut.seams.size == next.row {
-      cut.seams.push(next.seam)
-    } else {
-      cuts.push(Cut { top: next.row, seams: [next.seam] })
-    }
-  }
-
-  cuts
 }
 
 // The columns that a span of each letter both reach, and the ink that the two spans make together.

@@ -106,7 +106,7 @@ test "a line of letters that hang over has all of their ink" (sprawls: Sprawls) 
           if is_inked(sides, scale, spots[i], across, down) { return true }
         }
 
-        cracks.any(crack => crack.row == down and crack.seam.start <= across < crack.seam.end)
+        cracks.any(crack => crack.row == down and crack.span.start <= across < crack.span.end)
       })
     }
   }

@@ -3,9 +3,9 @@
 // Pieces are placed from the right end of the baseline, so their columns are negative, and so are
 // the rows above the baseline. Callers see pixels, counted from the picture's top left corner.
 
-import ./cut { Cut }
 import ./letter { Letter }
 import ./outline { Spot, grid }
+import ./ribbon { Ribbon }
 import ./shape { Bounds, around }
 import ./span { Span }
 import ./tile { Tile, tile_cells, tile_pixels }
@@ -13,9 +13,7 @@ import ./tile { Tile, tile_cells, tile_pixels }
 // Something to draw, and the cells that it may ink.
 pub data Piece { bounds: Bounds, ink: Ink }
 
-// A bar covers a cut's seams, and runs leftward from them for a number of cells. One of no length
-// just closes a crack.
-pub type Ink = letter(Letter) | bar(Cut, Int)
+pub type Ink = letter(Letter) | ribbon(Ribbon)
 
 // Whether the ink takes no cell outside these bounds.
 spec fn Ink.is_inside(self, bounds: Bounds) -> Bool {
@@ -25,12 +23,10 @@ spec fn Ink.is_inside(self, bounds: Bounds) -> Bool {
       shape.scale.is_within(origin.x + left, origin.x + right, bounds.left, bounds.right)
         and shape.scale.is_within(origin.y + top, origin.y + bottom, bounds.top, bounds.bottom)
     }
-    :bar(cut, length) => {
-      bounds.top <= cut.top
-        and cut.top + cut.seams.size <= bounds.bottom
-        and every seam in cut.seams {
-          bounds.left <= seam.start - length and seam.end <= bounds.right
-        }
+    :ribbon(ribbon) => {
+      bounds.top <= ribbon.top
+        and ribbon.top + ribbon.spans.size <= bounds.bottom
+        and ribbon.is_within(bounds.left, bounds.right)
     }
   }
 }
@@ -48,14 +44,13 @@ pub spec fn Piece.is_letter(self, letter: Letter, shift: Int) -> Bool {
     and moved.origin.y == letter.origin.y
 }
 
-// Whether a piece is a bar of `length` cells from this cut, moved left by `shift` cells.
-pub spec fn Piece.is_bar(self, cut: Cut, shift: Int, length: Int) -> Bool {
-  @ink is :bar(moved, cells)
-    and cells == length
-    and moved.top == cut.top
-    and moved.seams.size == cut.seams.size
-    and every row, seam in cut.seams {
-      moved.seams[row].start == seam.start - shift and moved.seams[row].end == seam.end - shift
+// Whether a piece is this ribbon, moved left by `shift` cells.
+pub spec fn Piece.is_ribbon(self, ribbon: Ribbon, shift: Int) -> Bool {
+  @ink is :ribbon(moved)
+    and moved.top == ribbon.top
+    and moved.spans.size == ribbon.spans.size
+    and every row, span in ribbon.spans {
+      moved.spans[row].start == span.start - shift and moved.spans[row].end == span.end - shift
     }
 }
 
@@ -83,22 +78,22 @@ pub fn letter_piece(letter: Letter, shift: Int) -> Piece? {
   Piece { bounds, ink: :letter(Letter { shape: letter.shape, origin }) }
 }
 
-// Returns the bar that lengthens a join by `length` cells, once its cut is moved left by `shift`.
-pub fn bar_piece(cut: Cut, shift: Int, length: Int) -> Piece {
-  claim result.is_bar(cut, shift, length) and result.ink.is_inside(result.bounds)
+// Returns a ribbon that's moved left by `shift` cells.
+pub fn ribbon_piece(ribbon: Ribbon, shift: Int) -> Piece {
+  claim result.is_ribbon(ribbon, shift) and result.ink.is_inside(result.bounds)
   claim every width: Size {
-    if cut.is_within(shift + length - width, shift) { result.fits_width(width) }
+    if ribbon.is_within(shift - width, shift) { result.fits_width(width) }
   }
 
-  seams = cut.seams.map(seam => Span { start: seam.start - shift, end: seam.end - shift })
+  spans = ribbon.spans.map(span => Span { start: span.start - shift, end: span.end - shift })
   bounds = Bounds {
-    left: (seams.map(seam => seam.start).min() else never) - length,
-    top: cut.top,
-    right: seams.map(seam => seam.end).max() else never,
-    bottom: cut.top + seams.size,
+    left: spans.map(span => span.start).min() else never,
+    top: ribbon.top,
+    right: spans.map(span => span.end).max() else never,
+    bottom: ribbon.top + spans.size,
   }
 
-  Piece { bounds, ink: :bar(Cut { top: cut.top, seams }, length) }
+  Piece { bounds, ink: :ribbon(Ribbon { top: ribbon.top, spans }) }
 }
 
 // A line of letters that's ready to draw. Its picture is `width` by `height` pixels, and holds all
@@ -227,16 +222,16 @@ fn add_piece(edit tile: Tile, piece: Piece, left: Int, top: Int) {
       cell = shape.scale.cell()
       tile.add_shape(shape, Spot { x: origin.x - left * cell, y: origin.y - top * cell })
     }
-    :bar(cut, length) => add_bar(edit tile, cut, length, left, top)
+    :ribbon(ribbon) => add_ribbon(edit tile, ribbon, left, top)
   }
 }
 
-fn add_bar(edit tile: Tile, cut: Cut, length: Int, left: Int, top: Int) {
+fn add_ribbon(edit tile: Tile, ribbon: Ribbon, left: Int, top: Int) {
   var starts = [i32(0); grid], ends = [i32(0); grid]
   for k in 0..grid {
-    seam = cut.seams.get(top + k - cut.top) else continue
-    starts[k] = i32((seam.start - length - left).clamp(0, tile_cells))
-    ends[k] = i32((seam.end - left).clamp(0, tile_cells))
+    span = ribbon.spans.get(top + k - ribbon.top) else continue
+    starts[k] = i32((span.start - left).clamp(0, tile_cells))
+    ends[k] = i32((span.end - left).clamp(0, tile_cells))
   }
 
   tile.add_spans(starts, ends)

@@ -23,7 +23,7 @@ test "a long piece is drawn in each tile, past short ones that start later" {
 
 test "a bar runs left from its cut, through as many tiles as it takes" {
   cut = cut_at(-4, List.filled(12, -8))
-  line = new_line([bar_piece(cut, 8, 6384)], 6400)
+  line = new_line([ribbon_piece(cut.bar(6384), 8)], 6400)
   expect rows_of(line) == [List.filled(399, u8(64)) + [0], List.filled(399, u8(128)) + [0]]
 }
 
@@ -36,7 +36,7 @@ test "a bar is drawn in each tile that any one of its rows reaches" {
   var expected = List.filled(256, u8(0))
   expected[255 + usual / 16] = 239
   expected[255 + odd / 16] = 16
-  expect rows_of(new_line([bar_piece(cut, 0, 16)], 4096)) == [expected]
+  expect rows_of(new_line([ribbon_piece(cut.bar(16), 0)], 4096)) == [expected]
 }
 
 test "any window on a row shows that part of the picture" (x: Int, y: Int, size: u8) {
@@ -60,7 +60,7 @@ test "a larger line needs no more scratch memory" {
 
 test "drawing asks for one row and a painter's scratch memory, however tall the line is" {
   (width, height) = (each(1, 300), each(1, 2, 200))
-  bar = bar_piece(cut_at(-16 * height, List.filled(16 * height, -8)), 0, 8)
+  bar = ribbon_piece(cut_at(-16 * height, List.filled(16 * height, -8)).bar(8), 0)
   line = new_line([block(-16 * width, 0, 0, 16 * height), bar], 16 * width)
   var solid = 0
   bytes =

@@ -3,9 +3,9 @@
 // A listed stroke needn't connect to the join point, so there's nowhere to follow it from. Each row
 // is judged by itself instead, and every place on it where the letters meet counts.
 
-import ./cut { RowSeam }
 import ./font { Stroke }
 import ./letter { Letter, both_reach, is_amid }
+import ./ribbon { RowSpan }
 import ./row { Row }
 import ./span { Rows, has_cell, merged }
 import ./steady { steady_rows }
@@ -24,13 +24,13 @@ pub fn seams_in_strokes(
   first: Letter,
   second: Letter,
   strokes: [Stroke],
-  cracks: [RowSeam],
-) -> List<RowSeam> {
+  cracks: [RowSpan],
+) -> List<RowSpan> {
   proved require first.shape.scale == second.shape.scale
   claim every found in result {
     is_listed(first, strokes, found.row)
-      and second.reaches(found.row, found.seam.start)
-      and first.reaches(found.row, found.seam.end)
+      and second.reaches(found.row, found.span.start)
+      and first.reaches(found.row, found.span.end)
   }
 
   claim every row: Int, column: Int {
@@ -40,7 +40,7 @@ pub fn seams_in_strokes(
   }
 
   listed = listed_rows(first, second, strokes)
-  var seams = List<RowSeam>()
+  var seams = List<RowSpan>()
   for at, rows in listed {
     invariant every i in 0..at {
       has_touches(seams, first, second, listed[i].start, listed[i].end)
@@ -53,7 +53,7 @@ pub fn seams_in_strokes(
 }
 
 // Whether there's a seam on each row from `start` up to `end` where the letters touch.
-spec fn has_touches(seams: [RowSeam], first: Letter, second: Letter, start: Int, end: Int) -> Bool {
+spec fn has_touches(seams: [RowSpan], first: Letter, second: Letter, start: Int, end: Int) -> Bool {
   every row: Int, column: Int {
     if start <= row < end and both_reach(first, second, row, column) {
       any found in seams { found.row == row }
@@ -61,35 +61,35 @@ spec fn has_touches(seams: [RowSeam], first: Letter, second: Letter, start: Int,
   }
 }
 
-fn seams_on_rows(first: Letter, second: Letter, rows: Rows, cracks: [RowSeam]) -> List<RowSeam> {
+fn seams_on_rows(first: Letter, second: Letter, rows: Rows, cracks: [RowSpan]) -> List<RowSpan> {
   claim has_touches(result, first, second, rows.start, rows.end)
   claim every found in result {
     rows.start <= found.row < rows.end
-      and second.reaches(found.row, found.seam.start)
-      and first.reaches(found.row, found.seam.end)
+      and second.reaches(found.row, found.span.start)
+      and first.reaches(found.row, found.span.end)
   }
 
-  var seams = List<RowSeam>()
+  var seams = List<RowSpan>()
   for row in rows.start..rows.end {
     invariant has_touches(seams, first, second, rows.start, row)
 
     from = cracks.partition_point(crack => crack.row < row)
     to = cracks.partition_point(crack => crack.row <= row)
-    gaps = cracks[from..to].map(crack => crack.seam)
-    seams.append(Row.new(first, second, row).seams(gaps).map(seam => RowSeam { row, seam }))
+    gaps = cracks[from..to].map(crack => crack.span)
+    seams.append(Row.new(first, second, row).seams(gaps).map(span => RowSpan { row, span }))
   }
 
   seams
 }
 
 // Returns the cracks on the listed rows.
-pub fn cracks_in_strokes(first: Letter, second: Letter, strokes: [Stroke]) -> List<RowSeam> {
+pub fn cracks_in_strokes(first: Letter, second: Letter, strokes: [Stroke]) -> List<RowSpan> {
   proved require first.shape.scale == second.shape.scale
   claim every crack in result {
-    is_listed(first, strokes, crack.row) and is_amid(first, second, 0, crack.seam)
+    is_listed(first, strokes, crack.row) and is_amid(first, second, 0, crack.span)
   }
 
-  var cracks = List<RowSeam>()
+  var cracks = List<RowSpan>()
   for rows in listed_rows(first, second, strokes) {
     var row = rows.start
     while row < rows.end {
@@ -98,7 +98,7 @@ pub fn cracks_in_strokes(first: Letter, second: Letter, strokes: [Stroke]) -> Li
 
       gaps = Row.new(first, second, row).cracks(first, second, is_listed: true)
       prove is_listed(first, strokes, row) and every gap in gaps { is_amid(first, second, 0, gap) }
-      cracks.append(gaps.map(seam => RowSeam { row, seam }))
+      cracks.append(gaps.map(span => RowSpan { row, span }))
       row += max(1, steady_rows(first, second, row, 1))
     }
   }
