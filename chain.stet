@@ -2,25 +2,24 @@
 
 import ./alphabet { Alphabet }
 import ./cluster { clusters_of, right_to_left }
-import ./crack { cracks_around, parted }
-import ./cut { Cut, find_cut }
+import ./cut { Cut }
 import ./extent {
   extent, grows_by_a_cell, grows_by_at_most_added, holds_letter, holds_line, is_nowhere_longer,
 }
-import ./font { Font, Glyph, Stretch, Stroke }
+import ./font { Font, Glyph, Stretch }
+import ./join { Join }
 import ./kashida {
   Slot, are_kashidas, best_joins, is_passed_over, last_joins, rank_passed_over, share_a_word,
 }
-import ./letter { Letter, both_reach, is_amid }
+import ./letter { Letter }
 import ./line { Line, Piece, holds_its_ink, letter_piece, new_line, pieces_of, ribbon_piece }
 import ./outline { Scale, Spot, grid }
-import ./ribbon { Ribbon, RowSpan, ribbons_of }
+import ./ribbon { Ribbon }
 import ./share { Cells, Room, max_cells, share }
 import ./span { Span }
 import ./spelling {
   BadText, Spelling, are_joined, finds_letters, form_of, marks_of, place_of, spell,
 }
-import ./stroke { cracks_in_strokes, is_listed, seams_in_strokes }
 
 // The letter at this position in a line names a form that the font doesn't have.
 pub data UnknownForm { position: Size, form: Int }
@@ -63,9 +62,6 @@ pub type Chain {
   // No ink hangs over either end.
   claim every i, letter in @letters { holds_letter(-@fine_width, 0, letter, @marks[i]) }
   claim -@fine_width <= @body.start <= @body.end <= 0
-
-// Its strokes are in the units of the first letter's form.
-data Join { spot: Spot, stretch: Stretch?, strokes: List<Stroke> }
 
 // A line's width in pixels.
 pub type Width = Int where 0 <= it <= max_cells / grid
@@ -359,26 +355,7 @@ fn Chain.patches_after(self, position: Size, length: Int) -> List<Ribbon> {
   }
 
   join = @joins[position] else return []
-  var cracks = join.cracks(@letters[position], @letters[position + 1], length)
-  cracks.sort_by(crack => crack.row)
-  cracks.dedup()
-  ribbons_of(cracks)
-}
-
-// Returns the cracks that a join has if it gets `length` cells, but for those that it draws out.
-fn Join.cracks(self, first: Letter, second: Letter, length: Int) -> List<RowSpan> {
-  proved require first.shape.scale == second.shape.scale
-  claim every crack in result { is_amid(first, second, length, crack.span) }
-
-  // While it's lengthened, a join that lists strokes adds ink on no other row.
-  claim every crack in result {
-    length == 0 or @strokes.is_empty() or is_listed(first, @strokes, crack.row)
-  }
-
-  var cracks = cracks_in_strokes(first, second, @strokes)
-  if length == 0 or @strokes.is_empty() { cracks.append(cracks_around(first, second, @spot)) }
-  if length == 0 { return cracks }
-  cracks.filter_map(crack => parted(first, second, crack, length))
+  join.patches(@letters[position], @letters[position + 1], length)
 }
 
 // Lengthens the permitted joins until the line is `width` pixels wide, or they reach their limits.
@@ -647,40 +624,6 @@ spec fn Chain.holds_cuts(self, cuts: [List<Cut>]) -> Bool {
       i + 1 < @letters.size and cut.is_in_letters(@letters[i], @letters[i + 1])
     }
   }
-}
-
-// Returns where a join is pulled apart to lengthen it.
-fn Join.cuts(self, first: Letter, second: Letter) -> List<Cut> {
-  proved require first.shape.scale == second.shape.scale
-  claim every cut in result { cut.is_in_letters(first, second) }
-
-  // A bar meets both letters on each of its rows. If strokes are listed, it has no other rows.
-  claim every cut in result {
-    every i, seam in cut.seams {
-      second.reaches(cut.top + i, seam.start)
-        and first.reaches(cut.top + i, seam.end)
-        and (@strokes.is_empty() or is_listed(first, @strokes, cut.top + i))
-    }
-  }
-
-  claim if @strokes.is_empty() {
-    if find_cut(first, second, @spot) is some(cut) { result == [cut] } else { result.is_empty() }
-  }
-
-  // No listed row where the letters touch is left out.
-  claim every row: Int, column: Int {
-    if is_listed(first, @strokes, row) and both_reach(first, second, row, column) {
-      any cut in result { cut.has_row(row) }
-    }
-  }
-
-  if @strokes.is_empty() {
-    cut = find_cut(first, second, @spot) else return []
-    return [cut]
-  }
-
-  seams = seams_in_strokes(first, second, @strokes, cracks_in_strokes(first, second, @strokes))
-  ribbons_of(seams).map(ribbon => Cut { top: ribbon.top, seams: ribbon.spans })
 }
 
 // Returns how many cells to add after each letter, to bring the line as near to `target` cells as

@@ -1,6 +1,7 @@
 import ./alphabet { Anchor, Anchors, Mark, Shapes }
-import ./font { Entry, Exit, Form }
+import ./font { Entry, Exit, Form, Stroke }
 import ./helpers { Scribble, Small, chained, rectangle, rows_of, scribble_steps }
+import ./ribbon { RowSpan }
 
 // Shows a picture whose pixels are all either solid or blank.
 fn sketch(line: Line) -> List<Text> {
