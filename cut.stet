@@ -3,6 +3,7 @@
 // The gap is filled on just the fine rows where the letters touch. So the added stroke has the
 // join's own thickness, whether the letters overlap or meet along an upright, a slant or a curve.
 
+import ./crack { cracks_on }
 import ./letter { Letter, both_reach }
 import ./outline { Spot }
 import ./ribbon { Ribbon }
@@ -129,7 +130,7 @@ fn next_touch(first: Letter, second: Letter, row: Int, last: Touch) -> Touch? {
   }
 
   if best is not none and spans.firsts.size + spans.seconds.size == 2 { return best }
-  across_cracks(spans, spans.cracks(first, second, is_listed: false), best, last)
+  across_cracks(spans, cracks_on(spans), best, last)
 }
 
 // Whether a place where the letters meet on the next row has ink where they meet on this one.

@@ -1,6 +1,5 @@
 // Tests of whole lines whose letters hang over.
 
-import ./crack { cracks_around }
 import ./font { Entry, Exit, Form, Stretch }
 import ./helpers {
   Scribble, Small, Upto3, chained, pair, rectangle, rows_of, scribble_steps, speck,
@@ -8,6 +7,7 @@ import ./helpers {
 import ./outline { Scale, Spot, flatten }
 import ./plain { is_inked, level }
 import ./shape { Shape }
+import ./spread { cracks_around }
 
 // A letter that may hang over its neighbors on any side. Its points are corners of its outline.
 data Sprawl {

@@ -3,12 +3,13 @@
 // If its exit lists strokes, stroke.stet searches their rows. Otherwise the searches start from its
 // spot, where the exit and entry points are.
 
-import ./crack { cracks_around, parted }
+import ./crack { parted }
 import ./cut { Cut, find_cut }
 import ./font { Stretch, Stroke }
 import ./letter { Letter, both_reach, is_amid }
 import ./outline { Spot }
 import ./ribbon { Ribbon, RowSpan, ribbons_of }
+import ./spread { cracks_around }
 import ./stroke { cracks_in_strokes, is_listed, seams_in_strokes }
 
 // Its strokes are in the units of the first letter's form.

@@ -75,3 +75,22 @@ pub fn common(these: [Span], those: [Span]) -> List<Span> {
 
   parts
 }
+
+// Returns the gaps between runs that are in order.
+pub fn gaps_in(runs: [Span]) -> List<Span> {
+  claim every gap in result {
+    (any run in runs { run.end == gap.start }) and any run in runs { run.start == gap.end }
+  }
+
+  List.filled_by(max(0, runs.size - 1), i => Span { start: runs[i].end, end: runs[i + 1].start })
+}
+
+// Whether a gap has one of `lefts` at its start, and one of `rights` at its end.
+pub fn parts(gap: Span, lefts: [Span], rights: [Span]) -> Bool {
+  has_column(lefts, gap.start) and has_column(rights, gap.end)
+}
+
+// Whether a column is in one of some spans, or just past its end. Claims say this with `reach`.
+pub fn has_column(spans: [Span], column: Int) -> Bool {
+  spans.any(span => span.start <= column <= span.end)
+}

@@ -3,6 +3,7 @@
 // A listed stroke needn't connect to the join point, so there's nowhere to follow it from. Each row
 // is judged by itself instead, and every place on it where the letters meet counts.
 
+import ./crack { listed_cracks_on }
 import ./font { Stroke }
 import ./letter { Letter, both_reach, is_amid }
 import ./ribbon { RowSpan }
@@ -96,7 +97,7 @@ pub fn cracks_in_strokes(first: Letter, second: Letter, strokes: [Stroke]) -> Li
       invariant rows.start <= row
       decreases rows.end - row
 
-      gaps = Row.new(first, second, row).cracks(first, second, is_listed: true)
+      gaps = listed_cracks_on(Row.new(first, second, row))
       prove is_listed(first, strokes, row) and every gap in gaps { is_amid(first, second, 0, gap) }
       cracks.append(gaps.map(span => RowSpan { row, span }))
       row += max(1, steady_rows(first, second, row, 1))

@@ -14,10 +14,10 @@ fn plain_cracks(first: Letter, second: Letter, spot: Spot) -> List<RowSpan> {
   var left = List<Run>()
   for row in -90..=90 {
     ink = Row.new(first, second, row)
-    gaps = ink.cracks(first, second, is_listed: false)
+    gaps = cracks_on(ink)
     for span in ink.runs(gaps) {
       cracks = gaps.filter(gap => span.holds(gap))
-      is_shared = cracks.size > 0 or ink.has_both(first, second, span)
+      is_shared = cracks.size > 0 or ink.has_both(span)
       left.push(Run { row, span, cracks, is_shared })
     }
   }
