@@ -157,18 +157,13 @@ fn without_notch_tips(row: Row, gaps: ThinGaps) -> List<Span> {
 }
 
 // Returns what's left to close of a crack once the second letter has moved left by `length` cells.
-// Each end goes with the letter beside it, so that a letter takes along a crack that's all its own.
 pub fn parted(first: Letter, second: Letter, crack: RowSpan, length: Int) -> RowSpan? {
   claim if result is some(RowSpan { row, span }) {
     row == crack.row and is_amid(first, second, length, span)
   }
 
-  row = Row.new(first, second, crack.row)
   Span { start, end } = crack.span
-  (first_at_start, second_at_start) = row.letters_at(start)
-  (first_at_end, second_at_end) = row.letters_at(end)
-  start_moves = not first_at_start and (second_at_start or second_at_end)
-  end_moves = second_at_end or (start_moves and not first_at_end)
+  (start_moves, end_moves) = moving_ends(Row.new(first, second, crack.row), crack.span)
 
   // This one would be drawn out, which is for a bar to do.
   if start_moves and not end_moves { return none }
@@ -179,4 +174,18 @@ pub fn parted(first: Letter, second: Letter, crack: RowSpan, length: Int) -> Row
   }
 
   if span.start < span.end { RowSpan { row: crack.row, span } } else { none }
+}
+
+// Returns whether a crack's start moves left with the second letter, and whether its end does.
+fn moving_ends(row: Row, crack: Span) -> (Bool, Bool) {
+  // An end goes with the letter that it touches. If it touches both, it goes with the one that
+  // can't widen the crack, which is the first for its start, and the second for its end.
+  (first_at_start, second_at_start) = row.letters_at(crack.start)
+  (first_at_end, second_at_end) = row.letters_at(crack.end)
+  start_moves: Bool? = if first_at_start { false } else if second_at_start { true } else { none }
+  end_moves: Bool? = if second_at_end { true } else if first_at_end { false } else { none }
+
+  // An end that touches neither goes with the other end, so that a letter takes along a crack
+  // that's all its own. A crack that touches no letter stays.
+  (start_moves else end_moves else false, end_moves else start_moves else false)
 }
