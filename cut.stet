@@ -7,7 +7,7 @@ import ./crack { cracks_on }
 import ./letter { Letter, both_reach }
 import ./outline { Spot }
 import ./ribbon { Ribbon }
-import ./row { Row }
+import ./row { Row, rows_beside }
 import ./span { Span, reach }
 
 // Whether a seam runs from the second letter's ink, on its left, to the first one's.
@@ -45,8 +45,9 @@ pub spec fn Cut.has_bar(self, bar: Ribbon, length: Int) -> Bool {
   }
 }
 
-// The columns that a span of each letter both reach, and the ink that the two spans make together.
-data Overlap { from: Int, to: Int, ink: Span }
+// The columns of a row where the letters meet, and the unbroken ink that's around them. They meet
+// where a span of each overlaps or just touches the other, or else across a crack.
+data Meeting { from: Int, to: Int, ink: Span }
 
 // Where the letters meet on one row, the column there that the cut follows, and the seam around it.
 data Touch { from: Int, to: Int, column: Int, seam: Span }
@@ -82,12 +83,10 @@ fn first_touch(first: Letter, second: Letter, spot: Spot) -> (Int, Touch)? {
   claim if result is some((start, touch)) { is_between(first, second, start, touch.seam) }
 
   scale = first.shape.scale
-  (column, row) = (scale.first_cell(spot.x), scale.first_cell(spot.y))
-  point = touch_at(column)
-
-  // The spot may be on the stroke's outline, and a flattened curve can miss it by half a cell.
-  for start in [row, row - 1, row + 1, row - 2] {
-    if next_touch(first, second, start, point) is some(touch) { return (start, touch) }
+  point = touch_at(scale.first_cell(spot.x))
+  for (below, above) in rows_beside(spot, scale) {
+    if next_touch(first, second, below, point) is some(touch) { return (below, touch) }
+    if next_touch(first, second, above, point) is some(touch) { return (above, touch) }
   }
 
   none
@@ -116,58 +115,85 @@ fn next_touch(first: Letter, second: Letter, row: Int, last: Touch) -> Touch? {
     result is not none
   }
 
-  spans = Row.new(first, second, row)
-  overlaps = overlaps_on(spans)
-  var best: Touch? = none
-  for i, overlap in overlaps {
-    invariant if last.from <= last.column <= last.to and best is none {
-      every j in 0..i { not (overlaps[j].from <= last.column <= overlaps[j].to) }
-    }
+  ink = Row.new(first, second, row)
+  overlaps = overlaps_on(ink)
+  direct = last.nearest(overlaps).map(overlap => {
+    column = last.column_in(overlap)
+    Touch { from: overlap.from, to: overlap.to, column, seam: seam_around(column, overlaps) }
+  })
 
-    column = last.column.clamp(overlap.from, overlap.to)
-    if not last.goes_on_to(overlap) or last.is_nearer(best, column) { continue }
-    best = Touch { from: overlap.from, to: overlap.to, column, seam: seam_around(column, overlaps) }
+  // On most rows, each letter has one span. If those touch, there's no gap between the letters, so
+  // it's a waste of time to look for a crack.
+  if direct is not none and ink.firsts.size == 1 and ink.seconds.size == 1 { return direct }
+  across_cracks(ink, overlaps, last) else direct
+}
+
+// Returns the meeting on the next row that's nearest to a touch, of those that it goes on to. The
+// earliest wins a tie.
+fn Touch.nearest(self, meetings: [Meeting]) -> Meeting? {
+  claim if result is some(found) { meetings.has(found) }
+  claim every meeting in meetings {
+    if @goes_on_to(meeting) { result is not none }
   }
 
-  if best is not none and spans.firsts.size + spans.seconds.size == 2 { return best }
-  across_cracks(spans, cracks_on(spans), best, last)
-}
-
-// Whether a place where the letters meet on the next row has ink where they meet on this one.
-fn Touch.goes_on_to(self, next: Overlap) -> Bool {
-  // A seam that's nearly level goes on from one end of the last overlap, wherever the cut was.
-  near = if next.to < @from { @from } else if next.from > @to { @to } else { @column }
-  next.ink.start <= near <= next.ink.end
-}
-
-fn Touch.is_nearer(self, other: Touch?, column: Int) -> Bool {
-  other is some(touch) and (touch.column - @column).abs() <= (column - @column).abs()
-}
-
-// Returns where the letters touch on a row if its cracks count as ink, given where they do if not.
-// Flattening can leave cracks, if the letters give the same curve by different steps.
-fn across_cracks(row: Row, cracks: [Span], plain: Touch?, last: Touch) -> Touch? {
-  if cracks.is_empty() { return plain }
-  places = overlaps_on(row).map(overlap => Span { start: overlap.from, end: overlap.to })
-    + cracks.filter(crack => row.is_between_letters(crack))
-  var best = plain
-  for ink in row.runs(cracks) {
-    if not cracks.any(crack => ink.holds(crack)) { continue }
-    seam = row.seam_in(ink) else continue
-    if best is some(touch) and ink.holds(touch.seam) { best = Touch { ..touch, seam } }
-    for place in places.filter(place => ink.holds(place)) {
-      Span { start: from, end: to } = place
-      column = last.column.clamp(from, to)
-      if not last.goes_on_to(Overlap { from, to, ink }) or last.is_nearer(best, column) { continue }
-      best = Touch { from, to, column, seam }
-    }
+  var best: Meeting? = none
+  for meeting in meetings {
+    if not @goes_on_to(meeting) { continue }
+    if best is some(other) and @distance_to(other) <= @distance_to(meeting) { continue }
+    best = meeting
   }
 
   best
 }
 
+// Whether a meeting on the next row has ink where the letters touch on this one.
+fn Touch.goes_on_to(self, next: Meeting) -> Bool {
+  // A seam that's nearly level goes on from one end of the last overlap, wherever the cut was.
+  near = if next.to < @from { @from } else if next.from > @to { @to } else { @column }
+  next.ink.start <= near <= next.ink.end
+}
+
+// Returns the column of a meeting that's nearest to the one that a touch has.
+fn Touch.column_in(self, next: Meeting) -> Int { @column.clamp(next.from, next.to) }
+
+fn Touch.distance_to(self, next: Meeting) -> Int { (@column_in(next) - @column).abs() }
+
+// Returns where the letters touch on a row if its cracks count as ink, or none if that isn't in a
+// run that has a crack. Flattening can leave cracks, if the letters give the same curve by
+// different steps.
+fn across_cracks(row: Row, overlaps: [Meeting], last: Touch) -> Touch? {
+  claim if result is some(touch) {
+    reach(row.seconds, touch.seam.start) and reach(row.firsts, touch.seam.end)
+  }
+
+  cracks = cracks_on(row)
+  if cracks.is_empty() { return none }
+  cracked = row.runs(cracks).filter(run => cracks.any(crack => run.holds(crack)))
+  places = overlaps.map(overlap => Span { start: overlap.from, end: overlap.to })
+    + cracks.filter(crack => row.is_between_letters(crack))
+
+  // An overlap in one of those runs now has all of that run's ink around it.
+  var meetings = copy overlaps
+  for ink in cracked {
+    for place in places {
+      if ink.holds(place) {
+        meetings.push(Meeting { from: place.start, to: place.end, ink })
+      }
+    }
+  }
+
+  found = try last.nearest(meetings)
+  run = try cracked.first_where(run => run.holds(found.ink))
+  Touch {
+    from: found.from,
+    to: found.to,
+    column: last.column_in(found),
+    seam: try row.seam_in(run),
+  }
+}
+
 // Returns each place on a row where the letters overlap or just meet, from left to right.
-fn overlaps_on(row: Row) -> List<Overlap> {
+fn overlaps_on(row: Row) -> List<Meeting> {
   claim every overlap in result {
     overlap.ink.start <= overlap.from <= overlap.to <= overlap.ink.end
       and every column in overlap.from..=overlap.to {
@@ -179,25 +205,25 @@ fn overlaps_on(row: Row) -> List<Overlap> {
     if reach(row.firsts, column) and reach(row.seconds, column) { is_in_overlap(column, result) }
   }
 
-  var overlaps = List<Overlap>()
+  var overlaps = List<Meeting>()
   for a in row.firsts {
     for b in row.seconds {
       (from, to) = (max(a.start, b.start), min(a.end, b.end))
       ink = Span { start: min(a.start, b.start), end: max(a.end, b.end) }
-      if from <= to { overlaps.push(Overlap { from, to, ink }) }
+      if from <= to { overlaps.push(Meeting { from, to, ink }) }
     }
   }
 
   overlaps
 }
 
-spec fn is_in_overlap(column: Int, overlaps: [Overlap]) -> Bool {
+spec fn is_in_overlap(column: Int, overlaps: [Meeting]) -> Bool {
   any overlap in overlaps { overlap.from <= column <= overlap.to }
 }
 
 // Widens a column to reach each overlap in the same unbroken run of ink. Pulling the letters apart
 // would leave a hole at any that it missed.
-fn seam_around(column: Int, overlaps: [Overlap]) -> Span {
+fn seam_around(column: Int, overlaps: [Meeting]) -> Span {
   proved require every overlap in overlaps { overlap.from <= overlap.to }
   proved require is_in_overlap(column, overlaps)
   claim result.start <= column <= result.end

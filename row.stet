@@ -1,6 +1,7 @@
 // The ink of two joined letters on one fine row, and the runs and seams that it makes.
 
 import ./letter { Letter, is_in_either }
+import ./outline { Scale, Spot }
 import ./span { Span, has_column, merged, parts, reach }
 
 pub type Row {
@@ -88,4 +89,12 @@ pub fn Row.letters_at(self, column: Int) -> (Bool, Bool) {
 // Whether a gap has one letter's ink at one end, and the other's at the other.
 pub fn Row.is_between_letters(self, gap: Span) -> Bool {
   parts(gap, @seconds, @firsts) or parts(gap, @firsts, @seconds)
+}
+
+// Returns the rows on which to look for the ink at a join's spot, as pairs of one below it and one
+// above. The spot may be on the stroke's outline, so it takes both of the nearest pair. A flattened
+// curve can miss it by half a cell, so the second pair is for when those have nothing.
+pub fn rows_beside(spot: Spot, scale: Scale) -> [(Int, Int); 2] {
+  below = scale.first_cell(spot.y)
+  [(below, below - 1), (below + 1, below - 2)]
 }

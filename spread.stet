@@ -7,7 +7,7 @@ import ./crack { cracks_on }
 import ./letter { Letter, is_amid }
 import ./outline { Spot }
 import ./ribbon { RowSpan }
-import ./row { Row, near_both }
+import ./row { Row, near_both, rows_beside }
 import ./span { Span }
 import ./steady { Strip, steady_rows }
 
@@ -20,15 +20,14 @@ pub fn cracks_around(first: Letter, second: Letter, spot: Spot) -> List<RowSpan>
 
   strip = Strip.new(first, second, near_both(first, second) else return [])
 
-  // The spot may be on the stroke's outline, and a flattened curve can miss it by half a cell.
   scale = first.shape.scale
-  (column, below) = (scale.first_cell(spot.x), scale.first_cell(spot.y))
+  column = scale.first_cell(spot.x)
   point = Span { start: column - 1, end: column + 1 }
   var cracks = List<RowSpan>(), seen = Set<(Int, Int)>()
-  for distance in 0..2 {
+  for (below, above) in rows_beside(spot, scale) {
     var visits: List<Visit> = [
-      Visit { row: below - 1 - distance, from: [point], direction: -1, is_at_point: true },
-      Visit { row: below + distance, from: [point], direction: 1, is_at_point: true },
+      Visit { row: above, from: [point], direction: -1, is_at_point: true },
+      Visit { row: below, from: [point], direction: 1, is_at_point: true },
     ]
 
     while visits.pop() is some(visit) {
