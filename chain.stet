@@ -174,9 +174,9 @@ fn chain_of(spelling: Spelling, scale: Scale) -> Chain {
   origins = chain_origins(glyphs)
   room = Span { start: scale.first_cell(min(0, origins.last()?.x else 0)), end: 0 }
   placed = List.filled_by(glyphs.size, i => Letter { shape: glyphs[i].shape, origin: origins[i] })
-  (placed_marks, added) = (marks_on(placed, given), List.filled(glyphs.size, 0))
-  ends = extent(room, placed, placed_marks, added)
-  prove every i in 0..=added.size { added[..i].sum() == 0 }
+  (placed_marks, lengths) = (marks_on(placed, given), List.filled(glyphs.size, 0))
+  ends = extent(room, placed, placed_marks, lengths)
+  prove every i in 0..=lengths.size { lengths[..i].sum() == 0 }
   prove every i, letter in placed { holds_letter(ends.start, ends.end, letter, placed_marks[i]) }
 
   // The line's right end is where its ink stops hanging over.
@@ -372,25 +372,27 @@ pub fn Chain.justify(self, width: Width, kashidas: Kashidas = :any_number) -> Fi
 
   // Any other line is the chain with some cells added at each join, and those keep every rule.
   claim if @fine_width <= 16 * width {
-    found = @chosen_cuts(kashidas, 16 * width)
-    added = @lengths_to_fill(found, 16 * width)
-    @is_lengthened(line_in(result), @ribbons_for(found, added), added)
-      and @is_permitted(added)
-      and @keeps_preference(kashidas, @permitted_cuts(), added)
+    cuts = @chosen_cuts(kashidas, 16 * width)
+    lengths = @lengths_to_fill(cuts, 16 * width)
+    @is_lengthened(line_in(result), @ribbons_for(cuts, lengths), lengths)
+      and @is_permitted(lengths)
+      and @keeps_preference(kashidas, @permitted_cuts(), lengths)
       and (if kashidas is :one_per_word {
-        @is_one_per_word(added)
+        @is_one_per_word(lengths)
       } else {
-        found == @permitted_cuts()
+        cuts == @permitted_cuts()
       })
-      and every i in 0..added.size {
-        if @has_room(i, found, added) { result is :exact(_) and @is_not_passed_over(i, added) }
+      and every i in 0..lengths.size {
+        if @is_under_limit(i, cuts, lengths) { result is :exact(_) and @has_fair_share(i, lengths) }
       }
   }
 
   // A line is only short if no permitted join could take more, whichever ones were picked.
   claim if result is :short(_, _) {
-    added = @lengths_to_fill(@chosen_cuts(kashidas, 16 * width), 16 * width)
-    every i in 0..added.size { not @may_grow(i, kashidas, @permitted_cuts(), added) }
+    lengths = @lengths_to_fill(@chosen_cuts(kashidas, 16 * width), 16 * width)
+    every i in 0..lengths.size {
+      not @has_room_in_word(i, kashidas, @permitted_cuts(), lengths)
+    }
   }
 
   spare = width * grid - @fine_width
@@ -433,10 +435,10 @@ fn Chain.chosen_cuts(self, kashidas: Kashidas, target: Cells) -> List<List<Cut>>
   slots = @slots(cuts)
   picked = if @last_joins_keep_order(cuts, target) { last_joins(slots) } else { best_joins(slots) }
   chosen = only(cuts, picked)
-  prove if @lengths_to_fill(chosen, target) returns added {
-    @keeps_preference(kashidas, cuts, added)
-      and @leaves_no_room(kashidas, cuts, added, target)
-      and @is_one_per_word(added)
+  prove if @lengths_to_fill(chosen, target) returns lengths {
+    @keeps_preference(kashidas, cuts, lengths)
+      and @leaves_no_room(kashidas, cuts, lengths, target)
+      and @is_one_per_word(lengths)
   } by {
     @kashidas_suffice(cuts, picked, @lengths_to_fill(chosen, target), target)
   }
@@ -448,26 +450,26 @@ fn Chain.chosen_cuts(self, kashidas: Kashidas, target: Cells) -> List<List<Cut>>
 fn Chain.last_joins_keep_order(self, cuts: [List<Cut>], target: Cells) -> Bool {
   require cuts.size == @joins.size and @fine_width <= target
   claim {
-    added = @lengths_to_fill(only(cuts, last_joins(@slots(cuts))), target)
-    result == @keeps_preference(:one_per_word, cuts, added)
+    lengths = @lengths_to_fill(only(cuts, last_joins(@slots(cuts))), target)
+    result == @keeps_preference(:one_per_word, cuts, lengths)
   }
 
   slots = @slots(cuts)
   last = last_joins(slots)
   chosen = only(cuts, last)
-  added = @lengths_to_fill(chosen, target)
-  proof @kashidas_decide(cuts, last, added)
-  prove every i in 0..added.size {
-    if last[i] and @has_room(i, cuts, added) { @is_not_passed_over(i, added) }
+  lengths = @lengths_to_fill(chosen, target)
+  proof @kashidas_decide(cuts, last, lengths)
+  prove every i in 0..lengths.size {
+    if last[i] and @is_under_limit(i, cuts, lengths) { @has_fair_share(i, lengths) }
   }
 
   lowest = rank_passed_over(slots, last) else return true
   for i, slot in slots {
     invariant every j in 0..i {
-      if added[j] > 0 and slots[j].rank is some(rank) { rank <= lowest }
+      if lengths[j] > 0 and slots[j].rank is some(rank) { rank <= lowest }
     }
 
-    if added[i] > 0 and slot.rank is some(rank) and rank > lowest { return false }
+    if lengths[i] > 0 and slot.rank is some(rank) and rank > lowest { return false }
   }
 
   true
@@ -478,11 +480,11 @@ spec fn Chain.leaves_no_room(
   self,
   kashidas: Kashidas,
   cuts: [List<Cut>],
-  added: [Int],
+  lengths: [Int],
   target: Int,
 ) -> Bool {
-  every i in 0..added.size {
-    if @may_grow(i, kashidas, cuts, added) { @width_with(added) == target }
+  every i in 0..lengths.size {
+    if @has_room_in_word(i, kashidas, cuts, lengths) { @width_with(lengths) == target }
   }
 }
 
@@ -492,45 +494,45 @@ proof fn Chain.kashidas_suffice(
   self,
   cuts: [List<Cut>],
   picked: [Bool],
-  added: [Int],
+  lengths: [Int],
   target: Int,
 ) {
-  require cuts.size == @joins.size and picked.size == @joins.size and @is_permitted(added)
+  require cuts.size == @joins.size and picked.size == @joins.size and @is_permitted(lengths)
 
   spec slots = @slots(cuts)
 
-  require are_kashidas(slots, picked) and every i, cells in added { cells == 0 or picked[i] }
-  require every i in 0..added.size {
-    if picked[i] and @has_room(i, cuts, added) {
-      @width_with(added) == target and @is_not_passed_over(i, added)
+  require are_kashidas(slots, picked) and every i, cells in lengths { cells == 0 or picked[i] }
+  require every i in 0..lengths.size {
+    if picked[i] and @is_under_limit(i, cuts, lengths) {
+      @width_with(lengths) == target and @has_fair_share(i, lengths)
     }
   }
 
-  require @keeps_preference(:one_per_word, cuts, added)
-    or every i in 0..added.size { not is_passed_over(slots, picked, i) }
+  require @keeps_preference(:one_per_word, cuts, lengths)
+    or every i in 0..lengths.size { not is_passed_over(slots, picked, i) }
 
-  claim @keeps_preference(:one_per_word, cuts, added)
-  claim @leaves_no_room(:one_per_word, cuts, added, target)
-  claim @is_one_per_word(added)
+  claim @keeps_preference(:one_per_word, cuts, lengths)
+  claim @leaves_no_room(:one_per_word, cuts, lengths, target)
+  claim @is_one_per_word(lengths)
 
-  @kashidas_decide(cuts, picked, added)
+  @kashidas_decide(cuts, picked, lengths)
 }
 
-// With one join picked in each word, any join may grow if it's preferred to its word's kashida, and
-// otherwise only if that has room.
-proof fn Chain.kashidas_decide(self, cuts: [List<Cut>], picked: [Bool], added: [Int]) {
-  require cuts.size == @joins.size and picked.size == @joins.size and @is_permitted(added)
+// With one join picked in each word, any join has room if it's preferred to its word's kashida, and
+// otherwise only if that's under its limit.
+proof fn Chain.kashidas_decide(self, cuts: [List<Cut>], picked: [Bool], lengths: [Int]) {
+  require cuts.size == @joins.size and picked.size == @joins.size and @is_permitted(lengths)
 
   spec slots = @slots(cuts)
 
-  require are_kashidas(slots, picked) and every i, cells in added { cells == 0 or picked[i] }
+  require are_kashidas(slots, picked) and every i, cells in lengths { cells == 0 or picked[i] }
 
-  claim every i in 0..added.size {
+  claim every i in 0..lengths.size {
     if is_passed_over(slots, picked, i) {
-      @may_grow(i, :one_per_word, cuts, added)
-    } else if @may_grow(i, :one_per_word, cuts, added) {
-      any k in 0..added.size {
-        picked[k] and @has_room(k, cuts, added) and @is_no_later(k, i)
+      @has_room_in_word(i, :one_per_word, cuts, lengths)
+    } else if @has_room_in_word(i, :one_per_word, cuts, lengths) {
+      any k in 0..lengths.size {
+        picked[k] and @is_under_limit(k, cuts, lengths) and @is_no_later(k, i)
       }
     }
   }
@@ -548,10 +550,10 @@ spec fn Chain.is_no_later(self, first: Int, second: Int) -> Bool {
 }
 
 // Whether no word has more than one lengthened join.
-spec fn Chain.is_one_per_word(self, added: [Int]) -> Bool {
-  every j in 0..added.size {
+spec fn Chain.is_one_per_word(self, lengths: [Int]) -> Bool {
+  every j in 0..lengths.size {
     every i in 0..j {
-      if added[i] > 0 and added[j] > 0 { @has_space_between(i, j) }
+      if lengths[i] > 0 and lengths[j] > 0 { @has_space_between(i, j) }
     }
   }
 }
@@ -562,11 +564,16 @@ spec fn Chain.has_space_between(self, first: Int, second: Int) -> Bool {
 }
 
 // Whether no join is lengthened while one of a lower rank could take another cell.
-spec fn Chain.keeps_preference(self, kashidas: Kashidas, cuts: [List<Cut>], added: [Int]) -> Bool {
-  every i in 0..added.size {
-    every j, cells in added {
+spec fn Chain.keeps_preference(
+  self,
+  kashidas: Kashidas,
+  cuts: [List<Cut>],
+  lengths: [Int],
+) -> Bool {
+  every i in 0..lengths.size {
+    every j, cells in lengths {
       if cells > 0
-          and @may_grow(i, kashidas, cuts, added)
+          and @has_room_in_word(i, kashidas, cuts, lengths)
           and @joins[i]?.stretch is some(open)
           and @joins[j]?.stretch is some(other) {
         other.rank <= open.rank
@@ -634,17 +641,17 @@ fn Chain.lengths_to_fill(self, cuts: [List<Cut>], target: Cells) -> List<Int> {
   claim every i, cells in result { cells == 0 or cuts[i].size > 0 }
   claim @width_with(result) <= target
   claim every i in 0..result.size {
-    if @has_room(i, cuts, result) {
-      @width_with(result) == target and @is_not_passed_over(i, result)
+    if @is_under_limit(i, cuts, result) {
+      @width_with(result) == target and @has_fair_share(i, result)
     }
   }
 
   // The spare width is enough, unless some of it goes to take up an overhang.
   var low = target - @fine_width, high = target - (@body.end - @body.start)
-  var fewer = @lengths(cuts, low)
+  var fewer = @share_out(cuts, low)
   proof grows_by_at_most_added(-@fine_width, 0, @body, @letters, @marks, fewer)
   if @width_with(fewer) == target { return fewer }
-  var more = @lengths(cuts, high)
+  var more = @share_out(cuts, high)
   if @width_with(more) < target { return more }
   while high - low > 1 {
     // Sharing `low` cells leaves the line too narrow, and sharing `high` doesn't.
@@ -653,7 +660,7 @@ fn Chain.lengths_to_fill(self, cuts: [List<Cut>], target: Cells) -> List<Int> {
     decreases high - low
 
     middle = (low + high) / 2
-    lengths = @lengths(cuts, middle)
+    lengths = @share_out(cuts, middle)
     if @width_with(lengths) < target {
       low = middle
       fewer = lengths
@@ -672,13 +679,13 @@ fn Chain.lengths_to_fill(self, cuts: [List<Cut>], target: Cells) -> List<Int> {
   more
 }
 
-fn Chain.width_with(self, added: [Int]) -> Int {
-  ends = extent(@body, @letters, @marks, added)
+fn Chain.width_with(self, lengths: [Int]) -> Int {
+  ends = extent(@body, @letters, @marks, lengths)
   ends.end - ends.start
 }
 
 // Shares some cells among the joins.
-fn Chain.lengths(self, cuts: [List<Cut>], spare: Cells) -> List<Int> {
+fn Chain.share_out(self, cuts: [List<Cut>], spare: Cells) -> List<Int> {
   require cuts.size == @joins.size
   claim @is_shared(cuts, result, spare)
 
@@ -695,12 +702,14 @@ fn Chain.room_after(self, i: Size, cuts: [List<Cut>]) -> Room {
 }
 
 // Whether lengths keep every rule, and use as many of the spare cells as the joins can take.
-spec fn Chain.is_shared(self, cuts: [List<Cut>], added: [Int], spare: Int) -> Bool {
-  @is_permitted(added)
-    and added.sum() <= spare
-    and (every i, cells in added { cells == 0 or cuts[i].size > 0 })
-    and every i in 0..added.size {
-      if @has_room(i, cuts, added) { added.sum() == spare and @is_not_passed_over(i, added) }
+spec fn Chain.is_shared(self, cuts: [List<Cut>], lengths: [Int], spare: Int) -> Bool {
+  @is_permitted(lengths)
+    and lengths.sum() <= spare
+    and (every i, cells in lengths { cells == 0 or cuts[i].size > 0 })
+    and every i in 0..lengths.size {
+      if @is_under_limit(i, cuts, lengths) {
+        lengths.sum() == spare and @has_fair_share(i, lengths)
+      }
     }
 }
 
@@ -717,33 +726,42 @@ proof fn Chain.no_join_shrinks(
   require @is_shared(cuts, fewer, low) and @is_shared(cuts, more, high)
   claim is_nowhere_longer(fewer, more) and more.sum() - fewer.sum() <= high - low
 
-  // One join can't grow while another shrinks, or one of them would have been passed over.
+  // One join can't grow while another shrinks, or one of them wouldn't have had its fair share.
   prove is_nowhere_longer(fewer, more) or is_nowhere_longer(more, fewer)
 }
 
 // Whether only permitted joins are lengthened, and by no more than their limits.
-spec fn Chain.is_permitted(self, added: [Int]) -> Bool {
-  added.size == @joins.size and every i, cells in added {
+spec fn Chain.is_permitted(self, lengths: [Int]) -> Bool {
+  lengths.size == @joins.size and every i, cells in lengths {
     cells == 0
       or (cells > 0 and @joins[i]?.stretch is some(stretch) and allows(stretch, cells, @scale))
   }
 }
 
-// Whether a join could take another cell.
-spec fn Chain.has_room(self, i: Int, cuts: [List<Cut>], added: [Int]) -> Bool {
-  cuts[i].size > 0 and @joins[i]?.stretch is some(open) and allows(open, added[i] + 1, @scale)
+// Whether a permitted join has a cut, and its own limit allows another cell, whatever the rest of
+// its word has.
+spec fn Chain.is_under_limit(self, i: Int, cuts: [List<Cut>], lengths: [Int]) -> Bool {
+  cuts[i].size > 0 and @joins[i]?.stretch is some(open) and allows(open, lengths[i] + 1, @scale)
 }
 
-// Whether a join has room, given that a word may be unable to get a second kashida.
-spec fn Chain.may_grow(self, i: Int, kashidas: Kashidas, cuts: [List<Cut>], added: [Int]) -> Bool {
-  @has_room(i, cuts, added) and (kashidas is :any_number or not @is_shut_out(i, cuts, added))
+// Whether a join is under its limit, and its word would let it be lengthened. This is what room
+// means in NOTES.md's rule 3.
+spec fn Chain.has_room_in_word(
+  self,
+  i: Int,
+  kashidas: Kashidas,
+  cuts: [List<Cut>],
+  lengths: [Int],
+) -> Bool {
+  @is_under_limit(i, cuts, lengths)
+    and (kashidas is :any_number or not @is_shut_out(i, cuts, lengths))
 }
 
 // Whether a join's word has a kashida that's at its limit, and the join isn't preferred to that.
-spec fn Chain.is_shut_out(self, i: Int, cuts: [List<Cut>], added: [Int]) -> Bool {
-  any k, cells in added {
+spec fn Chain.is_shut_out(self, i: Int, cuts: [List<Cut>], lengths: [Int]) -> Bool {
+  any k, cells in lengths {
     cells > 0
-      and not @has_room(k, cuts, added)
+      and not @is_under_limit(k, cuts, lengths)
       and not @has_space_between(min(i, k), max(i, k))
       and @is_no_later(k, i)
   }
@@ -751,11 +769,11 @@ spec fn Chain.is_shut_out(self, i: Int, cuts: [List<Cut>], added: [Int]) -> Bool
 
 // Whether the joins of a later rank than this one got nothing, and none of its own rank is more
 // than a cell ahead of it. Only an earlier one may be ahead at all.
-spec fn Chain.is_not_passed_over(self, i: Int, added: [Int]) -> Bool {
-  every j, cells in added {
+spec fn Chain.has_fair_share(self, i: Int, lengths: [Int]) -> Bool {
+  every j, cells in lengths {
     if @joins[i]?.stretch is some(open) and @joins[j]?.stretch is some(other) {
       (if other.rank > open.rank { cells == 0 })
-        and (if other.rank == open.rank { cells <= added[i] + Int(j < i) })
+        and (if other.rank == open.rank { cells <= lengths[i] + Int(j < i) })
     }
   }
 }
@@ -831,20 +849,20 @@ spec fn Chain.holds_ribbon(self, i: Int, ribbon: Ribbon, length: Int) -> Bool {
   i + 1 < @letters.size and ribbon.is_amid(@letters[i], @letters[i + 1], length)
 }
 
-proof fn Chain.ribbon_is_inside(self, i: Size, ribbon: Ribbon, added: [Int], ends: Span) {
-  require i < added.size
-    and added.size == @letters.size
-    and added[i] >= 0
-    and @holds_ribbon(i, ribbon, added[i])
-  require holds_line(ends.start, ends.end, @body, @letters, @marks, added)
-  claim ribbon.is_within(ends.start + added[..i].sum(), ends.end + added[..i].sum())
+proof fn Chain.ribbon_is_inside(self, i: Size, ribbon: Ribbon, lengths: [Int], ends: Span) {
+  require i < lengths.size
+    and lengths.size == @letters.size
+    and lengths[i] >= 0
+    and @holds_ribbon(i, ribbon, lengths[i])
+  require holds_line(ends.start, ends.end, @body, @letters, @marks, lengths)
+  claim ribbon.is_within(ends.start + lengths[..i].sum(), ends.end + lengths[..i].sum())
 }
 
-// Whether a line is the chain with `added[i]` cells after each letter i, and no margin at either
+// Whether a line is the chain with `lengths[i]` cells after each letter i, and no margin at either
 // end.
-spec fn Chain.is_lengthened(self, line: Line, ribbons: [List<Ribbon>], added: [Int]) -> Bool {
-  ends = extent(@body, @letters, @marks, added)
-  line.fine_width == ends.end - ends.start and @is_made_of(line, ribbons, added, ends.end)
+spec fn Chain.is_lengthened(self, line: Line, ribbons: [List<Ribbon>], lengths: [Int]) -> Bool {
+  ends = extent(@body, @letters, @marks, lengths)
+  line.fine_width == ends.end - ends.start and @is_made_of(line, ribbons, lengths, ends.end)
 }
 
 // Whether a line has the pieces for each letter, and nothing else.
@@ -852,13 +870,13 @@ spec fn Chain.is_made_of(
   self,
   line: Line,
   ribbons: [List<Ribbon>],
-  added: [Int],
+  lengths: [Int],
   right: Int,
 ) -> Bool {
   pieces = pieces_of(line)
-  (every i in 0..@letters.size { @has_pieces_for(i, pieces, ribbons, added, right) })
+  (every i in 0..@letters.size { @has_pieces_for(i, pieces, ribbons, lengths, right) })
     and every piece in pieces {
-      any i in 0..@letters.size { @is_piece_for(i, piece, ribbons, added, right) }
+      any i in 0..@letters.size { @is_piece_for(i, piece, ribbons, lengths, right) }
     }
 }
 
@@ -869,10 +887,10 @@ spec fn Chain.has_pieces_for(
   i: Int,
   pieces: [Piece],
   ribbons: [List<Ribbon>],
-  added: [Int],
+  lengths: [Int],
   right: Int,
 ) -> Bool {
-  shift = right + added[..i].sum()
+  shift = right + lengths[..i].sum()
   has_letter(pieces, @letters[i], shift)
     and (every mark in @marks[i] { has_letter(pieces, mark, shift) })
     and every ribbon in ribbons[i] {
@@ -889,10 +907,10 @@ spec fn Chain.is_piece_for(
   i: Int,
   piece: Piece,
   ribbons: [List<Ribbon>],
-  added: [Int],
+  lengths: [Int],
   right: Int,
 ) -> Bool {
-  shift = right + added[..i].sum()
+  shift = right + lengths[..i].sum()
   piece.is_letter(@letters[i], shift)
     or (any mark in @marks[i] { piece.is_letter(mark, shift) })
     or any ribbon in ribbons[i] { piece.is_ribbon(ribbon, shift) }

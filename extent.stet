@@ -6,7 +6,7 @@
 import ./letter { Letter }
 import ./span { Span }
 
-// Whether the columns from `left` up to `right` hold a line that has `added[i]` cells after each
+// Whether the columns from `left` up to `right` hold a line that has `lengths[i]` cells after each
 // letter i. Its `body` is the room that its forms take up with nothing added.
 pub spec fn holds_line(
   left: Int,
@@ -14,10 +14,10 @@ pub spec fn holds_line(
   body: Span,
   letters: [Letter],
   marks: [List<Letter>],
-  added: [Int],
+  lengths: [Int],
 ) -> Bool {
-  left <= body.start - added.sum() and body.end <= right and every i, letter in letters {
-    holds_letter(left + added[..i].sum(), right + added[..i].sum(), letter, marks[i])
+  left <= body.start - lengths.sum() and body.end <= right and every i, letter in letters {
+    holds_letter(left + lengths[..i].sum(), right + lengths[..i].sum(), letter, marks[i])
   }
 }
 
@@ -32,28 +32,33 @@ pub spec fn is_extent(
   body: Span,
   letters: [Letter],
   marks: [List<Letter>],
-  added: [Int],
+  lengths: [Int],
 ) -> Bool {
-  holds_line(ends.start, ends.end, body, letters, marks, added) and every left: Int, right: Int {
-    if holds_line(left, right, body, letters, marks, added) {
+  holds_line(ends.start, ends.end, body, letters, marks, lengths) and every left: Int, right: Int {
+    if holds_line(left, right, body, letters, marks, lengths) {
       left <= ends.start and ends.end <= right
     }
   }
 }
 
-pub fn extent(body: Span, letters: [Letter], marks: [List<Letter>], added: [Int]) -> Span {
-  require added.size == letters.size and marks.size == letters.size
-  claim is_extent(result, body, letters, marks, added)
+pub fn extent(body: Span, letters: [Letter], marks: [List<Letter>], lengths: [Int]) -> Span {
+  require lengths.size == letters.size and marks.size == letters.size
+  claim is_extent(result, body, letters, marks, lengths)
 
-  var ends = Span { start: body.start - added.sum(), end: body.end }, shift = 0
+  var ends = Span { start: body.start - lengths.sum(), end: body.end }, shift = 0
   for i, letter in letters {
-    invariant shift == added[..i].sum()
+    invariant shift == lengths[..i].sum()
     invariant every j in 0..i {
-      holds_letter(ends.start + added[..j].sum(), ends.end + added[..j].sum(), letters[j], marks[j])
+      holds_letter(
+        ends.start + lengths[..j].sum(),
+        ends.end + lengths[..j].sum(),
+        letters[j],
+        marks[j],
+      )
     }
 
     ends = around_letter(ends, letter, marks[i], shift)
-    shift += added[i]
+    shift += lengths[i]
   }
 
   ends
@@ -92,13 +97,13 @@ pub proof fn grows_by_at_most_added(
   body: Span,
   letters: [Letter],
   marks: [List<Letter>],
-  added: [Int],
+  lengths: [Int],
 ) {
-  require added.size == letters.size and every cells in added { cells >= 0 }
+  require lengths.size == letters.size and every cells in lengths { cells >= 0 }
   require left <= body.start and body.end <= right
   require marks.size == letters.size
     and every i, letter in letters { holds_letter(left, right, letter, marks[i]) }
-  claim holds_line(left - added.sum(), right, body, letters, marks, added)
+  claim holds_line(left - lengths.sum(), right, body, letters, marks, lengths)
 }
 
 // Adding one more cell at a join widens a line by no more than that.
