@@ -1,31 +1,45 @@
 # lettering
-Draws connected Arabic letters as whole words, with no pale cracks or dark lumps where they join, and fills out a line by lengthening the joins that you permit (kashida).
+This package draws Arabic headings for games. You supply an outline for each letter form. It draws the connected letters as whole words, with no pale cracks or dark lumps where they join. It also fills a heading out to the width that you ask for, by lengthening the joins that you permit, which is called kashida.
 
 Drawing letters one at a time smooths each one's edge separately, and two half-covered pixels don't blend to a solid one. This package first merges every letter on a grid of 16 × 16 cells to the pixel, and only then counts the cells.
 
-## Using it
-Add it to your project with `stet add PATH/TO/lettering club/lettering`.
+## Justifying a heading
+Add the package to your project with `stet add PATH/TO/lettering club/lettering`. Then save this program as src/main.stet, and run it with `stet run src/main.stet`. It makes a font of three forms, sets the word باب ("door"), and justifies it to 36 pixels.
 
 ```stet
-import club/lettering { Chain, Entry, Exit, Font, Form, Stretch }
+import club/lettering { Alphabet, Chain, Entry, Exit, Font, Form, Shapes, Step, Stretch }
+
+// Outlines are in font units, with y pointing up from the baseline.
+fn box(left: Int, bottom: Int, right: Int, top: Int) -> List<Step> {
+  [:move(left, bottom), :line(right, bottom), :line(right, top), :line(left, top)]
+}
 
 fn main() {
-  // Outlines are in font units, with y pointing up from the baseline.
-  lam = Form {
-    outline: [:move(0, 0), :line(4, 0), :line(4, 8), :line(2, 8), :line(2, 2), :line(0, 2)],
-    width: 4,
-    exit: Exit { x: 0, y: 1, stretch: Stretch { rank: 0, limit: 40 } },
+  initial_beh = Form {
+    outline: box(0, 0, 6, 2) + box(4, 2, 6, 4) + box(2, -2, 4, -1),
+    width: 6,
+    exit: Exit { x: 0, y: 1, stretch: Stretch { rank: 0 } },
   }
 
-  dal = Form {
-    outline: [:move(0, 0), :line(10, 0), :line(10, 2), :line(8, 2), :quad(8, 6, 2, 6),
-      :line(2, 4), :quad(6, 4, 6, 2), :line(0, 2)],
+  final_alef = Form {
+    outline: box(2, 0, 6, 2) + box(2, 2, 4, 7),
+    width: 6,
+    entry: Entry { x: 6, y: 1 },
+  }
+
+  isolated_beh = Form {
+    outline: box(0, 0, 10, 2) + box(0, 2, 2, 4) + box(8, 2, 10, 4) + box(4, -2, 6, -1),
     width: 10,
-    entry: Entry { x: 10, y: 1 },
   }
 
-  font = Font.new([lam, dal], units_per_em: 10, pixels_per_em: 10)
-  line = match Chain.new(font, [0, 1]).justify(30) {
+  // A form is named by its position in the font.
+  font = Font.new([initial_beh, final_alef, isolated_beh], units_per_em: 10, pixels_per_em: 10)
+  alphabet = Alphabet.new(font, [
+    Shapes { character: 'ب', initial: 0, isolated: 2 },
+    Shapes { character: 'ا', final: 1 },
+  ])
+
+  line = match Chain.from_text(alphabet, "باب").justify(36) {
     :exact(line) => line
     :short(line, cells) | :over(line, cells) => {
       Log.line("the heading misses its width by {cells} sixteenths of a pixel")
@@ -39,10 +53,28 @@ fn main() {
 }
 ```
 
-You supply a `Form` for each shape that a letter takes, with its dots, and either list the forms of a line in reading order or set it from text, as the next section shows. A space is a form with only a width. Two listed neighbors join if the first has an `exit` and the second an `entry`, and otherwise they stand side by side. Put those points in the middle of the stroke, since one that's off the ink is refused. Letters may overlap, or just meet along an upright, a slant or a curve. A crack between them that's about a cell thick is closed whichever way it runs, so they needn't give that curve by the same steps.
+It prints this picture. The word reads from the right, and its one join has taken the 14 spare pixels.
+
+```text
+............##......................
+............##......................
+............##......................
+##......##..##....................##
+##......##..##....................##
+##########..########################
+##########..########################
+....................................
+....##..........................##..
+```
+
+## Describing your forms
+You supply a `Form` for each shape that a letter takes, with its dots, and then set a line from text, as above. Or you can list its forms in reading order, as in `Chain.new(font, [0, 1, 2])`. A space is a form with only a width. Two listed neighbors join if the first has an `exit` and the second an `entry`, and otherwise they stand side by side.
+
+Put those points in the middle of the stroke, since one that's off the ink is refused. Letters may overlap, or just meet along an upright, a slant or a curve. A crack between them that's about a cell thick is closed whichever way it runs, so they needn't give that curve by the same steps.
 
 A join is only lengthened if its exit has a `stretch`. The joins of the lowest `rank` share the spare width evenly, each up to its `limit` if it has one, and then the next rank does.
 
+## The calls
 | Call | What it does |
 |-|-|
 | `Font.new(forms, units_per_em, pixels_per_em)` | Prepares forms at one size, of up to 1024 pixels to the em. It fails with a `BadForm`, which gives the reason and the form's position. |
@@ -52,43 +84,33 @@ A join is only lengthened if its exit has a `stretch`. The joins of the lowest `
 | `chain.set_stretch(position, stretch)` | Permits the join after one letter, or with `none` forbids it. The position is the letter's in the list of forms, or in the text. |
 | `chain.line()` | Returns the line at its natural width. |
 | `chain.justify(width)` | Returns `:exact(line)`, or `:short(line, cells)` or `:over(line, cells)`, with the miss in sixteenths of a pixel. |
-| `chain.justify(width, kashidas: :one_per_word)` | The same, but lengthens at most one join in each word. The other `Kashidas`, and the default, is `:any_number`. |
-| `line.width`, `line.height`, `line.baseline` | The picture's size in pixels, and how many of its rows are above the baseline. |
+| `chain.justify(width, kashidas: :one_per_word)` | Does the same, but lengthens at most one join in each word. The other `Kashidas`, and the default, is `:any_number`. |
+| `line.width`, `line.height`, `line.baseline` | Give the picture's size in pixels, and how many of its rows are above the baseline. |
 | `line.draw(visit)` | Passes each row to `visit`. A pixel is its coverage from 0 to 255, to use as alpha. |
 | `line.painter()`, `painter.draw_row(x, y, edit pixels)` | Draws any part of any row into your own buffer. |
-
-A painter's scratch memory is 4 KB, plus 64 bytes for each edge that one row of a letter can cross, whatever the line's size. `draw` adds one row of pixels. The line itself keeps 256 bytes for each pixel of a lengthened join's thickness, and a little for each crack that it closes.
-
-On a server core, a heading of 447 × 80 pixels takes about 0.1 ms to justify and 0.2 ms to draw (bench/main.stet). `chain.line()` also searches each join for cracks, so keep the line if you draw it often. These times grow with the square of the number of strokes that one row of a letter crosses, which matters only if there are hundreds. Setting that heading from text adds a microsecond or two. Drawing slows with the square of the number of marks on one letter: a stack of 1,000 takes 7 ms, and 10,000 take 0.7 s.
 
 ## Setting text
 Say once which forms are each character's shapes, by their positions in the font, and give only those that you have. One form may serve several. An alphabet holds its font, so make one for each size, from the same lists.
 
+An alphabet can also have lam-alefs, vowel marks and the anchors that those go on. To give them, import `LamAlef`, `Mark`, `Anchors` and `Anchor`, and make the alphabet like this, with the positions of your own forms.
+
 ```stet
-import club/lettering { Alphabet, Anchor, Anchors, Chain, Font, LamAlef, Mark, Shapes, Stretch }
-
-fn greeting(font: Font) -> Chain {
-  alphabet = Alphabet.new(
-    font,
-    [
-      Shapes { character: 'س', isolated: 0, initial: 1, medial: 2, final: 3 },
-      Shapes { character: 'م', isolated: 4 },
-    ],
-    lam_alefs: [LamAlef { alef: 'ا', isolated: 5, final: 6 }],
-    marks: [Mark { character: '\u{64e}', form: 7 }],
-    anchors: [
-      Anchors { form: 1, above: Anchor { x: 5, y: 6 } },
-      Anchors { form: 6, above: Anchor { x: 6, y: 9 }, alef_above: Anchor { x: 1, y: 9 } },
-    ],
-  )
-
-  var chain = Chain.from_text(alphabet, "سَلَام")
-  chain.set_stretch(0, Stretch { rank: 0 })
-  chain
-}
+alphabet = Alphabet.new(
+  font,
+  [
+    Shapes { character: 'س', isolated: 0, initial: 1, medial: 2, final: 3 },
+    Shapes { character: 'م', isolated: 4 },
+  ],
+  lam_alefs: [LamAlef { alef: 'ا', isolated: 5, final: 6 }],
+  marks: [Mark { character: '\u{64e}', form: 7 }],
+  anchors: [
+    Anchors { form: 1, above: Anchor { x: 5, y: 6 } },
+    Anchors { form: 6, above: Anchor { x: 6, y: 9 }, alef_above: Anchor { x: 1, y: 9 } },
+  ],
+)
 ```
 
-That chain is justified and drawn like any other. Positions count the text's code points from 0, as typed, and a mark's has no join.
+That alphabet can set "سَلَام". Positions count the text's code points from 0, as typed, and a mark's has no join.
 
 - **Joining.** Neighbors join when both can, and that picks their shapes. Otherwise they stand side by side, whatever points their forms have.
   - Hamza (U+0621) and digits never join.
@@ -102,11 +124,7 @@ That chain is justified and drawn like any other. Positions count the text's cod
 - **Refusals.** An alphabet is refused if it names a form that the font lacks, an initial or medial shape with no exit, or a medial or final one with no entry. Text is refused if a character lacks the shape that it needs, or a mark has no form, nothing to belong to or no anchor. A missing lam-alef is reported at its lam. Nothing is dropped or substituted, so catch `BadText` if a player typed the text.
 
 ## One kashida to a word
-Words look strung out if all of their joins are lengthened. You can choose one to a word when you justify any chain, whether it's from text or from listed forms.
-
-```stet
-fit = Chain.from_text(alphabet, "السلام عليكم").justify(400, kashidas: :one_per_word)
-```
+Words look strung out if all of their joins are lengthened. You can choose one to a word when you justify any chain, whether it's from text or from listed forms. In the first example, you'd write `justify(36, kashidas: :one_per_word)`.
 
 - **Words** are parted by spaces. A space is any letter whose form has no outline and a width above 0, even if it carries a mark. Nothing else ends a word: not a digit, a sign, a zero-width non-joiner, or a letter that doesn't join the next.
 - **A word's kashida** goes on its last permitted join, in reading order. One that could take no width is passed over, as when its limit is under a cell. A word with no join left has no kashida.
@@ -117,8 +135,8 @@ The permissions are those in force when you justify. The choice changes none of 
 
 ## Listing a join's strokes
 Unless you say otherwise, lengthening draws out all the ink that touches across the join and connects to its point. List the exit's `strokes` where that's too little or too much:
-- **A hollow or double stroke.** List each line, or only the one through the point runs on.
-- **Uprights or other parts that touch beside the stroke.** List just the stroke, or they're drawn out into a block.
+- For a hollow or double stroke, list each line, or only the one through the point runs on.
+- If uprights or other parts touch beside the stroke, list just the stroke, or they're drawn out into a block.
 
 Import `Stroke`, and give each one's bottom and top in the units of the exit's own form, in any order.
 
@@ -154,6 +172,11 @@ A contour is ignored if all of its points, including its control points, lie on 
 - Two contours may cancel each other.
 - A tip or a hairline may be too thin to take a cell.
 
+## Speed and memory
+A painter's scratch memory is 4 KB, plus 64 bytes for each edge that one row of a letter can cross, whatever the line's size. `draw` adds one row of pixels. The line itself keeps 256 bytes for each pixel of a lengthened join's thickness, and a little for each crack that it closes.
+
+On a server core, a heading of 447 × 80 pixels takes about 0.1 ms to justify and 0.2 ms to draw (bench/main.stet). `chain.line()` also searches each join for cracks, so keep the line if you draw it often. These times grow with the square of the number of strokes that one row of a letter crosses, which matters only if there are hundreds. Setting that heading from text adds a microsecond or two. Drawing slows with the square of the number of marks on one letter: a stack of 1,000 takes 7 ms, and 10,000 take 0.7 s.
+
 ## The demo
 demo/ has a small Kufi font, and a program that sets two headings from text and writes a picture of them at several widths.
 
@@ -161,40 +184,62 @@ demo/ has a small Kufi font, and a program that sets two headings from text and 
     tmp/demo > tmp/headings.pgm
 
 ## What's proved
-A line is made of pieces: letters, their marks, the bars that lengthen joins, and the patches that close the cracks that no bar crosses. A bar starts from a cut, which is where its join is pulled apart. A cell is a sixteenth of a pixel wide. The proofs start from outlines whose curves are already straight sides, and stop before the pieces are turned into pixels.
+The compiler proves the statements in this section for every input. The next section has what's only tested.
+
+A line is made of pieces: letters, their marks, the bars that lengthen joins, and the patches that close the cracks that no bar crosses. A bar starts from a cut, which is where its join is pulled apart. A cell is a sixteenth of a pixel wide. The proofs start from outlines whose curves are already straight sides. They take a letter's ink on a row as the package finds it, and they stop before the pieces are turned into pixels.
 
 These hold for every line that `line` or `justify` returns:
-- Each joined letter's entry point is placed exactly on the exit point before it. That join has the permission and the strokes that its form gives. This is proved for listed forms. That a text's letters keep their forms' points, permissions and strokes is only tested.
+- In a chain of listed forms, each joined letter's entry point is placed exactly on the exit point before it. That join has the permission and the strokes that its form gives.
 - A form is a space just if it has no outline and its width is above 0.
-- `set_stretch` changes just the permission that you name, and moves no letter or mark. That it leaves the words as they were is only tested.
+- `set_stretch` changes the permission that you name and no other join, and it moves no letter or mark.
 - Spare width goes only to permitted joins that have a cut, and none passes its limit. None is lengthened while such a join of a lower rank has room. With one kashida to a word, once a word's kashida is at its limit, that word's joins of the same or a later rank have no room.
 - While one of those joins has room, the line isn't short, and no other of its rank gets more than it does, except that an earlier one may get one more cell. With one kashida to a word, the even shares are among the kashidas.
-- With one kashida to a word, there's a space between any two lengthened joins. Each word's last join that could take a cell is found correctly. That it then gets the kashida, and which join does if your ranks rule it out, are only tested.
+- With one kashida to a word, there's a space between any two lengthened joins. Each word's last join that could take a cell is found correctly.
 - Each length is added at its own join, as a bar of that length from each of its cuts. Each letter, with its marks, moves away from the first letter by just what's added between them. The line has nothing else but patches. A line that's too wide isn't lengthened.
-- Each row of a bar meets both letters' ink. If no strokes are listed, a join has a cut whenever both letters reach its point on the row of cells above or below it. Finding a letter's ink on a row, and that such a cut crosses the whole stroke, are only tested.
-- If strokes are listed, lengthening puts a bar on every listed row where the letters touch, and on no row that isn't listed. That a bar also crosses a crack, but no wider gap, and fills the right part of its row, is only tested.
-- Only joined letters get a patch, and it stays between their outer sides. That patches cover the cracks and no wider gap, and move with the right letter, is only tested.
-- A justified line has the width that you asked for, or misses it by exactly the reported amount. Unless it's too wide, it's no wider than it needs to be to hold its forms' widths and a box around each outline. That those are measured tightly is only tested, and so is the natural width. That a stray path is left out of the box is only tested too.
+- Each row of a bar meets both letters' ink. If no strokes are listed, a join has a cut whenever both letters reach its point on the row of cells above or below it.
+- If strokes are listed, lengthening puts a bar on every listed row where the letters touch, and on no row that isn't listed.
+- Only joined letters get a patch, and it stays between their outer sides.
+- A justified line has the width that you asked for, or misses it by exactly the reported amount. Unless it's too wide, it's no wider than it needs to be to hold its forms' widths and the box that's kept for each outline.
 - Every letter, mark, bar and patch is inside the picture, however far it hangs over.
-- A row is drawn in runs of 128 pixels, and no run leaves out a piece that reaches it. Dividing the row into runs, and inking each piece, are only tested.
+- A row is drawn in runs of 128 pixels, and no run leaves out a piece that reaches it.
 - `draw_row` never allocates.
 
 These hold for any text that's accepted:
-- Each character that isn't a mark is in exactly one letter of the chain, and a lam is never parted from its alef. The letters run from right to left as typed, except that each number is reversed. Which characters are marks, alefs, digits and separators is only tested.
-- Each letter has the outline of the form that was picked for it, and is joined to the next just if the two were found able to join. Deciding that, and picking the form from what you listed, are only tested.
+- Each character that isn't a mark is in exactly one letter of the chain, and a lam is never parted from its alef. The letters run from right to left as typed, except that each number is reversed.
+- Each letter has the outline of the form that was picked for it, and is joined to the next just if the two were found able to join.
 - A letter's join is found by its first character's position, and by no other.
-- When a character's marks are stacked, each is placed once, in its own form, on the mark before it on that side or else on the letter, with shadda first. Which side a mark goes on, looking up its anchor, and that each letter is then given its stacks, are only tested.
-- Marks don't change which shapes are picked, which letters join or their order, and a join's cuts come from its two letters alone. That the cuts stay the same when a mark's overhang shifts the whole line is only tested.
+- When a character's marks are stacked, each is placed once, in its own form, on the mark before it on that side or else on the letter, with shadda first.
+- Marks don't change which shapes are picked, which letters join or their order, and a join's cuts come from its two letters alone.
 - Every shape in an alphabet is a form of its font, with the points that it joins by.
 
 ## What's only tested
-- That joins have no seams. A level stroke that's cut into pieces at generated slants, curves and overlaps, and then lengthened, has to give the very pixels of one that's drawn whole. So does a leaning one, with its points anywhere in their forms. So do letters that interlock, or give one curve by different steps, and both lines of a double stroke that lists them, lengthened or not. So do steps with curved treads, and when they're not lengthened, strokes and thin arches whose seams run any way. Lengthened strokes of that kind are compared with ones whose letters give the curve alike.
-- That each pixel is right. Lines, including those whose letters hang over, are compared with a slow version that asks of each cell whether it's inside an outline. It takes the cracks from the package's own search, which is compared with one that skips no row.
-- That `draw` takes just one row and a painter's scratch memory. A test counts the bytes that it allocates, and a script measures the peak memory while it draws a picture of over 100 MB.
-- That curves are followed to within about half a cell, and that a point is refused just when it's off the ink, with the slack that NOTES.md gives for curves.
-- That a contour on one straight line changes no size, pixel or miss.
-- That a bad list of strokes is refused.
-- That one kashida to a word keeps all of its rules together. Lines with generated spaces, ranks and limits are compared with a slow version, pixel by pixel, with the choice and without.
-- That text keeps all of the rules above together, and that a refusal gives the earliest position and the right reason. Generated texts, in alphabets with generated gaps, are compared with a slow version of those rules, pixel by pixel.
+Tests check the statements in this section, on chosen and generated inputs. They aren't proved.
+
+**Joins**
+- Joins have no seams. A stroke that's cut into pieces has to give the very pixels of one that's drawn whole.
+  - Level strokes are cut at generated slants, curves, overlaps and steps, and are tried lengthened and not. Their letters may interlock, or give one curve by different steps. Leaning strokes, and double strokes that list their lines, are tried too.
+  - Strokes and thin arches whose seams run any way are tried at their natural width. When such a stroke is lengthened, it's compared with one whose letters give the curve alike.
+- If no strokes are listed, a cut crosses the whole stroke. If they are, a bar crosses a crack but no wider gap, and fills the right part of its row.
+- Patches cover the cracks and no wider gap, and move with the right letter.
+- A point is refused just when it's off the ink, with the slack that NOTES.md gives for curves. A bad list of strokes is refused.
+
+**Widths and kashidas**
+- A line's natural width is right, and its forms' widths and its outlines' boxes are measured tightly. A contour on one straight line changes no size, pixel or miss.
+- A word's kashida goes on its last join that could take a cell, or on the right other join if your ranks rule that one out. Lines with generated spaces, ranks and limits are compared with a slow version, pixel by pixel, with one kashida to a word and without.
+- `set_stretch` leaves the words as they were.
+
+**Drawing**
+- Curves are followed to within about half a cell.
+- Each pixel is right, which takes in finding a letter's ink on a row, dividing the row into runs and inking each piece. Lines, including those whose letters hang over, are compared with a slow version that asks of each cell whether it's inside an outline. It takes the cracks from the package's own search, which is compared with one that skips no row.
+- `draw` takes just one row and a painter's scratch memory. A test counts the bytes that it allocates, and a script measures the peak memory while it draws a picture of over 100 MB.
+
+**Text**
+- The right characters count as marks, alefs, digits and separators. The right neighbors are found able to join, and each letter's form is picked from what you listed.
+- A text's letters keep their forms' points, permissions and strokes.
+- A mark goes on the right side and the right anchor, and each letter is given its own stacks. A join's cuts stay the same when a mark's overhang shifts the whole line.
+- Text keeps all of its rules together, and a refusal gives the earliest position and the right reason. Generated texts, in alphabets with generated gaps, are compared with a slow version of those rules, pixel by pixel.
 
 Overflow and indexes are checked at run time where the compiler couldn't rule them out, and so are the ranges of the numbers that you pass in.
+
+## Running the checks
+`stet prove --thorough` checks the proofs, and `stet test --thorough --scripts` runs the tests. NOTES.md has the finer rules, and AGENTS.md is a map of the code.
